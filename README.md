@@ -1,0 +1,3 @@
+# Offline Library Editions
+
+An HTTP service that assembles and releases reading collections for donated computers.

@@ -1,0 +1,16 @@
+// The routes for the staff's accounts. Nobody can sign themselves up.
+
+import server/http { Anyone, NoLimit, Request, Response }
+import server/members
+import server/verbs { Verbs }
+import ./state { database }
+
+pub fn add_routes(edit router: http.Router<Text>) {
+  // These hash a password, so they get a longer time limit.
+  router.with(members.slow, group => { group.write("POST /login", log_in) })
+}
+
+// server/members limits the rate of logins itself.
+fn log_in(_: Anyone<NoLimit>, request: Request) -> Response {
+  members.log_in_by_name(request, database)
+}
