@@ -1,5 +1,6 @@
 // These tests run the real server on a simulated network, disk and clock.
 
+import json
 import server/scenarios { TestClient, anonymous, as_user, kill, start }
 
 fn with_server(scene: fn()) {
@@ -9,6 +10,45 @@ fn with_server(scene: fn()) {
 fn log_in(name: Str) -> TestClient {
   as_user(name)
     .with_login(anonymous().post("/login", "name={name}&password={name}+password", :form))
+}
+
+fn new_account(name: Str, role: Str) -> Text {
+  json.object().put("name", name).put("password", "{name} password").put("role", role).finish()
+}
+
+fn hire(admin: TestClient, name: Str, role: Str) -> TestClient {
+  expect admin.post("/staff", new_account(name, role)).status() == 201
+  log_in(name)
+}
+
+// Staff
+
+test "only an admin adds and removes staff, and removal ends their session" with scenarios {
+  with_server(() => {
+    admin = log_in("root")
+    coordinator = hire(admin, "okello", "coordinator")
+    expect coordinator.post("/staff", new_account("amina", "curator")).status() == 403
+    expect admin.post("/staff", new_account("amina", "admin")).status() == 400
+    expect admin.post("/staff", new_account("okello", "curator")).status() == 409
+
+    id = admin.post("/staff", new_account("amina", "curator")).text_at("id")
+    curator = log_in("amina")
+    expect admin.get("/staff").int_at("staff.size") == 3
+    expect curator.put("/schools/gulu", gulu).status() == 403
+    expect coordinator.delete("/staff/{id}").status() == 403
+    expect admin.delete("/staff/{id}").status() == 204
+    expect curator.get("/schools/gulu").status() == 401
+  })
+}
+
+test "staff replace the password that they were given" with scenarios {
+  with_server(() => {
+    technician = hire(log_in("root"), "tendo", "technician")
+    change = `{"old_password":"tendo password","password":"known only to me"}`
+    expect technician.post("/password", change).status() == 200
+    expect anonymous().post("/login", "name=tendo&password=tendo+password", :form).status() == 401
+    expect anonymous().post("/login", "name=tendo&password=known+only+to+me", :form).status() == 200
+  })
 }
 
 // Schools
