@@ -1,0 +1,131 @@
+// An item's page. It's laid out once, when the item is saved, and only its optional links are left
+// to be decided by each edition. So a later change to the layout can't alter a released edition.
+
+import markup
+import server/store
+import ./names { Slug }
+
+// `label` is already escaped.
+type Piece = fixed(Text) | link(target: Slug, label: Text)
+
+pub type Page { pieces: List<Piece> = [] }
+pub Page is store.Row
+
+pub data BadLink { line_number: Int }
+
+// Where an item's page goes on the disk. Without the prefix, an item named "con" or "aux" would
+// have a name that Windows refuses.
+pub fn path_of(id: Str) -> Text { "item-{id}.html" }
+
+// Laying out
+
+// Each line of `body` is a paragraph, or a heading if it begins with "# ". `[[id]]` and
+// `[[id|label]]` are optional links. The page ends with links to the item's own file, if it has
+// one, and to the items that it requires.
+pub fn Page.new(title: Str, body: Str, file_path: Str?, requires: [Slug]) -> Page {
+  var page = Page {}
+  page.add("<!doctype html>\n<meta charset='utf-8'>\n<title>{title}</title>\n<h1>{title}</h1>\n")
+  for index, line in body.lines() {
+    if line.is_blank() { continue }
+
+    heading = line.strip_prefix("# ")
+    page.add_fixed(if heading is none { "<p>" } else { "<h2>" })
+    page.add_line(heading else line, line_number: index + 1)
+    page.add_fixed(if heading is none { "</p>\n" } else { "</h2>\n" })
+  }
+
+  if file_path is some(path) { page.add("<p><a href=\"{path}\">Open the file</a></p>\n") }
+
+  if not requires.is_empty() {
+    page.add_fixed("<h2>Attachments</h2>\n")
+    for id in requires {
+      page.add_fixed("<p>")
+      page.pieces.push(:link(id, id))
+      page.add_fixed("</p>\n")
+    }
+  }
+
+  page
+}
+
+fn Page.add_line(edit self, line: Str, line_number: Int) {
+  var rest = line
+  loop {
+    (words, after_opening) = rest.cut_text("[[")
+    @add_fixed(escaped(words))
+    (link, after_link) = (after_opening else return).cut_text("]]")
+    rest = after_link else fail BadLink { line_number }
+
+    (id, given_label) = link.cut('|')
+    label = given_label else id
+    if not names.is_slug(id) or label.is_blank() { fail BadLink { line_number } }
+    @pieces.push(:link(id, escaped(label)))
+  }
+}
+
+fn Page.add(edit self, html: Html) { @add_fixed(html.text()) }
+
+fn Page.add_fixed(edit self, html: Str) {
+  if edit @pieces.last() is some(:fixed(last)) {
+    last.add(html)
+  } else {
+    @pieces.push(:fixed(html))
+  }
+}
+
+fn escaped(words: Str) -> Text {
+  html: Html = "{words}"
+  html.into_text()
+}
+
+// Rewriting for an edition
+
+// Returns the page's HTML in an edition that has the items in `included`.
+pub fn Page.rewritten(self, included: Set<Text>) -> Text {
+  claim result.size == @size(included)
+  claim result.bytes == @pieces.flat_map(piece => piece.rewritten(included).bytes)
+
+  var html = ""
+  for at, piece in @pieces {
+    invariant html.size == @pieces[..at].sum(done => done.size(included))
+
+    html.add(piece.rewritten(included))
+  }
+
+  html
+}
+
+// The size of what `rewritten` returns.
+pub fn Page.size(self, included: Set<Text>) -> Int {
+  // Leaving material out never makes a page larger.
+  claim 0 <= result <= @full_size()
+
+  @pieces.sum(piece => piece.size(included))
+}
+
+// The page's size when all of its links work.
+pub fn Page.full_size(self) -> Int { @pieces.sum(piece => piece.full_size()) }
+
+fn Piece.rewritten(self, included: Set<Text>) -> Text {
+  claim result.size == @size(included)
+  claim if self is :link(target, label) {
+    result == if included.has(target) { "<a href=\"{path_of(target)}\">{label}</a>" } else { label }
+  }
+
+  match self {
+    :fixed(html) => html
+    :link(target, label) if included.has(target) => "<a href=\"{path_of(target)}\">{label}</a>"
+    :link(_, label) => label
+  }
+}
+
+fn Piece.size(self, included: Set<Text>) -> Int {
+  if self is :link(target, label) and not included.has(target) { label.size } else { @full_size() }
+}
+
+fn Piece.full_size(self) -> Int {
+  match self {
+    :fixed(html) => html.size
+    :link(target, label) => `<a href="item-.html"></a>`.size + target.size + label.size
+  }
+}

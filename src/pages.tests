@@ -1,0 +1,61 @@
+const head = "<!doctype html>\n<meta charset='utf-8'>\n<title>T</title>\n<h1>T</h1>\n"
+
+// The HTML that follows the title.
+fn body_of(body: Str, included: List<Text> = []) -> Text {
+  Page("T", body, none, []).rewritten(Set.of(included)).trim_prefix(head)
+}
+
+expect body_of("") == ""
+
+expect body_of("# Halves\r\n\r\nCut it.\nShare it.")
+  == "<h2>Halves</h2>\n<p>Cut it.</p>\n<p>Share it.</p>\n"
+
+test "a link works if its target is included, and is otherwise plain text" {
+  body = "See [[a|this]] or [[b]]."
+  expect body_of(body, ["a"]) == "<p>See <a href=\"item-a.html\">this</a> or b.</p>\n"
+  expect body_of(body, ["b"]) == "<p>See this or <a href=\"item-b.html\">b</a>.</p>\n"
+}
+
+test "a page links to its file and its attachments" {
+  expect Page("T", "", "files/item-a.pdf", ["b"]).rewritten(Set.of(["b"]))
+    == head
+      + "<p><a href=\"files/item-a.pdf\">Open the file</a></p>\n"
+      + "<h2>Attachments</h2>\n<p><a href=\"item-b.html\">b</a></p>\n"
+}
+
+test "what a curator writes is never markup" {
+  expect body_of("<b> & [[a|<i>]]") == "<p>&lt;b&gt; &amp; &lt;i&gt;</p>\n"
+  expect not Page("<script>", "", none, []).rewritten(Set()).contains("<script>")
+}
+
+test "a malformed link is refused, with its line" {
+  link = each("[[a", "[[]]", "[[A]]", "[[a| ]]", "[[a\"b]]", "[[[a]]", "[[a\n]]")
+  expect body_of("fine\n{link}") fails BadLink { line_number: 2 }
+}
+
+type Target = a | b | c
+type Part = words(Text) | link(Target, Text) | anchor | new_line
+
+test "every href leads to an included page, and every link to one is kept" (
+  parts: List<Part>,
+  targets: List<Target>,
+) {
+  var body = "", working_links = 0
+  for part in parts {
+    match part {
+      :words(words) => body.add(words.replace("[", "("))
+      :anchor => body.add(`<a href="item-a.html">`)
+      :new_line => body.add("\n")
+      :link(target, label) => {
+        body.add("[[{target.name}|x{label.replace("]", ")").replace("\n", " ")}]]")
+        if targets.has(target) { working_links += 1 }
+      }
+    }
+  }
+
+  included = targets.map(target => "{target.name}")
+  html = body_of(body, included)
+  expect html.count("<a ") == working_links
+  expect Set.of(included).keys().sum(id => html.count("<a href=\"item-{id}.html\">"))
+    == working_links
+}
