@@ -17,5 +17,6 @@ pub fn Role.of_rank(rank: Int) -> Role {
 }
 
 // A handler's first parameter is one of these, and names the lowest role that may call it.
+pub type Curator = verbs.HasRole<Text, 1>
 pub type Coordinator = verbs.HasRole<Text, 2>
 pub type Admin = http.Staff<Text>

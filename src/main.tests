@@ -1,6 +1,7 @@
 // These tests run the real server on a simulated network, disk and clock.
 
 import json
+import tasks
 import server/scenarios { TestClient, anonymous, as_user, kill, start }
 
 fn with_server(scene: fn()) {
@@ -65,6 +66,7 @@ test "a school is saved, replaced, and outlasts a crash" with scenarios {
     kill()
     start([])
     expect admin.get("/schools/gulu").body == gulu
+    expect admin.get("/schools").text_at("results.0.name") == "Gulu Primary"
     expect anonymous().get("/schools/gulu").status() == 401
   })
 }
@@ -76,5 +78,60 @@ test "a school's minimums are positive, and name each subject once" with scenari
     expect admin.put("/schools/gulu", gulu.replace("maths", "Maths")).status() == 400
     twice = gulu.replace("]", `,{"subject":"maths","items":2}]`)
     expect admin.put("/schools/gulu", twice).status() == 400
+  })
+}
+
+// Items
+
+const fractions = """
+  \{"title":"Fractions","sharing":"any_school","subjects":["maths"],"requires":["chart"],
+   "body":"Watch [[film|the film]], then read [[poem|a poem]]."}
+  """
+
+// A resource whose file has this many bytes.
+fn resource(bytes: Int) -> Text {
+  file = json.object().put("source", "shelf 1").put("extension", "pdf").put("bytes", bytes)
+  json.object().put("title", "Resource").put("sharing", "any_school").object("file", file).finish()
+}
+
+test "a curator drafts, lists, replaces and removes items" with scenarios {
+  with_server(() => {
+    curator = hire(log_in("root"), "amina", "curator")
+    expect curator.put("/items/fractions", fractions).status() == 201
+    chart = curator.put("/items/chart", resource(5_000))
+    expect 5_000 < chart.int_at("bytes") < 5_200  // Its page counts too.
+
+    first = curator.get("/items?limit=1")
+    expect first.text_at("results.0.id") == "chart"
+    expect curator.get("/items?from={first.text_at("next")}").text_at("results.0.id") == "fractions"
+
+    expect curator.put("/items/chart", resource(7)).status() == 409
+    expect curator.put("/items/chart?replaces={chart.int_at("revision")}", resource(7)).status()
+      == 200
+    expect curator.get("/items/chart").int_at("draft.file.bytes") == 7
+    expect curator.delete("/items/chart").status() == 204
+    expect curator.get("/items/chart").status() == 404
+  })
+}
+
+test "a draft needs its sharing, sound links and a size that isn't negative" with scenarios {
+  with_server(() => {
+    admin = log_in("root")
+    expect admin.put("/items/a", `{"title":"A"}`).status() == 400
+    expect admin.put("/items/a", fractions.replace("]],", ",[[").replace("]]", "")).text_at("error")
+      == "bad_link"
+    expect admin.put("/items/a", resource(-1)).status() == 400
+    expect admin.put("/items/a", resource(1).replace("pdf", "../x")).status() == 400
+    expect admin.put("/items/a", `{"title":"A","sharing":{"schools":["gulu"]}}`).status() == 201
+  })
+}
+
+test "when two curators replace the same revision, only one succeeds" with scenarios {
+  with_server(() => {
+    admin = log_in("root")
+    path = "/items/chart?replaces={admin.put("/items/chart", resource(1)).int_at("revision")}"
+    statuses =
+      simulate(only: [], () => tasks.map_index(2, i => admin.put(path, resource(i)).status()))
+    expect statuses.sorted() == [200, 409]
   })
 }

@@ -1,0 +1,73 @@
+// An item in the library. It's an article, or if it has a file, the record of a resource.
+
+import json { Json }
+import server/store
+import ./names { Slug, Title }
+import ./pages { Page }
+
+pub const max_items = 10_000
+
+pub type ByteCount = Int where 0 <= it <= 10_000_000_000_000
+pub type Priority = Int where 0 <= it <= 100
+pub type Body = Text where it.size <= 100_000
+
+pub type Slugs = List<Slug> where not names.has_repeats(it), "can't have the same name twice"
+pub type Subjects = Slugs where it.size <= 10
+pub type Attachments = Slugs where it.size <= 100
+pub type Schools = Slugs where it.size <= 1_000
+
+// Whose computers an item may be copied to.
+pub type Sharing = any_school | schools(Schools) | nobody
+
+pub fn Sharing.allows(self, school: Str) -> Bool {
+  claim result
+    == (self is :any_school or (self is :schools(ids) and any id in ids { id == school }))
+
+  match self {
+    :any_school => true
+    :schools(ids) => ids.any(id => id == school)
+    :nobody => false
+  }
+}
+
+pub type Source = Text
+  where not it.is_blank() and it.size <= 1_000, "must be 1 to 1,000 bytes of text"
+
+pub type Extension = Slug where it.size <= 10
+
+// The service doesn't hold the file. `source` tells a technician where to find it.
+pub data File { source: Source, extension: Extension, bytes: ByteCount }
+
+// Where the file goes on the disk.
+pub fn File.path(self, id: Str) -> Text { "files/item-{id}.{@extension}" }
+
+// What a curator writes. `sharing` has no default, so that nothing is shared by an oversight.
+pub data Draft is Json {
+  title: Title,
+  sharing: Sharing,
+  body: Body = "",
+  subjects: Subjects = [],
+  priority: Priority = 0,
+  requires: Attachments = [],
+  file: File? = none,
+}
+
+// One saved revision of an item, which never changes.
+pub type Item {
+  pub readonly id: Slug,
+  pub readonly revision: Int,
+  pub readonly draft: Draft,
+  pub readonly page: Page,
+}
+
+pub Item is store.Row
+
+pub fn Item.new(id: Slug, revision: Int, take draft: Draft) -> Item {
+  page = Page(draft.title, draft.body, draft.file.map(file => file.path(id)), draft.requires)
+  Item { id, revision, draft, page }
+}
+
+pub fn Item.file_bytes(self) -> ByteCount { @draft.file?.bytes else 0 }
+
+// The most room that the item takes in any edition, apart from its attachments.
+pub fn Item.bytes(self) -> Int { @page.full_size() + @file_bytes() }

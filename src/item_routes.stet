@@ -1,0 +1,78 @@
+// The routes by which curators draft the library's items.
+
+import error
+import json { Json }
+import server/http { Request, Response }
+import server/verbs { Verbs }
+import ./access { Curator }
+import ./item { Draft, Item, Sharing }
+import ./listing { Listing }
+import ./names { Slug }
+import ./pages
+import ./state { database }
+
+pub fn add_routes(edit router: http.Router<Text>) {
+  router.read("GET /items", list)
+  router.read("GET /items/:id", show)
+  router.write("DELETE /items/:id", remove)
+
+  // This fits the largest draft, even if all of its text is written as JSON escapes.
+  router.with(http.Options { max_body: 1 << 20 }, group => {
+    // allow(mass-assignment): a curator sets every field of a draft.
+    group.write("PUT /items/:id", save)
+  })
+}
+
+data Summary is Json { id: Text, title: Text, subjects: List<Text>, priority: Int, bytes: Int }
+
+fn list(_: Curator, request: Request, wanted: listing.Wanted) -> Listing<Summary> {
+  database.read(request, state => {
+    Listing(state.items.all().page(wanted.from, wanted.limit, (id, revision) => {
+      found = state.revision(revision)
+      Draft { title, subjects, priority, .. } = found.draft
+      Summary { id, title, subjects, priority, bytes: found.bytes() }
+    }))
+  })
+}
+
+data ItemView is Json { id: Text, revision: Int, bytes: Int, draft: Draft }
+
+fn view_of(saved: Item) -> ItemView {
+  ItemView { id: saved.id, revision: saved.revision, bytes: saved.bytes(), draft: saved.draft }
+}
+
+fn show(_: Curator, request: Request, id: Slug) -> ItemView {
+  database.read(request, state => view_of(error.found(state.item(id))))
+}
+
+// The revision that the curator began from, or none for a new item. Without it, someone who saved
+// an old copy could restore a permission that had been withdrawn.
+data Base is http.Query { replaces: Int? = none }
+
+fn save(curator: Curator, request: Request, id: Slug, base: Base, draft: Draft) -> Response {
+  database.write(request, curator.caller, (state, _) => {
+    current = state.items.get(id)
+    if base.replaces != current {
+      fail error.conflict("`replaces` must be the item's current revision", code: "stale_revision")
+    }
+
+    if current is none and state.items.size() >= item.max_items {
+      fail error.conflict("the library holds at most {item.max_items} items", code: "library_full")
+    }
+
+    saved = state.save_item(id, draft) catch pages.BadLink(bad) {
+      reason = error.bad_request("line {bad.line_number} has a malformed link", code: "bad_link")
+      fail error.with_field(reason, "body")
+    }
+
+    http.json_of(if current is none { 201 } else { 200 }, view_of(saved))
+  })
+}
+
+fn remove(curator: Curator, request: Request, id: Slug) -> Response {
+  database.write(request, curator.caller, (state, _) => {
+    if not state.items.has(id) { fail error.not_found() }
+    state.remove_item(id)
+    http.empty(204)
+  })
+}

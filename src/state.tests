@@ -1,0 +1,36 @@
+// These tests break each rule in `State.rules` on purpose. The routes never do, so nothing else
+// would notice if a rule were weakened or removed.
+
+const lesson = Draft { title: "Lesson", sharing: :any_school }
+
+fn example() -> State {
+  var state = State {}
+  state.schools.put("gulu", School { name: "Gulu" })
+  _ = state.save_item("lesson", lesson)
+  state
+}
+
+fn is_allowed(role: Role, make_edit: fn(edit State)) -> Bool {
+  before = example()
+  var after = copy before, tx = saved_state.fake_tx("someone", Moment.epoch(), role.rank)
+  make_edit(edit after)
+  saved_state.run_rules(before, after, edit tx)
+  tx.broken_rule is none
+}
+
+test "only a coordinator changes a school" {
+  expect is_allowed(:coordinator, state => state.schools.put("gulu", School { name: "New" }))
+  expect not is_allowed(:curator, state => state.schools.put("gulu", School { name: "New" }))
+}
+
+test "only a curator changes an item" {
+  expect is_allowed(:curator, state => { _ = state.save_item("lesson", lesson) })
+  expect not is_allowed(:technician, state => { _ = state.save_item("lesson", lesson) })
+  expect not is_allowed(:technician, state => state.remove_item("lesson"))
+}
+
+test "a saved revision never changes" {
+  other = Frozen.of(Item("lesson", 1, Draft { ..lesson, body: "Changed" }))
+  expect not is_allowed(:admin, state => state.revisions.put(1, other))
+  expect not is_allowed(:admin, state => state.revisions.remove(1))
+}
