@@ -71,3 +71,6 @@ pub fn Item.file_bytes(self) -> ByteCount { @draft.file?.bytes else 0 }
 
 // The most room that the item takes in any edition, apart from its attachments.
 pub fn Item.bytes(self) -> Int { @page.full_size() + @file_bytes() }
+
+// The current revision of each item, by its id.
+pub type Library = Map<Text, Frozen<Item>>
