@@ -3,6 +3,7 @@
 import bitset { BitSet }
 import graph { Graph }
 import ./item { Item, Library }
+import ./school { Minimum }
 
 pub data Candidate {
   item: Frozen<Item>,
@@ -10,22 +11,30 @@ pub data Candidate {
 
   // The positions of this candidate and of all that it requires, directly or not.
   lesson: List<u16>,
+
+  // The positions of the school's minimums that it counts toward.
+  minimums: List<Int>,
 }
+
+pub type Candidates = Frozen<List<Candidate>>
 
 // Returns each item that may be copied for the school along with all that it requires. They're in
 // order of priority, highest first, and then of id.
-pub fn for_school(library: Library, school_id: Str) -> List<Candidate> {
+pub fn for_school(library: Library, school_id: Str, minimums: [Minimum]) -> Candidates {
   var items = available(library, school_id)
   items.sort_by(it => (-it.draft.priority, it.id[..]))
 
   requires = requirements(items)
   components = requires.strongly_connected_components()
   lessons = lessons_by_component(requires, components)
-  List.filled_by(items.size, at => Candidate {
+  Frozen.of(List.filled_by(items.size, at => Candidate {
     item: items[at],
     bytes: items[at].bytes(),
     lesson: lessons[components.labels[at]].iter().map(position => u16(position)),
-  })
+    minimums: items[at].draft.subjects.filter_map(subject => {
+      minimums.find_where(minimum => minimum.subject == subject)
+    }),
+  }))
 }
 
 fn available(library: Library, school_id: Str) -> List<Frozen<Item>> {

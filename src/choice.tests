@@ -1,10 +1,14 @@
+import random
 import ./item { Item }
+import ./names { Slug }
 import ./samples { library_of, room_for, sample }
 
 // The ids that are chosen for the school "gulu", in alphabetical order.
-fn chosen(items: [Item], budget: Int) -> Text {
-  choose(library_of(items), "gulu", budget).keys().sorted().join(" ")
+fn chosen(items: [Item], budget: Int, wanted: [Minimum] = []) -> Text {
+  choose(library_of(items), "gulu", wanted, budget).ids.keys().sorted().join(" ")
 }
+
+fn at_least(items: Int, subject: Str) -> Minimum { Minimum { subject, items } }
 
 // Priority, attachments and permissions
 
@@ -55,4 +59,115 @@ test "an item stays out if it, or anything it requires, is missing or not permit
   ]
 
   expect chosen(items, room_for(99)) == "ours"
+}
+
+// Minimums
+
+test "a minimum comes before priority" {
+  items = [sample("film", 4, priority: 100), sample("sums", 2, subjects: ["maths"])]
+  expect chosen(items, room_for(5)) == "film"
+  expect chosen(items, room_for(5), [at_least(1, "maths")]) == "sums"
+}
+
+test "larger lessons are chosen if only they fit, by sharing an attachment" {
+  items = [
+    sample("alone", 5, subjects: ["maths"]),
+    sample("a", 1, subjects: ["maths"], requires: ["book"]),
+    sample("b", 1, subjects: ["maths"], requires: ["book"]),
+    sample("book", 6),
+  ]
+
+  expect chosen(items, room_for(8), [at_least(2, "maths")]) == "a b book"
+}
+
+test "an earlier minimum is met in another way, to make room for a later one" {
+  items = [
+    sample("sums", 2, subjects: ["maths"]),
+    sample("doses", 5, subjects: ["maths", "health"]),
+  ]
+
+  wanted = [at_least(1, "maths"), at_least(1, "art"), at_least(1, "health")]
+  expect chosen(items, room_for(5), wanted) == "doses"
+}
+
+test "when two minimums don't both fit, the one that's listed first is met" {
+  items = [sample("sums", 3, subjects: ["maths"]), sample("soap", 2, subjects: ["health"])]
+  expect chosen(items, room_for(4), [at_least(1, "maths"), at_least(1, "health")]) == "sums"
+  expect chosen(items, room_for(4), [at_least(1, "health"), at_least(1, "maths")]) == "soap"
+}
+
+test "a minimum that can't be met gets what's left after those that can, ahead of priority" {
+  items = [
+    sample("film", 2, priority: 100),
+    sample("a", 2, subjects: ["maths"]),
+    sample("b", 2, subjects: ["maths"]),
+    sample("soap", 2, subjects: ["health"]),
+  ]
+
+  expect chosen(items, room_for(4), [at_least(3, "maths"), at_least(1, "health")]) == "a soap"
+}
+
+test "a search that reaches its limit says so, and a roomy disk needs no search" {
+  // These have small shares, but any one of them needs the whole book.
+  items = ["a", "b", "c"].map(id => sample(id, 0, subjects: ["maths"], requires: ["book"]))
+    + [sample("book", 6), sample("doses", 5, subjects: ["maths", "health"])]
+    + [sample("soap", 1, subjects: ["health"]), sample("wash", 1, subjects: ["health"])]
+  (library, wanted) = (library_of(items), [at_least(1, "maths"), at_least(2, "health")])
+
+  expect not choose(library, "gulu", wanted, room_for(6), step_limit: 0).is_search_complete
+  expect choose(library, "gulu", wanted, room_for(6)).is_search_complete
+  expect choose(library, "gulu", wanted, room_for(99), step_limit: 0).is_search_complete
+}
+
+// A model, which tries every subset of a small library
+
+const subjects: List<Slug> = ["art", "health", "maths"]
+
+// Id 9 may be required, but is never in the library.
+fn random_items(edit rng: random.Rng) -> List<Item> {
+  List.filled_by(
+    rng.below(10),
+    id => sample(
+      "{id}",
+      rng.below(9),
+      priority: rng.below(3),
+      subjects: subjects.filter(_ => rng.below(5) < 2),
+      requires: List.filled_by<Slug>(10, other => "{other}").filter(_ => rng.below(10) == 0),
+      sharing: if rng.below(12) == 0 { :nobody } else { :any_school },
+    ),
+  )
+}
+
+fn is_sound(subset: [Item], budget: Int) -> Bool {
+  subset.sum(it => it.bytes()) <= budget and subset.all(it => {
+    it.draft.sharing is :any_school
+      and it.draft.requires.all(id => subset.any(other => other.id == id))
+  })
+}
+
+fn sound_subsets(items: [Item], budget: Int) -> List<List<Item>> {
+  var subsets: List<List<Item>> = [[]]
+  for it in items { subsets += subsets.map(subset => subset + [it]) }
+  subsets.filter(subset => is_sound(subset, budget))
+}
+
+fn met(subset: [Item], wanted: [Minimum]) -> List<Bool> {
+  wanted.map(minimum => subset.count(it => it.draft.subjects.has(minimum.subject)) >= minimum.items)
+}
+
+test "no sound collection meets the minimums better, or has room for more" {
+  var rng = random.new(each(0..20))
+  for _ in 0..100 {
+    items = random_items(edit rng)
+    wanted = subjects.map(subject => at_least(1 + rng.below(3), subject))
+    budget = room_for(rng.below(25))
+
+    choice = choose(library_of(items), "gulu", wanted, budget)
+    ours = items.filter(it => choice.ids.has(it.id))
+    expect choice.is_search_complete and is_sound(ours, budget)
+    for other in sound_subsets(items, budget) {
+      expect met(other, wanted) <= met(ours, wanted)
+      expect other.size <= ours.size or other.count(it => choice.ids.has(it.id)) < ours.size
+    }
+  }
 }

@@ -1,19 +1,37 @@
 // Some of the candidates, which grow a whole lesson at a time and stay within a budget.
 
-import ./candidates { Candidate }
+import ./candidates { Candidates }
 
 pub type Selection {
-  candidates: [Candidate],
+  candidates: Candidates,
   pub readonly budget: Int,
   pub readonly bytes: Int = 0,
   is_chosen: List<Bool>,
 
   // The positions of the chosen candidates, in the order that they were added.
   pub readonly chosen: List<u16> = [],
+
+  // How many of them count toward each of the school's minimums.
+  pub readonly counts: List<Int>,
 }
 
-pub fn Selection.new(all: [Candidate], budget: Int) -> Selection {
-  Selection { candidates: all, budget, is_chosen: List.filled(all.size, false) }
+pub fn Selection.new(all: Candidates, minimum_count: Size, budget: Int) -> Selection {
+  Selection {
+    candidates: all,
+    budget,
+    is_chosen: List.filled(all.size, false),
+    counts: List.filled(minimum_count, 0),
+  }
+}
+
+pub fn Selection.has(self, position: Int) -> Bool { @is_chosen[position] }
+
+pub fn Selection.meets(self, targets: [Int]) -> Bool {
+  for minimum, target in targets {
+    if @counts[minimum] < target { return false }
+  }
+
+  true
 }
 
 // The bytes that adding this candidate's lesson would take, or none if there isn't room. What has
@@ -33,9 +51,19 @@ pub fn Selection.add(edit self, position: Int) -> Bool {
     if @is_chosen[part] { continue }
     @is_chosen[part] = true
     @chosen.push(part)
+    for minimum in @candidates[part].minimums { @counts[minimum] += 1 }
   }
 
   true
+}
+
+// Goes back to when `chosen` had this size.
+pub fn Selection.truncate(edit self, size: Size) {
+  for part in @chosen.split_off(size) {
+    @is_chosen[part] = false
+    @bytes -= @candidates[part].bytes
+    for minimum in @candidates[part].minimums { @counts[minimum] -= 1 }
+  }
 }
 
 pub fn Selection.ids(self) -> Set<Text> {
