@@ -1,0 +1,93 @@
+// What an edition holds. The code that chooses the items isn't trusted, so `Collection.new` checks
+// its answer, and there's no other way to make one.
+
+import json { Json }
+import server/store
+import ./item { ByteCount, Library }
+import ./school { Minimum }
+
+// `page_bytes` is the size of the item's page as it's rewritten for this collection.
+pub data Entry { id: Text, revision: Int, page_bytes: ByteCount, file_bytes: ByteCount }
+
+pub data Shortfall is Json { subject: Text, minimum: Int, included: Int }
+
+pub type Collection {
+  pub readonly budget: ByteCount,
+  pub readonly bytes: Int,
+  pub readonly ids: Set<Text>,
+  pub readonly entries: List<Entry>,
+  pub readonly shortfalls: List<Shortfall>,
+}
+  claim @bytes == @entries.sum(entry => entry.page_bytes + entry.file_bytes)
+  claim @bytes <= @budget
+
+pub Collection is store.Row
+
+pub type Unsound = not_permitted | incomplete | over_budget
+
+pub fn Collection.new(
+  library: Library,
+  ids: Set<Text>,
+  school_id: Str,
+  minimums: [Minimum],
+  budget: ByteCount,
+) -> Collection {
+  claim if succeeds { result.budget == budget and identical(result.ids, ids) }
+
+  // Each item has one entry, so a shared attachment is counted once.
+  claim if succeeds { result.entries.map(entry => entry.id) == ids.keys() }
+  claim if succeeds {
+    every entry in result.entries {
+      library.get(entry.id) is some(it)
+        and entry.revision == it.revision
+        and entry.page_bytes == it.page.size(ids)
+        and entry.file_bytes == (it.draft.file?.bytes else 0)
+        and it.draft.sharing.allows(school_id)
+        and every required in it.draft.requires { ids.has(required) }
+    }
+  }
+
+  claim if succeeds { result.shortfalls == shortfalls(library, ids, minimums) }
+
+  entries = ids.keys().map(id => checked_entry(library, ids, school_id, id))
+  bytes = entries.sum(entry => entry.page_bytes + entry.file_bytes)
+  if bytes > budget { fail Unsound.over_budget }
+  Collection { budget, bytes, ids, entries, shortfalls: shortfalls(library, ids, minimums) }
+}
+
+fn checked_entry(library: Library, ids: Set<Text>, school_id: Str, id: Str) -> Entry {
+  it = library.get(id) else fail Unsound.incomplete
+  if not it.draft.requires.all(required => ids.has(required)) { fail Unsound.incomplete }
+  if not it.draft.sharing.allows(school_id) { fail Unsound.not_permitted }
+  page_bytes = ByteCount.of(it.page.size(ids)) else fail Unsound.over_budget
+  Entry { id, revision: it.revision, page_bytes, file_bytes: it.file_bytes() }
+}
+
+fn shortfalls(library: Library, ids: Set<Text>, minimums: [Minimum]) -> List<Shortfall> {
+  // Every unmet minimum is reported, and nothing else is.
+  claim every minimum in minimums {
+    if count_on(library, ids, minimum.subject) < minimum.items {
+      any it in result {
+        it.subject == minimum.subject and it.minimum == minimum.items
+      }
+    }
+  }
+
+  claim every it in result {
+    it.included == count_on(library, ids, it.subject)
+      and it.included < it.minimum
+      and any minimum in minimums {
+        it.subject == minimum.subject and it.minimum == minimum.items
+      }
+  }
+
+  minimums.filter_map(minimum => {
+    included = count_on(library, ids, minimum.subject)
+    if included >= minimum.items { return none }
+    Shortfall { subject: minimum.subject, minimum: minimum.items, included }
+  })
+}
+
+fn count_on(library: Library, ids: Set<Text>, subject: Str) -> Int {
+  ids.count(id => library.get(id) is some(it) and it.draft.subjects.any(each => each == subject))
+}
