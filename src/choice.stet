@@ -6,8 +6,15 @@ import ./minimums
 import ./school { Minimum }
 import ./selection { Selection }
 
-// If the search isn't complete, a minimum that's unmet might have been possible.
-pub data Choice { ids: Set<Text>, is_search_complete: Bool }
+pub data Choice {
+  ids: Set<Text>,
+
+  // If this is false, a minimum that's unmet might have been possible.
+  is_search_complete: Bool,
+
+  // The library's items that weren't candidates.
+  unavailable: List<Text>,
+}
 
 pub fn choose(
   library: Library,
@@ -25,7 +32,9 @@ pub fn choose(
   // One pass is enough, since a lesson that doesn't fit now never will.
   for position in 0..all.size { _ = chosen.add(position) }
 
-  Choice { ids: chosen.ids(), is_search_complete: outcome.is_search_complete }
+  available = Set.of(all.map(candidate => copy candidate.item.id))
+  unavailable = library.keys().filter(id => not available.has(id))
+  Choice { ids: chosen.ids(), is_search_complete: outcome.is_search_complete, unavailable }
 }
 
 // A school that asks for five lessons on a subject still wants four, if five can't be had.

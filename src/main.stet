@@ -13,6 +13,7 @@ import server/http
 import server/members
 import server/saved_state
 import ./access { Role }
+import ./edition_routes
 import ./item_routes
 import ./school_routes
 import ./staff_routes
@@ -22,6 +23,7 @@ fn add_routes(edit router: http.Router<Text>) {
   staff_routes.add_routes(edit router)
   school_routes.add_routes(edit router)
   item_routes.add_routes(edit router)
+  edition_routes.add_routes(edit router)
   router.health("/healthz", () => true)
 }
 

@@ -2,7 +2,7 @@
 
 import json
 import tasks
-import server/scenarios { TestClient, anonymous, as_user, kill, start }
+import server/scenarios { Reply, TestClient, anonymous, as_user, kill, start }
 
 fn with_server(scene: fn()) {
   scenarios.run(main, settings: ["ADMIN_NAME=root", "ADMIN_PASSWORD=root password"], scene)
@@ -133,5 +133,57 @@ test "when two curators replace the same revision, only one succeeds" with scena
     statuses =
       simulate(only: [], () => tasks.map_index(2, i => admin.put(path, resource(i)).status()))
     expect statuses.sorted() == [200, 409]
+  })
+}
+
+// Editions
+
+// Gulu's lesson on fractions requires a chart, and links to a large film and a short poem.
+fn stock(coordinator: TestClient) {
+  poem = `{"title":"A poem","sharing":"any_school","body":"Rain on the roof."}`
+  expect coordinator.put("/schools/gulu", gulu).status() == 201
+  expect coordinator.put("/items/fractions", fractions).status() == 201
+  expect coordinator.put("/items/chart", resource(5_000)).status() == 201
+  expect coordinator.put("/items/film", resource(900_000)).status() == 201
+  expect coordinator.put("/items/poem", poem).status() == 201
+}
+
+fn assemble(coordinator: TestClient, budget: Int, school: Str = "gulu") -> Reply {
+  coordinator.post(
+    "/editions",
+    json.object().put("school", school).put("budget_bytes", budget).finish(),
+  )
+}
+
+test "each disk gets its own edition, and an unmet minimum is reported" with scenarios {
+  with_server(() => {
+    admin = log_in("root")
+    stock(admin)
+    expect assemble(admin, 1_000_000).int_at("item_count") == 4
+
+    medium = assemble(admin, 10_000)
+    expect medium.int_at("item_count") == 3 and medium.json_at("unmet_minimums") == "[]"
+
+    small = assemble(admin, 1_000)
+    expect small.int_at("item_count") == 1
+    expect small.json_at("unmet_minimums") == `[{"subject":"maths","minimum":1,"included":0}]`
+    expect assemble(admin, 0).int_at("total_bytes") == 0
+    expect assemble(admin, -1).status() == 400
+    expect assemble(admin, 1_000, "lira").text_at("error") == "unknown_school"
+  })
+}
+
+test "a coordinator lists editions, sees what was unavailable, and discards one" with scenarios {
+  with_server(() => {
+    admin = log_in("root")
+    stock(admin)
+    expect admin.delete("/items/chart").status() == 204
+    (first, second) = (assemble(admin, 10_000).text_at("id"), assemble(admin, 0).text_at("id"))
+    expect admin.get("/editions/{first}/unavailable").json_at("items") == `["fractions"]`
+    expect admin.get("/editions?school=gulu").text_at("results.0.id") == second
+    expect admin.get("/editions?school=lira").int_at("results.size") == 0
+
+    expect admin.delete("/editions/{second}").status() == 204
+    expect admin.get("/editions/{second}").status() == 404
   })
 }

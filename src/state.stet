@@ -3,7 +3,9 @@
 import server/saved_state { Tx }
 import server/store
 import ./access { Role }
-import ./item { Draft, Item }
+import ./collection { Collection }
+import ./edition { Assembly, Edition }
+import ./item { Draft, Item, Library }
 import ./names { Slug }
 import ./school { School }
 
@@ -15,6 +17,10 @@ pub type State {
 
   // Every revision of every item, numbered from 1. Old ones stay, since editions refer to them.
   revisions: store.Table<Int, Frozen<Item>> = store.Table(),
+
+  // These two have the same keys.
+  pub readonly editions: store.Table<Text, Edition> = store.Table(),
+  assemblies: store.Table<Text, Frozen<Assembly>> = store.Table(),
 }
 
 pub State is store.Tables
@@ -29,6 +35,10 @@ pub fn State.revision(self, number: Int) -> Frozen<Item> {
 
 pub fn State.item(self, id: Str) -> Frozen<Item>? { @revision(try @items.get(id)) }
 
+pub fn State.library(self) -> Library {
+  Map.of(@items.all().to_list(), ((id, number)) => (copy id, @revision(number)))
+}
+
 pub fn State.save_item(edit self, id: Slug, draft: Draft) -> Frozen<Item> {
   saved = Frozen.of(Item(id, @revisions.size() + 1, draft))
   @revisions.insert(saved.revision, saved)
@@ -38,6 +48,33 @@ pub fn State.save_item(edit self, id: Slug, draft: Draft) -> Frozen<Item> {
 
 pub fn State.remove_item(edit self, id: Str) { @items.remove(id) }
 
+// Editions
+
+pub fn State.assembly(self, edition_id: Str) -> Frozen<Assembly> {
+  @assemblies.get(edition_id) else panic("every edition has an assembly")
+}
+
+// Whether none of the collection's items has been replaced or removed.
+pub fn State.is_current(self, collection: Collection) -> Bool {
+  collection.entries.all(entry => @items.get(entry.id) == entry.revision)
+}
+
+pub fn State.add_edition(
+  edit self,
+  id: Str,
+  school_id: Str,
+  now: Moment,
+  assembly: Frozen<Assembly>,
+) {
+  @editions.insert(id, Edition { school: school_id, assembled_at: now })
+  @assemblies.insert(id, assembly)
+}
+
+pub fn State.remove_edition(edit self, id: Str) {
+  @editions.remove(id)
+  @assemblies.remove(id)
+}
+
 // Rules
 
 pub State is saved_state.Stored {
@@ -45,7 +82,7 @@ pub State is saved_state.Stored {
 
   fn rules(before: State, after: State, edit tx: Tx) {
     // A new table won't compile until it's listed here.
-    State { schools, items, revisions } = after
+    State { schools, items, revisions, editions, assemblies } = after
 
     is_coordinator = tx.role >= Role.coordinator.rank
     tx.guard_rule(
@@ -61,6 +98,20 @@ pub State is saved_state.Stored {
     tx.guard_rule(
       "a saved revision never changes",
       revisions.all_old_rows(before.revisions, _ => false),
+    )
+
+    tx.guard_rule(
+      "only a coordinator adds or removes an edition",
+      editions.all_changes(before.editions, (_, was, now) => {
+        is_coordinator or (was is not none and now is not none)
+      }),
+    )
+
+    tx.guard_rule(
+      "an edition keeps the contents that it was assembled with",
+      assemblies.all_changes(before.assemblies, (id, _, _) => {
+        not (before.editions.has(id) and editions.has(id))
+      }),
     )
   }
 }

@@ -7,7 +7,16 @@ fn example() -> State {
   var state = State {}
   state.schools.put("gulu", School { name: "Gulu" })
   _ = state.save_item("lesson", lesson)
+  add_edition(edit state, "draft")
   state
+}
+
+fn assembled(state: State, budget: Int) -> Frozen<Assembly> {
+  Frozen.of(edition.assemble(state.library(), "gulu", [], budget))
+}
+
+fn add_edition(edit state: State, id: Str) {
+  state.add_edition(id, "gulu", Moment.epoch(), assembled(state, 1_000))
 }
 
 fn is_allowed(role: Role, make_edit: fn(edit State)) -> Bool {
@@ -33,4 +42,16 @@ test "a saved revision never changes" {
   other = Frozen.of(Item("lesson", 1, Draft { ..lesson, body: "Changed" }))
   expect not is_allowed(:admin, state => state.revisions.put(1, other))
   expect not is_allowed(:admin, state => state.revisions.remove(1))
+}
+
+test "only a coordinator adds or removes an edition" {
+  expect is_allowed(:coordinator, state => add_edition(edit state, "new"))
+  expect not is_allowed(:curator, state => add_edition(edit state, "new"))
+  expect is_allowed(:coordinator, state => state.remove_edition("draft"))
+  expect not is_allowed(:curator, state => state.remove_edition("draft"))
+}
+
+test "an edition keeps the contents that it was assembled with" {
+  expect not is_allowed(:admin, state => state.assemblies.put("draft", assembled(state, 0)))
+  expect not is_allowed(:admin, state => state.assemblies.remove("draft"))
 }

@@ -1,0 +1,37 @@
+// An edition: one collection, for one school and one size of disk.
+
+import ./choice
+import ./collection { Collection }
+import ./item { ByteCount, Library }
+import ./school { Minimum }
+
+// The part that changes. It's small, so it's stored apart from the Assembly.
+pub data Edition { school: Text, assembled_at: Moment }
+
+// The part that never changes.
+pub data Assembly {
+  collection: Collection,
+  is_search_complete: Bool,
+
+  // The items that no disk could have taken, because they or something that they require is
+  // missing or not permitted.
+  unavailable: List<Text>,
+}
+
+pub fn assemble(
+  library: Library,
+  school_id: Str,
+  minimums: [Minimum],
+  budget: ByteCount,
+) -> Assembly {
+  chosen = choice.choose(library, school_id, minimums, budget)
+  collection = Collection(library, chosen.ids, school_id, minimums, budget) catch reason {
+    panic("the chosen collection is {reason}")
+  }
+
+  Assembly {
+    collection,
+    is_search_complete: chosen.is_search_complete,
+    unavailable: chosen.unavailable,
+  }
+}

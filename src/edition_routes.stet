@@ -1,0 +1,113 @@
+// The routes by which coordinators assemble and review editions.
+
+import error
+import json { Json }
+import server/http { Created, Reply, Request, Response }
+import server/verbs { Verbs }
+import ./access { Coordinator }
+import ./collection { Shortfall }
+import ./edition
+import ./item { ByteCount }
+import ./listing { Listing }
+import ./names { Slug }
+import ./state { database, State }
+
+pub fn add_routes(edit router: http.Router<Text>) {
+  router.read("GET /editions", list)
+  router.read("GET /editions/:id", show)
+  router.read("GET /editions/:id/unavailable", list_unavailable)
+  router.write("DELETE /editions/:id", discard)
+
+  // A full library whose items nearly all require each other takes seconds, and over 200 MB.
+  router.with(http.Options { time_limit: 120s, cpu: 60s, memory: 1 << 30 }, group => {
+    group.write("POST /editions", assemble)
+  })
+}
+
+data Summary is Json {
+  id: Text,
+  school: Text,
+  assembled_at: Moment,
+  budget_bytes: Int,
+  total_bytes: Int,
+  item_count: Int,
+  unmet_minimums: List<Shortfall>,
+  is_search_complete: Bool,
+}
+
+fn summary_of(state: State, id: Str) -> Summary {
+  found = error.found(state.editions.get(id))
+  assembly = state.assembly(id)
+  Summary {
+    id,
+    school: found.school,
+    assembled_at: found.assembled_at,
+    budget_bytes: assembly.collection.budget,
+    total_bytes: assembly.collection.bytes,
+    item_count: assembly.collection.entries.size,
+    unmet_minimums: assembly.collection.shortfalls,
+    is_search_complete: assembly.is_search_complete,
+  }
+}
+
+data Filter is http.Query { school: Slug? = none }
+
+// The newest comes first.
+fn list(
+  _: Coordinator,
+  request: Request,
+  filter: Filter,
+  wanted: listing.Wanted,
+) -> Listing<Summary> {
+  database.read(request, state => {
+    Listing(state.editions.all().reversed().page(wanted.from, wanted.limit, (id, found) => {
+      if filter.school is some(school) and school != found.school { return none }
+      summary_of(state, id)
+    }))
+  })
+}
+
+fn show(_: Coordinator, request: Request, id: Str) -> Summary {
+  database.read(request, state => summary_of(state, id))
+}
+
+data Unavailable is Json { items: List<Text> }
+
+fn list_unavailable(_: Coordinator, request: Request, id: Str) -> Unavailable {
+  database.read(request, state => {
+    _ = error.found(state.editions.get(id))
+    Unavailable { items: state.assembly(id).unavailable }
+  })
+}
+
+data Order is Json { school: Slug, budget_bytes: ByteCount }
+
+fn assemble(coordinator: Coordinator, request: Request, order: Order) -> Response {
+  // This can take too long for a change, which every other writer would have to wait for.
+  assembly = database.read(request, state => {
+    school = state.schools.get(order.school) else fail error.with_field(
+      error.bad_request("isn't a known school", code: "unknown_school"),
+      "school",
+    )
+
+    Frozen.of(edition.assemble(state.library(), order.school, school.minimums, order.budget_bytes))
+  })
+
+  database.write(request, coordinator.caller, (state, tx) => {
+    if not state.is_current(assembly.collection) {
+      fail error.conflict("a chosen item has just changed, so try again", code: "library_changed")
+    }
+
+    id = tx.new_id()
+    state.add_edition(id, order.school, tx.now, assembly)
+    Created(summary_of(state, id)).respond()
+  })
+}
+
+fn discard(coordinator: Coordinator, request: Request, id: Str) -> Response {
+  database.write(request, coordinator.caller, (state, _) => {
+    _ = error.found(state.editions.get(id))
+    state.remove_edition(id)
+    http.empty(204)
+  })
+}
