@@ -1,8 +1,10 @@
 // Who may do what. Everyone works for one charity, so rows have no owners, and a caller's role is
 // all that counts.
 
+import error
 import server/http
 import server/verbs
+import ./edition { Edition }
 
 // Each role may do all that the ones before it may. An account stores its role's rank.
 pub table Role | rank: Int {
@@ -20,3 +22,21 @@ pub fn Role.of_rank(rank: Int) -> Role {
 pub type Curator = verbs.HasRole<Text, 1>
 pub type Coordinator = verbs.HasRole<Text, 2>
 pub type Admin = http.Staff<Text>
+
+pub fn may_see(role: Role, found: Edition) -> Bool {
+  // Technicians and curators see just what has been released.
+  claim if role is :technician | :curator {
+    result == (found.released_at is not none)
+  } else {
+    result
+  }
+
+  found.released_at is not none or role.rank >= Role.coordinator.rank
+}
+
+// An edition that the caller may not see gets 404, as if it didn't exist.
+pub fn visible_edition(take stored: Edition?, role: Role) -> Edition {
+  found = error.found(stored)
+  if not may_see(role, found) { fail error.not_found() }
+  found
+}

@@ -55,6 +55,8 @@ pub fn Collection.new(
   Collection { budget, bytes, ids, entries, shortfalls: shortfalls(library, ids, minimums) }
 }
 
+pub fn Collection.entry(self, id: Str) -> Entry? { @entries[try @ids.position(id)] }
+
 fn checked_entry(library: Library, ids: Set<Text>, school_id: Str, id: Str) -> Entry {
   it = library.get(id) else fail Unsound.incomplete
   if not it.draft.requires.all(required => ids.has(required)) { fail Unsound.incomplete }

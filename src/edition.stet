@@ -6,7 +6,13 @@ import ./item { ByteCount, Library }
 import ./school { Minimum }
 
 // The part that changes. It's small, so it's stored apart from the Assembly.
-pub data Edition { school: Text, assembled_at: Moment }
+pub data Edition { school: Text, assembled_at: Moment, released_at: Moment? = none }
+
+pub type Status = draft | released
+
+pub fn Edition.status(self) -> Status {
+  if @released_at is none { :draft } else { :released }
+}
 
 // The part that never changes.
 pub data Assembly {

@@ -1,12 +1,12 @@
-// The routes by which coordinators assemble and review editions.
+// The routes by which coordinators assemble, review and release editions.
 
 import error
 import json { Json }
-import server/http { Created, Reply, Request, Response }
+import server/http { Created, Reply, Request, Response, SignedIn }
 import server/verbs { Verbs }
-import ./access { Coordinator }
+import ./access { Coordinator, Role }
 import ./collection { Shortfall }
-import ./edition
+import ./edition { Status }
 import ./item { ByteCount }
 import ./listing { Listing }
 import ./names { Slug }
@@ -16,6 +16,7 @@ pub fn add_routes(edit router: http.Router<Text>) {
   router.read("GET /editions", list)
   router.read("GET /editions/:id", show)
   router.read("GET /editions/:id/unavailable", list_unavailable)
+  router.write("POST /editions/:id/release", release)
   router.write("DELETE /editions/:id", discard)
 
   // A full library whose items nearly all require each other takes seconds, and over 200 MB.
@@ -27,7 +28,9 @@ pub fn add_routes(edit router: http.Router<Text>) {
 data Summary is Json {
   id: Text,
   school: Text,
+  status: Status,
   assembled_at: Moment,
+  released_at: Moment?,
   budget_bytes: Int,
   total_bytes: Int,
   item_count: Int,
@@ -41,7 +44,9 @@ fn summary_of(state: State, id: Str) -> Summary {
   Summary {
     id,
     school: found.school,
+    status: found.status(),
     assembled_at: found.assembled_at,
+    released_at: found.released_at,
     budget_bytes: assembly.collection.budget,
     total_bytes: assembly.collection.bytes,
     item_count: assembly.collection.entries.size,
@@ -54,21 +59,25 @@ data Filter is http.Query { school: Slug? = none }
 
 // The newest comes first.
 fn list(
-  _: Coordinator,
+  caller: SignedIn<Text>,
   request: Request,
   filter: Filter,
   wanted: listing.Wanted,
 ) -> Listing<Summary> {
   database.read(request, state => {
     Listing(state.editions.all().reversed().page(wanted.from, wanted.limit, (id, found) => {
+      if not access.may_see(Role.of_rank(caller.role), found) { return none }
       if filter.school is some(school) and school != found.school { return none }
       summary_of(state, id)
     }))
   })
 }
 
-fn show(_: Coordinator, request: Request, id: Str) -> Summary {
-  database.read(request, state => summary_of(state, id))
+fn show(caller: SignedIn<Text>, request: Request, id: Str) -> Summary {
+  database.read(request, state => {
+    _ = access.visible_edition(state.editions.get(id), Role.of_rank(caller.role))
+    summary_of(state, id)
+  })
 }
 
 data Unavailable is Json { items: List<Text> }
@@ -104,9 +113,23 @@ fn assemble(coordinator: Coordinator, request: Request, order: Order) -> Respons
   })
 }
 
+fn release(coordinator: Coordinator, request: Request, id: Str) -> Response {
+  database.write(request, coordinator.caller, (state, tx) => {
+    match error.found(state.editions.get(id)).status() {
+      :draft => state.release_edition(id, tx.now)
+      :released => {}
+    }
+
+    http.json_of(200, summary_of(state, id))
+  })
+}
+
 fn discard(coordinator: Coordinator, request: Request, id: Str) -> Response {
   database.write(request, coordinator.caller, (state, _) => {
-    _ = error.found(state.editions.get(id))
+    if error.found(state.editions.get(id)).released_at is not none {
+      fail error.conflict("a released edition is kept", code: "already_released")
+    }
+
     state.remove_edition(id)
     http.empty(204)
   })

@@ -15,6 +15,7 @@ import server/saved_state
 import ./access { Role }
 import ./edition_routes
 import ./item_routes
+import ./loading_routes
 import ./school_routes
 import ./staff_routes
 import ./state { database }
@@ -24,6 +25,7 @@ fn add_routes(edit router: http.Router<Text>) {
   school_routes.add_routes(edit router)
   item_routes.add_routes(edit router)
   edition_routes.add_routes(edit router)
+  loading_routes.add_routes(edit router)
   router.health("/healthz", () => true)
 }
 

@@ -187,3 +187,100 @@ test "a coordinator lists editions, sees what was unavailable, and discards one"
     expect admin.get("/editions/{second}").status() == 404
   })
 }
+
+// Releasing and loading
+
+// Returns the path of a new released edition.
+fn released(coordinator: TestClient, budget: Int, school: Str = "gulu") -> Text {
+  path = "/editions/{assemble(coordinator, budget, school).text_at("id")}"
+  expect coordinator.post("{path}/release", "").text_at("status") == "released"
+  path
+}
+
+test "a technician gets an edition only once a coordinator has released it" with scenarios {
+  with_server(() => {
+    admin = log_in("root")
+    (coordinator, technician) =
+      (hire(admin, "okello", "coordinator"), hire(admin, "tendo", "technician"))
+    stock(coordinator)
+    path = "/editions/{assemble(coordinator, 10_000).text_at("id")}"
+    reads = ["", "/contents", "/pages/item-poem.html"].map(part => "{path}{part}")
+    expect reads.all(read => coordinator.get(read).status() == 200)
+    expect reads.all(read => technician.get(read).status() == 404)
+    expect technician.get("/editions").int_at("results.size") == 0
+    expect technician.post("{path}/release", "").status() == 403
+
+    release = coordinator.post("{path}/release", "")
+    expect reads.all(read => technician.get(read).status() == 200)
+    expect technician.get("/editions").int_at("results.size") == 1
+    expect coordinator.post("{path}/release", "").body == release.body
+    expect coordinator.delete(path).status() == 409
+  })
+}
+
+test "what a technician fetches adds up to the total, and has no dead links" with scenarios {
+  with_server(() => {
+    admin = log_in("root")
+    stock(admin)
+    path = released(admin, 10_000)
+    contents = admin.get("{path}/contents")
+    expect contents.json_at("items.0.file")
+      == `{"path":"files/item-chart.pdf","bytes":5000,"source":"shelf 1"}`
+
+    var total = 5_000
+    for at in 0..contents.int_at("items.size") {
+      size = admin.get("{path}/pages/{contents.text_at("items.{at}.page.path")}").bytes().size
+      expect size == contents.int_at("items.{at}.page.bytes")
+      total += size
+    }
+
+    expect total == contents.int_at("total_bytes") and total <= 10_000
+
+    lesson = admin.get("{path}/pages/item-fractions.html").body
+    expect lesson.contains(`Watch the film, then read <a href="item-poem.html">a poem</a>.`)
+    expect lesson.contains(`<a href="item-chart.html">chart</a>`)
+    expect admin.get("{path}/pages/item-film.html").status() == 404
+    expect admin.get("{path}/pages/poem").status() == 404
+  })
+}
+
+fn replace_item(curator: TestClient, id: Str, draft: Str) -> Reply {
+  curator.put("/items/{id}?replaces={curator.get("/items/{id}").int_at("revision")}", draft)
+}
+
+test "later edits and a crash leave a released edition as it was" with scenarios {
+  with_server(() => {
+    admin = log_in("root")
+    stock(admin)
+    path = released(admin, 10_000)
+    reads = ["", "/contents", "/pages/item-fractions.html"].map(part => "{path}{part}")
+    before = reads.map(read => admin.get(read).body)
+
+    expect replace_item(admin, "chart", resource(999_999)).status() == 200
+    expect replace_item(admin, "fractions", fractions.replace("Watch", "See")).status() == 200
+    expect admin.put("/schools/gulu", `{"name":"Gulu"}`).status() == 200
+    kill()
+    start([])
+    expect reads.map(read => admin.get(read).body) == before
+  })
+}
+
+fn assemble_and_release(coordinator: TestClient) -> Bool {
+  assembled = assemble(coordinator.with_header("idempotency-key", "first"), 10_000)
+  assembled.end is :status(201)
+    and coordinator.post("/editions/{assembled.text_at("id")}/release", "").end is :status(200)
+}
+
+test "whatever fails, an acknowledged release is kept, and a retry makes no second edition"
+    with scenarios {
+  with_server(() => {
+    admin = log_in("root")
+    stock(admin)
+    if simulate(() => assemble_and_release(admin)) {
+      expect admin.get("/editions").text_at("results.0.status") == "released"
+    }
+
+    expect assemble_and_release(admin)
+    expect admin.get("/editions").int_at("results.size") == 1
+  })
+}

@@ -17,6 +17,8 @@ pub data BadLink { line_number: Int }
 // have a name that Windows refuses.
 pub fn path_of(id: Str) -> Text { "item-{id}.html" }
 
+pub fn id_in(path: Str) -> Str? { (try path.strip_prefix("item-")).strip_suffix(".html") }
+
 // Laying out
 
 // Each line of `body` is a paragraph, or a heading if it begins with "# ". `[[id]]` and

@@ -70,6 +70,10 @@ pub fn State.add_edition(
   @assemblies.insert(id, assembly)
 }
 
+pub fn State.release_edition(edit self, id: Str, now: Moment) {
+  if not @editions.update(id, found => { found.released_at = now }) { panic("the edition exists") }
+}
+
 pub fn State.remove_edition(edit self, id: Str) {
   @editions.remove(id)
   @assemblies.remove(id)
@@ -104,6 +108,23 @@ pub State is saved_state.Stored {
       "only a coordinator adds or removes an edition",
       editions.all_changes(before.editions, (_, was, now) => {
         is_coordinator or (was is not none and now is not none)
+      }),
+    )
+
+    tx.guard_rule(
+      "only a coordinator releases an edition",
+      editions.all_new_values(
+        before.editions,
+        it => it.released_at,
+        at => at is none or is_coordinator,
+      ),
+    )
+
+    tx.guard_rule(
+      "a released edition stays released, and for the same school",
+      editions.all_changes(before.editions, (_, was, now) => {
+        was?.released_at is none
+          or (now?.released_at == was?.released_at and now?.school == was?.school)
       }),
     )
 

@@ -8,6 +8,8 @@ fn example() -> State {
   state.schools.put("gulu", School { name: "Gulu" })
   _ = state.save_item("lesson", lesson)
   add_edition(edit state, "draft")
+  add_edition(edit state, "released")
+  state.release_edition("released", Moment.epoch())
   state
 }
 
@@ -54,4 +56,20 @@ test "only a coordinator adds or removes an edition" {
 test "an edition keeps the contents that it was assembled with" {
   expect not is_allowed(:admin, state => state.assemblies.put("draft", assembled(state, 0)))
   expect not is_allowed(:admin, state => state.assemblies.remove("draft"))
+}
+
+test "only a coordinator releases an edition" {
+  expect is_allowed(:coordinator, state => state.release_edition("draft", Moment.epoch()))
+  expect not is_allowed(:curator, state => state.release_edition("draft", Moment.epoch()))
+}
+
+test "a released edition stays released, and for the same school" {
+  expect not is_allowed(:admin, state => state.remove_edition("released"))
+  expect not is_allowed(:admin, state => {
+    _ = state.editions.update("released", it => { it.released_at = none })
+  })
+
+  expect not is_allowed(:admin, state => {
+    _ = state.editions.update("released", it => { it.school = "lira" })
+  })
 }
