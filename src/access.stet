@@ -40,3 +40,15 @@ pub fn visible_edition(take stored: Edition?, role: Role) -> Edition {
   if not may_see(role, found) { fail error.not_found() }
   found
 }
+
+// Fails unless the caller may have the edition's contents list and pages.
+pub fn permit_copying(stored: Edition?, role: Role) {
+  claim succeeds
+    == (stored is some(it)
+      and it.recalled_for is none
+      and (it.released_at is not none or role is :coordinator | :admin))
+
+  if visible_edition(stored, role).status() is :recalled {
+    fail error.new(410, "permission to copy one of its items was withdrawn", code: "recalled")
+  }
+}

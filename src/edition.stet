@@ -6,12 +6,26 @@ import ./item { ByteCount, Library }
 import ./school { Minimum }
 
 // The part that changes. It's small, so it's stored apart from the Assembly.
-pub data Edition { school: Text, assembled_at: Moment, released_at: Moment? = none }
+pub data Edition {
+  school: Text,
+  assembled_at: Moment,
+  released_at: Moment? = none,
 
-pub type Status = draft | released
+  // The item whose permission was withdrawn. That's final, since a permission that's given again
+  // may be for a rewritten item, and not for the revision that's in this edition.
+  recalled_for: Text? = none,
+}
+
+pub type Status = draft | released | recalled
 
 pub fn Edition.status(self) -> Status {
-  if @released_at is none { :draft } else { :released }
+  if @recalled_for is not none {
+    :recalled
+  } else if @released_at is not none {
+    :released
+  } else {
+    :draft
+  }
 }
 
 // The part that never changes.

@@ -31,6 +31,7 @@ data Summary is Json {
   status: Status,
   assembled_at: Moment,
   released_at: Moment?,
+  recalled_for: Text?,
   budget_bytes: Int,
   total_bytes: Int,
   item_count: Int,
@@ -47,6 +48,7 @@ fn summary_of(state: State, id: Str) -> Summary {
     status: found.status(),
     assembled_at: found.assembled_at,
     released_at: found.released_at,
+    recalled_for: found.recalled_for,
     budget_bytes: assembly.collection.budget,
     total_bytes: assembly.collection.bytes,
     item_count: assembly.collection.entries.size,
@@ -118,6 +120,8 @@ fn release(coordinator: Coordinator, request: Request, id: Str) -> Response {
     match error.found(state.editions.get(id)).status() {
       :draft => state.release_edition(id, tx.now)
       :released => {}
+      :recalled =>
+        fail error.conflict("it has been recalled, so assemble another", code: "recalled")
     }
 
     http.json_of(200, summary_of(state, id))

@@ -72,6 +72,12 @@ fn save(curator: Curator, request: Request, id: Slug, base: Base, draft: Draft) 
 fn remove(curator: Curator, request: Request, id: Slug) -> Response {
   database.write(request, curator.caller, (state, _) => {
     if not state.items.has(id) { fail error.not_found() }
+
+    // Removing it would have to recall them, which is too much to do by accident.
+    if not state.editions_with(id).is_empty() {
+      fail error.conflict("an edition has this item, so withdraw its sharing first", code: "in_use")
+    }
+
     state.remove_item(id)
     http.empty(204)
   })

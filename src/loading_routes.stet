@@ -17,7 +17,7 @@ pub fn add_routes(edit router: http.Router<Text>) {
 }
 
 fn assembly_for(state: State, caller: SignedIn<Text>, id: Str) -> Frozen<Assembly> {
-  _ = access.visible_edition(state.editions.get(id), Role.of_rank(caller.role))
+  access.permit_copying(state.editions.get(id), Role.of_rank(caller.role))
   state.assembly(id)
 }
 

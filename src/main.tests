@@ -284,3 +284,57 @@ test "whatever fails, an acknowledged release is kept, and a retry makes no seco
     expect admin.get("/editions").int_at("results.size") == 1
   })
 }
+
+// Withdrawing a permission
+
+fn chart_for(sharing: Str) -> Text { resource(5_000).replace(`"any_school"`, sharing) }
+
+test "withdrawing a permission recalls just the editions that relied on it, for good"
+    with scenarios {
+  with_server(() => {
+    admin = log_in("root")
+    technician = hire(admin, "tendo", "technician")
+    stock(admin)
+    expect admin.put("/schools/lira", `{"name":"Lira"}`).status() == 201
+    (with_chart, without_chart) = (released(admin, 10_000), released(admin, 1_000))
+    for_lira = released(admin, 10_000, "lira")
+    draft = "/editions/{assemble(admin, 10_000).text_at("id")}"
+
+    expect admin.delete("/items/chart").text_at("error") == "in_use"
+    expect replace_item(admin, "chart", chart_for(`{"schools":["lira"]}`)).status() == 200
+    expect technician.get(with_chart).text_at("recalled_for") == "chart"
+    expect technician.get("{without_chart}/contents").status() == 200
+    expect technician.get("{for_lira}/contents").status() == 200
+    expect assemble(admin, 10_000).int_at("item_count") == 1
+
+    expect replace_item(admin, "chart", chart_for(`"any_school"`)).status() == 200
+    expect technician.get("{with_chart}/contents").status() == 410
+    expect admin.get("{with_chart}/pages/item-poem.html").status() == 410
+    expect admin.post("{draft}/release", "").text_at("error") == "recalled"
+    expect technician.get(draft).status() == 404
+  })
+}
+
+test "a withdrawal that races an assembly and a release leaves nothing to copy it from"
+    with scenarios {
+  with_server(() => {
+    admin = log_in("root")
+    stock(admin)
+    draft = "/editions/{assemble(admin, 10_000).text_at("id")}"
+    chart = "/items/chart?replaces={admin.get("/items/chart").int_at("revision")}"
+    replies = simulate(only: [], () => tasks.map_index(3, turn => match turn {
+      0 => assemble(admin, 10_000)
+      1 => admin.put(chart, chart_for(`"nobody"`))
+      else => admin.post("{draft}/release", "")
+    }))
+
+    expect replies[0].status() == 201 or replies[0].text_at("error") == "library_changed"
+    expect replies[1].status() == 200
+    expect replies[2].status() == 200 or replies[2].text_at("error") == "recalled"
+    editions = admin.get("/editions")
+    for at in 0..editions.int_at("results.size") {
+      id = editions.text_at("results.{at}.id")
+      expect not admin.get("/editions/{id}/contents").contains("chart")
+    }
+  })
+}

@@ -39,10 +39,18 @@ pub fn State.library(self) -> Library {
   Map.of(@items.all().to_list(), ((id, number)) => (copy id, @revision(number)))
 }
 
+// Recalls each edition that has the item, and whose school may no longer copy it.
 pub fn State.save_item(edit self, id: Slug, draft: Draft) -> Frozen<Item> {
   saved = Frozen.of(Item(id, @revisions.size() + 1, draft))
   @revisions.insert(saved.revision, saved)
   @items.put(id, saved.revision)
+
+  for (edition_id, found) in @editions_with(id) {
+    if not draft.sharing.allows(found.school) {
+      @editions.put(edition_id, Edition { ..found, recalled_for: id })
+    }
+  }
+
   saved
 }
 
@@ -52,6 +60,13 @@ pub fn State.remove_item(edit self, id: Str) { @items.remove(id) }
 
 pub fn State.assembly(self, edition_id: Str) -> Frozen<Assembly> {
   @assemblies.get(edition_id) else panic("every edition has an assembly")
+}
+
+// The editions that have this item, and haven't been recalled.
+pub fn State.editions_with(self, item_id: Str) -> List<(Text, Edition)> {
+  @editions.all().to_list().filter(((id, found)) => {
+    found.recalled_for is none and @assembly(id).collection.ids.has(item_id)
+  })
 }
 
 // Whether none of the collection's items has been replaced or removed.
@@ -80,6 +95,10 @@ pub fn State.remove_edition(edit self, id: Str) {
 }
 
 // Rules
+
+fn State.may_copy(self, item_id: Str, school_id: Str) -> Bool {
+  @item(item_id) is some(found) and found.draft.sharing.allows(school_id)
+}
 
 pub State is saved_state.Stored {
   keeps_members = true
@@ -126,6 +145,28 @@ pub State is saved_state.Stored {
         was?.released_at is none
           or (now?.released_at == was?.released_at and now?.school == was?.school)
       }),
+    )
+
+    tx.guard_rule("a recall is final", editions.all_changes(before.editions, (_, was, now) => {
+      was?.recalled_for is none or now is none or now == was
+    }))
+
+    // This can be broken by changing an edition, or by changing an item.
+    editions_permitted = editions.all_changes(before.editions, (id, _, now) => {
+      if now is some(found) and found.recalled_for is none {
+        after.assembly(id).collection.ids.all(item_id => after.may_copy(item_id, found.school))
+      } else {
+        true
+      }
+    })
+
+    items_permitted = items.all_changes(before.items, (id, _, _) => {
+      after.editions_with(id).all(((_, found)) => after.may_copy(id, found.school))
+    })
+
+    tx.guard_rule(
+      "an edition is recalled unless its school may copy all of it",
+      editions_permitted and items_permitted,
     )
 
     tx.guard_rule(

@@ -10,6 +10,10 @@ fn example() -> State {
   add_edition(edit state, "draft")
   add_edition(edit state, "released")
   state.release_edition("released", Moment.epoch())
+  _ = state.save_item("withdrawn", lesson)
+  add_edition(edit state, "recalled")
+  _ = state.save_item("withdrawn", Draft { ..lesson, sharing: :nobody })
+  _ = state.save_item("withdrawn", lesson)
   state
 }
 
@@ -37,7 +41,7 @@ test "only a coordinator changes a school" {
 test "only a curator changes an item" {
   expect is_allowed(:curator, state => { _ = state.save_item("lesson", lesson) })
   expect not is_allowed(:technician, state => { _ = state.save_item("lesson", lesson) })
-  expect not is_allowed(:technician, state => state.remove_item("lesson"))
+  expect not is_allowed(:technician, state => state.remove_item("withdrawn"))
 }
 
 test "a saved revision never changes" {
@@ -71,5 +75,29 @@ test "a released edition stays released, and for the same school" {
 
   expect not is_allowed(:admin, state => {
     _ = state.editions.update("released", it => { it.school = "lira" })
+  })
+}
+
+test "a recall is final" {
+  expect example().editions.get("recalled")?.recalled_for == "withdrawn"
+  expect not is_allowed(:admin, state => state.release_edition("recalled", Moment.epoch()))
+  expect not is_allowed(:admin, state => {
+    _ = state.editions.update("recalled", it => { it.recalled_for = none })
+  })
+}
+
+test "an edition is recalled unless its school may copy all of it" {
+  private = Draft { ..lesson, sharing: :schools(["lira"]) }
+  expect is_allowed(:curator, state => { _ = state.save_item("lesson", private) })
+  expect not is_allowed(:curator, state => state.remove_item("lesson"))
+  expect not is_allowed(:curator, state => {
+    state.revisions.insert(99, Frozen.of(Item("lesson", 99, private)))
+    state.items.put("lesson", 99)
+  })
+
+  expect not is_allowed(:admin, state => {
+    _ = state.save_item("private", private)
+    for_lira = Frozen.of(edition.assemble(state.library(), "lira", [], 1_000))
+    state.add_edition("new", "gulu", Moment.epoch(), for_lira)
   })
 }
