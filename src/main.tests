@@ -2,6 +2,8 @@
 
 import json
 import tasks
+import server/access_test { Customer }
+import server/request_search
 import server/scenarios { Reply, TestClient, anonymous, as_user, kill, start }
 
 fn with_server(scene: fn()) {
@@ -337,4 +339,45 @@ test "a withdrawal that races an assembly and a release leaves nothing to copy i
       expect not admin.get("/editions/{id}/contents").contains("chart")
     }
   })
+}
+
+// Every route, including any that's added later
+
+fn set_up_staff(name: Str) -> Customer {
+  admin = log_in("root")
+  coordinator = hire(admin, "{name}-coordinator", "coordinator")
+  curator = hire(admin, "{name}-curator", "curator")
+  technician = hire(admin, "{name}-technician", "technician")
+  spare = admin.post("/staff", new_account("{name}-spare", "technician")).text_at("id")
+  expect admin.delete("/staff/{spare}").status() == 204
+
+  expect coordinator.put("/schools/{name}", gulu).status() == 201
+  expect curator.put("/items/{name}-chart", resource(5_000)).status() == 201
+  expect curator.put("/items/{name}-film", resource(900_000)).status() == 201
+  path = released(coordinator, 20_000, name)
+  expect technician.get("{path}/pages/item-{name}-chart.html").status() == 200
+  expect assemble(coordinator, 20_000, name).status() == 201
+
+  Customer {
+    people: [admin, coordinator, curator, technician],
+    refused: [
+      (coordinator, "/staff/*"),
+      (curator, "/staff/*"),
+      (curator, "POST PUT DELETE /* except /items/* /login /logout /password"),
+      (curator, "/editions/:id/unavailable"),
+      (technician, "/staff/*"),
+      (technician, "/items/*"),
+      (technician, "POST PUT DELETE /* except /login /logout /password"),
+      (technician, "/editions/:id/unavailable"),
+    ],
+  }
+}
+
+test "each route refuses strangers, and the roles that it isn't for" with scenarios {
+  set_time_limit(5m)
+  access_test.run(with_server, set_up_staff, [:shared("/*")])
+}
+
+test "no sequence of requests breaks a rule" (seed: request_search.Seed) with scenarios {
+  request_search.run(with_server, seed, set_up_staff)
 }
