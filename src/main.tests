@@ -349,6 +349,9 @@ fn set_up_staff(name: Str) -> Customer {
   curator = hire(admin, "{name}-curator", "curator")
   technician = hire(admin, "{name}-technician", "technician")
   spare = admin.post("/staff", new_account("{name}-spare", "technician")).text_at("id")
+  passwords =
+    json.object().put("old_password", "{name}-spare password").put("password", "a new password")
+  expect log_in("{name}-spare").post("/password", passwords.finish()).status() == 200
   expect admin.delete("/staff/{spare}").status() == 204
 
   expect coordinator.put("/schools/{name}", gulu).status() == 201

@@ -1,0 +1,160 @@
+#!/usr/bin/env python3
+"""Runs the built server on a full library, and checks a whole edition as a technician fetches it."""
+import http.client
+import json
+import os
+import random
+import re
+import subprocess
+import threading
+import time
+from concurrent.futures import ThreadPoolExecutor
+
+ITEMS = 10_000
+SUBJECTS = [f"subject-{n}" for n in range(50)]
+LOGIN = {"name": "root", "password": "a long password"}
+
+local = threading.local()
+token = None
+
+
+def start(data):
+    env = dict(os.environ, DATA=data, ADMIN_NAME=LOGIN["name"], ADMIN_PASSWORD=LOGIN["password"])
+    server = subprocess.Popen([os.environ["PROGRAM"]], env=env, stdout=subprocess.PIPE,
+                              stderr=open("server.log", "a"))
+    assert server.stdout.readline(), "the server didn't start"
+    local.__dict__.clear()
+    return server
+
+
+def call(method, path, body=None, status=200):
+    if not hasattr(local, "connection"):
+        local.connection = http.client.HTTPConnection("127.0.0.1", int(os.environ["PORT"]))
+    headers = {"content-type": "application/json"}
+    if token:
+        headers["authorization"] = f"Bearer {token}"
+    local.connection.request(method, path, body and json.dumps(body).encode(), headers)
+    reply = local.connection.getresponse()
+    data = reply.read()
+    assert reply.status == status, (method, path, reply.status, data[:300])
+    return json.loads(data) if "json" in reply.getheader("content-type", "") else data
+
+
+def in_parallel(function, inputs):
+    with ThreadPoolExecutor(16) as pool:
+        return list(pool.map(function, inputs))
+
+
+def assemble(budget):
+    began = time.monotonic()
+    edition = call("POST", "/editions", {"school": "gulu", "budget_bytes": budget}, 201)
+    print(f"{budget:,} bytes: {edition['item_count']} items, {len(edition['unmet_minimums'])} unmet,",
+          f"complete: {edition['is_search_complete']}, {time.monotonic() - began:.1f} s")
+    return edition
+
+
+def check(edition, drafts, minimums):
+    """Checks an edition against the spec, using only what was sent and what's fetched."""
+    path = f"/editions/{edition['id']}"
+    entries = call("GET", f"{path}/contents")["items"]
+    pages = in_parallel(lambda entry: call("GET", f"{path}/pages/{entry['page']['path']}"), entries)
+    included = {entry["id"] for entry in entries}
+    on_disk = {entry[part]["path"] for entry in entries for part in ("page", "file") if part in entry}
+
+    file_bytes = sum(drafts[id]["file"]["bytes"] for id in included if "file" in drafts[id])
+    assert file_bytes + sum(map(len, pages)) == edition["total_bytes"] <= edition["budget_bytes"]
+    for entry, page in zip(entries, pages):
+        draft = drafts[entry["id"]]
+        assert draft["sharing"] != "nobody" and included.issuperset(draft["requires"])
+        links = set(re.findall(r'<a href="(.*?)">', page.decode()))
+        wanted = included.intersection(re.findall(r"\[\[(.*?)\]\]", draft["body"]) + draft["requires"])
+        assert {f"item-{id}.html" for id in wanted} <= links <= on_disk
+
+    unmet = []
+    for minimum in minimums:
+        count = sum(minimum["subject"] in drafts[id]["subjects"] for id in included)
+        if count < minimum["items"]:
+            unmet.append({"subject": minimum["subject"], "minimum": minimum["items"], "included": count})
+    assert edition["unmet_minimums"] == unmet
+
+
+def ordinary_library():
+    """Lessons that share a textbook with their neighbors, and the largest draft that's allowed."""
+    rng = random.Random(1)
+    drafts = {}
+    for n in range(ITEMS - 1):
+        draft = {"title": f"Item {n}", "sharing": "nobody" if n % 97 == 96 else "any_school",
+                 "priority": rng.randrange(101), "subjects": [], "requires": [], "body": ""}
+        if n % 10 == 0:
+            draft["file"] = {"source": f"books/{n}", "extension": "pdf", "bytes": rng.randrange(10**6, 10**8)}
+        else:
+            draft["subjects"] = rng.sample(SUBJECTS, rng.randint(1, 2))
+            draft["requires"] = [str(n - n % 10)]
+            draft["body"] = "".join(f"{'Omusomo ŋ <&> ' * 20}[[{rng.randrange(ITEMS)}]]\n" for _ in range(5))
+        drafts[str(n)] = draft
+
+    drafts["x" * 64] = {
+        "title": "\x01" * 300, "priority": 100, "body": "[[1]]" * 20_000, "subjects": SUBJECTS[:10],
+        "sharing": {"schools": ["gulu"] + [f"{n:064}" for n in range(999)]},
+        "requires": [str(n) for n in range(101) if n != 96],
+        "file": {"source": "s" * 1000, "extension": "e" * 10, "bytes": 10**9},
+    }
+    return drafts
+
+
+def load(drafts, minimums):
+    global token
+    token = None
+    token = call("POST", "/login", LOGIN)["token"]
+    call("PUT", "/schools/gulu", {"name": "Gulu", "minimums": minimums}, 201)
+    in_parallel(lambda id: call("PUT", f"/items/{id}", drafts[id], 201), drafts)
+
+
+def test_ordinary_library():
+    drafts = ordinary_library()
+    minimums = [{"subject": subject, "items": 20} for subject in SUBJECTS]
+    server = start("ordinary")
+    try:
+        load(drafts, minimums)
+        assert call("PUT", "/items/more", drafts["1"], 409)["error"] == "library_full"
+        assert len(call("GET", "/items?limit=1000")["results"]) == 1000
+
+        small, medium, large = map(assemble, [200 * 10**6, 2 * 10**9, 10**13])
+        assert small["unmet_minimums"] and not medium["unmet_minimums"]
+        for edition in small, medium, large:
+            call("POST", f"/editions/{edition['id']}/release")
+
+        server.kill()
+        server.wait()
+        server = start("ordinary")
+        for edition in small, medium, large:
+            check(edition, drafts, minimums)
+
+        server.terminate()
+        assert server.wait() == 0
+    finally:
+        server.kill()
+
+
+def test_tangled_library():
+    """The most work for the search: every item has 10 subjects, and needs all the items before it."""
+    rng = random.Random(2)
+    drafts = {
+        str(n): {"title": "T", "sharing": "any_school", "body": "", "subjects": rng.sample(SUBJECTS, 10),
+                 "requires": [str(earlier) for earlier in range(max(0, n - 100), n)]}
+        for n in range(ITEMS)
+    }
+    minimums = [{"subject": subject, "items": rng.randint(1, 2000)} for subject in SUBJECTS]
+    server = start("tangled")
+    try:
+        load(drafts, minimums)
+        whole = assemble(10**13)
+        assert whole["item_count"] == ITEMS
+        check(assemble(whole["total_bytes"] // 2), drafts, minimums)
+    finally:
+        server.kill()
+
+
+if __name__ == "__main__":
+    test_ordinary_library()
+    test_tangled_library()
