@@ -68,7 +68,7 @@ fn checked_entry(library: Library, ids: Set<Text>, school_id: Str, id: Str) -> E
 fn shortfalls(library: Library, ids: Set<Text>, minimums: [Minimum]) -> List<Shortfall> {
   // Every unmet minimum is reported, and nothing else is.
   claim every minimum in minimums {
-    if count_on(library, ids, minimum.subject) < minimum.items {
+    if items_about(library, ids, minimum.subject) < minimum.items {
       any it in result {
         it.subject == minimum.subject and it.minimum == minimum.items
       }
@@ -76,7 +76,7 @@ fn shortfalls(library: Library, ids: Set<Text>, minimums: [Minimum]) -> List<Sho
   }
 
   claim every it in result {
-    it.included == count_on(library, ids, it.subject)
+    it.included == items_about(library, ids, it.subject)
       and it.included < it.minimum
       and any minimum in minimums {
         it.subject == minimum.subject and it.minimum == minimum.items
@@ -92,4 +92,8 @@ fn shortfalls(library: Library, ids: Set<Text>, minimums: [Minimum]) -> List<Sho
 
 fn count_on(library: Library, ids: Set<Text>, subject: Str) -> Int {
   ids.count(id => library.get(id) is some(it) and it.draft.subjects.any(each => each == subject))
+}
+
+spec fn items_about(library: Library, ids: Set<Text>, subject: Str) -> Int {
+  ids.count(id => library.get(id) is some(it) and any own in it.draft.subjects { own == subject })
 }

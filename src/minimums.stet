@@ -9,7 +9,7 @@ import ./candidates { Candidate, Candidates }
 import ./school { Minimum }
 import ./selection { Selection }
 
-// A search of this many steps takes about a tenth of a second. Counting steps, and not time, gives
+// A search of this many steps takes under a tenth of a second. Counting steps, and not time, gives
 // the same edition on any machine.
 pub const max_steps = 30_000_000
 

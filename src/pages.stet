@@ -110,8 +110,10 @@ pub fn Page.full_size(self) -> Int { @pieces.sum(piece => piece.full_size()) }
 
 fn Piece.rewritten(self, included: Set<Text>) -> Text {
   claim result.size == @size(included)
+  claim if self is :fixed(html) { result == html }
   claim if self is :link(target, label) {
-    result == if included.has(target) { "<a href=\"{path_of(target)}\">{label}</a>" } else { label }
+    result
+      == if included.has(target) { "<a href=\"item-{target}.html\">{label}</a>" } else { label }
   }
 
   match self {

@@ -47,7 +47,7 @@ pub fn State.save_item(edit self, id: Slug, draft: Draft) -> Frozen<Item> {
 
   for (edition_id, found) in @editions_with(id) {
     if not draft.sharing.allows(found.school) {
-      @editions.put(edition_id, Edition { ..found, recalled_for: id })
+      @update_edition(edition_id, it => { it.recalled_for = id })
     }
   }
 
@@ -86,7 +86,11 @@ pub fn State.add_edition(
 }
 
 pub fn State.release_edition(edit self, id: Str, now: Moment) {
-  if not @editions.update(id, found => { found.released_at = now }) { panic("the edition exists") }
+  @update_edition(id, it => { it.released_at = now })
+}
+
+fn State.update_edition(edit self, id: Str, change: fn(edit Edition)) {
+  if not @editions.update(id, change) { panic("the caller has found the edition") }
 }
 
 pub fn State.remove_edition(edit self, id: Str) {
@@ -118,10 +122,11 @@ pub State is saved_state.Stored {
       items.all_changes(before.items, (_, _, _) => tx.role >= Role.curator.rank),
     )
 
-    tx.guard_rule(
+    revisions_fixed = tx.keeps_rule(
       "a saved revision never changes",
       revisions.all_old_rows(before.revisions, _ => false),
     )
+    proved require revisions_fixed
 
     tx.guard_rule(
       "only a coordinator adds or removes an edition",
@@ -139,13 +144,14 @@ pub State is saved_state.Stored {
       ),
     )
 
-    tx.guard_rule(
+    stays_released = tx.keeps_rule(
       "a released edition stays released, and for the same school",
       editions.all_changes(before.editions, (_, was, now) => {
         was?.released_at is none
           or (now?.released_at == was?.released_at and now?.school == was?.school)
       }),
     )
+    proved require stays_released
 
     tx.guard_rule("a recall is final", editions.all_changes(before.editions, (_, was, now) => {
       was?.recalled_for is none or now is none or now == was
@@ -169,11 +175,12 @@ pub State is saved_state.Stored {
       editions_permitted and items_permitted,
     )
 
-    tx.guard_rule(
+    contents_fixed = tx.keeps_rule(
       "an edition keeps the contents that it was assembled with",
       assemblies.all_changes(before.assemblies, (id, _, _) => {
         not (before.editions.has(id) and editions.has(id))
       }),
     )
+    proved require contents_fixed
   }
 }
