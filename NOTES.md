@@ -19,3 +19,35 @@ The spec is silent on these. Each has the answer that the program gives today.
 4. No page has a dead link. A link to omitted material is plain text, and the others still work.
 5. Subject minimums come before priority, and every one that's unmet is reported.
 6. Technicians get only what a coordinator has released, and it never changes afterward.
+
+## Other rules
+Choosing
+- Minimums are met with lessons that take little room. Priority only breaks ties among those.
+- A minimum that can't be met still gets as many items as fit, cheapest first, after the minimums that
+  can be met and before priority.
+- The search for a way to meet the minimums has a limit on its work. If it reaches that, the edition
+  has `is_search_complete: false`, and an unmet minimum might have been possible.
+- Equal priorities go in order of id. A lesson that doesn't fit is skipped, and smaller ones still go in.
+- Any item may be added by its own priority, even one that's meant only as an attachment.
+- Items may require each other, and then go in together.
+- An item may require or link to one that doesn't exist yet. Until it does, the item stays out, or the
+  link is plain text.
+
+Sizes
+- Every item has a page, which counts toward the budget along with its file.
+- An item is chosen by its size with all its links working. A link that becomes plain text saves 25
+  bytes and the length of its id, so `total_bytes` is exact, but that saving isn't spent on more items.
+- The contents list and the file system's overhead aren't counted, so leave room for them.
+
+Changes
+- An edition is a snapshot. Later edits to items and schools don't reach it, except by a recall.
+- A recalled edition's summary names the item in `recalled_for`. Its contents and pages get 410.
+- An item can't be removed while an edition that hasn't been recalled has it.
+- If a chosen item is edited during assembly, the request gets 409 `library_changed`. Send it again.
+- Old revisions are kept for good, even of an item that's removed.
+- An admin chooses each account's first password, and admins are added only by the server's settings.
+
+Limits
+- Ids and subjects are 1 to 64 lower-case letters, digits or hyphens. A title or a name has 300 bytes.
+- The library holds 10,000 items. Each has at most 100,000 bytes of body, 10 subjects, 100 attachments
+  and 1,000 named schools. A school has at most 50 minimums. A file or a budget is at most 10 TB.

@@ -1,3 +1,96 @@
 # Offline Library Editions
 
-An HTTP service that assembles and releases reading collections for donated computers.
+An HTTP service that assembles reading collections for donated computers that are rarely online.
+Curators draft articles and resource records. For a school and a disk size, the service chooses whole
+lessons that meet the school's subject minimums where it can, and then adds material by priority. A
+coordinator releases that edition, and technicians fetch its contents list and its pages.
+
+## Running it
+
+    stet build
+    ADMIN_NAME=root ADMIN_PASSWORD='a long password' tmp/main
+
+It listens on 127.0.0.1:8080 and saves in data/, unless you set `HOST`, `PORT` or `DATA`. Set `HOSTS`
+to the names that it's reached by, and put it behind TLS. It keeps its data in memory too: allow
+1 GB for a full library, or 3 GB if every article is as long as it may be.
+
+In another shell:
+
+```sh
+field() { python3 -c "import json, sys; print(json.load(sys.stdin)['$1'])"; }
+api() { method=$1 route=$2; shift 2
+        curl -s -X "$method" "127.0.0.1:8080$route" -H "Authorization: Bearer $TOKEN" "$@"; echo; }
+TOKEN=$(curl -s 127.0.0.1:8080/login --json '{"name": "root", "password": "a long password"}' | field token)
+
+api POST /staff --json '{"name": "tendo", "password": "a first password", "role": "technician"}'
+api PUT /schools/gulu --json '{"name": "Gulu Primary",
+  "minimums": [{"subject": "maths", "items": 1}, {"subject": "health", "items": 2}]}'
+api PUT /items/chart --json '{"title": "Fraction chart", "sharing": {"schools": ["gulu"]},
+  "file": {"source": "master/chart.pdf", "extension": "pdf", "bytes": 40000}}'
+api PUT /items/film --json '{"title": "Cutting a pawpaw", "sharing": "any_school",
+  "file": {"source": "master/pawpaw.mp4", "extension": "mp4", "bytes": 90000000}}'
+api PUT /items/fractions --json '{"title": "Fractions", "sharing": "any_school",
+  "subjects": ["maths"], "priority": 80, "requires": ["chart"],
+  "body": "# Halves\nStudy [[chart|the chart]], or watch [[film|a film]]."}'
+
+ID=$(api POST /editions --json '{"school": "gulu", "budget_bytes": 1000000}' | field id)
+api POST /editions/$ID/release                   # reports that health is unmet
+api GET /editions/$ID/contents                   # the chart and the lesson, but not the film
+api GET /editions/$ID/pages/item-fractions.html  # "a film" is plain text
+```
+
+To load a disk, save each page at its `page.path` in the contents list, and copy each file from its
+`file.source` to its `file.path`, all in one folder.
+
+## Routes
+The roles are technician, curator, coordinator and admin. Each may do all that those before it may.
+
+| Route | Lowest role | What it does |
+|-|-|-|
+| `POST /login`, `GET /healthz` | anyone | Gives a token for a `name` and `password`; says that it's up |
+| `POST /logout`, `POST /password` | technician | Ends a session; replaces `old_password` with `password` |
+| `GET /schools`, `GET /schools/:id` | technician | Shows schools |
+| `GET /editions?school=`, `GET /editions/:id` | technician | Shows status, size and `unmet_minimums` |
+| `GET /editions/:id/contents` | technician | Lists what goes on the disk |
+| `GET /editions/:id/pages/:path` | technician | Sends a rewritten page |
+| `GET /items`, `GET`, `DELETE /items/:id` | curator | Shows or removes items |
+| `PUT /items/:id?replaces=` | curator | Saves an item. To edit one, give its current `revision` as `replaces` |
+| `PUT /schools/:id` | coordinator | Saves a school, with its most important minimum first |
+| `POST /editions` | coordinator | Assembles a draft edition, which only coordinators and admins see |
+| `GET /editions/:id/unavailable` | coordinator | Lists items that lacked a permission or an attachment |
+| `POST /editions/:id/release` | coordinator | Releases a draft |
+| `DELETE /editions/:id` | coordinator | Discards an edition that was never released |
+| `GET`, `POST /staff`, `DELETE /staff/:id` | admin | Lists, adds and removes accounts |
+
+The lists of schools, items and editions take `limit` and `from`, which is the previous page's `next`.
+A failure is `{"error": code, "message": text}`. A write may carry an `idempotency-key` header.
+
+An item's `sharing` is `"any_school"`, `"nobody"` or `{"schools": [ids]}`. Its `priority` is 0 (the
+default) to 100, highest first. Each line of its `body` is a paragraph, or a heading if it begins with
+`# `. `[[id]]` and `[[id|label]]` are optional links.
+
+## What's proved, checked and tested
+**Proved**
+- Rewriting a page turns each link to an omitted item into just its label, keeps each link to an
+  included one, and changes nothing else. The result has exactly the size that's counted for it.
+- An edition's shortfalls are exactly the minimums that its items don't meet.
+- No route can change a saved revision or an edition's contents, or remove a released edition, undo
+  its release or give it to another school.
+- The check that guards contents lists and pages refuses every recalled edition, refuses drafts to
+  technicians and curators, and allows the rest.
+
+**Checked each time an edition is assembled,** by a check that's proved to let nothing else through
+- Its pages and files fit the budget, with each item counted once.
+- Every item has all that it requires, and permission for the school.
+
+**Checked on every change to the data**
+- Only the right roles change schools and items, and add, release or remove editions.
+- An edition is recalled unless its school may still copy all of it, and a recall is final.
+
+**Only tested**
+- The choice of items: minimums first, then priority. On 2,000 small libraries it's compared with
+  every possible subset.
+- Finding the links in a body, and escaping its text.
+- That the routes call those checks, and send the right revision, sizes and shortfalls.
+- Sign-in, crashes, disk faults and races.
+- Full libraries of 10,000 items. Assembling an edition of one took 0.1 to 2.3 seconds.
