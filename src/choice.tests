@@ -1,11 +1,13 @@
 import random
-import ./item { Item }
+import ./item { Draft, Item }
 import ./names { Slug }
 import ./samples { library_of, room_for, sample }
 
-// The ids that are chosen for the school "gulu", in alphabetical order.
+// The ids that are chosen for the school "gulu", in alphabetical order, by a complete search.
 fn chosen(items: [Item], budget: Int, wanted: [Minimum] = []) -> Text {
-  choose(library_of(items), "gulu", wanted, budget).ids.keys().sorted().join(" ")
+  choice = choose(library_of(items), "gulu", wanted, budget)
+  expect choice.is_search_complete
+  choice.ids.keys().sorted().join(" ")
 }
 
 fn at_least(items: Int, subject: Str) -> Minimum { Minimum { subject, items } }
@@ -117,6 +119,57 @@ test "a search that reaches its limit says so, and a roomy disk needs no search"
   expect not choose(library, "gulu", wanted, room_for(6), step_limit: 0).is_search_complete
   expect choose(library, "gulu", wanted, room_for(6)).is_search_complete
   expect choose(library, "gulu", wanted, room_for(99), step_limit: 0).is_search_complete
+}
+
+// Minimums that can't be met
+
+// An item on one subject, with no file.
+fn lesson(id: Str, subject: Slug, book: Slug) -> Item {
+  Item(id, 1, Draft { title: "T", sharing: :any_school, subjects: [subject], requires: [book] })
+}
+
+fn maths_shelf() -> List<Item> {
+  List.filled_by(9, at => lesson("l{at + 1}", "maths", "book"))
+    + [sample("book", 9), sample("alone", 5, subjects: ["maths"])]
+}
+
+const nine_lessons = "l1 l2 l3 l4 l5 l6 l7 l8 l9"
+
+test "a minimum that's too high still gets all the lessons that share a book" {
+  wanted = [at_least(each(9, 10, 10_000), "maths")]
+  expect chosen(maths_shelf(), 10_000_000, wanted) == "book {nine_lessons}"
+}
+
+test "a smaller disk gets the lone lesson, and a larger one gets them all" {
+  wanted = [at_least(10, "maths")]
+  expect chosen(maths_shelf(), 8_000_000, wanted) == "alone"
+  expect chosen(maths_shelf(), 15_000_000, wanted) == "alone book {nine_lessons}"
+}
+
+test "an unmet minimum's book comes before priority" {
+  items = maths_shelf() + [sample("film", 4, priority: 100)]
+  expect chosen(items, 10_000_000, [at_least(10, "maths")]) == "book {nine_lessons}"
+}
+
+test "a minimum that can be met isn't given up to bring an unmet one closer" {
+  items = maths_shelf() + [sample("soap", 2, subjects: ["health"])]
+  expect chosen(items, 10_000_000, [at_least(10, "maths"), at_least(1, "health")]) == "alone soap"
+}
+
+test "a minimum is met in another way, to bring an unmet one closer" {
+  items =
+    maths_shelf() + [sample("soap", 2, subjects: ["health"]), lesson("doses", "health", "book")]
+  wanted = [at_least(1, "health"), at_least(10, "maths")]
+  expect chosen(items, 10_000_000, wanted) == "book doses {nine_lessons}"
+}
+
+test "of two unmet minimums, the one that's listed first gets the room" {
+  items = maths_shelf()
+    + [sample("atlas", 9)]
+    + ["g1", "g2", "g3"].map(id => lesson(id, "geography", "atlas"))
+  (geography, maths) = (at_least(5, "geography"), at_least(10, "maths"))
+  expect chosen(items, 10_000_000, [geography, maths]) == "atlas g1 g2 g3"
+  expect chosen(items, 10_000_000, [maths, geography]) == "book {nine_lessons}"
 }
 
 // A model, which tries every subset of a small library
