@@ -204,11 +204,20 @@ fn sound_subsets(items: [Item], budget: Int) -> List<List<Item>> {
   subsets.filter(subset => is_sound(subset, budget))
 }
 
-fn met(subset: [Item], wanted: [Minimum]) -> List<Bool> {
-  wanted.map(minimum => subset.count(it => it.draft.subjects.has(minimum.subject)) >= minimum.items)
+// How well a subset serves a school, where greater is better. First comes which minimums it meets,
+// and then how close it gets to each, both in the school's order.
+fn merit(subset: [Item], wanted: [Minimum]) -> (List<Bool>, List<Int>) {
+  (
+    wanted.map(minimum => counted(subset, minimum) == minimum.items),
+    wanted.map(minimum => counted(subset, minimum)),
+  )
 }
 
-test "no sound collection meets the minimums better, or has room for more" {
+fn counted(subset: [Item], minimum: Minimum) -> Int {
+  min(subset.count(it => it.draft.subjects.has(minimum.subject)), minimum.items)
+}
+
+test "no sound collection serves the minimums better, or has room for more" {
   var rng = random.new(each(0..20))
   for _ in 0..100 {
     items = random_items(edit rng)
@@ -219,8 +228,62 @@ test "no sound collection meets the minimums better, or has room for more" {
     ours = items.filter(it => choice.ids.has(it.id))
     expect choice.is_search_complete and is_sound(ours, budget)
     for other in sound_subsets(items, budget) {
-      expect met(other, wanted) <= met(ours, wanted)
+      expect merit(other, wanted) <= merit(ours, wanted)
       expect other.size <= ours.size or other.count(it => choice.ids.has(it.id)) < ours.size
+    }
+  }
+}
+
+// Three textbooks, and six lessons that may each require any of them, or an earlier lesson.
+fn random_shelf(edit rng: random.Rng) -> List<Item> {
+  List.filled_by(
+    9,
+    id => sample(
+      "{id}",
+      if id < 3 { 3 + rng.below(7) } else { rng.below(2) * rng.below(5) },
+      priority: rng.below(3),
+      subjects: subjects.filter(_ => rng.chance(if id < 3 { 0.1 } else { 0.5 })),
+      requires: List
+        .filled_by(id, other => other)
+        .filter(other => rng.chance(if other < 3 { 0.3 } else { 0.1 }))
+        .map(other => "{other}"),
+    ),
+  )
+}
+
+test "wherever a search stops, it's only called complete if nothing serves the school better" {
+  var rng = random.new(each(0..20))
+  for _ in 0..50 {
+    items = random_shelf(edit rng)
+    wanted = subjects.map(subject => at_least(1 + rng.below(6), subject))
+    budget = room_for(rng.below(25))
+    best = sound_subsets(items, budget).map(subset => merit(subset, wanted)).max()
+
+    for step_limit in [0, 100, 1_000, 3_000, 10_000, minimums.max_steps] {
+      choice = choose(library_of(items), "gulu", wanted, budget, step_limit)
+      ours = items.filter(it => choice.ids.has(it.id))
+      expect is_sound(ours, budget)
+      if choice.is_search_complete {
+        expect merit(ours, wanted) == best
+      } else {
+        expect step_limit < minimums.max_steps
+      }
+    }
+  }
+}
+
+test "a school that raises its only minimum never gets fewer items toward it" {
+  var rng = random.new(each(0..20))
+  for _ in 0..50 {
+    (items, budget) = (random_shelf(edit rng), room_for(rng.below(25)))
+    var before = 0
+    for count in 1..=items.size {
+      minimum = at_least(count, "maths")
+      choice = choose(library_of(items), "gulu", [minimum], budget)
+      now = counted(items.filter(it => choice.ids.has(it.id)), minimum)
+      expect choice.is_search_complete
+      expect now >= before
+      before = now
     }
   }
 }
