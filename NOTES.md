@@ -1,15 +1,7 @@
 # Notes
 
 ## Open questions
-The spec is silent on these. Each has the answer that the program gives today.
-
-- **What does a subject minimum count?** Items that carry the subject, attachments included. An
-  item with two subjects counts for both.
-- **Which minimum gives way when they don't all fit?** The one that the school lists later.
-- **Does the service hold the resources' files?** No. A record gives the file's size and where to
-  find it, and the budget trusts that size.
-- **What if a permission is withdrawn after an edition is assembled?** The edition is recalled for
-  good, even if it was released. Computers that were already loaded are beyond the service's reach.
+None.
 
 ## Rules that must always hold
 1. An edition fits its disk. Its pages and files never add up to more than its budget, and an
@@ -19,14 +11,16 @@ The spec is silent on these. Each has the answer that the program gives today.
 4. No page has a dead link. A link to omitted material is plain text, and the others still work.
 5. Subject minimums come before priority, and every one that's unmet is reported.
 6. Technicians get only what a coordinator has released, and it never changes afterward.
+7. When an edition says that its search is complete, no collection that fits would serve the school's
+   minimums better, in the order that README.md gives.
+8. Where both searches are complete, raising a school's only minimum never lowers the number of items
+   that count toward it, up to that minimum.
 
 ## Other rules
 Choosing
+- A minimum counts the items that carry its subject, attachments included. An item with two subjects
+  counts for both.
 - Minimums are met with lessons that take little room. Priority only breaks ties among those.
-- A minimum that can't be met still gets as many items as fit, cheapest first, after the minimums that
-  can be met and before priority.
-- The search for a way to meet the minimums has a limit on its work. If it reaches that, the edition
-  has `is_search_complete: false`, and an unmet minimum might have been possible.
 - Equal priorities go in order of id. A lesson that doesn't fit is skipped, and smaller ones still go in.
 - Any item may be added by its own priority, even one that's meant only as an attachment.
 - Items may require each other, and then go in together.
@@ -34,6 +28,8 @@ Choosing
   link is plain text.
 
 Sizes
+- The service doesn't hold a resource's file. Its record gives the file's size and where to find it,
+  and the budget trusts that size.
 - Every item has a page, which counts toward the budget along with its file.
 - An item is chosen by its size with all its links working. A link that becomes plain text saves 25
   bytes and the length of its id, so `total_bytes` is exact, but that saving isn't spent on more items.
@@ -41,6 +37,8 @@ Sizes
 
 Changes
 - An edition is a snapshot. Later edits to items and schools don't reach it, except by a recall.
+- Withdrawing a permission recalls every edition that relied on it, for good, even a released one.
+  Computers that were already loaded are beyond the service's reach.
 - A recalled edition's summary names the item in `recalled_for`. Its contents and pages get 410.
 - An item can't be removed while an edition that hasn't been recalled has it.
 - If a chosen item is edited during assembly, the request gets 409 `library_changed`. Send it again.

@@ -69,6 +69,19 @@ An item's `sharing` is `"any_school"`, `"nobody"` or `{"schools": [ids]}`. Its `
 default) to 100, highest first. Each line of its `body` is a paragraph, or a heading if it begins with
 `# `. `[[id]]` and `[[id|label]]` are optional links.
 
+## How items are chosen
+1. The school's minimums are met. When they don't all fit, the one that's listed later gives way.
+2. The first unmet minimum gets as many items as it can, then the next, and so on. A minimum that can
+   be met is never given up for that, but it may be met with different lessons.
+3. Priority fills the remaining room.
+
+Items are chosen by their size with all links working. The same library, school and budget always
+give the same collection.
+
+The search for steps 1 and 2 has a limit on its work, which a large or tangled library can reach. The
+edition then has the best collection that was found, and says `is_search_complete: false`. That field
+is true only if neither the minimums met nor the counts of the unmet ones could be bettered.
+
 ## What's proved, checked and tested
 **Proved**
 - Rewriting a page turns each link to an omitted item into just its label, keeps each link to an

@@ -15,7 +15,8 @@ pub const max_steps = 30_000_000
 
 pub data Outcome { selection: Selection, is_search_complete: Bool }
 
-// Meets each minimum that can be met together with those before it that were.
+// Meets each minimum that can be met together with those before it that were. Then each of the
+// others in turn gets as many items as it can.
 pub fn meet(all: Candidates, minimums: [Minimum], budget: Int, step_limit: Int) -> Outcome {
   nothing = Selection(all, minimums.size, budget)
   search = Search(all, nothing, step_limit)
@@ -41,7 +42,24 @@ pub fn meet(all: Candidates, minimums: [Minimum], budget: Int, step_limit: Int) 
     }
   }
 
+  // A school that asks for five lessons on a subject still wants four, if five can't be had.
+  for at, minimum in minimums {
+    if outcome.selection.counts[at] >= minimum.items { continue }
+    closest =
+      search.come_close(outcome.selection, targets_to_raise(at, minimums, outcome.selection), at)
+    outcome.selection = closest.selection
+    if not closest.is_search_complete { outcome.is_search_complete = false }
+  }
+
   outcome
+}
+
+// Raising one minimum mustn't cost any that's met, or any item of those that are listed before it.
+fn targets_to_raise(raised: Int, minimums: [Minimum], selection: Selection) -> List<Int> {
+  List.filled_by(minimums.size, at => {
+    (count, wanted) = (selection.counts[at], Int(minimums[at].items))
+    if at == raised or count >= wanted { wanted } else if at < raised { count } else { 0 }
+  })
 }
 
 type Answer = found(Selection) | impossible | gave_up
@@ -91,6 +109,33 @@ fn Search.run(self, targets: [Int]) -> Answer {
   answer = @backtrack(targets)
   quick = @take_smallest_shares(targets) else return answer
   if answer is :found(other) and other.bytes <= quick.bytes { answer } else { :found(quick) }
+}
+
+// Gets as close as it can to one target, while meeting all the others, as `start` does.
+fn Search.come_close(self, start: Selection, take targets: List<Int>, raised: Int) -> Outcome {
+  var best = copy start
+  wanted = targets[raised]
+  loop {
+    @add_cheapest(edit best, raised, wanted)
+    if best.counts[raised] >= wanted { break }
+
+    targets[raised] = best.counts[raised] + 1
+    match @run(targets) {
+      :found(selection) => best = selection
+      :impossible => break
+      :gave_up => return Outcome { selection: best, is_search_complete: false }
+    }
+  }
+
+  Outcome { selection: best, is_search_complete: true }
+}
+
+fn Search.add_cheapest(self, edit selection: Selection, minimum: Int, target: Int) {
+  offers = @by_share[minimum].filter_map(position => (try selection.cost(position), position))
+  for (_, position) in offers.sorted() {
+    if selection.counts[minimum] >= target { break }
+    _ = selection.add(position)
+  }
 }
 
 fn Search.is_plainly_impossible(self, targets: [Int]) -> Bool {
