@@ -1,5 +1,5 @@
 import random
-import ./item { Draft, Item }
+import ./item { Draft, File, Item }
 import ./names { Slug }
 import ./samples { library_of, room_for, sample }
 
@@ -170,6 +170,56 @@ test "of two unmet minimums, the one that's listed first gets the room" {
   (geography, maths) = (at_least(5, "geography"), at_least(10, "maths"))
   expect chosen(items, 10_000_000, [geography, maths]) == "atlas g1 g2 g3"
   expect chosen(items, 10_000_000, [maths, geography]) == "book {nine_lessons}"
+}
+
+// Libraries of several textbooks
+
+fn resource(
+  id: Str,
+  bytes: Int,
+  subject: Slug,
+  requires: List<Slug> = [],
+  priority: Int = 0,
+) -> Item {
+  file = File { source: "shelf", extension: "pdf", bytes }
+  Item(id, 1, Draft {
+    title: "T",
+    sharing: :any_school,
+    subjects: [subject],
+    priority,
+    requires,
+    file,
+  })
+}
+
+fn seven_books() -> List<Item> {
+  var items = List.filled_by(30, at => resource("sheet-{at}", 3_000_000, "maths"))
+  for n in 1..=7 {
+    items.push(sample("book-{n}", 10 + n))
+    for at in 0..3 * n {
+      items.push(resource("lesson-{n}-{at}", 100_000, "maths", ["book-{n}"]))
+    }
+  }
+
+  items
+}
+
+// The items that are chosen, by a complete search.
+fn chosen_items(items: [Item], budget: Int, wanted: [Minimum]) -> List<Item> {
+  choice = choose(library_of(items), "gulu", wanted, budget)
+  expect choice.is_search_complete
+  items.filter(it => choice.ids.has(it.id))
+}
+
+test "a minimum is met by the right three of seven books" {
+  maths = at_least(48, "maths")
+  expect counted(chosen_items(seven_books(), 51_000_000, [maths]), maths) == 48
+}
+
+test "a minimum that's too high gets the right three of seven books" {
+  maths = at_least(100, "maths")
+  expect counted(chosen_items(seven_books(), 51_000_000, [maths]), maths) == 48
+  expect counted(chosen_items(seven_books(), 55_000_000, [maths]), maths) == 54
 }
 
 // A model, which tries every subset of a small library
