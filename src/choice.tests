@@ -337,3 +337,69 @@ test "a school that raises its only minimum never gets fewer items toward it" {
     }
   }
 }
+
+// A model for larger libraries, which tries every subset of their textbooks
+
+// Some 150 lessons. Most require one book and are on its subject, but a few are on another subject,
+// or require a second book. The rest are larger sheets that stand alone.
+fn random_lessons(edit rng: random.Rng, books: [Item]) -> List<Item> {
+  // Lessons of just the same size are hard in one way, and those that all differ in another.
+  spread = if rng.chance(0.5) { 1 } else { 500_000 }
+  var lessons = List.filled_by(30, at => {
+    resource("sheet-{at}", 3_000_000 + rng.below(spread), subjects[rng.below(3)])
+  })
+
+  for book in books {
+    usual = subjects[rng.below(3)]
+    for at in 0..rng.between(1, 30) {
+      subject = if rng.chance(0.2) { subjects[rng.below(3)] } else { usual }
+      requires = books.map(it => copy it.id).filter(id => id == book.id or rng.chance(0.02))
+      lessons.push(resource("{book.id}-{at}", 100_000 + rng.below(spread), subject, requires))
+    }
+  }
+
+  lessons
+}
+
+// Once the books are settled nothing else is shared, so each subject takes its smallest lessons.
+fn best_with(books: [Item], lessons: [Item], wanted: [Minimum], budget: Int) -> List<Item> {
+  usable = lessons
+    .filter(it => it.draft.requires.all(id => books.any(book => book.id == id)))
+    .sorted_by(it => it.bytes())
+  var taken = copy books, spare = List<Item>(), room = budget - books.sum(it => it.bytes())
+  for minimum in wanted {
+    smallest =
+      copy usable.filter(it => it.draft.subjects.has(minimum.subject)).first_items(minimum.items)
+    bytes = smallest.sum(it => it.bytes())
+    if smallest.size == minimum.items and bytes <= room {
+      taken += smallest
+      room -= bytes
+    } else {
+      spare += smallest
+    }
+  }
+
+  for it in spare {
+    if it.bytes() > room { continue }
+    taken.push(it)
+    room -= it.bytes()
+  }
+
+  taken
+}
+
+test "an ordinary library's search is complete, and no choice of books serves the school better" {
+  var rng = random.new(each(0..50))
+  for _ in 0..6 {
+    books = List.filled_by(8, n => sample("book-{n}", rng.between(8, 20)))
+    lessons = random_lessons(edit rng, books)
+    wanted =
+      rng.sample(subjects, rng.between(1, 3)).map(subject => at_least(rng.between(1, 50), subject))
+    budget = rng.between(10_000_000, 120_000_000)
+
+    ours = chosen_items(books + lessons, budget, wanted)
+    rivals = sound_subsets(books, budget).map(subset => best_with(subset, lessons, wanted, budget))
+    expect is_sound(ours, budget)
+    expect merit(ours, wanted) == rivals.map(rival => merit(rival, wanted)).max()
+  }
+}
