@@ -322,6 +322,33 @@ test "wherever a search stops, it's only called complete if nothing serves the s
   }
 }
 
+test "the best collection is found when a single byte decides it" {
+  var rng = random.new(each(0..10))
+  for _ in 0..50 {
+    items = if rng.chance(0.5) { random_items(edit rng) } else { random_shelf(edit rng) }
+    wanted = subjects.map(subject => at_least(1 + rng.below(6), subject))
+    subsets = sound_subsets(items, room_for(99))
+    exact = subsets[rng.below(subsets.size)].sum(it => it.bytes())
+    for budget in max(exact - 1, 0)..=exact {
+      rivals = subsets.filter(subset => is_sound(subset, budget))
+      ours = chosen_items(items, budget, wanted)
+      expect is_sound(ours, budget)
+      expect merit(ours, wanted) == rivals.map(rival => merit(rival, wanted)).max()
+    }
+  }
+}
+
+test "the order in which items were saved doesn't matter, wherever the search stops" {
+  var rng = random.new(each(0..10))
+  step_limit = each(1_000, minimums.max_steps)
+  for _ in 0..50 {
+    (items, budget) = (random_shelf(edit rng), room_for(rng.below(25)))
+    wanted = subjects.map(subject => at_least(1 + rng.below(6), subject))
+    expect choose(library_of(items), "gulu", wanted, budget, step_limit)
+      == choose(library_of(items.reversed()), "gulu", wanted, budget, step_limit)
+  }
+}
+
 test "a school that raises its only minimum never gets fewer items toward it" {
   var rng = random.new(each(0..20))
   for _ in 0..50 {

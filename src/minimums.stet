@@ -5,13 +5,18 @@
 //
 // `targets` has a count of items for each of the school's minimums, which is 0 if it's set aside.
 
+import ./backtrack
 import ./candidates { Candidate, Candidates }
+import ./planner { Goal, OutOfSteps, Planner }
 import ./school { Minimum }
 import ./selection { Selection }
 
-// A search of this many steps takes under a tenth of a second. Counting steps, and not time, gives
-// the same edition on any machine.
+// A greedy pass of this many steps takes under a tenth of a second. Counting steps, and not time,
+// gives the same edition on any machine.
 pub const max_steps = 30_000_000
+
+// A planner's limit is this many times that, divided by the number of the school's minimums.
+const planning_factor = 8
 
 pub data Outcome { selection: Selection, is_search_complete: Bool }
 
@@ -21,37 +26,54 @@ pub fn meet(all: Candidates, minimums: [Minimum], budget: Int, step_limit: Int) 
   nothing = Selection(all, minimums.size, budget)
   search = Search(all, nothing, step_limit)
 
-  // Usually they can all be met, and one search is enough.
-  if search.run(minimums.map(minimum => Int(minimum.items))) is :found(selection) {
+  // Usually they can all be met, and a greedy pass is enough.
+  if search.greedy(minimums.map(minimum => Int(minimum.items))) is some(selection) {
     return Outcome { selection, is_search_complete: true }
   }
 
-  var outcome = Outcome { selection: nothing, is_search_complete: true }
-  var targets = List.filled(minimums.size, 0)
+  var selection = copy nothing, is_search_complete = true, targets = List.filled(minimums.size, 0)
+  var near_misses = List<Selection>()
   for at, minimum in minimums {
     targets[at] = minimum.items
+    if search.is_plainly_impossible(targets) {
+      targets[at] = 0
+      continue
+    }
 
     // This starts afresh, since the earlier minimums may have to be met in another way.
-    match search.run(targets) {
-      :found(selection) => outcome.selection = selection
-      :impossible => targets[at] = 0
-      :gave_up => {
-        targets[at] = 0
-        outcome.is_search_complete = false
-      }
+    if search.greedy(targets) is some(found) {
+      selection = found
+      continue
+    }
+
+    outcome =
+      search.raise(selection, Goal { targets: copy targets, raised: at, least: minimum.items })
+    if outcome.selection.meets(targets) {
+      selection = outcome.selection
+    } else {
+      targets[at] = 0
+      if not outcome.is_search_complete { is_search_complete = false }
+      near_misses.push(outcome.selection)
     }
   }
 
   // A school that asks for five lessons on a subject still wants four, if five can't be had.
   for at, minimum in minimums {
-    if outcome.selection.counts[at] >= minimum.items { continue }
-    closest =
-      search.come_close(outcome.selection, targets_to_raise(at, minimums, outcome.selection), at)
-    outcome.selection = closest.selection
-    if not closest.is_search_complete { outcome.is_search_complete = false }
+    if selection.counts[at] >= minimum.items { continue }
+
+    goal = Goal { targets: targets_to_raise(at, minimums, selection), raised: at, least: 0 }
+    outcome = search.raise(selection, goal)
+    selection = outcome.selection
+    if outcome.is_search_complete { continue }
+
+    // An earlier search may have come closer than this one did before it gave up.
+    is_search_complete = false
+    for other in near_misses {
+      if other.meets(goal.to_beat(selection)) { selection = copy other }
+    }
   }
 
-  outcome
+  Outcome { selection, is_search_complete }
 }
 
 // Raising one minimum mustn't cost any that's met, or any item of those that are listed before it.
@@ -61,8 +83,6 @@ fn targets_to_raise(raised: Int, minimums: [Minimum], selection: Selection) -> L
     if at == raised or count >= wanted { wanted } else if at < raised { count } else { 0 }
   })
 }
-
-type Answer = found(Selection) | impossible | gave_up
 
 type Search {
   all: Candidates,
@@ -102,40 +122,52 @@ fn Search.new(all: Candidates, nothing: Selection, step_limit: Int) -> Search {
   Search { all, nothing, step_limit, useful, shares, by_share }
 }
 
-fn Search.run(self, targets: [Int]) -> Answer {
-  if @is_plainly_impossible(targets) { return :impossible }
+// Returns the selection that serves the goal best. `current` has to meet its other targets.
+fn Search.raise(self, current: Selection, goal: Goal) -> Outcome {
+  var best = @top_up(current, goal.raised, goal.targets[goal.raised])
+
+  // Adding to what's chosen is a much smaller search, so it may finish where the full one can't.
+  if not current.chosen.is_empty() { _ = @improve(edit best, current, goal) }
+  is_search_complete = @improve(edit best, @nothing, goal)
+  Outcome { selection: best, is_search_complete }
+}
+
+// Adds lessons toward one target without a search, in whichever of two orders gets further.
+fn Search.top_up(self, current: Selection, minimum: Int, target: Int) -> Selection {
+  offers = @by_share[minimum].filter_map(position => (try current.cost(position), position))
+  var by_cost = copy current
+  by_cost.add_toward(minimum, target, offers.sorted().map(((_, position)) => position))
+  if by_cost.counts[minimum] >= target { return by_cost }
+
+  var by_share = copy current
+  by_share.add_toward(minimum, target, offers.map(((_, position)) => position))
+  if by_share.counts[minimum] > by_cost.counts[minimum] { by_share } else { by_cost }
+}
+
+// Looks for a better selection among those that grow from `start`. Returns false if it gave up.
+fn Search.improve(self, edit best: Selection, start: Selection, goal: Goal) -> Bool {
+  if best.meets(goal.targets) or @is_plainly_impossible(goal.to_beat(best)) { return true }
+
+  offers = List.filled_by(goal.targets.size, minimum => {
+    if start.counts[minimum] < goal.targets[minimum] { copy @by_share[minimum] } else { [] }
+  })
+
+  step_limit = @step_limit * planning_factor / goal.targets.size
+  backtrack.improve(edit best, Planner(@all, start, offers, step_limit), goal) catch OutOfSteps(_) {
+    return false
+  }
+
+  true
+}
+
+// Tries to meet the targets without a search. If it returns none, they may still be possible.
+fn Search.greedy(self, targets: [Int]) -> Selection? {
+  if @is_plainly_impossible(targets) { return none }
 
   // Each way is weak where the other is strong, so keep the one that leaves more room.
-  answer = @backtrack(targets)
-  quick = @take_smallest_shares(targets) else return answer
-  if answer is :found(other) and other.bytes <= quick.bytes { answer } else { :found(quick) }
-}
-
-// Gets as close as it can to one target, while meeting all the others, as `start` does.
-fn Search.come_close(self, start: Selection, take targets: List<Int>, raised: Int) -> Outcome {
-  var best = copy start
-  wanted = targets[raised]
-  loop {
-    @add_cheapest(edit best, raised, wanted)
-    if best.counts[raised] >= wanted { break }
-
-    targets[raised] = best.counts[raised] + 1
-    match @run(targets) {
-      :found(selection) => best = selection
-      :impossible => break
-      :gave_up => return Outcome { selection: best, is_search_complete: false }
-    }
-  }
-
-  Outcome { selection: best, is_search_complete: true }
-}
-
-fn Search.add_cheapest(self, edit selection: Selection, minimum: Int, target: Int) {
-  offers = @by_share[minimum].filter_map(position => (try selection.cost(position), position))
-  for (_, position) in offers.sorted() {
-    if selection.counts[minimum] >= target { break }
-    _ = selection.add(position)
-  }
+  cheapest = @take_cheapest(targets)
+  quick = @take_smallest_shares(targets) else return cheapest
+  if cheapest is some(other) and other.bytes <= quick.bytes { cheapest } else { quick }
 }
 
 fn Search.is_plainly_impossible(self, targets: [Int]) -> Bool {
@@ -162,49 +194,27 @@ fn Search.take_smallest_shares(self, targets: [Int]) -> Selection? {
   if selection.meets(targets) { selection } else { none }
 }
 
-// A candidate that was added on trial, with the sizes to go back to if it leads nowhere.
-data Trial { position: Int, chosen_before: Size, ruled_out_before: Size }
-
-// Adds the best next candidate until the targets are met. At a dead end, it takes back the latest
-// one and goes on without it, so in the end it tries every selection that could work.
-fn Search.backtrack(self, targets: [Int]) -> Answer {
-  var selection = copy @nothing, trials = List<Trial>(), ruled_out = Set<Int>(), steps = 0
+// Adds the best next candidate until the targets are met.
+fn Search.take_cheapest(self, targets: [Int]) -> Selection? {
+  var selection = copy @nothing, steps = 0
   while not selection.meets(targets) {
-    if steps >= @step_limit { return :gave_up }
-
-    if @best_next(selection, targets, ruled_out, edit steps) is some(position) {
-      chosen_before = selection.chosen.size
-      trials.push(Trial { position, chosen_before, ruled_out_before: ruled_out.size })
-      if not selection.add(position) { panic("the best next candidate fits") }
-    } else {
-      trial = trials.pop() else return :impossible
-      selection.truncate(trial.chosen_before)
-      while ruled_out.size > trial.ruled_out_before {
-        ruled_out.swap_remove(copy ruled_out.key_at(ruled_out.size - 1))
-      }
-
-      ruled_out.add(trial.position)
-    }
+    if steps >= @step_limit { return none }
+    position = try @best_next(selection, targets, edit steps)
+    if not selection.add(position) { panic("the best next candidate fits") }
   }
 
-  :found(selection)
+  selection
 }
 
 data Offer { position: Int, cost: Int, targets_helped: Int }
 
 // Returns the candidate that costs least for each target that it helps, with ties going to the
 // higher priority. Returns none if some target has too few candidates left that fit.
-fn Search.best_next(
-  self,
-  selection: Selection,
-  targets: [Int],
-  ruled_out: Set<Int>,
-  edit steps: Int,
-) -> Int? {
+fn Search.best_next(self, selection: Selection, targets: [Int], edit steps: Int) -> Int? {
   var best: Offer? = none, within_reach = copy selection.counts
   steps += targets.size + @useful.size
   for position in @useful {
-    if selection.has(position) or ruled_out.has(position) { continue }
+    if selection.has(position) { continue }
 
     Candidate { minimums, lesson, .. } = @all[position]
     targets_helped = minimums.count(minimum => selection.counts[minimum] < targets[minimum])

@@ -57,6 +57,14 @@ pub fn Selection.add(edit self, position: Int) -> Bool {
   true
 }
 
+// Adds each of these candidates that fits, until the minimum has `target` items.
+pub fn Selection.add_toward(edit self, minimum: Int, target: Int, positions: [Int]) {
+  for position in positions {
+    if @counts[minimum] >= target { break }
+    _ = @add(position)
+  }
+}
+
 // Goes back to when `chosen` had this size.
 pub fn Selection.truncate(edit self, size: Size) {
   for part in @chosen.split_off(size) {

@@ -1,0 +1,249 @@
+// Plans each subject's lessons apart from the others, which is a knapsack problem that can be
+// solved exactly.
+//
+// A subject's lessons form a tree. Each is a path through its parts, with the most widely required
+// first, so lessons that share a textbook branch from its node and pay for it once.
+//
+// An item has several nodes if it serves several subjects, or lessons on different branches. Their
+// prices then add up to no more than its bytes. So no selection that fits is better than the plan,
+// but the plan itself may not fit, if it takes only some of an item's nodes.
+
+import ./candidates { Candidates }
+import ./selection { Selection }
+
+// Asks for a selection that meets every target but the raised one, and gets as close to that as it
+// can. One that has fewer than `least` items toward it is of no use.
+pub data Goal { targets: List<Int>, raised: Int, least: Int }
+
+// The targets that a selection has to meet to be better than this one.
+pub fn Goal.to_beat(self, selection: Selection) -> List<Int> {
+  var targets = copy @targets
+  targets[@raised] = selection.counts[@raised] + 1
+  targets
+}
+
+pub data Plan {
+  // The candidates to add for each minimum.
+  lessons: List<List<Int>>,
+
+  // No selection that fits gets closer than this to the raised target.
+  count: Int,
+
+  // The item with the most bytes that the plan hasn't paid for. If there's none, the plan fits.
+  underpaid: Int?,
+}
+
+pub data OutOfSteps {}
+
+// A step is the work of comparing two costs. Making or visiting a node takes about this many, so
+// the limit on steps bounds the memory too.
+const steps_per_node = 100
+
+data Node {
+  minimum: Int,
+  parent: Int?,
+  position: Int,
+
+  // The candidates whose paths end here. There are several if they require each other.
+  lessons: List<Int> = [],
+
+  // An item's bytes are split among its nodes in proportion to their weights.
+  weight: Int = 0,
+}
+
+pub type Planner {
+  all: Candidates,
+  pub readonly start: Selection,
+  steps_left: Int,
+
+  // A parent comes before its children.
+  nodes: List<Node> = [],
+}
+
+// `offers` has the candidates that may be added to `start` for each minimum.
+pub fn Planner.new(
+  all: Candidates,
+  start: Selection,
+  offers: [List<Int>],
+  step_limit: Int,
+) -> Planner {
+  var planner = Planner { all, start, steps_left: step_limit }
+  planner.spend(part_count(all, offers) * steps_per_node)
+  for minimum, positions in offers {
+    addable = positions.filter(it => not start.has(it) and start.cost(it) is not none)
+    planner.add_tree(minimum, addable)
+  }
+
+  planner
+}
+
+fn Planner.spend(edit self, steps: Int) {
+  if steps > @steps_left { fail OutOfSteps {} }
+  @steps_left -= steps
+}
+
+fn Planner.add_tree(edit self, minimum: Int, positions: [Int]) {
+  var use_counts = Map<u16, Int>()
+  for position in positions {
+    for part in @all[position].lesson { use_counts.increment(part) }
+  }
+
+  var children = Map<(Int?, u16), Int>()
+  for position in positions {
+    var path = @all[position].lesson.filter(part => not @start.has(part)), parent: Int? = none
+    path.sort_by_int(part => -use_counts[part])
+    for part in path {
+      at = children.get_or_insert((parent, part), @nodes.size)
+      if at == @nodes.size { @nodes.push(Node { minimum, parent, position: part }) }
+      @nodes[at].weight += 1
+      parent = at
+    }
+
+    @nodes[parent else panic("a lesson includes its own candidate")].lessons.push(position)
+  }
+}
+
+// Plans for the selections that have all that's `included`, which grew from the start, and nothing
+// that's ruled out. Returns none only if none of them serves the goal.
+pub fn Planner.plan(edit self, goal: Goal, included: Selection, ruled_out: Set<Int>) -> Plan? {
+  @spend(@nodes.size * steps_per_node + @all.size)
+  prices = @prices(included)
+  room = included.budget - included.bytes
+  var needs = List.filled_by(goal.targets.size, at => max(goal.targets[at] - @start.counts[at], 0))
+  tables = @tabulate(prices, ruled_out, needs, room)
+
+  var spare = room
+  for minimum, need in needs {
+    if minimum != goal.raised { spare -= bytes_of(try tables.costs[minimum].get(need)) }
+  }
+
+  needs[goal.raised] = try tables.costs[goal.raised].find_last_where(it => bytes_of(it) <= spare)
+  count = @start.counts[goal.raised] + needs[goal.raised]
+  if count < goal.least { return none }
+
+  taken = @nodes_taken(tables, needs)
+  var lessons = List.filled(needs.size, List<Int>())
+  for at in taken { lessons[@nodes[at].minimum].extend(@nodes[at].lessons) }
+
+  // This is the work of trying the plan.
+  @spend(part_count(@all, lessons))
+  @shift_weights(taken, prices)
+  Plan { lessons, count, underpaid: @most_underpaid(taken, prices, included) }
+}
+
+fn part_count(all: Candidates, lessons: [List<Int>]) -> Int {
+  lessons.sum(positions => positions.sum(position => all[position].lesson.size))
+}
+
+// What each node costs, in bytes. What's included has been paid for.
+fn Planner.prices(self, included: Selection) -> List<Int> {
+  var weights = List.filled(@all.size, 0)
+  for node in @nodes { weights[node.position] += node.weight }
+  @nodes.map(node => {
+    if included.has(node.position) { return 0 }
+    Int(i128(@all[node.position].bytes) * node.weight / weights[node.position])
+  })
+}
+
+// Moves some of each item's bytes to the nodes that were taken, so that later plans underpay less.
+fn Planner.shift_weights(edit self, taken: [Int], prices: [Int]) {
+  for at, edit node in @nodes { node.weight = prices[at] + 1 }
+  for at in taken { @nodes[at].weight += prices[at] / 6 }
+}
+
+fn Planner.most_underpaid(self, taken: [Int], prices: [Int], included: Selection) -> Int? {
+  var unpaid = Map<Int, Int>()
+  for at in taken {
+    position = @nodes[at].position
+    if not included.has(position) {
+      unpaid.get_or_insert(position, @all[position].bytes) -= prices[at]
+    }
+  }
+
+  unpaid.entry_list().filter(it => it.value > 0).max_by(it => it.value)?.key
+}
+
+// A price in bytes, with the sum of the lessons' positions below it, so that priority breaks ties.
+type Cost = i128
+
+const cost_per_byte: Cost = 1 << 32
+
+fn bytes_of(cost: Cost) -> Int { Int(cost / cost_per_byte) }
+
+// The least cost of having at least 0, 1, 2 … lessons, for as many as are needed and fit.
+type Costs = List<Cost>
+
+data Tables {
+  // For each minimum.
+  costs: List<Costs>,
+
+  // For each node, and each count of lessons from it and its later siblings, how many are its own.
+  splits: List<List<u16>>,
+}
+
+// Works from the leaves up, merging each node's costs into its parent's.
+fn Planner.tabulate(
+  edit self,
+  prices: [Int],
+  ruled_out: Set<Int>,
+  needs: [Int],
+  room: Int,
+) -> Tables {
+  no_lessons: Costs = [0]
+  var costs = List.filled(needs.size, no_lessons), below = List.filled(@nodes.size, no_lessons)
+  var splits = List.filled(@nodes.size, List<u16>())
+  for at in reverse 0..@nodes.size {
+    node = @nodes[at]
+    of_children = replace(edit below[at], [])
+    var own = copy no_lessons
+    if not ruled_out.has(node.position) {
+      price = cost_per_byte * prices[at] + node.lessons.sum()
+      own.grow_by(node.lessons.size, price)
+      for cost in of_children[1..] { own.push(price + cost) }
+    }
+
+    edit siblings = if node.parent is some(parent) { below[parent] } else { costs[node.minimum] }
+    steps = siblings.size * own.size
+    splits[at] = merge(edit siblings, own, needs[node.minimum], room)
+    @spend(steps)
+  }
+
+  Tables { costs, splits }
+}
+
+// Adds a branch's lessons to those that `costs` can choose from. Returns how many the branch gives
+// toward each count.
+fn merge(edit costs: Costs, branch: Costs, need: Int, room: Int) -> List<u16> {
+  too_much = cost_per_byte * (room + 1)
+  others = copy costs
+  costs.grow_to(min(others.size + branch.size - 1, need + 1), too_much)
+  var split = List.filled(costs.size, u16(0))
+  for given in 1..min(branch.size, costs.size) {
+    for count in given..min(given + others.size, costs.size) {
+      cost = branch[given] + others[count - given]
+      if cost < costs[count] {
+        costs[count] = cost
+        split[count] = u16(given)
+      }
+    }
+  }
+
+  costs.truncate(costs.partition_point(cost => cost < too_much))
+  split
+}
+
+// Works from the roots down, to find the nodes that give each minimum its need at the least cost.
+fn Planner.nodes_taken(self, tables: Tables, take needs: List<Int>) -> List<Int> {
+  var taken = List<Int>(), below = List.filled(@nodes.size, 0)
+  for at, node in @nodes {
+    edit need = if node.parent is some(parent) { below[parent] } else { needs[node.minimum] }
+    given = Int(tables.splits[at][need])
+    if given == 0 { continue }
+
+    need -= given
+    below[at] = max(given - node.lessons.size, 0)
+    taken.push(at)
+  }
+
+  taken
+}
