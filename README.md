@@ -101,9 +101,11 @@ is true only if neither the minimums met nor the counts of the unmet ones could 
 - An edition is recalled unless its school may still copy all of it, and a recall is final.
 
 **Only tested**
-- The choice of items: minimums first, then priority. On 2,000 small libraries it's compared with
-  every possible subset.
+- The choice of items, and that a search that's called complete can't be bettered. It's compared with
+  every subset of 3,500 small libraries, every choice of textbooks in 300 libraries of about 150 items,
+  and a model of one full library.
+- That raising a school's only minimum never gets it fewer items, where both searches are complete.
 - Finding the links in a body, and escaping its text.
 - That the routes call those checks, and send the right revision, sizes and shortfalls.
 - Sign-in, crashes, disk faults and races.
-- Full libraries of 10,000 items. Assembling an edition of one took 0.1 to 2.3 seconds.
+- Full libraries of 10,000 items. Assembling an edition of one took up to 3.5 seconds.
