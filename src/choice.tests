@@ -121,6 +121,17 @@ test "a search that reaches its limit says so, and a roomy disk needs no search"
   expect choose(library, "gulu", wanted, room_for(99), step_limit: 0).is_search_complete
 }
 
+test "a search that gave up on one minimum isn't complete, even if a later one fills the disk" {
+  items = ["a", "b"].map(id => lesson(id, "maths", "book"))
+    + [sample("book", 8), sample("sheet", 3, subjects: ["maths"])]
+    + [sample("soap", 8, subjects: ["health"])]
+  wanted = [at_least(2, "maths"), at_least(1, "health")]
+
+  hurried = choose(library_of(items), "gulu", wanted, room_for(8), step_limit: 0)
+  expect hurried.ids.keys() == ["soap"] and not hurried.is_search_complete
+  expect chosen(items, room_for(8), wanted) == "a b book"
+}
+
 // Minimums that can't be met
 
 // An item on one subject, with no file.
