@@ -44,6 +44,12 @@ pub fn assemble(
   minimums: [Minimum],
   budget: ByteCount,
 ) -> Assembly {
+  // It stores what the chooser found, so it never calls a search complete that gave up.
+  spec found = choice.choose(library, school_id, minimums, budget)
+  claim identical(result.collection.ids, found.ids)
+  claim result.is_search_complete == found.is_search_complete
+  claim result.unavailable == found.unavailable
+
   chosen = choice.choose(library, school_id, minimums, budget)
   collection = Collection(library, chosen.ids, school_id, minimums, budget) catch reason {
     panic("the chosen collection is {reason}")

@@ -175,6 +175,42 @@ test "each disk gets its own edition, and an unmet minimum is reported" with sce
   })
 }
 
+// Two courses of 100 lessons, where each lesson has ten subjects and requires the one before it.
+// Gulu wants 160 lessons on those subjects, and has 40 more minimums that share the search's limit.
+fn stock_courses(coordinator: TestClient) {
+  subjects = List.filled_by(50, at => "subject-{at}")
+  minimums =
+    subjects.map(subject => json.object().put("subject", subject).put("items", 160).finish())
+  school = "\{\"name\":\"Gulu\",\"minimums\":[{minimums.join(",")}]}"
+  expect coordinator.put("/schools/gulu", school).status() == 201
+
+  for course in ["a", "b"] {
+    for at in 0..100 {
+      lesson = json.object()
+        .put("title", "Lesson")
+        .put("sharing", "any_school")
+        .put("subjects", copy subjects[..10])
+        .put("requires", if at == 0 { List<Text>() } else { ["{course}{at - 1}"] })
+      expect coordinator.put("/items/{course}{at}", lesson.finish()).status() == 201
+    }
+  }
+}
+
+test "an edition says whether its search was complete or gave up" with scenarios {
+  set_time_limit(120s)
+  with_server(() => {
+    admin = log_in("root")
+    stock_courses(admin)
+    whole = assemble(admin, 1_000_000)
+    expect whole.int_at("item_count") == 200 and whole.json_at("is_search_complete") == "true"
+
+    tight = assemble(admin, whole.int_at("total_bytes") * 3 / 4)
+    expect tight.json_at("is_search_complete") == "false"
+    expect admin.get("/editions/{tight.text_at("id")}").json_at("is_search_complete") == "false"
+    expect admin.get("/editions").json_at("results.0.is_search_complete") == "false"
+  })
+}
+
 test "a coordinator lists editions, sees what was unavailable, and discards one" with scenarios {
   with_server(() => {
     admin = log_in("root")
