@@ -22,6 +22,12 @@ test "material is added by priority, then by id, skipping what doesn't fit" {
   expect chosen(items, room_for(11)) == "a b"
 }
 
+test "each priority comes before the one below it" {
+  lower = each(0..100)
+  expect chosen([sample("a", 1, priority: lower), sample("b", 1, priority: lower + 1)], room_for(1))
+    == "b"
+}
+
 test "a budget is used to its last byte" {
   it = sample("a", 1)
   expect chosen([it], it.bytes()) == "a"
@@ -71,6 +77,18 @@ test "a minimum comes before priority" {
   expect chosen(items, room_for(5), [at_least(1, "maths")]) == "sums"
 }
 
+test "priority, and then id, breaks a tie between the lessons that could meet a minimum" {
+  // These share an atlas, which makes them look cheap to one of the two greedy passes.
+  decoys = ["x", "y", "z"].map(id => sample(id, 0, subjects: ["maths"], requires: ["atlas"]))
+    + [sample("atlas", 3)]
+  others = each(decoys, [])
+  for (priority_of_b, winner) in [(49, "a"), (50, "a"), (51, "b")] {
+    a = sample("a", 2, priority: 50, subjects: ["maths"])
+    b = sample("b", 2, priority: priority_of_b, subjects: ["maths"])
+    expect chosen([a, b] + others, room_for(3), [at_least(1, "maths")]) == winner
+  }
+}
+
 test "larger lessons are chosen if only they fit, by sharing an attachment" {
   items = [
     sample("alone", 5, subjects: ["maths"]),
@@ -80,6 +98,18 @@ test "larger lessons are chosen if only they fit, by sharing an attachment" {
   ]
 
   expect chosen(items, room_for(8), [at_least(2, "maths")]) == "a b book"
+}
+
+test "priority breaks a tie between the lessons of a shared textbook" {
+  items = [
+    sample("alone", 5, subjects: ["maths"]),
+    sample("a", 1, priority: 70, subjects: ["maths"], requires: ["book"]),
+    sample("b", 1, priority: 60, subjects: ["maths"], requires: ["book"]),
+    sample("c", 1, priority: 80, subjects: ["maths"], requires: ["book"]),
+    sample("book", 6),
+  ]
+
+  expect chosen(items, room_for(8), [at_least(2, "maths")]) == "a book c"
 }
 
 test "an earlier minimum is met in another way, to make room for a later one" {
@@ -237,6 +267,11 @@ test "a minimum that's too high gets the right three of seven books" {
 
 const subjects: List<Slug> = ["art", "health", "maths"]
 
+// Any priority may be drawn, and ties are common.
+fn random_priority(edit rng: random.Rng) -> Int {
+  if rng.chance(0.5) { 50 * rng.below(3) } else { rng.below(101) }
+}
+
 // Id 9 may be required, but is never in the library.
 fn random_items(edit rng: random.Rng) -> List<Item> {
   List.filled_by(
@@ -244,7 +279,7 @@ fn random_items(edit rng: random.Rng) -> List<Item> {
     id => sample(
       "{id}",
       rng.below(9),
-      priority: rng.below(3),
+      priority: random_priority(edit rng),
       subjects: subjects.filter(_ => rng.below(5) < 2),
       requires: List.filled_by<Slug>(10, other => "{other}").filter(_ => rng.below(10) == 0),
       sharing: if rng.below(12) == 0 { :nobody } else { :any_school },
@@ -302,7 +337,7 @@ fn random_shelf(edit rng: random.Rng) -> List<Item> {
     id => sample(
       "{id}",
       if id < 3 { 3 + rng.below(7) } else { rng.below(2) * rng.below(5) },
-      priority: rng.below(3),
+      priority: random_priority(edit rng),
       subjects: subjects.filter(_ => rng.chance(if id < 3 { 0.1 } else { 0.5 })),
       requires: List
         .filled_by(id, other => other)
@@ -374,6 +409,39 @@ test "a school that raises its only minimum never gets fewer items toward it" {
       before = now
     }
   }
+}
+
+// Priority, against the same model
+
+fn by_rank(items: [Item]) -> List<Item> { items.sorted_by(it => (-it.draft.priority, it.id[..])) }
+
+// Which of the items a subset has, so that having an earlier one outweighs all the later ones.
+fn marks(subset: [Item], ranked: [Item]) -> List<Bool> {
+  ranked.map(it => subset.any(other => other.id == it.id))
+}
+
+test "the room that the minimums leave goes to the highest priorities" {
+  var rng = random.new(each(0..20))
+  for _ in 0..50 {
+    items = if rng.chance(0.5) { random_items(edit rng) } else { random_shelf(edit rng) }
+    wanted = rng.sample(subjects, rng.below(3)).map(subject => at_least(1 + rng.below(3), subject))
+    budget = room_for(rng.below(25))
+
+    all = candidates.for_school(library_of(items), "gulu", wanted)
+    needed = minimums.meet(all, wanted, budget, minimums.max_steps).selection.ids()
+    rivals = sound_subsets(items, budget)
+      .filter(subset => { subset.count(it => needed.has(it.id)) == needed.size })
+
+    ranked = by_rank(items)
+    expect marks(chosen_items(items, budget, wanted), ranked)
+      == rivals.map(rival => marks(rival, ranked)).max()
+    expect needed.size <= wanted.sum(minimum => minimum.items) + required_among(items, needed)
+  }
+}
+
+// How many of these items another of them requires.
+fn required_among(items: [Item], ids: Set<Text>) -> Int {
+  ids.count(id => items.any(it => ids.has(it.id) and it.id != id and it.draft.requires.has(id)))
 }
 
 // A model for larger libraries, which tries every subset of their textbooks
