@@ -9,6 +9,9 @@ pub data Candidate {
   item: Frozen<Item>,
   bytes: Int,
 
+  // The positions of the other candidates that it requires directly.
+  requires: List<Int>,
+
   // The positions of this candidate and of all that it requires, directly or not.
   lesson: List<u16>,
 
@@ -30,6 +33,7 @@ pub fn for_school(library: Library, school_id: Str, minimums: [Minimum]) -> Cand
   Frozen.of(List.filled_by(items.size, at => Candidate {
     item: items[at],
     bytes: items[at].bytes(),
+    requires: requires.successors(at).map(other => Int(other)).filter(other => other != at),
     lesson: lessons[components.labels[at]].iter().map(position => u16(position)),
     minimums: items[at].draft.subjects.filter_map(subject => {
       minimums.find_where(minimum => minimum.subject == subject)

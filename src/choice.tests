@@ -112,6 +112,24 @@ test "priority breaks a tie between the lessons of a shared textbook" {
   expect chosen(items, room_for(8), [at_least(2, "maths")]) == "a book c"
 }
 
+test "priority breaks a tie between lessons that serve several subjects" {
+  items = [
+    sample("atlas", 6),
+    sample("book", 3),
+    sample("sums", 5, subjects: ["maths"]),
+    sample("soap", 0, subjects: ["health"]),
+    sample("shapes", 2, subjects: ["art", "maths"], requires: ["atlas"]),
+    sample("tiles", 0, subjects: ["art", "maths"], requires: ["atlas"]),
+    sample("doses", 3, subjects: ["health", "maths"]),
+    sample("maps", 2, subjects: ["art"], requires: ["atlas", "book"]),
+    sample("high", 2, priority: 79, subjects: ["art", "health"]),
+    sample("last", 2, subjects: ["art", "health"]),
+  ]
+
+  wanted = [at_least(2, "art"), at_least(2, "health"), at_least(6, "maths")]
+  expect chosen(items, room_for(18), wanted) == "atlas doses high shapes soap sums tiles"
+}
+
 test "an earlier minimum is met in another way, to make room for a later one" {
   items = [
     sample("sums", 2, subjects: ["maths"]),
@@ -442,6 +460,20 @@ test "the room that the minimums leave goes to the highest priorities" {
 // How many of these items another of them requires.
 fn required_among(items: [Item], ids: Set<Text>) -> Int {
   ids.count(id => items.any(it => ids.has(it.id) and it.id != id and it.draft.requires.has(id)))
+}
+
+test "of two lessons that differ only in rank, the lower is never chosen without the higher" {
+  var rng = random.new(each(0..40))
+  for _ in 0..500 {
+    var items = random_shelf(edit rng)
+    original = copy items[8]  // Nothing requires the last.
+    items.push(Item("9", 1, Draft { ..original.draft, priority: random_priority(edit rng) }))
+    wanted = subjects.map(subject => at_least(1 + rng.below(6), subject))
+    budget = room_for(rng.below(25))
+
+    ours = chosen_items(items, budget, wanted)
+    expect marks(ours, by_rank(items[8..])) != [false, true]
+  }
 }
 
 // A model for larger libraries, which tries every subset of their textbooks

@@ -10,6 +10,7 @@ import ./candidates { Candidate, Candidates }
 import ./planner { Goal, OutOfSteps, Planner }
 import ./school { Minimum }
 import ./selection { Selection }
+import ./ties
 
 // A greedy pass of this many steps takes under a tenth of a second. Counting steps, and not time,
 // gives the same edition on any machine.
@@ -73,7 +74,7 @@ pub fn meet(all: Candidates, minimums: [Minimum], budget: Int, step_limit: Int) 
     }
   }
 
-  Outcome { selection, is_search_complete }
+  Outcome { selection: ties.settle(all, selection, budget), is_search_complete }
 }
 
 // Raising one minimum mustn't cost any that's met, or any item of those that are listed before it.
