@@ -25,6 +25,24 @@ pub Collection is store.Row
 
 pub type Unsound = not_permitted | incomplete | over_budget
 
+// Whether these items may go on a disk for this school: each is permitted and has all that it
+// requires, and together they fit.
+pub spec fn is_sound(library: Library, ids: Set<Text>, school_id: Str, budget: Int) -> Bool {
+  every id in ids { is_usable(library, ids, school_id, id) }
+    and ids.keys().sum(id => room_taken(library, ids, id)) <= budget
+}
+
+pub spec fn is_usable(library: Library, ids: Set<Text>, school_id: Str, id: Str) -> Bool {
+  library.get(id) is some(it)
+    and it.draft.sharing.allows(school_id)
+    and every required in it.draft.requires { ids.has(required) }
+}
+
+pub spec fn room_taken(library: Library, ids: Set<Text>, id: Str) -> Int {
+  it = library.get(id) else return 0
+  it.page.size(ids) + (it.draft.file?.bytes else 0)
+}
+
 pub fn Collection.new(
   library: Library,
   ids: Set<Text>,
@@ -32,6 +50,8 @@ pub fn Collection.new(
   minimums: [Minimum],
   budget: ByteCount,
 ) -> Collection {
+  // It refuses every choice that breaks a rule, and no other.
+  claim succeeds == is_sound(library, ids, school_id, budget)
   claim if succeeds { result.budget == budget and identical(result.ids, ids) }
 
   // Each item has one entry, so a shared attachment is counted once.
