@@ -21,61 +21,206 @@ pub data Candidate {
 
 pub type Candidates = Frozen<List<Candidate>>
 
+// Each candidate is an item of the library that the school may copy, and has its true size and
+// requirements.
+pub spec fn are_from(all: [Candidate], library: Library, school_id: Str) -> Bool {
+  every candidate in all {
+    is_permitted(candidate.item, library, school_id)
+      and candidate.bytes == candidate.item.bytes()
+      and every id in candidate.item.draft.requires {
+        id == candidate.item.id or any at in candidate.requires { all.get(at)?.item.id == id }
+      }
+  }
+}
+
+pub spec fn is_permitted(it: Frozen<Item>, library: Library, school_id: Str) -> Bool {
+  identical(library.get(it.id), some(it)) and it.draft.sharing.allows(school_id)
+}
+
+// Whatever one of these parts requires is among them.
+pub spec fn is_whole(all: [Candidate], parts: [u16]) -> Bool {
+  every part in parts {
+    part < all.size and every required in all[part].requires {
+      any other in parts { other == required }
+    }
+  }
+}
+
 // Returns each item that may be copied for the school along with all that it requires. They're in
 // order of priority, highest first, and then of id.
 pub fn for_school(library: Library, school_id: Str, minimums: [Minimum]) -> Candidates {
+  claim are_from(result, library, school_id)
+  claim every candidate in result { is_whole(result, candidate.lesson) }
+  claim every at in 1..result.size {
+    result[at - 1].item.draft.priority >= result[at].item.draft.priority
+  }
+
   var items = available(library, school_id)
   items.sort_by(it => (-it.draft.priority, it.id[..]))
 
   requires = requirements(items)
-  components = requires.strongly_connected_components()
+  components = Graph.of_lists(requires).strongly_connected_components()
   lessons = lessons_by_component(requires, components)
   Frozen.of(List.filled_by(items.size, at => Candidate {
     item: items[at],
     bytes: items[at].bytes(),
-    requires: requires.successors(at).map(other => Int(other)).filter(other => other != at),
-    lesson: lessons[components.labels[at]].iter().map(position => u16(position)),
+    requires: requires[at].filter(other => other != at),
+    lesson: positions_in(lessons[components.labels[at]]),
     minimums: items[at].draft.subjects.filter_map(subject => {
       minimums.find_where(minimum => minimum.subject == subject)
     }),
   }))
 }
 
+fn positions_in(lesson: BitSet) -> List<u16> {
+  claim every position in result { lesson.has(position) }
+  claim every n: Int {
+    if lesson.has(n) {
+      any position in result { position == n }
+    }
+  }
+
+  lesson.list().map(position => u16(position))
+}
+
 fn available(library: Library, school_id: Str) -> List<Frozen<Item>> {
+  claim every it in result { is_permitted(it, library, school_id) }
+  claim every it in result {
+    every id in it.draft.requires {
+      any other in result { other.id == id }
+    }
+  }
+
   items = library.values()
   is_barred = items.map(it => {
     not it.draft.sharing.allows(school_id) or it.draft.requires.any(id => not library.has(id))
   })
 
-  needs_barred = requirements(items).ancestors(is_barred)
+  requires = requirements(items)
+  needs_barred = spread(requires, is_barred)
+  prove every at, it in items {
+    needs_barred[at] or every id in it.draft.requires {
+      any position in 0..items.size { items[position].id == id and not needs_barred[position] }
+    }
+  }
+
   var found = List<Frozen<Item>>()
   for at, it in items {
+    invariant every earlier in 0..at {
+      needs_barred[earlier] or any other in found { other.id == items[earlier].id }
+    }
+
+    invariant every other in found {
+      any earlier in 0..at {
+        not needs_barred[earlier] and identical(other, items[earlier])
+      }
+    }
+
     if not needs_barred[at] { found.push(it) }
   }
 
   found
 }
 
-// Has an edge from each item to each of the others that it requires.
-fn requirements(items: [Frozen<Item>]) -> Graph {
-  ids = Set.of(items.map(it => copy it.id))
-  Graph.of(
-    items,
-    (edges, it) => edges.add_all(it.draft.requires.filter_map(id => ids.position(id))),
-  )
+// For each item, the positions of those among them that it requires.
+fn requirements(items: [Frozen<Item>]) -> List<List<Int>> {
+  claim result.size == items.size
+  claim every positions in result {
+    every position in positions { 0 <= position < items.size }
+  }
+
+  claim every at, it in items {
+    every id in it.draft.requires {
+      if any other in items { other.id == id } {
+        any position in result[at] { items[position].id == id }
+      }
+    }
+  }
+
+  var positions = Map<Text, Int>()
+  for at, it in items {
+    invariant every id, position in positions { 0 <= position < at and items[position].id == id }
+    invariant every earlier in 0..at { positions.has(items[earlier].id) }
+
+    positions[it.id] = at
+  }
+
+  items.map(it => it.draft.requires.filter_map(id => positions.get(id)))
+}
+
+// Bars each item that requires a barred one, directly or not.
+fn spread(requires: [List<Int>], take is_barred: List<Bool>) -> List<Bool> {
+  require is_barred.size == requires.size
+  claim result.size == requires.size
+  claim every at, was_barred in old is_barred { result[at] or not was_barred }
+  claim every at, positions in requires {
+    every position in positions { result[at] or result.get(position) == false }
+  }
+
+  required_by = reversed(requires)
+  var pending = List<Int>()
+  for at in 0..requires.size {
+    invariant every earlier in 0..at { pending.has(earlier) or not is_barred[earlier] }
+
+    if is_barred[at] { pending.push(at) }
+  }
+
+  while pending.pop() is some(barred) {
+    invariant has_spread(required_by, is_barred, pending)
+
+    for done, at in required_by[barred] {
+      invariant has_spread(required_by, is_barred, pending + [barred])
+      invariant every earlier in 0..done { is_barred.get(required_by[barred][earlier]) == true }
+
+      if is_barred[at] { continue }
+      is_barred[at] = true
+      pending.push(at)
+    }
+  }
+
+  is_barred
+}
+
+// Whatever requires a barred item is barred too, unless that item is pending.
+spec fn has_spread(required_by: [List<Int>], is_barred: [Bool], pending: [Int]) -> Bool {
+  every barred, positions in required_by {
+    if is_barred.get(barred) == true and not pending.has(barred) {
+      every at in positions { is_barred.get(at) == true }
+    }
+  }
+}
+
+fn reversed(requires: [List<Int>]) -> List<List<Int>> {
+  claim result.size == requires.size
+  claim every at, positions in requires {
+    every position in positions { 0 <= position < result.size and result[position].has(at) }
+  }
+
+  var required_by = List.filled(requires.size, List<Int>())
+  for at, positions in requires {
+    for position in positions { required_by[position].push(at) }
+  }
+
+  required_by
 }
 
 // Items that require each other form one component, and so have the same lesson. A component comes
-// after all those that it requires, so one pass is enough.
-fn lessons_by_component(requires: Graph, components: graph.Components) -> List<BitSet> {
+// after all those that it requires, so their lessons are there to be reused.
+fn lessons_by_component(requires: [List<Int>], components: graph.Components) -> List<BitSet> {
+  claim every lesson in result { is_closed(requires, lesson, []) }
+
   var lessons = List<BitSet>()
   for component in 0..components.count {
-    var lesson = BitSet()
-    for member in components.members(component) {
-      lesson.add(member)
-      for required in requires.successors(member) {
-        other = components.labels[required]
-        if other != component { lesson.add_all(lessons[other]) }
+    var lesson = BitSet(), pending = components.members(component).map(member => Int(member))
+    while pending.pop() is some(part) {
+      invariant is_closed(requires, lesson, pending)
+
+      if lesson.has(part) { continue }
+      if lessons.get(components.labels[part]) is some(known) and known.has(part) {
+        lesson.add_all(known)
+      } else {
+        lesson.add(part)
+        pending.extend(requires[part])
       }
     }
 
@@ -83,4 +228,14 @@ fn lessons_by_component(requires: Graph, components: graph.Components) -> List<B
   }
 
   lessons
+}
+
+// Whatever the lesson's parts require is in it, or is pending.
+spec fn is_closed(requires: [List<Int>], lesson: BitSet, pending: [Int]) -> Bool {
+  every part: Int {
+    if lesson.has(part) {
+      0 <= part < requires.size
+        and every required in requires[part] { lesson.has(required) or pending.has(required) }
+    }
+  }
 }

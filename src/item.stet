@@ -73,4 +73,4 @@ pub fn Item.file_bytes(self) -> ByteCount { @draft.file?.bytes else 0 }
 pub fn Item.bytes(self) -> Int { @page.full_size() + @file_bytes() }
 
 // The current revision of each item, by its id.
-pub type Library = Map<Text, Frozen<Item>>
+pub type Library = Map<Text, Frozen<Item>> where it.all((id, found) => found.id == id)
