@@ -26,7 +26,7 @@ pub type Candidates = Frozen<List<Candidate>>
 pub spec fn are_from(all: [Candidate], library: Library, school_id: Str) -> Bool {
   every candidate in all {
     is_permitted(candidate.item, library, school_id)
-      and candidate.bytes == candidate.item.bytes()
+      and candidate.bytes == candidate.item.page.most_bytes() + candidate.item.file_bytes()
       and every id in candidate.item.draft.requires {
         id == candidate.item.id or any at in candidate.requires { all.get(at)?.item.id == id }
       }
@@ -35,6 +35,10 @@ pub spec fn are_from(all: [Candidate], library: Library, school_id: Str) -> Bool
 
 pub spec fn is_permitted(it: Frozen<Item>, library: Library, school_id: Str) -> Bool {
   identical(library.get(it.id), some(it)) and it.draft.sharing.allows(school_id)
+}
+
+pub spec fn are_lessons(all: [Candidate]) -> Bool {
+  every candidate in all { candidate.bytes >= 0 and is_whole(all, candidate.lesson) }
 }
 
 // Whatever one of these parts requires is among them.
@@ -50,7 +54,7 @@ pub spec fn is_whole(all: [Candidate], parts: [u16]) -> Bool {
 // order of priority, highest first, and then of id.
 pub fn for_school(library: Library, school_id: Str, minimums: [Minimum]) -> Candidates {
   claim are_from(result, library, school_id)
-  claim every candidate in result { is_whole(result, candidate.lesson) }
+  claim are_lessons(result)
   claim every at in 1..result.size {
     result[at - 1].item.draft.priority >= result[at].item.draft.priority
   }

@@ -1,6 +1,8 @@
 // Chooses the items of an edition: first for the school's minimums, and then by priority.
+part proofs/choice
 
 import ./candidates
+import ./collection
 import ./item { Library }
 import ./minimums
 import ./school { Minimum }
@@ -22,14 +24,26 @@ pub fn choose(
   budget: Int,
   step_limit: Int = minimums.max_steps,
 ) -> Choice {
+  // Whatever the search does, the choice is permitted and complete, and fits.
+  claim if budget >= 0 { collection.is_sound(library, result.ids, school_id, budget) }
+
   all = candidates.for_school(library, school_id, wanted)
   outcome = minimums.meet(all, wanted, budget, step_limit)
 
   // One pass is enough, since a lesson that doesn't fit now never will.
   var chosen = copy outcome.selection
-  for position in 0..all.size { _ = chosen.add(position) }
+  for position in 0..all.size {
+    invariant if budget >= 0 { chosen.fits(all, budget) }
+
+    _ = chosen.add(position)
+  }
+
+  ids = chosen.ids()
+  prove if budget >= 0 { collection.is_sound(library, ids, school_id, budget) } by {
+    whole_lessons_are_sound(library, school_id, all, chosen.chosen, ids)
+  }
 
   available = Set.of(all.map(candidate => copy candidate.item.id))
   unavailable = library.keys().filter(id => not available.has(id))
-  Choice { ids: chosen.ids(), is_search_complete: outcome.is_search_complete, unavailable }
+  Choice { ids, is_search_complete: outcome.is_search_complete, unavailable }
 }

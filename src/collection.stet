@@ -40,7 +40,7 @@ pub spec fn is_usable(library: Library, ids: Set<Text>, school_id: Str, id: Str)
 
 pub spec fn room_taken(library: Library, ids: Set<Text>, id: Str) -> Int {
   it = library.get(id) else return 0
-  it.page.size(ids) + (it.draft.file?.bytes else 0)
+  it.page.bytes_in(ids) + (it.draft.file?.bytes else 0)
 }
 
 pub fn Collection.new(
@@ -60,7 +60,7 @@ pub fn Collection.new(
     every entry in result.entries {
       library.get(entry.id) is some(it)
         and entry.revision == it.revision
-        and entry.page_bytes == it.page.size(ids)
+        and entry.page_bytes == it.page.bytes_in(ids)
         and entry.file_bytes == (it.draft.file?.bytes else 0)
         and it.draft.sharing.allows(school_id)
         and every required in it.draft.requires { ids.has(required) }
@@ -71,6 +71,8 @@ pub fn Collection.new(
 
   entries = ids.keys().map(id => checked_entry(library, ids, school_id, id))
   bytes = entries.sum(entry => entry.page_bytes + entry.file_bytes)
+  prove bytes == ids.keys().sum(id => room_taken(library, ids, id))
+  prove every id in ids { is_usable(library, ids, school_id, id) }
   if bytes > budget { fail Unsound.over_budget }
   Collection { budget, bytes, ids, entries, shortfalls: shortfalls(library, ids, minimums) }
 }

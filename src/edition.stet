@@ -44,6 +44,9 @@ pub fn assemble(
   minimums: [Minimum],
   budget: ByteCount,
 ) -> Assembly {
+  // The check never refuses what the chooser found.
+  claim Collection.new never failed
+
   // It stores what the chooser found, so it never calls a search complete that gave up.
   spec found = choice.choose(library, school_id, minimums, budget)
   claim identical(result.collection.ids, found.ids)

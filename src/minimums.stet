@@ -6,7 +6,7 @@
 // `targets` has a count of items for each of the school's minimums, which is 0 if it's set aside.
 
 import ./backtrack
-import ./candidates { Candidate, Candidates }
+import ./candidates { Candidate, Candidates, are_lessons }
 import ./planner { Goal, OutOfSteps, Planner }
 import ./school { Minimum }
 import ./selection { Selection }
@@ -24,6 +24,8 @@ pub data Outcome { selection: Selection, is_search_complete: Bool }
 // Meets each minimum that can be met together with those before it that were. Then each of the
 // others in turn gets as many items as it can.
 pub fn meet(all: Candidates, minimums: [Minimum], budget: Int, step_limit: Int) -> Outcome {
+  claim if are_lessons(all) and budget >= 0 { result.selection.fits(all, budget) }
+
   nothing = Selection(all, minimums.size, budget)
   search = Search(all, nothing, step_limit)
 
@@ -102,7 +104,15 @@ type Search {
   by_share: List<List<Int>>,
 }
 
+// A selection that grew from `nothing` fits as that does.
+spec fn Search.allows(self, selection: Selection) -> Bool {
+  not (are_lessons(@all) and @nothing.fits(@all, @nothing.budget))
+    or selection.fits(@all, @nothing.budget)
+}
+
 fn Search.new(all: Candidates, nothing: Selection, step_limit: Int) -> Search {
+  claim identical(result.all, all) and identical(result.nothing, nothing)
+
   var useful = List<Int>(), use_counts = List.filled(all.size, 0)
   for position, candidate in all {
     if candidate.minimums.is_empty() or nothing.cost(position) is none { continue }
@@ -163,6 +173,8 @@ fn Search.improve(self, edit best: Selection, start: Selection, goal: Goal) -> B
 
 // Tries to meet the targets without a search. If it returns none, they may still be possible.
 fn Search.greedy(self, targets: [Int]) -> Selection? {
+  claim if result is some(found) { @allows(found) }
+
   if @is_plainly_impossible(targets) { return none }
 
   // Each way is weak where the other is strong, so keep the one that leaves more room.
@@ -184,9 +196,15 @@ fn Search.is_plainly_impossible(self, targets: [Int]) -> Bool {
 
 // One pass, which sees that a large attachment is worth its room if many lessons share it.
 fn Search.take_smallest_shares(self, targets: [Int]) -> Selection? {
+  claim if result is some(found) { @allows(found) }
+
   var selection = copy @nothing
   for minimum, target in targets {
+    invariant @allows(selection)
+
     for position in @by_share[minimum] {
+      invariant @allows(selection)
+
       if selection.counts[minimum] >= target { break }
       if not selection.add(position) { return none }
     }
@@ -197,8 +215,12 @@ fn Search.take_smallest_shares(self, targets: [Int]) -> Selection? {
 
 // Adds the best next candidate until the targets are met.
 fn Search.take_cheapest(self, targets: [Int]) -> Selection? {
+  claim if result is some(found) { @allows(found) }
+
   var selection = copy @nothing, steps = 0
   while not selection.meets(targets) {
+    invariant @allows(selection)
+
     if steps >= @step_limit { return none }
     position = try @best_next(selection, targets, edit steps)
     if not selection.add(position) { panic("the best next candidate fits") }

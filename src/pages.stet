@@ -84,7 +84,7 @@ fn escaped(words: Str) -> Text {
 
 // Returns the page's HTML in an edition that has the items in `included`.
 pub fn Page.rewritten(self, included: Set<Text>) -> Text {
-  claim result.size == @size(included)
+  claim result.size == @bytes_in(included)
   claim result.bytes == @pieces.flat_map(piece => piece.rewritten(included).bytes)
 
   var html = ""
@@ -99,14 +99,27 @@ pub fn Page.rewritten(self, included: Set<Text>) -> Text {
 
 // The size of what `rewritten` returns.
 pub fn Page.size(self, included: Set<Text>) -> Int {
-  // Leaving material out never makes a page larger.
-  claim 0 <= result <= @full_size()
+  claim result == @bytes_in(included)
 
   @pieces.sum(piece => piece.size(included))
 }
 
 // The page's size when all of its links work.
-pub fn Page.full_size(self) -> Int { @pieces.sum(piece => piece.full_size()) }
+pub fn Page.full_size(self) -> Int {
+  claim result == @most_bytes()
+
+  @pieces.sum(piece => piece.full_size())
+}
+
+// The same two sizes for claims, where a sum can't overflow.
+pub spec fn Page.bytes_in(self, included: Set<Text>) -> Int {
+  // Leaving material out never makes a page larger.
+  claim 0 <= result <= @most_bytes()
+
+  @pieces.sum(piece => piece.size(included))
+}
+
+pub spec fn Page.most_bytes(self) -> Int { @pieces.sum(piece => piece.full_size()) }
 
 fn Piece.rewritten(self, included: Set<Text>) -> Text {
   claim result.size == @size(included)

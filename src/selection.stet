@@ -1,6 +1,6 @@
 // Some of the candidates, which grow a whole lesson at a time and stay within a budget.
 
-import ./candidates { Candidates }
+import ./candidates { Candidates, are_lessons, is_whole }
 
 pub type Selection {
   candidates: Candidates,
@@ -15,7 +15,22 @@ pub type Selection {
   pub readonly counts: List<Int>,
 }
 
+// Whether this is some whole lessons from these candidates, which fit this budget.
+pub spec fn Selection.fits(self, all: Candidates, budget: Int) -> Bool {
+  identical(@candidates, all)
+    and @budget == budget
+    and is_whole(all, @chosen)
+    and @chosen.sum(part => bytes_at(all, part)) <= @bytes <= budget
+    and every at, is_chosen in @is_chosen {
+      not is_chosen or any part in @chosen { part == at }
+    }
+}
+
+pub spec fn bytes_at(all: Candidates, part: u16) -> Int { max(all.get(part)?.bytes else 0, 0) }
+
 pub fn Selection.new(all: Candidates, minimum_count: Size, budget: Int) -> Selection {
+  claim if budget >= 0 { result.fits(all, budget) }
+
   Selection {
     candidates: all,
     budget,
@@ -46,8 +61,32 @@ pub fn Selection.cost(self, position: Int) -> Int? {
 
 // Adds the candidate's whole lesson, or if there isn't room, adds nothing and returns false.
 pub fn Selection.add(edit self, position: Int) -> Bool {
+  claim identical(@candidates, old @candidates) and @budget == old @budget
+  claim if are_lessons(@candidates) and (old self).fits(@candidates, @budget) {
+    @fits(@candidates, @budget)
+  }
+
   @bytes += @cost(position) else return false
-  for part in @candidates[position].lesson {
+  for done, part in @candidates[position].lesson {
+    spec lesson = @candidates[position].lesson
+
+    invariant if are_lessons(@candidates) and (old self).fits(@candidates, @budget) {
+      @chosen.sum(it => bytes_at(@candidates, it))
+        <= old @bytes
+          + lesson[..done].sum(it => if (old @is_chosen)[it] { 0 } else { @candidates[it].bytes })
+    }
+
+    invariant every at, was_chosen in old @is_chosen { @is_chosen[at] or not was_chosen }
+    invariant if (old self).fits(@candidates, @budget) {
+      every at, is_chosen in @is_chosen {
+        not is_chosen or any it in @chosen { it == at }
+      }
+    }
+
+    invariant every it in @chosen { (old @chosen).has(it) or lesson.has(it) }
+    invariant every it in old @chosen { @chosen.has(it) }
+    invariant every earlier in 0..done { @is_chosen[lesson[earlier]] }
+
     if @is_chosen[part] { continue }
     @is_chosen[part] = true
     @chosen.push(part)

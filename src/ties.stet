@@ -3,7 +3,7 @@
 // The planner splits the bytes of a lesson that serves several subjects among them, and not always
 // in the same way. So of two lessons that are just alike, it may take the lower.
 
-import ./candidates { Candidate, Candidates }
+import ./candidates { Candidate, Candidates, are_lessons }
 import ./selection { Selection }
 
 // Lessons of one kind take the same room and serve a school equally well.
@@ -20,6 +20,8 @@ fn kind_of(candidate: Candidate) -> Kind {
 // Returns a selection with as many lessons of each kind as `found` has, and the highest of each.
 // An item that a chosen lesson requires can't be exchanged.
 pub fn settle(all: Candidates, found: Selection, budget: Int) -> Selection {
+  claim if are_lessons(all) and budget >= 0 { result.fits(all, budget) }
+
   var is_required = List.filled(all.size, false)
   for position in found.chosen {
     for required in all[position].requires { is_required[required] = true }
@@ -31,6 +33,8 @@ pub fn settle(all: Candidates, found: Selection, budget: Int) -> Selection {
   }
 
   for position, candidate in all {
+    invariant if are_lessons(all) and budget >= 0 { settled.fits(all, budget) }
+
     if not is_required[position] {
       edit left = places.get(kind_of(candidate)) else continue
       if left == 0 { continue }
