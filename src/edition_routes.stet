@@ -105,7 +105,7 @@ fn assemble(coordinator: Coordinator, request: Request, order: Order) -> Respons
   })
 
   database.write(request, coordinator.caller, (state, tx) => {
-    if not state.is_current(assembly.collection) {
+    if not state.is_current(assembly.collection, order.school) {
       fail error.conflict("a chosen item has just changed, so try again", code: "library_changed")
     }
 

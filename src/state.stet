@@ -41,11 +41,34 @@ pub fn State.library(self) -> Library {
 
 // Recalls each edition that has the item, and whose school may no longer copy it.
 pub fn State.save_item(edit self, id: Slug, draft: Draft) -> Frozen<Item> {
+  claim if (old self).is_valid() { @is_valid() }
+
+  // It recalls just those editions, and changes no other.
+  claim every other: Text {
+    @editions.row(other)
+      == if succeeds {
+        (old self).after_saving(id, draft, other)
+      } else {
+        (old @editions).row(other)
+      }
+  }
+
   saved = Frozen.of(Item(id, @revisions.size() + 1, draft))
   @revisions.insert(saved.revision, saved)
   @items.put(id, saved.revision)
 
-  for (edition_id, found) in @editions_with(id) {
+  relying = @editions_with(id)
+  for done, (edition_id, found) in relying {
+    invariant every other: Text {
+      @editions.row(other) == (old @editions).row(other)
+        or @editions.row(other) == (old self).after_saving(id, draft, other)
+    }
+
+    invariant every i in 0..done {
+      draft.sharing.allows(relying[i].1.school)
+        or @editions.row(relying[i].0)?.recalled_for is not none
+    }
+
     if not draft.sharing.allows(found.school) {
       @update_edition(edition_id, it => { it.recalled_for = id })
     }
@@ -54,7 +77,21 @@ pub fn State.save_item(edit self, id: Slug, draft: Draft) -> Frozen<Item> {
   saved
 }
 
-pub fn State.remove_item(edit self, id: Str) { @items.remove(id) }
+// What saving this draft should make of an edition.
+pub spec fn State.after_saving(self, item_id: Slug, draft: Draft, edition_id: Str) -> Edition? {
+  found = try @editions.row(edition_id)
+  if draft.sharing.allows(found.school) or not @relies_on(edition_id, item_id) { return found }
+  Edition { ..found, recalled_for: item_id }
+}
+
+pub fn State.remove_item(edit self, id: Str) {
+  claim if (old self).is_valid()
+      and every edition_id: Text { not (old self).relies_on(edition_id, id) } {
+    @is_valid()
+  }
+
+  @items.remove(id)
+}
 
 // Editions
 
@@ -64,14 +101,49 @@ pub fn State.assembly(self, edition_id: Str) -> Frozen<Assembly> {
 
 // The editions that have this item, and haven't been recalled.
 pub fn State.editions_with(self, item_id: Str) -> List<(Text, Edition)> {
-  @editions.all().to_list().filter(((id, found)) => {
-    found.recalled_for is none and @assembly(id).collection.ids.has(item_id)
-  })
+  claim every pair in result {
+    @editions.row(pair.0) == pair.1 and @relies_on(pair.0, item_id)
+  }
+
+  claim every id: Text {
+    if @relies_on(id, item_id) {
+      any pair in result { pair.0 == id }
+    }
+  }
+
+  all = @editions.all().to_list()
+  var relying = List<(Text, Edition)>()
+  for at, (id, found) in all {
+    invariant every pair in relying {
+      @editions.row(pair.0) == pair.1 and @relies_on(pair.0, item_id)
+    }
+
+    invariant every i in 0..at {
+      if @relies_on(all[i].0, item_id) {
+        any pair in relying { pair.0 == all[i].0 }
+      }
+    }
+
+    if found.recalled_for is none and @assembly(id).collection.ids.has(item_id) {
+      relying.push((id, found))
+    }
+  }
+
+  relying
 }
 
-// Whether none of the collection's items has been replaced or removed.
-pub fn State.is_current(self, collection: Collection) -> Bool {
+pub spec fn State.relies_on(self, edition_id: Str, item_id: Str) -> Bool {
+  @editions.row(edition_id) is some(found)
+    and found.recalled_for is none
+    and @assemblies.row(edition_id) is some(assembly)
+    and assembly.collection.ids.has(item_id)
+}
+
+// Whether none of the collection's items has been replaced or removed, and the school may copy
+// them.
+pub fn State.is_current(self, collection: Collection, school_id: Str) -> Bool {
   collection.entries.all(entry => @items.get(entry.id) == entry.revision)
+    and collection.ids.all(id => @may_copy(id, school_id))
 }
 
 pub fn State.add_edition(
@@ -103,6 +175,33 @@ pub fn State.remove_edition(edit self, id: Str) {
 fn State.may_copy(self, item_id: Str, school_id: Str) -> Bool {
   @item(item_id) is some(found) and found.draft.sharing.allows(school_id)
 }
+
+// What's true of the data after any series of changes.
+pub spec fn State.is_valid(self) -> Bool {
+  every id: Text { @is_filed(id) } and every id: Text { @is_permitted(id) }
+}
+
+// An item's current revision is stored under its number, and is that item's.
+spec fn State.is_filed(self, item_id: Str) -> Bool {
+  number = @items.row(item_id) else return true
+  @revisions.row(number) is some(it) and it.id == item_id and it.revision == number
+}
+
+// An edition has been recalled, unless its school may copy each of its items today.
+spec fn State.is_permitted(self, edition_id: Str) -> Bool {
+  found = @editions.row(edition_id) else return true
+  assembly = @assemblies.row(edition_id) else return false
+  found.recalled_for is not none
+    or every id in assembly.collection.ids { @is_shared_with(id, found.school) }
+}
+
+spec fn State.is_shared_with(self, item_id: Str, school_id: Str) -> Bool {
+  @items.row(item_id) is some(number)
+    and @revisions.row(number) is some(it)
+    and it.draft.sharing.allows(school_id)
+}
+
+pub proof fn new_state_is_valid() { claim State {}.is_valid() }
 
 pub State is saved_state.Stored {
   keeps_members = true
@@ -153,9 +252,13 @@ pub State is saved_state.Stored {
     )
     proved require stays_released
 
-    tx.guard_rule("a recall is final", editions.all_changes(before.editions, (_, was, now) => {
-      was?.recalled_for is none or now is none or now == was
-    }))
+    recall_is_final = tx.keeps_rule(
+      "a recall is final",
+      editions.all_changes(before.editions, (_, was, now) => {
+        was?.recalled_for is none or now is none or now == was
+      }),
+    )
+    proved require recall_is_final
 
     // This can be broken by changing an edition, or by changing an item.
     editions_permitted = editions.all_changes(before.editions, (id, _, now) => {
@@ -182,5 +285,10 @@ pub State is saved_state.Stored {
       }),
     )
     proved require contents_fixed
+
+    if not tx.skips_proof {
+      proved require if before.is_valid() { after.is_valid() }
+      proved require if before.is_valid() { editions_permitted and items_permitted }
+    }
   }
 }

@@ -101,3 +101,20 @@ test "an edition is recalled unless its school may copy all of it" {
     state.add_edition("new", "gulu", Moment.epoch(), for_lira)
   })
 }
+
+// The assembly's route relies on this, since the library may change while it's choosing.
+test "a collection is current until one of its items is replaced or removed" {
+  var state = State {}
+  _ = state.save_item("lesson", Draft { ..lesson, sharing: :schools(["gulu"]) })
+  collection = copy assembled(state, 1_000).collection
+  _ = state.save_item("other", lesson)
+  expect state.is_current(collection, "gulu") and not state.is_current(collection, "lira")
+
+  if each(true, false) {
+    _ = state.save_item("lesson", lesson)
+  } else {
+    state.remove_item("lesson")
+  }
+
+  expect not state.is_current(collection, "gulu")
+}
