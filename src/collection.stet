@@ -3,11 +3,21 @@
 
 import json { Json }
 import server/store
-import ./item { ByteCount, Library }
+import ./item { ByteCount, Item, Library }
 import ./school { Minimum }
 
 // `page_bytes` is the size of the item's page as it's rewritten for this collection.
 pub data Entry { id: Text, revision: Int, page_bytes: ByteCount, file_bytes: ByteCount }
+
+// Whether this is the right entry for that revision, in a school's collection of these items.
+pub spec fn Entry.describes(self, it: Item, ids: Set<Text>, school_id: Str) -> Bool {
+  @id == it.id
+    and @revision == it.revision
+    and @page_bytes == it.page.bytes_in(ids)
+    and @file_bytes == (it.draft.file?.bytes else 0)
+    and it.draft.sharing.allows(school_id)
+    and every required in it.draft.requires { ids.has(required) }
+}
 
 pub data Shortfall is Json { subject: Text, minimum: Int, included: Int }
 
@@ -20,6 +30,8 @@ pub type Collection {
 }
   claim @bytes == @entries.sum(entry => entry.page_bytes + entry.file_bytes)
   claim @bytes <= @budget
+  // Each item has one entry, so a shared attachment is counted once.
+  claim @entries.map(entry => entry.id) == @ids.keys()
 
 pub Collection is store.Row
 
@@ -53,17 +65,9 @@ pub fn Collection.new(
   // It refuses every choice that breaks a rule, and no other.
   claim succeeds == is_sound(library, ids, school_id, budget)
   claim if succeeds { result.budget == budget and identical(result.ids, ids) }
-
-  // Each item has one entry, so a shared attachment is counted once.
-  claim if succeeds { result.entries.map(entry => entry.id) == ids.keys() }
   claim if succeeds {
     every entry in result.entries {
-      library.get(entry.id) is some(it)
-        and entry.revision == it.revision
-        and entry.page_bytes == it.page.bytes_in(ids)
-        and entry.file_bytes == (it.draft.file?.bytes else 0)
-        and it.draft.sharing.allows(school_id)
-        and every required in it.draft.requires { ids.has(required) }
+      library.get(entry.id) is some(it) and entry.describes(it, ids, school_id)
     }
   }
 
@@ -77,7 +81,13 @@ pub fn Collection.new(
   Collection { budget, bytes, ids, entries, shortfalls: shortfalls(library, ids, minimums) }
 }
 
-pub fn Collection.entry(self, id: Str) -> Entry? { @entries[try @ids.position(id)] }
+pub fn Collection.entry(self, id: Str) -> Entry? {
+  claim (result is not none) == @ids.has(id)
+  claim if result is some(found) { found.id == id and @entries.has(found) }
+  claim every entry in @entries { entry.id != id or result == entry }
+
+  @entries[try @ids.position(id)]
+}
 
 fn checked_entry(library: Library, ids: Set<Text>, school_id: Str, id: Str) -> Entry {
   it = library.get(id) else fail Unsound.incomplete

@@ -47,6 +47,11 @@ pub fn assemble(
   // The check never refuses what the chooser found.
   claim Collection.new never failed
 
+  claim result.collection.budget == budget
+  claim every entry in result.collection.entries {
+    library.get(entry.id) is some(it) and entry.describes(it, result.collection.ids, school_id)
+  }
+
   // It stores what the chooser found, so it never calls a search complete that gave up.
   spec found = choice.choose(library, school_id, minimums, budget)
   claim identical(result.collection.ids, found.ids)

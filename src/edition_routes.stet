@@ -101,7 +101,7 @@ fn assemble(coordinator: Coordinator, request: Request, order: Order) -> Respons
       "school",
     )
 
-    Frozen.of(edition.assemble(state.library(), order.school, school.minimums, order.budget_bytes))
+    Frozen.of(state.assemble(order.school, school.minimums, order.budget_bytes))
   })
 
   database.write(request, coordinator.caller, (state, tx) => {

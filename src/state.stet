@@ -5,9 +5,9 @@ import server/store
 import ./access { Role }
 import ./collection { Collection }
 import ./edition { Assembly, Edition }
-import ./item { Draft, Item, Library }
+import ./item { ByteCount, Draft, Item, Library }
 import ./names { Slug }
-import ./school { School }
+import ./school { Minimum, School }
 
 pub type State {
   pub schools: store.Table<Text, School> = store.Table(),
@@ -36,6 +36,10 @@ pub fn State.revision(self, number: Int) -> Frozen<Item> {
 pub fn State.item(self, id: Str) -> Frozen<Item>? { @revision(try @items.get(id)) }
 
 pub fn State.library(self) -> Library {
+  claim if @is_valid() {
+    every _, it in result { identical(@revisions.row(it.revision), some(it)) }
+  }
+
   Map.of(@items.all().to_list(), ((id, number)) => (copy id, @revision(number)))
 }
 
@@ -94,6 +98,21 @@ pub fn State.remove_item(edit self, id: Str) {
 }
 
 // Editions
+
+// Chooses a collection from the library as it is now.
+pub fn State.assemble(self, school_id: Str, minimums: [Minimum], budget: ByteCount) -> Assembly {
+  claim result.collection.budget == budget
+  claim if @is_valid() { @backs(result.collection, school_id) }
+
+  edition.assemble(@library(), school_id, minimums, budget)
+}
+
+// Whether each of the collection's entries describes the stored revision that it names.
+pub spec fn State.backs(self, collection: Collection, school_id: Str) -> Bool {
+  every entry in collection.entries {
+    @revisions.row(entry.revision) is some(it) and entry.describes(it, collection.ids, school_id)
+  }
+}
 
 pub fn State.assembly(self, edition_id: Str) -> Frozen<Assembly> {
   @assemblies.get(edition_id) else panic("every edition has an assembly")
@@ -287,6 +306,13 @@ pub State is saved_state.Stored {
     proved require contents_fixed
 
     if not tx.skips_proof {
+      // This covers a collection that's still to be stored, as well as those of the editions.
+      proved require every collection: Collection {
+        every school_id: Text {
+          if before.backs(collection, school_id) { after.backs(collection, school_id) }
+        }
+      }
+
       proved require if before.is_valid() { after.is_valid() }
       proved require if before.is_valid() { editions_permitted and items_permitted }
     }
