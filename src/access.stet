@@ -41,12 +41,15 @@ pub fn visible_edition(take stored: Edition?, role: Role) -> Edition {
   found
 }
 
-// Fails unless the caller may have the edition's contents list and pages.
+// Who may have an edition's contents list and pages.
+pub spec fn may_fetch(stored: Edition?, role: Role) -> Bool {
+  stored is some(it)
+    and it.recalled_for is none
+    and (it.released_at is not none or role is :coordinator | :admin)
+}
+
 pub fn permit_copying(stored: Edition?, role: Role) {
-  claim succeeds
-    == (stored is some(it)
-      and it.recalled_for is none
-      and (it.released_at is not none or role is :coordinator | :admin))
+  claim succeeds == may_fetch(stored, role)
 
   if visible_edition(stored, role).status() is :recalled {
     fail error.new(410, "permission to copy one of its items was withdrawn", code: "recalled")

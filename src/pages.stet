@@ -15,7 +15,11 @@ pub data BadLink { line_number: Int }
 
 // Where an item's page goes on the disk. Without the prefix, an item named "con" or "aux" would
 // have a name that Windows refuses.
-pub fn path_of(id: Str) -> Text { "item-{id}.html" }
+pub fn path_of(id: Str) -> Text {
+  claim id_in(result) == id
+
+  "item-{id}.html"
+}
 
 pub fn id_in(path: Str) -> Str? { (try path.strip_prefix("item-")).strip_suffix(".html") }
 

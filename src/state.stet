@@ -30,6 +30,8 @@ pub const database = saved_state.Database<State>.new()
 // Items
 
 pub fn State.revision(self, number: Int) -> Frozen<Item> {
+  claim identical(@revisions.row(number), some(result))
+
   @revisions.get(number) else panic("a revision is never removed")
 }
 
@@ -118,6 +120,10 @@ pub fn State.assembly(self, edition_id: Str) -> Frozen<Assembly> {
   @assemblies.get(edition_id) else panic("every edition has an assembly")
 }
 
+pub spec fn State.collection_of(self, edition_id: Str) -> Collection? {
+  @assemblies.row(edition_id)?.collection
+}
+
 // The editions that have this item, and haven't been recalled.
 pub fn State.editions_with(self, item_id: Str) -> List<(Text, Edition)> {
   claim every pair in result {
@@ -172,6 +178,11 @@ pub fn State.add_edition(
   now: Moment,
   assembly: Frozen<Assembly>,
 ) {
+  // Otherwise it could have a revision whose permission was withdrawn while it was being chosen.
+  proved require every entry in assembly.collection.entries {
+    @items.row(entry.id) == entry.revision
+  }
+
   @editions.insert(id, Edition { school: school_id, assembled_at: now })
   @assemblies.insert(id, assembly)
 }

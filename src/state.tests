@@ -1,6 +1,11 @@
 // These tests break each rule in `State.rules` on purpose. The routes never do, so nothing else
 // would notice if a rule were weakened or removed.
 
+import sim
+import tasks
+import ./disk
+import ./item { File }
+
 const lesson = Draft { title: "Lesson", sharing: :any_school }
 
 fn example() -> State {
@@ -117,4 +122,33 @@ test "a collection is current until one of its items is replaced or removed" {
   }
 
   expect not state.is_current(collection, "gulu")
+}
+
+// What's sent
+
+fn resource(body: Str, bytes: Int) -> Draft {
+  Draft { ..lesson, body, file: File { source: "shelf", extension: "pdf", bytes } }
+}
+
+// Whether an edition's contents list and its page are sent, if it was chosen from another library.
+// No route stores such an edition.
+fn is_sent(chosen_from: Draft, stored: Draft) -> (Bool, Bool) {
+  var theirs = State {}, ours = State {}
+  _ = theirs.save_item("a", chosen_from)
+  _ = ours.save_item("a", stored)
+  ours.add_edition("first", "gulu", Moment.epoch(), assembled(theirs, 1_000))
+  (
+    tasks.isolated(() => disk.contents(ours, :admin, "first").total_bytes > 0) catch _ { false },
+    tasks.isolated(() => disk.page(ours, :admin, "first", "item-a.html").size > 0) catch _ {
+      false
+    },
+  )
+}
+
+test "a page or a file that's larger than was counted is never sent" {
+  sim.allow_panics(2)
+  counted = resource("Short", 100)
+  expect is_sent(counted, counted) == (true, true)
+  expect is_sent(counted, resource("Short", 101)) == (false, true)
+  expect is_sent(counted, resource("Longer", 100)) == (true, false)
 }

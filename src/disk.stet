@@ -1,0 +1,111 @@
+// What goes on a disk: an edition's contents list and its pages.
+
+import error
+import json { Json }
+import ./access { Role, may_fetch }
+import ./collection { Collection, Entry }
+import ./edition { Assembly }
+import ./pages
+import ./state { State }
+
+// Each `path` is relative to the edition's folder on the disk.
+data PageView { path: Text, bytes: Int }
+data FileView { path: Text, bytes: Int, source: Text }
+data EntryView { id: Text, title: Text, subjects: List<Text>, page: PageView, file: FileView? }
+pub data Contents is Json { total_bytes: Int, items: List<EntryView> }
+
+pub fn contents(state: State, role: Role, id: Str) -> Contents {
+  claim succeeds == may_fetch(state.editions.row(id), role)
+  claim if is_backed(state, id) { mismatch never called }
+
+  // It lists each of the edition's items once, and what it lists fits the budget.
+  claim if succeeds {
+    state.collection_of(id) is some(collection)
+      and is_permutation(result.items.map(it => it.id), collection.ids.keys())
+      and result.items.sum(it => it.page.bytes + (it.file?.bytes else 0)) == result.total_bytes
+      and result.total_bytes <= collection.budget
+  }
+
+  claim if succeeds {
+    every listed in result.items {
+      state.collection_of(id) is some(collection)
+        and any entry in collection.entries {
+          entry.id == listed.id
+            and entry.page_bytes == listed.page.bytes
+            and entry.file_bytes == (listed.file?.bytes else 0)
+        }
+        and listed.page.path == pages.path_of(listed.id)
+    }
+  }
+
+  assembly = assembly_for(state, role, id)
+  items = assembly.collection.entries.map(entry => view_of(state, entry))
+  Contents { total_bytes: assembly.collection.bytes, items: items.sorted_by(it => it.id[..]) }
+}
+
+pub fn page(state: State, role: Role, id: Str, path: Str) -> Text {
+  claim succeeds
+    == (may_fetch(state.editions.row(id), role)
+      and state.collection_of(id) is some(collection)
+      and pages.id_in(path) is some(item_id)
+      and collection.ids.has(item_id))
+  claim if is_backed(state, id) { mismatch never called }
+
+  // It's the revision that was chosen, with working links to just the edition's items.
+  claim if succeeds {
+    state.collection_of(id) is some(collection) and every entry in collection.entries {
+      if pages.id_in(path) == entry.id {
+        result == state.revision(entry.revision).page.rewritten(collection.ids)
+          and result.size == entry.page_bytes
+      }
+    }
+  }
+
+  assembly = assembly_for(state, role, id)
+  entry = error.found(assembly.collection.entry(error.found(pages.id_in(path))))
+  html = state.revision(entry.revision).page.rewritten(assembly.collection.ids)
+  if html.size != entry.page_bytes { mismatch() }
+  html
+}
+
+// Each page in the contents list can be fetched, and has just the size that's listed. Nothing calls
+// this, since it's only here to be proved.
+pub fn listed_page_is_served(state: State, role: Role, id: Str, at: Int) -> Bool fails nothing {
+  claim result
+
+  list = contents(state, role, id) catch _ { return true }
+  listed = list.items.get(at) else return true
+  html = page(state, role, id, listed.page.path) catch _ { return false }
+  html.size == listed.page.bytes
+}
+
+fn assembly_for(state: State, role: Role, id: Str) -> Frozen<Assembly> {
+  access.permit_copying(state.editions.get(id), role)
+  state.assembly(id)
+}
+
+fn view_of(state: State, entry: Entry) -> EntryView {
+  saved = state.revision(entry.revision)
+  if saved.file_bytes() != entry.file_bytes { mismatch() }
+  EntryView {
+    id: entry.id,
+    title: saved.draft.title,
+    subjects: saved.draft.subjects,
+    page: PageView { path: pages.path_of(entry.id), bytes: entry.page_bytes },
+    file: saved.draft.file.map(file => {
+      FileView { path: file.path(entry.id), bytes: file.bytes, source: file.source }
+    }),
+  }
+}
+
+// A collection is chosen in one transaction and stored in another, and no proof spans the two. So
+// each size is tested again as it's sent.
+fn mismatch() -> never {
+  panic("an entry has the sizes of the revision that it names")
+}
+
+spec fn is_backed(state: State, id: Str) -> Bool {
+  state.editions.row(id) is some(found)
+    and state.collection_of(id) is some(collection)
+    and state.backs(collection, found.school)
+}
