@@ -5,6 +5,7 @@ import tasks
 import server/access_test { Customer }
 import server/request_search
 import server/scenarios { Reply, TestClient, anonymous, as_user, kill, start }
+import server/two_worlds
 
 fn with_server(scene: fn()) {
   scenarios.run(main, settings: ["ADMIN_NAME=root", "ADMIN_PASSWORD=root password"], scene)
@@ -256,6 +257,27 @@ test "a technician gets an edition only once a coordinator has released it" with
   })
 }
 
+test "a technician can't tell that there's a draft" with scenarios {
+  two_worlds.run(with_server, worlds => {
+    admin = log_in("root")
+    technician = hire(admin, "tendo", "technician")
+    stock(admin)
+    _ = released(admin, 10_000)
+    draft = worlds.secretly(
+      owner: admin,
+      outsiders: [technician, anonymous()],
+      () => assemble(admin, 1_000_000),
+    )
+
+    expect technician.delete("/items/film").status() == 403
+    worlds.also_get([
+      "/editions?limit=1",
+      "/editions?school=gulu&limit=1",
+      "/editions/{draft.text_at("id")}/pages/item-film.html",
+    ])
+  })
+}
+
 test "what a technician fetches adds up to the total, and has no dead links" with scenarios {
   with_server(() => {
     admin = log_in("root")
@@ -373,6 +395,219 @@ test "a withdrawal that races an assembly and a release leaves nothing to copy i
     for at in 0..editions.int_at("results.size") {
       id = editions.text_at("results.{at}.id")
       expect not admin.get("/editions/{id}/contents").contains("chart")
+    }
+  })
+}
+
+// The whole server, against a plain model
+
+type Name = a | b | c
+type Place = gulu | lira
+type Shared = everywhere | only(Place) | nowhere
+type Few = Int where 0 <= it <= 3
+
+// A file takes a thousand bytes for each unit of `size`, and a disk two thousand.
+data Edit { name: Name, shared: Shared, size: Few, is_maths: Bool, requires: Name?, link: Name }
+
+type Action =
+  | save(Edit)
+  | remove(Name)
+  | want_maths(Place, Few)
+  | assemble(Place, disk: Few)
+  | release(Few)
+  | discard(Few)
+  | crash
+
+type Actions = List<Action> where it.size <= 12
+
+data ModelItem { saved: Edit, title: Text }
+
+data ModelEdition {
+  path: Text,
+  school: Place,
+  names: List<Name>,
+
+  // What each of its paths sent when it was assembled.
+  sent: List<(Text, Text)>,
+  is_released: Bool = false,
+  is_recalled: Bool = false,
+}
+
+data Model {
+  items: Map<Name, ModelItem> = Map(),
+  saves: Int = 0,
+  maths: Map<Place, Int> = Map(),
+  editions: List<ModelEdition> = [],
+}
+
+fn Shared.allows(self, school: Place) -> Bool { self == :everywhere or self == :only(school) }
+
+// No chain of requirements has more than three items.
+fn Model.is_available(self, name: Name, school: Place, depth: Int = 3) -> Bool {
+  Edit { shared, requires, .. } = (@items.get(name) else return false).saved
+  required = requires else return shared.allows(school)
+  shared.allows(school) and (depth == 1 or @is_available(required, school, depth - 1))
+}
+
+fn draft_of(saved: Edit, title: Str) -> Text {
+  sharing = match saved.shared {
+    :everywhere => `"any_school"`
+    :only(school) => "\{\"schools\":[\"{school.name}\"]}"
+    :nowhere => `"nobody"`
+  }
+
+  file = json.object().put("source", title).put("extension", "pdf").put("bytes", 1_000 * saved.size)
+  json.object()
+    .put("title", title)
+    .put("sharing", "SHARING")
+    .put("body", "[[{saved.link.name}|More]]")
+    .put("subjects", if saved.is_maths { ["maths"] } else { List<Text>() })
+    .put("requires", if saved.requires is some(name) { ["{name.name}"] } else { List<Text>() })
+    .object("file", file)
+    .finish()
+    .replace(`"SHARING"`, sharing)
+}
+
+// Checks a new edition against the model's library, using only what's fetched.
+fn Model.inspect(
+  self,
+  admin: TestClient,
+  summary: Reply,
+  school: Place,
+  budget: Int,
+) -> ModelEdition {
+  path = "/editions/{summary.text_at("id")}"
+  contents = admin.get("{path}/contents")
+  names = List.filled_by(contents.int_at("items.size"), at => {
+    Name.from_name(contents.text_at("items.{at}.id")) else panic("an unknown item is listed")
+  })
+
+  var sent = List<(Text, Text)>(), total = 0
+  sent.push(("{path}/contents", contents.body))
+  for at, name in names {
+    ModelItem { saved, title } = @items[name]
+    expect saved.shared.allows(school) and names.has(saved.requires else name)
+    expect contents.text_at("items.{at}.title") == title
+    expect contents.text_at("items.{at}.file.source") == title
+
+    page_path = "{path}/pages/{contents.text_at("items.{at}.page.path")}"
+    html = admin.get(page_path).body
+    link = "<a href=\"item-{saved.link.name}.html\">More</a>"
+    expect html.contains(
+      "<h1>{title}</h1>\n<p>{if names.has(saved.link) { link } else { "More" }}</p>"
+    )
+    expect html.contains("href=\"{contents.text_at("items.{at}.file.path")}\"")
+    total += html.size + 1_000 * saved.size
+    sent.push((page_path, html))
+  }
+
+  expect summary.int_at("total_bytes") == total and total <= budget
+  expect summary.int_at("budget_bytes") == budget and summary.int_at("item_count") == names.size
+
+  (wanted, included) = (@maths[school], names.count(name => @items[name].saved.is_maths))
+  shortfall = json.object().put("subject", "maths").put("minimum", wanted).put("included", included)
+  expect summary.json_at("unmet_minimums")
+    == if included < wanted { "[{shortfall.finish()}]" } else { "[]" }
+
+  unavailable = Name.all.filter(name => @items.has(name) and not @is_available(name, school))
+  expect admin.get("{path}/unavailable").json_at("items")
+    == json.encode(unavailable.map(name => "{name.name}"))
+  ModelEdition { path, school, names, sent }
+}
+
+// Takes the action on the server and in the model.
+fn Model.perform(edit self, admin: TestClient, action: Action) {
+  match action {
+    :save(saved) => {
+      @saves += 1
+      (id, title) = (saved.name.name, "Version {@saves}")
+      if @items.has(saved.name) {
+        expect replace_item(admin, id, draft_of(saved, title)).status() == 200
+      } else {
+        expect admin.put("/items/{id}", draft_of(saved, title)).status() == 201
+      }
+
+      @items[saved.name] = ModelItem { saved, title }
+      for edit it in @editions {
+        if it.names.has(saved.name) and not saved.shared.allows(it.school) { it.is_recalled = true }
+      }
+    }
+    :remove(name) => {
+      is_in_use = @editions.any(it => it.names.has(name) and not it.is_recalled)
+      expect admin.delete("/items/{name.name}").status()
+        == if is_in_use { 409 } else if @items.has(name) { 204 } else { 404 }
+      if not is_in_use { _ = @items.swap_remove(name) }
+    }
+    :want_maths(school, count) => {
+      expect admin.put("/schools/{school.name}", gulu.replace(":1", ":{count + 1}")).status() < 300
+      @maths[school] = count + 1
+    }
+    :assemble(school, disk) => {
+      summary = assemble(admin, 2_000 * disk, school.name)
+      assembled = @inspect(admin, summary, school, 2_000 * disk)
+      @editions.insert(0, assembled)
+    }
+    :release(at) => if edit @editions.get(at) is some(it) {
+      expect admin.post("{it.path}/release", "").status() == if it.is_recalled { 409 } else { 200 }
+      if not it.is_recalled { it.is_released = true }
+    }
+    :discard(at) => if @editions.get(at) is some(it) {
+      expect admin.delete(it.path).status() == if it.is_released { 409 } else { 204 }
+      if not it.is_released { @editions.remove(at) }
+    }
+    :crash => {
+      kill()
+      start([])
+    }
+  }
+}
+
+fn Model.compare(self, client: TestClient, sees_drafts: Bool) {
+  visible = @editions.filter(it => it.is_released or sees_drafts)
+  listed = client.get("/editions")
+  expect listed.int_at("results.size") == visible.size
+  for at, it in visible {
+    expect "/editions/{listed.text_at("results.{at}.id")}" == it.path
+    expect listed.text_at("results.{at}.school") == it.school.name
+    expect listed.text_at("results.{at}.status")
+      == if it.is_recalled { "recalled" } else if it.is_released { "released" } else { "draft" }
+  }
+
+  for it in @editions {
+    status = if not visible.has(it) { 404 } else if it.is_recalled { 410 } else { 200 }
+    for (path, body) in it.sent {
+      reply = client.get(path)
+      expect reply.status() == status and (status != 200 or reply.body == body)
+    }
+  }
+}
+
+// Two editions of a small library, of which one is released.
+fn opening_actions() -> List<Action> {
+  first = Edit { name: :a, shared: :everywhere, size: 1, is_maths: true, requires: :b, link: :c }
+  [
+    :want_maths(:gulu, 0),
+    :want_maths(:lira, 1),
+    :save(first),
+    :save(Edit { ..first, name: :b, requires: none }),
+    :save(Edit { ..first, name: :c, shared: :only(:lira), requires: none, link: :a }),
+    :assemble(:gulu, 3),
+    :release(0),
+    :assemble(:lira, 3),
+  ]
+}
+
+test "the server agrees with a plain model of its editions" (actions: Actions) with scenarios {
+  set_time_limit(120s)
+  with_server(() => {
+    admin = log_in("root")
+    technician = hire(admin, "tendo", "technician")
+    var model = Model {}
+    for action in opening_actions() { model.perform(admin, action) }
+    for action in actions {
+      model.perform(admin, action)
+      model.compare(admin, sees_drafts: true)
+      model.compare(technician, sees_drafts: false)
     }
   })
 }
