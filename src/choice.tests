@@ -467,7 +467,13 @@ test "of two lessons that differ only in rank, the lower is never chosen without
   for _ in 0..500 {
     var items = random_shelf(edit rng)
     original = copy items[8]  // Nothing requires the last.
-    items.push(Item("9", 1, Draft { ..original.draft, priority: random_priority(edit rng) }))
+    items.push(Item("9", 1, Draft {
+      ..original.draft,
+      priority: random_priority(edit rng),
+      subjects: original.draft.subjects.reversed(),
+      requires: original.draft.requires.reversed(),
+    }))
+
     wanted = subjects.map(subject => at_least(1 + rng.below(6), subject))
     budget = room_for(rng.below(25))
 

@@ -4,7 +4,7 @@ import json
 import tasks
 import server/access_test { Customer }
 import server/request_search
-import server/scenarios { Reply, TestClient, anonymous, as_user, kill, start }
+import server/scenarios { Reply, TestClient, anonymous, as_user, kill, start, wait }
 import server/two_worlds
 
 fn with_server(scene: fn()) {
@@ -176,6 +176,24 @@ test "each disk gets its own edition, and an unmet minimum is reported" with sce
   })
 }
 
+test "a school's minimums are served in the order that it lists them" with scenarios {
+  with_server(() => {
+    admin = log_in("root")
+    for subject in ["health", "maths"] {
+      lesson = resource(5_000).replace(`"sharing"`, "\"subjects\":[\"{subject}\"],\"sharing\"")
+      expect admin.put("/items/{subject}", lesson).status() == 201
+    }
+
+    for (first, second) in [("health", "maths"), ("maths", "health")] {
+      school =
+        gulu.replace("maths", first).replace("]", ",\{\"subject\":\"{second}\",\"items\":1}]")
+      expect admin.put("/schools/gulu", school).status() < 300
+      unmet = assemble(admin, 6_000).json_at("unmet_minimums")
+      expect unmet == "[\{\"subject\":\"{second}\",\"minimum\":1,\"included\":0}]"
+    }
+  })
+}
+
 // Two courses of 100 lessons, where each lesson has ten subjects and requires the one before it.
 // Gulu wants 160 lessons on those subjects, and has 40 more minimums that share the search's limit.
 fn stock_courses(coordinator: TestClient) {
@@ -249,7 +267,11 @@ test "a technician gets an edition only once a coordinator has released it" with
     expect technician.get("/editions").int_at("results.size") == 0
     expect technician.post("{path}/release", "").status() == 403
 
+    assembled_at = coordinator.get(path).text_at("assembled_at")
+    wait(1h)
     release = coordinator.post("{path}/release", "")
+    expect release.text_at("assembled_at") == assembled_at
+      and release.is_time_near("released_at", 0s)
     expect reads.all(read => technician.get(read).status() == 200)
     expect technician.get("/editions").int_at("results.size") == 1
     expect coordinator.post("{path}/release", "").body == release.body
@@ -489,6 +511,8 @@ fn Model.inspect(
     expect saved.shared.allows(school) and names.has(saved.requires else name)
     expect contents.text_at("items.{at}.title") == title
     expect contents.text_at("items.{at}.file.source") == title
+    expect contents.json_at("items.{at}.subjects")
+      == if saved.is_maths { `["maths"]` } else { "[]" }
 
     page_path = "{path}/pages/{contents.text_at("items.{at}.page.path")}"
     html = admin.get(page_path).body
@@ -574,6 +598,7 @@ fn Model.compare(self, client: TestClient, sees_drafts: Bool) {
   }
 
   for it in @editions {
+    expect client.get(it.path).status() == if visible.has(it) { 200 } else { 404 }
     status = if not visible.has(it) { 404 } else if it.is_recalled { 410 } else { 200 }
     for (path, body) in it.sent {
       reply = client.get(path)
@@ -601,13 +626,14 @@ test "the server agrees with a plain model of its editions" (actions: Actions) w
   set_time_limit(120s)
   with_server(() => {
     admin = log_in("root")
-    technician = hire(admin, "tendo", "technician")
+    (technician, curator) = (hire(admin, "tendo", "technician"), hire(admin, "amina", "curator"))
     var model = Model {}
     for action in opening_actions() { model.perform(admin, action) }
     for action in actions {
       model.perform(admin, action)
       model.compare(admin, sees_drafts: true)
       model.compare(technician, sees_drafts: false)
+      model.compare(curator, sees_drafts: false)
     }
   })
 }

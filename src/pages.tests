@@ -28,13 +28,18 @@ test "what a curator writes is never markup" {
   expect not Page("<script>", "", none, []).rewritten(Set()).contains("<script>")
 }
 
+test "a heading has links and is escaped, as a paragraph is" {
+  expect body_of("# <b> [[a]] [[b]]", ["a"])
+    == "<h2>&lt;b&gt; <a href=\"item-a.html\">a</a> b</h2>\n"
+}
+
 test "a malformed link is refused, with its line" {
   link = each("[[a", "[[]]", "[[A]]", "[[a| ]]", "[[a\"b]]", "[[[a]]", "[[a\n]]")
   expect body_of("fine\n{link}") fails BadLink { line_number: 2 }
 }
 
 type Target = a | b | c
-type Part = words(Text) | link(Target, Text) | anchor | new_line
+type Part = words(Text) | link(Target, Text) | anchor | new_line | new_heading
 
 test "every href leads to an included page, and every link to one is kept" (
   parts: List<Part>,
@@ -46,6 +51,7 @@ test "every href leads to an included page, and every link to one is kept" (
       :words(words) => body.add(words.replace("[", "("))
       :anchor => body.add(`<a href="item-a.html">`)
       :new_line => body.add("\n")
+      :new_heading => body.add("\n# ")
       :link(target, label) => {
         body.add("[[{target.name}|x{label.replace("]", ")").replace("\n", " ")}]]")
         if targets.has(target) { working_links += 1 }

@@ -217,9 +217,10 @@ spec fn State.is_filed(self, item_id: Str) -> Bool {
   @revisions.row(number) is some(it) and it.id == item_id and it.revision == number
 }
 
-// An edition has been recalled, unless its school may copy each of its items today.
+// An edition and its assembly go together. It has been recalled, unless its school may copy each of
+// its items today.
 spec fn State.is_permitted(self, edition_id: Str) -> Bool {
-  found = @editions.row(edition_id) else return true
+  found = @editions.row(edition_id) else return @assemblies.row(edition_id) is none
   assembly = @assemblies.row(edition_id) else return false
   found.recalled_for is not none
     or every id in assembly.collection.ids { @is_shared_with(id, found.school) }

@@ -116,8 +116,9 @@ def test_ordinary_library():
     minimums = [{"subject": subject, "items": 20} for subject in SUBJECTS]
     server = start("ordinary")
     try:
-        load(drafts, minimums)
+        saved = load(drafts, minimums)
         assert call("PUT", "/items/more", drafts["1"], 409)["error"] == "library_full"
+        call("PUT", f"/items/1?replaces={saved[1]['revision']}", drafts["1"])  # A full library can be edited.
         assert len(call("GET", "/items?limit=1000")["results"]) == 1000
 
         small, medium, large = map(assemble, [200 * 10**6, 2 * 10**9, 10**13])
