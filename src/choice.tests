@@ -89,6 +89,21 @@ test "priority, and then id, breaks a tie between the lessons that could meet a 
   }
 }
 
+test "minimums are met with the lessons that take less room, which leaves it for priority" {
+  items = ["x", "y", "z"].map(id => sample(id, 0, subjects: ["maths"], requires: ["atlas"])) + [
+    sample("atlas", 5),
+    sample("clay", 0, priority: 1, subjects: ["art"]),
+    sample("crayons", 1, priority: 1, subjects: ["art"]),
+    sample("sums", 2, subjects: ["maths"]),
+    sample("tables", 2, subjects: ["maths"]),
+    sample("soap", 0, subjects: ["health"]),
+    sample("film", 6, priority: 100),
+  ]
+
+  wanted = [at_least(2, "maths"), at_least(1, "art"), at_least(1, "health")]
+  expect chosen(items, room_for(10), wanted) == "clay film soap sums tables"
+}
+
 test "larger lessons are chosen if only they fit, by sharing an attachment" {
   items = [
     sample("alone", 5, subjects: ["maths"]),
