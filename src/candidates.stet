@@ -170,6 +170,7 @@ fn spread(requires: [List<Int>], take is_barred: List<Bool>) -> List<Bool> {
   }
 
   while pending.pop() is some(barred) {
+    // So once nothing is pending, no item that's left requires a barred one.
     invariant has_spread(required_by, is_barred, pending)
 
     for done, at in required_by[barred] {

@@ -75,6 +75,12 @@ pub fn Collection.new(
 
   entries = ids.keys().map(id => checked_entry(library, ids, school_id, id))
   bytes = entries.sum(entry => entry.page_bytes + entry.file_bytes)
+
+  // Each entry is counted at the room that its item takes.
+  prove every at, id in ids.keys() {
+    entries[at].page_bytes + entries[at].file_bytes == room_taken(library, ids, id)
+  }
+
   prove bytes == ids.keys().sum(id => room_taken(library, ids, id))
   prove every id in ids { is_usable(library, ids, school_id, id) }
   if bytes > budget { fail Unsound.over_budget }

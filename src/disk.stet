@@ -40,6 +40,9 @@ pub fn contents(state: State, role: Role, id: Str) -> Contents {
 
   assembly = assembly_for(state, role, id)
   items = assembly.collection.entries.map(entry => view_of(state, entry))
+
+  // They start in the collection's order, so sorting them gives a permutation of its ids.
+  prove items.map(it => it.id) == assembly.collection.ids.keys()
   Contents { total_bytes: assembly.collection.bytes, items: items.sorted_by(it => it.id[..]) }
 }
 

@@ -44,14 +44,6 @@ pub fn File.path(self, id: Str) -> Text { "files/item-{id}.{@extension}" }
 // No item's file overwrites another's.
 pub proof fn paths_differ(a: File, a_id: Slug, b: File, b_id: Slug) {
   claim a_id == b_id or a.path(a_id) != b.path(b_id)
-
-  prove every id in [a_id, b_id] {
-    every byte in id.bytes { byte != '.' }
-  }
-
-  prove a.path(a_id).bytes[11 + a_id.size] == '.' and b.path(b_id).bytes[11 + b_id.size] == '.'
-  prove a.path(a_id).bytes[11..11 + a_id.size] == a_id.bytes
-    and b.path(b_id).bytes[11..11 + b_id.size] == b_id.bytes
 }
 
 // What a curator writes. `sharing` has no default, so that nothing is shared by an oversight.

@@ -203,8 +203,6 @@ fn Search.take_smallest_shares(self, targets: [Int]) -> Selection? {
     invariant @allows(selection)
 
     for position in @by_share[minimum] {
-      invariant @allows(selection)
-
       if selection.counts[minimum] >= target { break }
       if not selection.add(position) { return none }
     }
@@ -219,8 +217,6 @@ fn Search.take_cheapest(self, targets: [Int]) -> Selection? {
 
   var selection = copy @nothing, steps = 0
   while not selection.meets(targets) {
-    invariant @allows(selection)
-
     if steps >= @step_limit { return none }
     position = try @best_next(selection, targets, edit steps)
     if not selection.add(position) { panic("the best next candidate fits") }

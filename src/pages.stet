@@ -92,11 +92,7 @@ pub fn Page.rewritten(self, included: Set<Text>) -> Text {
   claim result.bytes == @pieces.flat_map(piece => piece.rewritten(included).bytes)
 
   var html = ""
-  for at, piece in @pieces {
-    invariant html.size == @pieces[..at].sum(done => done.size(included))
-
-    html.add(piece.rewritten(included))
-  }
+  for piece in @pieces { html.add(piece.rewritten(included)) }
 
   html
 }

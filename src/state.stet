@@ -139,10 +139,6 @@ pub fn State.editions_with(self, item_id: Str) -> List<(Text, Edition)> {
   all = @editions.all().to_list()
   var relying = List<(Text, Edition)>()
   for at, (id, found) in all {
-    invariant every pair in relying {
-      @editions.row(pair.0) == pair.1 and @relies_on(pair.0, item_id)
-    }
-
     invariant every i in 0..at {
       if @relies_on(all[i].0, item_id) {
         any pair in relying { pair.0 == all[i].0 }

@@ -33,8 +33,6 @@ pub fn settle(all: Candidates, found: Selection, budget: Int) -> Selection {
   }
 
   for position, candidate in all {
-    invariant if are_lessons(all) and budget >= 0 { settled.fits(all, budget) }
-
     if not is_required[position] {
       edit left = places.get(kind_of(candidate)) else continue
       if left == 0 { continue }

@@ -21,10 +21,6 @@ proof fn whole_lessons_are_sound(
   claim every id in ids { is_usable(library, ids, school_id, id) }
   claim ids.keys().sum(id => room_taken(library, ids, id)) <= parts.sum(part => bytes_at(all, part))
 
-  prove every part in parts {
-    room_taken(library, ids, all[part].item.id) <= bytes_at(all, part)
-  }
-
   counted_once(
     ids.keys(),
     parts,
@@ -54,6 +50,5 @@ proof fn counted_once(
   if ids.last() is some(last)
       and parts.find_where(part => id_of(part) == last and size(last) <= bound(part)) is some(at) {
     counted_once(ids[..ids.size - 1], parts.without(at), id_of, size, bound)
-    sum_without(parts, at, bound)
   }
 }
