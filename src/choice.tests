@@ -115,6 +115,31 @@ test "larger lessons are chosen if only they fit, by sharing an attachment" {
   expect chosen(items, room_for(8), [at_least(2, "maths")]) == "a b book"
 }
 
+test "priority breaks a tie between lessons whose attachments take the same room" {
+  items = ["x", "y", "z"].map(id => sample(id, 0, subjects: ["maths"], requires: ["atlas"]))
+    + [sample("atlas", 2, body: "Maps ".repeat(100)), sample("chart-a", 1), sample("chart-b", 1)]
+  for (priority_of_b, winner) in [(49, "a"), (50, "a"), (51, "b")] {
+    a = sample("a", 1, priority: 50, subjects: ["maths"], requires: ["chart-a"])
+    b = sample("b", 1, priority: priority_of_b, subjects: ["maths"], requires: ["chart-b"])
+    ids = chosen([a, b] + items, room_for(2), [at_least(1, "maths")])
+    expect ids == "{winner} chart-{winner}"
+  }
+}
+
+test "priority breaks a tie between two textbooks that each have enough lessons" {
+  items = [
+    sample("alone", 5, subjects: ["maths"]),
+    sample("a", 1, priority: 60, subjects: ["maths"], requires: ["x"]),
+    sample("b", 1, priority: 60, subjects: ["maths"], requires: ["x"]),
+    sample("c", 1, priority: 70, subjects: ["maths"], requires: ["y"]),
+    sample("d", 1, priority: 70, subjects: ["maths"], requires: ["y"]),
+    sample("x", 6),
+    sample("y", 6),
+  ]
+
+  expect chosen(items, room_for(8), [at_least(2, "maths")]) == "c d y"
+}
+
 test "priority breaks a tie between the lessons of a shared textbook" {
   items = [
     sample("alone", 5, subjects: ["maths"]),
@@ -143,6 +168,20 @@ test "priority breaks a tie between lessons that serve several subjects" {
 
   wanted = [at_least(2, "art"), at_least(2, "health"), at_least(6, "maths")]
   expect chosen(items, room_for(18), wanted) == "atlas doses high shapes soap sums tiles"
+}
+
+test "a lesson doesn't win a tie because one that's left out requires it" {
+  items = [
+    sample("a", 2, priority: 9, subjects: ["maths"]),
+    sample("b", 2, subjects: ["maths"]),
+    sample("c", 1, subjects: ["maths"], requires: ["b"]),
+    sample("alone", 5, subjects: ["art"]),
+    sample("x", 1, subjects: ["art"], requires: ["book"]),
+    sample("y", 1, subjects: ["art"], requires: ["book"]),
+    sample("book", 6),
+  ]
+
+  expect chosen(items, room_for(10), [at_least(1, "maths"), at_least(2, "art")]) == "a book x y"
 }
 
 test "an earlier minimum is met in another way, to make room for a later one" {
@@ -477,11 +516,11 @@ fn required_among(items: [Item], ids: Set<Text>) -> Int {
   ids.count(id => items.any(it => ids.has(it.id) and it.id != id and it.draft.requires.has(id)))
 }
 
-test "of two lessons that differ only in rank, the lower is never chosen without the higher" {
+test "of two lessons that differ only in rank, the lower is chosen alone only if it's required" {
   var rng = random.new(each(0..40))
   for _ in 0..500 {
     var items = random_shelf(edit rng)
-    original = copy items[8]  // Nothing requires the last.
+    original = copy items[if rng.chance(0.5) { 8 } else { rng.below(9) }]
     items.push(Item("9", 1, Draft {
       ..original.draft,
       priority: random_priority(edit rng),
@@ -493,7 +532,8 @@ test "of two lessons that differ only in rank, the lower is never chosen without
     budget = room_for(rng.below(25))
 
     ours = chosen_items(items, budget, wanted)
-    expect marks(ours, by_rank(items[8..])) != [false, true]
+    twins = by_rank([original, items[9]])
+    expect marks(ours, twins) != [false, true] or ours.any(it => it.draft.requires.has(twins[1].id))
   }
 }
 

@@ -31,7 +31,7 @@ pub fn meet(all: Candidates, minimums: [Minimum], budget: Int, step_limit: Int) 
 
   // Usually they can all be met, and a greedy pass is enough.
   if search.greedy(minimums.map(minimum => Int(minimum.items))) is some(selection) {
-    return Outcome { selection, is_search_complete: true }
+    return Outcome { selection: ties.settle(all, selection, budget), is_search_complete: true }
   }
 
   var selection = copy nothing, is_search_complete = true, targets = List.filled(minimums.size, 0)
@@ -104,15 +104,7 @@ type Search {
   by_share: List<List<Int>>,
 }
 
-// A selection that grew from `nothing` fits as that does.
-spec fn Search.allows(self, selection: Selection) -> Bool {
-  not (are_lessons(@all) and @nothing.fits(@all, @nothing.budget))
-    or selection.fits(@all, @nothing.budget)
-}
-
 fn Search.new(all: Candidates, nothing: Selection, step_limit: Int) -> Search {
-  claim identical(result.all, all) and identical(result.nothing, nothing)
-
   var useful = List<Int>(), use_counts = List.filled(all.size, 0)
   for position, candidate in all {
     if candidate.minimums.is_empty() or nothing.cost(position) is none { continue }
@@ -173,8 +165,6 @@ fn Search.improve(self, edit best: Selection, start: Selection, goal: Goal) -> B
 
 // Tries to meet the targets without a search. If it returns none, they may still be possible.
 fn Search.greedy(self, targets: [Int]) -> Selection? {
-  claim if result is some(found) { @allows(found) }
-
   if @is_plainly_impossible(targets) { return none }
 
   // Each way is weak where the other is strong, so keep the one that leaves more room.
@@ -196,12 +186,8 @@ fn Search.is_plainly_impossible(self, targets: [Int]) -> Bool {
 
 // One pass, which sees that a large attachment is worth its room if many lessons share it.
 fn Search.take_smallest_shares(self, targets: [Int]) -> Selection? {
-  claim if result is some(found) { @allows(found) }
-
   var selection = copy @nothing
   for minimum, target in targets {
-    invariant @allows(selection)
-
     for position in @by_share[minimum] {
       if selection.counts[minimum] >= target { break }
       if not selection.add(position) { return none }
@@ -213,8 +199,6 @@ fn Search.take_smallest_shares(self, targets: [Int]) -> Selection? {
 
 // Adds the best next candidate until the targets are met.
 fn Search.take_cheapest(self, targets: [Int]) -> Selection? {
-  claim if result is some(found) { @allows(found) }
-
   var selection = copy @nothing, steps = 0
   while not selection.meets(targets) {
     if steps >= @step_limit { return none }

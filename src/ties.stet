@@ -1,7 +1,7 @@
 // Gives each tie between equal lessons to the higher priority.
 //
-// The planner splits the bytes of a lesson that serves several subjects among them, and not always
-// in the same way. So of two lessons that are just alike, it may take the lower.
+// The search splits an item's bytes among the subjects and lessons that could use it. So it may
+// price two lessons that are just alike differently, and take the lower.
 
 import ./candidates { Candidate, Candidates, are_lessons }
 import ./selection { Selection }
