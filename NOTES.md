@@ -21,6 +21,8 @@ Choosing
 - A minimum counts the items that carry its subject, attachments included. An item with two subjects
   counts for both.
 - Minimums are met with lessons that take little room. Priority only breaks ties among those.
+- Of two lessons with the same size, subjects and attachments, the lower priority goes in without the
+  higher only if an included item requires it.
 - Equal priorities go in order of id. A lesson that doesn't fit is skipped, and smaller ones still go in.
 - Any item may be added by its own priority, even one that's meant only as an attachment.
 - Items may require each other, and then go in together.

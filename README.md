@@ -83,29 +83,55 @@ edition then has the best collection that was found, and says `is_search_complet
 is true only if neither the minimums met nor the counts of the unmet ones could be bettered.
 
 ## What's proved, checked and tested
-**Proved**
-- Rewriting a page turns each link to an omitted item into just its label, keeps each link to an
-  included one, and changes nothing else. The result has exactly the size that's counted for it.
-- An edition's shortfalls are exactly the minimums that its items don't meet.
+The proofs are about calls that return, and take Stet's store and libraries on trust.
+
+**Proved of choosing**
+- Whatever the search does, the chosen items fit the budget, with each counted once. Each has all that
+  it requires, and permission for the school.
+- The check that every collection passes accepts exactly the choices that keep those rules, so it never
+  refuses the chooser's answer. An empty choice would keep them too: that it's a good one is only tested.
+- A collection's shortfalls are exactly the minimums that its items don't meet.
+- An assembly has the items and the `is_search_complete` that the chooser gave.
+
+**Proved for every route**
 - No route can change a saved revision or an edition's contents, or remove a released edition, undo
   its release or give it to another school.
-- The check that guards contents lists and pages refuses every recalled edition, refuses drafts to
-  technicians and curators, and allows the rest.
+- An edition is recalled unless its school may still copy all of it, and a recall is final. Saving an
+  item recalls only the editions that it takes a permission from.
+- A new edition has only revisions that are current as it's stored.
 
-**Checked each time an edition is assembled,** by a check that's proved to let nothing else through
-- Its pages and files fit the budget, with each item counted once.
-- Every item has all that it requires, and permission for the school.
+The first two are checked on every change to the data as well, apart from which editions a save
+recalls. The proof of recalls starts from an empty store, so it trusts that data which an earlier
+version saved kept the rule. That version checked it on every change.
+
+**Proved of what's fetched**
+- Contents lists and pages are refused for a recalled edition, and for a draft to technicians and
+  curators. Otherwise the list and each of its pages are given.
+- The list has each of the edition's items once, and its sizes add up to `total_bytes`, within the budget.
+- A page is the revision that the edition names. Each link to an omitted item is just its label, each
+  link to an included one leads to a page that's served, and nothing else is changed.
+- No two items' files have the same path.
+
+**Checked on every fetch**
+- A page has exactly the size that's listed, and a file has the size that was counted. A mismatch gets 500.
+
+It's proved that a collection matches the stored revisions when it's chosen, that no route can undo
+that, and that the check passes for such a collection. But choosing and storing are two transactions,
+and it's only tested that the route stores what it chose.
 
 **Checked on every change to the data**
 - Only the right roles change schools and items, and add, release or remove editions.
-- An edition is recalled unless its school may still copy all of it, and a recall is final.
 
 **Only tested**
-- The choice of items, and that a search that's called complete can't be bettered. It's compared with
-  every subset of 3,500 small libraries, every choice of textbooks in 300 libraries of about 150 items,
-  and a model of one full library.
+- The choice of items, that the search never panics, and that one that's called complete can't be
+  bettered. It's compared with every subset of 3,500 small libraries, every choice of textbooks in 300
+  libraries of about 150 items, and a model of one full library.
+- That priority fills the remaining room, against every subset of 1,000 more, and that it breaks a tie
+  between equal lessons, in 20,000.
 - That raising a school's only minimum never gets it fewer items, where both searches are complete.
 - Finding the links in a body, and escaping its text.
-- That the routes call those checks, and send the right revision, sizes and shortfalls.
+- That the routes pass on the right role, school, minimums and budget, and send the right summaries,
+  titles, sources and unavailable items. The whole server is compared with a plain model of its editions.
+- That no reply tells a technician of a draft. A curator may learn of one, when an item is `in_use`.
 - Sign-in, crashes, disk faults and races.
-- Full libraries of 10,000 items. Assembling an edition of one took up to 3.5 seconds.
+- Full libraries of 10,000 items. Assembling an edition of one took up to 4 seconds.
