@@ -19,8 +19,8 @@ local = threading.local()
 token = None
 
 
-def start(data):
-    env = dict(os.environ, DATA=data, ADMIN_NAME=LOGIN["name"], ADMIN_PASSWORD=LOGIN["password"])
+def start(data, **settings):
+    env = dict(os.environ, DATA=data, ADMIN_NAME=LOGIN["name"], ADMIN_PASSWORD=LOGIN["password"], **settings)
     server = subprocess.Popen([os.environ["PROGRAM"]], env=env, stdout=subprocess.PIPE,
                               stderr=open("server.log", "a"))
     assert server.stdout.readline(), "the server didn't start"
@@ -28,7 +28,7 @@ def start(data):
     return server
 
 
-def call(method, path, body=None, status=200):
+def send(method, path, body=None):
     if not hasattr(local, "connection"):
         local.connection = http.client.HTTPConnection("127.0.0.1", int(os.environ["PORT"]))
     headers = {"content-type": "application/json"}
@@ -36,7 +36,11 @@ def call(method, path, body=None, status=200):
         headers["authorization"] = f"Bearer {token}"
     local.connection.request(method, path, body and json.dumps(body).encode(), headers)
     reply = local.connection.getresponse()
-    data = reply.read()
+    return reply, reply.read()
+
+
+def call(method, path, body=None, status=200):
+    reply, data = send(method, path, body)
     assert reply.status == status, (method, path, reply.status, data[:300])
     return json.loads(data) if "json" in reply.getheader("content-type", "") else data
 
@@ -103,10 +107,14 @@ def ordinary_library():
     return drafts
 
 
-def load(drafts, minimums):
+def log_in(login):
     global token
     token = None
-    token = call("POST", "/login", LOGIN)["token"]
+    token = call("POST", "/login", login)["token"]
+
+
+def load(drafts, minimums):
+    log_in(LOGIN)
     call("PUT", "/schools/gulu", {"name": "Gulu", "minimums": minimums}, 201)
     return in_parallel(lambda id: call("PUT", f"/items/{id}", drafts[id], 201), drafts)
 
@@ -215,7 +223,42 @@ def test_textbook_library():
         server.kill()
 
 
+def fill_memory():
+    """Saves large drafts and then tiny ones, until there's no room even for those."""
+    ids = iter(range(ITEMS))
+    for size in 100_000, 1_000, 0:
+        filler = {"title": "T", "sharing": "any_school", "body": '"' * size}
+        while (status := send("PUT", f"/items/filler-{next(ids)}", filler)[0].status) == 201:
+            pass
+    assert status == 507, status
+
+
+def test_full_memory():
+    """A curator can still withdraw a permission when there's no room for anything else."""
+    lesson = {"title": "T", "sharing": "any_school", "body": "Words " * 10_000}
+    curator = dict(LOGIN, name="amina")
+    server = start("full", STET_MEMORY="300M")
+    try:
+        [saved] = load({"lesson": lesson}, [])
+        call("PUT", "/schools/lira", {"name": "Lira"}, 201)
+        gulu, lira = (call("POST", "/editions", {"school": school, "budget_bytes": 10**6}, 201)["id"]
+                      for school in ("gulu", "lira"))
+        for edition in gulu, lira:
+            call("POST", f"/editions/{edition}/release")
+
+        call("POST", "/staff", dict(curator, role="curator"), 201)
+        log_in(curator)
+        fill_memory()
+        for sharing, edition in ({"schools": ["lira"]}, gulu), ("nobody", lira):
+            call("GET", f"/editions/{edition}/contents")
+            saved = call("PUT", f"/items/lesson?replaces={saved['revision']}", {"title": "T", "sharing": sharing})
+            call("GET", f"/editions/{edition}/contents", status=410)
+    finally:
+        server.kill()
+
+
 if __name__ == "__main__":
     test_ordinary_library()
     test_tangled_library()
     test_textbook_library()
+    test_full_memory()
