@@ -14,6 +14,10 @@ It listens on 127.0.0.1:8080 and saves in data/, unless you set `HOST`, `PORT` o
 to the names that it's reached by, and put it behind TLS. It keeps its data in memory too: allow
 1 GB for a full library, or 3 GB if every article is as long as it may be.
 
+When that memory is three quarters full, saves get 507 until you raise `STET_MEMORY`. A permission
+can still be withdrawn, by a draft of a few hundred bytes: keep a copy of the item, and send just its
+`title` and `sharing`. If the server's own disk is full, make room there first.
+
 In another shell:
 
 ```sh

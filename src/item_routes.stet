@@ -50,7 +50,7 @@ fn show(_: Curator, request: Request, id: Slug) -> ItemView {
 data Base is http.Query { replaces: Int? = none }
 
 fn save(curator: Curator, request: Request, id: Slug, base: Base, draft: Draft) -> Response {
-  database.write(request, curator.caller, (state, _) => {
+  database.write(request, curator.caller, (state, tx) => {
     current = state.items.get(id)
     if base.replaces != current {
       fail error.conflict("`replaces` must be the item's current revision", code: "stale_revision")
@@ -58,6 +58,11 @@ fn save(curator: Curator, request: Request, id: Slug, base: Base, draft: Draft) 
 
     if current is none and state.items.size() >= item.max_items {
       fail error.conflict("the library holds at most {item.max_items} items", code: "library_full")
+    }
+
+    // If a withdrawal were refused for lack of room, its editions would go on being copied.
+    if state.item(id) is some(found) and found.draft.sharing != draft.sharing {
+      tx.allow_when_full()
     }
 
     saved = state.save_item(id, draft) catch pages.BadLink(bad) {
