@@ -38,6 +38,10 @@ test "a malformed link is refused, with its line" {
   expect body_of("fine\n{link}") fails BadLink { line_number: 2 }
 }
 
+test "a link that isn't closed doesn't swallow the next one" {
+  expect body_of("See [[a|the chart], and then [[b]].") fails BadLink { line_number: 1 }
+}
+
 type Target = a | b | c
 type Part = words(Text) | link(Target, Text) | anchor | new_line | new_heading
 
