@@ -69,3 +69,9 @@ test "every href leads to an included page, and every link to one is kept" (
   expect Set.of(included).keys().sum(id => html.count("<a href=\"item-{id}.html\">"))
     == working_links
 }
+
+test "however its brackets are typed, a body is refused or has a link for each that it opens" {
+  body = List.filled_by(5, _ => each("", "[[a", "[[a|x", "[", "]", "]]")).join("")
+  html = body_of(body, ["a"]) catch BadLink(_) { return }
+  expect html.count("<a ") == body.count("[[")
+}
