@@ -71,7 +71,7 @@ A failure is `{"error": code, "message": text}`. A write may carry an `idempoten
 
 An item's `sharing` is `"any_school"`, `"nobody"` or `{"schools": [ids]}`. Its `priority` is 0 (the
 default) to 100, highest first. Each line of its `body` is a paragraph, or a heading if it begins with
-`# `. `[[id]]` and `[[id|label]]` are optional links.
+`# `. `[[id]]` and `[[id|label]]` are optional links. Any other `[[` gets 400 `bad_link`.
 
 ## How items are chosen
 1. The school's minimums are met. When they don't all fit, the one that's listed later gives way.

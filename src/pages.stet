@@ -61,6 +61,7 @@ fn Page.add_line(edit self, line: Str, line_number: Int) {
     @add_fixed(escaped(words))
     (link, after_link) = (after_opening else return).cut_text("]]")
     rest = after_link else fail BadLink { line_number }
+    if link.contains("[[") { fail BadLink { line_number } }
 
     (id, given_label) = link.cut('|')
     label = given_label else id

@@ -63,6 +63,11 @@ test "every href leads to an included page, and every link to one is kept" (
     }
   }
 
+  if parts.any(part => part is :link(_, label) and label.contains("[[")) {
+    expect body_of(body) fails BadLink { .. }
+    return
+  }
+
   included = targets.map(target => "{target.name}")
   html = body_of(body, included)
   expect html.count("<a ") == working_links
