@@ -234,6 +234,20 @@ test "a search that gave up on one minimum isn't complete, even if a later one f
   expect chosen(items, room_for(8), wanted) == "a b book"
 }
 
+// Links that become plain text
+
+// The room that these items take on a disk that has no others.
+fn disk_bytes(items: [Item]) -> Int {
+  ids = Set.of(items.map(it => "{it.id}"))
+  items.sum(it => it.page.size(ids) + it.file_bytes())
+}
+
+test "a lesson goes in if it fits once its links to omitted material are plain text" {
+  sums = sample("sums", 0, priority: 9, subjects: ["maths"], body: "[[film]] ".repeat(10))
+  items = [sums, sample("film", 100), sample("poem", 0)]
+  expect chosen(items, disk_bytes([sums]), each([at_least(1, "maths")], [])) == "sums"
+}
+
 // Minimums that can't be met
 
 // An item on one subject, with no file.
