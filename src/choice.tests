@@ -374,7 +374,7 @@ fn random_items(edit rng: random.Rng) -> List<Item> {
 }
 
 fn is_sound(subset: [Item], budget: Int) -> Bool {
-  subset.sum(it => it.bytes()) <= budget and subset.all(it => {
+  disk_bytes(subset) <= budget and subset.all(it => {
     it.draft.sharing is :any_school
       and it.draft.requires.all(id => subset.any(other => other.id == id))
   })
@@ -460,7 +460,7 @@ test "the best collection is found when a single byte decides it" {
     items = if rng.chance(0.5) { random_items(edit rng) } else { random_shelf(edit rng) }
     wanted = subjects.map(subject => at_least(1 + rng.below(6), subject))
     subsets = sound_subsets(items, room_for(99))
-    exact = subsets[rng.below(subsets.size)].sum(it => it.bytes())
+    exact = disk_bytes(subsets[rng.below(subsets.size)])
     for budget in max(exact - 1, 0)..=exact {
       rivals = subsets.filter(subset => is_sound(subset, budget))
       ours = chosen_items(items, budget, wanted)
@@ -506,6 +506,15 @@ fn marks(subset: [Item], ranked: [Item]) -> List<Bool> {
   ranked.map(it => subset.any(other => other.id == it.id))
 }
 
+fn taken_for_minimums(items: [Item], budget: Int, wanted: [Minimum]) -> Set<Text> {
+  all = candidates.for_school(library_of(items), "gulu", wanted)
+  minimums.meet(all, wanted, budget, minimums.max_steps).selection.ids()
+}
+
+fn having(subsets: [List<Item>], ids: Set<Text>) -> List<List<Item>> {
+  subsets.filter(subset => subset.count(it => ids.has(it.id)) == ids.size)
+}
+
 test "the room that the minimums leave goes to the highest priorities" {
   var rng = random.new(each(0..20))
   for _ in 0..50 {
@@ -513,10 +522,8 @@ test "the room that the minimums leave goes to the highest priorities" {
     wanted = rng.sample(subjects, rng.below(3)).map(subject => at_least(1 + rng.below(3), subject))
     budget = room_for(rng.below(25))
 
-    all = candidates.for_school(library_of(items), "gulu", wanted)
-    needed = minimums.meet(all, wanted, budget, minimums.max_steps).selection.ids()
-    rivals = sound_subsets(items, budget)
-      .filter(subset => { subset.count(it => needed.has(it.id)) == needed.size })
+    needed = taken_for_minimums(items, budget, wanted)
+    rivals = having(sound_subsets(items, budget), needed)
 
     ranked = by_rank(items)
     expect marks(chosen_items(items, budget, wanted), ranked)
@@ -548,6 +555,46 @@ test "of two lessons that differ only in rank, the lower is chosen alone only if
     ours = chosen_items(items, budget, wanted)
     twins = by_rank([original, items[9]])
     expect marks(ours, twins) != [false, true] or ours.any(it => it.draft.requires.has(twins[1].id))
+  }
+}
+
+// Links, against the same model
+
+// Short articles, whose links take much of their room. Id 8 is never in the library.
+fn random_articles(edit rng: random.Rng) -> List<Item> {
+  List.filled_by(
+    8,
+    id => sample(
+      "{id}",
+      0,
+      priority: random_priority(edit rng),
+      subjects: subjects.filter(_ => rng.chance(0.5)),
+      requires: List.filled_by<Slug>(8, other => "{other}").filter(_ => rng.chance(0.08)),
+      sharing: if rng.chance(0.05) { :nobody } else { :any_school },
+      body: "x".repeat(rng.below(40)) + random_links(edit rng, rng.below(9)),
+    ),
+  )
+}
+
+fn random_links(edit rng: random.Rng, count: Int) -> Text {
+  List.filled_by(count, _ => "[[{rng.below(9)}]]").join("")
+}
+
+test "minimums and then priority get all the room that the rewritten pages leave" {
+  var rng = random.new(each(0..30))
+  for _ in 0..50 {
+    items = random_articles(edit rng)
+    wanted = rng.sample(subjects, rng.below(4)).map(subject => at_least(1 + rng.below(5), subject))
+    subsets = sound_subsets(items, room_for(0))
+    budget = max(disk_bytes(subsets[rng.below(subsets.size)]) - rng.below(2), 0)
+    rivals = subsets.filter(subset => is_sound(subset, budget))
+
+    ours = chosen_items(items, budget, wanted)
+    expect is_sound(ours, budget)
+    expect merit(ours, wanted) == rivals.map(rival => merit(rival, wanted)).max()
+
+    (needed, ranked) = (taken_for_minimums(items, budget, wanted), by_rank(items))
+    expect marks(ours, ranked) == having(rivals, needed).map(rival => marks(rival, ranked)).max()
   }
 }
 
