@@ -21,8 +21,8 @@ Choosing
 - A minimum counts the items that carry its subject, attachments included. An item with two subjects
   counts for both.
 - Minimums are met with lessons that take little room. Priority only breaks ties among those.
-- Of two lessons with the same size, subjects and attachments, the lower priority goes in without the
-  higher only if an included item requires it.
+- Of two lessons with the same size, subjects, attachments and links (to them and from them), the
+  lower priority goes in without the higher only if an included item requires it.
 - Equal priorities go in order of id. A lesson that doesn't fit is skipped, and smaller ones still go in.
 - Any item may be added by its own priority, even one that's meant only as an attachment.
 - Items may require each other, and then go in together.
@@ -33,8 +33,10 @@ Sizes
 - The service doesn't hold a resource's file. Its record gives the file's size and where to find it,
   and the budget trusts that size.
 - Every item has a page, which counts toward the budget along with its file.
-- An item is chosen by its size with all its links working. A link that becomes plain text saves 25
-  bytes and the length of its id, so `total_bytes` is exact, but that saving isn't spent on more items.
+- A link that becomes plain text saves 25 bytes and the length of its id. An item's `bytes` is its
+  size with all its links working.
+- Priority skips only lessons that don't fit, with one exception. If it has spent about a second on
+  large lessons that were just too big, it counts the later ones with all their links working.
 - The contents list and the file system's overhead aren't counted, so leave room for them.
 
 Changes

@@ -79,12 +79,13 @@ default) to 100, highest first. Each line of its `body` is a paragraph, or a hea
    be met is never given up for that, but it may be met with different lessons.
 3. Priority fills the remaining room.
 
-Items are chosen by their size with all links working. The same library, school and budget always
-give the same collection.
+A page counts at its rewritten size, so the room that a plain-text link saves goes to other items. The
+same library, school and budget always give the same collection.
 
-The search for steps 1 and 2 has a limit on its work, which a large or tangled library can reach. The
-edition then has the best collection that was found, and says `is_search_complete: false`. That field
-is true only if neither the minimums met nor the counts of the unmet ones could be bettered.
+The search for steps 1 and 2 has a limit on its work, which a large or tangled library can reach, as
+can one of short articles with many links. The edition then has the best collection that was found,
+and says `is_search_complete: false`. That field is true only if neither the minimums met nor the
+counts of the unmet ones could be bettered.
 
 ## What's proved, checked and tested
 The proofs are about calls that return, and take Stet's store and libraries on trust.

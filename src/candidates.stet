@@ -3,11 +3,22 @@
 import bitset { BitSet }
 import graph { Graph }
 import ./item { Item, Library }
+import ./names { Slug }
+import ./pages
 import ./school { Minimum }
+
+// One end of an optional link, which takes `bytes` more if the other end is chosen too.
+pub data Link { other: u16, bytes: u8 }
 
 pub data Candidate {
   item: Frozen<Item>,
+
+  // Its size when its optional links are plain text, and how much more if they all work.
   bytes: Int,
+  optional_bytes: Int,
+
+  // The optional links both from it and to it.
+  links: List<Link>,
 
   // The positions of the other candidates that it requires directly.
   requires: List<Int>,
@@ -26,11 +37,36 @@ pub type Candidates = Frozen<List<Candidate>>
 pub spec fn are_from(all: [Candidate], library: Library, school_id: Str) -> Bool {
   every candidate in all {
     is_permitted(candidate.item, library, school_id)
-      and candidate.bytes == candidate.item.page.most_bytes() + candidate.item.file_bytes()
+      and candidate.bytes == least_bytes(candidate.item)
       and every id in candidate.item.draft.requires {
         id == candidate.item.id or any at in candidate.requires { all.get(at)?.item.id == id }
       }
   }
+}
+
+pub spec fn least_bytes(it: Item) -> Int {
+  it.page.most_bytes()
+    + it.file_bytes()
+    - it.optional_links().sum(target => pages.anchor_size(target))
+}
+
+// Each pair of candidates lists all the optional links between them, at both ends.
+pub spec fn are_linked(all: [Candidate]) -> Bool {
+  every one in all {
+    every at, other in all {
+      bytes_to(one.links, at) == link_bytes(one.item, other.item) + link_bytes(other.item, one.item)
+    }
+  }
+}
+
+pub spec fn link_bytes(from: Item, to: Item) -> Int { anchors_to(from.optional_links(), to.id) }
+
+pub spec fn anchors_to(targets: [Slug], id: Str) -> Int {
+  targets.sum(target => if target == id { pages.anchor_size(target) } else { 0 })
+}
+
+pub spec fn bytes_to(links: [Link], other: Int) -> Int {
+  links.sum(link => if link.other == other { Int(link.bytes) } else { 0 })
 }
 
 pub spec fn is_permitted(it: Frozen<Item>, library: Library, school_id: Str) -> Bool {
@@ -38,7 +74,7 @@ pub spec fn is_permitted(it: Frozen<Item>, library: Library, school_id: Str) -> 
 }
 
 pub spec fn are_lessons(all: [Candidate]) -> Bool {
-  every candidate in all { candidate.bytes >= 0 and is_whole(all, candidate.lesson) }
+  every candidate in all { is_whole(all, candidate.lesson) }
 }
 
 // Whatever one of these parts requires is among them.
@@ -55,6 +91,7 @@ pub spec fn is_whole(all: [Candidate], parts: [u16]) -> Bool {
 pub fn for_school(library: Library, school_id: Str, minimums: [Minimum]) -> Candidates {
   claim are_from(result, library, school_id)
   claim are_lessons(result)
+  claim are_linked(result)
   claim every at in 1..result.size {
     result[at - 1].item.draft.priority >= result[at].item.draft.priority
   }
@@ -65,14 +102,25 @@ pub fn for_school(library: Library, school_id: Str, minimums: [Minimum]) -> Cand
   requires = requirements(items)
   components = Graph.of_lists(requires).strongly_connected_components()
   lessons = lessons_by_component(requires, components)
+  links = links_among(items)
+  optional_bytes = items.map(it => it.optional_links().sum(target => pages.anchor_size(target)))
   Frozen.of(List.filled_by(items.size, at => Candidate {
     item: items[at],
-    bytes: items[at].bytes(),
+    bytes: items[at].bytes() - optional_bytes[at],
+    optional_bytes: optional_bytes[at],
+    links: links[at],
     requires: requires[at].filter(other => other != at),
     lesson: positions_in(lessons[components.labels[at]]),
     minimums: items[at].draft.subjects.filter_map(subject => {
       minimums.find_where(minimum => minimum.subject == subject)
     }),
+  }))
+}
+
+// The same candidates, at the sizes that they'd have if all of their links worked.
+pub fn with_every_link(all: Candidates) -> Candidates {
+  Frozen.of(all.map(it => {
+    Candidate { ..it, bytes: it.bytes + it.optional_bytes, optional_bytes: 0, links: [] }
   }))
 }
 
@@ -88,6 +136,7 @@ fn positions_in(lesson: BitSet) -> List<u16> {
 }
 
 fn available(library: Library, school_id: Str) -> List<Frozen<Item>> {
+  claim result.all_distinct(it => it.id)
   claim every it in result { is_permitted(it, library, school_id) }
   claim every it in result {
     every id in it.draft.requires {
@@ -141,6 +190,57 @@ fn requirements(items: [Frozen<Item>]) -> List<List<Int>> {
     }
   }
 
+  positions = positions_by_id(items)
+  items.map(it => it.draft.requires.filter_map(id => positions.get(id)))
+}
+
+// For each item, its optional links to and from the others.
+fn links_among(items: [Frozen<Item>]) -> List<List<Link>> {
+  proved require items.all_distinct(it => it.id)
+  claim result.size == items.size
+  claim every a, one in items {
+    every b, other in items {
+      bytes_to(result[a], b) == link_bytes(one, other) + link_bytes(other, one)
+    }
+  }
+
+  positions = positions_by_id(items)
+  var links = List.filled(items.size, List<Link>())
+  for from, it in items {
+    invariant every a, one in items {
+      every b, other in items {
+        bytes_to(links[a], b)
+          == (if a < from { link_bytes(one, other) } else { 0 })
+            + (if b < from { link_bytes(other, one) } else { 0 })
+      }
+    }
+
+    spec before = links
+    targets = it.optional_links()
+    for done, target in targets {
+      invariant every a, one in items {
+        every b, other in items {
+          bytes_to(links[a], b)
+            == bytes_to(before[a], b)
+              + (if a == from { anchors_to(targets[..done], other.id) } else { 0 })
+              + (if b == from { anchors_to(targets[..done], one.id) } else { 0 })
+        }
+      }
+
+      to = positions.get(target) else continue
+      bytes = u8(pages.anchor_size(target))
+      links[from].push(Link { other: u16(to), bytes })
+      links[to].push(Link { other: u16(from), bytes })
+    }
+  }
+
+  links
+}
+
+fn positions_by_id(items: [Frozen<Item>]) -> Map<Text, Int> {
+  claim every id, position in result { 0 <= position < items.size and items[position].id == id }
+  claim every it in items { result.has(it.id) }
+
   var positions = Map<Text, Int>()
   for at, it in items {
     invariant every id, position in positions { 0 <= position < at and items[position].id == id }
@@ -149,7 +249,7 @@ fn requirements(items: [Frozen<Item>]) -> List<List<Int>> {
     positions[it.id] = at
   }
 
-  items.map(it => it.draft.requires.filter_map(id => positions.get(id)))
+  positions
 }
 
 // Bars each item that requires a barred one, directly or not.

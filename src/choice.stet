@@ -30,13 +30,8 @@ pub fn choose(
   all = candidates.for_school(library, school_id, wanted)
   outcome = minimums.meet(all, wanted, budget, step_limit)
 
-  // One pass is enough, since a lesson that doesn't fit now never will.
   var chosen = copy outcome.selection
-  for position in 0..all.size {
-    invariant if budget >= 0 { chosen.fits(all, budget) }
-
-    _ = chosen.add(position)
-  }
+  chosen.add_by_priority()
 
   ids = chosen.ids()
   prove if budget >= 0 { collection.is_sound(library, ids, school_id, budget) } by {

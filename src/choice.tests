@@ -248,6 +248,17 @@ test "a lesson goes in if it fits once its links to omitted material are plain t
   expect chosen(items, disk_bytes([sums]), each([at_least(1, "maths")], [])) == "sums"
 }
 
+test "a search that gives up isn't left with pages that only look small without their links" {
+  links = List.filled_by(60, at => "[[index-{at}|x]]").join("")
+  indexes = List.filled_by(60, at => sample("index-{at}", 0, subjects: ["maths"], body: links))
+  lessons =
+    List.filled_by(60, at => sample("lesson-{at}", 0, subjects: ["maths"], body: "x".repeat(150)))
+  wanted = [at_least(100, "maths")]
+  choice = choose(library_of(indexes + lessons), "gulu", wanted, disk_bytes(lessons), 10_000)
+  expect not choice.is_search_complete
+  expect choice.ids.size >= lessons.size
+}
+
 // Minimums that can't be met
 
 // An item on one subject, with no file.
@@ -595,6 +606,22 @@ test "minimums and then priority get all the room that the rewritten pages leave
 
     (needed, ranked) = (taken_for_minimums(items, budget, wanted), by_rank(items))
     expect marks(ours, ranked) == having(rivals, needed).map(rival => marks(rival, ranked)).max()
+  }
+}
+
+test "priority breaks a tie between lessons that have the same links" {
+  var rng = random.new(each(0..20))
+  for _ in 0..250 {
+    // Nothing links to either twin, and their rival differs from them only in where its links lead.
+    var items = random_articles(edit rng)
+    (draft, links) = (copy items[0].draft, random_links(edit rng, 3))
+    for (id, body) in [("x", links), ("y", links), ("z", random_links(edit rng, 3))] {
+      items.push(Item(id, 1, Draft { ..draft, body, priority: random_priority(edit rng) }))
+    }
+
+    wanted = subjects.map(subject => at_least(1 + rng.below(6), subject))
+    ours = chosen_items(items, rng.below(disk_bytes(items)), wanted)
+    expect marks(ours, by_rank(items[8..10])) != [false, true]
   }
 }
 

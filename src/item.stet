@@ -77,5 +77,20 @@ pub fn Item.file_bytes(self) -> ByteCount { @draft.file?.bytes else 0 }
 // The most room that the item takes in any edition, apart from its attachments.
 pub fn Item.bytes(self) -> Int { @page.full_size() + @file_bytes() }
 
+// The targets of the links that work in some of its editions, and may be plain text in others.
+pub fn Item.optional_links(self) -> List<Slug> {
+  claim never panics
+  claim every target in result { target != @id }
+
+  // Each of them that becomes plain text saves its room.
+  claim every included: Set<Text> {
+    @page.most_bytes() - @page.bytes_in(included)
+      >= result.sum(target => if included.has(target) { 0 } else { pages.anchor_size(target) })
+  }
+
+  required = Set.of(@draft.requires)
+  @page.targets().filter(target => target != @id and not required.has(target))
+}
+
 // The current revision of each item, by its id.
 pub type Library = Map<Text, Frozen<Item>> where it.all((id, found) => found.id == id)

@@ -26,31 +26,60 @@ pub data Outcome { selection: Selection, is_search_complete: Bool }
 pub fn meet(all: Candidates, minimums: [Minimum], budget: Int, step_limit: Int) -> Outcome {
   claim if are_lessons(all) and budget >= 0 { result.selection.fits(all, budget) }
 
-  nothing = Selection(all, minimums.size, budget)
-  search = Search(all, nothing, step_limit)
+  search = Search(all, Selection(all, minimums.size, budget), step_limit)
+  var outcome = search.serve(minimums)
 
-  // Usually they can all be met, and a greedy pass is enough.
-  if search.greedy(minimums.map(minimum => Int(minimum.items))) is some(selection) {
-    return Outcome { selection: ties.settle(all, selection, budget), is_search_complete: true }
+  // Pages that link to each other look smaller than they are, so a search that gives up may be left
+  // with too many of them. One that counts every link as working has the opposite fault.
+  if not outcome.is_search_complete and all.any(candidate => candidate.optional_bytes > 0) {
+    other = search.serve_cautiously(minimums)
+    if merit(other, minimums) > merit(outcome.selection, minimums) { outcome.selection = other }
   }
 
-  var selection = copy nothing, is_search_complete = true, targets = List.filled(minimums.size, 0)
+  Outcome { ..outcome, selection: ties.settle(all, outcome.selection, budget) }
+}
+
+// Greater is better.
+fn merit(selection: Selection, minimums: [Minimum]) -> (List<Bool>, List<Int>) {
+  (
+    List.filled_by(minimums.size, at => selection.counts[at] >= minimums[at].items),
+    List.filled_by(minimums.size, at => min(selection.counts[at], minimums[at].items)),
+  )
+}
+
+fn Search.serve_cautiously(self, minimums: [Minimum]) -> Selection {
+  at_most = candidates.with_every_link(@all)
+  cautious = Search(at_most, Selection(at_most, minimums.size, @nothing.budget), @step_limit)
+  var selection = copy @nothing
+  selection.add_all(cautious.serve(minimums).selection.chosen)
+
+  // The links that became plain text have left some room.
+  for at, minimum in minimums { selection = @top_up(selection, at, minimum.items) }
+  selection
+}
+
+fn Search.serve(self, minimums: [Minimum]) -> Outcome {
+  // Usually they can all be met, and a greedy pass is enough.
+  if @greedy(minimums.map(minimum => Int(minimum.items))) is some(selection) {
+    return Outcome { selection, is_search_complete: true }
+  }
+
+  var selection = copy @nothing, is_search_complete = true, targets = List.filled(minimums.size, 0)
   var near_misses = List<Selection>()
   for at, minimum in minimums {
     targets[at] = minimum.items
-    if search.is_plainly_impossible(targets) {
+    if @is_plainly_impossible(targets) {
       targets[at] = 0
       continue
     }
 
     // This starts afresh, since the earlier minimums may have to be met in another way.
-    if search.greedy(targets) is some(found) {
+    if @greedy(targets) is some(found) {
       selection = found
       continue
     }
 
-    outcome =
-      search.raise(selection, Goal { targets: copy targets, raised: at, least: minimum.items })
+    outcome = @raise(selection, Goal { targets: copy targets, raised: at, least: minimum.items })
     if outcome.selection.meets(targets) {
       selection = outcome.selection
     } else {
@@ -65,7 +94,7 @@ pub fn meet(all: Candidates, minimums: [Minimum], budget: Int, step_limit: Int) 
     if selection.counts[at] >= minimum.items { continue }
 
     goal = Goal { targets: targets_to_raise(at, minimums, selection), raised: at, least: 0 }
-    outcome = search.raise(selection, goal)
+    outcome = @raise(selection, goal)
     selection = outcome.selection
     if outcome.is_search_complete { continue }
 
@@ -76,7 +105,7 @@ pub fn meet(all: Candidates, minimums: [Minimum], budget: Int, step_limit: Int) 
     }
   }
 
-  Outcome { selection: ties.settle(all, selection, budget), is_search_complete }
+  Outcome { selection, is_search_complete }
 }
 
 // Raising one minimum mustn't cost any that's met, or any item of those that are listed before it.
@@ -107,7 +136,7 @@ type Search {
 fn Search.new(all: Candidates, nothing: Selection, step_limit: Int) -> Search {
   var useful = List<Int>(), use_counts = List.filled(all.size, 0)
   for position, candidate in all {
-    if candidate.minimums.is_empty() or nothing.cost(position) is none { continue }
+    if candidate.minimums.is_empty() or nothing.least_cost(position) is none { continue }
     useful.push(position)
     for part in candidate.lesson { use_counts[part] += candidate.minimums.size }
   }
@@ -137,7 +166,7 @@ fn Search.raise(self, current: Selection, goal: Goal) -> Outcome {
 
 // Adds lessons toward one target without a search, in whichever of two orders gets further.
 fn Search.top_up(self, current: Selection, minimum: Int, target: Int) -> Selection {
-  offers = @by_share[minimum].filter_map(position => (try current.cost(position), position))
+  offers = @by_share[minimum].filter_map(position => (try current.least_cost(position), position))
   var by_cost = copy current
   by_cost.add_toward(minimum, target, offers.sorted().map(((_, position)) => position))
   if by_cost.counts[minimum] >= target { return by_cost }
@@ -199,11 +228,13 @@ fn Search.take_smallest_shares(self, targets: [Int]) -> Selection? {
 
 // Adds the best next candidate until the targets are met.
 fn Search.take_cheapest(self, targets: [Int]) -> Selection? {
-  var selection = copy @nothing, steps = 0
+  var selection = copy @nothing, untried = copy @useful, steps = 0
   while not selection.meets(targets) {
-    if steps >= @step_limit { return none }
-    position = try @best_next(selection, targets, edit steps)
-    if not selection.add(position) { panic("the best next candidate fits") }
+    if steps + selection.wasted_steps >= @step_limit { return none }
+    position = try @best_next(selection, untried, targets, edit steps)
+
+    // The links among its own parts may make it too large after all.
+    if not selection.add(position) { untried.retain(other => other != position) }
   }
 
   selection
@@ -213,10 +244,16 @@ data Offer { position: Int, cost: Int, targets_helped: Int }
 
 // Returns the candidate that costs least for each target that it helps, with ties going to the
 // higher priority. Returns none if some target has too few candidates left that fit.
-fn Search.best_next(self, selection: Selection, targets: [Int], edit steps: Int) -> Int? {
+fn Search.best_next(
+  self,
+  selection: Selection,
+  untried: [Int],
+  targets: [Int],
+  edit steps: Int,
+) -> Int? {
   var best: Offer? = none, within_reach = copy selection.counts
-  steps += targets.size + @useful.size
-  for position in @useful {
+  steps += targets.size + untried.size
+  for position in untried {
     if selection.has(position) { continue }
 
     Candidate { minimums, lesson, .. } = @all[position]
@@ -225,7 +262,7 @@ fn Search.best_next(self, selection: Selection, targets: [Int], edit steps: Int)
     if targets_helped == 0 { continue }
 
     steps += lesson.size
-    cost = selection.cost(position) else continue
+    cost = selection.least_cost(position) else continue
     for minimum in minimums { within_reach[minimum] += 1 }
     if best is some(other) and other.cost * targets_helped <= cost * other.targets_helped {
       continue

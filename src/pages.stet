@@ -122,6 +122,23 @@ pub spec fn Page.bytes_in(self, included: Set<Text>) -> Int {
 
 pub spec fn Page.most_bytes(self) -> Int { @pieces.sum(piece => piece.full_size()) }
 
+// The item that each of its links leads to.
+pub fn Page.targets(self) -> List<Slug> {
+  claim every included: Set<Text> {
+    @most_bytes() - @bytes_in(included)
+      == result.sum(target => if included.has(target) { 0 } else { anchor_size(target) })
+  }
+
+  @pieces.filter_map(piece => piece.target())
+}
+
+fn Piece.target(self) -> Slug? {
+  if self is :link(target, _) { target } else { none }
+}
+
+// How much more room a link takes if it works than if it's plain text.
+pub fn anchor_size(target: Slug) -> Int { `<a href="item-.html"></a>`.size + target.size }
+
 fn Piece.rewritten(self, included: Set<Text>) -> Text {
   claim result.size == @size(included)
   claim if self is :fixed(html) { result == html }
@@ -144,6 +161,6 @@ fn Piece.size(self, included: Set<Text>) -> Int {
 fn Piece.full_size(self) -> Int {
   match self {
     :fixed(html) => html.size
-    :link(target, label) => `<a href="item-.html"></a>`.size + target.size + label.size
+    :link(target, label) => anchor_size(target) + label.size
   }
 }

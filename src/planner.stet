@@ -6,7 +6,8 @@
 //
 // An item has several nodes if it serves several subjects, or lessons on different branches. Their
 // prices then add up to no more than its bytes. So no selection that fits is better than the plan,
-// but the plan itself may not fit, if it takes only some of an item's nodes.
+// but the plan itself may not fit, if it takes only some of an item's nodes. Nor does it pay for an
+// optional link until one of its ends is included.
 
 import ./candidates { Candidates }
 import ./selection { Selection }
@@ -39,6 +40,9 @@ pub data OutOfSteps {}
 // the limit on steps bounds the memory too.
 const steps_per_node = 100
 
+// Checking a plan for an optional link takes about this many.
+const steps_per_link = 10
+
 data Node {
   minimum: Int,
   parent: Int?,
@@ -70,7 +74,7 @@ pub fn Planner.new(
   var planner = Planner { all, start, steps_left: step_limit }
   planner.spend(part_count(all, offers) * steps_per_node)
   for minimum, positions in offers {
-    addable = positions.filter(it => not start.has(it) and start.cost(it) is not none)
+    addable = positions.filter(it => not start.has(it) and start.least_cost(it) is not none)
     planner.add_tree(minimum, addable)
   }
 
@@ -127,6 +131,7 @@ pub fn Planner.plan(edit self, goal: Goal, included: Selection, ruled_out: Set<I
 
   // This is the work of trying the plan.
   @spend(part_count(@all, lessons))
+  @spend(taken.sum(at => @all[@nodes[at].position].links.size) * steps_per_link)
   @shift_weights(taken, prices)
   Plan { lessons, count, underpaid: @most_underpaid(taken, prices, included) }
 }
@@ -141,7 +146,7 @@ fn Planner.prices(self, included: Selection) -> List<Int> {
   for node in @nodes { weights[node.position] += node.weight }
   @nodes.map(node => {
     if included.has(node.position) { return 0 }
-    Int(i128(@all[node.position].bytes) * node.weight / weights[node.position])
+    Int(i128(included.prices[node.position]) * node.weight / weights[node.position])
   })
 }
 
@@ -156,11 +161,16 @@ fn Planner.most_underpaid(self, taken: [Int], prices: [Int], included: Selection
   for at in taken {
     position = @nodes[at].position
     if not included.has(position) {
-      unpaid.get_or_insert(position, @all[position].bytes) -= prices[at]
+      unpaid.get_or_insert(position, included.prices[position]) -= prices[at]
     }
   }
 
-  unpaid.entry_list().filter(it => it.value > 0).max_by(it => it.value)?.key
+  debts = unpaid.map((position, bytes) => {
+    within_plan = @all[position].links.filter(link => unpaid.has(link.other))
+    (position, bytes + within_plan.sum(link => Int(link.bytes)))
+  })
+
+  debts.filter(((_, bytes)) => bytes > 0).max_by(((_, bytes)) => bytes)?.0
 }
 
 // A price in bytes, with the sum of the lessons' positions below it, so that priority breaks ties.

@@ -1,6 +1,6 @@
 // Some of the candidates, which grow a whole lesson at a time and stay within a budget.
 
-import ./candidates { Candidates, are_lessons, is_whole }
+import ./candidates { Candidates, are_lessons, bytes_to, is_whole }
 
 pub type Selection {
   candidates: Candidates,
@@ -8,25 +8,58 @@ pub type Selection {
   pub readonly bytes: Int = 0,
   is_chosen: List<Bool>,
 
+  // The room that each candidate takes, with its links to and from the chosen ones.
+  pub readonly prices: List<Int>,
+
   // The positions of the chosen candidates, in the order that they were added.
   pub readonly chosen: List<u16> = [],
 
   // How many of them count toward each of the school's minimums.
   pub readonly counts: List<Int>,
+
+  // The work that has been undone. A lesson may seem to fit until the links among its parts are
+  // counted, so a loop that tries many lessons has to put a limit on this.
+  pub readonly wasted_steps: Int = 0,
 }
+
+// The search makes hundreds of passes toward the minimums, but there's only one by priority.
+const max_waste_toward_minimum = 1_000_000
+const max_waste_by_priority = 500_000_000
+
+// A step is the work of counting one link.
+const steps_per_part = 10
 
 // Whether this is some whole lessons from these candidates, which fit this budget.
 pub spec fn Selection.fits(self, all: Candidates, budget: Int) -> Bool {
   identical(@candidates, all)
     and @budget == budget
     and is_whole(all, @chosen)
-    and @chosen.sum(part => bytes_at(all, part)) <= @bytes <= budget
+    and @is_tallied()
+    and @bytes <= budget
+}
+
+pub spec fn Selection.is_tallied(self) -> Bool {
+  @bytes == total_of(@candidates, @chosen)
+    and every at, price in @prices { price == price_of(@candidates, @chosen, at) }
     and every at, is_chosen in @is_chosen {
       not is_chosen or any part in @chosen { part == at }
     }
 }
 
-pub spec fn bytes_at(all: Candidates, part: u16) -> Int { max(all.get(part)?.bytes else 0, 0) }
+// Each part pays for its links with those before it.
+pub spec fn total_of(all: Candidates, parts: [u16]) -> Int {
+  last = parts.last() else return 0
+  total_of(all, parts[..parts.size - 1]) + price_of(all, parts[..parts.size - 1], last)
+}
+
+pub spec fn price_of(all: Candidates, parts: [u16], position: Int) -> Int {
+  (all.get(position)?.bytes else 0) + parts.sum(part => bytes_between(all, part, position))
+}
+
+pub spec fn bytes_between(all: Candidates, part: u16, position: Int) -> Int {
+  candidate = all.get(part) else return 0
+  bytes_to(candidate.links, position)
+}
 
 pub fn Selection.new(all: Candidates, minimum_count: Size, budget: Int) -> Selection {
   claim if budget >= 0 { result.fits(all, budget) }
@@ -35,6 +68,7 @@ pub fn Selection.new(all: Candidates, minimum_count: Size, budget: Int) -> Selec
     candidates: all,
     budget,
     is_chosen: List.filled(all.size, false),
+    prices: all.map(candidate => candidate.bytes),
     counts: List.filled(minimum_count, 0),
   }
 }
@@ -49,13 +83,10 @@ pub fn Selection.meets(self, targets: [Int]) -> Bool {
   true
 }
 
-// The bytes that adding this candidate's lesson would take, or none if there isn't room. What has
-// been chosen already costs nothing more.
-pub fn Selection.cost(self, position: Int) -> Int? {
-  extra = @candidates[position].lesson.sum(part => {
-    if @is_chosen[part] { 0 } else { @candidates[part].bytes }
-  })
-
+// The bytes that adding this candidate's lesson would take, apart from optional links among its new
+// parts, or none if there isn't room for that. What has been chosen already costs nothing more.
+pub fn Selection.least_cost(self, position: Int) -> Int? {
+  extra = @candidates[position].lesson.sum(part => if @is_chosen[part] { 0 } else { @prices[part] })
   if extra <= @budget - @bytes { extra } else { none }
 }
 
@@ -66,51 +97,122 @@ pub fn Selection.add(edit self, position: Int) -> Bool {
     @fits(@candidates, @budget)
   }
 
-  @bytes += @cost(position) else return false
-  for done, part in @candidates[position].lesson {
-    spec lesson = @candidates[position].lesson
+  if @least_cost(position) is none { return false }
 
-    invariant if are_lessons(@candidates) and (old self).fits(@candidates, @budget) {
-      @chosen.sum(it => bytes_at(@candidates, it))
-        <= old @bytes
-          + lesson[..done].sum(it => if (old @is_chosen)[it] { 0 } else { @candidates[it].bytes })
-    }
+  size_before = @chosen.size
+  all = copy @candidates
+  for done, part in all[position].lesson {
+    spec lesson = all[position].lesson
 
-    invariant every at, was_chosen in old @is_chosen { @is_chosen[at] or not was_chosen }
-    invariant if (old self).fits(@candidates, @budget) {
-      every at, is_chosen in @is_chosen {
-        not is_chosen or any it in @chosen { it == at }
-      }
-    }
-
+    invariant if (old self).is_tallied() { @is_tallied() }
+    invariant (old @chosen).is_prefix_of(@chosen)
     invariant every it in @chosen { (old @chosen).has(it) or lesson.has(it) }
     invariant every it in old @chosen { @chosen.has(it) }
-    invariant every earlier in 0..done { @is_chosen[lesson[earlier]] }
+    invariant if (old self).is_tallied() {
+      every earlier in 0..done { @chosen.has(lesson[earlier]) }
+    }
 
-    if @is_chosen[part] { continue }
-    @is_chosen[part] = true
-    @chosen.push(part)
-    for minimum in @candidates[part].minimums { @counts[minimum] += 1 }
+    if not @is_chosen[part] { @push(part) }
   }
 
-  true
+  if @bytes <= @budget { return true }
+  @truncate(size_before)
+  false
+}
+
+fn Selection.push(edit self, part: u16) {
+  claim @chosen == old @chosen + [part]
+  claim if (old self).is_tallied() { @is_tallied() }
+
+  @chosen.push(part)
+  @is_chosen[part] = true
+  @bytes += @prices[part]
+  for done, link in @candidates[part].links {
+    invariant every at, price in @prices {
+      price == (old @prices)[at] + bytes_to(@candidates[part].links[..done], at)
+    }
+
+    @prices[link.other] += link.bytes
+  }
+
+  for minimum in @candidates[part].minimums { @counts[minimum] += 1 }
+}
+
+// Adds candidates that are known to fit.
+pub fn Selection.add_all(edit self, positions: [u16]) {
+  for position in positions {
+    if not @add(position) { panic("they fitted before, and take no more room now") }
+  }
 }
 
 // Adds each of these candidates that fits, until the minimum has `target` items.
 pub fn Selection.add_toward(edit self, minimum: Int, target: Int, positions: [Int]) {
+  waste_limit = @wasted_steps + max_waste_toward_minimum
   for position in positions {
-    if @counts[minimum] >= target { break }
+    if @counts[minimum] >= target or @wasted_steps > waste_limit { break }
     _ = @add(position)
   }
 }
 
+// Adds each candidate that fits, in order. One pass is enough, since a lesson that doesn't fit now
+// never will.
+pub fn Selection.add_by_priority(edit self) {
+  claim identical(@candidates, old @candidates) and @budget == old @budget
+  claim if are_lessons(@candidates) and (old self).fits(@candidates, @budget) {
+    @fits(@candidates, @budget)
+  }
+
+  waste_limit = @wasted_steps + max_waste_by_priority
+  for position in 0..@candidates.size {
+    if @wasted_steps <= waste_limit or @surely_fits(position) { _ = @add(position) }
+  }
+}
+
+// Whether there's room for the lesson even if all of its links work.
+fn Selection.surely_fits(self, position: Int) -> Bool {
+  extra = @candidates[position].lesson.sum(part => {
+    if @is_chosen[part] { 0 } else { @prices[part] + @candidates[part].optional_bytes }
+  })
+
+  extra <= @budget - @bytes
+}
+
 // Goes back to when `chosen` had this size.
 pub fn Selection.truncate(edit self, size: Size) {
-  for part in @chosen.split_off(size) {
-    @is_chosen[part] = false
-    @bytes -= @candidates[part].bytes
-    for minimum in @candidates[part].minimums { @counts[minimum] -= 1 }
+  require size <= @chosen.size
+  claim @chosen == (old @chosen)[..size]
+  claim if (old self).is_tallied() { @is_tallied() }
+
+  while @chosen.size > size {
+    invariant size <= @chosen.size and @chosen.is_prefix_of(old @chosen)
+    invariant if (old self).is_tallied() { @is_tallied() }
+
+    @remove_at(@chosen.size - 1)
   }
+}
+
+// Takes out one candidate. It's up to the caller to leave nothing that requires it.
+pub fn Selection.remove(edit self, position: Int) {
+  @remove_at(@chosen.find(u16(position)) else panic("only what's chosen is removed"))
+}
+
+fn Selection.remove_at(edit self, at: Int) {
+  claim @chosen == (old @chosen).without(at)
+  claim if (old self).is_tallied() and at == @chosen.size { @is_tallied() }
+
+  part = @chosen.remove(at)
+  for minimum in @candidates[part].minimums { @counts[minimum] -= 1 }
+  for done, link in @candidates[part].links {
+    invariant every other, price in @prices {
+      price == (old @prices)[other] - bytes_to(@candidates[part].links[..done], other)
+    }
+
+    @prices[link.other] -= link.bytes
+  }
+
+  @bytes -= @prices[part]
+  @is_chosen[part] = false
+  @wasted_steps += steps_per_part + @candidates[part].links.size
 }
 
 pub fn Selection.ids(self) -> Set<Text> {

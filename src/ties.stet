@@ -6,7 +6,8 @@
 import ./candidates { Candidate, Candidates, are_lessons }
 import ./selection { Selection }
 
-// Lessons of one kind take the same room and serve a school equally well.
+// Lessons of one kind take the same room, apart from their optional links, and serve a school
+// equally well.
 data Kind { bytes: Int, minimums: List<Int>, requires: List<Int> }
 
 fn kind_of(candidate: Candidate) -> Kind {
@@ -18,7 +19,8 @@ fn kind_of(candidate: Candidate) -> Kind {
 }
 
 // Returns a selection with as many lessons of each kind as `found` has, and the highest of each.
-// An item that a chosen lesson requires can't be exchanged.
+// An item that a chosen lesson requires can't be exchanged, and nor is one exchanged for a lesson
+// whose links would take more room.
 pub fn settle(all: Candidates, found: Selection, budget: Int) -> Selection {
   claim if are_lessons(all) and budget >= 0 { result.fits(all, budget) }
 
@@ -27,22 +29,22 @@ pub fn settle(all: Candidates, found: Selection, budget: Int) -> Selection {
     for required in all[position].requires { is_required[required] = true }
   }
 
-  var settled = Selection(all, found.counts.size, budget), places = Map<Kind, Int>()
-  for position in found.chosen {
-    if not is_required[position] { places.increment(kind_of(all[position])) }
-  }
+  var settled = copy found
+  for _, alike in List.filled_by(all.size, at => u16(at)).group_by(at => kind_of(all[at])) {
+    for position in alike {
+      if not found.has(position) or is_required[position] { continue }
 
-  for position, candidate in all {
-    if not is_required[position] {
-      edit left = places.get(kind_of(candidate)) else continue
-      if left == 0 { continue }
-      left -= 1
-    }
+      settled.remove(position)
+      highest = alike.first_where(other => {
+        not settled.has(other) and settled.prices[other] <= settled.prices[position]
+      })
 
-    if not settled.has(position) and not settled.add(position) {
-      panic("lessons of one kind take the same room")
+      settled.add_all([highest else panic("a lesson ties with itself")])
     }
   }
 
-  settled
+  // Only `add` is proved, so the answer is built by that alone.
+  var rebuilt = Selection(all, found.counts.size, budget)
+  rebuilt.add_all(settled.chosen)
+  rebuilt
 }

@@ -165,6 +165,28 @@ def test_tangled_library():
         server.kill()
 
 
+def test_linked_library():
+    """The most wasted work: nearly every lesson seems to fit, until the links among its parts are counted."""
+    rng = random.Random(4)
+    course = ITEMS // 2
+    drafts = {
+        str(n): {"title": "T", "sharing": "any_school", "priority": 50, "subjects": rng.sample(SUBJECTS, 10),
+                 "body": "".join(f"[[{rng.randrange(course)}]]" for _ in range(50)),
+                 "requires": [str((n + 1) % course)]}
+        for n in range(ITEMS - 1)
+    }
+    drafts["poem"] = {"title": "T", "sharing": "any_school", "subjects": [], "body": "[[0]]", "requires": []}
+    minimums = [{"subject": subject, "items": rng.randint(1, 4000)} for subject in SUBJECTS]
+    server = start("linked")
+    try:
+        load(drafts, minimums)
+        edition = assemble(5 * 10**6)
+        assert edition["item_count"] == 1
+        check(edition, drafts, minimums)
+    finally:
+        server.kill()
+
+
 def least_bytes(shelves, sizes):
     """The fewest bytes that hold 0, 1, 2 … lessons. A shelf is some lessons and what they all require."""
     least = [0]
@@ -260,5 +282,6 @@ def test_full_memory():
 if __name__ == "__main__":
     test_ordinary_library()
     test_tangled_library()
+    test_linked_library()
     test_textbook_library()
     test_full_memory()

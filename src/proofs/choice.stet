@@ -1,9 +1,11 @@
 // Why the ids of some whole lessons pass `Collection.new`'s check.
 part of choice
 
-import ../candidates { Candidates, are_from, is_whole }
+import ../candidates { Candidates, anchors_to, are_from, are_linked, is_whole, link_bytes }
 import ../collection { is_usable, room_taken }
-import ../selection { bytes_at }
+import ../selection { total_of }
+import ../names { Slug }
+import ../pages
 
 proof fn whole_lessons_are_sound(
   library: Library,
@@ -12,22 +14,91 @@ proof fn whole_lessons_are_sound(
   parts: [u16],
   ids: Set<Text>,
 ) {
-  require are_from(all, library, school_id), is_whole(all, parts)
+  require are_from(all, library, school_id), are_linked(all), is_whole(all, parts)
   require every part in parts { ids.has(all[part].item.id) }
   require every id in ids {
     any part in parts { all[part].item.id == id }
   }
 
   claim every id in ids { is_usable(library, ids, school_id, id) }
-  claim ids.keys().sum(id => room_taken(library, ids, id)) <= parts.sum(part => bytes_at(all, part))
+  claim ids.keys().sum(id => room_taken(library, ids, id)) <= total_of(all, parts)
 
   counted_once(
     ids.keys(),
     parts,
     part => all.get(part)?.item.id else "",
     id => room_taken(library, ids, id),
-    part => bytes_at(all, part),
+    part => room_taken(library, ids, all.get(part)?.item.id else ""),
   )
+
+  prove every part in parts {
+    room_taken(library, ids, all.get(part)?.item.id else "") <= linked_size(all, parts, part)
+  } by {
+    anchors_are_paid(all, parts, ids, all[part].item.optional_links())
+  }
+
+  links_are_paid_once(all, parts)
+}
+
+spec fn link_between(all: Candidates, from: u16, to: u16) -> Int {
+  if all.get(from) is some(one) and all.get(to) is some(other) {
+    link_bytes(one.item, other.item)
+  } else {
+    0
+  }
+}
+
+// A part's size, with its own links to the others.
+spec fn linked_size(all: Candidates, parts: [u16], part: u16) -> Int {
+  (all.get(part)?.bytes else 0) + parts.sum(other => link_between(all, part, other))
+}
+
+// Each link that works leads to one of the parts.
+proof fn anchors_are_paid(all: Candidates, parts: [u16], ids: Set<Text>, targets: [Slug]) {
+  require every part in parts { part < all.size }
+  require every id in ids {
+    any part in parts { all[part].item.id == id }
+  }
+
+  claim targets.sum(target => pages.anchor_size(target))
+      - targets.sum(target => if ids.has(target) { 0 } else { pages.anchor_size(target) })
+    <= parts.sum(part => anchors_to(targets, all.get(part)?.item.id else ""))
+  decreases targets.size
+
+  if targets.last() is some(last) {
+    rest = targets[..targets.size - 1]
+    anchors_are_paid(all, parts, ids, rest)
+    prove parts.sum(part => anchors_to(targets, all.get(part)?.item.id else ""))
+      == parts.sum(part => anchors_to(rest, all.get(part)?.item.id else ""))
+        + parts.sum(part => if (all.get(part)?.item.id else "") == last {
+          pages.anchor_size(last)
+        } else {
+          0
+        })
+  }
+}
+
+// The total is the same whether a link is paid for by its page, or by whichever end came later.
+proof fn links_are_paid_once(all: Candidates, parts: [u16]) {
+  require are_linked(all), every part in parts { part < all.size }
+  claim parts.sum(part => linked_size(all, parts, part)) == total_of(all, parts)
+  decreases parts.size
+
+  if parts.last() is some(last) {
+    rest = parts[..parts.size - 1]
+    links_are_paid_once(all, rest)
+    prove link_between(all, last, last) == 0
+    prove every part in parts {
+      linked_size(all, parts, part) == linked_size(all, rest, part) + link_between(all, part, last)
+    }
+
+    prove rest.sum(part => linked_size(all, parts, part))
+      == rest.sum(part => linked_size(all, rest, part))
+        + rest.sum(part => link_between(all, part, last))
+    prove rest.sum(part => selection.bytes_between(all, part, last))
+      == rest.sum(part => link_between(all, part, last))
+        + rest.sum(part => link_between(all, last, part))
+  }
 }
 
 // If each of some distinct ids has a part that's at least as large, so is the parts' total.
