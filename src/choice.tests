@@ -194,6 +194,16 @@ test "an earlier minimum is met in another way, to make room for a later one" {
   expect chosen(items, room_for(5), wanted) == "doses"
 }
 
+test "a lesson that no minimum needs doesn't come before priority" {
+  items = [
+    sample("sums", 2, subjects: ["maths"]),
+    sample("doses", 5, subjects: ["maths", "health"]),
+    sample("film", 2, priority: 100),
+  ]
+
+  expect chosen(items, room_for(7), [at_least(1, "maths"), at_least(1, "health")]) == "doses film"
+}
+
 test "when two minimums don't both fit, the one that's listed first is met" {
   items = [sample("sums", 3, subjects: ["maths"]), sample("soap", 2, subjects: ["health"])]
   expect chosen(items, room_for(4), [at_least(1, "maths"), at_least(1, "health")]) == "sums"
