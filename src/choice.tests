@@ -527,9 +527,14 @@ fn marks(subset: [Item], ranked: [Item]) -> List<Bool> {
   ranked.map(it => subset.any(other => other.id == it.id))
 }
 
-fn taken_for_minimums(items: [Item], budget: Int, wanted: [Minimum]) -> Set<Text> {
+fn taken_for_minimums(
+  items: [Item],
+  budget: Int,
+  wanted: [Minimum],
+  step_limit: Int = minimums.max_steps,
+) -> Set<Text> {
   all = candidates.for_school(library_of(items), "gulu", wanted)
-  minimums.meet(all, wanted, budget, minimums.max_steps).selection.ids()
+  minimums.meet(all, wanted, budget, step_limit).selection.ids()
 }
 
 fn having(subsets: [List<Item>], ids: Set<Text>) -> List<List<Item>> {
@@ -550,6 +555,23 @@ test "the room that the minimums leave goes to the highest priorities" {
     expect marks(chosen_items(items, budget, wanted), ranked)
       == rivals.map(rival => marks(rival, ranked)).max()
     expect needed.size <= wanted.sum(minimum => minimum.items) + required_among(items, needed)
+  }
+}
+
+test "wherever a search stops, nothing comes before priority that the minimums could do without" {
+  var rng = random.new(each(0..20))
+  for _ in 0..50 {
+    for items in [random_items(edit rng), random_shelf(edit rng), random_articles(edit rng)] {
+      wanted = subjects.map(subject => at_least(1 + rng.below(3), subject))
+      budget = rng.below(disk_bytes(items) + 1)
+      for step_limit in [0, minimums.max_steps] {
+        needed = taken_for_minimums(items, budget, wanted, step_limit)
+        ours = items.filter(it => needed.has(it.id))
+        for part in sound_subsets(ours, budget) {
+          expect part.size == ours.size or merit(part, wanted) < merit(ours, wanted)
+        }
+      }
+    }
   }
 }
 
