@@ -21,6 +21,8 @@ Choosing
 - A minimum counts the items that carry its subject, attachments included. An item with two subjects
   counts for both.
 - Minimums are met with lessons that take little room. Priority only breaks ties among those.
+- A lesson that the minimums could do without, given the others that were taken for them, has to go in
+  by its own priority.
 - Of two lessons with the same size, subjects, attachments and links (to them and from them), the
   lower priority goes in without the higher only if an included item requires it.
 - Equal priorities go in order of id. A lesson that doesn't fit is skipped, and smaller ones still go in.

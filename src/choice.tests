@@ -558,15 +558,17 @@ test "the room that the minimums leave goes to the highest priorities" {
   }
 }
 
-test "wherever a search stops, nothing comes before priority that the minimums could do without" {
+test "wherever a search stops, the minimums take all that helps them and nothing more" {
   var rng = random.new(each(0..20))
   for _ in 0..50 {
     for items in [random_items(edit rng), random_shelf(edit rng), random_articles(edit rng)] {
       wanted = subjects.map(subject => at_least(1 + rng.below(3), subject))
       budget = rng.below(disk_bytes(items) + 1)
+      rivals = sound_subsets(items, budget)
       for step_limit in [0, minimums.max_steps] {
         needed = taken_for_minimums(items, budget, wanted, step_limit)
         ours = items.filter(it => needed.has(it.id))
+        for more in having(rivals, needed) { expect merit(more, wanted) == merit(ours, wanted) }
         for part in sound_subsets(ours, budget) {
           expect part.size == ours.size or merit(part, wanted) < merit(ours, wanted)
         }

@@ -10,6 +10,7 @@ import ./candidates { Candidate, Candidates, are_lessons }
 import ./planner { Goal, OutOfSteps, Planner }
 import ./school { Minimum }
 import ./selection { Selection }
+import ./surplus
 import ./ties
 
 // A greedy pass of this many steps takes under a tenth of a second. Counting steps, and not time,
@@ -36,7 +37,17 @@ pub fn meet(all: Candidates, minimums: [Minimum], budget: Int, step_limit: Int) 
     if merit(other, minimums) > merit(outcome.selection, minimums) { outcome.selection = other }
   }
 
-  Outcome { ..outcome, selection: ties.settle(all, outcome.selection, budget) }
+  // Tidying frees room, which a minimum that the search gave up on may be able to use.
+  loop {
+    tidy = ties.settle(all, surplus.remove(all, outcome.selection, minimums), budget)
+    outcome.selection = if outcome.is_search_complete {
+      tidy
+    } else {
+      search.top_up_all(tidy, minimums)
+    }
+
+    if outcome.selection.counts == tidy.counts { return Outcome { ..outcome, selection: tidy } }
+  }
 }
 
 // Greater is better.
@@ -54,8 +65,7 @@ fn Search.serve_cautiously(self, minimums: [Minimum]) -> Selection {
   selection.add_all(cautious.serve(minimums).selection.chosen)
 
   // The links that became plain text have left some room.
-  for at, minimum in minimums { selection = @top_up(selection, at, minimum.items) }
-  selection
+  @top_up_all(selection, minimums)
 }
 
 fn Search.serve(self, minimums: [Minimum]) -> Outcome {
@@ -162,6 +172,14 @@ fn Search.raise(self, current: Selection, goal: Goal) -> Outcome {
   if not current.chosen.is_empty() { _ = @improve(edit best, current, goal) }
   is_search_complete = @improve(edit best, @nothing, goal)
   Outcome { selection: best, is_search_complete }
+}
+
+fn Search.top_up_all(self, take selection: Selection, minimums: [Minimum]) -> Selection {
+  for at, minimum in minimums {
+    if selection.counts[at] < minimum.items { selection = @top_up(selection, at, minimum.items) }
+  }
+
+  selection
 }
 
 // Adds lessons toward one target without a search, in whichever of two orders gets further.
