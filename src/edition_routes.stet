@@ -19,8 +19,9 @@ pub fn add_routes(edit router: http.Router<Text>) {
   router.write("POST /editions/:id/release", release)
   router.write("DELETE /editions/:id", discard)
 
-  // A full library whose items nearly all require each other takes seconds, and over 200 MB.
-  router.with(http.Options { time_limit: 120s, cpu: 60s, memory: 1 << 30 }, group => {
+  // A full library whose items nearly all require each other takes seconds, and over 200 MB. Each
+  // optional link takes up to 16 bytes more, and a library may have 200 million.
+  router.with(http.Options { time_limit: 120s, cpu: 60s, memory: 4 << 30 }, group => {
     group.write("POST /editions", assemble)
   })
 }
