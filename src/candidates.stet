@@ -32,7 +32,7 @@ pub data Candidate {
 
 pub type Candidates = Frozen<List<Candidate>>
 
-// Each candidate is an item of the library that the school may copy, and has its true size and
+// Each candidate is an item of the library that the school may copy, and has its least size and
 // requirements.
 pub spec fn are_from(all: [Candidate], library: Library, school_id: Str) -> Bool {
   every candidate in all {
@@ -242,12 +242,7 @@ fn positions_by_id(items: [Frozen<Item>]) -> Map<Text, Int> {
   claim every it in items { result.has(it.id) }
 
   var positions = Map<Text, Int>()
-  for at, it in items {
-    invariant every id, position in positions { 0 <= position < at and items[position].id == id }
-    invariant every earlier in 0..at { positions.has(items[earlier].id) }
-
-    positions[it.id] = at
-  }
+  for at, it in items { positions[it.id] = at }
 
   positions
 }

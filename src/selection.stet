@@ -38,6 +38,7 @@ pub spec fn Selection.fits(self, all: Candidates, budget: Int) -> Bool {
     and @bytes <= budget
 }
 
+// Whether the running totals agree with `chosen`.
 pub spec fn Selection.is_tallied(self) -> Bool {
   @bytes == total_of(@candidates, @chosen)
     and every at, price in @prices { price == price_of(@candidates, @chosen, at) }
@@ -107,7 +108,6 @@ pub fn Selection.add(edit self, position: Int) -> Bool {
     invariant if (old self).is_tallied() { @is_tallied() }
     invariant (old @chosen).is_prefix_of(@chosen)
     invariant every it in @chosen { (old @chosen).has(it) or lesson.has(it) }
-    invariant every it in old @chosen { @chosen.has(it) }
     invariant if (old self).is_tallied() {
       every earlier in 0..done { @chosen.has(lesson[earlier]) }
     }
@@ -183,12 +183,7 @@ pub fn Selection.truncate(edit self, size: Size) {
   claim @chosen == (old @chosen)[..size]
   claim if (old self).is_tallied() { @is_tallied() }
 
-  while @chosen.size > size {
-    invariant size <= @chosen.size and @chosen.is_prefix_of(old @chosen)
-    invariant if (old self).is_tallied() { @is_tallied() }
-
-    @remove_at(@chosen.size - 1)
-  }
+  while @chosen.size > size { @remove_at(@chosen.size - 1) }
 }
 
 // Takes out one candidate. It's up to the caller to leave nothing that requires it.

@@ -92,9 +92,6 @@ proof fn links_are_paid_once(all: Candidates, parts: [u16]) {
       linked_size(all, parts, part) == linked_size(all, rest, part) + link_between(all, part, last)
     }
 
-    prove rest.sum(part => linked_size(all, parts, part))
-      == rest.sum(part => linked_size(all, rest, part))
-        + rest.sum(part => link_between(all, part, last))
     prove rest.sum(part => selection.bytes_between(all, part, last))
       == rest.sum(part => link_between(all, part, last))
         + rest.sum(part => link_between(all, last, part))
