@@ -1,7 +1,26 @@
 # Notes
 
 ## Open questions
-None.
+The spec is silent on these. Each says what the program does today, and then the alternative.
+
+1. **Should a corrected file size stop an edition?** If a record's size goes from 5,000 to 999,999
+   bytes with the same `source`, an edition for a 10,000-byte disk is still released and served, and
+   lists 5,000. If the file at that source really grew, the disk overflows. It could be recalled.
+2. **Should a stale draft be released?** One that was assembled before its school gained a minimum is
+   released without reporting that minimum. The release could be refused.
+3. **Should priority choose the lessons that meet a minimum?** The small ones do, so a 1 MB lesson of
+   priority 0 keeps out a 5 MB one of priority 100 on the same subject, if only one fits. Preferring
+   the higher would leave less room for the rest.
+4. **Should a curator alone be able to recall a released edition?** A mistyped school in `sharing`
+   does so for good, and the reply doesn't say so. It could need a confirmation, or a coordinator.
+5. **How does an admin leave?** Nobody can remove one, not even a new admin from the settings, so they
+   keep their access. The settings could name an admin to remove.
+6. **May old revisions be thrown away?** All are kept, with no quota, so one curator can fill the
+   server's memory. Those that no edition has could be dropped.
+7. **Should sharing be changed apart from the text?** It's part of the draft, so on a full server a
+   withdrawal has to leave the body out. It could have a route and a table of its own.
+8. **May a curator know of a draft edition?** `in_use` tells them, when they remove one of its items.
+   The removal could recall the draft in silence.
 
 ## Rules that must always hold
 1. An edition fits its disk. Its pages and files never add up to more than its budget, and an

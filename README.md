@@ -12,7 +12,8 @@ coordinator releases that edition, and technicians fetch its contents list and i
 
 It listens on 127.0.0.1:8080 and saves in data/, unless you set `HOST`, `PORT` or `DATA`. Set `HOSTS`
 to the names that it's reached by, and put it behind TLS. It keeps its data in memory too: allow
-1 GB for a full library, or 3 GB if every article is as long as it may be.
+1 GB for a full library, or 3 GB if every article is 100,000 bytes of prose. Such an article takes ten
+times as much if it's all links. Each edit adds a whole revision, and none is ever freed.
 
 When that memory is three quarters full, saves get 507 until you raise `STET_MEMORY`. A permission
 can still be withdrawn, by a draft of a few hundred bytes: keep a copy of the item, and send just its
@@ -115,7 +116,8 @@ version saved kept the rule. That version checked it on every change.
 - The list has each of the edition's items once, and its sizes add up to `total_bytes`, within the budget.
 - A page is the revision that the edition names. Each link to an omitted item is just its label, each
   link to an included one leads to a page that's served, and nothing else is changed.
-- No two items' files have the same path.
+- The rule that names files never gives two items the same path. That the list and the pages use those
+  paths is only tested.
 
 **Checked on every fetch**
 - A page has exactly the size that's listed, and a file has the size that was counted. A mismatch gets 500.
@@ -129,14 +131,16 @@ and it's only tested that the route stores what it chose.
 
 **Only tested**
 - The choice of items, that the search never panics, and that one that's called complete can't be
-  bettered. It's compared with every subset of 3,500 small libraries, every choice of textbooks in 300
+  bettered. It's compared with every subset of 5,000 small libraries, every choice of textbooks in 300
   libraries of about 150 items, and a model of one full library.
-- That priority fills the remaining room, against every subset of 1,000 more, and that it breaks a tie
-  between equal lessons, in 20,000.
+- That the minimums need all that's taken for them, in 3,000 small libraries.
+- That priority fills the remaining room, against every subset of 2,500, and that it breaks a tie
+  between equal lessons, in 25,000.
 - That raising a school's only minimum never gets it fewer items, where both searches are complete.
 - Finding the links in a body, and escaping its text.
 - That the routes pass on the right role, school, minimums and budget, and send the right summaries,
   titles, sources and unavailable items. The whole server is compared with a plain model of its editions.
 - That no reply tells a technician of a draft. A curator may learn of one, when an item is `in_use`.
-- Sign-in, crashes, disk faults and races.
-- Full libraries of 10,000 items. Assembling an edition of one took up to 4 seconds.
+- Sign-in, crashes, disk faults, races, and withdrawing a permission when memory is full.
+- Full libraries of 10,000 items. Assembling an edition of one took up to 7 seconds, or 16 where
+  lessons had thousands of parts that link to each other.
