@@ -255,26 +255,70 @@ def fill_memory():
     assert status == 507, status
 
 
+def release(school):
+    path = "/editions/" + call("POST", "/editions", {"school": school, "budget_bytes": 10**6}, 201)["id"]
+    call("POST", f"{path}/release")
+    return path
+
+
+def become_curator():
+    curator = dict(LOGIN, name="amina")
+    call("POST", "/staff", dict(curator, role="curator"), 201)
+    log_in(curator)
+
+
+def share(saved, sharing):
+    return call("PUT", f"/items/{saved['id']}/sharing?replaces={saved['revision']}", {"sharing": sharing})
+
+
 def test_full_memory():
     """A curator can still withdraw a permission when there's no room for anything else."""
     lesson = {"title": "T", "sharing": "any_school", "body": "Words " * 10_000}
-    curator = dict(LOGIN, name="amina")
     server = start("full", STET_MEMORY="300M")
     try:
         [saved] = load({"lesson": lesson}, [])
         call("PUT", "/schools/lira", {"name": "Lira"}, 201)
-        gulu, lira = (call("POST", "/editions", {"school": school, "budget_bytes": 10**6}, 201)["id"]
-                      for school in ("gulu", "lira"))
-        for edition in gulu, lira:
-            call("POST", f"/editions/{edition}/release")
-
-        call("POST", "/staff", dict(curator, role="curator"), 201)
-        log_in(curator)
+        gulu, lira = release("gulu"), release("lira")
+        become_curator()
         fill_memory()
         for sharing, edition in ({"schools": ["lira"]}, gulu), ("nobody", lira):
-            call("GET", f"/editions/{edition}/contents")
+            call("GET", f"{edition}/contents")
             saved = call("PUT", f"/items/lesson?replaces={saved['revision']}", {"title": "T", "sharing": sharing})
-            call("GET", f"/editions/{edition}/contents", status=410)
+            call("GET", f"{edition}/contents", status=410)
+    finally:
+        server.kill()
+
+
+def test_withdrawal_keeps_the_lesson():
+    """A long lesson is withdrawn from one school on a full server, and loses none of its text."""
+    chart = {"title": "A", "sharing": "any_school",
+             "file": {"source": "master/chart.pdf", "extension": "pdf", "bytes": 5000}}
+    lesson = {"title": "T", "sharing": "any_school", "body": "Word " * 20_000, "subjects": ["maths"],
+              "priority": 80, "requires": ["chart"]}
+    server = start("kept", STET_MEMORY="300M")
+    try:
+        _, before = load({"chart": chart, "lesson": lesson}, [])
+        call("PUT", "/schools/lira", {"name": "Lira"}, 201)
+        gulu, lira = release("gulu"), release("lira")
+        paths = [f"{lira}/{part}" for part in ("contents", "pages/item-chart.html", "pages/item-lesson.html")]
+        sent = [call("GET", path) for path in paths]
+
+        become_curator()
+        fill_memory()
+        after = share(before, {"schools": ["lira"]})
+        assert after["revision"] > before["revision"]
+        assert after == dict(before, revision=after["revision"], draft=dict(lesson, sharing={"schools": ["lira"]}))
+
+        def check_withdrawn():
+            call("GET", f"{gulu}/contents", status=410)
+            assert [call("GET", path) for path in paths] == sent
+            assert call("GET", "/items/lesson") == after
+
+        check_withdrawn()
+        server.kill()
+        server.wait()
+        server = start("kept", STET_MEMORY="300M")
+        check_withdrawn()
     finally:
         server.kill()
 
@@ -285,3 +329,4 @@ if __name__ == "__main__":
     test_linked_library()
     test_textbook_library()
     test_full_memory()
+    test_withdrawal_keeps_the_lesson()
