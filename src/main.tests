@@ -369,6 +369,11 @@ test "whatever fails, an acknowledged release is kept, and a retry makes no seco
 
 // Withdrawing a permission
 
+fn share(curator: TestClient, id: Str, sharing: Str) -> Reply {
+  revision = curator.get("/items/{id}").int_at("revision")
+  curator.put("/items/{id}/sharing?replaces={revision}", "\{\"sharing\":{sharing}}")
+}
+
 fn chart_for(sharing: Str) -> Text { resource(5_000).replace(`"any_school"`, sharing) }
 
 test "withdrawing a permission recalls just the editions that relied on it, for good"
@@ -433,6 +438,7 @@ data Edit { name: Name, shared: Shared, size: Few, is_maths: Bool, requires: Nam
 
 type Action =
   | save(Edit)
+  | share(Name, Shared)
   | remove(Name)
   | want_maths(Place, Few)
   | assemble(Place, disk: Few)
@@ -458,6 +464,7 @@ data ModelEdition {
 data Model {
   items: Map<Name, ModelItem> = Map(),
   saves: Int = 0,
+  revisions: Set<Int> = Set(),
   maths: Map<Place, Int> = Map(),
   editions: List<ModelEdition> = [],
 }
@@ -471,13 +478,15 @@ fn Model.is_available(self, name: Name, school: Place, depth: Int = 3) -> Bool {
   shared.allows(school) and (depth == 1 or @is_available(required, school, depth - 1))
 }
 
-fn draft_of(saved: Edit, title: Str) -> Text {
-  sharing = match saved.shared {
+fn Shared.as_json(self) -> Text {
+  match self {
     :everywhere => `"any_school"`
     :only(school) => "\{\"schools\":[\"{school.name}\"]}"
     :nowhere => `"nobody"`
   }
+}
 
+fn draft_of(saved: Edit, title: Str) -> Text {
   file = json.object().put("source", title).put("extension", "pdf").put("bytes", 1_000 * saved.size)
   json.object()
     .put("title", title)
@@ -487,7 +496,7 @@ fn draft_of(saved: Edit, title: Str) -> Text {
     .put("requires", if saved.requires is some(name) { ["{name.name}"] } else { List<Text>() })
     .object("file", file)
     .finish()
-    .replace(`"SHARING"`, sharing)
+    .replace(`"SHARING"`, saved.shared.as_json())
 }
 
 // Checks a new edition against the model's library, using only what's fetched.
@@ -539,6 +548,20 @@ fn Model.inspect(
   ModelEdition { path, school, names, sent }
 }
 
+// A save by either route.
+fn Model.save(edit self, admin: TestClient, new: ModelItem) {
+  ModelItem { saved, title } = new
+  shown = admin.get("/items/{saved.name.name}")
+  expect shown.text_at("draft.title") == title
+  expect shown.json_at("draft.sharing") == saved.shared.as_json()
+  expect @revisions.add(shown.int_at("revision"))
+
+  @items[saved.name] = new
+  for edit it in @editions {
+    if it.names.has(saved.name) and not saved.shared.allows(it.school) { it.is_recalled = true }
+  }
+}
+
 // Takes the action on the server and in the model.
 fn Model.perform(edit self, admin: TestClient, action: Action) {
   match action {
@@ -551,10 +574,11 @@ fn Model.perform(edit self, admin: TestClient, action: Action) {
         expect admin.put("/items/{id}", draft_of(saved, title)).status() == 201
       }
 
-      @items[saved.name] = ModelItem { saved, title }
-      for edit it in @editions {
-        if it.names.has(saved.name) and not saved.shared.allows(it.school) { it.is_recalled = true }
-      }
+      @save(admin, ModelItem { saved, title })
+    }
+    :share(name, shared) => if @items.get(name) is some(was) {
+      expect share(admin, name.name, shared.as_json()).status() == 200
+      @save(admin, ModelItem { ..was, saved: Edit { ..was.saved, shared } })
     }
     :remove(name) => {
       is_in_use = @editions.any(it => it.names.has(name) and not it.is_recalled)

@@ -1,6 +1,7 @@
 #!/usr/bin/env python3
 """Runs the built server on a full library, and checks a whole edition as a technician fetches it."""
 import http.client
+import itertools
 import json
 import math
 import os
@@ -323,6 +324,33 @@ def test_withdrawal_keeps_the_lesson():
         server.kill()
 
 
+def test_any_withdrawal():
+    """Whatever an item holds, and however many editions have it, a full server lets it be withdrawn."""
+    rng = random.Random(5)
+    server = start("any", STET_MEMORY="300M")
+    try:
+        log_in(LOGIN)
+        items = []
+        kinds = itertools.product(["Word ", "\x01", "[[a]]"], [0, 1_500, 100_000], [0, 1, 200])
+        for n, (words, size, edition_count) in enumerate(kinds):
+            # Each item has a school of its own, so that no other withdrawal recalls its editions.
+            id = f"{n}-".ljust(rng.choice([3, 20, 64]), "x")
+            schools = [id] + [f"{at:064}" for at in range(rng.choice([0, 999]))]
+            draft = {"title": "T", "sharing": {"schools": schools}, "body": words * (size // len(words))}
+            call("PUT", f"/schools/{id}", {"name": "School"}, 201)
+            items.append((call("PUT", f"/items/{id}", draft, 201), [release(id) for _ in range(edition_count)]))
+
+        become_curator()
+        fill_memory()
+        for saved, editions in items:
+            sharing = rng.choice(["nobody", {"schools": [f"{at:064}" for at in range(5)]}])
+            assert share(saved, sharing)["draft"] == dict(saved["draft"], sharing=sharing)
+            for edition in editions:
+                call("GET", f"{edition}/contents", status=410)
+    finally:
+        server.kill()
+
+
 if __name__ == "__main__":
     test_ordinary_library()
     test_tangled_library()
@@ -330,3 +358,4 @@ if __name__ == "__main__":
     test_textbook_library()
     test_full_memory()
     test_withdrawal_keeps_the_lesson()
+    test_any_withdrawal()
