@@ -60,6 +60,7 @@ The roles are technician, curator, coordinator and admin. Each may do all that t
 | `GET /editions/:id/pages/:path` | technician | Sends a rewritten page |
 | `GET /items`, `GET`, `DELETE /items/:id` | curator | Shows or removes items |
 | `PUT /items/:id?replaces=` | curator | Saves an item. To edit one, give its current `revision` as `replaces` |
+| `PUT /items/:id/sharing?replaces=` | curator | Saves a new revision that changes only the `sharing` |
 | `PUT /schools/:id` | coordinator | Saves a school, with its most important minimum first |
 | `POST /editions` | coordinator | Assembles a draft edition, which only coordinators and admins see |
 | `GET /editions/:id/unavailable` | coordinator | Lists items that lacked a permission or an attachment |

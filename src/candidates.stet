@@ -70,7 +70,9 @@ pub spec fn bytes_to(links: [Link], other: Int) -> Int {
 }
 
 pub spec fn is_permitted(it: Frozen<Item>, library: Library, school_id: Str) -> Bool {
-  identical(library.get(it.id), some(it)) and it.draft.sharing.allows(school_id)
+  library.get(it.id) is some(current)
+    and identical(current.saved, it)
+    and current.sharing().allows(school_id)
 }
 
 pub spec fn are_lessons(all: [Candidate]) -> Bool {
@@ -144,9 +146,10 @@ fn available(library: Library, school_id: Str) -> List<Frozen<Item>> {
     }
   }
 
-  items = library.values()
-  is_barred = items.map(it => {
-    not it.draft.sharing.allows(school_id) or it.draft.requires.any(id => not library.has(id))
+  current = library.values()
+  items = current.map(it => it.saved)
+  is_barred = current.map(it => {
+    not it.sharing().allows(school_id) or it.saved.draft.requires.any(id => not library.has(id))
   })
 
   requires = requirements(items)

@@ -9,13 +9,12 @@ import ./school { Minimum }
 // `page_bytes` is the size of the item's page as it's rewritten for this collection.
 pub data Entry { id: Text, revision: Int, page_bytes: ByteCount, file_bytes: ByteCount }
 
-// Whether this is the right entry for that revision, in a school's collection of these items.
-pub spec fn Entry.describes(self, it: Item, ids: Set<Text>, school_id: Str) -> Bool {
+// Whether this is the right entry for that revision, in a collection of these items.
+pub spec fn Entry.describes(self, it: Item, ids: Set<Text>) -> Bool {
   @id == it.id
     and @revision == it.revision
     and @page_bytes == it.page.bytes_in(ids)
     and @file_bytes == (it.draft.file?.bytes else 0)
-    and it.draft.sharing.allows(school_id)
     and every required in it.draft.requires { ids.has(required) }
 }
 
@@ -46,12 +45,12 @@ pub spec fn is_sound(library: Library, ids: Set<Text>, school_id: Str, budget: I
 
 pub spec fn is_usable(library: Library, ids: Set<Text>, school_id: Str, id: Str) -> Bool {
   library.get(id) is some(it)
-    and it.draft.sharing.allows(school_id)
-    and every required in it.draft.requires { ids.has(required) }
+    and it.sharing().allows(school_id)
+    and every required in it.saved.draft.requires { ids.has(required) }
 }
 
 pub spec fn room_taken(library: Library, ids: Set<Text>, id: Str) -> Int {
-  it = library.get(id) else return 0
+  it = library.get(id)?.saved else return 0
   it.page.bytes_in(ids) + (it.draft.file?.bytes else 0)
 }
 
@@ -67,7 +66,7 @@ pub fn Collection.new(
   claim if succeeds { result.budget == budget and identical(result.ids, ids) }
   claim if succeeds {
     every entry in result.entries {
-      library.get(entry.id) is some(it) and entry.describes(it, ids, school_id)
+      library.get(entry.id) is some(it) and entry.describes(it.saved, ids)
     }
   }
 
@@ -96,9 +95,10 @@ pub fn Collection.entry(self, id: Str) -> Entry? {
 }
 
 fn checked_entry(library: Library, ids: Set<Text>, school_id: Str, id: Str) -> Entry {
-  it = library.get(id) else fail Unsound.incomplete
+  current = library.get(id) else fail Unsound.incomplete
+  it = current.saved
   if not it.draft.requires.all(required => ids.has(required)) { fail Unsound.incomplete }
-  if not it.draft.sharing.allows(school_id) { fail Unsound.not_permitted }
+  if not current.sharing().allows(school_id) { fail Unsound.not_permitted }
   page_bytes = ByteCount.of(it.page.size(ids)) else fail Unsound.over_budget
   Entry { id, revision: it.revision, page_bytes, file_bytes: it.file_bytes() }
 }
@@ -129,9 +129,13 @@ fn shortfalls(library: Library, ids: Set<Text>, minimums: [Minimum]) -> List<Sho
 }
 
 fn count_on(library: Library, ids: Set<Text>, subject: Str) -> Int {
-  ids.count(id => library.get(id) is some(it) and it.draft.subjects.any(each => each == subject))
+  ids.count(
+    id => library.get(id) is some(it) and it.saved.draft.subjects.any(each => each == subject)
+  )
 }
 
 spec fn items_about(library: Library, ids: Set<Text>, subject: Str) -> Int {
-  ids.count(id => library.get(id) is some(it) and any own in it.draft.subjects { own == subject })
+  ids.count(
+    id => library.get(id) is some(it) and any own in it.saved.draft.subjects { own == subject }
+  )
 }

@@ -108,7 +108,5 @@ fn mismatch() -> never {
 }
 
 spec fn is_backed(state: State, id: Str) -> Bool {
-  state.editions.row(id) is some(found)
-    and state.collection_of(id) is some(collection)
-    and state.backs(collection, found.school)
+  state.collection_of(id) is some(collection) and state.backs(collection)
 }

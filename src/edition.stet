@@ -49,7 +49,9 @@ pub fn assemble(
 
   claim result.collection.budget == budget
   claim every entry in result.collection.entries {
-    library.get(entry.id) is some(it) and entry.describes(it, result.collection.ids, school_id)
+    library.get(entry.id) is some(it)
+      and entry.describes(it.saved, result.collection.ids)
+      and it.sharing().allows(school_id)
   }
 
   // It stores what the chooser found, so it never calls a search complete that gave up.

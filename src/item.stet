@@ -57,7 +57,8 @@ pub data Draft is Json {
   file: File? = none,
 }
 
-// One saved revision of an item, which never changes.
+// A revision that was saved whole, and never changes. A later one may replace just its sharing, so
+// ask a `Current` who may copy the item today, and not this `draft`.
 pub type Item {
   pub readonly id: Slug,
   pub readonly revision: Int,
@@ -92,5 +93,16 @@ pub fn Item.optional_links(self) -> List<Slug> {
   @page.targets().filter(target => target != @id and not required.has(target))
 }
 
-// The current revision of each item, by its id.
-pub type Library = Map<Text, Frozen<Item>> where it.all((id, found) => found.id == id)
+// A revision that's the same as revision `base`, apart from its sharing. It holds none of the text,
+// so it can be saved when there's hardly any room.
+pub data SharingChange { base: Int, sharing: Sharing }
+
+// An item as it is now: its last whole revision, and the latest change of sharing since then.
+pub data Current { saved: Frozen<Item>, change: Frozen<SharingChange>? = none }
+
+pub fn Current.sharing(self) -> read Sharing {
+  if @change is some(change) { change.sharing } else { @saved.draft.sharing }
+}
+
+// Each item, by its id.
+pub type Library = Map<Text, Current> where it.all((id, found) => found.saved.id == id)

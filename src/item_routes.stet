@@ -5,11 +5,11 @@ import json { Json }
 import server/http { Request, Response }
 import server/verbs { Verbs }
 import ./access { Curator }
-import ./item { Draft, Item, Sharing }
+import ./item { Draft, Sharing }
 import ./listing { Listing }
 import ./names { Slug }
 import ./pages
-import ./state { database }
+import ./state { database, State }
 
 pub fn add_routes(edit router: http.Router<Text>) {
   router.read("GET /items", list)
@@ -20,6 +20,7 @@ pub fn add_routes(edit router: http.Router<Text>) {
   router.with(http.Options { max_body: 1 << 20 }, group => {
     // allow(mass-assignment): a curator sets every field of a draft.
     group.write("PUT /items/:id", save)
+    group.write("PUT /items/:id/sharing", share)
   })
 }
 
@@ -28,7 +29,7 @@ data Summary is Json { id: Text, title: Text, subjects: List<Text>, priority: In
 fn list(_: Curator, request: Request, wanted: listing.Wanted) -> Listing<Summary> {
   database.read(request, state => {
     Listing(state.items.all().page(wanted.from, wanted.limit, (id, revision) => {
-      found = state.revision(revision)
+      found = state.item_at(revision).saved
       Draft { title, subjects, priority, .. } = found.draft
       Summary { id, title, subjects, priority, bytes: found.bytes() }
     }))
@@ -37,40 +38,55 @@ fn list(_: Curator, request: Request, wanted: listing.Wanted) -> Listing<Summary
 
 data ItemView is Json { id: Text, revision: Int, bytes: Int, draft: Draft }
 
-fn view_of(saved: Item) -> ItemView {
-  ItemView { id: saved.id, revision: saved.revision, bytes: saved.bytes(), draft: saved.draft }
+fn view_of(state: State, id: Str) -> ItemView {
+  revision = error.found(state.items.get(id))
+  found = state.item_at(revision)
+  draft = Draft { ..found.saved.draft, sharing: found.sharing() }
+  ItemView { id, revision, bytes: found.saved.bytes(), draft }
 }
 
 fn show(_: Curator, request: Request, id: Slug) -> ItemView {
-  database.read(request, state => view_of(error.found(state.item(id))))
+  database.read(request, state => view_of(state, id))
 }
 
 // The revision that the curator began from, or none for a new item. Without it, someone who saved
 // an old copy could restore a permission that had been withdrawn.
 data Base is http.Query { replaces: Int? = none }
 
+fn Base.check(self, current: Int?) {
+  if @replaces != current {
+    fail error.conflict("`replaces` must be the item's current revision", code: "stale_revision")
+  }
+}
+
 fn save(curator: Curator, request: Request, id: Slug, base: Base, draft: Draft) -> Response {
   database.write(request, curator.caller, (state, tx) => {
     current = state.items.get(id)
-    if base.replaces != current {
-      fail error.conflict("`replaces` must be the item's current revision", code: "stale_revision")
-    }
-
+    base.check(current)
     if current is none and state.items.size() >= item.max_items {
       fail error.conflict("the library holds at most {item.max_items} items", code: "library_full")
     }
 
     // If a withdrawal were refused for lack of room, its editions would go on being copied.
-    if state.item(id) is some(found) and found.draft.sharing != draft.sharing {
-      tx.allow_when_full()
-    }
+    if state.item(id) is some(found) and found.sharing() != draft.sharing { tx.allow_when_full() }
 
-    saved = state.save_item(id, draft) catch pages.BadLink(bad) {
+    state.save_item(id, draft) catch pages.BadLink(bad) {
       reason = error.bad_request("line {bad.line_number} has a malformed link", code: "bad_link")
       fail error.with_field(reason, "body")
     }
 
-    http.json_of(if current is none { 201 } else { 200 }, view_of(saved))
+    http.json_of(if current is none { 201 } else { 200 }, view_of(state, id))
+  })
+}
+
+data NewSharing is Json { sharing: Sharing }
+
+fn share(curator: Curator, request: Request, id: Slug, base: Base, new: NewSharing) -> Response {
+  database.write(request, curator.caller, (state, tx) => {
+    base.check(error.found(state.items.get(id)))
+    tx.allow_when_full()
+    state.share_item(id, new.sharing)
+    http.json_of(200, view_of(state, id))
   })
 }
 

@@ -292,6 +292,7 @@ test "a technician can't tell that there's a draft" with scenarios {
     )
 
     expect technician.delete("/items/film").status() == 403
+    expect technician.put("/items/film/sharing", `{"sharing":"nobody"}`).status() == 403
     worlds.also_get([
       "/editions?limit=1",
       "/editions?school=gulu&limit=1",
@@ -402,16 +403,76 @@ test "withdrawing a permission recalls just the editions that relied on it, for 
   })
 }
 
+// At 5,000 bytes, it takes 5,123 bytes with its page.
+fn chart_of(bytes: Int = 5_000, source: Str = "master/chart.pdf") -> Text {
+  resource(bytes).replace("Resource", "A").replace("shelf 1", source)
+}
+
+// Two schools with no minimums, and the chart.
+fn with_schools(scene: fn(TestClient)) {
+  with_server(() => {
+    admin = log_in("root")
+    expect admin.put("/schools/gulu", `{"name":"Gulu"}`).status() == 201
+    expect admin.put("/schools/lira", `{"name":"Lira"}`).status() == 201
+    expect admin.put("/items/chart", chart_of()).status() == 201
+    scene(admin)
+  })
+}
+
+fn is_refused(reply: Reply, code: Str) -> Bool {
+  reply.status() == 409 and reply.text_at("error") == code
+}
+
+test "a change of sharing is a new revision, and new editions go by it" with scenarios {
+  with_schools(admin => {
+    curator = hire(admin, "amina", "curator")
+    stale = "replaces={curator.get("/items/chart").int_at("revision")}"
+    withdrawn = share(curator, "chart", `"nobody"`)
+    expect withdrawn.status() == 200 and withdrawn.body == curator.get("/items/chart").body
+
+    anyone = `{"sharing":"any_school"}`
+    expect is_refused(curator.put("/items/chart?{stale}", chart_of()), "stale_revision")
+    expect is_refused(curator.put("/items/chart/sharing?{stale}", anyone), "stale_revision")
+    expect is_refused(curator.put("/items/chart/sharing", anyone), "stale_revision")
+
+    empty = assemble(admin, 10_000)
+    expect empty.int_at("item_count") == 0
+    expect admin.get("/editions/{empty.text_at("id")}/unavailable").json_at("items") == `["chart"]`
+
+    expect share(curator, "chart", `"any_school"`).status() == 200
+    expect assemble(admin, 10_000).int_at("total_bytes") == 5_123
+    expect curator.get("/items").int_at("results.0.bytes") == 5_123
+  })
+}
+
+test "a change of sharing needs a known item, a curator, and just the sharing" with scenarios {
+  with_schools(admin => {
+    path = "/items/chart/sharing?replaces={admin.get("/items/chart").int_at("revision")}"
+    nobody = `{"sharing":"nobody"}`
+    expect admin.put("/items/film/sharing", nobody).status() == 404
+    expect admin.put(path.replace("chart", "film"), nobody).status() == 404
+    expect hire(admin, "tendo", "technician").put(path, nobody).status() == 403
+    expect admin.put(path, `{"sharing":"nobody","title":"A"}`).status() == 400
+    expect admin.put(path, `{}`).status() == 400
+  })
+}
+
 test "a withdrawal that races an assembly and a release leaves nothing to copy it from"
     with scenarios {
   with_server(() => {
     admin = log_in("root")
     stock(admin)
     draft = "/editions/{assemble(admin, 10_000).text_at("id")}"
-    chart = "/items/chart?replaces={admin.get("/items/chart").int_at("revision")}"
+    revision = admin.get("/items/chart").int_at("revision")
+    (route, withdrawal) = if each(true, false) {
+      ("/items/chart", chart_for(`"nobody"`))
+    } else {
+      ("/items/chart/sharing", `{"sharing":"nobody"}`)
+    }
+
     replies = simulate(only: [], () => tasks.map_index(3, turn => match turn {
       0 => assemble(admin, 10_000)
-      1 => admin.put(chart, chart_for(`"nobody"`))
+      1 => admin.put("{route}?replaces={revision}", withdrawal)
       else => admin.post("{draft}/release", "")
     }))
 
@@ -678,6 +739,10 @@ fn set_up_staff(name: Str) -> Customer {
   expect coordinator.put("/schools/{name}", gulu).status() == 201
   expect curator.put("/items/{name}-chart", resource(5_000)).status() == 201
   expect curator.put("/items/{name}-film", resource(900_000)).status() == 201
+  for sharing in [`"nobody"`, `{"schools":["gulu"]}`, `"any_school"`] {
+    expect share(curator, "{name}-film", sharing).status() == 200
+  }
+
   path = released(coordinator, 20_000, name)
   expect technician.get("{path}/pages/item-{name}-chart.html").status() == 200
   expect assemble(coordinator, 20_000, name).status() == 201

@@ -1,6 +1,6 @@
 // Items and libraries for the tests.
 
-import ./item { Draft, File, Item, Library, Sharing }
+import ./item { Current, Draft, File, Item, Library, Sharing }
 import ./names { Slug }
 
 // A resource whose file takes this many megabytes. Its page adds a few hundred bytes.
@@ -17,7 +17,9 @@ pub fn sample(
   Item(id, 1, Draft { title: "T", sharing, body, subjects, priority, requires, file })
 }
 
-pub fn library_of(items: [Item]) -> Library { Map.of(items, it => (copy it.id, Frozen.of(it))) }
+pub fn library_of(items: [Item]) -> Library {
+  Map.of(items, it => (copy it.id, Current { saved: Frozen.of(it) }))
+}
 
 // A budget for this many megabytes of files, and their pages.
 pub fn room_for(megabytes: Int) -> Int { megabytes * 1_000_000 + 999_999 }

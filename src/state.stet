@@ -5,7 +5,7 @@ import server/store
 import ./access { Role }
 import ./collection { Collection }
 import ./edition { Assembly, Edition }
-import ./item { ByteCount, Draft, Item, Library }
+import ./item { ByteCount, Current, Draft, Item, Library, Sharing, SharingChange }
 import ./names { Slug }
 import ./school { Minimum, School }
 
@@ -15,8 +15,10 @@ pub type State {
   // Each item's current revision.
   pub readonly items: store.Table<Text, Int> = store.Table(),
 
-  // Every revision of every item, numbered from 1. Old ones stay, since editions refer to them.
+  // Every revision of every item is in one of these two, which share one numbering from 1. Old ones
+  // stay. An edition refers only to whole ones.
   revisions: store.Table<Int, Frozen<Item>> = store.Table(),
+  sharing_changes: store.Table<Int, Frozen<SharingChange>> = store.Table(),
 
   // These two have the same keys.
   pub readonly editions: store.Table<Text, Edition> = store.Table(),
@@ -35,58 +37,91 @@ pub fn State.revision(self, number: Int) -> Frozen<Item> {
   @revisions.get(number) else panic("a revision is never removed")
 }
 
-pub fn State.item(self, id: Str) -> Frozen<Item>? { @revision(try @items.get(id)) }
+// The item as it stood at a revision of either kind.
+pub fn State.item_at(self, number: Int) -> Current {
+  change = @sharing_changes.get(number)
+  Current { saved: @revision(change?.base else number), change }
+}
+
+pub fn State.item(self, id: Str) -> Current? { @item_at(try @items.get(id)) }
 
 pub fn State.library(self) -> Library {
   claim if @is_valid() {
-    every _, it in result { identical(@revisions.row(it.revision), some(it)) }
+    every id, it in result {
+      identical(@revisions.row(it.saved.revision), some(it.saved))
+        and @sharing_of(id) == it.sharing()
+    }
   }
 
-  Map.of(@items.all().to_list(), ((id, number)) => (copy id, @revision(number)))
+  Map.of(@items.all().to_list(), ((id, number)) => (copy id, @item_at(number)))
+}
+
+fn State.next_revision(self) -> Int {
+  number = @revisions.size() + @sharing_changes.size() + 1
+  if @revisions.has(number) or @sharing_changes.has(number) { panic("a revision is never removed") }
+  number
 }
 
 // Recalls each edition that has the item, and whose school may no longer copy it.
-pub fn State.save_item(edit self, id: Slug, draft: Draft) -> Frozen<Item> {
+pub fn State.save_item(edit self, id: Slug, draft: Draft) {
   claim if (old self).is_valid() { @is_valid() }
 
   // It recalls just those editions, and changes no other.
   claim every other: Text {
     @editions.row(other)
       == if succeeds {
-        (old self).after_saving(id, draft, other)
+        (old self).after_saving(id, draft.sharing, other)
       } else {
         (old @editions).row(other)
       }
   }
 
-  saved = Frozen.of(Item(id, @revisions.size() + 1, draft))
+  saved = Frozen.of(Item(id, @next_revision(), draft))
+  @recall_editions(id, draft.sharing)
   @revisions.insert(saved.revision, saved)
   @items.put(id, saved.revision)
+}
+
+// Like saving the item again with this sharing, but it doesn't store the rest a second time.
+pub fn State.share_item(edit self, id: Slug, sharing: Sharing) {
+  claim if (old self).is_valid() { @is_valid() }
+  claim every other: Text {
+    @editions.row(other) == (old self).after_saving(id, sharing, other)
+  }
+
+  saved = (@item(id) else panic("the caller has found the item")).saved
+  number = @next_revision()
+  @recall_editions(id, sharing)
+  @sharing_changes.insert(number, Frozen.of(SharingChange { base: saved.revision, sharing }))
+  @items.put(id, number)
+}
+
+fn State.recall_editions(edit self, id: Slug, sharing: Sharing) {
+  claim every other: Text {
+    @editions.row(other) == (old self).after_saving(id, sharing, other)
+  }
 
   relying = @editions_with(id)
   for done, (edition_id, found) in relying {
     invariant every other: Text {
       @editions.row(other) == (old @editions).row(other)
-        or @editions.row(other) == (old self).after_saving(id, draft, other)
+        or @editions.row(other) == (old self).after_saving(id, sharing, other)
     }
 
     invariant every i in 0..done {
-      draft.sharing.allows(relying[i].1.school)
-        or @editions.row(relying[i].0)?.recalled_for is not none
+      sharing.allows(relying[i].1.school) or @editions.row(relying[i].0)?.recalled_for is not none
     }
 
-    if not draft.sharing.allows(found.school) {
+    if not sharing.allows(found.school) {
       @update_edition(edition_id, it => { it.recalled_for = id })
     }
   }
-
-  saved
 }
 
-// What saving this draft should make of an edition.
-pub spec fn State.after_saving(self, item_id: Slug, draft: Draft, edition_id: Str) -> Edition? {
+// What saving the item with this sharing should make of an edition.
+pub spec fn State.after_saving(self, item_id: Slug, sharing: Sharing, edition_id: Str) -> Edition? {
   found = try @editions.row(edition_id)
-  if draft.sharing.allows(found.school) or not @relies_on(edition_id, item_id) { return found }
+  if sharing.allows(found.school) or not @relies_on(edition_id, item_id) { return found }
   Edition { ..found, recalled_for: item_id }
 }
 
@@ -104,15 +139,18 @@ pub fn State.remove_item(edit self, id: Str) {
 // Chooses a collection from the library as it is now.
 pub fn State.assemble(self, school_id: Str, minimums: [Minimum], budget: ByteCount) -> Assembly {
   claim result.collection.budget == budget
-  claim if @is_valid() { @backs(result.collection, school_id) }
+  claim if @is_valid() { @backs(result.collection) }
+  claim if @is_valid() {
+    every entry in result.collection.entries { @is_shared_with(entry.id, school_id) }
+  }
 
   edition.assemble(@library(), school_id, minimums, budget)
 }
 
 // Whether each of the collection's entries describes the stored revision that it names.
-pub spec fn State.backs(self, collection: Collection, school_id: Str) -> Bool {
+pub spec fn State.backs(self, collection: Collection) -> Bool {
   every entry in collection.entries {
-    @revisions.row(entry.revision) is some(it) and entry.describes(it, collection.ids, school_id)
+    @revisions.row(entry.revision) is some(it) and entry.describes(it, collection.ids)
   }
 }
 
@@ -160,11 +198,17 @@ pub spec fn State.relies_on(self, edition_id: Str, item_id: Str) -> Bool {
     and assembly.collection.ids.has(item_id)
 }
 
-// Whether none of the collection's items has been replaced or removed, and the school may copy
-// them.
+// Whether none of the collection's items has been saved whole or removed since it was chosen, and
+// the school may still copy them.
 pub fn State.is_current(self, collection: Collection, school_id: Str) -> Bool {
-  collection.entries.all(entry => @items.get(entry.id) == entry.revision)
+  collection.entries.all(entry => @base_of(entry.id) == entry.revision)
     and collection.ids.all(id => @may_copy(id, school_id))
+}
+
+// The number of the item's last whole revision.
+pub fn State.base_of(self, item_id: Str) -> Int? {
+  number = try @items.get(item_id)
+  @sharing_changes.get(number)?.base else number
 }
 
 pub fn State.add_edition(
@@ -174,10 +218,8 @@ pub fn State.add_edition(
   now: Moment,
   assembly: Frozen<Assembly>,
 ) {
-  // Otherwise it could have a revision whose permission was withdrawn while it was being chosen.
-  proved require every entry in assembly.collection.entries {
-    @items.row(entry.id) == entry.revision
-  }
+  // Otherwise it could have a revision that was replaced while it was being chosen.
+  proved require every entry in assembly.collection.entries { @base_of(entry.id) == entry.revision }
 
   @editions.insert(id, Edition { school: school_id, assembled_at: now })
   @assemblies.insert(id, assembly)
@@ -199,7 +241,7 @@ pub fn State.remove_edition(edit self, id: Str) {
 // Rules
 
 fn State.may_copy(self, item_id: Str, school_id: Str) -> Bool {
-  @item(item_id) is some(found) and found.draft.sharing.allows(school_id)
+  @item(item_id) is some(found) and found.sharing().allows(school_id)
 }
 
 // What's true of the data after any series of changes.
@@ -207,9 +249,9 @@ pub spec fn State.is_valid(self) -> Bool {
   every id: Text { @is_filed(id) } and every id: Text { @is_permitted(id) }
 }
 
-// An item's current revision is stored under its number, and is that item's.
+// An item's last whole revision is stored under its number, and is that item's.
 spec fn State.is_filed(self, item_id: Str) -> Bool {
-  number = @items.row(item_id) else return true
+  number = @base_of(item_id) else return true
   @revisions.row(number) is some(it) and it.id == item_id and it.revision == number
 }
 
@@ -222,10 +264,14 @@ spec fn State.is_permitted(self, edition_id: Str) -> Bool {
     or every id in assembly.collection.ids { @is_shared_with(id, found.school) }
 }
 
-spec fn State.is_shared_with(self, item_id: Str, school_id: Str) -> Bool {
-  @items.row(item_id) is some(number)
-    and @revisions.row(number) is some(it)
-    and it.draft.sharing.allows(school_id)
+pub spec fn State.is_shared_with(self, item_id: Str, school_id: Str) -> Bool {
+  @sharing_of(item_id) is some(sharing) and sharing.allows(school_id)
+}
+
+// The sharing that was saved last for the item, by either route.
+pub spec fn State.sharing_of(self, item_id: Str) -> Sharing? {
+  number = try @items.row(item_id)
+  @sharing_changes.row(number)?.sharing else @revisions.row(number)?.draft.sharing
 }
 
 pub proof fn new_state_is_valid() { claim State {}.is_valid() }
@@ -235,7 +281,7 @@ pub State is saved_state.Stored {
 
   fn rules(before: State, after: State, edit tx: Tx) {
     // A new table won't compile until it's listed here.
-    State { schools, items, revisions, editions, assemblies } = after
+    State { schools, items, revisions, sharing_changes, editions, assemblies } = after
 
     is_coordinator = tx.role >= Role.coordinator.rank
     tx.guard_rule(
@@ -250,7 +296,8 @@ pub State is saved_state.Stored {
 
     revisions_fixed = tx.keeps_rule(
       "a saved revision never changes",
-      revisions.all_old_rows(before.revisions, _ => false),
+      revisions.all_old_rows(before.revisions, _ => false)
+        and sharing_changes.all_old_rows(before.sharing_changes, _ => false),
     )
     proved require revisions_fixed
 
@@ -316,9 +363,7 @@ pub State is saved_state.Stored {
     if not tx.skips_proof {
       // This covers a collection that's still to be stored, as well as those of the editions.
       proved require every collection: Collection {
-        every school_id: Text {
-          if before.backs(collection, school_id) { after.backs(collection, school_id) }
-        }
+        if before.backs(collection) { after.backs(collection) }
       }
 
       proved require if before.is_valid() { after.is_valid() }

@@ -11,14 +11,14 @@ const lesson = Draft { title: "Lesson", sharing: :any_school }
 fn example() -> State {
   var state = State {}
   state.schools.put("gulu", School { name: "Gulu" })
-  _ = state.save_item("lesson", lesson)
+  state.save_item("lesson", lesson)
   add_edition(edit state, "draft")
   add_edition(edit state, "released")
   state.release_edition("released", Moment.epoch())
-  _ = state.save_item("withdrawn", lesson)
+  state.save_item("withdrawn", lesson)
   add_edition(edit state, "recalled")
-  _ = state.save_item("withdrawn", Draft { ..lesson, sharing: :nobody })
-  _ = state.save_item("withdrawn", lesson)
+  state.share_item("withdrawn", :nobody)
+  state.save_item("withdrawn", lesson)
   state
 }
 
@@ -44,8 +44,10 @@ test "only a coordinator changes a school" {
 }
 
 test "only a curator changes an item" {
-  expect is_allowed(:curator, state => { _ = state.save_item("lesson", lesson) })
-  expect not is_allowed(:technician, state => { _ = state.save_item("lesson", lesson) })
+  expect is_allowed(:curator, state => state.save_item("lesson", lesson))
+  expect not is_allowed(:technician, state => state.save_item("lesson", lesson))
+  expect is_allowed(:curator, state => state.share_item("lesson", :nobody))
+  expect not is_allowed(:technician, state => state.share_item("lesson", :nobody))
   expect not is_allowed(:technician, state => state.remove_item("withdrawn"))
 }
 
@@ -53,6 +55,7 @@ test "a saved revision never changes" {
   other = Frozen.of(Item("lesson", 1, Draft { ..lesson, body: "Changed" }))
   expect not is_allowed(:admin, state => state.revisions.put(1, other))
   expect not is_allowed(:admin, state => state.revisions.remove(1))
+  expect not is_allowed(:admin, state => state.sharing_changes.remove(3))
 }
 
 test "only a coordinator adds or removes an edition" {
@@ -93,32 +96,37 @@ test "a recall is final" {
 
 test "an edition is recalled unless its school may copy all of it" {
   private = Draft { ..lesson, sharing: :schools(["lira"]) }
-  expect is_allowed(:curator, state => { _ = state.save_item("lesson", private) })
+  expect is_allowed(:curator, state => state.save_item("lesson", private))
   expect not is_allowed(:curator, state => state.remove_item("lesson"))
   expect not is_allowed(:curator, state => {
     state.revisions.insert(99, Frozen.of(Item("lesson", 99, private)))
     state.items.put("lesson", 99)
   })
 
+  expect not is_allowed(:curator, state => {
+    state.sharing_changes.insert(99, Frozen.of(SharingChange { base: 1, sharing: :nobody }))
+    state.items.put("lesson", 99)
+  })
+
   expect not is_allowed(:admin, state => {
-    _ = state.save_item("private", private)
+    state.save_item("private", private)
     for_lira = Frozen.of(edition.assemble(state.library(), "lira", [], 1_000))
     state.add_edition("new", "gulu", Moment.epoch(), for_lira)
   })
 }
 
 // The assembly's route relies on this, since the library may change while it's choosing.
-test "a collection is current until one of its items is replaced or removed" {
+test "a collection is current until one of its items is replaced, withdrawn or removed" {
   var state = State {}
-  _ = state.save_item("lesson", Draft { ..lesson, sharing: :schools(["gulu"]) })
+  state.save_item("lesson", Draft { ..lesson, sharing: :schools(["gulu"]) })
   collection = copy assembled(state, 1_000).collection
-  _ = state.save_item("other", lesson)
+  state.save_item("other", lesson)
   expect state.is_current(collection, "gulu") and not state.is_current(collection, "lira")
 
-  if each(true, false) {
-    _ = state.save_item("lesson", lesson)
-  } else {
-    state.remove_item("lesson")
+  match each(0..3) {
+    0 => state.save_item("lesson", lesson)
+    1 => state.share_item("lesson", :schools(["lira"]))
+    else => state.remove_item("lesson")
   }
 
   expect not state.is_current(collection, "gulu")
@@ -134,8 +142,8 @@ fn resource(body: Str, bytes: Int) -> Draft {
 // No route stores such an edition.
 fn is_sent(chosen_from: Draft, stored: Draft) -> (Bool, Bool) {
   var theirs = State {}, ours = State {}
-  _ = theirs.save_item("a", chosen_from)
-  _ = ours.save_item("a", stored)
+  theirs.save_item("a", chosen_from)
+  ours.save_item("a", stored)
   ours.add_edition("first", "gulu", Moment.epoch(), assembled(theirs, 1_000))
   (
     tasks.isolated(() => disk.contents(ours, :admin, "first").total_bytes > 0) catch _ { false },
