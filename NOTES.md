@@ -17,9 +17,7 @@ The spec is silent on these. Each says what the program does today, and then the
    keep their access. The settings could name an admin to remove.
 6. **May old revisions be thrown away?** All are kept, with no quota, so one curator can fill the
    server's memory. Those that no edition has could be dropped.
-7. **Should sharing be changed apart from the text?** It's part of the draft, so on a full server a
-   withdrawal has to leave the body out. It could have a route and a table of its own.
-8. **May a curator know of a draft edition?** `in_use` tells them, when they remove one of its items.
+7. **May a curator know of a draft edition?** `in_use` tells them, when they remove one of its items.
    The removal could recall the draft in silence.
 
 ## Rules that must always hold
@@ -66,7 +64,11 @@ Changes
   Computers that were already loaded are beyond the service's reach.
 - A recalled edition's summary names the item in `recalled_for`. Its contents and pages get 410.
 - An item can't be removed while an edition that hasn't been recalled has it.
-- If a chosen item is edited during assembly, the request gets 409 `library_changed`. Send it again.
+- If a chosen item is saved whole or withdrawn during assembly, the request gets 409 `library_changed`.
+  Send it again.
+- On a full server, a change of sharing that recalls many editions recalls ten at a time, and saves
+  the sharing last. If a crash or another save stops it, those recalls stand, so send it again. Its
+  reply isn't kept for an `idempotency-key`, so a repeat gets 409 `stale_revision`.
 - Old revisions are kept for good, even of an item that's removed.
 - An admin chooses each account's first password, and admins are added only by the server's settings.
 

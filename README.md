@@ -16,8 +16,18 @@ to the names that it's reached by, and put it behind TLS. It keeps its data in m
 times as much if it's all links. Each edit adds a whole revision, and none is ever freed.
 
 When that memory is three quarters full, saves get 507 until you raise `STET_MEMORY`. A permission
-can still be withdrawn, by a draft of a few hundred bytes: keep a copy of the item, and send just its
-`title` and `sharing`. If the server's own disk is full, make room there first.
+can still be withdrawn: send `"nobody"`, or up to 20 schools, to `PUT /items/:id/sharing`. That uses
+a small reserve, and works however long the item is and however many editions have it. It can still
+get 507 or 503 in these cases, and **the editions are served until it gets 200:**
+
+- The reserve is used up. An admin's small saves go on into it, so draft as a curator. Every change
+  of sharing on a full server takes a little too.
+- The server was restarted when it was nearly full of link-heavy items. Those take up to twice the
+  room once they're read back, so it may not even start.
+- The server's own disk is full.
+
+For the first two, restart with twice the `STET_MEMORY`. For the last, make room on the disk. Then
+send the withdrawal again.
 
 In another shell:
 

@@ -3,6 +3,7 @@
 import error
 import json { Json }
 import server/http { Request, Response }
+import server/saved_state { Tx }
 import server/verbs { Verbs }
 import ./access { Curator }
 import ./item { Draft, Sharing }
@@ -83,11 +84,49 @@ data NewSharing is Json { sharing: Sharing }
 
 fn share(curator: Curator, request: Request, id: Slug, base: Base, new: NewSharing) -> Response {
   database.write(request, curator.caller, (state, tx) => {
-    base.check(error.found(state.items.get(id)))
-    tx.allow_when_full()
-    state.share_item(id, new.sharing)
-    http.json_of(200, view_of(state, id))
-  })
+    save_sharing(edit state, edit tx, id, base, new.sharing)
+  }) catch error.Error(refusal) {
+    is_long = new.sharing is :schools(ids) and ids.size > schools_per_step
+    if refusal.status != 507 or is_long { fail refusal }
+    share_in_steps(curator, id, base, new.sharing)
+  }
+}
+
+fn save_sharing(
+  edit state: State,
+  edit tx: Tx,
+  id: Slug,
+  base: Base,
+  sharing: Sharing,
+) -> Response {
+  base.check(error.found(state.items.get(id)))
+  tx.allow_when_full()
+  state.share_item(id, sharing)
+  http.json_of(200, view_of(state, id))
+}
+
+// When memory is full, the store lets one change add about 2,000 bytes. Either of these fits in
+// that, even with the longest ids.
+const recalls_per_step = 10
+const schools_per_step = 20
+
+// For a full server, where the recalls don't fit in one change. The sharing is saved last, so that
+// it's never saved while an edition that it forbids can be fetched.
+fn share_in_steps(curator: Curator, id: Slug, base: Base, sharing: Sharing) -> Response {
+  loop {
+    recalled = database.change(curator.caller, (state, tx) => {
+      base.check(error.found(state.items.get(id)))
+      tx.allow_when_full()
+      state.recall_ahead(id, sharing, recalls_per_step)
+    })
+
+    if recalled < recalls_per_step { break }
+  }
+
+  database.change(
+    curator.caller,
+    (state, tx) => save_sharing(edit state, edit tx, id, base, sharing),
+  )
 }
 
 fn remove(curator: Curator, request: Request, id: Slug) -> Response {

@@ -77,7 +77,7 @@ pub fn State.save_item(edit self, id: Slug, draft: Draft) {
   }
 
   saved = Frozen.of(Item(id, @next_revision(), draft))
-  @recall_editions(id, draft.sharing)
+  _ = @recall_editions(id, draft.sharing)
   @revisions.insert(saved.revision, saved)
   @items.put(id, saved.revision)
 }
@@ -91,16 +91,23 @@ pub fn State.share_item(edit self, id: Slug, sharing: Sharing) {
 
   saved = (@item(id) else panic("the caller has found the item")).saved
   number = @next_revision()
-  @recall_editions(id, sharing)
+  _ = @recall_editions(id, sharing)
   @sharing_changes.insert(number, Frozen.of(SharingChange { base: saved.revision, sharing }))
   @items.put(id, number)
 }
 
-fn State.recall_editions(edit self, id: Slug, sharing: Sharing) {
+// Makes at most `limit` of the recalls that `share_item` would, and returns how many.
+pub fn State.recall_ahead(edit self, id: Slug, sharing: Sharing, limit: Int) -> Int {
+  @recall_editions(id, sharing, limit)
+}
+
+fn State.recall_editions(edit self, id: Slug, sharing: Sharing, limit: Int? = none) -> Int {
   claim every other: Text {
     @editions.row(other) == (old self).after_saving(id, sharing, other)
+      or (result == limit and @editions.row(other) == (old @editions).row(other))
   }
 
+  var count = 0
   relying = @editions_with(id)
   for done, (edition_id, found) in relying {
     invariant every other: Text {
@@ -112,10 +119,14 @@ fn State.recall_editions(edit self, id: Slug, sharing: Sharing) {
       sharing.allows(relying[i].1.school) or @editions.row(relying[i].0)?.recalled_for is not none
     }
 
+    if count == limit { break }
     if not sharing.allows(found.school) {
       @update_edition(edition_id, it => { it.recalled_for = id })
+      count += 1
     }
   }
+
+  count
 }
 
 // What saving the item with this sharing should make of an edition.

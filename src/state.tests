@@ -132,6 +132,17 @@ test "a collection is current until one of its items is replaced, withdrawn or r
   expect not state.is_current(collection, "gulu")
 }
 
+test "recalling ahead keeps to its limit, and ends where a change of sharing would" {
+  var in_steps = example(), at_once = example()
+  expect in_steps.recall_ahead("lesson", :schools(["gulu"]), 1) == 0
+  expect in_steps.recall_ahead("lesson", :nobody, 1) == 1
+  expect in_steps.editions_with("lesson").size == 1
+  expect in_steps.recall_ahead("lesson", :nobody, 5) == 1
+
+  at_once.share_item("lesson", :nobody)
+  expect in_steps.editions.all().to_list() == at_once.editions.all().to_list()
+}
+
 // What's sent
 
 fn resource(body: Str, bytes: Int) -> Draft {

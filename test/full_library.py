@@ -246,11 +246,11 @@ def test_textbook_library():
         server.kill()
 
 
-def fill_memory():
+def fill_memory(words='"'):
     """Saves large drafts and then tiny ones, until there's no room even for those."""
     ids = iter(range(ITEMS))
-    for size in 100_000, 1_000, 0:
-        filler = {"title": "T", "sharing": "any_school", "body": '"' * size}
+    for size in 100_000, 1_000, 500, 0:
+        filler = {"title": "T", "sharing": "any_school", "body": words * (size // len(words))}
         while (status := send("PUT", f"/items/filler-{next(ids)}", filler)[0].status) == 201:
             pass
     assert status == 507, status
@@ -268,8 +268,8 @@ def become_curator():
     log_in(curator)
 
 
-def share(saved, sharing):
-    return call("PUT", f"/items/{saved['id']}/sharing?replaces={saved['revision']}", {"sharing": sharing})
+def share(saved, sharing, status=200):
+    return call("PUT", f"/items/{saved['id']}/sharing?replaces={saved['revision']}", {"sharing": sharing}, status)
 
 
 def test_full_memory():
@@ -343,10 +343,50 @@ def test_any_withdrawal():
         become_curator()
         fill_memory()
         for saved, editions in items:
-            sharing = rng.choice(["nobody", {"schools": [f"{at:064}" for at in range(5)]}])
+            # A list that's too long for the store's reserve recalls nothing.
+            too_long = {"schools": [f"{at:064}" for at in range(1000)]}
+            share(saved, too_long, status=507)
+            for edition in editions[:1]:
+                call("GET", f"{edition}/contents")
+
+            sharing = rng.choice(["nobody", {"schools": [f"{at:064}" for at in range(20)]}])
             assert share(saved, sharing)["draft"] == dict(saved["draft"], sharing=sharing)
             for edition in editions:
                 call("GET", f"{edition}/contents", status=410)
+    finally:
+        server.kill()
+
+
+def test_racing_withdrawals():
+    """Curators withdraw the same revision at once, on a full server that has to recall in steps."""
+    server = start("racing", STET_MEMORY="300M")
+    try:
+        [saved] = load({"lesson": {"title": "T", "sharing": "any_school"}}, [])
+        editions = [release("gulu") for _ in range(500)]
+        become_curator()
+        fill_memory()
+        path = f"/items/lesson/sharing?replaces={saved['revision']}"
+        statuses = in_parallel(lambda _: send("PUT", path, {"sharing": "nobody"})[0].status, range(4))
+        assert sorted(statuses) == [200, 409, 409, 409], statuses
+        for edition in editions:
+            call("GET", f"{edition}/contents", status=410)
+    finally:
+        server.kill()
+
+
+def test_doubled_memory():
+    """README.md's remedy, for a server that an admin has filled with links, reserve and all."""
+    server = start("doubled", STET_MEMORY="300M")
+    try:
+        [saved] = load({"lesson": {"title": "T", "sharing": "any_school"}}, [])
+        edition = release("gulu")
+        fill_memory("[[a]]")
+        server.kill()
+        server.wait()
+        server = start("doubled", STET_MEMORY="600M")
+        become_curator()
+        share(saved, "nobody")
+        call("GET", f"{edition}/contents", status=410)
     finally:
         server.kill()
 
@@ -359,3 +399,5 @@ if __name__ == "__main__":
     test_full_memory()
     test_withdrawal_keeps_the_lesson()
     test_any_withdrawal()
+    test_racing_withdrawals()
+    test_doubled_memory()
