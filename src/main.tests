@@ -247,9 +247,14 @@ test "a coordinator lists editions, sees what was unavailable, and discards one"
 
 // Releasing and loading
 
+// Returns the path of a new draft.
+fn drafted(coordinator: TestClient, budget: Int = 10_000, school: Str = "gulu") -> Text {
+  "/editions/{assemble(coordinator, budget, school).text_at("id")}"
+}
+
 // Returns the path of a new released edition.
 fn released(coordinator: TestClient, budget: Int, school: Str = "gulu") -> Text {
-  path = "/editions/{assemble(coordinator, budget, school).text_at("id")}"
+  path = drafted(coordinator, budget, school)
   expect coordinator.post("{path}/release", "").text_at("status") == "released"
   path
 }
@@ -260,7 +265,7 @@ test "a technician gets an edition only once a coordinator has released it" with
     (coordinator, technician) =
       (hire(admin, "okello", "coordinator"), hire(admin, "tendo", "technician"))
     stock(coordinator)
-    path = "/editions/{assemble(coordinator, 10_000).text_at("id")}"
+    path = drafted(coordinator)
     reads = ["", "/contents", "/pages/item-poem.html"].map(part => "{path}{part}")
     expect reads.all(read => coordinator.get(read).status() == 200)
     expect reads.all(read => technician.get(read).status() == 404)
@@ -386,7 +391,7 @@ test "withdrawing a permission recalls just the editions that relied on it, for 
     expect admin.put("/schools/lira", `{"name":"Lira"}`).status() == 201
     (with_chart, without_chart) = (released(admin, 10_000), released(admin, 1_000))
     for_lira = released(admin, 10_000, "lira")
-    draft = "/editions/{assemble(admin, 10_000).text_at("id")}"
+    draft = drafted(admin)
 
     expect admin.delete("/items/chart").text_at("error") == "in_use"
     expect replace_item(admin, "chart", chart_for(`{"schools":["lira"]}`)).status() == 200
@@ -462,7 +467,7 @@ test "a withdrawal that races an assembly and a release leaves nothing to copy i
   with_server(() => {
     admin = log_in("root")
     stock(admin)
-    draft = "/editions/{assemble(admin, 10_000).text_at("id")}"
+    draft = drafted(admin)
     revision = admin.get("/items/chart").int_at("revision")
     (route, withdrawal) = if each(true, false) {
       ("/items/chart", chart_for(`"nobody"`))
@@ -484,6 +489,52 @@ test "a withdrawal that races an assembly and a release leaves nothing to copy i
       id = editions.text_at("results.{at}.id")
       expect not admin.get("/editions/{id}/contents").contains("chart")
     }
+  })
+}
+
+// Correcting a size
+
+test "a larger file recalls the editions that counted a smaller one, for good" with scenarios {
+  with_schools(admin => {
+    editions = [released(admin, 10_000), drafted(admin)]
+    expect not admin.get(editions[0]).contains("recall")
+
+    expect replace_item(admin, "chart", chart_of(5_001)).status() == 200
+    expect replace_item(admin, "chart", chart_of(5_000)).status() == 200
+    for path in editions {
+      expect admin.get(path).text_at("recalled_for") == "chart"
+      expect admin.get(path).text_at("recall_reason") == "size"
+      for part in ["contents", "pages/item-chart.html"] {
+        refusal = admin.get("{path}/{part}")
+        expect refusal.status() == 410 and refusal.contains("larger")
+        expect not refusal.contains("permission")
+      }
+    }
+
+    expect is_refused(admin.post("{editions[1]}/release", ""), "recalled")
+    expect assemble(admin, 10_000).int_at("total_bytes") == 5_123
+  })
+}
+
+test "only a larger file at the source that an edition lists recalls it" with scenarios {
+  with_schools(admin => {
+    path = released(admin, 10_000)
+    no_file = `{"title":"A","sharing":"any_school"}`
+    for draft in [
+      chart_of(4_000),
+      chart_of(5_000),
+      chart_of(999_999, "master/chart-2.pdf"),
+      no_file,
+    ] {
+      expect replace_item(admin, "chart", draft).status() == 200
+      expect admin.get("{path}/contents").json_at("items.0.file")
+        == `{"path":"files/item-chart.pdf","bytes":5000,"source":"master/chart.pdf"}`
+    }
+
+    both = chart_of(999_999).replace("any_school", "nobody")
+    expect replace_item(admin, "chart", both).status() == 200
+    expect admin.get(path).text_at("recall_reason") == "permission"
+    expect admin.get("{path}/contents").text_at("message").contains("permission")
   })
 }
 
