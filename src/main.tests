@@ -543,10 +543,19 @@ test "only a larger file at the source that an edition lists recalls it" with sc
 type Name = a | b | c
 type Place = gulu | lira
 type Shared = everywhere | only(Place) | nowhere
+type Shelf = top | bottom
 type Few = Int where 0 <= it <= 3
 
 // A file takes a thousand bytes for each unit of `size`, and a disk two thousand.
-data Edit { name: Name, shared: Shared, size: Few, is_maths: Bool, requires: Name?, link: Name }
+data Edit {
+  name: Name,
+  shared: Shared,
+  shelf: Shelf?,
+  size: Few,
+  is_maths: Bool,
+  requires: Name?,
+  link: Name,
+}
 
 type Action =
   | save(Edit)
@@ -562,15 +571,29 @@ type Actions = List<Action> where it.size <= 12
 
 data ModelItem { saved: Edit, title: Text }
 
+// A file that's on no shelf has a source that no other revision has.
+fn ModelItem.source(self) -> Text { @saved.shelf?.name else @title }
+
 data ModelEdition {
   path: Text,
   school: Place,
-  names: List<Name>,
+  items: Map<Name, ModelItem>,
 
   // What each of its paths sent when it was assembled.
   sent: List<(Text, Text)>,
   is_released: Bool = false,
-  is_recalled: Bool = false,
+  recall: (Name, Text)? = none,
+}
+
+fn ModelEdition.is_recalled(self) -> Bool { @recall is not none }
+
+// Why this save recalls the edition, if it does.
+fn ModelEdition.recall_by(self, new: ModelItem) -> Text? {
+  listed = try @items.get(new.saved.name)
+  if @is_recalled() { return none }
+  if not new.saved.shared.allows(@school) { return "permission" }
+  if listed.source() == new.source() and listed.saved.size < new.saved.size { return "size" }
+  none
 }
 
 data Model {
@@ -598,8 +621,12 @@ fn Shared.as_json(self) -> Text {
   }
 }
 
-fn draft_of(saved: Edit, title: Str) -> Text {
-  file = json.object().put("source", title).put("extension", "pdf").put("bytes", 1_000 * saved.size)
+fn draft_of(new: ModelItem) -> Text {
+  ModelItem { saved, title } = new
+  file = json.object()
+    .put("source", new.source())
+    .put("extension", "pdf")
+    .put("bytes", 1_000 * saved.size)
   json.object()
     .put("title", title)
     .put("sharing", "SHARING")
@@ -631,7 +658,7 @@ fn Model.inspect(
     ModelItem { saved, title } = @items[name]
     expect saved.shared.allows(school) and names.has(saved.requires else name)
     expect contents.text_at("items.{at}.title") == title
-    expect contents.text_at("items.{at}.file.source") == title
+    expect contents.text_at("items.{at}.file.source") == @items[name].source()
     expect contents.json_at("items.{at}.subjects")
       == if saved.is_maths { `["maths"]` } else { "[]" }
 
@@ -657,7 +684,7 @@ fn Model.inspect(
   unavailable = Name.all.filter(name => @items.has(name) and not @is_available(name, school))
   expect admin.get("{path}/unavailable").json_at("items")
     == json.encode(unavailable.map(name => "{name.name}"))
-  ModelEdition { path, school, names, sent }
+  ModelEdition { path, school, items: Map.of(names, name => (name, @items[name])), sent }
 }
 
 // A save by either route.
@@ -670,7 +697,7 @@ fn Model.save(edit self, admin: TestClient, new: ModelItem) {
 
   @items[saved.name] = new
   for edit it in @editions {
-    if it.names.has(saved.name) and not saved.shared.allows(it.school) { it.is_recalled = true }
+    if it.recall_by(new) is some(reason) { it.recall = (saved.name, reason) }
   }
 }
 
@@ -679,21 +706,21 @@ fn Model.perform(edit self, admin: TestClient, action: Action) {
   match action {
     :save(saved) => {
       @saves += 1
-      (id, title) = (saved.name.name, "Version {@saves}")
+      (id, new) = (saved.name.name, ModelItem { saved, title: "Version {@saves}" })
       if @items.has(saved.name) {
-        expect replace_item(admin, id, draft_of(saved, title)).status() == 200
+        expect replace_item(admin, id, draft_of(new)).status() == 200
       } else {
-        expect admin.put("/items/{id}", draft_of(saved, title)).status() == 201
+        expect admin.put("/items/{id}", draft_of(new)).status() == 201
       }
 
-      @save(admin, ModelItem { saved, title })
+      @save(admin, new)
     }
     :share(name, shared) => if @items.get(name) is some(was) {
       expect share(admin, name.name, shared.as_json()).status() == 200
       @save(admin, ModelItem { ..was, saved: Edit { ..was.saved, shared } })
     }
     :remove(name) => {
-      is_in_use = @editions.any(it => it.names.has(name) and not it.is_recalled)
+      is_in_use = @editions.any(it => it.items.has(name) and not it.is_recalled())
       expect admin.delete("/items/{name.name}").status()
         == if is_in_use { 409 } else if @items.has(name) { 204 } else { 404 }
       if not is_in_use { _ = @items.swap_remove(name) }
@@ -708,8 +735,9 @@ fn Model.perform(edit self, admin: TestClient, action: Action) {
       @editions.insert(0, assembled)
     }
     :release(at) => if edit @editions.get(at) is some(it) {
-      expect admin.post("{it.path}/release", "").status() == if it.is_recalled { 409 } else { 200 }
-      if not it.is_recalled { it.is_released = true }
+      expect admin.post("{it.path}/release", "").status()
+        == if it.is_recalled() { 409 } else { 200 }
+      if not it.is_recalled() { it.is_released = true }
     }
     :discard(at) => if @editions.get(at) is some(it) {
       expect admin.delete(it.path).status() == if it.is_released { 409 } else { 204 }
@@ -730,12 +758,16 @@ fn Model.compare(self, client: TestClient, sees_drafts: Bool) {
     expect "/editions/{listed.text_at("results.{at}.id")}" == it.path
     expect listed.text_at("results.{at}.school") == it.school.name
     expect listed.text_at("results.{at}.status")
-      == if it.is_recalled { "recalled" } else if it.is_released { "released" } else { "draft" }
+      == if it.is_recalled() { "recalled" } else if it.is_released { "released" } else { "draft" }
+    if it.recall is some((name, reason)) {
+      expect listed.text_at("results.{at}.recalled_for") == name.name
+      expect listed.text_at("results.{at}.recall_reason") == reason
+    }
   }
 
   for it in @editions {
     expect client.get(it.path).status() == if visible.has(it) { 200 } else { 404 }
-    status = if not visible.has(it) { 404 } else if it.is_recalled { 410 } else { 200 }
+    status = if not visible.has(it) { 404 } else if it.is_recalled() { 410 } else { 200 }
     for (path, body) in it.sent {
       reply = client.get(path)
       expect reply.status() == status and (status != 200 or reply.body == body)
@@ -745,7 +777,16 @@ fn Model.compare(self, client: TestClient, sees_drafts: Bool) {
 
 // Two editions of a small library, of which one is released.
 fn opening_actions() -> List<Action> {
-  first = Edit { name: :a, shared: :everywhere, size: 1, is_maths: true, requires: :b, link: :c }
+  first = Edit {
+    name: :a,
+    shared: :everywhere,
+    shelf: :top,
+    size: 1,
+    is_maths: true,
+    requires: :b,
+    link: :c,
+  }
+
   [
     :want_maths(:gulu, 0),
     :want_maths(:lira, 1),

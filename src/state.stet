@@ -5,7 +5,7 @@ import server/store
 import ./access { Role }
 import ./collection { Collection }
 import ./edition { Assembly, Edition }
-import ./item { ByteCount, Current, Draft, Item, Library, Sharing, SharingChange }
+import ./item { ByteCount, Current, Draft, File, Item, Library, Sharing, SharingChange }
 import ./names { Slug }
 import ./school { Minimum, School }
 
@@ -209,6 +209,15 @@ pub spec fn State.relies_on(self, edition_id: Str, item_id: Str) -> Bool {
     and assembly.collection.ids.has(item_id)
 }
 
+// Whether the edition lists the item with this file's source, and fewer bytes.
+fn State.is_outgrown(self, edition_id: Str, item_id: Str, file: File?) -> Bool {
+  now = file else return false
+  entry = @assembly(edition_id).collection.entry(item_id) else return false
+  @revision(entry.revision).draft.file is some(listed)
+    and listed.source == now.source
+    and listed.bytes < now.bytes
+}
+
 // Whether none of the collection's items has been saved whole or removed since it was chosen, and
 // the school may still copy them.
 pub fn State.is_current(self, collection: Collection, school_id: Str) -> Bool {
@@ -363,6 +372,14 @@ pub State is saved_state.Stored {
       editions_permitted and items_permitted,
     )
 
+    // A new edition has current sizes. One from before this rule may not, until its item is saved.
+    sizes_hold = items.all_changes(before.items, (id, _, _) => {
+      file = after.item(id)?.saved.draft.file
+      after.editions_with(id).all(((edition_id, _)) => not after.is_outgrown(edition_id, id, file))
+    })
+
+    tx.guard_rule("a save recalls each edition that lists its file as smaller", sizes_hold)
+
     contents_fixed = tx.keeps_rule(
       "an edition keeps the contents that it was assembled with",
       assemblies.all_changes(before.assemblies, (id, _, _) => {
@@ -379,6 +396,7 @@ pub State is saved_state.Stored {
 
       proved require if before.is_valid() { after.is_valid() }
       proved require if before.is_valid() { editions_permitted and items_permitted }
+      proved require if before.is_valid() { sizes_hold }
     }
   }
 }

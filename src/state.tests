@@ -8,10 +8,14 @@ import ./item { File }
 
 const lesson = Draft { title: "Lesson", sharing: :any_school }
 
+fn resource(body: Str, bytes: Int) -> Draft {
+  Draft { ..lesson, body, file: File { source: "shelf", extension: "pdf", bytes } }
+}
+
 fn example() -> State {
   var state = State {}
   state.schools.put("gulu", School { name: "Gulu" })
-  state.save_item("lesson", lesson)
+  state.save_item("lesson", resource("", 100))
   add_edition(edit state, "draft")
   add_edition(edit state, "released")
   state.release_edition("released", Moment.epoch())
@@ -115,6 +119,15 @@ test "an edition is recalled unless its school may copy all of it" {
   })
 }
 
+test "a save recalls each edition that lists its file as smaller" {
+  bytes = each(99, 100, 101)
+  expect is_allowed(:curator, state => state.save_item("lesson", resource("", bytes)))
+  expect (bytes <= 100) == is_allowed(:curator, state => {
+    state.revisions.insert(99, Frozen.of(Item("lesson", 99, resource("", bytes))))
+    state.items.put("lesson", 99)
+  })
+}
+
 // The assembly's route relies on this, since the library may change while it's choosing.
 test "a collection is current until one of its items is replaced, withdrawn or removed" {
   var state = State {}
@@ -144,10 +157,6 @@ test "recalling ahead keeps to its limit, and ends where a change of sharing wou
 }
 
 // What's sent
-
-fn resource(body: Str, bytes: Int) -> Draft {
-  Draft { ..lesson, body, file: File { source: "shelf", extension: "pdf", bytes } }
-}
 
 // Whether an edition's contents list and its page are sent, if it was chosen from another library.
 // No route stores such an edition.
