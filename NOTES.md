@@ -3,9 +3,6 @@
 ## Open questions
 The spec is silent on these. Each says what the program does today, and then the alternative.
 
-1. **Should a corrected file size stop an edition?** If a record's size goes from 5,000 to 999,999
-   bytes with the same `source`, an edition for a 10,000-byte disk is still released and served, and
-   lists 5,000. If the file at that source really grew, the disk overflows. It could be recalled.
 2. **Should a stale draft be released?** One that was assembled before its school gained a minimum is
    released without reporting that minimum. The release could be refused.
 3. **Should priority choose the lessons that meet a minimum?** The small ones do, so a 1 MB lesson of
@@ -24,7 +21,8 @@ The spec is silent on these. Each says what the program does today, and then the
 1. An edition fits its disk. Its pages and files never add up to more than its budget, and an
    attachment that several lessons share is counted once.
 2. No lesson arrives incomplete. Whatever an included item requires is included too.
-3. Nothing is handed out for a school that has no permission to copy it.
+3. Nothing is handed out for a school that has no permission to copy it. Once a withdrawal or a larger
+   size is saved, no edition that it affects is handed out.
 4. No page has a dead link. A link to omitted material is plain text, and the others still work.
 5. Subject minimums come before priority, and every one that's unmet is reported.
 6. Technicians get only what a coordinator has released, and it never changes afterward.
@@ -62,7 +60,12 @@ Changes
 - An edition is a snapshot. Later edits to items and schools don't reach it, except by a recall.
 - Withdrawing a permission recalls every edition that relied on it, for good, even a released one.
   Computers that were already loaded are beyond the service's reach.
-- A recalled edition's summary names the item in `recalled_for`. Its contents and pages get 410.
+- A save also recalls every edition that lists that item with the same `source` and fewer `bytes`, even
+  one with room to spare. One that was outgrown before this rule is served until the item's next save,
+  by either route.
+- A recalled edition's summary names the item in `recalled_for`, and its `recall_reason` is `"size"` or
+  `"permission"`, which wins if one save gives both. Later saves change neither. Its contents and pages
+  get 410.
 - An item can't be removed while an edition that hasn't been recalled has it.
 - If a chosen item is saved whole or withdrawn during assembly, the request gets 409 `library_changed`.
   Send it again.

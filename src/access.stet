@@ -51,7 +51,12 @@ pub spec fn may_fetch(stored: Edition?, role: Role) -> Bool {
 pub fn permit_copying(stored: Edition?, role: Role) {
   claim succeeds == may_fetch(stored, role)
 
-  if visible_edition(stored, role).status() is :recalled {
-    fail error.new(410, "permission to copy one of its items was withdrawn", code: "recalled")
+  found = visible_edition(stored, role)
+  if found.status() is not :recalled { return }
+  fail match found.recall_reason {
+    :permission =>
+      error.new(410, "permission to copy one of its items was withdrawn", code: "recalled")
+    :size =>
+      error.new(410, "one of its files is larger than the size that it lists", code: "recalled")
   }
 }

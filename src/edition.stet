@@ -11,10 +11,17 @@ pub data Edition {
   assembled_at: Moment,
   released_at: Moment? = none,
 
-  // The item whose permission was withdrawn. That's final, since a permission that's given again
-  // may be for a rewritten item, and not for the revision that's in this edition.
+  // The item whose permission was withdrawn, or whose file grew. That's final, since a permission
+  // that's given again may be for a rewritten item, and not for the revision that's in this
+  // edition.
   recalled_for: Text? = none,
+
+  // This only counts once it's recalled. Recalls that were saved without it were all for a
+  // permission.
+  recall_reason: RecallReason = :permission,
 }
+
+pub type RecallReason = permission | size
 
 pub type Status = draft | released | recalled
 

@@ -6,7 +6,7 @@ import server/http { Created, Reply, Request, Response, SignedIn }
 import server/verbs { Verbs }
 import ./access { Coordinator, Role }
 import ./collection { Shortfall }
-import ./edition { Status }
+import ./edition { RecallReason, Status }
 import ./item { ByteCount }
 import ./listing { Listing }
 import ./names { Slug }
@@ -33,6 +33,7 @@ data Summary is Json {
   assembled_at: Moment,
   released_at: Moment?,
   recalled_for: Text?,
+  recall_reason: RecallReason?,
   budget_bytes: Int,
   total_bytes: Int,
   item_count: Int,
@@ -50,6 +51,7 @@ fn summary_of(state: State, id: Str) -> Summary {
     assembled_at: found.assembled_at,
     released_at: found.released_at,
     recalled_for: found.recalled_for,
+    recall_reason: if found.status() is :recalled { found.recall_reason } else { none },
     budget_bytes: assembly.collection.budget,
     total_bytes: assembly.collection.bytes,
     item_count: assembly.collection.entries.size,

@@ -344,7 +344,7 @@ test "later edits and a crash leave a released edition as it was" with scenarios
     reads = ["", "/contents", "/pages/item-fractions.html"].map(part => "{path}{part}")
     before = reads.map(read => admin.get(read).body)
 
-    expect replace_item(admin, "chart", resource(999_999)).status() == 200
+    expect replace_item(admin, "chart", chart_of(999_999, "another shelf")).status() == 200
     expect replace_item(admin, "fractions", fractions.replace("Watch", "See")).status() == 200
     expect admin.put("/schools/gulu", `{"name":"Gulu"}`).status() == 200
     kill()

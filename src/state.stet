@@ -4,7 +4,7 @@ import server/saved_state { Tx }
 import server/store
 import ./access { Role }
 import ./collection { Collection }
-import ./edition { Assembly, Edition }
+import ./edition { Assembly, Edition, RecallReason }
 import ./item { ByteCount, Current, Draft, File, Item, Library, Sharing, SharingChange }
 import ./names { Slug }
 import ./school { Minimum, School }
@@ -62,7 +62,8 @@ fn State.next_revision(self) -> Int {
   number
 }
 
-// Recalls each edition that has the item, and whose school may no longer copy it.
+// Recalls each edition that has the item, if its school may no longer copy it or its file has
+// grown.
 pub fn State.save_item(edit self, id: Slug, draft: Draft) {
   claim if (old self).is_valid() { @is_valid() }
 
@@ -70,14 +71,14 @@ pub fn State.save_item(edit self, id: Slug, draft: Draft) {
   claim every other: Text {
     @editions.row(other)
       == if succeeds {
-        (old self).after_saving(id, draft.sharing, other)
+        (old self).after_saving(Terms.of(id, draft), other)
       } else {
         (old @editions).row(other)
       }
   }
 
   saved = Frozen.of(Item(id, @next_revision(), draft))
-  _ = @recall_editions(id, draft.sharing)
+  _ = @recall_editions(Terms.of(id, draft))
   @revisions.insert(saved.revision, saved)
   @items.put(id, saved.revision)
 }
@@ -86,54 +87,19 @@ pub fn State.save_item(edit self, id: Slug, draft: Draft) {
 pub fn State.share_item(edit self, id: Slug, sharing: Sharing) {
   claim if (old self).is_valid() { @is_valid() }
   claim every other: Text {
-    @editions.row(other) == (old self).after_saving(id, sharing, other)
+    @editions.row(other) == (old self).after_saving((old self).terms_with(id, sharing), other)
   }
 
-  saved = (@item(id) else panic("the caller has found the item")).saved
+  base = @base_of(id) else panic("the caller has found the item")
   number = @next_revision()
-  _ = @recall_editions(id, sharing)
-  @sharing_changes.insert(number, Frozen.of(SharingChange { base: saved.revision, sharing }))
+  _ = @recall_editions(@terms_with(id, sharing))
+  @sharing_changes.insert(number, Frozen.of(SharingChange { base, sharing }))
   @items.put(id, number)
 }
 
 // Makes at most `limit` of the recalls that `share_item` would, and returns how many.
-pub fn State.recall_ahead(edit self, id: Slug, sharing: Sharing, limit: Int) -> Int {
-  @recall_editions(id, sharing, limit)
-}
-
-fn State.recall_editions(edit self, id: Slug, sharing: Sharing, limit: Int? = none) -> Int {
-  claim every other: Text {
-    @editions.row(other) == (old self).after_saving(id, sharing, other)
-      or (result == limit and @editions.row(other) == (old @editions).row(other))
-  }
-
-  var count = 0
-  relying = @editions_with(id)
-  for done, (edition_id, found) in relying {
-    invariant every other: Text {
-      @editions.row(other) == (old @editions).row(other)
-        or @editions.row(other) == (old self).after_saving(id, sharing, other)
-    }
-
-    invariant every i in 0..done {
-      sharing.allows(relying[i].1.school) or @editions.row(relying[i].0)?.recalled_for is not none
-    }
-
-    if count == limit { break }
-    if not sharing.allows(found.school) {
-      @update_edition(edition_id, it => { it.recalled_for = id })
-      count += 1
-    }
-  }
-
-  count
-}
-
-// What saving the item with this sharing should make of an edition.
-pub spec fn State.after_saving(self, item_id: Slug, sharing: Sharing, edition_id: Str) -> Edition? {
-  found = try @editions.row(edition_id)
-  if sharing.allows(found.school) or not @relies_on(edition_id, item_id) { return found }
-  Edition { ..found, recalled_for: item_id }
+pub fn State.recall_ahead(edit self, id: Slug, sharing: Sharing, limit: Size) -> Int {
+  @recall_editions(@terms_with(id, sharing), limit)
 }
 
 pub fn State.remove_item(edit self, id: Str) {
@@ -143,6 +109,93 @@ pub fn State.remove_item(edit self, id: Str) {
   }
 
   @items.remove(id)
+}
+
+// Recalls
+
+// The parts of a save that can recall an edition.
+pub data Terms { item_id: Slug, sharing: Sharing, file: File? }
+
+pub fn Terms.of(item_id: Slug, draft: Draft) -> Terms {
+  Terms { item_id, sharing: draft.sharing, file: draft.file }
+}
+
+pub fn State.terms_with(self, item_id: Slug, sharing: Sharing) -> Terms {
+  Terms { item_id, sharing, file: @item(item_id)?.saved.draft.file }
+}
+
+// What a save should make of an edition.
+pub spec fn State.after_saving(self, terms: Terms, edition_id: Str) -> Edition? {
+  found = try @editions.row(edition_id)
+  if not @relies_on(edition_id, terms.item_id) { return found }
+  if not terms.sharing.allows(found.school) {
+    return Edition { ..found, recalled_for: terms.item_id, recall_reason: :permission }
+  }
+
+  if @lists_as_smaller(edition_id, terms.item_id, terms.file) {
+    return Edition { ..found, recalled_for: terms.item_id, recall_reason: :size }
+  }
+
+  found
+}
+
+pub spec fn State.lists_as_smaller(self, edition_id: Str, item_id: Str, file: File?) -> Bool {
+  file is some(now)
+    and @collection_of(edition_id) is some(collection)
+    and any entry in collection.entries {
+      entry.id == item_id
+        and @revisions.row(entry.revision)?.draft.file is some(listed)
+        and listed.source == now.source
+        and listed.bytes < now.bytes
+    }
+}
+
+// Whether the edition lists the item with this file's source, and fewer bytes.
+fn State.is_outgrown(self, edition_id: Str, item_id: Str, file: File?) -> Bool {
+  claim result == @lists_as_smaller(edition_id, item_id, file)
+
+  now = file else return false
+  entry = @assembly(edition_id).collection.entry(item_id) else return false
+  @revision(entry.revision).draft.file is some(listed)
+    and listed.source == now.source
+    and listed.bytes < now.bytes
+}
+
+// The editions that a save recalls, each as it's then to be stored.
+fn State.recalls_by(self, terms: Terms) -> List<(Text, Edition)> {
+  claim every pair in result {
+    @after_saving(terms, pair.0) == pair.1 and @editions.row(pair.0) != pair.1
+  }
+
+  claim every id: Text {
+    @after_saving(terms, id) == @editions.row(id) or any pair in result { pair.0 == id }
+  }
+
+  @editions_with(terms.item_id).filter_map(((id, found)) => {
+    recall_reason: RecallReason = if not terms.sharing.allows(found.school) {
+      :permission
+    } else if @is_outgrown(id, terms.item_id, terms.file) {
+      :size
+    } else {
+      return none
+    }
+
+    (id, Edition { ..found, recalled_for: terms.item_id, recall_reason })
+  })
+}
+
+// Returns how many it recalled.
+fn State.recall_editions(edit self, terms: Terms, limit: Size? = none) -> Int {
+  claim every other: Text {
+    @editions.row(other) == (old self).after_saving(terms, other)
+      or (result == limit and @editions.row(other) == (old @editions).row(other))
+  }
+
+  var recalls = @recalls_by(terms)
+  if limit is some(most) { recalls.truncate(most) }
+  for (id, recalled) in recalls { @editions.put(id, recalled) }
+
+  recalls.size
 }
 
 // Editions
@@ -209,15 +262,6 @@ pub spec fn State.relies_on(self, edition_id: Str, item_id: Str) -> Bool {
     and assembly.collection.ids.has(item_id)
 }
 
-// Whether the edition lists the item with this file's source, and fewer bytes.
-fn State.is_outgrown(self, edition_id: Str, item_id: Str, file: File?) -> Bool {
-  now = file else return false
-  entry = @assembly(edition_id).collection.entry(item_id) else return false
-  @revision(entry.revision).draft.file is some(listed)
-    and listed.source == now.source
-    and listed.bytes < now.bytes
-}
-
 // Whether none of the collection's items has been saved whole or removed since it was chosen, and
 // the school may still copy them.
 pub fn State.is_current(self, collection: Collection, school_id: Str) -> Bool {
@@ -246,11 +290,8 @@ pub fn State.add_edition(
 }
 
 pub fn State.release_edition(edit self, id: Str, now: Moment) {
-  @update_edition(id, it => { it.released_at = now })
-}
-
-fn State.update_edition(edit self, id: Str, change: fn(edit Edition)) {
-  if not @editions.update(id, change) { panic("the caller has found the edition") }
+  is_found = @editions.update(id, it => { it.released_at = now })
+  if not is_found { panic("the caller has found the edition") }
 }
 
 pub fn State.remove_edition(edit self, id: Str) {

@@ -312,6 +312,7 @@ def test_withdrawal_keeps_the_lesson():
 
         def check_withdrawn():
             call("GET", f"{gulu}/contents", status=410)
+            assert call("GET", gulu)["recall_reason"] == "permission"
             assert [call("GET", path) for path in paths] == sent
             assert call("GET", "/items/lesson") == after
 
