@@ -332,8 +332,13 @@ test "what a technician fetches adds up to the total, and has no dead links" wit
   })
 }
 
-fn replace_item(curator: TestClient, id: Str, draft: Str) -> Reply {
-  curator.put("/items/{id}?replaces={curator.get("/items/{id}").int_at("revision")}", draft)
+// The query for an edit of the item's current revision.
+fn edit_query(curator: TestClient, id: Str, recall: Bool = false) -> Text {
+  "replaces={curator.get("/items/{id}").int_at("revision")}{if recall { "&recall=true" } else { "" }}"
+}
+
+fn replace_item(curator: TestClient, id: Str, draft: Str, recall: Bool = false) -> Reply {
+  curator.put("/items/{id}?{edit_query(curator, id, recall)}", draft)
 }
 
 test "later edits and a crash leave a released edition as it was" with scenarios {
@@ -375,9 +380,8 @@ test "whatever fails, an acknowledged release is kept, and a retry makes no seco
 
 // Withdrawing a permission
 
-fn share(curator: TestClient, id: Str, sharing: Str) -> Reply {
-  revision = curator.get("/items/{id}").int_at("revision")
-  curator.put("/items/{id}/sharing?replaces={revision}", "\{\"sharing\":{sharing}}")
+fn share(curator: TestClient, id: Str, sharing: Str, recall: Bool = false) -> Reply {
+  curator.put("/items/{id}/sharing?{edit_query(curator, id, recall)}", "\{\"sharing\":{sharing}}")
 }
 
 fn chart_for(sharing: Str) -> Text { resource(5_000).replace(`"any_school"`, sharing) }
@@ -394,7 +398,8 @@ test "withdrawing a permission recalls just the editions that relied on it, for 
     draft = drafted(admin)
 
     expect admin.delete("/items/chart").text_at("error") == "in_use"
-    expect replace_item(admin, "chart", chart_for(`{"schools":["lira"]}`)).status() == 200
+    expect replace_item(admin, "chart", chart_for(`{"schools":["lira"]}`), recall: true).status()
+      == 200
     expect technician.get(with_chart).text_at("recalled_for") == "chart"
     expect technician.get("{without_chart}/contents").status() == 200
     expect technician.get("{for_lira}/contents").status() == 200
@@ -431,7 +436,7 @@ fn is_refused(reply: Reply, code: Str) -> Bool {
 test "a change of sharing is a new revision, and new editions go by it" with scenarios {
   with_schools(admin => {
     curator = hire(admin, "amina", "curator")
-    stale = "replaces={curator.get("/items/chart").int_at("revision")}"
+    stale = edit_query(curator, "chart")
     withdrawn = share(curator, "chart", `"nobody"`)
     expect withdrawn.status() == 200 and withdrawn.body == curator.get("/items/chart").body
 
@@ -452,7 +457,7 @@ test "a change of sharing is a new revision, and new editions go by it" with sce
 
 test "a change of sharing needs a known item, a curator, and just the sharing" with scenarios {
   with_schools(admin => {
-    path = "/items/chart/sharing?replaces={admin.get("/items/chart").int_at("revision")}"
+    path = "/items/chart/sharing?{edit_query(admin, "chart")}"
     nobody = `{"sharing":"nobody"}`
     expect admin.put("/items/film/sharing", nobody).status() == 404
     expect admin.put(path.replace("chart", "film"), nobody).status() == 404
@@ -468,7 +473,7 @@ test "a withdrawal that races an assembly and a release leaves nothing to copy i
     admin = log_in("root")
     stock(admin)
     draft = drafted(admin)
-    revision = admin.get("/items/chart").int_at("revision")
+    query = edit_query(admin, "chart", recall: true)
     (route, withdrawal) = if each(true, false) {
       ("/items/chart", chart_for(`"nobody"`))
     } else {
@@ -477,7 +482,7 @@ test "a withdrawal that races an assembly and a release leaves nothing to copy i
 
     replies = simulate(only: [], () => tasks.map_index(3, turn => match turn {
       0 => assemble(admin, 10_000)
-      1 => admin.put("{route}?replaces={revision}", withdrawal)
+      1 => admin.put("{route}?{query}", withdrawal)
       else => admin.post("{draft}/release", "")
     }))
 
@@ -499,7 +504,11 @@ test "a larger file recalls the editions that counted a smaller one, for good" w
     editions = [released(admin, 10_000), drafted(admin)]
     expect not admin.get(editions[0]).contains("recall")
 
-    expect replace_item(admin, "chart", chart_of(5_001)).status() == 200
+    before = snapshot(admin)
+    expect would_recall(replace_item(admin, "chart", chart_of(5_001)), 1)
+    expect snapshot(admin) == before
+
+    expect replace_item(admin, "chart", chart_of(5_001), recall: true).status() == 200
     expect replace_item(admin, "chart", chart_of(5_000)).status() == 200
     for path in editions {
       expect admin.get(path).text_at("recalled_for") == "chart"
@@ -532,9 +541,51 @@ test "only a larger file at the source that an edition lists recalls it" with sc
     }
 
     both = chart_of(999_999).replace("any_school", "nobody")
-    expect replace_item(admin, "chart", both).status() == 200
+    expect would_recall(replace_item(admin, "chart", chart_of(999_999)), 1)
+    expect replace_item(admin, "chart", both, recall: true).status() == 200
     expect admin.get(path).text_at("recall_reason") == "permission"
     expect admin.get("{path}/contents").text_at("message").contains("permission")
+  })
+}
+
+// Confirming a recall
+
+fn would_recall(reply: Reply, count: Int) -> Bool {
+  is_refused(reply, "would_recall") and reply.text_at("message").contains(" {count} released")
+}
+
+fn snapshot(coordinator: TestClient) -> List<Text> {
+  ["/items/chart", "/editions"].map(path => copy coordinator.get(path).body)
+}
+
+test "a mistyped school recalls no released edition, and a draft needs no confirmation"
+    with scenarios {
+  with_schools(admin => {
+    stale = edit_query(admin, "chart")
+    expect replace_item(admin, "chart", chart_of()).status() == 200
+    for_gulu = [released(admin, 10_000), released(admin, 10_000)]
+    for_lira = drafted(admin, school: "lira")
+    before = snapshot(admin)
+
+    typo = `{"schools":["gullu","lira"]}`
+    whole = chart_of().replace(`"any_school"`, typo)
+    query = edit_query(admin, "chart")
+    for (route, body) in [("chart", copy whole), ("chart/sharing", "\{\"sharing\":{typo}}")] {
+      for unconfirmed in ["", "&recall=false", "&recall="] {
+        expect would_recall(admin.put("/items/{route}?{query}{unconfirmed}", body), 2)
+      }
+
+      expect admin.put("/items/{route}?{query}&recall=no-thanks", body).status() == 400
+      expect is_refused(admin.put("/items/{route}?{stale}", body), "stale_revision")
+    }
+
+    with_bad_link = whole.replace(`"title"`, `"body":"[[","title"`)
+    expect replace_item(admin, "chart", with_bad_link).text_at("error") == "bad_link"
+    expect snapshot(admin) == before
+
+    expect share(admin, "chart", `{"schools":["gulu"]}`).status() == 200
+    expect admin.get(for_lira).text_at("status") == "recalled"
+    expect for_gulu.all(path => admin.get(path).text_at("status") == "released")
   })
 }
 

@@ -269,7 +269,8 @@ def become_curator():
 
 
 def share(saved, sharing, status=200):
-    return call("PUT", f"/items/{saved['id']}/sharing?replaces={saved['revision']}", {"sharing": sharing}, status)
+    path = f"/items/{saved['id']}/sharing?replaces={saved['revision']}&recall=true"
+    return call("PUT", path, {"sharing": sharing}, status)
 
 
 def test_full_memory():
@@ -284,7 +285,8 @@ def test_full_memory():
         fill_memory()
         for sharing, edition in ({"schools": ["lira"]}, gulu), ("nobody", lira):
             call("GET", f"{edition}/contents")
-            saved = call("PUT", f"/items/lesson?replaces={saved['revision']}", {"title": "T", "sharing": sharing})
+            path = f"/items/lesson?replaces={saved['revision']}&recall=true"
+            saved = call("PUT", path, {"title": "T", "sharing": sharing})
             call("GET", f"{edition}/contents", status=410)
     finally:
         server.kill()
@@ -367,7 +369,8 @@ def test_racing_withdrawals():
         become_curator()
         fill_memory()
         path = f"/items/lesson/sharing?replaces={saved['revision']}"
-        statuses = in_parallel(lambda _: send("PUT", path, {"sharing": "nobody"})[0].status, range(4))
+        assert "500 released" in call("PUT", path, {"sharing": "nobody"}, 409)["message"]
+        statuses = in_parallel(lambda _: send("PUT", f"{path}&recall=true", {"sharing": "nobody"})[0].status, range(4))
         assert sorted(statuses) == [200, 409, 409, 409], statuses
         for edition in editions:
             call("GET", f"{edition}/contents", status=410)
