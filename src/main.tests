@@ -589,6 +589,26 @@ test "a mistyped school recalls no released edition, and a draft needs no confir
   })
 }
 
+test "when a release races an unconfirmed withdrawal, only one of them succeeds" with scenarios {
+  with_schools(admin => {
+    draft = drafted(admin)
+    path = "/items/chart/sharing?{edit_query(admin, "chart")}"
+    (release, withdrawal) = simulate(
+      only: [],
+      () => tasks.all(
+        () => admin.post("{draft}/release", ""),
+        () => admin.put(path, `{"sharing":"nobody"}`),
+      ),
+    )
+
+    if release.status() == 200 {
+      expect would_recall(withdrawal, 1) and admin.get("{draft}/contents").status() == 200
+    } else {
+      expect is_refused(release, "recalled") and withdrawal.status() == 200
+    }
+  })
+}
+
 // The whole server, against a plain model
 
 type Name = a | b | c
@@ -609,8 +629,8 @@ data Edit {
 }
 
 type Action =
-  | save(Edit)
-  | share(Name, Shared)
+  | save(Edit, recall: Bool)
+  | share(Name, Shared, recall: Bool)
   | remove(Name)
   | want_maths(Place, Few)
   | assemble(Place, disk: Few)
@@ -739,36 +759,42 @@ fn Model.inspect(
 }
 
 // A save by either route.
-fn Model.save(edit self, admin: TestClient, new: ModelItem) {
-  ModelItem { saved, title } = new
-  shown = admin.get("/items/{saved.name.name}")
-  expect shown.text_at("draft.title") == title
-  expect shown.json_at("draft.sharing") == saved.shared.as_json()
-  expect @revisions.add(shown.int_at("revision"))
-
-  @items[saved.name] = new
-  for edit it in @editions {
-    if it.recall_by(new) is some(reason) { it.recall = (saved.name, reason) }
+fn Model.save(edit self, admin: TestClient, new: ModelItem, is_confirmed: Bool, reply: Reply) {
+  name = new.saved.name
+  at_risk = @editions.count(it => it.is_released and it.recall_by(new) is not none)
+  if at_risk > 0 and not is_confirmed {
+    expect would_recall(reply, at_risk)
+  } else {
+    expect reply.status() == if @items.has(name) { 200 } else { 201 }
+    expect @revisions.add(reply.int_at("revision"))
+    @items[name] = new
+    for edit it in @editions {
+      if it.recall_by(new) is some(reason) { it.recall = (name, reason) }
+    }
   }
+
+  shown = admin.get("/items/{name.name}")
+  expect shown.text_at("draft.title") == @items[name].title
+  expect shown.json_at("draft.sharing") == @items[name].saved.shared.as_json()
 }
 
 // Takes the action on the server and in the model.
 fn Model.perform(edit self, admin: TestClient, action: Action) {
   match action {
-    :save(saved) => {
+    :save(saved, recall) => {
       @saves += 1
       (id, new) = (saved.name.name, ModelItem { saved, title: "Version {@saves}" })
-      if @items.has(saved.name) {
-        expect replace_item(admin, id, draft_of(new)).status() == 200
+      reply = if @items.has(saved.name) {
+        replace_item(admin, id, draft_of(new), recall)
       } else {
-        expect admin.put("/items/{id}", draft_of(new)).status() == 201
+        admin.put("/items/{id}", draft_of(new))
       }
 
-      @save(admin, new)
+      @save(admin, new, recall, reply)
     }
-    :share(name, shared) => if @items.get(name) is some(was) {
-      expect share(admin, name.name, shared.as_json()).status() == 200
-      @save(admin, ModelItem { ..was, saved: Edit { ..was.saved, shared } })
+    :share(name, shared, recall) => if @items.get(name) is some(was) {
+      reply = share(admin, name.name, shared.as_json(), recall)
+      @save(admin, ModelItem { ..was, saved: Edit { ..was.saved, shared } }, recall, reply)
     }
     :remove(name) => {
       is_in_use = @editions.any(it => it.items.has(name) and not it.is_recalled())
@@ -841,9 +867,12 @@ fn opening_actions() -> List<Action> {
   [
     :want_maths(:gulu, 0),
     :want_maths(:lira, 1),
-    :save(first),
-    :save(Edit { ..first, name: :b, requires: none }),
-    :save(Edit { ..first, name: :c, shared: :only(:lira), requires: none, link: :a }),
+    :save(first, recall: false),
+    :save(Edit { ..first, name: :b, requires: none }, recall: false),
+    :save(
+      Edit { ..first, name: :c, shared: :only(:lira), requires: none, link: :a },
+      recall: false,
+    ),
     :assemble(:gulu, 3),
     :release(0),
     :assemble(:lira, 3),
