@@ -8,8 +8,6 @@ The spec is silent on these. Each says what the program does today, and then the
 3. **Should priority choose the lessons that meet a minimum?** The small ones do, so a 1 MB lesson of
    priority 0 keeps out a 5 MB one of priority 100 on the same subject, if only one fits. Preferring
    the higher would leave less room for the rest.
-4. **Should a curator alone be able to recall a released edition?** A mistyped school in `sharing`
-   does so for good, and the reply doesn't say so. It could need a confirmation, or a coordinator.
 5. **How does an admin leave?** Nobody can remove one, not even a new admin from the settings, so they
    keep their access. The settings could name an admin to remove.
 6. **May old revisions be thrown away?** All are kept, with no quota, so one curator can fill the
@@ -30,6 +28,7 @@ The spec is silent on these. Each says what the program does today, and then the
    minimums better, in the order that README.md gives.
 8. Where both searches are complete, raising a school's only minimum never lowers the number of items
    that count toward it, up to that minimum.
+9. No released edition is recalled unless someone confirmed it.
 
 ## Other rules
 Choosing

@@ -69,8 +69,8 @@ The roles are technician, curator, coordinator and admin. Each may do all that t
 | `GET /editions/:id/contents` | technician | Lists what goes on the disk |
 | `GET /editions/:id/pages/:path` | technician | Sends a rewritten page |
 | `GET /items`, `GET`, `DELETE /items/:id` | curator | Shows or removes items |
-| `PUT /items/:id?replaces=` | curator | Saves an item. To edit one, give its current `revision` as `replaces` |
-| `PUT /items/:id/sharing?replaces=` | curator | Saves a new revision that changes only the `sharing` |
+| `PUT /items/:id?replaces=&recall=` | curator | Saves an item. To edit one, give its current `revision` as `replaces` |
+| `PUT /items/:id/sharing?replaces=&recall=` | curator | Saves a new revision that changes only the `sharing` |
 | `PUT /schools/:id` | coordinator | Saves a school, with its most important minimum first |
 | `POST /editions` | coordinator | Assembles a draft edition, which only coordinators and admins see |
 | `GET /editions/:id/unavailable` | coordinator | Lists items that lacked a permission or an attachment |
@@ -80,6 +80,11 @@ The roles are technician, curator, coordinator and admin. Each may do all that t
 
 The lists of schools, items and editions take `limit` and `from`, which is the previous page's `next`.
 A failure is `{"error": code, "message": text}`. A write may carry an `idempotency-key` header.
+
+A save by either route recalls, for good, the editions whose school it no longer allows, and those that
+list its file at the same `source` with fewer `bytes`. If any of them is released, the save gets 409
+`would_recall`, with their count, and changes nothing. Add `recall=true` to its query to confirm it.
+Bad input and `stale_revision` are reported first.
 
 An item's `sharing` is `"any_school"`, `"nobody"` or `{"schools": [ids]}`. Its `priority` is 0 (the
 default) to 100, highest first. Each line of its `body` is a paragraph, or a heading if it begins with

@@ -10,7 +10,7 @@ import ./item { Draft, Sharing }
 import ./listing { Listing }
 import ./names { Slug }
 import ./pages
-import ./state { database, State }
+import ./state { database, State, WouldRecall }
 
 pub fn add_routes(edit router: http.Router<Text>) {
   router.read("GET /items", list)
@@ -50,9 +50,23 @@ fn show(_: Curator, request: Request, id: Slug) -> ItemView {
   database.read(request, state => view_of(state, id))
 }
 
-// The revision that the curator began from, or none for a new item. Without it, someone who saved
-// an old copy could restore a permission that had been withdrawn.
-data Base is http.Query { replaces: Int? = none }
+data Base is http.Query {
+  // The revision that the curator began from, or none for a new item. Without it, someone who saved
+  // an old copy could restore a permission that had been withdrawn.
+  replaces: Int? = none,
+
+  // Whether they mean to recall released editions.
+  recall: Bool? = none,
+}
+
+fn Base.may_recall(self) -> Bool { @recall == true }
+
+fn unconfirmed(at_stake: WouldRecall) -> error.Error {
+  error.conflict(
+    "this would recall {at_stake.released} released edition(s) for good, so confirm it with recall=true",
+    code: "would_recall",
+  )
+}
 
 fn Base.check(self, current: Int?) {
   if @replaces != current {
@@ -71,9 +85,14 @@ fn save(curator: Curator, request: Request, id: Slug, base: Base, draft: Draft) 
     // If a withdrawal were refused for lack of room, its editions would go on being copied.
     if state.item(id) is some(found) and found.sharing() != draft.sharing { tx.allow_when_full() }
 
-    state.save_item(id, draft) catch pages.BadLink(bad) {
-      reason = error.bad_request("line {bad.line_number} has a malformed link", code: "bad_link")
-      fail error.with_field(reason, "body")
+    state.save_item(id, draft, base.may_recall()) catch failure {
+      fail match failure {
+        pages.BadLink(bad) => error.with_field(
+          error.bad_request("line {bad.line_number} has a malformed link", code: "bad_link"),
+          "body",
+        )
+        WouldRecall(at_stake) => unconfirmed(at_stake)
+      }
     }
 
     http.json_of(if current is none { 201 } else { 200 }, view_of(state, id))
@@ -101,7 +120,7 @@ fn save_sharing(
 ) -> Response {
   base.check(error.found(state.items.get(id)))
   tx.allow_when_full()
-  state.share_item(id, sharing)
+  state.share_item(id, sharing, base.may_recall()) catch at_stake { fail unconfirmed(at_stake) }
   http.json_of(200, view_of(state, id))
 }
 
@@ -117,7 +136,9 @@ fn share_in_steps(curator: Curator, id: Slug, base: Base, sharing: Sharing) -> R
     recalled = database.change(curator.caller, (state, tx) => {
       base.check(error.found(state.items.get(id)))
       tx.allow_when_full()
-      state.recall_ahead(id, sharing, recalls_per_step)
+      state.recall_ahead(id, sharing, base.may_recall(), recalls_per_step) catch at_stake {
+        fail unconfirmed(at_stake)
+      }
     })
 
     if recalled < recalls_per_step { break }

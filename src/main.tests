@@ -912,7 +912,7 @@ fn set_up_staff(name: Str) -> Customer {
   expect curator.put("/items/{name}-chart", resource(5_000)).status() == 201
   expect curator.put("/items/{name}-film", resource(900_000)).status() == 201
   for sharing in [`"nobody"`, `{"schools":["gulu"]}`, `"any_school"`] {
-    expect share(curator, "{name}-film", sharing).status() == 200
+    expect share(curator, "{name}-film", sharing, recall: true).status() == 200
   }
 
   path = released(coordinator, 20_000, name)

@@ -63,9 +63,10 @@ fn State.next_revision(self) -> Int {
 }
 
 // Recalls each edition that has the item, if its school may no longer copy it or its file has
-// grown.
-pub fn State.save_item(edit self, id: Slug, draft: Draft) {
+// grown. If any of those is released, it fails with `WouldRecall` unless `may_recall`.
+pub fn State.save_item(edit self, id: Slug, draft: Draft, may_recall: Bool = false) {
   claim if (old self).is_valid() { @is_valid() }
+  claim may_recall or @spares_released(old self)
 
   // It recalls just those editions, and changes no other.
   claim every other: Text {
@@ -78,28 +79,42 @@ pub fn State.save_item(edit self, id: Slug, draft: Draft) {
   }
 
   saved = Frozen.of(Item(id, @next_revision(), draft))
-  _ = @recall_editions(Terms.of(id, draft))
+  _ = @recall_editions(Terms.of(id, draft), may_recall)
   @revisions.insert(saved.revision, saved)
   @items.put(id, saved.revision)
 }
 
 // Like saving the item again with this sharing, but it doesn't store the rest a second time.
-pub fn State.share_item(edit self, id: Slug, sharing: Sharing) {
+pub fn State.share_item(edit self, id: Slug, sharing: Sharing, may_recall: Bool = false) {
   claim if (old self).is_valid() { @is_valid() }
+  claim may_recall or @spares_released(old self)
   claim every other: Text {
-    @editions.row(other) == (old self).after_saving((old self).terms_with(id, sharing), other)
+    @editions.row(other)
+      == if succeeds {
+        (old self).after_saving((old self).terms_with(id, sharing), other)
+      } else {
+        (old @editions).row(other)
+      }
   }
 
   base = @base_of(id) else panic("the caller has found the item")
   number = @next_revision()
-  _ = @recall_editions(@terms_with(id, sharing))
+  _ = @recall_editions(@terms_with(id, sharing), may_recall)
   @sharing_changes.insert(number, Frozen.of(SharingChange { base, sharing }))
   @items.put(id, number)
 }
 
 // Makes at most `limit` of the recalls that `share_item` would, and returns how many.
-pub fn State.recall_ahead(edit self, id: Slug, sharing: Sharing, limit: Size) -> Int {
-  @recall_editions(@terms_with(id, sharing), limit)
+pub fn State.recall_ahead(
+  edit self,
+  id: Slug,
+  sharing: Sharing,
+  may_recall: Bool,
+  limit: Size,
+) -> Int {
+  claim may_recall or @spares_released(old self)
+
+  @recall_editions(@terms_with(id, sharing), may_recall, limit)
 }
 
 pub fn State.remove_item(edit self, id: Str) {
@@ -184,14 +199,38 @@ fn State.recalls_by(self, terms: Terms) -> List<(Text, Edition)> {
   })
 }
 
-// Returns how many it recalled.
-fn State.recall_editions(edit self, terms: Terms, limit: Size? = none) -> Int {
-  claim every other: Text {
-    @editions.row(other) == (old self).after_saving(terms, other)
-      or (result == limit and @editions.row(other) == (old @editions).row(other))
+// Whether every edition that was released is just as it was.
+pub spec fn State.spares_released(self, before: State) -> Bool {
+  every id: Text {
+    before.editions.row(id)?.released_at is none or @editions.row(id) == before.editions.row(id)
+  }
+}
+
+pub data WouldRecall { released: Int }
+
+// Every recall is made here. Returns how many there were.
+fn State.recall_editions(edit self, terms: Terms, may_recall: Bool, limit: Size? = none) -> Int {
+  claim may_recall or @spares_released(old self)
+  claim if fails { identical(self, old self) }
+
+  // It asks for a confirmation only where a released edition is at stake.
+  claim if fails {
+    not may_recall and any id: Text {
+      @editions.row(id)?.released_at is not none and @after_saving(terms, id) != @editions.row(id)
+    }
+  }
+
+  claim if succeeds {
+    every other: Text {
+      @editions.row(other) == (old self).after_saving(terms, other)
+        or (result == limit and @editions.row(other) == (old @editions).row(other))
+    }
   }
 
   var recalls = @recalls_by(terms)
+  released = recalls.count(((_, it)) => it.released_at is not none)
+  if released > 0 and not may_recall { fail WouldRecall { released } }
+
   if limit is some(most) { recalls.truncate(most) }
   for (id, recalled) in recalls { @editions.put(id, recalled) }
 

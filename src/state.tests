@@ -50,8 +50,8 @@ test "only a coordinator changes a school" {
 test "only a curator changes an item" {
   expect is_allowed(:curator, state => state.save_item("lesson", lesson))
   expect not is_allowed(:technician, state => state.save_item("lesson", lesson))
-  expect is_allowed(:curator, state => state.share_item("lesson", :nobody))
-  expect not is_allowed(:technician, state => state.share_item("lesson", :nobody))
+  expect is_allowed(:curator, state => state.share_item("lesson", :nobody, may_recall: true))
+  expect not is_allowed(:technician, state => state.share_item("lesson", :nobody, may_recall: true))
   expect not is_allowed(:technician, state => state.remove_item("withdrawn"))
 }
 
@@ -100,7 +100,7 @@ test "a recall is final" {
 
 test "an edition is recalled unless its school may copy all of it" {
   private = Draft { ..lesson, sharing: :schools(["lira"]) }
-  expect is_allowed(:curator, state => state.save_item("lesson", private))
+  expect is_allowed(:curator, state => state.save_item("lesson", private, may_recall: true))
   expect not is_allowed(:curator, state => state.remove_item("lesson"))
   expect not is_allowed(:curator, state => {
     state.revisions.insert(99, Frozen.of(Item("lesson", 99, private)))
@@ -121,7 +121,10 @@ test "an edition is recalled unless its school may copy all of it" {
 
 test "a save recalls each edition that lists its file as smaller" {
   bytes = each(99, 100, 101)
-  expect is_allowed(:curator, state => state.save_item("lesson", resource("", bytes)))
+  expect is_allowed(
+    :curator,
+    state => state.save_item("lesson", resource("", bytes), may_recall: true),
+  )
   expect (bytes <= 100) == is_allowed(:curator, state => {
     state.revisions.insert(99, Frozen.of(Item("lesson", 99, resource("", bytes))))
     state.items.put("lesson", 99)
@@ -147,12 +150,16 @@ test "a collection is current until one of its items is replaced, withdrawn or r
 
 test "recalling ahead keeps to its limit, and ends where a change of sharing would" {
   var in_steps = example(), at_once = example()
-  expect in_steps.recall_ahead("lesson", :schools(["gulu"]), 1) == 0
-  expect in_steps.recall_ahead("lesson", :nobody, 1) == 1
-  expect in_steps.editions_with("lesson").size == 1
-  expect in_steps.recall_ahead("lesson", :nobody, 5) == 1
+  expect in_steps.recall_ahead("lesson", :nobody, may_recall: false, limit: 1) fails WouldRecall {
+    released: 1,
+  }
 
-  at_once.share_item("lesson", :nobody)
+  expect in_steps.recall_ahead("lesson", :schools(["gulu"]), may_recall: true, limit: 1) == 0
+  expect in_steps.recall_ahead("lesson", :nobody, may_recall: true, limit: 1) == 1
+  expect in_steps.editions_with("lesson").size == 1
+  expect in_steps.recall_ahead("lesson", :nobody, may_recall: true, limit: 5) == 1
+
+  at_once.share_item("lesson", :nobody, may_recall: true)
   expect in_steps.editions.all().to_list() == at_once.editions.all().to_list()
 }
 
