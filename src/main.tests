@@ -609,6 +609,61 @@ test "when a release races an unconfirmed withdrawal, only one of them succeeds"
   })
 }
 
+// A school that changes
+
+fn set_minimums(
+  coordinator: TestClient,
+  minimums: [(Str, Int)],
+  name: Str = "Gulu",
+  id: Str = "gulu",
+) {
+  listed = minimums.map(
+    ((subject, items)) => json.object().put("subject", subject).put("items", items).finish()
+  )
+  school = "\{\"name\":\"{name}\",\"minimums\":[{listed.join(",")}]}"
+  expect coordinator.put("/schools/{id}", school).status() < 300
+}
+
+test "a draft is released only against the minimums that it was assembled with" with scenarios {
+  with_schools(admin => {
+    set_minimums(admin, [("maths", 1), ("health", 2)])
+    path = drafted(admin)
+    changes: List<List<(Str, Int)>> = [
+      [("maths", 1), ("health", 3)],
+      [("health", 2), ("maths", 1)],
+      [("maths", 1), ("health", 2), ("art", 1)],
+      [],
+    ]
+
+    for minimums in changes {
+      set_minimums(admin, minimums)
+      expect is_refused(admin.post("{path}/release", ""), "school_changed")
+      expect admin.get(path).text_at("status") == "draft"
+    }
+
+    set_minimums(admin, [("maths", 1), ("health", 2)], name: "Gulu Primary")
+    expect admin.post("{path}/release", "").json_at("unmet_minimums")
+      == `[{"subject":"maths","minimum":1,"included":0},{"subject":"health","minimum":2,"included":0}]`
+
+    set_minimums(admin, [("art", 1)])
+    expect admin.post("{path}/release", "").status() == 200
+    expect admin.get("{path}/contents").status() == 200
+  })
+}
+
+test "a school's first minimum stops a draft, even after a restart" with scenarios {
+  with_schools(admin => {
+    path = drafted(admin)
+    set_minimums(admin, [("health", 1)])
+    kill()
+    start([])
+    expect is_refused(admin.post("{path}/release", ""), "school_changed")
+
+    expect share(admin, "chart", `"nobody"`).status() == 200
+    expect is_refused(admin.post("{path}/release", ""), "recalled")
+  })
+}
+
 // The whole server, against a plain model
 
 type Name = a | b | c
