@@ -43,6 +43,9 @@ pub data Assembly {
   // The items that no disk could have taken, because they or something that they require is
   // missing or not permitted.
   unavailable: List<Text>,
+
+  // The school's minimums when it was assembled. This is none for one from before they were kept.
+  minimums: List<Minimum>? = none,
 }
 
 pub fn assemble(
@@ -55,6 +58,7 @@ pub fn assemble(
   claim Collection.new never failed
 
   claim result.collection.budget == budget
+  claim result.minimums is some(kept) and kept == minimums
   claim every entry in result.collection.entries {
     library.get(entry.id) is some(it)
       and entry.describes(it.saved, result.collection.ids)
@@ -76,5 +80,6 @@ pub fn assemble(
     collection,
     is_search_complete: chosen.is_search_complete,
     unavailable: chosen.unavailable,
+    minimums: copy minimums,
   }
 }

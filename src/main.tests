@@ -703,6 +703,7 @@ fn ModelItem.source(self) -> Text { @saved.shelf?.name else @title }
 data ModelEdition {
   path: Text,
   school: Place,
+  maths_wanted: Int,
   items: Map<Name, ModelItem>,
 
   // What each of its paths sent when it was assembled.
@@ -764,6 +765,12 @@ fn draft_of(new: ModelItem) -> Text {
     .replace(`"SHARING"`, saved.shared.as_json())
 }
 
+fn unmet(wanted: Int, items: Map<Name, ModelItem>) -> Text {
+  included = items.count((_, it) => it.saved.is_maths)
+  shortfall = json.object().put("subject", "maths").put("minimum", wanted).put("included", included)
+  if included < wanted { "[{shortfall.finish()}]" } else { "[]" }
+}
+
 // Checks a new edition against the model's library, using only what's fetched.
 fn Model.inspect(
   self,
@@ -802,15 +809,13 @@ fn Model.inspect(
   expect summary.int_at("total_bytes") == total and total <= budget
   expect summary.int_at("budget_bytes") == budget and summary.int_at("item_count") == names.size
 
-  (wanted, included) = (@maths[school], names.count(name => @items[name].saved.is_maths))
-  shortfall = json.object().put("subject", "maths").put("minimum", wanted).put("included", included)
-  expect summary.json_at("unmet_minimums")
-    == if included < wanted { "[{shortfall.finish()}]" } else { "[]" }
+  items = Map.of(names, name => (name, @items[name]))
+  expect summary.json_at("unmet_minimums") == unmet(@maths[school], items)
 
   unavailable = Name.all.filter(name => @items.has(name) and not @is_available(name, school))
   expect admin.get("{path}/unavailable").json_at("items")
     == json.encode(unavailable.map(name => "{name.name}"))
-  ModelEdition { path, school, items: Map.of(names, name => (name, @items[name])), sent }
+  ModelEdition { path, school, maths_wanted: @maths[school], items, sent }
 }
 
 // A save by either route.
@@ -867,9 +872,18 @@ fn Model.perform(edit self, admin: TestClient, action: Action) {
       @editions.insert(0, assembled)
     }
     :release(at) => if edit @editions.get(at) is some(it) {
-      expect admin.post("{it.path}/release", "").status()
-        == if it.is_recalled() { 409 } else { 200 }
-      if not it.is_recalled() { it.is_released = true }
+      reply = admin.post("{it.path}/release", "")
+      if it.is_recalled() {
+        expect is_refused(reply, "recalled")
+      } else if it.is_released {
+        expect reply.status() == 200
+      } else if it.maths_wanted != @maths[it.school] {
+        expect is_refused(reply, "school_changed")
+      } else {
+        expect reply.status() == 200
+        expect reply.json_at("unmet_minimums") == unmet(@maths[it.school], it.items)
+        it.is_released = true
+      }
     }
     :discard(at) => if @editions.get(at) is some(it) {
       expect admin.delete(it.path).status() == if it.is_released { 409 } else { 204 }

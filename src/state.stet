@@ -242,6 +242,7 @@ fn State.recall_editions(edit self, terms: Terms, may_recall: Bool, limit: Size?
 // Chooses a collection from the library as it is now.
 pub fn State.assemble(self, school_id: Str, minimums: [Minimum], budget: ByteCount) -> Assembly {
   claim result.collection.budget == budget
+  claim result.minimums is some(kept) and kept == minimums
   claim if @is_valid() { @backs(result.collection) }
   claim if @is_valid() {
     every entry in result.collection.entries { @is_shared_with(entry.id, school_id) }
@@ -425,6 +426,26 @@ pub State is saved_state.Stored {
       }),
     )
     proved require stays_released
+
+    released_as_asked = tx.keeps_rule(
+      "a draft is released only against the minimums that its school has now",
+      editions.all_changes(before.editions, (id, was, now) => {
+        if now is some(found) and found.released_at is not none and was?.released_at is none {
+          kept = assemblies.get(id)?.minimums
+          kept is none or kept == schools.get(found.school)?.minimums
+        } else {
+          true
+        }
+      }),
+    )
+    proved require released_as_asked
+
+    tx.guard_rule(
+      "a new edition keeps the minimums that it was assembled with",
+      assemblies.all_changes(before.assemblies, (_, _, now) => {
+        now is none or now?.minimums is not none
+      }),
+    )
 
     recall_is_final = tx.keeps_rule(
       "a recall is final",

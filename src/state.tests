@@ -90,6 +90,21 @@ test "a released edition stays released, and for the same school" {
   })
 }
 
+test "a draft is released only against the minimums that its school has now" {
+  health = [Minimum { subject: "health", items: 1 }]
+  expect not is_allowed(:coordinator, state => {
+    state.schools.put("gulu", School { name: "Gulu", minimums: health })
+    state.release_edition("draft", Moment.epoch())
+  })
+}
+
+test "a new edition keeps the minimums that it was assembled with" {
+  expect not is_allowed(:coordinator, state => {
+    without = Frozen.of(Assembly { ..assembled(state, 1_000).value, minimums: none })
+    state.add_edition("new", "gulu", Moment.epoch(), without)
+  })
+}
+
 test "a recall is final" {
   expect example().editions.get("recalled")?.recalled_for == "withdrawn"
   expect not is_allowed(:admin, state => state.release_edition("recalled", Moment.epoch()))
