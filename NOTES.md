@@ -3,8 +3,6 @@
 ## Open questions
 The spec is silent on these. Each says what the program does today, and then the alternative.
 
-2. **Should a stale draft be released?** One that was assembled before its school gained a minimum is
-   released without reporting that minimum. The release could be refused.
 3. **Should priority choose the lessons that meet a minimum?** The small ones do, so a 1 MB lesson of
    priority 0 keeps out a 5 MB one of priority 100 on the same subject, if only one fits. Preferring
    the higher would leave less room for the rest.
@@ -29,6 +27,8 @@ The spec is silent on these. Each says what the program does today, and then the
 8. Where both searches are complete, raising a school's only minimum never lowers the number of items
    that count toward it, up to that minimum.
 9. No released edition is recalled unless someone confirmed it.
+10. A draft is released only against the minimums that its school has at that moment. Drafts that were
+    stored before editions kept their minimums are exempt.
 
 ## Other rules
 Choosing

@@ -86,6 +86,9 @@ list its file at the same `source` with fewer `bytes`. If any of them is release
 `would_recall`, with their count, and changes nothing. Add `recall=true` to its query to confirm it.
 Bad input and `stale_revision` are reported first.
 
+Releasing a draft gets 409 `school_changed` if the school's minimums differ, in subjects, counts or
+order, from those that it was assembled with. It stays a draft. A recalled one gets 409 `recalled`.
+
 An item's `sharing` is `"any_school"`, `"nobody"` or `{"schools": [ids]}`. Its `priority` is 0 (the
 default) to 100, highest first. Each line of its `body` is a paragraph, or a heading if it begins with
 `# `. `[[id]]` and `[[id|label]]` are optional links. Any other `[[` gets 400 `bad_link`.

@@ -120,7 +120,12 @@ fn assemble(coordinator: Coordinator, request: Request, order: Order) -> Respons
 
 fn release(coordinator: Coordinator, request: Request, id: Str) -> Response {
   database.write(request, coordinator.caller, (state, tx) => {
-    match error.found(state.editions.get(id)).status() {
+    found = error.found(state.editions.get(id))
+    match found.status() {
+      :draft if state.is_stale(id, found.school) => fail error.conflict(
+        "the school's minimums have changed, so assemble another",
+        code: "school_changed",
+      )
       :draft => state.release_edition(id, tx.now)
       :released => {}
       :recalled =>

@@ -329,6 +329,11 @@ pub fn State.add_edition(
   @assemblies.insert(id, assembly)
 }
 
+// Whether the edition is known to have been assembled with other minimums than the school has now.
+pub fn State.is_stale(self, id: Str, school_id: Str) -> Bool {
+  @assembly(id).minimums is some(kept) and @schools.get(school_id)?.minimums != kept
+}
+
 pub fn State.release_edition(edit self, id: Str, now: Moment) {
   is_found = @editions.update(id, it => { it.released_at = now })
   if not is_found { panic("the caller has found the edition") }
