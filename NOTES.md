@@ -6,8 +6,6 @@ The spec is silent on these. Each says what the program does today, and then the
 3. **Should priority choose the lessons that meet a minimum?** The small ones do, so a 1 MB lesson of
    priority 0 keeps out a 5 MB one of priority 100 on the same subject, if only one fits. Preferring
    the higher would leave less room for the rest.
-5. **How does an admin leave?** Nobody can remove one, not even a new admin from the settings, so they
-   keep their access. The settings could name an admin to remove.
 6. **May old revisions be thrown away?** All are kept, with no quota, so one curator can fill the
    server's memory. Those that no edition has could be dropped.
 7. **May a curator know of a draft edition?** `in_use` tells them, when they remove one of its items.
@@ -72,7 +70,8 @@ Changes
   the sharing last. If a crash or another save stops it, those recalls stand, so send it again. Its
   reply isn't kept for an `idempotency-key`, so a repeat gets 409 `stale_revision`.
 - Old revisions are kept for good, even of an item that's removed.
-- An admin chooses each account's first password, and admins are added only by the server's settings.
+- An admin chooses each account's first password, and admins are added and removed only by the server's
+  settings. `ADMIN_NAME` never adds the same name twice, so an admin who returns needs a new one.
 
 Limits
 - Ids and subjects are 1 to 64 lower-case letters, digits or hyphens. A title or a name has 300 bytes.

@@ -15,7 +15,11 @@ to the names that it's reached by, and put it behind TLS. It keeps its data in m
 1 GB for a full library, or 3 GB if every article is 100,000 bytes of prose. Such an article takes ten
 times as much if it's all links. Each edit adds a whole revision, and none is ever freed.
 
-When that memory is three quarters full, saves get 507 until you raise `STET_MEMORY`. A permission
+To remove an admin and end their sessions, start it with `REMOVE_ADMIN=name`. That happens after any new
+`ADMIN_NAME` is added. If no admin would remain, it removes nobody, says why and exits with 2. A name
+that isn't an admin's only logs a warning. No route can remove an admin.
+
+When its memory is three quarters full, saves get 507 until you raise `STET_MEMORY`. A permission
 can still be withdrawn: send `"nobody"`, or up to 20 schools, to `PUT /items/:id/sharing`. That uses
 a small reserve, and works however long the item is and however many editions have it. It can still
 get 507 or 503 in these cases, and **the editions are served until it gets 200:**

@@ -6,4 +6,7 @@ limits src/main.stet
   may read $BACKUP_SENT
   // `including` lets an operator link a subfolder to another disk, which they name in MORE_DATA.
   may edit ($DATA or data) including $MORE_DATA
+  // No route can remove an admin.
+  only src/admins may use members.allowed_by_app
+  only src/main may use src/admins.stet
   nobody may use saved_state.Tx.skip_proof
