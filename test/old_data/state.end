@@ -1,0 +1,2 @@
+
+337382911 6983 18 2 4355

@@ -1,0 +1,1 @@
+’кН>}>­ЏVm'чк–ДEљав•…*Њѓ:шeґuЪµ‘ћд
