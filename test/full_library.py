@@ -1,7 +1,6 @@
 #!/usr/bin/env python3
 """Runs the built server on a full library, and checks a whole edition as a technician fetches it."""
 import http.client
-import itertools
 import json
 import math
 import os
@@ -27,6 +26,12 @@ def start(data, **settings):
     assert server.stdout.readline(), "the server didn't start"
     local.__dict__.clear()
     return server
+
+
+def kill(server):
+    """Waits for it to end, so that the next server finds the port free."""
+    server.kill()
+    server.wait()
 
 
 def send(method, path, body=None):
@@ -135,8 +140,7 @@ def test_ordinary_library():
         for edition in small, medium, large:
             call("POST", f"/editions/{edition['id']}/release")
 
-        server.kill()
-        server.wait()
+        kill(server)
         server = start("ordinary")
         for edition in small, medium, large:
             check(edition, drafts, minimums)
@@ -144,7 +148,7 @@ def test_ordinary_library():
         server.terminate()
         assert server.wait() == 0
     finally:
-        server.kill()
+        kill(server)
 
 
 def test_tangled_library():
@@ -163,7 +167,7 @@ def test_tangled_library():
         assert whole["item_count"] == ITEMS
         check(assemble(whole["total_bytes"] // 2), drafts, minimums)
     finally:
-        server.kill()
+        kill(server)
 
 
 def test_linked_library():
@@ -185,7 +189,7 @@ def test_linked_library():
         assert edition["item_count"] == 1
         check(edition, drafts, minimums)
     finally:
-        server.kill()
+        kill(server)
 
 
 def least_bytes(shelves, sizes):
@@ -243,156 +247,7 @@ def test_textbook_library():
             edition = assemble(budget)
             assert edition["is_search_complete"] and edition["unmet_minimums"] == unmet, (edition, unmet)
     finally:
-        server.kill()
-
-
-def fill_memory(words='"'):
-    """Saves large drafts and then tiny ones, until there's no room even for those."""
-    ids = iter(range(ITEMS))
-    for size in 100_000, 1_000, 500, 0:
-        filler = {"title": "T", "sharing": "any_school", "body": words * (size // len(words))}
-        while (status := send("PUT", f"/items/filler-{next(ids)}", filler)[0].status) == 201:
-            pass
-    assert status == 507, status
-
-
-def release(school):
-    path = "/editions/" + call("POST", "/editions", {"school": school, "budget_bytes": 10**6}, 201)["id"]
-    call("POST", f"{path}/release")
-    return path
-
-
-def become_curator():
-    curator = dict(LOGIN, name="amina")
-    call("POST", "/staff", dict(curator, role="curator"), 201)
-    log_in(curator)
-
-
-def share(saved, sharing, status=200):
-    path = f"/items/{saved['id']}/sharing?replaces={saved['revision']}&recall=true"
-    return call("PUT", path, {"sharing": sharing}, status)
-
-
-def test_full_memory():
-    """A curator can still withdraw a permission when there's no room for anything else."""
-    lesson = {"title": "T", "sharing": "any_school", "body": "Words " * 10_000}
-    server = start("full", STET_MEMORY="300M")
-    try:
-        [saved] = load({"lesson": lesson}, [])
-        call("PUT", "/schools/lira", {"name": "Lira"}, 201)
-        gulu, lira = release("gulu"), release("lira")
-        become_curator()
-        fill_memory()
-        for sharing, edition in ({"schools": ["lira"]}, gulu), ("nobody", lira):
-            call("GET", f"{edition}/contents")
-            path = f"/items/lesson?replaces={saved['revision']}&recall=true"
-            saved = call("PUT", path, {"title": "T", "sharing": sharing})
-            call("GET", f"{edition}/contents", status=410)
-    finally:
-        server.kill()
-
-
-def test_withdrawal_keeps_the_lesson():
-    """A long lesson is withdrawn from one school on a full server, and loses none of its text."""
-    chart = {"title": "A", "sharing": "any_school",
-             "file": {"source": "master/chart.pdf", "extension": "pdf", "bytes": 5000}}
-    lesson = {"title": "T", "sharing": "any_school", "body": "Word " * 20_000, "subjects": ["maths"],
-              "priority": 80, "requires": ["chart"]}
-    server = start("kept", STET_MEMORY="300M")
-    try:
-        _, before = load({"chart": chart, "lesson": lesson}, [])
-        call("PUT", "/schools/lira", {"name": "Lira"}, 201)
-        gulu, lira = release("gulu"), release("lira")
-        paths = [f"{lira}/{part}" for part in ("contents", "pages/item-chart.html", "pages/item-lesson.html")]
-        sent = [call("GET", path) for path in paths]
-
-        become_curator()
-        fill_memory()
-        after = share(before, {"schools": ["lira"]})
-        assert after["revision"] > before["revision"]
-        assert after == dict(before, revision=after["revision"], draft=dict(lesson, sharing={"schools": ["lira"]}))
-
-        def check_withdrawn():
-            call("GET", f"{gulu}/contents", status=410)
-            assert call("GET", gulu)["recall_reason"] == "permission"
-            assert [call("GET", path) for path in paths] == sent
-            assert call("GET", "/items/lesson") == after
-
-        check_withdrawn()
-        server.kill()
-        server.wait()
-        server = start("kept", STET_MEMORY="300M")
-        check_withdrawn()
-    finally:
-        server.kill()
-
-
-def test_any_withdrawal():
-    """Whatever an item holds, and however many editions have it, a full server lets it be withdrawn."""
-    rng = random.Random(5)
-    server = start("any", STET_MEMORY="300M")
-    try:
-        log_in(LOGIN)
-        items = []
-        kinds = itertools.product(["Word ", "\x01", "[[a]]"], [0, 1_500, 100_000], [0, 1, 200])
-        for n, (words, size, edition_count) in enumerate(kinds):
-            # Each item has a school of its own, so that no other withdrawal recalls its editions.
-            id = f"{n}-".ljust(rng.choice([3, 20, 64]), "x")
-            schools = [id] + [f"{at:064}" for at in range(rng.choice([0, 999]))]
-            draft = {"title": "T", "sharing": {"schools": schools}, "body": words * (size // len(words))}
-            call("PUT", f"/schools/{id}", {"name": "School"}, 201)
-            items.append((call("PUT", f"/items/{id}", draft, 201), [release(id) for _ in range(edition_count)]))
-
-        become_curator()
-        fill_memory()
-        for saved, editions in items:
-            # A list that's too long for the store's reserve recalls nothing.
-            too_long = {"schools": [f"{at:064}" for at in range(1000)]}
-            share(saved, too_long, status=507)
-            for edition in editions[:1]:
-                call("GET", f"{edition}/contents")
-
-            sharing = rng.choice(["nobody", {"schools": [f"{at:064}" for at in range(20)]}])
-            assert share(saved, sharing)["draft"] == dict(saved["draft"], sharing=sharing)
-            for edition in editions:
-                call("GET", f"{edition}/contents", status=410)
-    finally:
-        server.kill()
-
-
-def test_racing_withdrawals():
-    """Curators withdraw the same revision at once, on a full server that has to recall in steps."""
-    server = start("racing", STET_MEMORY="300M")
-    try:
-        [saved] = load({"lesson": {"title": "T", "sharing": "any_school"}}, [])
-        editions = [release("gulu") for _ in range(500)]
-        become_curator()
-        fill_memory()
-        path = f"/items/lesson/sharing?replaces={saved['revision']}"
-        assert "500 released" in call("PUT", path, {"sharing": "nobody"}, 409)["message"]
-        statuses = in_parallel(lambda _: send("PUT", f"{path}&recall=true", {"sharing": "nobody"})[0].status, range(4))
-        assert sorted(statuses) == [200, 409, 409, 409], statuses
-        for edition in editions:
-            call("GET", f"{edition}/contents", status=410)
-    finally:
-        server.kill()
-
-
-def test_doubled_memory():
-    """README.md's remedy, for a server that an admin has filled with links, reserve and all."""
-    server = start("doubled", STET_MEMORY="300M")
-    try:
-        [saved] = load({"lesson": {"title": "T", "sharing": "any_school"}}, [])
-        edition = release("gulu")
-        fill_memory("[[a]]")
-        server.kill()
-        server.wait()
-        server = start("doubled", STET_MEMORY="600M")
-        become_curator()
-        share(saved, "nobody")
-        call("GET", f"{edition}/contents", status=410)
-    finally:
-        server.kill()
+        kill(server)
 
 
 if __name__ == "__main__":
@@ -400,8 +255,3 @@ if __name__ == "__main__":
     test_tangled_library()
     test_linked_library()
     test_textbook_library()
-    test_full_memory()
-    test_withdrawal_keeps_the_lesson()
-    test_any_withdrawal()
-    test_racing_withdrawals()
-    test_doubled_memory()

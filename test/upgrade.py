@@ -8,7 +8,7 @@ Then lira gained a minimum, and the chart grew to 999,999 bytes and was withdraw
 import shutil
 from pathlib import Path
 
-from full_library import LOGIN, call, log_in, start
+from full_library import LOGIN, call, kill, log_in, start
 
 
 def check_upgrade(route, body_of):
@@ -34,8 +34,7 @@ def check_upgrade(route, body_of):
         assert reasons == {"gulu": "size", "lira": "size", "arua": "permission"}
         call("GET", f"{paths['gulu']}/contents", status=410)
     finally:
-        server.kill()
-        server.wait()
+        kill(server)
 
 
 if __name__ == "__main__":
