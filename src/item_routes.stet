@@ -55,11 +55,11 @@ data Base is http.Query {
   // an old copy could restore a permission that had been withdrawn.
   replaces: Int? = none,
 
-  // Whether they mean to recall released editions.
-  recall: Bool? = none,
+  // "true" if they mean to recall released editions. A Bool would take other spellings too.
+  recall: Text = "",
 }
 
-fn Base.may_recall(self) -> Bool { @recall == true }
+fn Base.may_recall(self) -> Bool { @recall == "true" }
 
 fn unconfirmed(at_stake: WouldRecall) -> error.Error {
   error.conflict(

@@ -645,11 +645,12 @@ test "a mistyped school recalls no released edition, and a draft needs no confir
     whole = chart_of().replace(`"any_school"`, typo)
     query = edit_query(admin, "chart")
     for (route, body) in [("chart", copy whole), ("chart/sharing", "\{\"sharing\":{typo}}")] {
-      for unconfirmed in ["", "&recall=false", "&recall="] {
+      for unconfirmed in [
+        "", "&recall=false", "&recall=", "&recall", "&recall=1", "&recall=maybe",
+      ] {
         expect would_recall(admin.put("/items/{route}?{query}{unconfirmed}", body), 2)
       }
 
-      expect admin.put("/items/{route}?{query}&recall=no-thanks", body).status() == 400
       expect is_refused(admin.put("/items/{route}?{stale}", body), "stale_revision")
     }
 
