@@ -67,6 +67,7 @@ fn State.next_revision(self) -> Int {
 pub fn State.save_item(edit self, id: Slug, draft: Draft, may_recall: Bool = false) {
   claim if (old self).is_valid() { @is_valid() }
   claim may_recall or @spares_released(old self)
+  claim if succeeds { @sharing_of(id) == draft.sharing } else { identical(self, old self) }
 
   // It recalls just those editions, and changes no other.
   claim every other: Text {
@@ -88,6 +89,8 @@ pub fn State.save_item(edit self, id: Slug, draft: Draft, may_recall: Bool = fal
 pub fn State.share_item(edit self, id: Slug, sharing: Sharing, may_recall: Bool = false) {
   claim if (old self).is_valid() { @is_valid() }
   claim may_recall or @spares_released(old self)
+  claim if succeeds { @sharing_of(id) == sharing } else { identical(self, old self) }
+  claim @base_of(id) == (old self).base_of(id)
   claim every other: Text {
     @editions.row(other)
       == if succeeds {
@@ -113,6 +116,10 @@ pub fn State.recall_ahead(
   limit: Size,
 ) -> Int {
   claim may_recall or @spares_released(old self)
+  claim every other: Text {
+    @editions.row(other) == (old @editions).row(other)
+      or @editions.row(other) == (old self).after_saving((old self).terms_with(id, sharing), other)
+  }
 
   @recall_editions(@terms_with(id, sharing), may_recall, limit)
 }
