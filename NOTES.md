@@ -1,15 +1,9 @@
 # Notes
 
 ## Open questions
-The spec is silent on these. Each says what the program does today, and then the alternative.
-
-3. **Should priority choose the lessons that meet a minimum?** The small ones do, so a 1 MB lesson of
-   priority 0 keeps out a 5 MB one of priority 100 on the same subject, if only one fits. Preferring
-   the higher would leave less room for the rest.
-6. **May old revisions be thrown away?** All are kept, with no quota, so one curator can fill the
-   server's memory. Those that no edition has could be dropped.
-7. **May a curator know of a draft edition?** `in_use` tells them, when they remove one of its items.
-   The removal could recall the draft in silence.
+**Should a larger size reach other items that name the same `source`?** Today a save recalls only the
+editions that list that item. If two records name one file and only one is corrected, an edition that
+has just the other is still served at the old size. The save could recall it too.
 
 ## Rules that must always hold
 1. An edition fits its disk. Its pages and files never add up to more than its budget, and an
@@ -32,7 +26,8 @@ The spec is silent on these. Each says what the program does today, and then the
 Choosing
 - A minimum counts the items that carry its subject, attachments included. An item with two subjects
   counts for both.
-- Minimums are met with lessons that take little room. Priority only breaks ties among those.
+- Minimums are met with lessons that take little room. Priority only breaks ties among those, so a small
+  lesson of priority 0 can keep out a large one of priority 100.
 - A lesson that the minimums could do without, given the others that were taken for them, has to go in
   by its own priority.
 - Of two lessons with the same size, subjects, attachments and links (to them and from them), the
@@ -58,18 +53,20 @@ Changes
 - Withdrawing a permission recalls every edition that relied on it, for good, even a released one.
   Computers that were already loaded are beyond the service's reach.
 - A save also recalls every edition that lists that item with the same `source` and fewer `bytes`, even
-  one with room to spare. One that was outgrown before this rule is served until the item's next save,
-  by either route.
+  one with room to spare. One that was outgrown before this rule is served, and can be released, until
+  the item's next save by either route.
 - A recalled edition's summary names the item in `recalled_for`, and its `recall_reason` is `"size"` or
   `"permission"`, which wins if one save gives both. Later saves change neither. Its contents and pages
   get 410.
-- An item can't be removed while an edition that hasn't been recalled has it.
+- An item can't be removed while an edition that hasn't been recalled has it. So `in_use` may tell a
+  curator of a draft.
 - If a chosen item is saved whole or withdrawn during assembly, the request gets 409 `library_changed`.
   Send it again.
 - On a full server, a change of sharing that recalls many editions recalls ten at a time, and saves
   the sharing last. If a crash or another save stops it, those recalls stand, so send it again. Its
   reply isn't kept for an `idempotency-key`, so a repeat gets 409 `stale_revision`.
-- Old revisions are kept for good, even of an item that's removed.
+- Old revisions are kept for good, with no quota, even of an item that's removed.
+- Sharing may name a school that doesn't exist. A mistyped one still recalls drafts, with no warning.
 - An admin chooses each account's first password, and admins are added and removed only by the server's
   settings. `ADMIN_NAME` never adds the same name twice, so an admin who returns needs a new one.
 

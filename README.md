@@ -13,7 +13,8 @@ coordinator releases that edition, and technicians fetch its contents list and i
 It listens on 127.0.0.1:8080 and saves in data/, unless you set `HOST`, `PORT` or `DATA`. Set `HOSTS`
 to the names that it's reached by, and put it behind TLS. It keeps its data in memory too: allow
 1 GB for a full library, or 3 GB if every article is 100,000 bytes of prose. Such an article takes ten
-times as much if it's all links. Each edit adds a whole revision, and none is ever freed.
+times as much if it's all links. Each edit adds a whole revision, unless it's sent to the sharing route.
+None is ever freed.
 
 To remove an admin and end their sessions, start it with `REMOVE_ADMIN=name`. That happens after any new
 `ADMIN_NAME` is added. If no admin would remain, it removes nobody, says why and exits with 2. A name
@@ -21,16 +22,17 @@ that isn't an admin's only logs a warning. No route can remove an admin.
 
 When its memory is three quarters full, saves get 507 until you raise `STET_MEMORY`. A permission
 can still be withdrawn: send `"nobody"`, or up to 20 schools, to `PUT /items/:id/sharing`. That uses
-a small reserve, and works however long the item is and however many editions have it. It can still
-get 507 or 503 in these cases, and **the editions are served until it gets 200:**
+a small reserve, and works however long the item is. It can still get 507 or 503 in these cases, and
+**until it gets 200, the editions may still be served:**
 
 - The reserve is used up. An admin's small saves go on into it, so draft as a curator. Every change
   of sharing on a full server takes a little too.
 - The server was restarted when it was nearly full of link-heavy items. Those take up to twice the
   room once they're read back, so it may not even start.
+- The server has very many editions. With 300 MB, it worked with 3,000 and not with 10,000.
 - The server's own disk is full.
 
-For the first two, restart with twice the `STET_MEMORY`. For the last, make room on the disk. Then
+For the first three, restart with twice the `STET_MEMORY`. For the last, make room on the disk. Then
 send the withdrawal again.
 
 In another shell:
@@ -69,7 +71,7 @@ The roles are technician, curator, coordinator and admin. Each may do all that t
 | `POST /login`, `GET /healthz` | anyone | Gives a token for a `name` and `password`; says that it's up |
 | `POST /logout`, `POST /password` | technician | Ends a session; replaces `old_password` with `password` |
 | `GET /schools`, `GET /schools/:id` | technician | Shows schools |
-| `GET /editions?school=`, `GET /editions/:id` | technician | Shows status, size and `unmet_minimums` |
+| `GET /editions?school=`, `GET /editions/:id` | technician | Shows status, size, `unmet_minimums` and any `recall_reason` |
 | `GET /editions/:id/contents` | technician | Lists what goes on the disk |
 | `GET /editions/:id/pages/:path` | technician | Sends a rewritten page |
 | `GET /items`, `GET`, `DELETE /items/:id` | curator | Shows or removes items |
@@ -80,7 +82,7 @@ The roles are technician, curator, coordinator and admin. Each may do all that t
 | `GET /editions/:id/unavailable` | coordinator | Lists items that lacked a permission or an attachment |
 | `POST /editions/:id/release` | coordinator | Releases a draft |
 | `DELETE /editions/:id` | coordinator | Discards an edition that was never released |
-| `GET`, `POST /staff`, `DELETE /staff/:id` | admin | Lists, adds and removes accounts |
+| `GET`, `POST /staff`, `DELETE /staff/:id` | admin | Lists accounts, and adds and removes any but an admin's |
 
 The lists of schools, items and editions take `limit` and `from`, which is the previous page's `next`.
 A failure is `{"error": code, "message": text}`. A write may carry an `idempotency-key` header.
@@ -125,13 +127,21 @@ The proofs are about calls that return, and take Stet's store and libraries on t
 **Proved for every route**
 - No route can change a saved revision or an edition's contents, or remove a released edition, undo
   its release or give it to another school.
-- An edition is recalled unless its school may still copy all of it, and a recall is final. Saving an
-  item recalls only the editions that it takes a permission from.
-- A new edition has only revisions that are current as it's stored.
+- An edition is recalled unless its school may still copy all of it, and a recall is final.
+- Once an item is saved, every edition that lists it with the same source and fewer bytes is recalled.
+- A draft that has its minimums stored is released only if they're its school's at that moment.
+- A new edition has each item's latest text and file, as they are when it's stored.
 
-The first two are checked on every change to the data as well, apart from which editions a save
-recalls. The proof of recalls starts from an empty store, so it trusts that data which an earlier
-version saved kept the rule. That version checked it on every change.
+All but the last are checked on every change to the data as well. The proof of recalls starts from an
+empty store, so it trusts that data which an earlier version saved kept the rule on permissions. That
+version checked it on every change.
+
+**Proved of saving an item or its sharing**
+- It recalls just the editions that lose a permission or are outgrown, each with the right reason.
+- Unless it's confirmed, it leaves every released edition as it was. That the routes take only
+  `recall=true` as a confirmation, and report the right count, is only tested.
+- It stores the sharing that it's given, and a change of sharing leaves the text and the file alone.
+  One that's refused changes nothing, except on a full server that has begun to recall in steps (NOTES.md).
 
 **Proved of what's fetched**
 - Contents lists and pages are refused for a recalled edition, and for a draft to technicians and
@@ -151,6 +161,7 @@ and it's only tested that the route stores what it chose.
 
 **Checked on every change to the data**
 - Only the right roles change schools and items, and add, release or remove editions.
+- A new edition has its minimums stored.
 
 **Only tested**
 - The choice of items, that the search never panics, and that one that's called complete can't be
@@ -162,8 +173,9 @@ and it's only tested that the route stores what it chose.
 - That raising a school's only minimum never gets it fewer items, where both searches are complete.
 - Finding the links in a body, and escaping its text.
 - That the routes pass on the right role, school, minimums and budget, and send the right summaries,
-  titles, sources and unavailable items. The whole server is compared with a plain model of its editions.
+  refusals, titles, sources and unavailable items. The whole server is compared with a plain model of its editions.
 - That no reply tells a technician of a draft. A curator may learn of one, when an item is `in_use`.
-- Sign-in, crashes, disk faults, races, and withdrawing a permission when memory is full.
+- Sign-in, removing an admin, crashes, disk faults, races, and withdrawing a permission when memory is full.
+- That the previous version's data opens, and follows these rules from its next save.
 - Full libraries of 10,000 items. Assembling an edition of one took up to 7 seconds, or 16 where
   lessons had thousands of parts that link to each other.
