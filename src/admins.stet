@@ -9,6 +9,7 @@ import ./state { database }
 // Removes the admin who has this name, and ends their sessions. Fails if no other admin remains.
 pub fn remove(name: Str) {
   is_removed = database.change(rules.no_caller(), (_, tx) => {
+    // `by_name` would miss an admin whose name is an email address.
     leaving = tx.members.any_by_name(name) else return false
     if leaving.role != Role.admin.rank { return false }
 
