@@ -3,17 +3,33 @@
 import itertools
 import random
 
-from full_library import ITEMS, LOGIN, call, in_parallel, kill, load, log_in, send, start
+from full_library import LOGIN, call, in_parallel, kill, load, log_in, send, start
+
+filler_ids = itertools.count()
+
+
+def save_fillers(words, size):
+    """Saves 100 drafts, or stops at a refusal for lack of memory. Returns the last status."""
+    filler = {"title": "T", "sharing": "any_school", "body": words * (size // len(words))}
+    for _ in range(100):
+        status = send("PUT", f"/items/filler-{next(filler_ids)}", filler)[0].status
+        if status != 201:
+            assert status in (503, 507), status
+            break
+    return status
 
 
 def fill_memory(words='"'):
-    """Saves large drafts and then tiny ones, until there's no room even for those."""
-    ids = iter(range(ITEMS))
-    for size in 100_000, 1_000, 500, 0:
-        filler = {"title": "T", "sharing": "any_school", "body": words * (size // len(words))}
-        while (status := send("PUT", f"/items/filler-{next(ids)}", filler)[0].status) == 201:
-            pass
-    assert status == 507, status
+    """Saves drafts, from large to tiny, until every size gets 507.
+
+    Near the limit a refusal may not last, so each round tries the large ones again. Tiny drafts alone
+    would fill the library before they filled the memory.
+    """
+    for _ in range(20):
+        statuses = [save_fillers(words, size) for size in (100_000, 1_000, 500, 0)]
+        if set(statuses) == {507}:
+            return
+    raise AssertionError(f"the memory never filled: {statuses}")
 
 
 def release(school):
