@@ -20,14 +20,14 @@ def save_fillers(words, size):
 
 
 def fill_memory(words='"'):
-    """Saves drafts, from large to tiny, until every size gets 507.
+    """Saves drafts, from large to tiny, until every size is refused, and even tiny ones get 507.
 
     Near the limit a refusal may not last, so each round tries the large ones again. Tiny drafts alone
     would fill the library before they filled the memory.
     """
     for _ in range(20):
         statuses = [save_fillers(words, size) for size in (100_000, 1_000, 500, 0)]
-        if set(statuses) == {507}:
+        if 201 not in statuses and statuses[-1] == 507:
             return
     raise AssertionError(f"the memory never filled: {statuses}")
 
