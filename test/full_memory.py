@@ -2,8 +2,11 @@
 """Runs the built server until its memory is full, and then withdraws permissions."""
 import itertools
 import random
+import time
 
 from full_library import LOGIN, call, in_parallel, kill, load, log_in, send, start
+
+CURATOR = dict(LOGIN, name="amina")
 
 filler_ids = itertools.count()
 
@@ -32,6 +35,18 @@ def fill_memory(words='"'):
     raise AssertionError(f"the memory never filled: {statuses}")
 
 
+def overfill_memory():
+    """Has the admin save 2 MB into the reserve, so that the server stays full.
+
+    At the limit itself it now and then finds room, and it may refuse even an admin until it's past it.
+    """
+    log_in(LOGIN)
+    deadline = time.monotonic() + 60
+    while save_fillers("[[a]]", 1_000) != 201:
+        assert time.monotonic() < deadline, "the admin's saves never reached the reserve"
+        time.sleep(0.1)
+
+
 def release(school):
     path = "/editions/" + call("POST", "/editions", {"school": school, "budget_bytes": 10**6}, 201)["id"]
     call("POST", f"{path}/release")
@@ -39,9 +54,8 @@ def release(school):
 
 
 def become_curator():
-    curator = dict(LOGIN, name="amina")
-    call("POST", "/staff", dict(curator, role="curator"), 201)
-    log_in(curator)
+    call("POST", "/staff", dict(CURATOR, role="curator"), 201)
+    log_in(CURATOR)
 
 
 def share(saved, sharing, status=200):
@@ -120,6 +134,8 @@ def test_any_withdrawal():
 
         become_curator()
         fill_memory()
+        overfill_memory()
+        log_in(CURATOR)
         for saved, editions in items:
             # A list that's too long for the store's reserve recalls nothing.
             too_long = {"schools": [f"{at:064}" for at in range(1000)]}
