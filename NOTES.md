@@ -1,13 +1,11 @@
 # Notes
 
 ## Open questions
-**Should a larger size reach other items that name the same `source`?** Today a save recalls only the
-editions that list that item. If two records name one file and only one is corrected, an edition that
-has just the other is still served at the old size. The save could recall it too.
+None.
 
 ## Rules that must always hold
-1. An edition fits its disk. Its pages and files never add up to more than its budget, and an
-   attachment that several lessons share is counted once.
+1. An edition fits its disk. Its pages, index pages and files never add up to more than its budget, and
+   an attachment that several lessons share is counted once.
 2. No lesson arrives incomplete. Whatever an included item requires is included too.
 3. Nothing is handed out for a school that has no permission to copy it. Once a withdrawal or a larger
    size is saved, no edition that it affects is handed out.
@@ -21,6 +19,9 @@ has just the other is still served at the old size. The save could recall it too
 9. No released edition is recalled unless someone confirmed it.
 10. A draft is released only against the minimums that its school has at that moment. Drafts that were
     stored before editions kept their minimums are exempt.
+11. On a disk with a start page, a pupil can reach every item from `index.html` by following links, and
+    no link is dead.
+12. An index page names nothing that the edition leaves out, and never changes.
 
 ## Other rules
 Choosing
@@ -31,8 +32,13 @@ Choosing
 - A lesson that the minimums could do without, given the others that were taken for them, has to go in
   by its own priority.
 - Of two lessons with the same size, subjects, attachments and links (to them and from them), the
-  lower priority goes in without the higher only if an included item requires it.
+  lower priority goes in without the higher only if an included item requires it. With a start page,
+  their lines in the lists have to be the same size too.
 - Equal priorities go in order of id. A lesson that doesn't fit is skipped, and smaller ones still go in.
+- With a start page, a lesson fits if the whole edition fits with it, index pages and all. It may have
+  to pay for a new subject's page, or may free room by taking its attachment off Other material. Then
+  the lessons that were skipped get another turn, ahead of any of lower priority. No room is held back
+  for a lesson that would only fit after a lower one.
 - Any item may be added by its own priority, even one that's meant only as an attachment.
 - Items may require each other, and then go in together.
 - An item may require or link to one that doesn't exist yet. Until it does, the item stays out, or the
@@ -46,7 +52,14 @@ Sizes
   size with all its links working.
 - Priority skips only lessons that don't fit, with one exception. If it has spent about a second on
   large lessons that were just too big, it counts the later ones with all their links working.
+- Index pages count toward the budget and `total_bytes`, but not toward `item_count` or a minimum.
 - The contents list and the file system's overhead aren't counted, so leave room for them.
+
+Index pages
+- Where one title has a number and the other doesn't, the number sorts where the digits do in Unicode.
+  Leading zeros don't count, and a number may be of any length.
+- A title is escaped as on its own page, so a line break in it is kept in its link.
+- An edition shows the school's name as it was at assembly. Renaming the school doesn't stop a release.
 
 Changes
 - An edition is a snapshot. Later edits to items and schools don't reach it, except by a recall.
@@ -55,6 +68,8 @@ Changes
 - A save also recalls every edition that lists that item with the same `source` and fewer `bytes`, even
   one with room to spare. One that was outgrown before this rule is served, and can be released, until
   the item's next save by either route.
+- Each record answers only for its own size. If two name the same `source`, correcting one doesn't
+  recall an edition that has just the other.
 - A recalled edition's summary names the item in `recalled_for`, and its `recall_reason` is `"size"` or
   `"permission"`, which wins if one save gives both. Later saves change neither. Its contents and pages
   get 410.
