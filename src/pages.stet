@@ -30,7 +30,7 @@ pub fn id_in(path: Str) -> Str? { (try path.strip_prefix("item-")).strip_suffix(
 // one, and to the items that it requires.
 pub fn Page.new(title: Str, body: Str, file_path: Str?, requires: [Slug]) -> Page {
   var page = Page {}
-  page.add("<!doctype html>\n<meta charset='utf-8'>\n<title>{title}</title>\n<h1>{title}</h1>\n")
+  page.add_fixed(head(title))
   for index, line in body.lines() {
     if line.is_blank() { continue }
 
@@ -52,6 +52,12 @@ pub fn Page.new(title: Str, body: Str, file_path: Str?, requires: [Slug]) -> Pag
   }
 
   page
+}
+
+// The four lines that every page on a disk begins with.
+pub fn head(title: Str) -> Text {
+  html: Html = "<!doctype html>\n<meta charset='utf-8'>\n<title>{title}</title>\n<h1>{title}</h1>\n"
+  html.into_text()
 }
 
 fn Page.add_line(edit self, line: Str, line_number: Int) {
@@ -80,7 +86,7 @@ fn Page.add_fixed(edit self, html: Str) {
   }
 }
 
-fn escaped(words: Str) -> Text {
+pub fn escaped(words: Str) -> Text {
   html: Html = "{words}"
   html.into_text()
 }

@@ -1,8 +1,8 @@
-const head = "<!doctype html>\n<meta charset='utf-8'>\n<title>T</title>\n<h1>T</h1>\n"
+const opening = "<!doctype html>\n<meta charset='utf-8'>\n<title>T</title>\n<h1>T</h1>\n"
 
 // The HTML that follows the title.
 fn body_of(body: Str, included: List<Text> = []) -> Text {
-  Page("T", body, none, []).rewritten(Set.of(included)).trim_prefix(head)
+  Page("T", body, none, []).rewritten(Set.of(included)).trim_prefix(opening)
 }
 
 expect body_of("") == ""
@@ -18,7 +18,7 @@ test "a link works if its target is included, and is otherwise plain text" {
 
 test "a page links to its file and its attachments" {
   expect Page("T", "", "files/item-a.pdf", ["b"]).rewritten(Set.of(["b"]))
-    == head
+    == opening
       + "<p><a href=\"files/item-a.pdf\">Open the file</a></p>\n"
       + "<h2>Attachments</h2>\n<p><a href=\"item-b.html\">b</a></p>\n"
 }

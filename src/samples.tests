@@ -23,3 +23,14 @@ pub fn library_of(items: [Item]) -> Library {
 
 // A budget for this many megabytes of files, and their pages.
 pub fn room_for(megabytes: Int) -> Int { megabytes * 1_000_000 + 999_999 }
+
+// An item with no file and no body.
+pub fn article(
+  id: Str,
+  title: Str,
+  subjects: List<Slug> = [],
+  requires: List<Slug> = [],
+  priority: Int = 0,
+) -> Item {
+  Item(id, 1, Draft { title, sharing: :any_school, subjects, priority, requires })
+}
