@@ -3,8 +3,9 @@
 
 import json { Json }
 import server/store
+import ./index { IndexPages }
 import ./item { ByteCount, Item, Library }
-import ./school { Minimum }
+import ./school { Minimum, School }
 
 // `page_bytes` is the size of the item's page as it's rewritten for this collection.
 pub data Entry { id: Text, revision: Int, page_bytes: ByteCount, file_bytes: ByteCount }
@@ -26,8 +27,13 @@ pub type Collection {
   pub readonly ids: Set<Text>,
   pub readonly entries: List<Entry>,
   pub readonly shortfalls: List<Shortfall>,
+
+  // This is empty if the edition has no start page.
+  pub readonly index_pages: IndexPages = Map(),
 }
-  claim @bytes == @entries.sum(entry => entry.page_bytes + entry.file_bytes)
+  claim @bytes
+    == @entries.sum(entry => entry.page_bytes + entry.file_bytes)
+      + @index_pages.values().sum(page => page.bytes)
   claim @bytes <= @budget
   // Each item has one entry, so a shared attachment is counted once.
   claim @entries.map(entry => entry.id) == @ids.keys()
@@ -70,6 +76,7 @@ pub fn Collection.new(
     }
   }
 
+  claim if succeeds { result.index_pages.is_empty() }
   claim if succeeds { result.shortfalls == shortfalls(library, ids, minimums) }
 
   entries = ids.keys().map(id => checked_entry(library, ids, school_id, id))
@@ -84,6 +91,23 @@ pub fn Collection.new(
   prove every id in ids { is_usable(library, ids, school_id, id) }
   if bytes > budget { fail Unsound.over_budget }
   Collection { budget, bytes, ids, entries, shortfalls: shortfalls(library, ids, minimums) }
+}
+
+// The same collection, with a start page and the lists that it leads to. `library` has to be the
+// one that it was chosen from.
+pub fn Collection.with_index(self, library: Library, school: School) -> Collection {
+  require @index_pages.is_empty()
+  claim if succeeds {
+    result.budget == @budget
+      and identical(result.ids, @ids)
+      and result.entries == @entries
+      and result.shortfalls == @shortfalls
+  }
+
+  index_pages = index.lay_out(@ids.keys().map(id => copy library[id].saved), school)
+  bytes = @bytes + index_pages.values().sum(page => page.bytes)
+  if bytes > @budget { fail Unsound.over_budget }
+  Collection { ..self, bytes, index_pages }
 }
 
 pub fn Collection.entry(self, id: Str) -> Entry? {

@@ -23,6 +23,17 @@ test "a choice that breaks a rule is refused" {
   expect collect(["a", "b", "atlas"], bytes - 1) fails :over_budget
 }
 
+test "index pages count toward the budget, to the byte" {
+  (ids, school): (List<Text>, School) = (["a", "b", "atlas"], School { name: "Gulu" })
+  plain = collect(ids, room_for(12))
+  indexed = plain.with_index(library(), school)
+  expect indexed.index_pages.values().map(page => page.bytes) == [161, 106, 145]
+  expect indexed.bytes == plain.bytes + 412 and indexed.entries == plain.entries
+
+  expect collect(ids, indexed.bytes).with_index(library(), school).bytes == indexed.bytes
+  expect collect(ids, indexed.bytes - 1).with_index(library(), school) fails :over_budget
+}
+
 test "a page is counted at its rewritten size" {
   with_link = collect(["a", "b", "atlas"], room_for(99)).entries[0].page_bytes
   without = collect(["a", "atlas"], room_for(99)).entries[0].page_bytes

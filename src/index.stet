@@ -17,10 +17,12 @@ fn subject_path(subject: Str) -> Text { "subject-{subject}.html" }
 // A link leads to the item with this id, or to the index page at this path.
 pub type Target = item(Text) | list(Text)
 
-pub data IndexPage { heading: Text, links: List<Target> }
+pub data IndexPage { heading: Text, links: List<Target>, bytes: Size }
 
 // Each page by its path. The start page is first, and the rest are in the order of its links.
 pub type IndexPages = Map<Text, IndexPage>
+
+type ItemsById = Map<Text, Frozen<Item>>
 
 // `items` has to hold all that they require.
 pub fn lay_out(items: [Frozen<Item>], school: School) -> IndexPages {
@@ -30,26 +32,28 @@ pub fn lay_out(items: [Frozen<Item>], school: School) -> IndexPages {
     for subject in it.draft.subjects { by_subject.get_or_insert(subject, []).push(:item(it.id)) }
   }
 
+  by_id = Map.of(items, it => ("{it.id}", copy it))
   var lists = IndexPages()
   for subject in in_school_order(by_subject.keys(), school) {
-    lists[subject_path(subject)] = IndexPage { heading: subject, links: by_subject[subject] }
+    lists[subject_path(subject)] = measured(subject, by_subject[subject], lists, by_id)
   }
 
-  reached = reached_from_subjects(items)
+  reached = reached_from_subjects(by_id)
   others = by_title.filter(it => not reached.has(it.id)).map(it => Target.item(it.id))
   if not others.is_empty() {
-    lists[other_path] = IndexPage { heading: other_heading, links: others }
+    lists[other_path] = measured(other_heading, others, lists, by_id)
   }
 
   var all = IndexPages()
-  all[start_path] = IndexPage {
-    heading: school.name,
-    links: lists.map((path, _) => Target.list(path)),
-  }
-
+  all[start_path] = measured(school.name, lists.map((path, _) => Target.list(path)), lists, by_id)
   for path, page in lists { all[path] = page }
 
   all
+}
+
+fn measured(heading: Str, links: [Target], lists: IndexPages, items: ItemsById) -> IndexPage {
+  bytes = html(heading, links, lists, id => items[id].draft.title).size
+  IndexPage { heading, links: copy links, bytes }
 }
 
 // Those that the school's minimums name come first.
@@ -60,13 +64,12 @@ fn in_school_order(subjects: [Text], school: School) -> List<Text> {
 }
 
 // The items that have a subject, and all that those require, directly or not.
-fn reached_from_subjects(items: [Frozen<Item>]) -> Set<Text> {
-  by_id = Map.of(items, it => ("{it.id}", copy it))
-  var reached = Set<Text>(), pending = items.filter(it => not it.draft.subjects.is_empty())
+fn reached_from_subjects(items: ItemsById) -> Set<Text> {
+  var reached = Set<Text>(), pending = items.values().filter(it => not it.draft.subjects.is_empty())
   for it in pending { reached.add(it.id) }
   while pending.pop() is some(it) {
     for id in it.draft.requires {
-      if reached.add(id) { pending.push(by_id[id]) }
+      if reached.add(id) { pending.push(items[id]) }
     }
   }
 
@@ -75,17 +78,18 @@ fn reached_from_subjects(items: [Frozen<Item>]) -> Set<Text> {
 
 // Writing
 
-// `all` has the page's fellow index pages, and `title_of` gives the title of an item by its id.
-pub fn IndexPage.html(self, all: IndexPages, title_of: fn(Str) -> Text) -> Text {
-  var html = pages.head(@heading)
-  for link in @links {
-    html.add(match link {
+// `lists` has the index pages that it links to, and `title_of` gives the title of an item by its
+// id.
+pub fn html(heading: Str, links: [Target], lists: IndexPages, title_of: fn(Str) -> Text) -> Text {
+  var page = pages.head(heading)
+  for link in links {
+    page.add(match link {
       :item(id) => line(pages.path_of(id), title_of(id))
-      :list(path) => line(path, all[path].heading)
+      :list(path) => line(path, lists[path].heading)
     })
   }
 
-  html
+  page
 }
 
 fn line(path: Str, label: Str) -> Text { "<p><a href=\"{path}\">{pages.escaped(label)}</a></p>\n" }

@@ -7,12 +7,16 @@ fn written(items: [Item], minimums: List<Slug> = [], name: Str = "Gulu") -> Map<
   school = School { name, minimums: minimums.map(subject => Minimum { subject, items: 1 }) }
   all = lay_out(items.map(it => Frozen.of(it)), school)
   title_by_id = Map.of(items, it => ("{it.id}", "{it.draft.title}"))
-  Map.of(all.keys(), path => (copy path, all[path].html(all, id => title_by_id[id])))
+  Map.of_pairs(all.map((path, page) => {
+    text = html(page.heading, page.links, all, id => title_by_id[id])
+    expect text.size == page.bytes
+    (copy path, text)
+  }))
 }
 
 // The ids that a list links to, in order.
-fn listed(html: Str) -> Text {
-  html.split_text("href=\"item-").list()[1..].map(rest => rest.cut('.').0).join(" ")
+fn listed(page: Str) -> Text {
+  page.split_text("href=\"item-").list()[1..].map(rest => rest.cut('.').0).join(" ")
 }
 
 test "the start page leads to the school's subjects, then the rest, then other material" {
@@ -23,8 +27,8 @@ test "the start page leads to the school's subjects, then the rest, then other m
     article("map", "Map"),
   ]
 
-  html = written(items, ["art", "maths"])
-  expect html.map((path, page) => "{path} {page.size}") == [
+  texts = written(items, ["art", "maths"])
+  expect texts.map((path, page) => "{path} {page.size}") == [
     "index.html 264",
     "subject-maths.html 126",
     "subject-health.html 130",
@@ -32,7 +36,7 @@ test "the start page leads to the school's subjects, then the rest, then other m
     "other.html 132",
   ]
 
-  expect html["index.html"] == """
+  expect texts["index.html"] == """
     <!doctype html>
     <meta charset='utf-8'>
     <title>Gulu</title>
@@ -44,11 +48,11 @@ test "the start page leads to the school's subjects, then the rest, then other m
 
     """
   for subject in ["health", "science"] {
-    expect html["subject-{subject}.html"]
+    expect texts["subject-{subject}.html"]
       == pages.head(subject) + "<p><a href=\"item-soap.html\">Soap &amp; water</a></p>\n"
   }
 
-  expect listed(html["other.html"]) == "map"
+  expect listed(texts["other.html"]) == "map"
 }
 
 test "subjects go in the order of the minimums, and then by their own bytes and not their paths'" {
@@ -67,20 +71,21 @@ test "a list goes by title, and then by id" {
     ("f", "Lesson"),
   ]
 
-  html = written(titled.map(((id, title)) => article(id, title, ["maths"])))
-  expect html.keys() == ["index.html", "subject-maths.html"]
-  expect html["subject-maths.html"].size == 321
-  expect listed(html["subject-maths.html"]) == "e f b c a d"
+  texts = written(titled.map(((id, title)) => article(id, title, ["maths"])))
+  expect texts.keys() == ["index.html", "subject-maths.html"]
+  expect texts["subject-maths.html"].size == 321
+  expect listed(texts["subject-maths.html"]) == "e f b c a d"
   expect listed(written(titled.map(((id, title)) => article(id, title)))["other.html"])
     == "e f b c a d"
 }
 
 test "titles are sorted as they were typed, and escaped as on an item's page" {
-  html = written([article("a", "<i>"), article("b", "\"Q\""), article("c", "; 'x'")], name: "A & B")
-  expect listed(html["other.html"]) == "b c a"
-  expect html["other.html"].contains(">&lt;i&gt;</a>")
-    and html["other.html"].contains("&#39;x&#39;")
-  expect html["index.html"].contains("<title>A &amp; B</title>\n<h1>A &amp; B</h1>\n")
+  texts =
+    written([article("a", "<i>"), article("b", "\"Q\""), article("c", "; 'x'")], name: "A & B")
+  expect listed(texts["other.html"]) == "b c a"
+  expect texts["other.html"].contains(">&lt;i&gt;</a>")
+    and texts["other.html"].contains("&#39;x&#39;")
+  expect texts["index.html"].contains("<title>A &amp; B</title>\n<h1>A &amp; B</h1>\n")
 }
 
 test "other material leaves out only what an item with a subject requires, directly or not" {
