@@ -1,4 +1,7 @@
 // The items that a school can be given, numbered so that choosing among them is fast.
+//
+// If the edition has a start page, they're followed by the subjects' pages that they share, which
+// they require as they do their attachments.
 
 import bitset { BitSet }
 import graph { Graph }
@@ -6,41 +9,50 @@ import ./item { Item, Library }
 import ./names { Slug }
 import ./pages
 import ./school { Minimum }
+import ./subject_pages { SubjectPages }
 
 // One end of an optional link, which takes `bytes` more if the other end is chosen too.
 pub data Link { other: u16, bytes: u8 }
 
 pub data Candidate {
-  item: Frozen<Item>,
+  // This is none for a subject's page.
+  item: Frozen<Item>?,
 
-  // Its size when its optional links are plain text, and how much more if they all work.
+  // Its size when its optional links are plain text, and how much more if they all work. The first
+  // includes what it alone adds to the subjects' lists.
   bytes: Int,
-  optional_bytes: Int,
+  optional_bytes: Int = 0,
 
   // The optional links both from it and to it.
-  links: List<Link>,
+  links: List<Link> = [],
 
   // The positions of the other candidates that it requires directly.
-  requires: List<Int>,
+  requires: List<Int> = [],
 
   // The positions of this candidate and of all that it requires, directly or not.
   lesson: List<u16>,
 
   // The positions of the school's minimums that it counts toward.
-  minimums: List<Int>,
+  minimums: List<Int> = [],
 }
+
+pub fn Candidate.id(self) -> Text? { @item.map(it => "{it.id}") }
 
 pub type Candidates = Frozen<List<Candidate>>
 
-// Each candidate is an item of the library that the school may copy, and has its least size and
-// requirements.
+// Each candidate that's an item is one of the library's that the school may copy, and has its
+// requirements and no less than its least size.
 pub spec fn are_from(all: [Candidate], library: Library, school_id: Str) -> Bool {
   every candidate in all {
-    is_permitted(candidate.item, library, school_id)
-      and candidate.bytes == least_bytes(candidate.item)
-      and every id in candidate.item.draft.requires {
-        id == candidate.item.id or any at in candidate.requires { all.get(at)?.item.id == id }
-      }
+    if candidate.item is some(it) {
+      is_permitted(it, library, school_id)
+        and candidate.bytes >= least_bytes(it)
+        and every id in it.draft.requires {
+          id == it.id or any at in candidate.requires { all.get(at)?.item?.id == id }
+        }
+    } else {
+      candidate.bytes >= 0
+    }
   }
 }
 
@@ -54,9 +66,13 @@ pub spec fn least_bytes(it: Item) -> Int {
 pub spec fn are_linked(all: [Candidate]) -> Bool {
   every one in all {
     every at, other in all {
-      bytes_to(one.links, at) == link_bytes(one.item, other.item) + link_bytes(other.item, one.item)
+      bytes_to(one.links, at) == one.bytes_linking(other) + other.bytes_linking(one)
     }
   }
+}
+
+pub spec fn Candidate.bytes_linking(self, other: Candidate) -> Int {
+  if @item is some(from) and other.item is some(to) { link_bytes(from, to) } else { 0 }
 }
 
 pub spec fn link_bytes(from: Item, to: Item) -> Int { anchors_to(from.optional_links(), to.id) }
@@ -90,32 +106,53 @@ pub spec fn is_whole(all: [Candidate], parts: [u16]) -> Bool {
 
 // Returns each item that may be copied for the school along with all that it requires. They're in
 // order of priority, highest first, and then of id.
-pub fn for_school(library: Library, school_id: Str, minimums: [Minimum]) -> Candidates {
+pub fn for_school(
+  library: Library,
+  school_id: Str,
+  minimums: [Minimum],
+  has_start_page: Bool = false,
+) -> Candidates {
   claim are_from(result, library, school_id)
   claim are_lessons(result)
   claim are_linked(result)
   claim every at in 1..result.size {
-    result[at - 1].item.draft.priority >= result[at].item.draft.priority
+    if result[at].item is some(it) {
+      result[at - 1].item is some(before) and before.draft.priority >= it.draft.priority
+    }
   }
 
   var items = available(library, school_id)
   items.sort_by(it => (-it.draft.priority, it.id[..]))
 
-  requires = requirements(items)
+  SubjectPages { needs, shared } = if has_start_page {
+    SubjectPages(items)
+  } else {
+    SubjectPages.left_out(items)
+  }
+
+  attachments = requirements(items)
+  requires = List.filled_by(items.size + shared.size, at => {
+    if at < items.size { attachments[at] + needs[at].pages } else { [] }
+  })
+
   components = Graph.of_lists(requires).strongly_connected_components()
   lessons = lessons_by_component(requires, components)
   links = links_among(items)
   optional_bytes = items.map(it => it.optional_links().sum(target => pages.anchor_size(target)))
-  Frozen.of(List.filled_by(items.size, at => Candidate {
-    item: items[at],
-    bytes: items[at].bytes() - optional_bytes[at],
-    optional_bytes: optional_bytes[at],
-    links: links[at],
-    requires: requires[at].filter(other => other != at),
-    lesson: positions_in(lessons[components.labels[at]]),
-    minimums: items[at].draft.subjects.filter_map(subject => {
-      minimums.find_where(minimum => minimum.subject == subject)
-    }),
+  Frozen.of(List.filled_by(requires.size, at => {
+    it = items.get(at)
+      else return Candidate { item: none, bytes: shared[at - items.size], lesson: [u16(at)] }
+    Candidate {
+      item: it,
+      bytes: it.bytes() - optional_bytes[at] + needs[at].bytes,
+      optional_bytes: optional_bytes[at],
+      links: links[at],
+      requires: requires[at].filter(other => other != at),
+      lesson: positions_in(lessons[components.labels[at]]),
+      minimums: it.draft.subjects.filter_map(subject => {
+        minimums.find_where(minimum => minimum.subject == subject)
+      }),
+    }
   }))
 }
 

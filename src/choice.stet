@@ -3,6 +3,7 @@ part proofs/choice
 
 import ./candidates
 import ./collection
+import ./index
 import ./item { Library }
 import ./minimums
 import ./school { Minimum }
@@ -17,18 +18,23 @@ pub data Choice {
   unavailable: List<Text>,
 }
 
+// If the edition has a start page, `start_page` is its heading, and the budget has to hold that.
 pub fn choose(
   library: Library,
   school_id: Str,
   wanted: [Minimum],
   budget: Int,
   step_limit: Int = minimums.max_steps,
+  start_page: Str? = none,
 ) -> Choice {
+  require start_page is none or budget >= index.start_page_size(start_page else "")
+
   // Whatever the search does, the choice is permitted and complete, and fits.
   claim if budget >= 0 { collection.is_sound(library, result.ids, school_id, budget) }
 
-  all = candidates.for_school(library, school_id, wanted)
-  outcome = minimums.meet(all, wanted, budget, step_limit)
+  room = if start_page is some(heading) { budget - index.start_page_size(heading) } else { budget }
+  all = candidates.for_school(library, school_id, wanted, has_start_page: start_page is not none)
+  outcome = minimums.meet(all, wanted, room, step_limit)
 
   var chosen = copy outcome.selection
   chosen.add_by_priority()
@@ -38,7 +44,7 @@ pub fn choose(
     whole_lessons_are_sound(library, school_id, all, chosen.chosen, ids)
   }
 
-  available = Set.of(all.map(candidate => copy candidate.item.id))
+  available = Set.of(all.filter_map(candidate => candidate.id()))
   unavailable = library.keys().filter(id => not available.has(id))
   Choice { ids, is_search_complete: outcome.is_search_complete, unavailable }
 }

@@ -1,7 +1,7 @@
 import random
 import ./item { Draft, File, Item }
 import ./names { Slug }
-import ./samples { library_of, room_for, sample }
+import ./samples { article, library_of, room_for, sample }
 
 // The ids that are chosen for the school "gulu", in alphabetical order, by a complete search.
 fn chosen(items: [Item], budget: Int, wanted: [Minimum] = []) -> Text {
@@ -723,4 +723,62 @@ test "an ordinary library's search is complete, and no choice of books serves th
     expect is_sound(ours, budget)
     expect merit(ours, wanted) == rivals.map(rival => merit(rival, wanted)).max()
   }
+}
+
+// Editions with a start page
+
+fn choose_indexed(
+  items: [Item],
+  budget: Int,
+  wanted: [Minimum],
+  step_limit: Int = minimums.max_steps,
+) -> Choice {
+  choose(library_of(items), "gulu", wanted, budget, step_limit, start_page: "Gulu")
+}
+
+// The items that are chosen for a disk with a start page, by a complete search.
+fn indexed_items(items: [Item], budget: Int, wanted: [Minimum] = []) -> List<Item> {
+  choice = choose_indexed(items, budget, wanted)
+  expect choice.is_search_complete
+  items.filter(it => choice.ids.has(it.id))
+}
+
+fn indexed(items: [Item], budget: Int, wanted: [Minimum] = []) -> Text {
+  indexed_items(items, budget, wanted).map(it => "{it.id}").sorted().join(" ")
+}
+
+test "a lesson pays for its line and its subject's page, to the byte" {
+  items = [article("sums", "Sums", ["maths"])]
+  wanted: List<Minimum> = each([at_least(1, "maths")], [])
+  expect indexed(items, each(73, 307), wanted) == ""
+  expect indexed(items, 308, wanted) == "sums"
+}
+
+test "a lesson pays for each of its subjects, and a page that two share is paid for once" {
+  long = Draft { title: "B", sharing: :any_school, subjects: ["maths"], body: "x".repeat(50) }
+  items = [article("a", "A", ["maths", "art"]), Item("b", 1, long)]
+  expect indexed(items, 400, [at_least(1, "maths")]) == "b"
+  expect indexed(items, 604, [at_least(2, "maths")]) == "a b"
+  expect indexed(items, 603, [at_least(1, "art"), at_least(2, "maths")]) == "a"
+}
+
+test "a lesson with a longer line doesn't tie with one whose page is the same size" {
+  items = [article("a", "T", ["maths"]), article("longer", "T", ["maths"], priority: 9)]
+  expect items[0].bytes() == items[1].bytes()
+  expect indexed(items, each(296, 301), [at_least(1, "maths")]) == "a"
+}
+
+test "a start page doesn't stop the search from finding the right three of seven books" {
+  maths = at_least(100, "maths")
+  expect counted(indexed_items(seven_books(), 51_000_000, [maths]), maths) == 48
+  expect counted(indexed_items(seven_books(), 55_000_000, [maths]), maths) == 54
+}
+
+test "the search finds the lessons that share a second subject, where no others fit" {
+  // Each of 30 classes has two lessons, apart from one that has three.
+  items = List.filled_by(61, at => {
+    article("l{at + 10}", "T", ["maths", "class-{10 + if at == 60 { 17 } else { at / 2 }}"])
+  })
+
+  expect indexed(items, 750, [at_least(each(3, 4), "maths")]) == "l44 l45 l70"
 }

@@ -93,3 +93,18 @@ pub fn html(heading: Str, links: [Target], lists: IndexPages, title_of: fn(Str) 
 }
 
 fn line(path: Str, label: Str) -> Text { "<p><a href=\"{path}\">{pages.escaped(label)}</a></p>\n" }
+
+// Sizes, for choosing
+
+// The size of a start page that has no links.
+pub fn start_page_size(school_name: Str) -> Size { pages.head(school_name).size }
+
+// The room that a subject's page takes apart from its lines, with its link on the start page.
+pub fn subject_page_size(subject: Str) -> Size { list_size(subject_path(subject), subject) }
+
+fn list_size(path: Str, heading: Str) -> Size {
+  pages.head(heading).size + line(path, heading).size
+}
+
+// The room that an item takes on each list that has it.
+pub fn line_size(it: Item) -> Size { line(pages.path_of(it.id), it.draft.title).size }

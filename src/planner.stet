@@ -95,7 +95,7 @@ fn Planner.add_tree(edit self, minimum: Int, positions: [Int]) {
   var children = Map<(Int?, u16), Int>()
   for position in positions {
     var path = @all[position].lesson.filter(part => not @start.has(part)), parent: Int? = none
-    path.sort_by_int(part => -use_counts[part])
+    path.sort_by_int(part => -@precedence(part, use_counts[part], positions.size))
     for part in path {
       at = children.get_or_insert((parent, part), @nodes.size)
       if at == @nodes.size { @nodes.push(Node { minimum, parent, position: part }) }
@@ -105,6 +105,14 @@ fn Planner.add_tree(edit self, minimum: Int, positions: [Int]) {
 
     @nodes[parent else panic("a lesson includes its own candidate")].lessons.push(position)
   }
+}
+
+// Where a part comes in a path, highest first. A page for some other subject comes after the shared
+// items, so that it doesn't split a textbook's lessons among branches, each of which would
+// underpay.
+fn Planner.precedence(self, part: u16, use_count: Int, lesson_count: Int) -> Int {
+  is_shared_item = use_count > 1 and @all[part].item is not none
+  if is_shared_item or use_count == lesson_count { lesson_count + use_count } else { use_count }
 }
 
 // Plans for the selections that have all that's `included`, which grew from the start, and nothing

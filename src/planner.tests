@@ -14,8 +14,8 @@ fn planned(items: [Item], megabytes: Int, health: Int, maths: Int) -> (Text, Tex
   var planner = Planner(all, nothing, offers, 10_000)
   goal = Goal { targets: [health, maths], raised: 1, least: 0 }
   plan = planner.plan(goal, nothing, Set()) else panic("health fits")
-  ids = plan.lessons[1].map(at => "{all[at].item.id}")
-  (ids.sorted().join(" "), plan.underpaid.map(at => "{all[at].item.id}"))
+  ids = plan.lessons[1].map(at => all[at].id() else "page")
+  (ids.sorted().join(" "), plan.underpaid.map(at => all[at].id() else "page"))
 }
 
 fn shelf() -> List<Item> {

@@ -164,6 +164,7 @@ pub fn Selection.add_by_priority(edit self) {
 
   waste_limit = @wasted_steps + max_waste_by_priority
   for position in 0..@candidates.size {
+    if @candidates[position].item is none { continue }
     if @wasted_steps <= waste_limit or @surely_fits(position) { _ = @add(position) }
   }
 }
@@ -211,5 +212,5 @@ fn Selection.remove_at(edit self, at: Int) {
 }
 
 pub fn Selection.ids(self) -> Set<Text> {
-  Set.of(@chosen.map(position => copy @candidates[position].item.id))
+  Set.of(@chosen.filter_map(position => @candidates[position].id()))
 }

@@ -1,7 +1,7 @@
 // Why the ids of some whole lessons pass `Collection.new`'s check.
 part of choice
 
-import ../candidates { Candidates, anchors_to, are_from, are_linked, is_whole, link_bytes }
+import ../candidates { Candidates, anchors_to, are_from, are_linked, is_whole }
 import ../collection { is_usable, room_taken }
 import ../selection { total_of }
 import ../names { Slug }
@@ -15,9 +15,9 @@ proof fn whole_lessons_are_sound(
   ids: Set<Text>,
 ) {
   require are_from(all, library, school_id), are_linked(all), is_whole(all, parts)
-  require every part in parts { ids.has(all[part].item.id) }
+  require every part in parts { all[part].item is none or ids.has(id_at(all, part)) }
   require every id in ids {
-    any part in parts { all[part].item.id == id }
+    any part in parts { all[part].item?.id == id }
   }
 
   claim every id in ids { is_usable(library, ids, school_id, id) }
@@ -26,23 +26,26 @@ proof fn whole_lessons_are_sound(
   counted_once(
     ids.keys(),
     parts,
-    part => all.get(part)?.item.id else "",
+    part => id_at(all, part),
     id => room_taken(library, ids, id),
-    part => room_taken(library, ids, all.get(part)?.item.id else ""),
+    part => room_taken(library, ids, id_at(all, part)),
   )
 
   prove every part in parts {
-    room_taken(library, ids, all.get(part)?.item.id else "") <= linked_size(all, parts, part)
+    room_taken(library, ids, id_at(all, part)) <= linked_size(all, parts, part)
   } by {
-    anchors_are_paid(all, parts, ids, all[part].item.optional_links())
+    if all[part].item is some(it) { anchors_are_paid(all, parts, ids, it.optional_links()) }
   }
 
   links_are_paid_once(all, parts)
 }
 
+// A subject's page has an id that no item can have.
+spec fn id_at(all: Candidates, part: u16) -> Text { all.get(part)?.item?.id else "" }
+
 spec fn link_between(all: Candidates, from: u16, to: u16) -> Int {
   if all.get(from) is some(one) and all.get(to) is some(other) {
-    link_bytes(one.item, other.item)
+    one.bytes_linking(other)
   } else {
     0
   }
@@ -57,24 +60,20 @@ spec fn linked_size(all: Candidates, parts: [u16], part: u16) -> Int {
 proof fn anchors_are_paid(all: Candidates, parts: [u16], ids: Set<Text>, targets: [Slug]) {
   require every part in parts { part < all.size }
   require every id in ids {
-    any part in parts { all[part].item.id == id }
+    any part in parts { all[part].item?.id == id }
   }
 
   claim targets.sum(target => pages.anchor_size(target))
       - targets.sum(target => if ids.has(target) { 0 } else { pages.anchor_size(target) })
-    <= parts.sum(part => anchors_to(targets, all.get(part)?.item.id else ""))
+    <= parts.sum(part => anchors_to(targets, id_at(all, part)))
   decreases targets.size
 
   if targets.last() is some(last) {
     rest = targets[..targets.size - 1]
     anchors_are_paid(all, parts, ids, rest)
-    prove parts.sum(part => anchors_to(targets, all.get(part)?.item.id else ""))
-      == parts.sum(part => anchors_to(rest, all.get(part)?.item.id else ""))
-        + parts.sum(part => if (all.get(part)?.item.id else "") == last {
-          pages.anchor_size(last)
-        } else {
-          0
-        })
+    prove parts.sum(part => anchors_to(targets, id_at(all, part)))
+      == parts.sum(part => anchors_to(rest, id_at(all, part)))
+        + parts.sum(part => if id_at(all, part) == last { pages.anchor_size(last) } else { 0 })
   }
 }
 
