@@ -6,6 +6,7 @@ import ./collection
 import ./index
 import ./item { Library }
 import ./minimums
+import ./priority
 import ./school { Minimum }
 
 pub data Choice {
@@ -33,11 +34,11 @@ pub fn choose(
   claim if budget >= 0 { collection.is_sound(library, result.ids, school_id, budget) }
 
   room = if start_page is some(heading) { budget - index.start_page_size(heading) } else { budget }
-  all = candidates.for_school(library, school_id, wanted, has_start_page: start_page is not none)
+  has_start_page = start_page is not none
+  all = candidates.for_school(library, school_id, wanted, has_start_page)
   outcome = minimums.meet(all, wanted, room, step_limit)
 
-  var chosen = copy outcome.selection
-  chosen.add_by_priority()
+  chosen = priority.fill(all, outcome.selection, has_start_page)
 
   ids = chosen.ids()
   prove if budget >= 0 { collection.is_sound(library, ids, school_id, budget) } by {

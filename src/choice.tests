@@ -782,3 +782,191 @@ test "the search finds the lessons that share a second subject, where no others 
 
   expect indexed(items, 750, [at_least(each(3, 4), "maths")]) == "l44 l45 l70"
 }
+
+test "a lesson that takes its attachment off Other material has that room" {
+  items = [
+    article("fig", "Figure", priority: 90),
+    article("sums", "Sums", ["maths"], requires: ["fig"], priority: 50),
+  ]
+
+  expect indexed(items, 331) == ""
+  expect indexed(items, each(332, 444)) == "fig"
+  expect indexed(items, 445) == "fig sums"
+}
+
+test "items that only require each other both pay for their lines on Other material" {
+  pair = [article("x", "X", requires: ["y"]), article("y", "Y", requires: ["x"])]
+  expect indexed(pair, 528) == "" and indexed(pair, 529) == "x y"
+
+  items = pair[..] + [article("sums", "Sums", ["maths"], requires: ["x"])]
+  expect indexed(items, 609) == "x y" and indexed(items, 610) == "sums x y"
+}
+
+test "room that a lesson frees goes to a higher one that was skipped, before a lower one" {
+  items = [
+    article("fig", "&".repeat(40), priority: 90),
+    article("high", "T", ["maths"], priority: 70),
+    article("sums", "T", ["maths"], requires: ["fig"], priority: 50),
+    article("last", "T", ["maths"], priority: 10),
+  ]
+
+  budget = indexed_bytes(items[..3])
+  expect indexed_bytes(items[..1]) <= budget < indexed_bytes(items[..2])
+  expect indexed(items, budget) == "fig high sums"
+}
+
+// A model of a disk with a start page, from the ticket's words. It uses none of the code's sizes.
+
+fn text_bytes(text: Str) -> Int { text.size + 4 * text.count("&") }
+fn head_bytes(heading: Str) -> Int { 65 + 2 * text_bytes(heading) }
+fn line_bytes(path: Str, label: Str) -> Int { 23 + path.size + text_bytes(label) }
+
+fn list_bytes(path: Str, heading: Str, listed: [Item]) -> Int {
+  if listed.is_empty() { return 0 }
+  head_bytes(heading)
+    + line_bytes(path, heading)
+    + listed.sum(it => line_bytes("item-{it.id}.html", it.draft.title))
+}
+
+// These items, and all among `items` that they require, directly or not.
+fn with_required(take some_items: List<Item>, items: [Item]) -> List<Item> {
+  loop {
+    more =
+      items.filter(it => some_items.any(own => own.id == it.id or own.draft.requires.has(it.id)))
+    if more.size == some_items.size { return more }
+    some_items = more
+  }
+}
+
+fn indexed_bytes(items: [Item]) -> Int {
+  reached = with_required(items.filter(it => not it.draft.subjects.is_empty()), items)
+  others = items.filter(it => not reached.any(other => other.id == it.id))
+  carried = Set.of(items.flat_map(it => it.draft.subjects)).keys()
+  disk_bytes(items)
+    + head_bytes("Gulu")
+    + list_bytes("other.html", "Other material", others)
+    + carried.sum(subject => {
+      list_bytes(
+        "subject-{subject}.html",
+        subject,
+        items.filter(it => it.draft.subjects.has(subject)),
+      )
+    })
+}
+
+// Short articles, for which the index pages take much of the room. Half have no subject, and some
+// of those have a line that's larger than a whole lesson.
+fn random_listed(edit rng: random.Rng) -> List<Item> {
+  (tangle, spread) = (0.05 + 0.15 * rng.float(), 0.2 + 0.3 * rng.float())
+  List.filled_by(8, id => {
+    own = if rng.chance(0.4) {
+      []
+    } else {
+      (subjects + ["p5", "p6"]).filter(_ => rng.chance(spread))
+    }
+
+    Item("{id}", 1, Draft {
+      title: "T" + "&".repeat(
+        if own.is_empty() and rng.chance(0.6) { rng.below(150) } else { rng.below(3) }
+      ),
+      sharing: if rng.chance(0.03) { :nobody } else { :any_school },
+      body: random_links(edit rng, rng.below(2) * rng.below(5)),
+      subjects: own,
+      priority: random_priority(edit rng),
+      requires: List.filled_by<Slug>(8, other => "{other}").filter(_ => rng.chance(tangle)),
+    })
+  })
+}
+
+// Some subset's exact size, or a byte less.
+fn tight_budget(edit rng: random.Rng, subsets: [List<Item>]) -> Int {
+  max(indexed_bytes(subsets[rng.below(subsets.size)]) - rng.below(2), head_bytes("Gulu"))
+}
+
+test "with a start page, a search is only called complete if nothing serves the school better" {
+  var rng = random.new(each(0..30))
+  for _ in 0..50 {
+    items = if rng.chance(0.7) { random_listed(edit rng) } else { random_shelf(edit rng) }
+    wanted =
+      rng.sample(subjects, rng.between(1, 3)).map(subject => at_least(1 + rng.below(4), subject))
+    subsets = sound_subsets(items, room_for(99))
+    budget = tight_budget(edit rng, subsets)
+    rivals = subsets.filter(subset => indexed_bytes(subset) <= budget)
+
+    for step_limit in [0, 1_000, 10_000, minimums.max_steps] {
+      choice = choose_indexed(items, budget, wanted, step_limit)
+      ours = items.filter(it => choice.ids.has(it.id))
+      expect is_sound(ours, budget) and indexed_bytes(ours) <= budget
+      expect choice.ids == choose_indexed(items.reversed(), budget, wanted, step_limit).ids
+      if choice.is_search_complete {
+        expect merit(ours, wanted) == rivals.map(rival => merit(rival, wanted)).max()
+      } else {
+        expect step_limit < minimums.max_steps
+      }
+    }
+  }
+}
+
+// Adds the highest lesson with which the whole edition fits, until there's none.
+fn filled(take taken: List<Item>, items: [Item], budget: Int) -> List<Item> {
+  loop {
+    offers = by_rank(items).map(it => with_required(taken + [it], items))
+    taken = offers.first_where(offer => {
+      offer.size > taken.size and is_sound(offer, budget) and indexed_bytes(offer) <= budget
+    }) else return taken
+  }
+}
+
+test "with a start page, the minimums take only what they need, and priority has the rest" {
+  var rng = random.new(each(0..40))
+  for _ in 0..100 {
+    items = random_listed(edit rng)
+    wanted = rng.sample(subjects, rng.below(3)).map(subject => at_least(1 + rng.below(2), subject))
+    budget = tight_budget(edit rng, sound_subsets(items, room_for(99)))
+
+    all = candidates.for_school(library_of(items), "gulu", wanted, has_start_page: true)
+    ids = minimums.meet(all, wanted, budget - head_bytes("Gulu"), minimums.max_steps).selection
+      .ids()
+    needed = items.filter(it => ids.has(it.id))
+    for part in sound_subsets(needed, budget) {
+      expect part.size == needed.size or merit(part, wanted) < merit(needed, wanted)
+    }
+
+    expect marks(indexed_items(items, budget, wanted), items)
+      == marks(filled(needed, items, budget), items)
+  }
+}
+
+test "with a start page, priority breaks a tie between lessons that are just alike" {
+  var rng = random.new(each(0..20))
+  for _ in 0..250 {
+    var items = if rng.chance(0.5) { random_listed(edit rng) } else { random_shelf(edit rng) }
+    draft = copy items[items.size - 1].draft
+    for id in ["x", "y"] {
+      items.push(Item(id, 1, Draft { ..draft, priority: random_priority(edit rng) }))
+    }
+
+    wanted = subjects.map(subject => at_least(1 + rng.below(6), subject))
+    ours = indexed_items(items, rng.between(head_bytes("Gulu"), indexed_bytes(items)), wanted)
+    expect marks(ours, by_rank(items.last_items(2))) != [false, true]
+  }
+}
+
+test "an ordinary library's search is complete with a start page too, when a byte decides it" {
+  var rng = random.new(each(0..25))
+  for _ in 0..4 {
+    books = List.filled_by(8, n => sample("book-{n}", rng.between(8, 20)))
+    items = books + random_lessons(edit rng, books).map(it => {
+      classes: List<Slug> = if rng.chance(0.5) { ["p{rng.between(1, 7)}"] } else { [] }
+      Item(it.id, 1, Draft { ..it.draft, subjects: it.draft.subjects + classes })
+    })
+
+    wanted =
+      rng.sample(subjects, rng.between(1, 3)).map(subject => at_least(rng.between(1, 50), subject))
+    needed = taken_for_minimums(items, rng.between(10_000_000, 120_000_000), wanted)
+    plain = items.filter(it => needed.has(it.id))
+    exact = indexed_bytes(plain)
+    expect merit(indexed_items(items, exact, wanted), wanted) == merit(plain, wanted)
+    expect indexed_bytes(indexed_items(items, exact - 1, wanted)) < exact
+  }
+}

@@ -102,6 +102,9 @@ pub fn start_page_size(school_name: Str) -> Size { pages.head(school_name).size 
 // The room that a subject's page takes apart from its lines, with its link on the start page.
 pub fn subject_page_size(subject: Str) -> Size { list_size(subject_path(subject), subject) }
 
+// The same for Other material.
+pub const other_page_size = list_size(other_path, other_heading)
+
 fn list_size(path: Str, heading: Str) -> Size {
   pages.head(heading).size + line(path, heading).size
 }

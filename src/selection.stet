@@ -22,9 +22,8 @@ pub type Selection {
   pub readonly wasted_steps: Int = 0,
 }
 
-// The search makes hundreds of passes toward the minimums, but there's only one by priority.
+// The search makes hundreds of passes toward the minimums, so each may waste only a little.
 const max_waste_toward_minimum = 1_000_000
-const max_waste_by_priority = 500_000_000
 
 // A step is the work of counting one link.
 const steps_per_part = 10
@@ -154,28 +153,35 @@ pub fn Selection.add_toward(edit self, minimum: Int, target: Int, positions: [In
   }
 }
 
-// Adds each candidate that fits, in order. One pass is enough, since a lesson that doesn't fit now
-// never will.
-pub fn Selection.add_by_priority(edit self) {
+// A lesson that's `too_large` wouldn't fit even with nothing reserved, and so never will. Any other
+// that isn't added `lacks` some bytes, and may lack more once its own links are counted.
+pub type Attempt = added | lacks(Int) | too_large
+
+// Adds the candidate's whole lesson, if that leaves `reserved` bytes of the budget. In a hurry, it
+// has to fit even if all of its links work, so that no work is undone.
+pub fn Selection.add_leaving(edit self, reserved: Int, position: Int, is_hurried: Bool) -> Attempt {
   claim identical(@candidates, old @candidates) and @budget == old @budget
   claim if are_lessons(@candidates) and (old self).fits(@candidates, @budget) {
     @fits(@candidates, @budget)
   }
 
-  waste_limit = @wasted_steps + max_waste_by_priority
-  for position in 0..@candidates.size {
-    if @candidates[position].item is none { continue }
-    if @wasted_steps <= waste_limit or @surely_fits(position) { _ = @add(position) }
-  }
+  least = @least_cost(position) else return :too_large
+  cost = if is_hurried { @most_cost(position) } else { least }
+  if @bytes + cost + reserved > @budget { return :lacks(@bytes + cost + reserved - @budget) }
+
+  size_before = @chosen.size
+  if not @add(position) { return :too_large }
+  lacking = @bytes + reserved - @budget
+  if lacking <= 0 { return :added }
+  @truncate(size_before)
+  :lacks(lacking)
 }
 
-// Whether there's room for the lesson even if all of its links work.
-fn Selection.surely_fits(self, position: Int) -> Bool {
-  extra = @candidates[position].lesson.sum(part => {
+// The bytes that adding this candidate's lesson would take if all of its links worked.
+fn Selection.most_cost(self, position: Int) -> Int {
+  @candidates[position].lesson.sum(part => {
     if @is_chosen[part] { 0 } else { @prices[part] + @candidates[part].optional_bytes }
   })
-
-  extra <= @budget - @bytes
 }
 
 // Goes back to when `chosen` had this size.
