@@ -5,7 +5,8 @@ import json { Json }
 import server/store
 import ./index { IndexPages }
 import ./item { ByteCount, Item, Library }
-import ./school { Minimum, School }
+import ./pages
+import ./school { Minimum }
 
 // `page_bytes` is the size of the item's page as it's rewritten for this collection.
 pub data Entry { id: Text, revision: Int, page_bytes: ByteCount, file_bytes: ByteCount }
@@ -95,7 +96,12 @@ pub fn Collection.new(
 
 // The same collection, with a start page and the lists that it leads to. `library` has to be the
 // one that it was chosen from.
-pub fn Collection.with_index(self, library: Library, school: School) -> Collection {
+pub fn Collection.with_index(
+  self,
+  library: Library,
+  school_name: Str,
+  minimums: [Minimum],
+) -> Collection {
   require @index_pages.is_empty()
   claim if succeeds {
     result.budget == @budget
@@ -104,10 +110,15 @@ pub fn Collection.with_index(self, library: Library, school: School) -> Collecti
       and result.shortfalls == @shortfalls
   }
 
-  index_pages = index.lay_out(@ids.keys().map(id => copy library[id].saved), school)
+  index_pages = index.lay_out(@ids.keys().map(id => copy library[id].saved), school_name, minimums)
   bytes = @bytes + index_pages.values().sum(page => page.bytes)
   if bytes > @budget { fail Unsound.over_budget }
   Collection { ..self, bytes, index_pages }
+}
+
+// Whether a disk that's loaded with this collection has a page at this path.
+pub spec fn Collection.has_page(self, path: Str) -> Bool {
+  if pages.id_in(path) is some(id) { @ids.has(id) } else { @index_pages.has(path) }
 }
 
 pub fn Collection.entry(self, id: Str) -> Entry? {

@@ -24,14 +24,14 @@ test "a choice that breaks a rule is refused" {
 }
 
 test "index pages count toward the budget, to the byte" {
-  (ids, school): (List<Text>, School) = (["a", "b", "atlas"], School { name: "Gulu" })
+  ids: List<Text> = ["a", "b", "atlas"]
   plain = collect(ids, room_for(12))
-  indexed = plain.with_index(library(), school)
+  indexed = plain.with_index(library(), "Gulu", [])
   expect indexed.index_pages.values().map(page => page.bytes) == [161, 106, 145]
   expect indexed.bytes == plain.bytes + 412 and indexed.entries == plain.entries
 
-  expect collect(ids, indexed.bytes).with_index(library(), school).bytes == indexed.bytes
-  expect collect(ids, indexed.bytes - 1).with_index(library(), school) fails :over_budget
+  expect collect(ids, indexed.bytes).with_index(library(), "Gulu", []).bytes == indexed.bytes
+  expect collect(ids, indexed.bytes - 1).with_index(library(), "Gulu", []) fails :over_budget
 }
 
 test "a page is counted at its rewritten size" {

@@ -5,6 +5,7 @@ import json { Json }
 import ./access { Role, may_fetch }
 import ./collection { Collection, Entry }
 import ./edition { Assembly }
+import ./index { IndexPage }
 import ./pages
 import ./state { State }
 
@@ -12,7 +13,7 @@ import ./state { State }
 data PageView { path: Text, bytes: Int }
 data FileView { path: Text, bytes: Int, source: Text }
 data EntryView { id: Text, title: Text, subjects: List<Text>, page: PageView, file: FileView? }
-pub data Contents is Json { total_bytes: Int, items: List<EntryView> }
+pub data Contents is Json { total_bytes: Int, items: List<EntryView>, index_pages: List<PageView> }
 
 pub fn contents(state: State, role: Role, id: Str) -> Contents {
   claim succeeds == may_fetch(state.editions.row(id), role)
@@ -22,7 +23,9 @@ pub fn contents(state: State, role: Role, id: Str) -> Contents {
   claim if succeeds {
     state.collection_of(id) is some(collection)
       and is_permutation(result.items.map(it => it.id), collection.ids.keys())
-      and result.items.sum(it => it.page.bytes + (it.file?.bytes else 0)) == result.total_bytes
+      and result.items.sum(it => it.page.bytes + (it.file?.bytes else 0))
+          + result.index_pages.sum(it => it.bytes)
+        == result.total_bytes
       and result.total_bytes <= collection.budget
   }
 
@@ -38,20 +41,35 @@ pub fn contents(state: State, role: Role, id: Str) -> Contents {
     }
   }
 
+  // It lists each index page, in order and with its size.
+  claim if succeeds {
+    state.collection_of(id) is some(collection)
+      and result.index_pages.map(it => it.path) == collection.index_pages.keys()
+      and every listed in result.index_pages {
+        collection.index_pages.get(listed.path)?.bytes == listed.bytes
+      }
+  }
+
   assembly = assembly_for(state, role, id)
   items = assembly.collection.entries.map(entry => view_of(state, entry))
 
   // They start in the collection's order, so sorting them gives a permutation of its ids.
   prove items.map(it => it.id) == assembly.collection.ids.keys()
-  Contents { total_bytes: assembly.collection.bytes, items: items.sorted_by(it => it.id[..]) }
+  Contents {
+    total_bytes: assembly.collection.bytes,
+    items: items.sorted_by(it => it.id[..]),
+    index_pages: assembly.collection.index_pages.map((path, it) => PageView {
+      path,
+      bytes: it.bytes,
+    }),
+  }
 }
 
 pub fn page(state: State, role: Role, id: Str, path: Str) -> Text {
   claim succeeds
     == (may_fetch(state.editions.row(id), role)
       and state.collection_of(id) is some(collection)
-      and pages.id_in(path) is some(item_id)
-      and collection.ids.has(item_id))
+      and collection.has_page(path))
   claim if is_backed(state, id) { mismatch never called }
 
   // It's the revision that was chosen, with working links to just the edition's items.
@@ -64,10 +82,27 @@ pub fn page(state: State, role: Role, id: Str, path: Str) -> Text {
     }
   }
 
+  claim if succeeds and pages.id_in(path) is none {
+    state.collection_of(id)?.index_pages.get(path)?.bytes == result.size
+  }
+
   assembly = assembly_for(state, role, id)
-  entry = error.found(assembly.collection.entry(error.found(pages.id_in(path))))
+  item_id = pages.id_in(path) else return index_page(state, assembly.collection, path)
+  entry = error.found(assembly.collection.entry(item_id))
   html = state.revision(entry.revision).page.rewritten(assembly.collection.ids)
   if html.size != entry.page_bytes { mismatch() }
+  html
+}
+
+// Its titles come from the revisions that the edition names, so later edits don't reach it.
+fn index_page(state: State, collection: Collection, path: Str) -> Text {
+  IndexPage { heading, links, bytes } = error.found(collection.index_pages.get(path))
+  html = index.html(heading, links, collection.index_pages, item_id => {
+    entry = collection.entry(item_id) else panic("an index page links only to what's included")
+    state.revision(entry.revision).draft.title
+  })
+
+  if html.size != bytes { panic("an index page has the size that was counted") }
   html
 }
 

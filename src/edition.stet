@@ -48,13 +48,16 @@ pub data Assembly {
   minimums: List<Minimum>? = none,
 }
 
+// If the edition has a start page, `start_page` is the school's name, and the budget has to hold
+// it.
 pub fn assemble(
   library: Library,
   school_id: Str,
   minimums: [Minimum],
   budget: ByteCount,
+  start_page: Str? = none,
 ) -> Assembly {
-  // The check never refuses what the chooser found.
+  // The check never refuses the items that the chooser found.
   claim Collection.new never failed
 
   claim result.collection.budget == budget
@@ -66,13 +69,16 @@ pub fn assemble(
   }
 
   // It stores what the chooser found, so it never calls a search complete that gave up.
-  spec found = choice.choose(library, school_id, minimums, budget)
+  spec found = choice.choose(library, school_id, minimums, budget, start_page: start_page)
   claim identical(result.collection.ids, found.ids)
   claim result.is_search_complete == found.is_search_complete
   claim result.unavailable == found.unavailable
 
-  chosen = choice.choose(library, school_id, minimums, budget)
-  collection = Collection(library, chosen.ids, school_id, minimums, budget) catch reason {
+  chosen = choice.choose(library, school_id, minimums, budget, start_page: start_page)
+  collection = {
+    items = Collection(library, chosen.ids, school_id, minimums, budget)
+    if start_page is some(name) { items.with_index(library, name, minimums) } else { items }
+  } catch reason {
     panic("the chosen collection is {reason}")
   }
 

@@ -7,6 +7,7 @@ import server/verbs { Verbs }
 import ./access { Coordinator, Role }
 import ./collection { Shortfall }
 import ./edition { RecallReason, Status }
+import ./index
 import ./item { ByteCount }
 import ./listing { Listing }
 import ./names { Slug }
@@ -39,6 +40,7 @@ data Summary is Json {
   item_count: Int,
   unmet_minimums: List<Shortfall>,
   is_search_complete: Bool,
+  has_start_page: Bool,
 }
 
 fn summary_of(state: State, id: Str) -> Summary {
@@ -57,6 +59,7 @@ fn summary_of(state: State, id: Str) -> Summary {
     item_count: assembly.collection.entries.size,
     unmet_minimums: assembly.collection.shortfalls,
     is_search_complete: assembly.is_search_complete,
+    has_start_page: not assembly.collection.index_pages.is_empty(),
   }
 }
 
@@ -94,7 +97,7 @@ fn list_unavailable(_: Coordinator, request: Request, id: Str) -> Unavailable {
   })
 }
 
-data Order is Json { school: Slug, budget_bytes: ByteCount }
+data Order is Json { school: Slug, budget_bytes: ByteCount, start_page: Bool = false }
 
 fn assemble(coordinator: Coordinator, request: Request, order: Order) -> Response {
   // This can take too long for a change, which every other writer would have to wait for.
@@ -104,7 +107,15 @@ fn assemble(coordinator: Coordinator, request: Request, order: Order) -> Respons
       "school",
     )
 
-    Frozen.of(state.assemble(order.school, school.minimums, order.budget_bytes))
+    if order.start_page and order.budget_bytes < index.start_page_size(school.name) {
+      fail error.with_field(
+        error.bad_request("can't hold even an empty start page", code: "budget_too_small"),
+        "budget_bytes",
+      )
+    }
+
+    start_page: Str? = if order.start_page { school.name } else { none }
+    Frozen.of(state.assemble(order.school, school.minimums, order.budget_bytes, start_page))
   })
 
   database.write(request, coordinator.caller, (state, tx) => {

@@ -5,7 +5,7 @@
 
 import ./item { Item }
 import ./pages
-import ./school { School }
+import ./school { Minimum }
 import ./titles
 
 pub const start_path = "index.html"
@@ -25,7 +25,7 @@ pub type IndexPages = Map<Text, IndexPage>
 type ItemsById = Map<Text, Frozen<Item>>
 
 // `items` has to hold all that they require.
-pub fn lay_out(items: [Frozen<Item>], school: School) -> IndexPages {
+pub fn lay_out(items: [Frozen<Item>], school_name: Str, minimums: [Minimum]) -> IndexPages {
   by_title = items.sorted_by(it => (titles.sort_key(it.draft.title), it.id[..]))
   var by_subject = Map<Text, List<Target>>()
   for it in by_title {
@@ -34,7 +34,7 @@ pub fn lay_out(items: [Frozen<Item>], school: School) -> IndexPages {
 
   by_id = Map.of(items, it => ("{it.id}", copy it))
   var lists = IndexPages()
-  for subject in in_school_order(by_subject.keys(), school) {
+  for subject in in_school_order(by_subject.keys(), minimums) {
     lists[subject_path(subject)] = measured(subject, by_subject[subject], lists, by_id)
   }
 
@@ -45,7 +45,7 @@ pub fn lay_out(items: [Frozen<Item>], school: School) -> IndexPages {
   }
 
   var all = IndexPages()
-  all[start_path] = measured(school.name, lists.map((path, _) => Target.list(path)), lists, by_id)
+  all[start_path] = measured(school_name, lists.map((path, _) => Target.list(path)), lists, by_id)
   for path, page in lists { all[path] = page }
 
   all
@@ -57,9 +57,9 @@ fn measured(heading: Str, links: [Target], lists: IndexPages, items: ItemsById) 
 }
 
 // Those that the school's minimums name come first.
-fn in_school_order(subjects: [Text], school: School) -> List<Text> {
+fn in_school_order(subjects: [Text], minimums: [Minimum]) -> List<Text> {
   subjects.sorted_by(subject => {
-    (school.minimums.find_where(it => it.subject == subject) else school.minimums.size, subject[..])
+    (minimums.find_where(it => it.subject == subject) else minimums.size, subject[..])
   })
 }
 

@@ -1,11 +1,10 @@
 import ./names { Slug }
 import ./samples { article }
-import ./school { Minimum }
 
 // The HTML of each index page, by its path.
 fn written(items: [Item], minimums: List<Slug> = [], name: Str = "Gulu") -> Map<Text, Text> {
-  school = School { name, minimums: minimums.map(subject => Minimum { subject, items: 1 }) }
-  all = lay_out(items.map(it => Frozen.of(it)), school)
+  wanted = minimums.map(subject => Minimum { subject, items: 1 })
+  all = lay_out(items.map(it => Frozen.of(it)), name, wanted)
   title_by_id = Map.of(items, it => ("{it.id}", "{it.draft.title}"))
   Map.of_pairs(all.map((path, page) => {
     text = html(page.heading, page.links, all, id => title_by_id[id])

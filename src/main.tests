@@ -225,6 +225,11 @@ fn stock(coordinator: TestClient) {
   expect coordinator.put("/items/poem", poem).status() == 201
 }
 
+fn assemble_indexed(coordinator: TestClient, budget: Int = 100_000, school: Str = "gulu") -> Reply {
+  order = json.object().put("school", school).put("budget_bytes", budget).put("start_page", true)
+  coordinator.post("/editions", order.finish())
+}
+
 fn assemble(coordinator: TestClient, budget: Int, school: Str = "gulu") -> Reply {
   coordinator.post(
     "/editions",
@@ -736,6 +741,176 @@ test "a school's first minimum stops a draft, even after a restart" with scenari
 
     expect share(admin, "chart", `"nobody"`).status() == 200
     expect is_refused(admin.post("{path}/release", ""), "recalled")
+  })
+}
+
+// Start pages
+
+fn titled(title: Str, subjects: List<Text> = [], requires: List<Text> = []) -> Text {
+  json.object()
+    .put("title", title)
+    .put("sharing", "any_school")
+    .put("subjects", subjects)
+    .put("requires", requires)
+    .finish()
+}
+
+// Gulu wants art and then maths, and its library has maths, science, health and a map.
+fn with_four_items(scene: fn(TestClient)) {
+  with_server(() => {
+    admin = log_in("root")
+    set_minimums(admin, [("art", 1), ("maths", 1)])
+    for (id, draft) in [
+      ("fractions", titled("Fractions", ["maths"], requires: ["chart"])),
+      ("chart", resource(5_000).replace("Resource", "Chart")),
+      ("soap", titled("Soap & water", ["science", "health"])),
+      ("map", titled("Map")),
+    ] {
+      expect admin.put("/items/{id}", draft).status() == 201
+    }
+
+    scene(admin)
+  })
+}
+
+// Each page is its heading, and then its links' paths and labels.
+fn index_html(heading: Str, links: [(Str, Str)]) -> Text {
+  "<!doctype html>\n<meta charset='utf-8'>\n<title>{heading}</title>\n<h1>{heading}</h1>\n"
+    + links.map(((path, label)) => "<p><a href=\"{path}\">{label}</a></p>\n").join("")
+}
+
+fn five_pages() -> List<(Text, Text)> {
+  [
+    (
+      "index.html",
+      index_html("Gulu", [
+        ("subject-maths.html", "maths"),
+        ("subject-health.html", "health"),
+        ("subject-science.html", "science"),
+        ("other.html", "Other material"),
+      ]),
+    ),
+    ("subject-maths.html", index_html("maths", [("item-fractions.html", "Fractions")])),
+    ("subject-health.html", index_html("health", [("item-soap.html", "Soap &amp; water")])),
+    ("subject-science.html", index_html("science", [("item-soap.html", "Soap &amp; water")])),
+    ("other.html", index_html("Other material", [("item-map.html", "Map")])),
+  ]
+}
+
+// Each index page that the edition lists, as it's sent.
+fn index_pages(client: TestClient, edition: Str) -> List<(Text, Text)> {
+  contents = client.get("{edition}/contents")
+  List.filled_by(contents.int_at("index_pages.size"), at => {
+    path = contents.text_at("index_pages.{at}.path")
+    reply = client.get("{edition}/pages/{path}")
+    expect reply.status() == 200 and reply.body.size == contents.int_at("index_pages.{at}.bytes")
+    (path, reply.body)
+  })
+}
+
+test "an edition with a start page has a list for each of its subjects, and counts them"
+    with scenarios {
+  with_four_items(admin => {
+    summary = assemble_indexed(admin)
+    expect summary.int_at("item_count") == 4 and summary.int_at("total_bytes") == 6_230
+    expect summary.json_at("unmet_minimums") == `[{"subject":"art","minimum":1,"included":0}]`
+    expect summary.json_at("has_start_page") == "true"
+      and summary.json_at("is_search_complete") == "true"
+    expect admin.get("/editions").json_at("results.0.has_start_page") == "true"
+
+    path = "/editions/{summary.text_at("id")}"
+    expect index_pages(admin, path) == five_pages()
+    expect five_pages().map(((_, html)) => html.size) == [264, 126, 130, 132, 132]
+    expect admin.get("{path}/contents").int_at("total_bytes") == 6_230
+    expect admin.get("{path}/pages/subject-art.html").status() == 404
+  })
+}
+
+test "an edition has no index pages unless they're asked for" with scenarios {
+  with_four_items(admin => {
+    order = `{"school":"gulu","budget_bytes":100000,"start_page":false}`
+    for summary in [assemble(admin, 100_000), admin.post("/editions", order)] {
+      expect summary.int_at("total_bytes") == 5_446 and summary.json_at("has_start_page") == "false"
+      path = "/editions/{summary.text_at("id")}"
+      expect admin.get("{path}/contents").json_at("index_pages") == "[]"
+      expect admin.get("{path}/pages/index.html").status() == 404
+    }
+  })
+}
+
+test "a budget that can't hold an empty start page is refused" with scenarios {
+  with_server(() => {
+    admin = log_in("root")
+    set_minimums(admin, [("maths", 1)])
+    expect admin.put("/items/sums", titled("Sums", ["maths"])).status() == 201
+    refusal = assemble_indexed(admin, 72)
+    expect refusal.status() == 400 and refusal.text_at("error") == "budget_too_small"
+    expect assemble_indexed(admin, 72, "lira").text_at("error") == "unknown_school"
+    expect admin.get("/editions").int_at("results.size") == 0
+
+    for budget in [73, 307] {
+      empty = assemble_indexed(admin, budget)
+      expect empty.int_at("item_count") == 0 and empty.int_at("total_bytes") == 73
+      expect empty.int_at("unmet_minimums.size") == 1 and empty.json_at("has_start_page") == "true"
+      expect index_pages(admin, "/editions/{empty.text_at("id")}")
+        == [("index.html", index_html("Gulu", []))]
+    }
+
+    full = assemble_indexed(admin, 308)
+    expect full.int_at("item_count") == 1 and full.int_at("total_bytes") == 308
+    expect admin.get("/editions/{full.text_at("id")}/contents").json_at("index_pages")
+      == `[{"path":"index.html","bytes":119},{"path":"subject-maths.html","bytes":116}]`
+
+    // The name is counted as it's escaped.
+    set_minimums(admin, [], name: "A & B")
+    expect assemble_indexed(admin, 82).status() == 400
+    expect assemble_indexed(admin, 83).int_at("total_bytes") == 83
+  })
+}
+
+test "index pages name nothing that's left out, never change, and are refused as other pages are"
+    with scenarios {
+  with_four_items(admin => {
+    technician = hire(admin, "tendo", "technician")
+    exam = titled("Exam", ["exams"]).replace("any_school", "nobody")
+    expect admin.put("/items/exam", exam).status() == 201
+    path = "/editions/{assemble_indexed(admin).text_at("id")}"
+    expect index_pages(admin, path) == five_pages()
+    expect technician.get("{path}/pages/index.html").status() == 404
+
+    set_minimums(admin, [("art", 1), ("maths", 1)], name: "Gulu Primary")
+    expect admin.post("{path}/release", "").status() == 200
+    expect replace_item(admin, "soap", titled("Washing", ["art"])).status() == 200
+    set_minimums(admin, [], name: "Gulu Primary")
+    kill()
+    start([])
+    expect index_pages(technician, path) == five_pages()
+    for subject in ["exams", "art"] {
+      expect technician.get("{path}/pages/subject-{subject}.html").status() == 404
+    }
+
+    expect share(admin, "map", `"nobody"`, recall: true).status() == 200
+    for (page, _) in five_pages() { expect technician.get("{path}/pages/{page}").status() == 410 }
+  })
+}
+
+test "an assembly that races a new title lists the title that the item's own page has"
+    with scenarios {
+  with_four_items(admin => {
+    route = "/items/map?{edit_query(admin, "map")}"
+    (summary, _) = simulate(
+      only: [],
+      () => tasks.all(() => assemble_indexed(admin), () => admin.put(route, titled("Atlas"))),
+    )
+
+    if summary.status() != 201 {
+      expect is_refused(summary, "library_changed")
+      return
+    }
+
+    path = "/editions/{summary.text_at("id")}"
+    title = if admin.get("{path}/pages/item-map.html").contains("Atlas") { "Atlas" } else { "Map" }
+    expect index_pages(admin, path)[4].1 == index_html("Other material", [("item-map.html", title)])
   })
 }
 

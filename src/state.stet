@@ -247,7 +247,13 @@ fn State.recall_editions(edit self, terms: Terms, may_recall: Bool, limit: Size?
 // Editions
 
 // Chooses a collection from the library as it is now.
-pub fn State.assemble(self, school_id: Str, minimums: [Minimum], budget: ByteCount) -> Assembly {
+pub fn State.assemble(
+  self,
+  school_id: Str,
+  minimums: [Minimum],
+  budget: ByteCount,
+  start_page: Str?,
+) -> Assembly {
   claim result.collection.budget == budget
   claim result.minimums is some(kept) and kept == minimums
   claim if @is_valid() { @backs(result.collection) }
@@ -255,7 +261,7 @@ pub fn State.assemble(self, school_id: Str, minimums: [Minimum], budget: ByteCou
     every entry in result.collection.entries { @is_shared_with(entry.id, school_id) }
   }
 
-  edition.assemble(@library(), school_id, minimums, budget)
+  edition.assemble(@library(), school_id, minimums, budget, start_page)
 }
 
 // Whether each of the collection's entries describes the stored revision that it names.
