@@ -773,11 +773,13 @@ fn with_four_items(scene: fn(TestClient)) {
   })
 }
 
-// Each page is its heading, and then its links' paths and labels.
+// Each link is a path and a label.
 fn index_html(heading: Str, links: [(Str, Str)]) -> Text {
   "<!doctype html>\n<meta charset='utf-8'>\n<title>{heading}</title>\n<h1>{heading}</h1>\n"
-    + links.map(((path, label)) => "<p><a href=\"{path}\">{label}</a></p>\n").join("")
+    + links.map(((path, label)) => link_html(path, label)).join("")
 }
+
+fn link_html(path: Str, label: Str) -> Text { "<p><a href=\"{path}\">{label}</a></p>\n" }
 
 fn five_pages() -> List<(Text, Text)> {
   [
@@ -938,7 +940,7 @@ type Action =
   | share(Name, Shared, recall: Bool)
   | remove(Name)
   | want_maths(Place, Few)
-  | assemble(Place, disk: Few)
+  | assemble(Place, disk: Few, has_start_page: Bool)
   | release(Few)
   | discard(Few)
   | crash
@@ -1021,6 +1023,31 @@ fn unmet(wanted: Int, items: Map<Name, ModelItem>) -> Text {
   if included < wanted { "[{shortfall.finish()}]" } else { "[]" }
 }
 
+// The index pages of an edition of these items, each of whose titles ends in its own number.
+fn index_of(items: Map<Name, ModelItem>) -> List<(Text, Text)> {
+  var reached = items.keys().filter(name => items[name].saved.is_maths)
+  for _ in 0..2 {
+    reached += reached.filter_map(name => items[name].saved.requires)
+  }
+
+  in_order = items.keys().sorted_by(name => (items[name].title.size, items[name].title[..]))
+  lists: List<(Str, Str, List<Name>)> = [
+    ("subject-maths.html", "maths", in_order.filter(name => items[name].saved.is_maths)),
+    ("other.html", "Other material", in_order.filter(name => not reached.has(name))),
+  ]
+
+  var start_page = index_html("Gulu Primary", []), others = List<(Text, Text)>()
+  for (path, heading, names) in lists {
+    if names.is_empty() { continue }
+    start_page.add(link_html(path, heading))
+    lines = names.map(name => link_html("item-{name.name}.html", items[name].title))
+    others.push((path, index_html(heading, []) + lines.join("")))
+  }
+
+  others.insert(0, ("index.html", start_page))
+  others
+}
+
 // Checks a new edition against the model's library, using only what's fetched.
 fn Model.inspect(
   self,
@@ -1028,6 +1055,7 @@ fn Model.inspect(
   summary: Reply,
   school: Place,
   budget: Int,
+  has_start_page: Bool,
 ) -> ModelEdition {
   path = "/editions/{summary.text_at("id")}"
   contents = admin.get("{path}/contents")
@@ -1056,10 +1084,16 @@ fn Model.inspect(
     sent.push((page_path, html))
   }
 
+  items = Map.of(names, name => (name, @items[name]))
+  expect summary.json_at("has_start_page") == "{has_start_page}"
+  expect index_pages(admin, path) == if has_start_page { index_of(items) } else { [] }
+  for (page, html) in index_pages(admin, path) {
+    total += html.size
+    sent.push(("{path}/pages/{page}", html))
+  }
+
   expect summary.int_at("total_bytes") == total and total <= budget
   expect summary.int_at("budget_bytes") == budget and summary.int_at("item_count") == names.size
-
-  items = Map.of(names, name => (name, @items[name]))
   expect summary.json_at("unmet_minimums") == unmet(@maths[school], items)
 
   unavailable = Name.all.filter(name => @items.has(name) and not @is_available(name, school))
@@ -1116,9 +1150,16 @@ fn Model.perform(edit self, admin: TestClient, action: Action) {
       expect admin.put("/schools/{school.name}", gulu.replace(":1", ":{count + 1}")).status() < 300
       @maths[school] = count + 1
     }
-    :assemble(school, disk) => {
-      summary = assemble(admin, 2_000 * disk, school.name)
-      assembled = @inspect(admin, summary, school, 2_000 * disk)
+    :assemble(school, 0, true) =>
+      expect assemble_indexed(admin, 0, school.name).text_at("error") == "budget_too_small"
+    :assemble(school, disk, has_start_page) => {
+      summary = if has_start_page {
+        assemble_indexed(admin, 2_000 * disk, school.name)
+      } else {
+        assemble(admin, 2_000 * disk, school.name)
+      }
+
+      assembled = @inspect(admin, summary, school, 2_000 * disk, has_start_page)
       @editions.insert(0, assembled)
     }
     :release(at) => if edit @editions.get(at) is some(it) {
@@ -1192,9 +1233,9 @@ fn opening_actions() -> List<Action> {
       Edit { ..first, name: :c, shared: :only(:lira), requires: none, link: :a },
       recall: false,
     ),
-    :assemble(:gulu, 3),
+    :assemble(:gulu, 3, has_start_page: true),
     :release(0),
-    :assemble(:lira, 3),
+    :assemble(:lira, 3, has_start_page: false),
   ]
 }
 
@@ -1236,7 +1277,7 @@ fn set_up_staff(name: Str) -> Customer {
 
   path = released(coordinator, 20_000, name)
   expect technician.get("{path}/pages/item-{name}-chart.html").status() == 200
-  expect assemble(coordinator, 20_000, name).status() == 201
+  expect assemble_indexed(coordinator, 20_000, name).status() == 201
 
   Customer {
     people: [admin, coordinator, curator, technician],
