@@ -1,5 +1,6 @@
 #!/usr/bin/env python3
 """Runs the built server on a full library, and checks a whole edition as a technician fetches it."""
+import html
 import http.client
 import json
 import math
@@ -56,28 +57,84 @@ def in_parallel(function, inputs):
         return list(pool.map(function, inputs))
 
 
-def assemble(budget):
+def assemble(budget, start_page=False):
     began = time.monotonic()
-    edition = call("POST", "/editions", {"school": "gulu", "budget_bytes": budget}, 201)
-    print(f"{budget:,} bytes: {edition['item_count']} items, {len(edition['unmet_minimums'])} unmet,",
+    edition = call("POST", "/editions", {"school": "gulu", "budget_bytes": budget, "start_page": start_page}, 201)
+    print(f"{budget:,} bytes{' with a start page' * start_page}: {edition['item_count']} items, {len(edition['unmet_minimums'])} unmet,",
           f"complete: {edition['is_search_complete']}, {time.monotonic() - began:.1f} s")
     return edition
+
+
+def title_key(title):
+    return [(ord("0"), int(digits)) if digits else (ord(other.lower() if other.isascii() else other), 0)
+            for digits, other in re.findall(r"([0-9]+)|(.)", title, re.S)]
+
+
+def index_page(heading, links):
+    def escaped(text):
+        return html.escape(text).replace("&#x27;", "&#39;")
+
+    head = f"<!doctype html>\n<meta charset='utf-8'>\n<title>{escaped(heading)}</title>\n<h1>{escaped(heading)}</h1>\n"
+    return (head + "".join(f'<p><a href="{path}">{escaped(label)}</a></p>\n' for path, label in links)).encode()
+
+
+def reached_from(starts, next_of):
+    reached, pending = set(starts), list(starts)
+    while pending:
+        new = set(next_of(pending.pop())) - reached
+        reached |= new
+        pending += new
+    return reached
+
+
+def index_pages(included, drafts, minimums):
+    """The index pages that these items should have, in order."""
+    reached = reached_from([id for id in included if drafts[id]["subjects"]], lambda id: drafts[id]["requires"])
+    by_subject, others = {}, []
+    for id in sorted(included, key=lambda id: (title_key(drafts[id]["title"]), id)):
+        link = f"item-{id}.html", drafts[id]["title"]
+        for subject in drafts[id]["subjects"]:
+            by_subject.setdefault(subject, []).append(link)
+        if id not in reached:
+            others.append(link)
+
+    first = [minimum["subject"] for minimum in minimums if minimum["subject"] in by_subject]
+    lists = [(f"subject-{subject}.html", subject, by_subject[subject])
+             for subject in first + sorted(by_subject.keys() - first)]
+    if others:
+        lists.append(("other.html", "Other material", others))
+    return ([("index.html", index_page("Gulu", [(path, heading) for path, heading, _ in lists]))]
+            + [(path, index_page(heading, links)) for path, heading, links in lists])
+
+
+def links_in(page):
+    return set(re.findall(r'<a href="(.*?)">', page.decode()))
 
 
 def check(edition, drafts, minimums):
     """Checks an edition against the spec, using only what was sent and what's fetched."""
     path = f"/editions/{edition['id']}"
-    entries = call("GET", f"{path}/contents")["items"]
+    contents = call("GET", f"{path}/contents")
+    entries = contents["items"]
     pages = in_parallel(lambda entry: call("GET", f"{path}/pages/{entry['page']['path']}"), entries)
     included = {entry["id"] for entry in entries}
     on_disk = {entry[part]["path"] for entry in entries for part in ("page", "file") if part in entry}
 
+    index = index_pages(included, drafts, minimums) if edition["has_start_page"] else []
+    assert contents["index_pages"] == [{"path": name, "bytes": len(page)} for name, page in index]
+    assert all(call("GET", f"{path}/pages/{name}") == page for name, page in index)
+    if index:
+        # A pupil can get to everything on the disk, and to nothing that isn't there.
+        by_path = dict(index) | {entry["page"]["path"]: page for entry, page in zip(entries, pages)}
+        assert reached_from(["index.html"], lambda name: links_in(by_path.get(name, b""))) == on_disk | set(by_path)
+
     file_bytes = sum(drafts[id]["file"]["bytes"] for id in included if "file" in drafts[id])
-    assert file_bytes + sum(map(len, pages)) == edition["total_bytes"] <= edition["budget_bytes"]
+    index_bytes = sum(len(page) for _, page in index)
+    assert file_bytes + sum(map(len, pages)) + index_bytes == edition["total_bytes"] <= edition["budget_bytes"]
     for entry, page in zip(entries, pages):
         draft = drafts[entry["id"]]
         assert draft["sharing"] != "nobody" and included.issuperset(draft["requires"])
-        links = set(re.findall(r'<a href="(.*?)">', page.decode()))
+        links = links_in(page)
         wanted = included.intersection(re.findall(r"\[\[(.*?)\]\]", draft["body"]) + draft["requires"])
         assert {f"item-{id}.html" for id in wanted} <= links <= on_disk
 
@@ -137,12 +194,13 @@ def test_ordinary_library():
 
         small, medium, large = map(assemble, [200 * 10**6, 2 * 10**9, 10**13])
         assert small["unmet_minimums"] and not medium["unmet_minimums"]
-        for edition in small, medium, large:
+        editions = [small, medium, large, assemble(200 * 10**6, True), assemble(10**13, True)]
+        for edition in editions:
             call("POST", f"/editions/{edition['id']}/release")
 
         kill(server)
         server = start("ordinary")
-        for edition in small, medium, large:
+        for edition in editions:
             check(edition, drafts, minimums)
 
         server.terminate()
@@ -165,7 +223,8 @@ def test_tangled_library():
         load(drafts, minimums)
         whole = assemble(10**13)
         assert whole["item_count"] == ITEMS
-        check(assemble(whole["total_bytes"] // 2), drafts, minimums)
+        for start_page in False, True:
+            check(assemble(whole["total_bytes"] // 2, start_page), drafts, minimums)
     finally:
         kill(server)
 
@@ -185,9 +244,10 @@ def test_linked_library():
     server = start("linked")
     try:
         load(drafts, minimums)
-        edition = assemble(5 * 10**6)
-        assert edition["item_count"] == 1
-        check(edition, drafts, minimums)
+        for start_page in False, True:
+            edition = assemble(5 * 10**6, start_page)
+            assert edition["item_count"] == 1
+            check(edition, drafts, minimums)
     finally:
         kill(server)
 

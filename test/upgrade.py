@@ -4,6 +4,8 @@ they were recalled.
 
 It has an edition of a 5,000-byte chart for each of gulu, lira and arua, and only lira's is a draft.
 Then lira gained a minimum, and the chart grew to 999,999 bytes and was withdrawn from arua.
+
+old_data_2/ was written before there were start pages. It has four items, and a released edition of them.
 """
 import shutil
 from pathlib import Path
@@ -11,10 +13,14 @@ from pathlib import Path
 from full_library import LOGIN, call, kill, log_in, start
 
 
-def check_upgrade(route, body_of):
+def start_on_copy(folder):
     shutil.rmtree("data", ignore_errors=True)
-    shutil.copytree(Path(__file__).parent / "old_data", "data")
-    server = start("data")
+    shutil.copytree(Path(__file__).parent / folder, "data")
+    return start("data")
+
+
+def check_upgrade(route, body_of):
+    server = start_on_copy("old_data")
     try:
         log_in(LOGIN)
         paths = {it["school"]: f"/editions/{it['id']}" for it in call("GET", "/editions")["results"]}
@@ -37,6 +43,35 @@ def check_upgrade(route, body_of):
         kill(server)
 
 
+def check_start_pages():
+    server = start_on_copy("old_data_2")
+    try:
+        log_in(LOGIN)
+        [old] = call("GET", "/editions")["results"]
+        assert (old["status"], old["total_bytes"], old["has_start_page"]) == ("released", 5446, False)
+        path = f"/editions/{old['id']}"
+        assert call("GET", f"{path}/contents")["index_pages"] == []
+        call("GET", f"{path}/pages/index.html", status=404)
+        for id, title, rest in [
+            ("chart", "Chart", '<p><a href="files/item-chart.pdf">Open the file</a></p>\n'),
+            ("fractions", "Fractions", '<h2>Attachments</h2>\n<p><a href="item-chart.html">chart</a></p>\n'),
+            ("map", "Map", ""),
+            ("soap", "Soap &amp; water", ""),
+        ]:
+            head = f"<!doctype html>\n<meta charset='utf-8'>\n<title>{title}</title>\n<h1>{title}</h1>\n"
+            assert call("GET", f"{path}/pages/item-{id}.html").decode() == head + rest
+
+        new = call("POST", "/editions", {"school": "gulu", "budget_bytes": 100_000, "start_page": True}, 201)
+        assert (new["item_count"], new["total_bytes"], new["has_start_page"]) == (4, 6230, True)
+        listed = call("GET", f"/editions/{new['id']}/contents")["index_pages"]
+        assert [(page["path"], page["bytes"]) for page in listed] == [
+            ("index.html", 264), ("subject-maths.html", 126), ("subject-health.html", 130),
+            ("subject-science.html", 132), ("other.html", 132)]
+    finally:
+        kill(server)
+
+
 if __name__ == "__main__":
+    check_start_pages()
     check_upgrade("/items/chart", lambda draft: draft)
     check_upgrade("/items/chart/sharing", lambda draft: {"sharing": draft["sharing"]})

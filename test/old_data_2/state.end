@@ -1,0 +1,2 @@
+
+2957214393 7042 14 2 4651

@@ -1,0 +1,1 @@
+mЋсёєc»ю`«#џE§†ыч* +Єg<d3ДGГj
