@@ -1,5 +1,6 @@
 #!/usr/bin/env python3
 """Runs the built server on a full library, and checks a whole edition as a technician fetches it."""
+import functools
 import html
 import http.client
 import json
@@ -70,10 +71,12 @@ def title_key(title):
             for digits, other in re.findall(r"([0-9]+)|(.)", title, re.S)]
 
 
-def index_page(heading, links):
-    def escaped(text):
-        return html.escape(text).replace("&#x27;", "&#39;")
+@functools.cache
+def escaped(text):
+    return html.escape(text).replace("&#x27;", "&#39;")
 
+
+def index_page(heading, links):
     head = f"<!doctype html>\n<meta charset='utf-8'>\n<title>{escaped(heading)}</title>\n<h1>{escaped(heading)}</h1>\n"
     return (head + "".join(f'<p><a href="{path}">{escaped(label)}</a></p>\n' for path, label in links)).encode()
 
