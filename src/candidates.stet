@@ -244,6 +244,10 @@ fn links_among(items: [Frozen<Item>]) -> List<List<Link>> {
     }
   }
 
+  claim every own in result {
+    every link in own { link.other < items.size }
+  }
+
   positions = positions_by_id(items)
   var links = List.filled(items.size, List<Link>())
   for from, it in items {

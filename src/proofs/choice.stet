@@ -17,7 +17,7 @@ proof fn whole_lessons_are_sound(
   require are_from(all, library, school_id), are_linked(all), is_whole(all, parts)
   require every part in parts { all[part].item is none or ids.has(id_at(all, part)) }
   require every id in ids {
-    any part in parts { all[part].item?.id == id }
+    any part in parts { all[part].item is not none and id_at(all, part) == id }
   }
 
   claim every id in ids { is_usable(library, ids, school_id, id) }
@@ -34,7 +34,7 @@ proof fn whole_lessons_are_sound(
   prove every part in parts {
     room_taken(library, ids, id_at(all, part)) <= linked_size(all, parts, part)
   } by {
-    if all[part].item is some(it) { anchors_are_paid(all, parts, ids, it.optional_links()) }
+    part_is_paid(library, school_id, all, parts, ids, part)
   }
 
   links_are_paid_once(all, parts)
@@ -56,11 +56,37 @@ spec fn linked_size(all: Candidates, parts: [u16], part: u16) -> Int {
   (all.get(part)?.bytes else 0) + parts.sum(other => link_between(all, part, other))
 }
 
+proof fn part_is_paid(
+  library: Library,
+  school_id: Str,
+  all: Candidates,
+  parts: [u16],
+  ids: Set<Text>,
+  part: u16,
+) {
+  require are_from(all, library, school_id), part < all.size
+  require every other in parts { other < all.size }
+  require every id in ids {
+    any other in parts { all[other].item is not none and id_at(all, other) == id }
+  }
+
+  claim room_taken(library, ids, id_at(all, part)) <= linked_size(all, parts, part)
+
+  if all[part].item is some(it) {
+    anchors_are_paid(all, parts, ids, it.optional_links())
+    prove every other in parts {
+      link_between(all, part, other) == anchors_to(it.optional_links(), id_at(all, other))
+    }
+  } else {
+    prove not library.has("")
+  }
+}
+
 // Each link that works leads to one of the parts.
 proof fn anchors_are_paid(all: Candidates, parts: [u16], ids: Set<Text>, targets: [Slug]) {
   require every part in parts { part < all.size }
   require every id in ids {
-    any part in parts { all[part].item?.id == id }
+    any part in parts { all[part].item is not none and id_at(all, part) == id }
   }
 
   claim targets.sum(target => pages.anchor_size(target))
