@@ -1,4 +1,5 @@
 import random
+import ./edition
 import ./item { Draft, File, Item }
 import ./names { Slug }
 import ./samples { article, library_of, room_for, sample }
@@ -892,6 +893,9 @@ test "with a start page, a search is only called complete if nothing serves the 
     subsets = sound_subsets(items, room_for(99))
     budget = tight_budget(edit rng, subsets)
     rivals = subsets.filter(subset => indexed_bytes(subset) <= budget)
+
+    stored = edition.assemble(library_of(items), "gulu", wanted, budget, "Gulu").collection
+    expect stored.bytes == indexed_bytes(items.filter(it => stored.ids.has(it.id)))
 
     for step_limit in [0, 1_000, 10_000, minimums.max_steps] {
       choice = choose_indexed(items, budget, wanted, step_limit)

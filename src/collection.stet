@@ -38,6 +38,8 @@ pub type Collection {
   claim @bytes <= @budget
   // Each item has one entry, so a shared attachment is counted once.
   claim @entries.map(entry => entry.id) == @ids.keys()
+  // No item's page hides an index page.
+  claim @index_pages.keys().all(path => pages.id_in(path) is none)
 
 pub Collection is store.Row
 
@@ -110,7 +112,13 @@ pub fn Collection.with_index(
       and result.shortfalls == @shortfalls
   }
 
-  index_pages = index.lay_out(@ids.keys().map(id => copy library[id].saved), school_name, minimums)
+  claim if succeeds {
+    result.has_page(index.start_path)
+      and index.are_live(result.index_pages, @ids)
+      and index.lead_to_all(result.index_pages, library, @ids)
+  }
+
+  index_pages = index.lay_out(library, @ids, school_name, minimums)
   bytes = @bytes + index_pages.values().sum(page => page.bytes)
   if bytes > @budget { fail Unsound.over_budget }
   Collection { ..self, bytes, index_pages }

@@ -117,6 +117,17 @@ pub fn listed_page_is_served(state: State, role: Role, id: Str, at: Int) -> Bool
   html.size == listed.page.bytes
 }
 
+// The same for its index pages.
+pub fn listed_index_page_is_served(state: State, role: Role, id: Str, at: Int) -> Bool
+    fails nothing {
+  claim result
+
+  list = contents(state, role, id) catch _ { return true }
+  listed = list.index_pages.get(at) else return true
+  html = page(state, role, id, listed.path) catch _ { return false }
+  html.size == listed.bytes
+}
+
 fn assembly_for(state: State, role: Role, id: Str) -> Frozen<Assembly> {
   access.permit_copying(state.editions.get(id), role)
   state.assembly(id)

@@ -2,6 +2,7 @@
 
 import ./choice
 import ./collection { Collection }
+import ./index
 import ./item { ByteCount, Library }
 import ./school { Minimum }
 
@@ -67,6 +68,13 @@ pub fn assemble(
       and entry.describes(it.saved, result.collection.ids)
       and it.sharing().allows(school_id)
   }
+
+  // It has a start page just if one was asked for, and that leads to all of its items and no
+  // others.
+  claim result.collection.index_pages.is_empty() == (start_page is none)
+  claim index.are_live(result.collection.index_pages, result.collection.ids)
+  claim start_page is none
+    or index.lead_to_all(result.collection.index_pages, library, result.collection.ids)
 
   // It stores what the chooser found, so it never calls a search complete that gave up.
   spec found = choice.choose(library, school_id, minimums, budget, start_page: start_page)

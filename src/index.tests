@@ -1,13 +1,13 @@
 import ./names { Slug }
-import ./samples { article }
+import ./samples { article, library_of }
 
 // The HTML of each index page, by its path.
 fn written(items: [Item], minimums: List<Slug> = [], name: Str = "Gulu") -> Map<Text, Text> {
   wanted = minimums.map(subject => Minimum { subject, items: 1 })
-  all = lay_out(items.map(it => Frozen.of(it)), name, wanted)
-  title_by_id = Map.of(items, it => ("{it.id}", "{it.draft.title}"))
+  library = library_of(items)
+  all = lay_out(library, Set.of(library.keys()), name, wanted)
   Map.of_pairs(all.map((path, page) => {
-    text = html(page.heading, page.links, all, id => title_by_id[id])
+    text = html(page.heading, page.links, all, id => library[id].saved.draft.title)
     expect text.size == page.bytes
     (copy path, text)
   }))
