@@ -54,14 +54,20 @@ api PUT /items/fractions --json '{"title": "Fractions", "sharing": "any_school",
   "subjects": ["maths"], "priority": 80, "requires": ["chart"],
   "body": "# Halves\nStudy [[chart|the chart]], or watch [[film|a film]]."}'
 
-ID=$(api POST /editions --json '{"school": "gulu", "budget_bytes": 1000000}' | field id)
+ID=$(api POST /editions --json '{"school": "gulu", "budget_bytes": 1000000, "start_page": true}' | field id)
 api POST /editions/$ID/release                   # reports that health is unmet
 api GET /editions/$ID/contents                   # the chart and the lesson, but not the film
+api GET /editions/$ID/pages/index.html           # the start page, which links to maths
+api GET /editions/$ID/pages/subject-maths.html   # the list of maths lessons
 api GET /editions/$ID/pages/item-fractions.html  # "a film" is plain text
 ```
 
-To load a disk, save each page at its `page.path` in the contents list, and copy each file from its
-`file.source` to its `file.path`, all in one folder.
+To load a disk, go through the contents list, and put everything in one folder:
+1. Fetch each of its `index_pages`, and save it at its `path`.
+2. Fetch each item's page, and save it at its `page.path`.
+3. Copy each file from its `file.source` to its `file.path`.
+
+Pupils then begin at `index.html`.
 
 ## Routes
 The roles are technician, curator, coordinator and admin. Each may do all that those before it may.
@@ -71,9 +77,9 @@ The roles are technician, curator, coordinator and admin. Each may do all that t
 | `POST /login`, `GET /healthz` | anyone | Gives a token for a `name` and `password`; says that it's up |
 | `POST /logout`, `POST /password` | technician | Ends a session; replaces `old_password` with `password` |
 | `GET /schools`, `GET /schools/:id` | technician | Shows schools |
-| `GET /editions?school=`, `GET /editions/:id` | technician | Shows status, size, `unmet_minimums` and any `recall_reason` |
+| `GET /editions?school=`, `GET /editions/:id` | technician | Shows status, size, `unmet_minimums`, `has_start_page` and any `recall_reason` |
 | `GET /editions/:id/contents` | technician | Lists what goes on the disk |
-| `GET /editions/:id/pages/:path` | technician | Sends a rewritten page |
+| `GET /editions/:id/pages/:path` | technician | Sends an item's rewritten page, or an index page |
 | `GET /items`, `GET`, `DELETE /items/:id` | curator | Shows or removes items |
 | `PUT /items/:id?replaces=&recall=` | curator | Saves an item. To edit one, give its current `revision` as `replaces` |
 | `PUT /items/:id/sharing?replaces=&recall=` | curator | Saves a new revision that changes only the `sharing` |
@@ -99,6 +105,22 @@ An item's `sharing` is `"any_school"`, `"nobody"` or `{"schools": [ids]}`. Its `
 default) to 100, highest first. Each line of its `body` is a paragraph, or a heading if it begins with
 `# `. `[[id]]` and `[[id|label]]` are optional links. Any other `[[` gets 400 `bad_link`.
 
+## Start pages
+With `"start_page": true`, an edition has these index pages beside its items' pages. Without it,
+`has_start_page` is false and `index_pages` is empty.
+
+| Path | Heading | What it links to |
+|-|-|-|
+| `index.html` | The school's name | The pages below: the subjects of the school's minimums in their order, then the rest in byte order, then Other material |
+| `subject-S.html` | S | Each included item that carries the subject S |
+| `other.html` | Other material | Each included item with no subject, unless an included item that has one requires it, directly or not |
+
+A list exists only if it has an item. Items go by title, in Unicode order, with A–Z read as a–z and
+each run of digits as one number, and then by id. The pages show everything as it was at assembly.
+
+They count toward the budget and `total_bytes`. A budget that can't hold an `index.html` with no links
+gets 400 `budget_too_small`.
+
 ## How items are chosen
 1. The school's minimums are met. When they don't all fit, the one that's listed later gives way.
 2. The first unmet minimum gets as many items as it can, then the next, and so on. A minimum that can
@@ -106,7 +128,8 @@ default) to 100, highest first. Each line of its `body` is a paragraph, or a hea
 3. Priority fills the remaining room.
 
 A page counts at its rewritten size, so the room that a plain-text link saves goes to other items. The
-same library, school and budget always give the same collection.
+same library, school, budget and `start_page` always give the same collection. With a start page, a
+lesson fits if the whole edition fits with it, index pages and all.
 
 The search for steps 1 and 2 has a limit on its work, which a large or tangled library can reach, as
 can one of short articles with many links. The edition then has the best collection that was found,
@@ -117,12 +140,22 @@ counts of the unmet ones could be bettered.
 The proofs are about calls that return, and take Stet's store and libraries on trust.
 
 **Proved of choosing**
-- Whatever the search does, the chosen items fit the budget, with each counted once. Each has all that
-  it requires, and permission for the school.
-- The check that every collection passes accepts exactly the choices that keep those rules, so it never
-  refuses the chooser's answer. An empty choice would keep them too: that it's a good one is only tested.
+- Whatever the search does, the chosen items' pages and files fit the budget, with each counted once.
+  Each has all that it requires, and permission for the school.
+- The check of every collection's items accepts exactly the choices that keep those rules, so it never
+  refuses the chooser's items. An empty choice would keep them too: that it's a good one is only tested.
 - A collection's shortfalls are exactly the minimums that its items don't meet.
 - An assembly has the items and the `is_search_complete` that the chooser gave.
+
+**Proved of an assembly's index pages**
+- It has them just if a start page was asked for.
+- Each of their links leads to an included item, or to another of them.
+- Every item is two links from the start page, or is required by one that is, directly or not. That an
+  item's page links to its attachments is only tested, as is writing the index pages' links as HTML.
+
+**Checked on every assembly**
+- The items and the index pages fit the budget together. If they didn't, the request would get 500 and
+  no edition would be made. That the chooser leaves them just enough room is only tested.
 
 **Proved for every route**
 - No route can change a saved revision or an edition's contents, or remove a released edition, undo
@@ -146,8 +179,9 @@ version checked it on every change.
 **Proved of what's fetched**
 - Contents lists and pages are refused for a recalled edition, and for a draft to technicians and
   curators. Otherwise the list and each of its pages are given.
-- The list has each of the edition's items once, and its sizes add up to `total_bytes`, within the budget.
-- A page is the revision that the edition names. Each link to an omitted item is just its label, each
+- The list has each of the edition's items and index pages once, and its sizes add up to `total_bytes`,
+  within the budget.
+- An item's page is the revision that the edition names. Each link to an omitted item is just its label, each
   link to an included one leads to a page that's served, and nothing else is changed.
 - The rule that names files never gives two items the same path. That the list and the pages use those
   paths is only tested.
@@ -155,8 +189,8 @@ version checked it on every change.
 **Checked on every fetch**
 - A page has exactly the size that's listed, and a file has the size that was counted. A mismatch gets 500.
 
-It's proved that a collection matches the stored revisions when it's chosen, that no route can undo
-that, and that the check passes for such a collection. But choosing and storing are two transactions,
+It's proved that a collection's items match the stored revisions when it's chosen, that no route can undo
+that, and that the check passes for such items. But choosing and storing are two transactions,
 and it's only tested that the route stores what it chose.
 
 **Checked on every change to the data**
@@ -170,12 +204,17 @@ and it's only tested that the route stores what it chose.
 - That the minimums need all that's taken for them, in 3,000 small libraries.
 - That priority fills the remaining room, against every subset of 2,500, and that it breaks a tie
   between equal lessons, in 25,000.
+- With a start page, the search against every subset of 1,500 small libraries, priority against a plain
+  model in 4,000, and ties in 5,000.
+- Which list an item is on, the order of the lists and their links, and that index pages keep their
+  headings and titles after an edit.
 - That raising a school's only minimum never gets it fewer items, where both searches are complete.
 - Finding the links in a body, and escaping its text.
-- That the routes pass on the right role, school, minimums and budget, and send the right summaries,
+- That the routes pass on the right role, school, minimums, budget and `start_page`, and send the right summaries,
   refusals, titles, sources and unavailable items. The whole server is compared with a plain model of its editions.
 - That no reply tells a technician of a draft. A curator may learn of one, when an item is `in_use`.
 - Sign-in, removing an admin, crashes, disk faults, races, and withdrawing a permission when memory is full.
 - That the previous version's data opens, and follows these rules from its next save.
 - Full libraries of 10,000 items. Assembling an edition of one took up to 7 seconds, or 16 where
-  lessons had thousands of parts that link to each other.
+  lessons had thousands of parts that link to each other. With a start page, it took up to 20 seconds
+  and 3.3 GB where each lesson had thousands of parts, with tens of thousands of subjects among them.
