@@ -113,6 +113,10 @@ pub fn for_school(
   has_start_page: Bool = false,
 ) -> Candidates {
   claim are_from(result, library, school_id)
+  claim has_start_page or every candidate in result {
+    candidate.item is some(it) and candidate.bytes == least_bytes(it)
+  }
+
   claim are_lessons(result)
   claim are_linked(result)
   claim every at in 1..result.size {
