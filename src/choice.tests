@@ -748,6 +748,12 @@ fn indexed(items: [Item], budget: Int, wanted: [Minimum] = []) -> Text {
   indexed_items(items, budget, wanted).map(it => "{it.id}").sorted().join(" ")
 }
 
+// The size of the edition that's assembled, and the paths of its lists.
+fn assembled(items: [Item], budget: Int, wanted: [Minimum] = []) -> (Int, Text) {
+  stored = edition.assemble(library_of(items), "gulu", wanted, budget, "Gulu").collection
+  (stored.bytes, stored.index_pages.keys()[1..].join(" "))
+}
+
 test "a lesson pays for its line and its subject's page, to the byte" {
   items = [article("sums", "Sums", ["maths"])]
   wanted: List<Minimum> = each([at_least(1, "maths")], [])
@@ -761,6 +767,12 @@ test "a lesson pays for each of its subjects, and a page that two share is paid 
   expect indexed(items, 400, [at_least(1, "maths")]) == "b"
   expect indexed(items, 604, [at_least(2, "maths")]) == "a b"
   expect indexed(items, 603, [at_least(1, "art"), at_least(2, "maths")]) == "a"
+
+  expect assembled(items, 400, [at_least(1, "maths")]) == (354, "subject-maths.html")
+  expect assembled(items, 604, [at_least(2, "maths")])
+    == (604, "subject-maths.html subject-art.html")
+  expect assembled(items, 603, [at_least(1, "art"), at_least(2, "maths")])
+    == (444, "subject-art.html subject-maths.html")
 }
 
 test "a lesson with a longer line doesn't tie with one whose page is the same size" {
@@ -793,6 +805,8 @@ test "a lesson that takes its attachment off Other material has that room" {
   expect indexed(items, 331) == ""
   expect indexed(items, each(332, 444)) == "fig"
   expect indexed(items, 445) == "fig sums"
+  expect assembled(items, 444) == (332, "other.html")
+  expect assembled(items, 445) == (445, "subject-maths.html")
 }
 
 test "items that only require each other both pay for their lines on Other material" {
@@ -801,6 +815,8 @@ test "items that only require each other both pay for their lines on Other mater
 
   items = pair[..] + [article("sums", "Sums", ["maths"], requires: ["x"])]
   expect indexed(items, 609) == "x y" and indexed(items, 610) == "sums x y"
+  expect assembled(pair, 100_000) == (529, "other.html")
+  expect assembled(items, 100_000) == (610, "subject-maths.html")
 }
 
 test "room that a lesson frees goes to a higher one that was skipped, before a lower one" {
