@@ -143,7 +143,7 @@ pub fn for_school(
   lessons = lessons_by_component(requires, components)
   links = links_among(items)
   optional_bytes = items.map(it => it.optional_links().sum(target => pages.anchor_size(target)))
-  Frozen.of(List.filled_by(requires.size, at => {
+  all = List.filled_by(requires.size, at => {
     it = items.get(at)
       else return Candidate { item: none, bytes: shared[at - items.size], lesson: [u16(at)] }
     Candidate {
@@ -157,7 +157,14 @@ pub fn for_school(
         minimums.find_where(minimum => minimum.subject == subject)
       }),
     }
-  }))
+  })
+
+  prove every at, candidate in all {
+    every required in candidate.requires { requires[at].has(required) }
+  }
+
+  prove every at in 0..items.size { is_whole(all, all[at].lesson) }
+  Frozen.of(all)
 }
 
 // The same candidates, at the sizes that they'd have if all of their links worked.
