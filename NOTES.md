@@ -22,6 +22,8 @@ None.
 11. On a disk with a start page, a pupil can reach every item from `index.html` by following links, and
     no link is dead.
 12. An index page names nothing that the edition leaves out, and never changes.
+13. Where a lesson shows an attachment's title, it's the one that heads the page that the link opens.
+    Showing it changes nothing else on the lesson's page.
 
 ## Other rules
 Choosing
@@ -48,8 +50,11 @@ Sizes
 - The service doesn't hold a resource's file. Its record gives the file's size and where to find it,
   and the budget trusts that size.
 - Every item has a page, which counts toward the budget along with its file.
-- A link that becomes plain text saves 25 bytes and the length of its id. An item's `bytes` is its
-  size with all its links working.
+- A link that becomes plain text saves 25 bytes and the length of its id.
+- An edition counts each attachment's title, as it's escaped, on every page that shows it. So a longer
+  title can keep a lesson off a disk that it used to fit.
+- The `bytes` that the item routes give is an item's size with all its links working, and its
+  attachments named by their ids. It doesn't depend on other items, so an edition may count more or less.
 - Priority skips only lessons that don't fit, with one exception. If it has spent about a second on
   large lessons that were just too big, it counts the later ones with all their links working.
 - Index pages count toward the budget and `total_bytes`, but not toward `item_count` or a minimum.
@@ -62,7 +67,10 @@ Index pages
 - An edition shows the school's name as it was at assembly. Renaming the school doesn't stop a release.
 
 Changes
-- An edition is a snapshot. Later edits to items and schools don't reach it, except by a recall.
+- An edition is a snapshot. Later edits to items and schools don't reach it, except by a recall. So it
+  shows an attachment's title as it was at assembly.
+- An edition that was assembled before attachments had titles goes on showing their ids, whether it's
+  released or a draft, since its pages were counted that way (rules 1 and 6). Assemble another to get them.
 - Withdrawing a permission recalls every edition that relied on it, for good, even a released one.
   Computers that were already loaded are beyond the service's reach.
 - A save also recalls every edition that lists that item with the same `source` and fewer `bytes`, even
