@@ -6,6 +6,9 @@ It has an edition of a 5,000-byte chart for each of gulu, lira and arua, and onl
 Then lira gained a minimum, and the chart grew to 999,999 bytes and was withdrawn from arua.
 
 old_data_2/ was written before there were start pages. It has four items, and a released edition of them.
+
+old_data_4/ was written before attachments were named by their titles. It has a lesson with two of
+them, a released edition, and a draft with a start page. Each fills its budget to the byte.
 """
 import shutil
 from pathlib import Path
@@ -71,7 +74,31 @@ def check_start_pages():
         kill(server)
 
 
+def fractions_page(chart, book):
+    return ("<!doctype html>\n<meta charset='utf-8'>\n<title>Fractions</title>\n<h1>Fractions</h1>\n"
+            "<p>Study the chart.</p>\n<h2>Attachments</h2>\n"
+            f'<p><a href="item-p4-fig2.html">{chart}</a></p>\n<p><a href="item-moe-bk-17.html">{book}</a></p>\n').encode()
+
+
+def check_old_editions_keep_their_ids():
+    server = start_on_copy("old_data_4")
+    try:
+        log_in(LOGIN)
+        editions = call("GET", "/editions")["results"]
+        assert [(it["status"], it["total_bytes"]) for it in editions] == [("draft", 25_777), ("released", 25_532)]
+        for edition in editions:
+            path = f"/editions/{edition['id']}"
+            call("POST", f"{path}/release")
+            assert call("GET", f"{path}/pages/item-fractions.html") == fractions_page("p4-fig2", "moe-bk-17")
+            contents = call("GET", f"{path}/contents")
+            assert contents["items"][0]["page"] == {"path": "item-fractions.html", "bytes": 226}
+            assert contents["total_bytes"] == edition["budget_bytes"]
+    finally:
+        kill(server)
+
+
 if __name__ == "__main__":
+    check_old_editions_keep_their_ids()
     check_start_pages()
     check_upgrade("/items/chart", lambda draft: draft)
     check_upgrade("/items/chart/sharing", lambda draft: {"sharing": draft["sharing"]})

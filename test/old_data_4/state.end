@@ -1,0 +1,2 @@
+
+3153814078 8592 13 3 6338
