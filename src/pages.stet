@@ -1,5 +1,6 @@
-// An item's page. It's laid out once, when the item is saved, and only its optional links are left
-// to be decided by each edition. So a later change to the layout can't alter a released edition.
+// An item's page. It's laid out once, when the item is saved, and only its optional links and the
+// labels of its attachments are left to be decided by each edition. So a later change to the layout
+// can't alter a released edition.
 
 import markup
 import server/store
@@ -91,7 +92,29 @@ pub fn escaped(words: Str) -> Text {
   html.into_text()
 }
 
+// Whether its last lines link to these items, and name them by their ids. Each such line is a link
+// and one fixed piece. A link in the body may look just the same, so only its place tells them
+// apart.
+pub fn Page.ends_with(self, attachments: [Slug]) -> Bool {
+  2 * attachments.size <= @pieces.size and every at, id in attachments {
+    @pieces[@pieces.size - 2 * (attachments.size - at)] is :link(target, label)
+      and target == id
+      and label == id
+  }
+}
+
 // Rewriting for an edition
+
+// The same page, with `label_of(id)` in place of each attachment's id. A label is already escaped.
+pub fn Page.with_labels(self, attachments: [Slug], label_of: fn(Str) -> Text) -> Page {
+  require @ends_with(attachments)
+
+  var page = copy self
+  first = @pieces.size - 2 * attachments.size
+  for at, id in attachments { page.pieces[first + 2 * at] = :link(id, label_of(id)) }
+
+  page
+}
 
 // Returns the page's HTML in an edition that has the items in `included`.
 pub fn Page.rewritten(self, included: Set<Text>) -> Text {

@@ -23,6 +23,24 @@ test "a page links to its file and its attachments" {
       + "<h2>Attachments</h2>\n<p><a href=\"item-b.html\">b</a></p>\n"
 }
 
+test "only the attachments that end a page are given labels, whatever its body has" {
+  body = each("", "[[a]]", "# Attachments\n[[b]]\n[[a]]")
+  file_path: Str? = each(none, "files/item-t.pdf")
+  included: Set<Text> = Set.of(["a", "b"])
+  page = Page("T", body, file_path, ["b", "a"]).with_labels(["b", "a"], id => "Sheet {id}")
+  expect page.rewritten(included)
+    == Page("T", body, file_path, []).rewritten(included)
+      + "<h2>Attachments</h2>\n"
+      + "<p><a href=\"item-b.html\">Sheet b</a></p>\n<p><a href=\"item-a.html\">Sheet a</a></p>\n"
+
+  plain = Page("T", body, file_path, [])
+  expect plain.with_labels([], id => "Sheet {id}") == plain
+}
+
+test "a title is escaped in a label as it is in a heading" (title: Text) {
+  expect head(title).ends_with("<title>{escaped(title)}</title>\n<h1>{escaped(title)}</h1>\n")
+}
+
 test "what a curator writes is never markup" {
   expect body_of("<b> & [[a|<i>]]") == "<p>&lt;b&gt; &amp; &lt;i&gt;</p>\n"
   expect not Page("<script>", "", none, []).rewritten(Set()).contains("<script>")
