@@ -19,7 +19,7 @@ pub data Candidate {
   item: Frozen<Item>?,
 
   // Its size when its optional links are plain text, and how much more if they all work. The first
-  // includes what it alone adds to the subjects' lists.
+  // includes its attachments' titles, and what it alone adds to the subjects' lists.
   bytes: Int,
   optional_bytes: Int = 0,
 
@@ -143,12 +143,13 @@ pub fn for_school(
   lessons = lessons_by_component(requires, components)
   links = links_among(items)
   optional_bytes = items.map(it => it.optional_links().sum(target => pages.anchor_size(target)))
+  label_sizes = item.label_sizes(library)
   all = List.filled_by(requires.size, at => {
     it = items.get(at)
       else return Candidate { item: none, bytes: shared[at - items.size], lesson: [u16(at)] }
     Candidate {
       item: it,
-      bytes: it.bytes() - optional_bytes[at] + needs[at].bytes,
+      bytes: it.bytes() + it.growth(label_sizes) - optional_bytes[at] + needs[at].bytes,
       optional_bytes: optional_bytes[at],
       links: links[at],
       requires: requires[at].filter(other => other != at),

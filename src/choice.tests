@@ -250,7 +250,14 @@ test "a search that gave up on one minimum isn't complete, even if a later one f
 // The room that these items take on a disk that has no others.
 fn disk_bytes(items: [Item]) -> Int {
   ids = Set.of(items.map(it => "{it.id}"))
-  items.sum(it => it.page.size(ids) + it.file_bytes())
+  items.sum(it => it.page.size(ids) + it.file_bytes() + title_bytes(it, items))
+}
+
+// How much more room the titles of its attachments take than their ids would.
+fn title_bytes(it: Item, items: [Item]) -> Int {
+  items
+    .filter(other => it.draft.requires.has(other.id))
+    .sum(other => text_bytes(other.draft.title) - other.id.size)
 }
 
 test "a lesson goes in if it fits once its links to omitted material are plain text" {
@@ -626,21 +633,26 @@ fn random_links(edit rng: random.Rng, count: Int) -> Text {
   List.filled_by(count, _ => "[[{rng.below(9)}]]").join("")
 }
 
+// Chooses from these articles for a budget that's some subset's exact size, or a byte less.
+fn expect_best_use_of_room(items: [Item], edit rng: random.Rng) {
+  wanted = rng.sample(subjects, rng.below(4)).map(subject => at_least(1 + rng.below(5), subject))
+  subsets = sound_subsets(items, room_for(0))
+  budget = max(disk_bytes(subsets[rng.below(subsets.size)]) - rng.below(2), 0)
+  rivals = subsets.filter(subset => is_sound(subset, budget))
+
+  ours = chosen_items(items, budget, wanted)
+  expect is_sound(ours, budget)
+  expect merit(ours, wanted) == rivals.map(rival => merit(rival, wanted)).max()
+
+  (needed, ranked) = (taken_for_minimums(items, budget, wanted), by_rank(items))
+  expect marks(ours, ranked) == having(rivals, needed).map(rival => marks(rival, ranked)).max()
+}
+
 test "minimums and then priority get all the room that the rewritten pages leave" {
   var rng = random.new(each(0..30))
   for _ in 0..50 {
     items = random_articles(edit rng)
-    wanted = rng.sample(subjects, rng.below(4)).map(subject => at_least(1 + rng.below(5), subject))
-    subsets = sound_subsets(items, room_for(0))
-    budget = max(disk_bytes(subsets[rng.below(subsets.size)]) - rng.below(2), 0)
-    rivals = subsets.filter(subset => is_sound(subset, budget))
-
-    ours = chosen_items(items, budget, wanted)
-    expect is_sound(ours, budget)
-    expect merit(ours, wanted) == rivals.map(rival => merit(rival, wanted)).max()
-
-    (needed, ranked) = (taken_for_minimums(items, budget, wanted), by_rank(items))
-    expect marks(ours, ranked) == having(rivals, needed).map(rival => marks(rival, ranked)).max()
+    expect_best_use_of_room(items, edit rng)
   }
 }
 
@@ -657,6 +669,38 @@ test "priority breaks a tie between lessons that have the same links" {
     wanted = subjects.map(subject => at_least(1 + rng.below(6), subject))
     ours = chosen_items(items, rng.below(disk_bytes(items)), wanted)
     expect marks(ours, by_rank(items[8..10])) != [false, true]
+  }
+}
+
+// Attachments' titles, against the same model
+
+test "a lesson pays for its attachment's title to the byte, whether it's longer or shorter than the id" {
+  (title, bytes) = each(("Map", 201), ("Map of Uganda", 231), ("Rivers & lakes", 246))
+  items = [article("rivers", "R", ["maps"], requires: ["uganda"]), article("uganda", title)]
+  wanted: List<Minimum> = each([at_least(1, "maps")], [])
+  expect chosen(items, bytes, wanted) == "rivers uganda"
+  expect chosen(items, bytes - 1, wanted) == "uganda"
+  expect edition.assemble(library_of(items), "gulu", wanted, bytes).collection.bytes == bytes
+}
+
+// Short articles with many attachments, whose titles may be far longer or shorter than their ids.
+fn random_titled(edit rng: random.Rng) -> List<Item> {
+  ids = List.filled_by<Slug>(8, at => "{at}" + "x".repeat(rng.below(64)))
+  ids.map(id => Item(id, 1, Draft {
+    title: "T" + "&".repeat(rng.below(2) * rng.below(30)),
+    sharing: :any_school,
+    body: "[[{ids[rng.below(8)]}]]".repeat(rng.below(3)),
+    subjects: subjects.filter(_ => rng.chance(0.5)),
+    priority: random_priority(edit rng),
+    requires: ids.filter(_ => rng.chance(0.15)),
+  }))
+}
+
+test "minimums and then priority get all the room that attachments' titles leave" {
+  var rng = random.new(each(0..20))
+  for _ in 0..50 {
+    items = random_titled(edit rng)
+    expect_best_use_of_room(items, edit rng)
   }
 }
 
@@ -687,12 +731,12 @@ fn random_lessons(edit rng: random.Rng, books: [Item]) -> List<Item> {
 fn best_with(books: [Item], lessons: [Item], wanted: [Minimum], budget: Int) -> List<Item> {
   usable = lessons
     .filter(it => it.draft.requires.all(id => books.any(book => book.id == id)))
-    .sorted_by(it => it.bytes())
+    .sorted_by(it => it.bytes() + title_bytes(it, books))
   var taken = copy books, spare = List<Item>(), room = budget - books.sum(it => it.bytes())
   for minimum in wanted {
     smallest =
       copy usable.filter(it => it.draft.subjects.has(minimum.subject)).first_items(minimum.items)
-    bytes = smallest.sum(it => it.bytes())
+    bytes = smallest.sum(it => it.bytes() + title_bytes(it, books))
     if smallest.size == minimum.items and bytes <= room {
       taken += smallest
       room -= bytes
@@ -702,9 +746,10 @@ fn best_with(books: [Item], lessons: [Item], wanted: [Minimum], budget: Int) -> 
   }
 
   for it in spare {
-    if it.bytes() > room { continue }
+    bytes = it.bytes() + title_bytes(it, books)
+    if bytes > room { continue }
     taken.push(it)
-    room -= it.bytes()
+    room -= bytes
   }
 
   taken
@@ -803,10 +848,10 @@ test "a lesson that takes its attachment off Other material has that room" {
   ]
 
   expect indexed(items, 331) == ""
-  expect indexed(items, each(332, 444)) == "fig"
-  expect indexed(items, 445) == "fig sums"
-  expect assembled(items, 444) == (332, "other.html")
-  expect assembled(items, 445) == (445, "subject-maths.html")
+  expect indexed(items, each(332, 447)) == "fig"
+  expect indexed(items, 448) == "fig sums"
+  expect assembled(items, 447) == (332, "other.html")
+  expect assembled(items, 448) == (448, "subject-maths.html")
 }
 
 test "items that only require each other both pay for their lines on Other material" {

@@ -4,7 +4,7 @@
 import json { Json }
 import server/store
 import ./index { IndexPages }
-import ./item { ByteCount, Item, Library }
+import ./item { ByteCount, Item, LabelSizes, Library }
 import ./pages
 import ./school { Minimum }
 
@@ -31,6 +31,10 @@ pub type Collection {
 
   // This is empty if the edition has no start page.
   pub readonly index_pages: IndexPages = Map(),
+
+  // This is false for one that was counted before attachments were named by their titles. Its pages
+  // go on showing ids.
+  pub readonly has_attachment_titles: Bool = false,
 }
   claim @bytes
     == @entries.sum(entry => entry.page_bytes + entry.file_bytes)
@@ -82,7 +86,8 @@ pub fn Collection.new(
   claim if succeeds { result.index_pages.is_empty() }
   claim if succeeds { result.shortfalls == shortfalls(library, ids, minimums) }
 
-  entries = ids.keys().map(id => checked_entry(library, ids, school_id, id))
+  label_sizes = item.label_sizes(library)
+  entries = ids.keys().map(id => checked_entry(library, label_sizes, ids, school_id, id))
   bytes = entries.sum(entry => entry.page_bytes + entry.file_bytes)
 
   // Each entry is counted at the room that its item takes.
@@ -93,7 +98,14 @@ pub fn Collection.new(
   prove bytes == ids.keys().sum(id => room_taken(library, ids, id))
   prove every id in ids { is_usable(library, ids, school_id, id) }
   if bytes > budget { fail Unsound.over_budget }
-  Collection { budget, bytes, ids, entries, shortfalls: shortfalls(library, ids, minimums) }
+  Collection {
+    budget,
+    bytes,
+    ids,
+    entries,
+    shortfalls: shortfalls(library, ids, minimums),
+    has_attachment_titles: true,
+  }
 }
 
 // The same collection, with a start page and the lists that it leads to. `library` has to be the
@@ -137,12 +149,19 @@ pub fn Collection.entry(self, id: Str) -> Entry? {
   @entries[try @ids.position(id)]
 }
 
-fn checked_entry(library: Library, ids: Set<Text>, school_id: Str, id: Str) -> Entry {
+fn checked_entry(
+  library: Library,
+  label_sizes: LabelSizes,
+  ids: Set<Text>,
+  school_id: Str,
+  id: Str,
+) -> Entry {
   current = library.get(id) else fail Unsound.incomplete
   it = current.saved
   if not it.draft.requires.all(required => ids.has(required)) { fail Unsound.incomplete }
   if not current.sharing().allows(school_id) { fail Unsound.not_permitted }
-  page_bytes = ByteCount.of(it.page.size(ids)) else fail Unsound.over_budget
+  page_bytes =
+    ByteCount.of(it.page.size(ids) + it.growth(label_sizes)) else fail Unsound.over_budget
   Entry { id, revision: it.revision, page_bytes, file_bytes: it.file_bytes() }
 }
 

@@ -89,7 +89,10 @@ pub fn page(state: State, role: Role, id: Str, path: Str) -> Text {
   assembly = assembly_for(state, role, id)
   item_id = pages.id_in(path) else return index_page(state, assembly.collection, path)
   entry = error.found(assembly.collection.entry(item_id))
-  html = state.revision(entry.revision).page.rewritten(assembly.collection.ids)
+  saved = state.revision(entry.revision)
+  html = saved.page
+    .with_labels(saved.draft.requires, required => state.label(assembly.collection, required))
+    .rewritten(assembly.collection.ids)
   if html.size != entry.page_bytes { mismatch() }
   html
 }

@@ -75,8 +75,17 @@ pub fn Item.new(id: Slug, revision: Int, take draft: Draft) -> Item {
 
 pub fn Item.file_bytes(self) -> ByteCount { @draft.file?.bytes else 0 }
 
-// The most room that the item takes in any edition, apart from its attachments.
+// The room that the item itself takes with all of its links working, and its attachments named by
+// their ids. So it doesn't depend on any other item.
 pub fn Item.bytes(self) -> Int { @page.full_size() + @file_bytes() }
+
+// What a lesson's Attachments call this item.
+pub fn Item.label(self) -> Text { pages.escaped(@draft.title) }
+
+// How much its page grows when its attachments are given labels of these sizes. It may shrink.
+pub fn Item.growth(self, label_sizes: LabelSizes) -> Int {
+  @draft.requires.sum(id => label_sizes[id] - id.size)
+}
 
 // The targets of the links that work in some of its editions, and may be plain text in others.
 pub fn Item.optional_links(self) -> List<Slug> {
@@ -106,3 +115,11 @@ pub fn Current.sharing(self) -> read Sharing {
 
 // Each item, by its id.
 pub type Library = Map<Text, Current> where it.all((id, found) => found.saved.id == id)
+
+// The size of each item's label, by its id. A library may have a million links to attachments, so
+// each title is escaped just once.
+pub type LabelSizes = Map<Text, Size>
+
+pub fn label_sizes(library: Library) -> LabelSizes {
+  Map.of(library.keys(), id => (copy id, library[id].saved.label().size))
+}

@@ -405,7 +405,7 @@ test "what a technician fetches adds up to the total, and has no dead links" wit
 
     lesson = admin.get("{path}/pages/item-fractions.html").body
     expect lesson.contains(`Watch the film, then read <a href="item-poem.html">a poem</a>.`)
-    expect lesson.contains(`<a href="item-chart.html">chart</a>`)
+    expect lesson.contains(`<a href="item-chart.html">Resource</a>`)
     expect admin.get("{path}/pages/item-film.html").status() == 404
     expect admin.get("{path}/pages/poem").status() == 404
   })
@@ -1080,6 +1080,8 @@ fn Model.inspect(
       "<h1>{title}</h1>\n<p>{if names.has(saved.link) { link } else { "More" }}</p>"
     )
     expect html.contains("href=\"{contents.text_at("items.{at}.file.path")}\"")
+    expect html.cut_text("<h2>Attachments</h2>\n").1
+      == saved.requires.map(it => link_html("item-{it.name}.html", @items[it].title))
     total += html.size + 1_000 * saved.size
     sent.push((page_path, html))
   }

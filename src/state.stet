@@ -271,6 +271,14 @@ pub spec fn State.backs(self, collection: Collection) -> Bool {
   }
 }
 
+// What the Attachments on this collection's pages call one of its items. The title is that of the
+// revision which the collection has, so later edits don't reach it.
+pub fn State.label(self, collection: Collection, item_id: Str) -> Text {
+  if not collection.has_attachment_titles { return item_id }
+  entry = collection.entry(item_id) else panic("an attachment is included with its lesson")
+  @revision(entry.revision).label()
+}
+
 pub fn State.assembly(self, edition_id: Str) -> Frozen<Assembly> {
   @assemblies.get(edition_id) else panic("every edition has an assembly")
 }

@@ -137,6 +137,8 @@ def check(edition, drafts, minimums):
     for entry, page in zip(entries, pages):
         draft = drafts[entry["id"]]
         assert draft["sharing"] != "nobody" and included.issuperset(draft["requires"])
+        assert page.decode().partition("<h2>Attachments</h2>\n")[2] == "".join(
+            f'<p><a href="item-{id}.html">{escaped(drafts[id]["title"])}</a></p>\n' for id in draft["requires"])
         links = links_in(page)
         wanted = included.intersection(re.findall(r"\[\[(.*?)\]\]", draft["body"]) + draft["requires"])
         assert {f"item-{id}.html" for id in wanted} <= links <= on_disk
@@ -288,7 +290,9 @@ def test_textbook_library():
     minimums = [{"subject": subject, "items": items} for subject, items in zip(shelves, [300, 10_000, 900, 1500, 40])]
     server = start("textbooks")
     try:
-        sizes = {id: saved["bytes"] for id, saved in zip(drafts, load(drafts, minimums))}
+        # An item's `bytes` counts its attachments by their ids, and an edition by their titles.
+        sizes = {id: saved["bytes"] + sum(len("T") - len(book) for book in drafts[id]["requires"])
+                 for id, saved in zip(drafts, load(drafts, minimums))}
         least = {subject: least_bytes(shelves[subject], sizes) for subject in shelves}
         just_enough = least[SUBJECTS[0]][300] + least[SUBJECTS[2]][900]
         for budget in 10**8, just_enough - 1, just_enough, 4 * 10**9:
