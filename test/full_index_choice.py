@@ -20,13 +20,17 @@ def test_largest_lessons():
 
 
 def test_freed_room():
-    """A large course is skipped, and then each of 2,000 lessons frees a little, until the course fits."""
-    pairs = 2000
-    size = ITEMS - 2 * pairs
+    """A large course is skipped, and then each of 2,000 lessons frees a little, until the course fits.
+
+    A lesson pays for its own attachment's title, so the long title is on a figure that its sheet requires.
+    """
+    lessons = 2000
+    size = ITEMS - 3 * lessons
     drafts = {f"part-{n}": draft("T", [], [f"part-{(n + 1) % size}"], 90) for n in range(size)}
-    for n in range(pairs):
+    for n in range(lessons):
         drafts[f"figure-{n}"] = draft("&" * 80, priority=100)
-        drafts[f"lesson-{n}"] = draft("T", ["maths"], [f"figure-{n}"], 50)
+        drafts[f"sheet-{n}"] = draft("T", [], [f"figure-{n}"], 100)
+        drafts[f"lesson-{n}"] = draft("T", ["maths"], [f"sheet-{n}"], 50)
     server = start("freed")
     try:
         load(drafts, [])
@@ -34,7 +38,7 @@ def test_freed_room():
         edition = assemble(whole, True)
         assert edition["item_count"] == ITEMS
         check(edition, drafts, [])
-        assert assemble(whole - 1, True)["item_count"] == 2 * pairs
+        assert assemble(whole - 1, True)["item_count"] == 3 * lessons
     finally:
         kill(server)
 
