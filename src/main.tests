@@ -916,6 +916,163 @@ test "an assembly that races a new title lists the title that the item's own pag
   })
 }
 
+// Attachments' titles
+
+// Gulu has no minimums, and these items are saved in order.
+fn with_items(items: [(Str, Text)], scene: fn(TestClient)) {
+  with_server(() => {
+    admin = log_in("root")
+    set_minimums(admin, [])
+    for (id, draft) in items { expect admin.put("/items/{id}", draft).status() == 201 }
+
+    scene(admin)
+  })
+}
+
+fn with_body(draft: Str, body: Str) -> Text {
+  draft.replace(`"sharing"`, "\"body\":{json.quote(body)},\"sharing\"")
+}
+
+fn page_in(client: TestClient, edition: Reply, id: Str) -> Text {
+  reply = client.get("/editions/{edition.text_at("id")}/pages/item-{id}.html")
+  expect reply.status() == 200
+  reply.body
+}
+
+// The page of an item that has only attachments. Each is an id and an escaped title.
+fn lesson_html(title: Str, attachments: [(Str, Str)]) -> Text {
+  index_html(title, [])
+    + "<h2>Attachments</h2>\n"
+    + attachments.map(((id, label)) => link_html("item-{id}.html", label)).join("")
+}
+
+test "attachments are named by their titles, with a start page and without one" with scenarios {
+  lesson = with_body(titled("Fractions", ["maths"], ["p4-fig2", "moe-bk-17"]), "Study the chart.")
+  items: List<(Str, Text)> = [
+    ("p4-fig2", resource(5_000).replace("Resource", "Fraction chart")),
+    ("moe-bk-17", resource(20_000).replace("Resource", "Primary Maths 4")),
+    ("fractions", lesson),
+  ]
+
+  with_items(items, admin => {
+    for edition in [assemble(admin, 100_000), assemble_indexed(admin)] {
+      expect edition.int_at("item_count") == 3
+      expect page_in(admin, edition, "fractions") == """
+        <!doctype html>
+        <meta charset='utf-8'>
+        <title>Fractions</title>
+        <h1>Fractions</h1>
+        <p>Study the chart.</p>
+        <h2>Attachments</h2>
+        <p><a href="item-p4-fig2.html">Fraction chart</a></p>
+        <p><a href="item-moe-bk-17.html">Primary Maths 4</a></p>
+
+        """
+    }
+
+    // The titles take 13 bytes more than the ids. An edition counts that, and the item routes
+    // don't.
+    exact = assemble(admin, 25_545)
+    expect exact.int_at("item_count") == 3 and exact.int_at("total_bytes") == 25_545
+    expect assemble(admin, 25_544).int_at("item_count") == 2
+    expect admin.get("/editions/{exact.text_at("id")}/contents").int_at("items.0.page.bytes") == 239
+    expect admin.get("/items/fractions").int_at("bytes") == 226
+    expect admin.get("/items").int_at("results.0.bytes") == 226
+  })
+}
+
+test "an attachment's whole title is shown, escaped as on its own page" with scenarios {
+  (title, label) = each(
+    (`Soap & "water" <it's ŋ>`, "Soap &amp; &quot;water&quot; &lt;it&#39;s ŋ&gt;"),
+    (" [[soap]]\n# Suds ", " [[soap]]\n# Suds "),
+  )
+
+  with_items([("wash", titled("Washing", requires: ["soap"])), ("soap", titled(title))], admin => {
+    edition = assemble(admin, 100_000)
+    expect page_in(admin, edition, "wash") == lesson_html("Washing", [("soap", label)])
+    expect page_in(admin, edition, "soap") == index_html(label, [])
+  })
+}
+
+test "a lesson shows a title that came after it, without being saved again" with scenarios {
+  with_items([], admin => {
+    saved = admin.put("/items/rivers", titled("Rivers", requires: ["map"]))
+    expect admin.put("/items/map", titled("Map")).status() == 201
+    expect replace_item(admin, "map", titled("Map of Uganda")).status() == 200
+    expect page_in(admin, assemble(admin, 100_000), "rivers")
+      == lesson_html("Rivers", [("map", "Map of Uganda")])
+    expect admin.get("/items/rivers").body == saved.body
+  })
+}
+
+test "links in a body keep their labels, even under a heading of Attachments" with scenarios {
+  body = "See [[map]] or [[map|this]].\n# Attachments\n[[map]]"
+  rivers = with_body(titled("Rivers", requires: ["map"]), body)
+  with_items([("rivers", rivers), ("map", titled("Map of Uganda"))], admin => {
+    expect page_in(admin, assemble(admin, 100_000), "rivers") == index_html("Rivers", []) + """
+      <p>See <a href="item-map.html">map</a> or <a href="item-map.html">this</a>.</p>
+      <h2>Attachments</h2>
+      <p><a href="item-map.html">map</a></p>
+      <h2>Attachments</h2>
+      <p><a href="item-map.html">Map of Uganda</a></p>
+
+      """
+  })
+}
+
+test "a page lists just what its item requires, in order, even if titles repeat" with scenarios {
+  items: List<(Str, Text)> = [
+    ("quiz", titled("Quiz", requires: ["b", "a"])),
+    ("b", titled("Sheet")),
+    ("a", titled("Sheet", requires: ["key"])),
+    ("key", titled("Answers", requires: ["a", "key"])),
+  ]
+
+  with_items(items, admin => {
+    edition = assemble(admin, 100_000)
+    expect page_in(admin, edition, "quiz") == lesson_html("Quiz", [("b", "Sheet"), ("a", "Sheet")])
+    expect page_in(admin, edition, "a") == lesson_html("Sheet", [("key", "Answers")])
+    expect page_in(admin, edition, "key")
+      == lesson_html("Answers", [("a", "Sheet"), ("key", "Answers")])
+    expect page_in(admin, edition, "b") == index_html("Sheet", [])
+  })
+}
+
+test "an edition keeps the title that it was assembled with, and the next has the new one"
+    with scenarios {
+  with_four_items(admin => {
+    first = assemble(admin, 100_000)
+    expect replace_item(admin, "chart", titled("Fraction chart")).status() == 200
+    expect share(admin, "chart", `{"schools":["gulu"]}`).status() == 200
+    second = assemble(admin, 100_000)
+    kill()
+    start([])
+    for (edition, title) in [(first, "Chart"), (second, "Fraction chart")] {
+      expect page_in(admin, edition, "fractions") == lesson_html("Fractions", [("chart", title)])
+      expect page_in(admin, edition, "chart").contains("<h1>{title}</h1>")
+    }
+  })
+}
+
+test "an assembly that races an attachment's new title shows the one that heads its page"
+    with scenarios {
+  with_four_items(admin => {
+    route = "/items/chart?{edit_query(admin, "chart")}"
+    (edition, _) = simulate(
+      only: [],
+      () => tasks.all(() => assemble(admin, 100_000), () => admin.put(route, titled("Wall chart"))),
+    )
+
+    if edition.status() != 201 {
+      expect is_refused(edition, "library_changed")
+      return
+    }
+
+    title = if page_in(admin, edition, "chart").contains("Wall") { "Wall chart" } else { "Chart" }
+    expect page_in(admin, edition, "fractions") == lesson_html("Fractions", [("chart", title)])
+  })
+}
+
 // The whole server, against a plain model
 
 type Name = a | b | c

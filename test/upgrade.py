@@ -7,13 +7,13 @@ Then lira gained a minimum, and the chart grew to 999,999 bytes and was withdraw
 
 old_data_2/ was written before there were start pages. It has four items, and a released edition of them.
 
-old_data_4/ was written before attachments were named by their titles. It has a lesson with two of
-them, a released edition, and a draft with a start page. Each fills its budget to the byte.
+old_data_3/ was written before attachments were named by their titles, and has a lesson with two of them.
+old_data_4/ adds a released edition, and a draft with a start page. Each fills its budget to the byte.
 """
 import shutil
 from pathlib import Path
 
-from full_library import LOGIN, call, kill, log_in, start
+from full_library import LOGIN, assemble, call, kill, log_in, start
 
 
 def start_on_copy(folder):
@@ -80,6 +80,21 @@ def fractions_page(chart, book):
             f'<p><a href="item-p4-fig2.html">{chart}</a></p>\n<p><a href="item-moe-bk-17.html">{book}</a></p>\n').encode()
 
 
+def check_old_lessons_get_titles():
+    server = start_on_copy("old_data_3")
+    try:
+        log_in(LOGIN)
+        for start_page in False, True:
+            edition = assemble(100_000, start_page)
+            assert edition["item_count"] == 3
+            page = call("GET", f"/editions/{edition['id']}/pages/item-fractions.html")
+            assert page == fractions_page("Fraction chart", "Primary Maths 4")
+        lesson = call("GET", "/items/fractions")
+        assert (lesson["revision"], lesson["bytes"]) == (3, 226)
+    finally:
+        kill(server)
+
+
 def check_old_editions_keep_their_ids():
     server = start_on_copy("old_data_4")
     try:
@@ -98,6 +113,7 @@ def check_old_editions_keep_their_ids():
 
 
 if __name__ == "__main__":
+    check_old_lessons_get_titles()
     check_old_editions_keep_their_ids()
     check_start_pages()
     check_upgrade("/items/chart", lambda draft: draft)

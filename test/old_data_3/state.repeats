@@ -1,0 +1,1 @@
+ײ…Xֹ₪e²EׁB³zÜu(©ß-¢'עם? ·ˆ±<ƒuxN
