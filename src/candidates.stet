@@ -46,7 +46,7 @@ pub spec fn are_from(all: [Candidate], library: Library, school_id: Str) -> Bool
   every candidate in all {
     if candidate.item is some(it) {
       is_permitted(it, library, school_id)
-        and candidate.bytes >= least_bytes(it)
+        and candidate.bytes >= least_bytes(it, library)
         and every id in it.draft.requires {
           id == it.id or any at in candidate.requires { all.get(at)?.item?.id == id }
         }
@@ -56,8 +56,9 @@ pub spec fn are_from(all: [Candidate], library: Library, school_id: Str) -> Bool
   }
 }
 
-pub spec fn least_bytes(it: Item) -> Int {
+pub spec fn least_bytes(it: Item, library: Library) -> Int {
   it.page.most_bytes()
+    + it.growth_in(library)
     + it.file_bytes()
     - it.optional_links().sum(target => pages.anchor_size(target))
 }
@@ -114,7 +115,7 @@ pub fn for_school(
 ) -> Candidates {
   claim are_from(result, library, school_id)
   claim has_start_page or every candidate in result {
-    candidate.item is some(it) and candidate.bytes == least_bytes(it)
+    candidate.item is some(it) and candidate.bytes == least_bytes(it, library)
   }
 
   claim are_lessons(result)
@@ -142,14 +143,14 @@ pub fn for_school(
   components = Graph.of_lists(requires).strongly_connected_components()
   lessons = lessons_by_component(requires, components)
   links = links_among(items)
+  growths = growths_of(items, library)
   optional_bytes = items.map(it => it.optional_links().sum(target => pages.anchor_size(target)))
-  label_sizes = item.label_sizes(library)
   all = List.filled_by(requires.size, at => {
     it = items.get(at)
       else return Candidate { item: none, bytes: shared[at - items.size], lesson: [u16(at)] }
     Candidate {
       item: it,
-      bytes: it.bytes() + it.growth(label_sizes) - optional_bytes[at] + needs[at].bytes,
+      bytes: it.bytes() + growths[at] - optional_bytes[at] + needs[at].bytes,
       optional_bytes: optional_bytes[at],
       links: links[at],
       requires: requires[at].filter(other => other != at),
@@ -166,6 +167,15 @@ pub fn for_school(
 
   prove every at in 0..items.size { is_whole(all, all[at].lesson) }
   Frozen.of(all)
+}
+
+// How much each of these items' pages grows when its attachments are named by their titles.
+fn growths_of(items: [Frozen<Item>], library: Library) -> List<Int> {
+  proved require every it in items { identical(library.get(it.id)?.saved, some(it)) }
+  claim result.size == items.size and every at, it in items { result[at] == it.growth_in(library) }
+
+  by_id = item.growths(library)
+  items.map(it => by_id[it.id])
 }
 
 // The same candidates, at the sizes that they'd have if all of their links worked.

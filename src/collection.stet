@@ -4,18 +4,19 @@
 import json { Json }
 import server/store
 import ./index { IndexPages }
-import ./item { ByteCount, Item, LabelSizes, Library }
+import ./item { ByteCount, Item, Library }
 import ./pages
 import ./school { Minimum }
 
 // `page_bytes` is the size of the item's page as it's rewritten for this collection.
 pub data Entry { id: Text, revision: Int, page_bytes: ByteCount, file_bytes: ByteCount }
 
-// Whether this is the right entry for that revision, in a collection of these items.
-pub spec fn Entry.describes(self, it: Item, ids: Set<Text>) -> Bool {
+// Whether this is the right entry for that revision, in a collection of these items, where its
+// attachments' labels add `growth` to its page.
+pub spec fn Entry.describes(self, it: Item, ids: Set<Text>, growth: Int) -> Bool {
   @id == it.id
     and @revision == it.revision
-    and @page_bytes == it.page.bytes_in(ids)
+    and @page_bytes == it.page.bytes_in(ids) + growth
     and @file_bytes == (it.draft.file?.bytes else 0)
     and every required in it.draft.requires { ids.has(required) }
 }
@@ -64,7 +65,7 @@ pub spec fn is_usable(library: Library, ids: Set<Text>, school_id: Str, id: Str)
 
 pub spec fn room_taken(library: Library, ids: Set<Text>, id: Str) -> Int {
   it = library.get(id)?.saved else return 0
-  it.page.bytes_in(ids) + (it.draft.file?.bytes else 0)
+  it.page_bytes(ids, library) + (it.draft.file?.bytes else 0)
 }
 
 pub fn Collection.new(
@@ -79,15 +80,19 @@ pub fn Collection.new(
   claim if succeeds { result.budget == budget and identical(result.ids, ids) }
   claim if succeeds {
     every entry in result.entries {
-      library.get(entry.id) is some(it) and entry.describes(it.saved, ids)
+      library.get(entry.id) is some(it)
+        and entry.describes(it.saved, ids, it.saved.growth_in(library))
     }
   }
 
-  claim if succeeds { result.index_pages.is_empty() }
+  claim if succeeds {
+    result.index_pages.is_empty() and result.has_attachment_titles
+  }
+
   claim if succeeds { result.shortfalls == shortfalls(library, ids, minimums) }
 
-  label_sizes = item.label_sizes(library)
-  entries = ids.keys().map(id => checked_entry(library, label_sizes, ids, school_id, id))
+  growths = item.growths(library)
+  entries = ids.keys().map(id => checked_entry(library, growths, ids, school_id, id))
   bytes = entries.sum(entry => entry.page_bytes + entry.file_bytes)
 
   // Each entry is counted at the room that its item takes.
@@ -122,6 +127,7 @@ pub fn Collection.with_index(
       and identical(result.ids, @ids)
       and result.entries == @entries
       and result.shortfalls == @shortfalls
+      and result.has_attachment_titles == @has_attachment_titles
   }
 
   claim if succeeds {
@@ -151,7 +157,7 @@ pub fn Collection.entry(self, id: Str) -> Entry? {
 
 fn checked_entry(
   library: Library,
-  label_sizes: LabelSizes,
+  growths: Map<Text, Int>,
   ids: Set<Text>,
   school_id: Str,
   id: Str,
@@ -160,8 +166,7 @@ fn checked_entry(
   it = current.saved
   if not it.draft.requires.all(required => ids.has(required)) { fail Unsound.incomplete }
   if not current.sharing().allows(school_id) { fail Unsound.not_permitted }
-  page_bytes =
-    ByteCount.of(it.page.size(ids) + it.growth(label_sizes)) else fail Unsound.over_budget
+  page_bytes = ByteCount.of(it.page.size(ids) + growths[id]) else fail Unsound.over_budget
   Entry { id, revision: it.revision, page_bytes, file_bytes: it.file_bytes() }
 }
 

@@ -72,12 +72,17 @@ pub fn page(state: State, role: Role, id: Str, path: Str) -> Text {
       and collection.has_page(path))
   claim if is_backed(state, id) { mismatch never called }
 
-  // It's the revision that was chosen, with working links to just the edition's items.
+  // It's the revision that was chosen, with working links to just the edition's items, and with
+  // its attachments named as they are in the edition.
   claim if succeeds {
     state.collection_of(id) is some(collection) and every entry in collection.entries {
       if pages.id_in(path) == entry.id {
-        result == state.revision(entry.revision).page.rewritten(collection.ids)
+        saved = state.revision(entry.revision)
+        labels = saved.draft.requires.map(required => state.label_in(collection, required))
+        result == saved.page.with_labels(saved.draft.requires, labels).rewritten(collection.ids)
           and result.size == entry.page_bytes
+          // An edition from before attachments had titles is sent just as it always was.
+          and (collection.has_attachment_titles or result == saved.page.rewritten(collection.ids))
       }
     }
   }
@@ -90,9 +95,12 @@ pub fn page(state: State, role: Role, id: Str, path: Str) -> Text {
   item_id = pages.id_in(path) else return index_page(state, assembly.collection, path)
   entry = error.found(assembly.collection.entry(item_id))
   saved = state.revision(entry.revision)
-  html = saved.page
-    .with_labels(saved.draft.requires, required => state.label(assembly.collection, required))
-    .rewritten(assembly.collection.ids)
+  labels = saved.draft.requires.map(required => state.label(assembly.collection, required))
+  prove labels.sum(label => label.size)
+    == saved.draft.requires.sum(it => state.label_in(assembly.collection, it).size)
+  prove labels.sum(label => label.size) - saved.draft.requires.sum(it => it.size)
+    == state.growth_in(assembly.collection, saved)
+  html = saved.page.with_labels(saved.draft.requires, labels).rewritten(assembly.collection.ids)
   if html.size != entry.page_bytes { mismatch() }
   html
 }

@@ -61,11 +61,11 @@ pub fn assemble(
   // The check never refuses the items that the chooser found.
   claim Collection.new never failed
 
-  claim result.collection.budget == budget
+  claim result.collection.budget == budget and result.collection.has_attachment_titles
   claim result.minimums is some(kept) and kept == minimums
   claim every entry in result.collection.entries {
     library.get(entry.id) is some(it)
-      and entry.describes(it.saved, result.collection.ids)
+      and entry.describes(it.saved, result.collection.ids, it.saved.growth_in(library))
       and it.sharing().allows(school_id)
   }
 

@@ -65,6 +65,7 @@ pub type Item {
   pub readonly draft: Draft,
   pub readonly page: Page,
 }
+  claim @page.ends_with(@draft.requires)
 
 pub Item is store.Row
 
@@ -82,9 +83,19 @@ pub fn Item.bytes(self) -> Int { @page.full_size() + @file_bytes() }
 // What a lesson's Attachments call this item.
 pub fn Item.label(self) -> Text { pages.escaped(@draft.title) }
 
-// How much its page grows when its attachments are given labels of these sizes. It may shrink.
-pub fn Item.growth(self, label_sizes: LabelSizes) -> Int {
-  @draft.requires.sum(id => label_sizes[id] - id.size)
+// The size of its page in an edition of these items of the library.
+pub spec fn Item.page_bytes(self, ids: Set<Text>, library: Library) -> Int {
+  claim result >= 0 by {
+    pages.ids_are_counted(@page, @draft.requires, ids, @draft.requires.size)
+  }
+
+  @page.bytes_in(ids) + @growth_in(library)
+}
+
+// How much its page grows when its attachments are named by their titles. It may shrink.
+pub spec fn Item.growth_in(self, library: Library) -> Int {
+  opaque
+  @draft.requires.sum(id => label_in(library, id).size - id.size)
 }
 
 // The targets of the links that work in some of its editions, and may be plain text in others.
@@ -116,10 +127,27 @@ pub fn Current.sharing(self) -> read Sharing {
 // Each item, by its id.
 pub type Library = Map<Text, Current> where it.all((id, found) => found.saved.id == id)
 
-// The size of each item's label, by its id. A library may have a million links to attachments, so
-// each title is escaped just once.
-pub type LabelSizes = Map<Text, Size>
+// An attachment that doesn't exist yet has only its id.
+pub spec fn label_in(library: Library, id: Str) -> Text {
+  if library.get(id) is some(it) { it.saved.label() } else { id }
+}
 
-pub fn label_sizes(library: Library) -> LabelSizes {
-  Map.of(library.keys(), id => (copy id, library[id].saved.label().size))
+// How much each item's page grows when its attachments are named by their titles.
+pub fn growths(library: Library) -> Map<Text, Int> {
+  claim every id, it in library { result.get(id) == it.saved.growth_in(library) }
+
+  // A library may have a million links to attachments, so each title is escaped just once.
+  per_link = Map.of(library.keys(), id => (copy id, library[id].saved.label().size - id.size))
+  prove every id: Text {
+    (per_link.get(id) else 0) == label_in(library, id).size - id.size
+  }
+
+  var all = Map<Text, Int>()
+  for id, it in library {
+    growth = it.saved.draft.requires.sum(required => per_link.get(required) else 0)
+    prove growth == it.saved.growth_in(library)
+    all[id] = growth
+  }
+
+  all
 }

@@ -30,6 +30,8 @@ pub fn id_in(path: Str) -> Str? { (try path.strip_prefix("item-")).strip_suffix(
 // `[[id|label]]` are optional links. The page ends with links to the item's own file, if it has
 // one, and to the items that it requires.
 pub fn Page.new(title: Str, body: Str, file_path: Str?, requires: [Slug]) -> Page {
+  claim if succeeds { result.ends_with(requires) }
+
   var page = Page {}
   page.add_fixed(head(title))
   for index, line in body.lines() {
@@ -100,20 +102,71 @@ pub fn Page.ends_with(self, attachments: [Slug]) -> Bool {
     @pieces[@pieces.size - 2 * (attachments.size - at)] is :link(target, label)
       and target == id
       and label == id
+      and @pieces[@pieces.size - 2 * (attachments.size - at) + 1] is :fixed(_)
   }
 }
 
 // Rewriting for an edition
 
-// The same page, with `label_of(id)` in place of each attachment's id. A label is already escaped.
-pub fn Page.with_labels(self, attachments: [Slug], label_of: fn(Str) -> Text) -> Page {
-  require @ends_with(attachments)
+// The same page, with these labels in place of its attachments' ids. They're already escaped.
+pub fn Page.with_labels(self, attachments: [Slug], labels: [Text]) -> Page {
+  proved require @ends_with(attachments) and labels.size == attachments.size
+  spec start = @pieces.size - 2 * attachments.size
+
+  // Each attachment's link leads where it did, and no other piece is changed.
+  claim every at, id in attachments {
+    result.pieces.get(start + 2 * at) is some(:link(target, label))
+      and target == id
+      and label == labels[at]
+  }
+
+  claim result.pieces.size == @pieces.size and every at, piece in @pieces {
+    result.pieces[at] == piece or (at >= start and piece is :link(_, _))
+  }
+
+  claim if labels == attachments { result.pieces == @pieces }
+  claim every included: Set<Text> {
+    result.bytes_in(included)
+      == @bytes_in(included) + labels.sum(label => label.size) - attachments.sum(id => id.size)
+  }
 
   var page = copy self
   first = @pieces.size - 2 * attachments.size
-  for at, id in attachments { page.pieces[first + 2 * at] = :link(id, label_of(id)) }
+  for at, id in attachments {
+    invariant page.pieces.size == @pieces.size
+    invariant every i, piece in @pieces {
+      page.pieces[i] == piece or (first <= i < first + 2 * at and piece is :link(_, _))
+    }
+
+    invariant every done in 0..at {
+      page.pieces[first + 2 * done] is :link(target, label)
+        and target == attachments[done]
+        and label == labels[done]
+    }
+
+    invariant every included: Set<Text> {
+      page.bytes_in(included)
+        == @bytes_in(included)
+          + labels[..at].sum(label => label.size)
+          - attachments[..at].sum(it => it.size)
+    }
+
+    page.pieces[first + 2 * at] = :link(id, labels[at])
+  }
 
   page
+}
+
+// So no labels, however short, can make a page's size negative.
+pub proof fn ids_are_counted(page: Page, attachments: [Slug], included: Set<Text>, count: Int) {
+  require page.ends_with(attachments), 0 <= count <= attachments.size
+  claim attachments[..count].sum(id => id.size)
+    <= page.pieces[..page.pieces.size - 2 * (attachments.size - count)].sum(
+      piece => piece.size(included)
+    )
+  decreases count
+
+  if count > 0 { ids_are_counted(page, attachments, included, count - 1) }
 }
 
 // Returns the page's HTML in an edition that has the items in `included`.

@@ -27,14 +27,14 @@ test "only the attachments that end a page are given labels, whatever its body h
   body = each("", "[[a]]", "# Attachments\n[[b]]\n[[a]]")
   file_path: Str? = each(none, "files/item-t.pdf")
   included: Set<Text> = Set.of(["a", "b"])
-  page = Page("T", body, file_path, ["b", "a"]).with_labels(["b", "a"], id => "Sheet {id}")
+  page = Page("T", body, file_path, ["b", "a"]).with_labels(["b", "a"], ["Sheet b", "Sheet a"])
   expect page.rewritten(included)
     == Page("T", body, file_path, []).rewritten(included)
       + "<h2>Attachments</h2>\n"
       + "<p><a href=\"item-b.html\">Sheet b</a></p>\n<p><a href=\"item-a.html\">Sheet a</a></p>\n"
 
   plain = Page("T", body, file_path, [])
-  expect plain.with_labels([], id => "Sheet {id}") == plain
+  expect plain.with_labels([], []) == plain
 }
 
 test "a title is escaped in a label as it is in a heading" (title: Text) {

@@ -7,6 +7,7 @@ import ./collection { Collection }
 import ./edition { Assembly, Edition, RecallReason }
 import ./item { ByteCount, Current, Draft, File, Item, Library, Sharing, SharingChange }
 import ./names { Slug }
+import ./pages
 import ./school { Minimum, School }
 
 pub type State {
@@ -254,7 +255,7 @@ pub fn State.assemble(
   budget: ByteCount,
   start_page: Str?,
 ) -> Assembly {
-  claim result.collection.budget == budget
+  claim result.collection.budget == budget and result.collection.has_attachment_titles
   claim result.minimums is some(kept) and kept == minimums
   claim if @is_valid() { @backs(result.collection) }
   claim if @is_valid() {
@@ -266,17 +267,53 @@ pub fn State.assemble(
 
 // Whether each of the collection's entries describes the stored revision that it names.
 pub spec fn State.backs(self, collection: Collection) -> Bool {
+  opaque
   every entry in collection.entries {
-    @revisions.row(entry.revision) is some(it) and entry.describes(it, collection.ids)
+    @revisions.row(entry.revision) is some(it)
+      and entry.describes(it, collection.ids, @growth_in(collection, it))
   }
 }
 
 // What the Attachments on this collection's pages call one of its items. The title is that of the
 // revision which the collection has, so later edits don't reach it.
 pub fn State.label(self, collection: Collection, item_id: Str) -> Text {
+  claim result == @label_in(collection, item_id)
+
   if not collection.has_attachment_titles { return item_id }
   entry = collection.entry(item_id) else panic("an attachment is included with its lesson")
   @revision(entry.revision).label()
+}
+
+pub spec fn State.label_in(self, collection: Collection, item_id: Str) -> Text {
+  if collection.has_attachment_titles
+      and collection.entry(item_id) is some(entry)
+      and @revisions.row(entry.revision) is some(it) {
+    pages.escaped(it.draft.title)
+  } else {
+    item_id
+  }
+}
+
+pub spec fn State.growth_in(self, collection: Collection, it: Item) -> Int {
+  it.draft.requires.sum(id => @label_in(collection, id).size - id.size)
+}
+
+// Whether every revision that was stored is just as it was.
+spec fn State.keeps_revisions(self, before: State) -> Bool {
+  // Then no label has changed, so each collection that was backed still is.
+  claim every collection: Collection {
+    if result and before.backs(collection) { @backs(collection) }
+  } by {
+    prove every id: Text { @label_in(collection, id) == before.label_in(collection, id) }
+    prove every it: Item {
+      @growth_in(collection, it) == before.growth_in(collection, it)
+    }
+  }
+
+  every number: Int {
+    before.revisions.row(number) is none
+      or identical(@revisions.row(number), before.revisions.row(number))
+  }
 }
 
 pub fn State.assembly(self, edition_id: Str) -> Frozen<Assembly> {
@@ -516,10 +553,9 @@ pub State is saved_state.Stored {
     proved require contents_fixed
 
     if not tx.skips_proof {
-      // This covers a collection that's still to be stored, as well as those of the editions.
-      proved require every collection: Collection {
-        if before.backs(collection) { after.backs(collection) }
-      }
+      // So whatever was backed still is. That covers a collection that's still to be stored, as
+      // well as those of the editions.
+      proved require after.keeps_revisions(before)
 
       proved require if before.is_valid() { after.is_valid() }
       proved require if before.is_valid() { editions_permitted and items_permitted }
