@@ -262,7 +262,23 @@ pub fn State.assemble(
     every entry in result.collection.entries { @is_shared_with(entry.id, school_id) }
   }
 
-  edition.assemble(@library(), school_id, minimums, budget, start_page)
+  library = @library()
+  assembly = edition.assemble(library, school_id, minimums, budget, start_page)
+
+  // The labels that were counted are those that will be sent.
+  spec chosen = assembly.collection
+  prove if @is_valid() {
+    every id in chosen.ids { @label_in(chosen, id) == item.label_in(library, id) }
+  }
+
+  prove if @is_valid() {
+    every entry in chosen.entries {
+      library.get(entry.id) is some(it)
+        and @growth_in(chosen, it.saved) == it.saved.growth_in(library)
+    }
+  }
+
+  assembly
 }
 
 // Whether each of the collection's entries describes the stored revision that it names.
