@@ -59,7 +59,7 @@ api POST /editions/$ID/release                   # reports that health is unmet
 api GET /editions/$ID/contents                   # the chart and the lesson, but not the film
 api GET /editions/$ID/pages/index.html           # the start page, which links to maths
 api GET /editions/$ID/pages/subject-maths.html   # the list of maths lessons
-api GET /editions/$ID/pages/item-fractions.html  # "a film" is plain text
+api GET /editions/$ID/pages/item-fractions.html  # "a film" is plain text, and it ends with "Fraction chart"
 ```
 
 To load a disk, go through the contents list, and put everything in one folder:
@@ -104,6 +104,15 @@ order, from those that it was assembled with. It stays a draft. A recalled one g
 An item's `sharing` is `"any_school"`, `"nobody"` or `{"schools": [ids]}`. Its `priority` is 0 (the
 default) to 100, highest first. Each line of its `body` is a paragraph, or a heading if it begins with
 `# `. `[[id]]` and `[[id|label]]` are optional links. Any other `[[` gets 400 `bad_link`.
+
+## Attachments
+An item's page ends with a heading, Attachments, and a link to each item in its `requires`, in that
+order. Each link shows the attachment's whole title, which is the one that heads its page in that
+edition. Titles are taken at assembly, so a lesson needn't be saved again when one changes. A link in a
+body isn't affected: `[[id]]` shows the id.
+
+The titles count toward an edition's budget, but not toward the `bytes` that the item routes give.
+Editions that were assembled before attachments had titles still show ids.
 
 ## Start pages
 With `"start_page": true`, an edition has these index pages beside its items' pages. Without it,
@@ -150,8 +159,8 @@ The proofs are about calls that return, and take Stet's store and libraries on t
 **Proved of an assembly's index pages**
 - It has them just if a start page was asked for.
 - Each of their links leads to an included item, or to another of them.
-- Every item is two links from the start page, or is required by one that is, directly or not. That an
-  item's page links to its attachments is only tested, as is writing the index pages' links as HTML.
+- Every item is two links from the start page, or is required by one that is, directly or not. Writing
+  the index pages' links as HTML is only tested.
 
 **Checked on every assembly**
 - The items and the index pages fit the budget together. If they didn't, the request would get 500 and
@@ -182,7 +191,11 @@ version checked it on every change.
 - The list has each of the edition's items and index pages once, and its sizes add up to `total_bytes`,
   within the budget.
 - An item's page is the revision that the edition names. Each link to an omitted item is just its label, each
-  link to an included one leads to a page that's served, and nothing else is changed.
+  link to an included one leads to a page that's served, and nothing else is changed but the labels of
+  its attachments.
+- Its last links lead to what it requires, in order, and each shows the title of the revision that the
+  edition has of that item. An edition from before attachments had titles shows their ids. That the same
+  title heads the attachment's page, escaped in the same way, is only tested.
 - The rule that names files never gives two items the same path. That the list and the pages use those
   paths is only tested.
 
@@ -199,10 +212,10 @@ and it's only tested that the route stores what it chose.
 
 **Only tested**
 - The choice of items, that the search never panics, and that one that's called complete can't be
-  bettered. It's compared with every subset of 5,000 small libraries, every choice of textbooks in 300
+  bettered. It's compared with every subset of 6,000 small libraries, every choice of textbooks in 300
   libraries of about 150 items, and a model of one full library.
 - That the minimums need all that's taken for them, in 3,000 small libraries.
-- That priority fills the remaining room, against every subset of 2,500, and that it breaks a tie
+- That priority fills the remaining room, against every subset of 3,500, and that it breaks a tie
   between equal lessons, in 25,000.
 - With a start page, the search against every subset of 1,500 small libraries, priority against a plain
   model in 4,000, and ties in 5,000.
