@@ -146,65 +146,73 @@ and says `is_search_complete: false`. That field is true only if neither the min
 counts of the unmet ones could be bettered.
 
 ## What's proved, checked and tested
-The proofs are about calls that return, and take Stet's store and libraries on trust.
+The proofs take Stet's store and libraries on trust, and don't rule out a request that fails with 500
+or runs out of memory. Three steps that the rules below rely on are only tested:
+- That a save stores the title, body, subjects, attachments and file that the curator sent.
+- That a page is laid out rightly from those: its text, its escaping, and which links it has in its body
+  and to its file.
+- That the edition which is stored is the one that was chosen, for the school, minimums, budget and
+  `start_page` that were asked for.
 
 **Proved of choosing**
-- Whatever the search does, the chosen items' pages and files fit the budget, with each counted once.
-  Each has all that it requires, and permission for the school.
-- The check of every collection's items accepts exactly the choices that keep those rules, so it never
-  refuses the chooser's items. An empty choice would keep them too: that it's a good one is only tested.
-- A collection's shortfalls are exactly the minimums that its items don't meet.
-- An assembly has the items and the `is_search_complete` that the chooser gave.
+- The chosen items' pages and files fit the budget, with each item counted once.
+- Each has all that it requires, and permission for the school. An empty edition would keep these rules
+  too: that the choice is a good one is only tested.
+- Checking the chosen items against a list of minimums finds every one that's unmet, and no other. That
+  an edition reports this for its school's minimums is only tested.
+- An edition doesn't call its search complete unless the search said so. That the search is right to
+  say so is only tested.
 
-**Proved of an assembly's index pages**
-- It has them just if a start page was asked for.
-- Each of their links leads to an included item, or to another of them.
-- Every item is two links from the start page, or is required by one that is, directly or not. Writing
-  the index pages' links as HTML is only tested.
+**Proved of index pages**
+- An edition has them just if a start page was asked for.
+- Each of their links leads to an included item, or to another index page.
+- Every item is two links from the start page, or is required by one that is, directly or not.
+
+Writing those links as HTML is only tested.
 
 **Checked on every assembly**
 - The items and the index pages fit the budget together. If they didn't, the request would get 500 and
-  no edition would be made. That the chooser leaves them just enough room is only tested.
+  no edition would be made. That the items leave just enough room for the index pages is only tested.
 
 **Proved for every route**
 - No route can change a saved revision or an edition's contents, or remove a released edition, undo
   its release or give it to another school.
 - An edition is recalled unless its school may still copy all of it, and a recall is final.
 - Once an item is saved, every edition that lists it with the same source and fewer bytes is recalled.
-- A draft that has its minimums stored is released only if they're its school's at that moment.
-- A new edition has each item's latest text and file, as they are when it's stored.
+- A draft is released only if its school still has the minimums that it was assembled with. Drafts from
+  before editions kept their minimums are exempt.
+- A new edition has the latest saved text and file of each of its items.
 
-All but the last are checked on every change to the data as well. The proof of recalls starts from an
-empty store, so it trusts that data which an earlier version saved kept the rule on permissions. That
-version checked it on every change.
+All but the last are checked on every change to the data as well. The proof of recalls trusts that data
+from an earlier version kept the rule on permissions, which that version checked on every change.
 
 **Proved of saving an item or its sharing**
-- It recalls just the editions that lose a permission or are outgrown, each with the right reason.
-- Unless it's confirmed, it leaves every released edition as it was. That the routes take only
-  `recall=true` as a confirmation, and report the right count, is only tested.
-- It stores the sharing that it's given, and a change of sharing leaves the text and the file alone.
-  One that's refused changes nothing, except on a full server that has begun to recall in steps (NOTES.md).
+- It recalls just the editions that lose a permission or list its file as smaller, each with the right reason.
+- Unless it's confirmed, it leaves every released edition as it was. That only `recall=true` confirms it,
+  and that a refusal counts the editions rightly, is only tested.
+- It stores the sharing that the route passes on, and a change of sharing leaves the text and the file alone.
+- One that's refused changes nothing, except on a full server that has begun to recall in steps (NOTES.md).
+
+That a valid save or withdrawal is accepted at all is only tested.
 
 **Proved of what's fetched**
 - Contents lists and pages are refused for a recalled edition, and for a draft to technicians and
   curators. Otherwise the list and each of its pages are given.
 - The list has each of the edition's items and index pages once, and its sizes add up to `total_bytes`,
   within the budget.
-- An item's page is the revision that the edition names. Each link to an omitted item is just its label, each
-  link to an included one leads to a page that's served, and nothing else is changed but the labels of
-  its attachments.
-- Its last links lead to what it requires, in order, and each shows the title of the revision that the
-  edition has of that item. An edition from before attachments had titles shows their ids. That the same
-  title heads the attachment's page, escaped in the same way, is only tested.
+- An item's page is the one that was laid out for the edition's revision of it. A link to an omitted item
+  is just its label, and a link to an included one leads to a page that's served. Nothing else is
+  changed but the labels of its attachments.
+- Its last links lead to what it requires, in order. Each is labeled from that attachment's title in the
+  edition, or with its id in an edition from before attachments had titles. That the label reads the same
+  as the heading of the attachment's page is only tested.
 - The rule that names files never gives two items the same path. That the list and the pages use those
   paths is only tested.
 
 **Checked on every fetch**
-- A page has exactly the size that's listed, and a file has the size that was counted. A mismatch gets 500.
-
-It's proved that a collection's items match the stored revisions when it's chosen, that no route can undo
-that, and that the check passes for such items. But choosing and storing are two transactions,
-and it's only tested that the route stores what it chose.
+- A page has exactly the size that's listed, and a file is listed at the size that was counted. A mismatch
+  gets 500. For an item, it's proved that there's none if the edition was stored as it was chosen. The
+  service never sees a file itself, so nothing checks its real size.
 
 **Checked on every change to the data**
 - Only the right roles change schools and items, and add, release or remove editions.
@@ -222,9 +230,8 @@ and it's only tested that the route stores what it chose.
 - Which list an item is on, the order of the lists and their links, and that index pages keep their
   headings and titles after an edit.
 - That raising a school's only minimum never gets it fewer items, where both searches are complete.
-- Finding the links in a body, and escaping its text.
-- That the routes pass on the right role, school, minimums, budget and `start_page`, and send the right summaries,
-  refusals, titles, sources and unavailable items. The whole server is compared with a plain model of its editions.
+- That the routes pass on the right role and sharing, and send the right summaries, refusals, titles, sources
+  and unavailable items. The whole server is compared with a plain model of its editions.
 - That no reply tells a technician of a draft. A curator may learn of one, when an item is `in_use`.
 - Sign-in, removing an admin, crashes, disk faults, races, and withdrawing a permission when memory is full.
 - That the previous version's data opens, and follows these rules from its next save.
