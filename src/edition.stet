@@ -1,5 +1,6 @@
 // An edition: one collection, for one school and one size of disk.
 
+import server/store
 import ./choice
 import ./collection { Collection }
 import ./index
@@ -47,6 +48,20 @@ pub data Assembly {
 
   // The school's minimums when it was assembled. This is none for one from before they were kept.
   minimums: List<Minimum>? = none,
+}
+
+// An assembly as the store keeps it, with no spare room in its lists. Reading one back at a restart
+// leaves it up to 40% larger, and a server that was full would then have no room for a withdrawal.
+// A copy drops what's spare, so it takes the same memory before and after.
+pub type Packed { pub readonly assembly: Frozen<Assembly> }
+
+pub fn Packed.new(assembly: Assembly) -> Packed { Packed { assembly: Frozen.of(copy assembly) } }
+
+pub Packed is store.Row
+
+pub Packed is StandIn {
+  fn stand_in(self) -> Frozen<Assembly> { @assembly }
+  fn from_stand_in(take saved: Frozen<Assembly>) -> Packed? { Packed(saved.value) }
 }
 
 // If the edition has a start page, `start_page` is the school's name, and the budget has to hold

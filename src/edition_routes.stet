@@ -6,7 +6,7 @@ import server/http { Created, Reply, Request, Response, SignedIn }
 import server/verbs { Verbs }
 import ./access { Coordinator, Role }
 import ./collection { Shortfall }
-import ./edition { RecallReason, Status }
+import ./edition { Packed, RecallReason, Status }
 import ./index
 import ./item { ByteCount }
 import ./listing { Listing }
@@ -101,7 +101,7 @@ data Order is Json { school: Slug, budget_bytes: ByteCount, start_page: Bool = f
 
 fn assemble(coordinator: Coordinator, request: Request, order: Order) -> Response {
   // This can take too long for a change, which every other writer would have to wait for.
-  assembly = database.read(request, state => {
+  packed = database.read(request, state => {
     school = state.schools.get(order.school) else fail error.with_field(
       error.bad_request("isn't a known school", code: "unknown_school"),
       "school",
@@ -115,16 +115,16 @@ fn assemble(coordinator: Coordinator, request: Request, order: Order) -> Respons
     }
 
     start_page: Str? = if order.start_page { school.name } else { none }
-    Frozen.of(state.assemble(order.school, school.minimums, order.budget_bytes, start_page))
+    Packed(state.assemble(order.school, school.minimums, order.budget_bytes, start_page))
   })
 
   database.write(request, coordinator.caller, (state, tx) => {
-    if not state.is_current(assembly.collection, order.school) {
+    if not state.is_current(packed.assembly.collection, order.school) {
       fail error.conflict("a chosen item has just changed, so try again", code: "library_changed")
     }
 
     id = tx.new_id()
-    state.add_edition(id, order.school, tx.now, assembly)
+    state.add_edition(id, order.school, tx.now, packed)
     Created(summary_of(state, id)).respond()
   })
 }

@@ -4,7 +4,7 @@ import server/saved_state { Tx }
 import server/store
 import ./access { Role }
 import ./collection { Collection }
-import ./edition { Assembly, Edition, RecallReason }
+import ./edition { Assembly, Edition, Packed, RecallReason }
 import ./item { ByteCount, Current, Draft, File, Item, Library, Sharing, SharingChange }
 import ./names { Slug }
 import ./pages
@@ -23,7 +23,7 @@ pub type State {
 
   // These two have the same keys.
   pub readonly editions: store.Table<Text, Edition> = store.Table(),
-  assemblies: store.Table<Text, Frozen<Assembly>> = store.Table(),
+  assemblies: store.Table<Text, Packed> = store.Table(),
 }
 
 pub State is store.Tables
@@ -333,11 +333,11 @@ spec fn State.keeps_revisions(self, before: State) -> Bool {
 }
 
 pub fn State.assembly(self, edition_id: Str) -> Frozen<Assembly> {
-  @assemblies.get(edition_id) else panic("every edition has an assembly")
+  @assemblies.get(edition_id)?.assembly else panic("every edition has an assembly")
 }
 
 pub spec fn State.collection_of(self, edition_id: Str) -> Collection? {
-  @assemblies.row(edition_id)?.collection
+  @assemblies.row(edition_id)?.assembly.collection
 }
 
 // The editions that have this item, and haven't been recalled.
@@ -372,7 +372,7 @@ pub fn State.editions_with(self, item_id: Str) -> List<(Text, Edition)> {
 pub spec fn State.relies_on(self, edition_id: Str, item_id: Str) -> Bool {
   @editions.row(edition_id) is some(found)
     and found.recalled_for is none
-    and @assemblies.row(edition_id) is some(assembly)
+    and @assemblies.row(edition_id)?.assembly is some(assembly)
     and assembly.collection.ids.has(item_id)
 }
 
@@ -389,18 +389,14 @@ pub fn State.base_of(self, item_id: Str) -> Int? {
   @sharing_changes.get(number)?.base else number
 }
 
-pub fn State.add_edition(
-  edit self,
-  id: Str,
-  school_id: Str,
-  now: Moment,
-  assembly: Frozen<Assembly>,
-) {
+pub fn State.add_edition(edit self, id: Str, school_id: Str, now: Moment, packed: Packed) {
   // Otherwise it could have a revision that was replaced while it was being chosen.
-  proved require every entry in assembly.collection.entries { @base_of(entry.id) == entry.revision }
+  proved require every entry in packed.assembly.collection.entries {
+    @base_of(entry.id) == entry.revision
+  }
 
   @editions.insert(id, Edition { school: school_id, assembled_at: now })
-  @assemblies.insert(id, assembly)
+  @assemblies.insert(id, packed)
 }
 
 // Whether the edition is known to have been assembled with other minimums than the school has now.
@@ -439,7 +435,7 @@ spec fn State.is_filed(self, item_id: Str) -> Bool {
 // its items today.
 spec fn State.is_permitted(self, edition_id: Str) -> Bool {
   found = @editions.row(edition_id) else return @assemblies.row(edition_id) is none
-  assembly = @assemblies.row(edition_id) else return false
+  assembly = @assemblies.row(edition_id)?.assembly else return false
   found.recalled_for is not none
     or every id in assembly.collection.ids { @is_shared_with(id, found.school) }
 }
@@ -510,7 +506,7 @@ pub State is saved_state.Stored {
       "a draft is released only against the minimums that its school has now",
       editions.all_changes(before.editions, (id, was, now) => {
         if now is some(found) and found.released_at is not none and was?.released_at is none {
-          kept = assemblies.get(id)?.minimums
+          kept = assemblies.get(id)?.assembly.minimums
           kept is none or kept == schools.get(found.school)?.minimums
         } else {
           true
@@ -522,7 +518,7 @@ pub State is saved_state.Stored {
     tx.guard_rule(
       "a new edition keeps the minimums that it was assembled with",
       assemblies.all_changes(before.assemblies, (_, _, now) => {
-        now is none or now?.minimums is not none
+        now is none or now?.assembly.minimums is not none
       }),
     )
 

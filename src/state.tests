@@ -26,8 +26,8 @@ fn example() -> State {
   state
 }
 
-fn assembled(state: State, budget: Int) -> Frozen<Assembly> {
-  Frozen.of(edition.assemble(state.library(), "gulu", [], budget))
+fn assembled(state: State, budget: Int) -> Packed {
+  Packed(edition.assemble(state.library(), "gulu", [], budget))
 }
 
 fn add_edition(edit state: State, id: Str) {
@@ -100,7 +100,7 @@ test "a draft is released only against the minimums that its school has now" {
 
 test "a new edition keeps the minimums that it was assembled with" {
   expect not is_allowed(:coordinator, state => {
-    without = Frozen.of(Assembly { ..assembled(state, 1_000).value, minimums: none })
+    without = Packed(Assembly { ..assembled(state, 1_000).assembly.value, minimums: none })
     state.add_edition("new", "gulu", Moment.epoch(), without)
   })
 }
@@ -129,7 +129,7 @@ test "an edition is recalled unless its school may copy all of it" {
 
   expect not is_allowed(:admin, state => {
     state.save_item("private", private)
-    for_lira = Frozen.of(edition.assemble(state.library(), "lira", [], 1_000))
+    for_lira = Packed(edition.assemble(state.library(), "lira", [], 1_000))
     state.add_edition("new", "gulu", Moment.epoch(), for_lira)
   })
 }
@@ -150,7 +150,7 @@ test "a save recalls each edition that lists its file as smaller" {
 test "a collection is current until one of its items is replaced, withdrawn or removed" {
   var state = State {}
   state.save_item("lesson", Draft { ..lesson, sharing: :schools(["gulu"]) })
-  collection = copy assembled(state, 1_000).collection
+  collection = copy assembled(state, 1_000).assembly.collection
   state.save_item("other", lesson)
   expect state.is_current(collection, "gulu") and not state.is_current(collection, "lira")
 
