@@ -24,6 +24,8 @@ None.
 12. An index page names nothing that the edition leaves out, and never changes.
 13. Where a lesson shows an attachment's title, it's the one that heads the page that the link opens.
     Showing it changes nothing else on the lesson's page.
+14. An assembly that's refused for lack of room makes no edition. Accepting one never costs the ability
+    to withdraw a permission, even after a restart, apart from the four cases in README.md.
 
 ## Other rules
 Choosing

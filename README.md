@@ -20,6 +20,9 @@ To remove an admin and end their sessions, start it with `REMOVE_ADMIN=name`. Th
 `ADMIN_NAME` is added. If no admin would remain, it removes nobody, says why and exits with 2. A name
 that isn't an admin's only logs a warning. No route can remove an admin.
 
+An assembly gets 507, and makes nothing, if there's no room to choose it, or if keeping it would fill
+over two thirds of the memory. Discard editions that were never released, or raise `STET_MEMORY`.
+
 When its memory is three quarters full, saves get 507 until you raise `STET_MEMORY`. A permission
 can still be withdrawn: send `"nobody"`, or up to 20 schools, to `PUT /items/:id/sharing`. That uses
 a small reserve, and works however long the item is. It can still get 507 or 503 in these cases, and

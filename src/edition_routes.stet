@@ -11,6 +11,8 @@ import ./index
 import ./item { ByteCount }
 import ./listing { Listing }
 import ./names { Slug }
+import ./room
+import ./school { School }
 import ./state { database, State }
 
 pub fn add_routes(edit router: http.Router<Text>) {
@@ -100,25 +102,32 @@ fn list_unavailable(_: Coordinator, request: Request, id: Str) -> Unavailable {
 data Order is Json { school: Slug, budget_bytes: ByteCount, start_page: Bool = false }
 
 fn assemble(coordinator: Coordinator, request: Request, order: Order) -> Response {
-  // This can take too long for a change, which every other writer would have to wait for.
-  packed = database.read(request, state => {
-    school = state.schools.get(order.school) else fail error.with_field(
-      error.bad_request("isn't a known school", code: "unknown_school"),
-      "school",
-    )
+  room.refusing_if_short(() => {
+    chosen: Packed? = if room.is_full() { none } else { choose(request, order) }
 
-    if order.start_page and order.budget_bytes < index.start_page_size(school.name) {
-      fail error.with_field(
-        error.bad_request("can't hold even an empty start page", code: "budget_too_small"),
-        "budget_bytes",
-      )
-    }
+    // What's in use now includes the edition.
+    keep(coordinator, request, order, if room.is_full() { none } else { chosen })
+  })
+}
 
+// This can take too long for a change, which every other writer would have to wait for.
+fn choose(request: Request, order: Order) -> Packed {
+  database.read(request, state => {
+    school = checked_school(state, order)
     start_page: Str? = if order.start_page { school.name } else { none }
     Packed(state.assemble(order.school, school.minimums, order.budget_bytes, start_page))
   })
+}
 
+// `chosen` is none if there's no room for it.
+fn keep(coordinator: Coordinator, request: Request, order: Order, chosen: Packed?) -> Response {
   database.write(request, coordinator.caller, (state, tx) => {
+    // A bad order, or a repeat of an `idempotency-key`, gets its own answer even on a full server.
+    packed = chosen else {
+      _ = checked_school(state, order)
+      fail room.refusal()
+    }
+
     if not state.is_current(packed.assembly.collection, order.school) {
       fail error.conflict("a chosen item has just changed, so try again", code: "library_changed")
     }
@@ -127,6 +136,22 @@ fn assemble(coordinator: Coordinator, request: Request, order: Order) -> Respons
     state.add_edition(id, order.school, tx.now, packed)
     Created(summary_of(state, id)).respond()
   })
+}
+
+fn checked_school(state: State, order: Order) -> School {
+  school = state.schools.get(order.school) else fail error.with_field(
+    error.bad_request("isn't a known school", code: "unknown_school"),
+    "school",
+  )
+
+  if order.start_page and order.budget_bytes < index.start_page_size(school.name) {
+    fail error.with_field(
+      error.bad_request("can't hold even an empty start page", code: "budget_too_small"),
+      "budget_bytes",
+    )
+  }
+
+  school
 }
 
 fn release(coordinator: Coordinator, request: Request, id: Str) -> Response {

@@ -1,6 +1,7 @@
 // These tests run the real server on a simulated network, disk and clock.
 
 import json
+import runtime
 import tasks
 import server/access_test { Customer }
 import server/request_search
@@ -321,6 +322,26 @@ test "a coordinator lists editions, sees what was unavailable, and discards one"
 
     expect admin.delete("/editions/{second}").status() == 204
     expect admin.get("/editions/{second}").status() == 404
+  })
+}
+
+test "a full server makes no edition, and still answers a repeat or a bad order" with scenarios {
+  with_server(() => {
+    admin = log_in("root")
+    stock(admin)
+    repeating = admin.with_header("idempotency-key", "first")
+    id = assemble(repeating, 10_000).text_at("id")
+
+    runtime.simulate_memory_shortage(true)
+    refusal = assemble(admin, 10_000)
+    expect refusal.status() == 507 and refusal.text_at("error") == "memory"
+    expect assemble(repeating, 10_000).text_at("id") == id
+    expect assemble(admin, 10_000, "lira").text_at("error") == "unknown_school"
+    expect assemble_indexed(admin, 0).text_at("error") == "budget_too_small"
+    expect admin.get("/editions").int_at("results.size") == 1
+
+    runtime.simulate_memory_shortage(false)
+    expect assemble(admin, 10_000).status() == 201
   })
 }
 
