@@ -38,6 +38,24 @@ def test_restart_when_full(seed):
         kill(server)
 
 
+def test_long_contents_list():
+    """Every title, subject and source is as long as it can be, so a contents list is far larger than its edition."""
+    drafts = {
+        f"{n:064}": {"title": "\x01" * 300, "sharing": "any_school", "subjects": [f"{k:064}" for k in range(10)],
+                     "file": {"source": "s" * 1000, "extension": "pdf", "bytes": 1}}
+        for n in range(3000)
+    }
+    server, editions = start("long", STET_MEMORY=MEMORY), []
+    try:
+        load_as_coordinator(drafts)
+        fill_with_editions(editions, start_page=False)
+        kill(server)
+        server = start("long", STET_MEMORY=MEMORY)
+        check_staff_can_work(editions, next(iter(drafts)))
+    finally:
+        kill(server)
+
+
 def test_racing_assemblies():
     """Coordinators assemble at once until there's no room, and each is told rightly whether theirs was kept."""
     drafts = {str(n): {"title": "T", "sharing": "any_school", "subjects": ["maths"]} for n in range(5000)}
@@ -66,5 +84,6 @@ def test_no_room_to_choose():
 if __name__ == "__main__":
     for seed in range(6):
         test_restart_when_full(seed)
+    test_long_contents_list()
     test_racing_assemblies()
     test_no_room_to_choose()
