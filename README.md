@@ -21,7 +21,8 @@ To remove an admin and end their sessions, start it with `REMOVE_ADMIN=name`. Th
 that isn't an admin's only logs a warning. No route can remove an admin.
 
 An assembly gets 507, and makes nothing, if there's no room to choose it, or if keeping it would fill
-over two thirds of the memory. Discard editions that were never released, or raise `STET_MEMORY`.
+over two thirds of the memory. That comes sooner if the library's titles and sources are very long, to
+leave room for sending a contents list. Discard editions that were never released, or raise `STET_MEMORY`.
 
 When its memory is three quarters full, saves get 507 until you raise `STET_MEMORY`. A permission
 can still be withdrawn: send `"nobody"`, or up to 20 schools, to `PUT /items/:id/sharing`. That uses

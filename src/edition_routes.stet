@@ -102,24 +102,25 @@ fn list_unavailable(_: Coordinator, request: Request, id: Str) -> Unavailable {
 data Order is Json { school: Slug, budget_bytes: ByteCount, start_page: Bool = false }
 
 fn assemble(coordinator: Coordinator, request: Request, order: Order) -> Response {
-  room.refusing_if_short(() => {
-    chosen: Packed? = if room.is_full() { none } else { choose(request, order) }
-
-    // What's in use now includes the edition.
-    keep(coordinator, request, order, if room.is_full() { none } else { chosen })
-  })
+  room.refusing_if_short(() => { keep(coordinator, request, order, choose(request, order)) })
 }
 
-// This can take too long for a change, which every other writer would have to wait for.
-fn choose(request: Request, order: Order) -> Packed {
-  database.read(request, state => {
+// Returns none if there's no room to keep the edition.
+fn choose(request: Request, order: Order) -> Packed? {
+  if room.is_full() { return none }
+
+  // This can take too long for a change, which every other writer would have to wait for.
+  (packed, listing_bytes) = database.read(request, state => {
     school = checked_school(state, order)
     start_page: Str? = if order.start_page { school.name } else { none }
-    Packed(state.assemble(order.school, school.minimums, order.budget_bytes, start_page))
+    assembly = state.assemble(order.school, school.minimums, order.budget_bytes, start_page)
+    (Packed(assembly), room.listing_bytes(state.library()))
   })
+
+  // What's in use now includes the edition.
+  if room.is_full(listing_bytes) { none } else { packed }
 }
 
-// `chosen` is none if there's no room for it.
 fn keep(coordinator: Coordinator, request: Request, order: Order, chosen: Packed?) -> Response {
   database.write(request, coordinator.caller, (state, tx) => {
     // A bad order, or a repeat of an `idempotency-key`, gets its own answer even on a full server.

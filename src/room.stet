@@ -1,15 +1,37 @@
 // Whether the server has the memory for another edition.
 
 import error
+import json
 import serving
 import tasks
 import server/http { Response }
+import ./item { Item, Library }
 
-// The store takes saves up to 75%, and just past that a request may use very little. Editions stop
-// short of it, which leaves room to sign in, to write out a contents list and to recall them all.
-const max_percent_used = 66
+// Past this much of the memory, the store refuses saves, and a request may use very little.
+const store_percent = 75
 
-pub fn is_full() -> Bool { serving.lasts_past(max_percent_used, 0) }
+// Editions stop short of that, which leaves room to sign in and to recall them all.
+const editions_percent = 66
+
+// Whether editions have had their share of the memory, or haven't left a request these bytes.
+pub fn is_full(request_bytes: Int = 0) -> Bool {
+  serving.lasts_past(editions_percent, 0)
+    or serving.lasts_past(store_percent, request_bytes.ceil_div(4096))
+}
+
+// Sending a contents list was measured to take up to this many times its size.
+const listing_factor = 5
+
+// The memory to leave for sending the contents list of any edition of this library.
+pub fn listing_bytes(library: Library) -> Int {
+  listing_factor * library.values().sum(it => listed_size(it.saved))
+}
+
+// About the most JSON that an item adds to a contents list. Each subject may have an index page.
+fn listed_size(it: Item) -> Int {
+  texts = json.quote(it.draft.title).size + json.quote(it.draft.file?.source else "").size
+  150 + 3 * it.id.size + texts + it.draft.subjects.sum(subject => 40 + 2 * subject.size)
+}
 
 pub fn refusal() -> error.Error {
   error.with_client_message(error.new(507, code: "memory"), "there's no room for another edition")
