@@ -1035,3 +1035,54 @@ test "an ordinary library's search is complete with a start page too, when a byt
     expect indexed_bytes(indexed_items(items, exact - 1, wanted)) < exact
   }
 }
+
+// The least room for the minimums
+
+// Ten lessons of a small primer, a hundred of a large course, ten videos that stand alone, and a
+// film.
+fn primer_and_course() -> List<Item> {
+  [
+    sample("film", 50, priority: 100, subjects: ["health"]),
+    sample("primer", 11),
+    sample("course", 90),
+  ]
+    + List.filled_by(10, n => article("primer-l{n}", "T", ["maths"], ["primer"], priority: 50))
+    + List.filled_by(100, n => article("course-l{n}", "T", ["maths"], ["course"]))
+    + List.filled_by(10, n => sample("video-{n}", 10, subjects: ["maths"]))
+}
+
+fn numbered(prefix: Str, count: Int) -> List<Text> { List.filled_by(count, n => "{prefix}{n}") }
+
+fn with_primer(videos: Int) -> List<Text> {
+  numbered("primer-l", 10) + numbered("video-", videos) + ["film", "primer"]
+}
+
+// `bytes` is the edition's size without a start page.
+fn expect_edition(maths: Int, megabytes: Int, ids: [Text], bytes: Int) {
+  wanted = [at_least(maths, "maths")]
+  start_page: Str? = each(none, "Gulu")
+  made = edition.assemble(
+    library_of(primer_and_course()),
+    "gulu",
+    wanted,
+    megabytes * 1_000_000,
+    start_page,
+  )
+  expect made.collection.ids.keys().sorted() == ids.sorted()
+  expect made.is_search_complete and made.collection.shortfalls.is_empty()
+  expect start_page is not none or made.collection.bytes == bytes
+}
+
+test "a primer meets the minimum, and not a course that would leave no room for the film" {
+  (megabytes, videos, bytes) =
+    each((62, 0, 61_001_526), (91, 2, 81_001_776), (100, 3, 91_001_901), (140, 7, 131_002_401))
+  expect_edition(10, megabytes, with_primer(videos), bytes)
+}
+
+test "the primer and videos meet a higher minimum, while they're smaller than the course" {
+  expect_edition(17, 140, with_primer(7), 131_002_401)
+}
+
+test "the course meets a minimum for which it's the smaller way" {
+  expect_edition(18, 141, numbered("course-l", 100) + ["film", "course"], 140_013_046)
+}
