@@ -1086,3 +1086,164 @@ test "the primer and videos meet a higher minimum, while they're smaller than th
 test "the course meets a minimum for which it's the smaller way" {
   expect_edition(18, 141, numbered("course-l", 100) + ["film", "course"], 140_013_046)
 }
+
+fn total_priority(subset: [Item], subject: Slug) -> Int {
+  subset.filter(it => it.draft.subjects.has(subject)).sum(it => it.draft.priority)
+}
+
+test "nothing that serves the minimums as well takes less room, and priority breaks a tie" {
+  var rng = random.new(each(0..20))
+  for _ in 0..25 {
+    for items in [random_items(edit rng), random_shelf(edit rng), random_articles(edit rng)] {
+      wanted =
+        rng.sample(subjects, rng.between(1, 3)).map(subject => at_least(1 + rng.below(4), subject))
+      budget = rng.below(disk_bytes(items) + 1)
+      needed = taken_for_minimums(items, budget, wanted)
+      ours = items.filter(it => needed.has(it.id))
+      for rival in sound_subsets(items, disk_bytes(ours)) {
+        if merit(rival, wanted) < merit(ours, wanted) { continue }
+        expect disk_bytes(rival) == disk_bytes(ours)
+        if wanted is [only]
+            and rival.count(it => it.draft.subjects.has(only.subject)) <= only.items {
+          expect total_priority(rival, only.subject) <= total_priority(ours, only.subject)
+        }
+      }
+    }
+  }
+}
+
+test "with a start page, nothing that serves the minimums as well takes less room" {
+  var rng = random.new(each(0..20))
+  for _ in 0..50 {
+    items = if rng.chance(0.7) { random_listed(edit rng) } else { random_shelf(edit rng) }
+    wanted =
+      rng.sample(subjects, rng.between(1, 3)).map(subject => at_least(1 + rng.below(4), subject))
+    subsets = sound_subsets(items, room_for(99))
+    room = tight_budget(edit rng, subsets) - head_bytes("Gulu")
+
+    all = candidates.for_school(library_of(items), "gulu", wanted, has_start_page: true)
+    needed = minimums.meet(all, wanted, room, minimums.max_steps).selection.ids()
+    ours = items.filter(it => needed.has(it.id))
+    rivals = subsets.filter(subset => merit(subset, wanted) >= merit(ours, wanted))
+    expect indexed_bytes(ours) == rivals.map(rival => indexed_bytes(rival)).min()
+  }
+}
+
+test "of two textbooks that take the same room, the one with a higher lesson is chosen" {
+  // The fillers come between its other lesson and the first book's in the order of ids.
+  items = [sample("book-a", 6), sample("book-z", 6), sample("alone", 5, subjects: ["maths"])]
+    + ["a1", "a2", "z1"].map(id => sample(id, 0, subjects: ["maths"], requires: ["book-{id[..1]}"]))
+    + [sample("z2", 0, priority: 1, subjects: ["maths"], requires: ["book-z"])]
+    + List.filled_by(each(0, 9), n => sample("a{n + 10}", 1, subjects: ["maths"], requires: [
+      "book-a",
+    ]))
+    + List.filled_by(9, n => sample("filler-{n}", 9))
+  expect chosen(items, room_for(6), [at_least(2, "maths")]) == "book-z z1 z2"
+}
+
+// A model of the least room for one minimum, which tries every set of textbooks
+
+// `lessons` are on maths, and each may have one of `topics` too.
+data Shelf { books: List<Item>, lessons: List<Item> }
+
+fn random_maths_shelf(edit rng: random.Rng, topics: Int, spread: Int) -> Shelf {
+  books = List.filled_by(rng.between(3, 12), n => sample("book-{n}", rng.between(5, 90)))
+  var lessons = List.filled_by(rng.below(16), n => {
+    resource("sheet-{n}", rng.between(3_000_000, 12_000_000), "maths")
+  })
+
+  for book in books {
+    for n in 0..rng.between(3, 30) {
+      it = resource(
+        "{book.id}-{n}",
+        rng.below(spread),
+        "maths",
+        [book.id],
+        random_priority(edit rng),
+      )
+      own: List<Slug> = if topics > 0 { ["maths", "topic-{rng.below(topics)}"] } else { ["maths"] }
+      lessons.push(Item(it.id, 1, Draft {
+        ..it.draft,
+        priority: min(it.draft.priority, 99),
+        subjects: own,
+      }))
+    }
+  }
+
+  Shelf { books, lessons }
+}
+
+// The room that a subject's page takes apart from its lines, with its link on the start page.
+fn page_bytes_for(subject: Str) -> Int {
+  head_bytes(subject) + line_bytes("subject-{subject}.html", subject)
+}
+
+fn Shelf.least_room(self, count: Int, has_start_page: Bool) -> Int {
+  // Each topic's page, and the size and book of each of its lessons, from the smallest up.
+  topics = @lessons.group_by(it => it.draft.subjects[1..].join("")).map((topic, lessons) => {
+    page = if has_start_page and topic != "" { page_bytes_for(topic) } else { 0 }
+    (
+      page,
+      lessons
+        .map(it => {
+          lines = if has_start_page { it.draft.subjects.size } else { 0 }
+          bytes =
+            it.bytes() + title_bytes(it, @books) + lines * line_bytes("item-{it.id}.html", "T")
+          (bytes, @books.find_where(book => it.draft.requires.has(book.id)))
+        })
+        .sorted_by(it => it.0),
+    )
+  })
+
+  never_met = room_for(1_000_000)
+  book_bytes = @books.map(it => it.bytes())
+  var best = never_met
+  for set in 0..1 << @books.size {
+    var least = List.filled(count + 1, never_met)
+    least[0] = List.filled_by(book_bytes.size, at => book_bytes[at] * ((set >> at) & 1)).sum()
+    if least[0] >= best { continue }
+
+    for (page, lessons) in topics {
+      before = copy least
+      usable = lessons.filter(((_, book)) => not (book is some(at) and (set >> at) & 1 == 0))
+      var bytes = page
+      for at, (size, _) in usable.first_items(count) {
+        bytes += size
+        for n in at + 1..=count { least[n] = min(least[n], before[n - at - 1] + bytes) }
+      }
+    }
+
+    best = min(best, least[count])
+  }
+
+  best + if has_start_page { head_bytes("Gulu") + page_bytes_for("maths") } else { 0 }
+}
+
+fn expect_room_for_film(shelf: Shelf, edit rng: random.Rng, has_start_page: Bool) {
+  maths = at_least(rng.between(3, min(40, shelf.lessons.size)), "maths")
+  film = sample("film", 300, priority: 100)
+  items = shelf.books + shelf.lessons + [film]
+  budget = shelf.least_room(maths.items, has_start_page) + film.bytes()
+  ours = if has_start_page {
+    indexed_items(items, budget + list_bytes("other.html", "Other material", [film]), [maths])
+  } else {
+    chosen_items(items, budget, [maths])
+  }
+
+  expect counted(ours, maths) == maths.items and ours.any(it => it.id == "film")
+}
+
+test "a disk that holds a film and the least room for its minimum gets both" {
+  var rng = random.new(each(0..20))
+  for _ in 0..10 {
+    shelf = random_maths_shelf(edit rng, topics: 0, spread: 300_001)
+    expect_room_for_film(shelf, edit rng, has_start_page: false)
+  }
+}
+
+test "a disk with a start page gets the film too, even where topics' pages decide the least room" {
+  var rng = random.new(each(0..10))
+  (topics, spread) = (each(0, 7, 30, 100), each(1, 300, 300_001))
+  shelf = random_maths_shelf(edit rng, topics, spread)
+  expect_room_for_film(shelf, edit rng, has_start_page: true)
+}
