@@ -10,6 +10,7 @@
 // optional link until one of its ends is included.
 
 import ./candidates { Candidates }
+import ./costs { Cost, byte_cost, rank_cost }
 import ./selection { Selection }
 
 // Asks for a selection that meets every target but the raised one, and gets as close to that as it
@@ -120,16 +121,16 @@ fn Planner.precedence(self, part: u16, use_count: Int, lesson_count: Int) -> Int
 pub fn Planner.plan(edit self, goal: Goal, included: Selection, ruled_out: Set<Int>) -> Plan? {
   @spend(@nodes.size * steps_per_node + @all.size)
   prices = @prices(included)
-  room = included.budget - included.bytes
+  too_much = byte_cost(included.budget - included.bytes + 1)
   var needs = List.filled_by(goal.targets.size, at => max(goal.targets[at] - @start.counts[at], 0))
-  tables = @tabulate(prices, ruled_out, needs, room)
+  tables = @tabulate(prices, ruled_out, needs, too_much)
 
-  var spare = room
+  var spare = too_much
   for minimum, need in needs {
-    if minimum != goal.raised { spare -= bytes_of(try tables.costs[minimum].get(need)) }
+    if minimum != goal.raised { spare -= try tables.costs[minimum].get(need) }
   }
 
-  needs[goal.raised] = try tables.costs[goal.raised].find_last_where(it => bytes_of(it) <= spare)
+  needs[goal.raised] = try tables.costs[goal.raised].find_last_where(it => it < spare)
   count = @start.counts[goal.raised] + needs[goal.raised]
   if count < goal.least { return none }
 
@@ -181,13 +182,6 @@ fn Planner.most_underpaid(self, taken: [Int], prices: [Int], included: Selection
   debts.filter(((_, bytes)) => bytes > 0).max_by(((_, bytes)) => bytes)?.0
 }
 
-// A price in bytes, with the sum of the lessons' positions below it, so that priority breaks ties.
-type Cost = i128
-
-const cost_per_byte: Cost = 1 << 32
-
-fn bytes_of(cost: Cost) -> Int { Int(cost / cost_per_byte) }
-
 // The least cost of having at least 0, 1, 2 … lessons, for as many as are needed and fit.
 type Costs = List<Cost>
 
@@ -205,7 +199,7 @@ fn Planner.tabulate(
   prices: [Int],
   ruled_out: Set<Int>,
   needs: [Int],
-  room: Int,
+  too_much: Cost,
 ) -> Tables {
   no_lessons: Costs = [0]
   var costs = List.filled(needs.size, no_lessons), below = List.filled(@nodes.size, no_lessons)
@@ -215,14 +209,14 @@ fn Planner.tabulate(
     of_children = replace(edit below[at], [])
     var own = copy no_lessons
     if not ruled_out.has(node.position) {
-      price = cost_per_byte * prices[at] + node.lessons.sum()
+      price = byte_cost(prices[at]) + node.lessons.sum(it => rank_cost(@all, it))
       own.grow_by(node.lessons.size, price)
       for cost in of_children[1..] { own.push(price + cost) }
     }
 
     edit siblings = if node.parent is some(parent) { below[parent] } else { costs[node.minimum] }
     steps = siblings.size * own.size
-    splits[at] = merge(edit siblings, own, needs[node.minimum], room)
+    splits[at] = merge(edit siblings, own, needs[node.minimum], too_much)
     @spend(steps)
   }
 
@@ -231,8 +225,7 @@ fn Planner.tabulate(
 
 // Adds a branch's lessons to those that `costs` can choose from. Returns how many the branch gives
 // toward each count.
-fn merge(edit costs: Costs, branch: Costs, need: Int, room: Int) -> List<u16> {
-  too_much = cost_per_byte * (room + 1)
+fn merge(edit costs: Costs, branch: Costs, need: Int, too_much: Cost) -> List<u16> {
   others = copy costs
   costs.grow_to(min(others.size + branch.size - 1, need + 1), too_much)
   var split = List.filled(costs.size, u16(0))
