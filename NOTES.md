@@ -26,13 +26,16 @@ None.
     Showing it changes nothing else on the lesson's page.
 14. An assembly that's refused for lack of room makes no edition. Accepting one never costs the ability
     to withdraw a permission, even after a restart, apart from the four cases in README.md.
+15. Saving room for priority never serves the minimums worse.
 
 ## Other rules
 Choosing
 - A minimum counts the items that carry its subject, attachments included. An item with two subjects
   counts for both.
-- Minimums are met with lessons that take little room. Priority only breaks ties among those, so a small
-  lesson of priority 0 can keep out a large one of priority 100.
+- Priority only breaks ties among the ways that serve the minimums in the least room, so a small lesson
+  of priority 0 can keep out a large one of priority 100. With a start page, that room includes the lists.
+- Such a tie goes to the lessons whose priorities add up to more, and then to the earlier ids. An
+  attachment's priority has no say, unless it counts toward a minimum.
 - A lesson that the minimums could do without, given the others that were taken for them, has to go in
   by its own priority.
 - Of two lessons with the same size, subjects, attachments and links (to them and from them), the

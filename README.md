@@ -138,7 +138,9 @@ gets 400 `budget_too_small`.
 1. The school's minimums are met. When they don't all fit, the one that's listed later gives way.
 2. The first unmet minimum gets as many items as it can, then the next, and so on. A minimum that can
    be met is never given up for that, but it may be met with different lessons.
-3. Priority fills the remaining room.
+3. Of the ways to serve the minimums that well, it takes the one that needs the least room. Priority
+   breaks a tie.
+4. Priority fills the remaining room.
 
 A page counts at its rewritten size, so the room that a plain-text link saves goes to other items. The
 same library, school, budget and `start_page` always give the same collection. With a start page, a
@@ -148,6 +150,12 @@ The search for steps 1 and 2 has a limit on its work, which a large or tangled l
 can one of short articles with many links. The edition then has the best collection that was found,
 and says `is_search_complete: false`. That field is true only if neither the minimums met nor the
 counts of the unmet ones could be bettered.
+
+Step 3 has a limit of its own, and `is_search_complete` says nothing about it. It's exact for one minimum
+in up to 400 items with no links, where each lesson requires at most one of 12 textbooks. The exception is
+a start page where lessons each carry two or more other subjects. That search is cut off after a few
+seconds, and might then miss by the size of some lists. Elsewhere step 3 stops after about a tenth of a
+second, and keeps the smallest way that it has found.
 
 ## What's proved, checked and tested
 The proofs take Stet's store and libraries on trust, and don't rule out a request that fails with 500

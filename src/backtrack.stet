@@ -28,7 +28,7 @@ pub fn improve(edit best: Selection, take planner: Planner, take goal: Goal) {
 }
 
 // Adds as much of the plan as fits. Returns none if a target other than the raised one isn't met.
-fn follow(plan: Plan, take selection: Selection, goal: Goal) -> Selection? {
+pub fn follow(plan: Plan, take selection: Selection, goal: Goal) -> Selection? {
   for minimum, target in goal.targets {
     if minimum == goal.raised { continue }
     selection.add_toward(minimum, target, plan.lessons[minimum])

@@ -11,6 +11,7 @@ import ./planner { Goal, OutOfSteps, Planner }
 import ./school { Minimum }
 import ./selection { Selection }
 import ./surplus
+import ./thrift
 import ./ties
 
 // A greedy pass of this many steps takes under a tenth of a second. Counting steps, and not time,
@@ -20,10 +21,16 @@ pub const max_steps = 30_000_000
 // A planner's limit is this many times that, divided by the number of the school's minimums.
 const planning_factor = 8
 
+// A library of up to this many items is searched harder, unless they have optional links.
+const max_small_library = 400
+
+// There, saving room for a school's only minimum gets this many times the steps of a greedy pass.
+const thrift_factor = 64
+
 pub data Outcome { selection: Selection, is_search_complete: Bool }
 
 // Meets each minimum that can be met together with those before it that were. Then each of the
-// others in turn gets as many items as it can.
+// others in turn gets as many items as it can. Then they're served as well in the least room.
 pub fn meet(all: Candidates, minimums: [Minimum], budget: Int, step_limit: Int) -> Outcome {
   claim if are_lessons(all) and budget >= 0 { result.selection.fits(all, budget) }
 
@@ -37,17 +44,39 @@ pub fn meet(all: Candidates, minimums: [Minimum], budget: Int, step_limit: Int) 
     if merit(other, minimums) > merit(outcome.selection, minimums) { outcome.selection = other }
   }
 
+  // Room is saved last, so that it can't cost a minimum anything that the search has got for it.
+  served = search.tidy(outcome, minimums, budget)
+  selection = search.save_room(served.selection, minimums) else return served
+  search.tidy(Outcome { ..served, selection }, minimums, budget)
+}
+
+fn Search.tidy(self, take outcome: Outcome, minimums: [Minimum], budget: Int) -> Outcome {
+  claim if are_lessons(@all) and budget >= 0 { result.selection.fits(@all, budget) }
+
   // Tidying frees room, which a minimum that the search gave up on may be able to use.
   loop {
-    tidy = ties.settle(all, surplus.remove(all, outcome.selection, minimums), budget)
-    outcome.selection = if outcome.is_search_complete {
-      tidy
-    } else {
-      search.top_up_all(tidy, minimums)
-    }
-
+    tidy = ties.settle(@all, surplus.remove(@all, outcome.selection, minimums), budget)
+    outcome.selection = if outcome.is_search_complete { tidy } else { @top_up_all(tidy, minimums) }
     if outcome.selection.counts == tidy.counts { return Outcome { ..outcome, selection: tidy } }
   }
+}
+
+// Returns a selection that serves each minimum as well at less cost, if one is found.
+fn Search.save_room(self, current: Selection, minimums: [Minimum]) -> Selection? {
+  if current.chosen.is_empty() { return none }
+
+  targets = List.filled_by(minimums.size, at => min(current.counts[at], minimums[at].items))
+  step_limit = if minimums.size == 1 and @is_small() {
+    @step_limit * thrift_factor
+  } else {
+    @step_limit
+  }
+
+  thrift.cheapen(@all, current, @nothing, targets, @offers(@nothing, targets), step_limit)
+}
+
+fn Search.is_small(self) -> Bool {
+  @all.count(it => it.item is not none) <= max_small_library and @all.all(it => it.links.is_empty())
 }
 
 // Greater is better.
@@ -198,16 +227,20 @@ fn Search.top_up(self, current: Selection, minimum: Int, target: Int) -> Selecti
 fn Search.improve(self, edit best: Selection, start: Selection, goal: Goal) -> Bool {
   if best.meets(goal.targets) or @is_plainly_impossible(goal.to_beat(best)) { return true }
 
-  offers = List.filled_by(goal.targets.size, minimum => {
-    if start.counts[minimum] < goal.targets[minimum] { copy @by_share[minimum] } else { [] }
-  })
-
+  offers = @offers(start, goal.targets)
   step_limit = @step_limit * planning_factor / goal.targets.size
   backtrack.improve(edit best, Planner(@all, start, offers, step_limit), goal) catch OutOfSteps(_) {
     return false
   }
 
   true
+}
+
+// The candidates for each target that `start` hasn't met.
+fn Search.offers(self, start: Selection, targets: [Int]) -> List<List<Int>> {
+  List.filled_by(targets.size, minimum => {
+    if start.counts[minimum] < targets[minimum] { copy @by_share[minimum] } else { [] }
+  })
 }
 
 // Tries to meet the targets without a search. If it returns none, they may still be possible.

@@ -14,8 +14,9 @@ import ./costs { Cost, byte_cost, rank_cost }
 import ./selection { Selection }
 
 // Asks for a selection that meets every target but the raised one, and gets as close to that as it
-// can. One that has fewer than `least` items toward it is of no use.
-pub data Goal { targets: List<Int>, raised: Int, least: Int }
+// can. One that has fewer than `least` items toward it is of no use, and nor is one that costs as
+// much as a `ceiling`.
+pub data Goal { targets: List<Int>, raised: Int, least: Int, ceiling: Cost? = none }
 
 // The targets that a selection has to meet to be better than this one.
 pub fn Goal.to_beat(self, selection: Selection) -> List<Int> {
@@ -59,7 +60,7 @@ data Node {
 pub type Planner {
   all: Candidates,
   pub readonly start: Selection,
-  steps_left: Int,
+  pub readonly steps_left: Int,
 
   // A parent comes before its children.
   nodes: List<Node> = [],
@@ -121,7 +122,9 @@ fn Planner.precedence(self, part: u16, use_count: Int, lesson_count: Int) -> Int
 pub fn Planner.plan(edit self, goal: Goal, included: Selection, ruled_out: Set<Int>) -> Plan? {
   @spend(@nodes.size * steps_per_node + @all.size)
   prices = @prices(included)
-  too_much = byte_cost(included.budget - included.bytes + 1)
+  too_much = (goal.ceiling else byte_cost(included.budget + 1)) - byte_cost(included.bytes)
+  if too_much <= 0 { return none }
+
   var needs = List.filled_by(goal.targets.size, at => max(goal.targets[at] - @start.counts[at], 0))
   tables = @tabulate(prices, ruled_out, needs, too_much)
 

@@ -1,0 +1,89 @@
+// Searches for the selection that meets some targets in the least room, to leave more for priority.
+
+import ./backtrack
+import ./branch { Branch }
+import ./candidates { Candidates }
+import ./costs { selection_cost }
+import ./planner { Goal, OutOfSteps, Planner }
+import ./selection { Selection }
+
+// For a single target, this many textbooks are few enough to try every set of them.
+const max_textbooks = 12
+
+type Thrift { all: Candidates, targets: List<Int>, best: Selection, steps_left: Int }
+
+// Returns the cheapest selection that's found within the limit, or none if that's `current`.
+// `offers` has the candidates for each target, and `nothing` is an empty selection.
+pub fn cheapen(
+  all: Candidates,
+  current: Selection,
+  nothing: Selection,
+  targets: [Int],
+  offers: [List<Int>],
+  step_limit: Int,
+) -> Selection? {
+  var thrift = Thrift { all, targets: copy targets, best: current, steps_left: step_limit }
+  books = if offers is [lessons] { textbooks(all, lessons) } else { [] }
+  thrift.search(
+    nothing,
+    offers,
+    if books.size <= max_textbooks { books } else { [] },
+  ) catch OutOfSteps(_) {}
+  if thrift.best.chosen == current.chosen { none } else { thrift.best }
+}
+
+// The items that several of these lessons share.
+fn textbooks(all: Candidates, lessons: [Int]) -> List<Int> {
+  var use_counts = List.filled(all.size, 0)
+  for position in lessons {
+    for part in all[position].lesson { use_counts[part] += 1 }
+  }
+
+  List.filled_by(all.size, at => at).filter(at => use_counts[at] > 1 and all[at].item is not none)
+}
+
+// Tries the selections that grow from `start`, with and without each of these books.
+//
+// Usually the first plan pays in full, and ends the search. It doesn't where lessons of different
+// books share a subject's page, since each book's branch of the tree then pays only part of that.
+// A tree that's made once the books are settled has no such branches.
+fn Thrift.search(edit self, start: Selection, offers: [List<Int>], books: [Int]) {
+  decreases books.size
+
+  var planner = Planner(@all, start, offers, @steps_left)
+  book = books.first() else return @search_branches(planner)
+  underpaid = @undercut(edit planner, Branch(copy start))
+  @steps_left = planner.steps_left
+  if underpaid is none { return }
+
+  var with_book = copy start
+  if with_book.add(book) { @search(with_book, offers, books[1..]) }
+  without_book = offers.map(lessons => lessons.filter(it => not @all[it].lesson.has(u16(book))))
+  @search(start, without_book, books[1..])
+}
+
+// Tries the selections that have each item that a plan underpaid, and then the rest.
+fn Thrift.search_branches(edit self, take planner: Planner) {
+  var branch = Branch(planner.start)
+  loop {
+    if @undercut(edit planner, branch) is some(underpaid) and branch.narrow(underpaid) { continue }
+    if not branch.advance() { break }
+  }
+
+  @steps_left = planner.steps_left
+}
+
+// Tries one plan for a cheaper selection. Returns the item that it underpaid, or none if nothing on
+// this branch is cheaper than the best.
+fn Thrift.undercut(edit self, edit planner: Planner, branch: Branch) -> Int? {
+  ceiling = selection_cost(@all, @best)
+  goal = Goal { targets: @targets, raised: 0, least: @targets[0], ceiling }
+  plan = try planner.plan(goal, branch.included, branch.ruled_out)
+  if backtrack.follow(plan, copy planner.start, goal) is some(found)
+      and found.meets(@targets)
+      and selection_cost(@all, found) < ceiling {
+    @best = found
+  }
+
+  plan.underpaid
+}
