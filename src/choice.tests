@@ -1247,3 +1247,51 @@ test "a disk with a start page gets the film too, even where topics' pages decid
   shelf = random_maths_shelf(edit rng, topics, spread)
   expect_room_for_film(shelf, edit rng, has_start_page: true)
 }
+
+// Libraries with a textbook for each subject and class
+
+const school_subjects: List<Slug> = ["maths", "english", "science", "health"]
+
+fn tagged(id: Str, bytes: Int, subject: Slug, class: Slug, requires: List<Slug> = []) -> Item {
+  Item(id, 1, Draft { ..resource(id, bytes, subject, requires).draft, subjects: [subject, class] })
+}
+
+// Three subjects in three classes. Each cell has a textbook's megabytes and its count of lessons.
+fn three_by_three(cells: [(Int, Int)]) -> List<Item> {
+  var items = List<Item>()
+  for at, (megabytes, lessons) in cells {
+    (subject, class) = (school_subjects[at / 3], "p{at % 3 + 1}")
+    book = "{subject}-{class}"
+    items.push(sample(book, megabytes))
+    items += List.filled_by(lessons, n => tagged("{book}-l{n}", 100_000, subject, class, [book]))
+    items += List.filled_by(5, n => tagged("{book}-s{n}", 3_000_000, subject, class))
+  }
+
+  items
+}
+
+fn ten_of_each() -> List<Minimum> {
+  ["p1", "p2", "p3", "maths", "english", "science"].map(subject => at_least(10, subject))
+}
+
+test "every disk that can meet the minimums for three subjects and three classes does" {
+  items = three_by_three([
+    (18, 11),
+    (11, 5),
+    (16, 6),
+    (14, 3),
+    (13, 4),
+    (19, 3),
+    (11, 5),
+    (18, 14),
+    (14, 14),
+  ])
+
+  megabytes = each(68..95)
+  start_page: Str? = each(none, "Gulu")
+  made =
+    edition.assemble(library_of(items), "gulu", ten_of_each(), megabytes * 1_000_000, start_page)
+  unmet = made.collection.shortfalls.map(it => "{it.subject} has {it.included}").join(", ")
+  expect unmet == if megabytes == 68 { "english has 9" } else { "" }
+  expect made.is_search_complete
+}
