@@ -1295,3 +1295,129 @@ test "every disk that can meet the minimums for three subjects and three classes
   expect unmet == if megabytes == 68 { "english has 9" } else { "" }
   expect made.is_search_complete
 }
+
+test "no disk serves the subjects and classes worse than a smaller one does" {
+  var rng = random.new(each(0..200))
+  items = three_by_three(List.filled_by(9, _ => (rng.between(10, 20), rng.between(3, 15))))
+  (library, wanted) = (library_of(items), ten_of_each())
+  var before = merit([], wanted)
+  for megabytes in 30..=110 by 2 {
+    choice = choose(library, "gulu", wanted, megabytes * 1_000_000)
+    now = merit(items.filter(it => choice.ids.has(it.id)), wanted)
+    expect now >= before and choice.is_search_complete
+    before = now
+  }
+}
+
+// A model of such a library, which keeps the least room for each count of each subject
+
+// One subject in one class. Its lessons require the book, and its sheets don't.
+data Cell { book: Item, lessons: List<Item>, sheets: List<Item> }
+
+// Each class has a cell for each subject. There are at most 200 items.
+fn random_classes(edit rng: random.Rng) -> List<List<Cell>> {
+  (subject_count, class_count) = (rng.between(2, 4), rng.between(2, 7))
+  (per_cell, spread) =
+    (200 / (subject_count * class_count) - 1, if rng.chance(0.5) { 1 } else { 900_000 })
+  List.filled_by(class_count, at => school_subjects[..subject_count].map(subject => {
+    (class, book) = ("p{at + 1}", "{subject}-p{at + 1}")
+    sheet_count = rng.below(min(per_cell / 2, 5) + 1)
+    Cell {
+      book: sample(book, rng.between(10, 20)),
+      lessons: List.filled_by(rng.between(2, min(per_cell - sheet_count, 15)), n => {
+        tagged("{book}-l{n}", 100_000 + rng.below(spread), subject, class, [book])
+      }),
+      sheets: List.filled_by(sheet_count, n => {
+        tagged("{book}-s{n}", 3_000_000 + 4 * rng.below(spread), subject, class)
+      }),
+    }
+  }))
+}
+
+// The least room for 0, 1, 2 … of its items.
+fn Cell.least_room(self) -> List<Int> {
+  sheets = @sheets.map(it => it.bytes()).sorted()
+  all = (sheets + @lessons.map(it => it.bytes() + title_bytes(it, [@book]))).sorted()
+  List.filled_by(all.size + 1, count => {
+    with_book = @book.bytes() + all[..count].sum()
+    if count <= sheets.size { min(with_book, sheets[..count].sum()) } else { with_book }
+  })
+}
+
+fn least_room_in(classes: [List<Cell>], wanted: [Minimum]) -> Int? {
+  target_of = Map.of(wanted, it => (copy it.subject, Int(it.items)))
+
+  // A state has each subject's count so far in one byte, and the class's in the byte after those.
+  class_shift = 8 * classes[0].size
+  var least = Map.of_pairs([(0, 0)])
+  for at, cells in classes {
+    class_target = target_of.get("p{at + 1}") else 0
+    for row, cell in cells {
+      (sizes, target) = (cell.least_room(), target_of.get(school_subjects[row]) else 0)
+      var next = Map<Int, Int>()
+      for state, bytes in least {
+        (lacks, class_lacks) =
+          (target - ((state >> (8 * row)) & 255), class_target - (state >> class_shift))
+        for count, size in sizes.first_items(max(lacks, class_lacks) + 1) {
+          key = state + (min(count, lacks) << (8 * row)) + (min(count, class_lacks) << class_shift)
+          next[key] = min(next.get(key) else bytes + size, bytes + size)
+        }
+      }
+
+      least = next
+    }
+
+    least = Map.of_pairs(least.filter_map((state, bytes) => {
+      if state >> class_shift == class_target { (state % (1 << class_shift), bytes) } else { none }
+    }))
+  }
+
+  least.get(
+    List
+      .filled_by(classes[0].size, row => (target_of.get(school_subjects[row]) else 0) << (8 * row))
+      .sum()
+  )
+}
+
+// For each way of serving the minimums better than these counts do, the least that it takes.
+fn next_best(wanted: [Minimum], counts: [Int]) -> List<List<Minimum>> {
+  is_met = List.filled_by(wanted.size, at => counts[at] == wanted[at].items)
+  var asks = List<List<Minimum>>()
+  for at, minimum in wanted {
+    if is_met[at] { continue }
+
+    var to_meet: List<Minimum> = [minimum]
+    var to_raise: List<Minimum> = [at_least(counts[at] + 1, minimum.subject)]
+    for other, it in wanted {
+      if is_met[other] and other < at { to_meet.push(it) }
+      if (is_met[other] or other < at) and counts[other] > 0 {
+        to_raise.push(at_least(counts[other], it.subject))
+      }
+    }
+
+    asks += [to_meet, to_raise]
+  }
+
+  asks
+}
+
+test "any library of subjects and classes gets the best collection, when a byte decides it" {
+  var rng = random.new(each(0..60))
+  classes = random_classes(edit rng)
+  items = classes.flat_map(cells => cells.flat_map(it => it.lessons + it.sheets + [it.book]))
+
+  // Four subjects have lower minimums, to keep the model quick.
+  most = if classes[0].size == 4 { 5 } else { 10 }
+  var wanted = school_subjects[..classes[0].size].map(it => at_least(rng.between(2, most), it))
+    + List.filled_by(classes.size, at => at_least(rng.between(2, 10), "p{at + 1}"))
+  rng.shuffle(edit wanted)
+
+  exact =
+    least_room_in(classes, wanted[..rng.between(wanted.size / 2, wanted.size)]) else 50_000_000
+  for budget in exact - 1..=exact {
+    ours = chosen_items(items, budget, wanted)
+    for ask in next_best(wanted, wanted.map(minimum => counted(ours, minimum))) {
+      expect not (least_room_in(classes, ask) is some(bytes) and bytes <= budget)
+    }
+  }
+}
