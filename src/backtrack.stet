@@ -10,7 +10,7 @@ import ./selection { Selection }
 // Where each textbook serves one subject, the first plan fits and ends the search. If a plan
 // doesn't fit, this tries the selections that have the item that it underpaid, and then the rest.
 pub fn improve(edit best: Selection, take planner: Planner, take goal: Goal) {
-  var branch = Branch(planner.start)
+  var branch = Branch(planner)
   while not best.meets(goal.targets) {
     goal.least = max(goal.least, best.counts[goal.raised] + 1)
     if planner.plan(goal, branch.included, branch.ruled_out) is some(plan) {

@@ -1,9 +1,7 @@
 // Where a search has got to: the items that it has included on trial, and those it has ruled out.
 
+import ./planner { Planner }
 import ./selection { Selection }
-
-// Each plan corrects the prices for the next, which often saves a trial.
-const plans_per_trial = 5
 
 // An item that was included on trial, with the sizes to go back to afterward.
 data Trial { position: Int, chosen_before: Size, ruled_out_before: Size }
@@ -12,15 +10,18 @@ pub type Branch {
   pub readonly included: Selection,
   pub readonly ruled_out: Set<Int> = Set(),
   trials: List<Trial> = [],
+  plans_per_trial: Int,
   misfits: Int = 0,
 }
 
-pub fn Branch.new(take start: Selection) -> Branch { Branch { included: start } }
+pub fn Branch.new(planner: Planner) -> Branch {
+  Branch { included: planner.start, plans_per_trial: planner.plans_per_trial() }
+}
 
 // Call this when a plan has underpaid an item. Returns false if there's no room to try that item.
 pub fn Branch.narrow(edit self, underpaid: Int) -> Bool {
   @misfits += 1
-  if @misfits % plans_per_trial != 0 { return true }
+  if @misfits % @plans_per_trial != 0 { return true }
 
   @trials.push(Trial {
     position: underpaid,

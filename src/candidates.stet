@@ -178,6 +178,11 @@ fn growths_of(items: [Frozen<Item>], library: Library) -> List<Int> {
   items.map(it => by_id[it.id])
 }
 
+// How many parts these lessons have, counting each as often as it's used.
+pub fn part_count(all: Candidates, lessons: [List<Int>]) -> Int {
+  lessons.sum(positions => positions.sum(position => all[position].lesson.size))
+}
+
 // The same candidates, at the sizes that they'd have if all of their links worked.
 pub fn with_every_link(all: Candidates) -> Candidates {
   Frozen.of(all.map(it => {

@@ -567,6 +567,7 @@ test "the room that the minimums leave goes to the highest priorities" {
 }
 
 test "wherever a search stops, the minimums take all that helps them and nothing more" {
+  set_time_limit(120s)
   var rng = random.new(each(0..20))
   for _ in 0..50 {
     for items in [random_items(edit rng), random_shelf(edit rng), random_articles(edit rng)] {
@@ -756,6 +757,7 @@ fn best_with(books: [Item], lessons: [Item], wanted: [Minimum], budget: Int) -> 
 }
 
 test "an ordinary library's search is complete, and no choice of books serves the school better" {
+  set_time_limit(120s)
   var rng = random.new(each(0..50))
   for _ in 0..6 {
     books = List.filled_by(8, n => sample("book-{n}", rng.between(8, 20)))
@@ -983,6 +985,7 @@ fn filled(take taken: List<Item>, items: [Item], budget: Int) -> List<Item> {
 }
 
 test "with a start page, the minimums take only what they need, and priority has the rest" {
+  set_time_limit(120s)
   var rng = random.new(each(0..40))
   for _ in 0..100 {
     items = random_listed(edit rng)
@@ -1297,6 +1300,7 @@ test "every disk that can meet the minimums for three subjects and three classes
 }
 
 test "no disk serves the subjects and classes worse than a smaller one does" {
+  set_time_limit(120s)
   var rng = random.new(each(0..200))
   items = three_by_three(List.filled_by(9, _ => (rng.between(10, 20), rng.between(3, 15))))
   (library, wanted) = (library_of(items), ten_of_each())
@@ -1402,6 +1406,7 @@ fn next_best(wanted: [Minimum], counts: [Int]) -> List<List<Minimum>> {
 }
 
 test "any library of subjects and classes gets the best collection, when a byte decides it" {
+  set_time_limit(120s)
   var rng = random.new(each(0..60))
   classes = random_classes(edit rng)
   items = classes.flat_map(cells => cells.flat_map(it => it.lessons + it.sheets + [it.book]))

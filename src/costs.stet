@@ -12,6 +12,7 @@ const cost_per_byte: Cost = 1 << 64
 const cost_per_priority: Cost = 1 << 32
 
 pub fn byte_cost(bytes: Int) -> Cost { cost_per_byte * bytes }
+pub fn bytes_in(cost: Cost) -> Int { Int(cost / cost_per_byte) }
 
 pub fn rank_cost(all: Candidates, position: Int) -> Cost {
   it = all[position].item else return 0

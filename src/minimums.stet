@@ -7,6 +7,7 @@
 
 import ./backtrack
 import ./candidates { Candidate, Candidates, are_lessons }
+import ./grid { Grid }
 import ./planner { Goal, OutOfSteps, Planner }
 import ./school { Minimum }
 import ./selection { Selection }
@@ -26,6 +27,9 @@ const max_small_library = 400
 
 // There, saving room for a school's only minimum gets this many times the steps of a greedy pass.
 const thrift_factor = 64
+
+// And a planner that has a grid gets this many times its usual limit.
+const grid_factor = 20
 
 pub data Outcome { selection: Selection, is_search_complete: Bool }
 
@@ -197,6 +201,12 @@ fn Search.new(all: Candidates, nothing: Selection, step_limit: Int) -> Search {
 fn Search.raise(self, current: Selection, goal: Goal) -> Outcome {
   var best = @top_up(current, goal.raised, goal.targets[goal.raised])
 
+  // This usually settles it. If it gives up, the subjects may still be easier to plan apart.
+  if Grid.of(@all, @offers(@nothing, goal.targets)) is some(grid)
+      and @improve(edit best, @nothing, goal, grid) {
+    return Outcome { selection: best, is_search_complete: true }
+  }
+
   // Adding to what's chosen is a much smaller search, so it may finish where the full one can't.
   if not current.chosen.is_empty() { _ = @improve(edit best, current, goal) }
   is_search_complete = @improve(edit best, @nothing, goal)
@@ -224,12 +234,28 @@ fn Search.top_up(self, current: Selection, minimum: Int, target: Int) -> Selecti
 }
 
 // Looks for a better selection among those that grow from `start`. Returns false if it gave up.
-fn Search.improve(self, edit best: Selection, start: Selection, goal: Goal) -> Bool {
+fn Search.improve(
+  self,
+  edit best: Selection,
+  start: Selection,
+  goal: Goal,
+  grid: Grid? = none,
+) -> Bool {
   if best.meets(goal.targets) or @is_plainly_impossible(goal.to_beat(best)) { return true }
 
   offers = @offers(start, goal.targets)
-  step_limit = @step_limit * planning_factor / goal.targets.size
-  backtrack.improve(edit best, Planner(@all, start, offers, step_limit), goal) catch OutOfSteps(_) {
+  factor = if grid is not none and @is_small() {
+    planning_factor * grid_factor
+  } else {
+    planning_factor
+  }
+
+  step_limit = @step_limit * factor / goal.targets.size
+  backtrack.improve(
+    edit best,
+    Planner(@all, start, offers, step_limit, grid),
+    goal,
+  ) catch OutOfSteps(_) {
     return false
   }
 

@@ -8,9 +8,13 @@
 // prices then add up to no more than its bytes. So no selection that fits is better than the plan,
 // but the plan itself may not fit, if it takes only some of an item's nodes. Nor does it pay for an
 // optional link until one of its ends is included.
+//
+// Where most lessons serve two minimums, such plans seldom agree on any. So given a grid, it takes
+// the grid's plan, and uses its own only to tell that there's no better.
 
-import ./candidates { Candidates }
+import ./candidates { Candidates, part_count }
 import ./costs { Cost, byte_cost, rank_cost }
+import ./grid { Cover, Grid }
 import ./selection { Selection }
 
 // Asks for a selection that meets every target but the raised one, and gets as close to that as it
@@ -23,6 +27,11 @@ pub fn Goal.to_beat(self, selection: Selection) -> List<Int> {
   var targets = copy @targets
   targets[@raised] = selection.counts[@raised] + 1
   targets
+}
+
+// What's added to this selection has to cost less than this.
+fn Goal.too_much_after(self, included: Selection) -> Cost {
+  (@ceiling else byte_cost(included.budget + 1)) - byte_cost(included.bytes)
 }
 
 pub data Plan {
@@ -62,18 +71,24 @@ pub type Planner {
   pub readonly start: Selection,
   pub readonly steps_left: Int,
 
+  grid: Grid?,
+
   // A parent comes before its children.
   nodes: List<Node> = [],
 }
 
-// `offers` has the candidates that may be added to `start` for each minimum.
+// `offers` has the candidates that may be added to `start` for each minimum. A `grid` has to be
+// made of the same ones.
 pub fn Planner.new(
   all: Candidates,
   start: Selection,
   offers: [List<Int>],
   step_limit: Int,
+  take grid: Grid? = none,
 ) -> Planner {
-  var planner = Planner { all, start, steps_left: step_limit }
+  require grid is none or start.chosen.is_empty()
+
+  var planner = Planner { all, start, steps_left: step_limit, grid }
   planner.spend(part_count(all, offers) * steps_per_node)
   for minimum, positions in offers {
     addable = positions.filter(it => not start.has(it) and start.least_cost(it) is not none)
@@ -117,12 +132,57 @@ fn Planner.precedence(self, part: u16, use_count: Int, lesson_count: Int) -> Int
   if is_shared_item or use_count == lesson_count { lesson_count + use_count } else { use_count }
 }
 
+// Each plan corrects the prices for the next, which often saves a trial. A grid's wouldn't change.
+pub fn Planner.plans_per_trial(self) -> Int {
+  if @grid is none { 5 } else { 1 }
+}
+
 // Plans for the selections that have all that's `included`, which grew from the start, and nothing
 // that's ruled out. Returns none only if none of them serves the goal.
 pub fn Planner.plan(edit self, goal: Goal, included: Selection, ruled_out: Set<Int>) -> Plan? {
+  if @grid is none { return @plan_apart(goal, included, ruled_out) }
+
+  var count = goal.least, cover = try @cover(goal, count, included, ruled_out)
+
+  // A flow can take part of a textbook, and a tree can't. With the bytes split in this way, the
+  // trees never cost less than the flow, and often show that a goal is out of reach where it
+  // doesn't.
+  for edit node in @nodes { node.weight = cover.bytes_per_item[node.minimum] + 1 }
+  most = (try @plan_apart(goal, included, ruled_out)).count
+  while count < most {
+    cover = @cover(goal, count + 1, included, ruled_out) else break
+    count += 1
+  }
+
+  Plan {
+    lessons: List.filled_by(
+      goal.targets.size,
+      at => cover.lessons.filter(it => @all[it].minimums.has(at)),
+    ),
+    count,
+    underpaid: @most_underpaid(cover.shares.map(it => (it.part, it.bytes)), included),
+  }
+}
+
+// The grid's plan for having `count` items toward the raised target, unless that costs too much.
+fn Planner.cover(
+  edit self,
+  goal: Goal,
+  count: Int,
+  included: Selection,
+  ruled_out: Set<Int>,
+) -> Cover? {
+  var targets = copy goal.targets, steps = 0
+  targets[goal.raised] = count
+  found = (try @grid).cover(targets, included, ruled_out, edit steps)
+  @spend(steps)
+  if (try found).cost < goal.too_much_after(included) { found } else { none }
+}
+
+fn Planner.plan_apart(edit self, goal: Goal, included: Selection, ruled_out: Set<Int>) -> Plan? {
   @spend(@nodes.size * steps_per_node + @all.size)
   prices = @prices(included)
-  too_much = (goal.ceiling else byte_cost(included.budget + 1)) - byte_cost(included.bytes)
+  too_much = goal.too_much_after(included)
   if too_much <= 0 { return none }
 
   var needs = List.filled_by(goal.targets.size, at => max(goal.targets[at] - @start.counts[at], 0))
@@ -145,11 +205,8 @@ pub fn Planner.plan(edit self, goal: Goal, included: Selection, ruled_out: Set<I
   @spend(part_count(@all, lessons))
   @spend(taken.sum(at => @all[@nodes[at].position].links.size) * steps_per_link)
   @shift_weights(taken, prices)
-  Plan { lessons, count, underpaid: @most_underpaid(taken, prices, included) }
-}
-
-fn part_count(all: Candidates, lessons: [List<Int>]) -> Int {
-  lessons.sum(positions => positions.sum(position => all[position].lesson.size))
+  payments = taken.map(at => (@nodes[at].position, prices[at]))
+  Plan { lessons, count, underpaid: @most_underpaid(payments, included) }
 }
 
 // What each node costs, in bytes. What's included has been paid for.
@@ -168,12 +225,12 @@ fn Planner.shift_weights(edit self, taken: [Int], prices: [Int]) {
   for at in taken { @nodes[at].weight += prices[at] / 6 }
 }
 
-fn Planner.most_underpaid(self, taken: [Int], prices: [Int], included: Selection) -> Int? {
+// Each payment has an item's position, and some bytes that a plan paid toward it.
+fn Planner.most_underpaid(self, payments: [(Int, Int)], included: Selection) -> Int? {
   var unpaid = Map<Int, Int>()
-  for at in taken {
-    position = @nodes[at].position
+  for (position, bytes) in payments {
     if not included.has(position) {
-      unpaid.get_or_insert(position, included.prices[position]) -= prices[at]
+      unpaid.get_or_insert(position, included.prices[position]) -= bytes
     }
   }
 

@@ -4,6 +4,7 @@ import ./backtrack
 import ./branch { Branch }
 import ./candidates { Candidates }
 import ./costs { selection_cost }
+import ./grid { Grid }
 import ./planner { Goal, OutOfSteps, Planner }
 import ./selection { Selection }
 
@@ -50,13 +51,15 @@ fn textbooks(all: Candidates, lessons: [Int]) -> List<Int> {
 fn Thrift.search(edit self, start: Selection, offers: [List<Int>], books: [Int]) {
   decreases books.size
 
-  var planner = Planner(@all, start, offers, @steps_left)
+  var planner = Planner(@all, start, offers, @steps_left, Grid.of(@all, offers))
   book = books.first() else return @search_branches(planner)
-  underpaid = @undercut(edit planner, Branch(copy start))
+  underpaid = @undercut(edit planner, Branch(planner))
   @steps_left = planner.steps_left
   if underpaid is none { return }
 
   var with_book = copy start
+
+  // allow(deep-input): there are at most `max_textbooks` levels.
   if with_book.add(book) { @search(with_book, offers, books[1..]) }
   without_book = offers.map(lessons => lessons.filter(it => not @all[it].lesson.has(u16(book))))
   @search(start, without_book, books[1..])
@@ -64,7 +67,7 @@ fn Thrift.search(edit self, start: Selection, offers: [List<Int>], books: [Int])
 
 // Tries the selections that have each item that a plan underpaid, and then the rest.
 fn Thrift.search_branches(edit self, take planner: Planner) {
-  var branch = Branch(planner.start)
+  var branch = Branch(planner)
   loop {
     if @undercut(edit planner, branch) is some(underpaid) and branch.narrow(underpaid) { continue }
     if not branch.advance() { break }
