@@ -1,19 +1,23 @@
 // The exhaustive search for a selection that serves a goal, by branch and bound.
 
 import ./branch { Branch }
-import ./planner { Goal, Plan, Planner }
+import ./planner { Goal, OutOfSteps, Plan, Planner }
 import ./selection { Selection }
 
-// Replaces `best` with each selection that's found to serve the goal better. If this returns, then
-// nothing that grows from the planner's start is better still. Otherwise it fails with OutOfSteps.
+// Replaces `best` with each selection that's found to serve the goal better. If this returns true,
+// then nothing that grows from the planner's start is better still. Otherwise it ran out of steps.
 //
 // Where each textbook serves one subject, the first plan fits and ends the search. If a plan
 // doesn't fit, this tries the selections that have the item that it underpaid, and then the rest.
-pub fn improve(edit best: Selection, take planner: Planner, take goal: Goal) {
+pub fn improve(edit best: Selection, edit planner: Planner, take goal: Goal) -> Bool {
   var branch = Branch(planner)
   while not best.meets(goal.targets) {
     goal.least = max(goal.least, best.counts[goal.raised] + 1)
-    if planner.plan(goal, branch.included, branch.ruled_out) is some(plan) {
+    planned = planner.plan(goal, branch.included, branch.ruled_out) catch OutOfSteps(_) {
+      return false
+    }
+
+    if planned is some(plan) {
       if follow(plan, copy planner.start, goal) is some(found) {
         if found.counts[goal.raised] > best.counts[goal.raised] { best = found }
       }
@@ -23,8 +27,10 @@ pub fn improve(edit best: Selection, take planner: Planner, take goal: Goal) {
       }
     }
 
-    if not branch.advance() { return }
+    if not branch.advance() { break }
   }
+
+  true
 }
 
 // Adds as much of the plan as fits. Returns none if a target other than the raised one isn't met.

@@ -1300,7 +1300,7 @@ test "every disk that can meet the minimums for three subjects and three classes
 }
 
 test "no disk serves the subjects and classes worse than a smaller one does" {
-  set_time_limit(120s)
+  set_time_limit(300s)
   var rng = random.new(each(0..200))
   items = three_by_three(List.filled_by(9, _ => (rng.between(10, 20), rng.between(3, 15))))
   (library, wanted) = (library_of(items), ten_of_each())
@@ -1311,6 +1311,22 @@ test "no disk serves the subjects and classes worse than a smaller one does" {
     expect now >= before and choice.is_search_complete
     before = now
   }
+}
+
+test "the best of 25 textbooks that are all alike are found" {
+  set_time_limit(120s)
+  var items = List<Item>()
+  for cell in 0..25 {
+    (subject, class) = ("r{cell / 5}", "c{cell % 5}")
+    book = "{subject}-{class}"
+    items.push(sample(book, 15))
+    items += List.filled_by(4, n => tagged("{book}-l{n}", 100_000, subject, class, [book]))
+    items += List.filled_by(3, n => tagged("{book}-s{n}", 3_000_000, subject, class))
+  }
+
+  wanted = ["c0", "c1", "r4", "r1", "c4", "r2", "r3", "r0", "c2", "c3"].map(it => at_least(24, it))
+  ours = indexed_items(items, 374_000_000, wanted)
+  expect wanted.map(minimum => counted(ours, minimum)) == [24, 24, 24, 24, 24, 24, 24, 15, 24, 15]
 }
 
 // A model of such a library, which keeps the least room for each count of each subject

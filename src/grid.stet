@@ -17,6 +17,9 @@ const max_parts = 4_000
 const steps_per_share = 70
 const steps_per_visit = 3
 
+// A weight beside which 1 counts for nothing.
+const heavy = 1 << 40
+
 // The lessons of one row and one column. Where they have only one of those, the other is the hub.
 data Cell { row: Int, column: Int, lessons: List<Int> }
 
@@ -100,8 +103,10 @@ pub data Cover {
   lessons: List<Int>,
   shares: List<Share>,
 
-  // For each minimum, about how much room one item more or less would take or save.
-  bytes_per_item: List<Int>,
+  // Some good ways to split an item's bytes between its row and its column, each with a weight for
+  // every minimum. The first goes by what one item more would cost each, and the others load one
+  // side.
+  splits: List<List<Int>>,
 }
 
 // The cheapest lessons that meet the targets, given what's been paid for and what's ruled out.
@@ -129,7 +134,11 @@ pub fn Grid.cover(
     cost: try cost,
     lessons: lessons.keys(),
     shares: shares.filter(share => lessons.has(share.lesson)),
-    bytes_per_item: values[..@hub()].map(value => bytes_in((value - values[@hub()]).abs())),
+    splits: [
+      values[..@hub()].map(value => bytes_in((value - values[@hub()]).abs()) + 1),
+      @is_row.map(is_row => if is_row { heavy } else { 1 }),
+      @is_row.map(is_row => if is_row { 1 } else { heavy }),
+    ],
   }
 }
 

@@ -28,8 +28,9 @@ const max_small_library = 400
 // There, saving room for a school's only minimum gets this many times the steps of a greedy pass.
 const thrift_factor = 64
 
-// And a planner that has a grid gets this many times its usual limit.
-const grid_factor = 20
+// And the planners that have a grid share this many. Few goals are hard, so each may use half of
+// what's left.
+const grid_factor = 200
 
 pub data Outcome { selection: Selection, is_search_complete: Bool }
 
@@ -109,6 +110,7 @@ fn Search.serve(self, minimums: [Minimum]) -> Outcome {
 
   var selection = copy @nothing, is_search_complete = true, targets = List.filled(minimums.size, 0)
   var near_misses = List<Selection>()
+  var grid_steps = if @is_small() { @step_limit * grid_factor } else { 0 }
   for at, minimum in minimums {
     targets[at] = minimum.items
     if @is_plainly_impossible(targets) {
@@ -122,7 +124,8 @@ fn Search.serve(self, minimums: [Minimum]) -> Outcome {
       continue
     }
 
-    outcome = @raise(selection, Goal { targets: copy targets, raised: at, least: minimum.items })
+    goal = Goal { targets: copy targets, raised: at, least: minimum.items }
+    outcome = @raise(selection, goal, edit grid_steps)
     if outcome.selection.meets(targets) {
       selection = outcome.selection
     } else {
@@ -137,7 +140,7 @@ fn Search.serve(self, minimums: [Minimum]) -> Outcome {
     if selection.counts[at] >= minimum.items { continue }
 
     goal = Goal { targets: targets_to_raise(at, minimums, selection), raised: at, least: 0 }
-    outcome = @raise(selection, goal)
+    outcome = @raise(selection, goal, edit grid_steps)
     selection = outcome.selection
     if outcome.is_search_complete { continue }
 
@@ -198,12 +201,9 @@ fn Search.new(all: Candidates, nothing: Selection, step_limit: Int) -> Search {
 }
 
 // Returns the selection that serves the goal best. `current` has to meet its other targets.
-fn Search.raise(self, current: Selection, goal: Goal) -> Outcome {
+fn Search.raise(self, current: Selection, goal: Goal, edit grid_steps: Int) -> Outcome {
   var best = @top_up(current, goal.raised, goal.targets[goal.raised])
-
-  // This usually settles it. If it gives up, the subjects may still be easier to plan apart.
-  if Grid.of(@all, @offers(@nothing, goal.targets)) is some(grid)
-      and @improve(edit best, @nothing, goal, grid) {
+  if @is_settled(best, goal) or @improve_by_grid(edit best, goal, edit grid_steps) {
     return Outcome { selection: best, is_search_complete: true }
   }
 
@@ -234,32 +234,33 @@ fn Search.top_up(self, current: Selection, minimum: Int, target: Int) -> Selecti
 }
 
 // Looks for a better selection among those that grow from `start`. Returns false if it gave up.
-fn Search.improve(
-  self,
-  edit best: Selection,
-  start: Selection,
-  goal: Goal,
-  grid: Grid? = none,
-) -> Bool {
-  if best.meets(goal.targets) or @is_plainly_impossible(goal.to_beat(best)) { return true }
+fn Search.improve(self, edit best: Selection, start: Selection, goal: Goal) -> Bool {
+  if @is_settled(best, goal) { return true }
 
   offers = @offers(start, goal.targets)
-  factor = if grid is not none and @is_small() {
-    planning_factor * grid_factor
-  } else {
-    planning_factor
-  }
+  var planner = Planner(@all, start, offers, @planning_limit()) catch OutOfSteps(_) { return false }
+  backtrack.improve(edit best, edit planner, goal)
+}
 
-  step_limit = @step_limit * factor / goal.targets.size
-  backtrack.improve(
-    edit best,
-    Planner(@all, start, offers, step_limit, grid),
-    goal,
-  ) catch OutOfSteps(_) {
+// The same from nothing, but it plans the minimums together, and gives up at once if it can't.
+fn Search.improve_by_grid(self, edit best: Selection, goal: Goal, edit grid_steps: Int) -> Bool {
+  offers = @offers(@nothing, goal.targets)
+  grid = Grid.of(@all, offers) else return false
+  step_limit = max(grid_steps / 2, @planning_limit())
+  var planner = Planner(@all, @nothing, offers, step_limit, grid) catch OutOfSteps(_) {
     return false
   }
 
-  true
+  is_complete = backtrack.improve(edit best, edit planner, goal)
+  grid_steps -= step_limit - planner.steps_left
+  is_complete
+}
+
+fn Search.planning_limit(self) -> Int { @step_limit * planning_factor / @nothing.counts.size }
+
+// Whether it takes no search to see that nothing serves the goal better.
+fn Search.is_settled(self, best: Selection, goal: Goal) -> Bool {
+  best.meets(goal.targets) or @is_plainly_impossible(goal.to_beat(best))
 }
 
 // The candidates for each target that `start` hasn't met.

@@ -144,11 +144,14 @@ pub fn Planner.plan(edit self, goal: Goal, included: Selection, ruled_out: Set<I
 
   var count = goal.least, cover = try @cover(goal, count, included, ruled_out)
 
-  // A flow can take part of a textbook, and a tree can't. With the bytes split in this way, the
-  // trees never cost less than the flow, and often show that a goal is out of reach where it
-  // doesn't.
-  for edit node in @nodes { node.weight = cover.bytes_per_item[node.minimum] + 1 }
-  most = (try @plan_apart(goal, included, ruled_out)).count
+  // A flow can take part of a textbook, and a tree can't. So the trees often show that a goal is
+  // out of reach where the flow doesn't, though that depends on how they split the bytes.
+  var most = goal.targets[goal.raised]
+  for weights in cover.splits {
+    for edit node in @nodes { node.weight = weights[node.minimum] }
+    most = min(most, (try @plan_apart(goal, included, ruled_out)).count)
+  }
+
   while count < most {
     cover = @cover(goal, count + 1, included, ruled_out) else break
     count += 1
