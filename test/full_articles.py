@@ -1,13 +1,25 @@
 #!/usr/bin/env python3
 """Runs the built server on a full library of prose, with the memory that README.md advises."""
+import re
 import shutil
+from pathlib import Path
 
 from full_editions import load_as_coordinator, try_assembling
 from full_library import ITEMS, in_parallel, kill, send, start
 
 
+def advice():
+    """README.md's table, as the STET_MEMORY for each length of article and number of editions."""
+    readme = (Path(__file__).resolve().parent.parent / "README.md").read_text()
+    table = re.search(r"^\| Bytes in each article .*?\n\n", readme, re.M | re.S)
+    assert table, "README.md gives no memory by length of article and number of editions"
+    heading, _, *rows = [re.findall(r"\d+", line.replace(",", "")) for line in table[0].strip().splitlines()]
+    return {(int(length), int(editions)): f"{gigabytes}G"
+            for length, *cells in rows for editions, gigabytes in zip(heading, cells, strict=True)}
+
+
 def advised_memory(length, editions):
-    return "3G" if length == 100_000 else "1G"
+    return next(memory for most, memory in advice().items() if length <= most[0] and editions <= most[1])
 
 
 def article(body, subjects=("maths",)):
