@@ -967,6 +967,20 @@ fn lesson_html(title: Str, attachments: [(Str, Str)]) -> Text {
     + attachments.map(((id, label)) => link_html("item-{id}.html", label)).join("")
 }
 
+test "a lesson shows a matrix, and a refusal says how to write one" with scenarios {
+  body = "A = [[[[1, 2], [3, 4]]"
+  with_items([("matrix", with_body(titled("T"), body))], admin => {
+    saved = admin.get("/items/matrix")
+    expect saved.text_at("draft.body") == body and saved.int_at("bytes") == 95
+    page = page_in(admin, assemble(admin, 95), "matrix")
+    expect page.size == 95 and page.ends_with("\n<p>A = [[1, 2], [3, 4]]</p>\n")
+
+    refusal = admin.put("/items/other", with_body(titled("T"), "[[1, 2], [3, 4]]"))
+    expect refusal.status() == 400 and refusal.text_at("error") == "bad_link"
+    expect refusal.text_at("message").contains("[[[[")
+  })
+}
+
 test "attachments are named by their titles, with a start page and without one" with scenarios {
   lesson = with_body(titled("Fractions", ["maths"], ["p4-fig2", "moe-bk-17"]), "Study the chart.")
   items: List<(Str, Text)> = [

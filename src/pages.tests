@@ -98,3 +98,18 @@ test "however its brackets are typed, a body is refused or has a link for each t
   html = body_of(body, ["a"]) catch BadLink(_) { return }
   expect html.count("<a ") == body.count("[[")
 }
+
+// Brackets that are meant as text
+
+test "four opening brackets show as two, and open no link" {
+  expect body_of("A = [[[[1, 2], [3, 4]]") == "<p>A = [[1, 2], [3, 4]]</p>\n"
+  expect body_of("[[[[b]] and [[b|B]]", ["b"]) == "<p>[[b]] and <a href=\"item-b.html\">B</a></p>\n"
+  expect body_of("[[[[b]] and [[b|B]]") == "<p>[[b]] and B</p>\n"
+  expect body_of("# [[[[[[b]][[[[[", ["b"]) == "<h2>[[<a href=\"item-b.html\">b</a>[[[</h2>\n"
+}
+
+test "two or three opening brackets still need a link, and so do four inside one" {
+  expect body_of(each("[[1, 2], [3, 4]]", "[[[b]]]", "[[b|x[[[[y]]")) fails BadLink {
+    line_number: 1,
+  }
+}
