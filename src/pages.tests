@@ -113,3 +113,10 @@ test "two or three opening brackets still need a link, and so do four inside one
     line_number: 1,
   }
 }
+
+test "any line can be shown as it is, by writing each pair of opening brackets twice" (
+  words: List<Text>,
+) {
+  line = "x" + words.join(each("[", "[[", "[[[", "]]", "[[a]]")).replace("\n", "").replace("\r", "")
+  expect body_of(line.replace("[[", "[[[["), ["a"]) == "<p>{escaped(line)}</p>\n"
+}
