@@ -107,7 +107,9 @@ order, from those that it was assembled with. It stays a draft. A recalled one g
 
 An item's `sharing` is `"any_school"`, `"nobody"` or `{"schools": [ids]}`. Its `priority` is 0 (the
 default) to 100, highest first. Each line of its `body` is a paragraph, or a heading if it begins with
-`# `. `[[id]]` and `[[id|label]]` are optional links. Any other `[[` gets 400 `bad_link`.
+`# `. `[[id]]` and `[[id|label]]` are optional links. To show `[[` as text, write `[[[[`, as in
+`A = [[[[1, 2], [3, 4]]`. That's read from the left, and doesn't work inside a link. Any other `[[` gets
+400 `bad_link`.
 
 ## Attachments
 An item's page ends with a heading, Attachments, and a link to each item in its `requires`, in that

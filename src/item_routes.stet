@@ -88,7 +88,10 @@ fn save(curator: Curator, request: Request, id: Slug, base: Base, draft: Draft) 
     state.save_item(id, draft, base.may_recall()) catch failure {
       fail match failure {
         pages.BadLink(bad) => error.with_field(
-          error.bad_request("line {bad.line_number} has a malformed link", code: "bad_link"),
+          error.bad_request(
+            "line {bad.line_number} has a malformed link (to show [[ as text, write [[[[)",
+            code: "bad_link",
+          ),
           "body",
         )
         WouldRecall(at_stake) => unconfirmed(at_stake)

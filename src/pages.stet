@@ -27,8 +27,8 @@ pub fn id_in(path: Str) -> Str? { (try path.strip_prefix("item-")).strip_suffix(
 // Laying out
 
 // Each line of `body` is a paragraph, or a heading if it begins with "# ". `[[id]]` and
-// `[[id|label]]` are optional links. The page ends with links to the item's own file, if it has
-// one, and to the items that it requires.
+// `[[id|label]]` are optional links, and `[[[[` shows as `[[`. The page ends with links to the
+// item's own file, if it has one, and to the items that it requires.
 pub fn Page.new(title: Str, body: Str, file_path: Str?, requires: [Slug]) -> Page {
   claim if succeeds { result.ends_with(requires) }
 
@@ -68,7 +68,14 @@ fn Page.add_line(edit self, line: Str, line_number: Int) {
   loop {
     (words, after_opening) = rest.cut_text("[[")
     @add_fixed(escaped(words))
-    (link, after_link) = (after_opening else return).cut_text("]]")
+    rest = after_opening else return
+    if rest.strip_prefix("[[") is some(after_brackets) {
+      @add_fixed("[[")
+      rest = after_brackets
+      continue
+    }
+
+    (link, after_link) = rest.cut_text("]]")
     rest = after_link else fail BadLink { line_number }
     if link.contains("[[") { fail BadLink { line_number } }
 

@@ -96,7 +96,8 @@ test "every href leads to an included page, and every link to one is kept" (
 test "however its brackets are typed, a body is refused or has a link for each that it opens" {
   body = List.filled_by(5, _ => each("", "[[a", "[[a|x", "[", "]", "]]")).join("")
   html = body_of(body, ["a"]) catch BadLink(_) { return }
-  expect html.count("<a ") == body.count("[[")
+  expect html.count("<a ") == body.count("[[") - 2 * body.count("[[[[")
+  expect html.count("[[") == body.count("[[[[")
 }
 
 // Brackets that are meant as text
