@@ -11,10 +11,24 @@ coordinator releases that edition, and technicians fetch its contents list and i
     ADMIN_NAME=root ADMIN_PASSWORD='a long password' tmp/main
 
 It listens on 127.0.0.1:8080 and saves in data/, unless you set `HOST`, `PORT` or `DATA`. Set `HOSTS`
-to the names that it's reached by, and put it behind TLS. It keeps its data in memory too: allow
-1 GB for a full library, or 3 GB if every article is 100,000 bytes of prose. Such an article takes ten
-times as much if it's all links. Each edit adds a whole revision, unless it's sent to the sharing route.
-None is ever freed.
+to the names that it's reached by, and put it behind TLS.
+
+It keeps its data in memory too. Set `STET_MEMORY` to at least this for a library of 10,000 articles:
+
+| Bytes in each article | Up to 10 editions | 100 editions | 1,000 editions |
+|-|-|-|-|
+| Up to 5,000 | 1G | 2G | 7G |
+| 20,000 | 2G | 2G | 7G |
+| 35,000 | 3G | 3G | 8G |
+| 100,000 | 6G | 7G | 12G |
+
+That's 250 MB, 6 MB for each MB of articles, and 6 MB for each edition. It was measured with prose in
+very short lines, ids of 20 bytes and three subjects an item, where each edition has every item and a
+start page. Allow more for these:
+- Each edit adds a whole revision, unless it's sent to the sharing route. None is ever freed, and nor is
+  a released edition.
+- An article takes up to ten times as much if it's all links.
+- With the longest ids and ten subjects an item, allow 18 MB an edition, or 75 MB if no subject repeats.
 
 To remove an admin and end their sessions, start it with `REMOVE_ADMIN=name`. That happens after any new
 `ADMIN_NAME` is added. If no admin would remain, it removes nobody, says why and exits with 2. A name
