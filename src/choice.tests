@@ -1442,3 +1442,12 @@ test "any library of subjects and classes gets the best collection, when a byte 
     }
   }
 }
+
+test "a disk with a start page meets its minimum in exactly the least room" {
+  var rng = random.new(each(0..100))
+  shelf = random_maths_shelf(edit rng, topics: each(7, 30, 100), spread: each(1, 300))
+  maths = at_least(rng.between(3, min(40, shelf.lessons.size)), "maths")
+  budget = shelf.least_room(maths.items, has_start_page: true)
+  choice = choose_indexed(shelf.books + shelf.lessons, budget, [maths])
+  expect counted(shelf.lessons.filter(it => choice.ids.has(it.id)), maths) == maths.items
+}
