@@ -53,6 +53,9 @@ a small reserve, and works however long the item is. It can still get 507 or 503
 For the first three, restart with twice the `STET_MEMORY`. For the last, make room on the disk. Then
 send the withdrawal again.
 
+A full server may refuse a file's corrected size, and then goes on serving the editions that list the old
+one. Withdraw the item until there's room to save it.
+
 In another shell:
 
 ```sh
@@ -85,7 +88,8 @@ To load a disk, go through the contents list, and put everything in one folder:
 2. Fetch each item's page, and save it at its `page.path`.
 3. Copy each file from its `file.source` to its `file.path`.
 
-Pupils then begin at `index.html`.
+Pupils then begin at `index.html`. Do the fetching with a script, since a browser's `fetch` of a page
+gets 406.
 
 ## Routes
 The roles are technician, curator, coordinator and admin. Each may do all that those before it may.
@@ -115,6 +119,11 @@ A save by either route recalls, for good, the editions whose school it no longer
 list its file at the same `source` with fewer `bytes`. If any of them is released, the save gets 409
 `would_recall`, with their count, and changes nothing. Add `recall=true` to its query to confirm it.
 Bad input and `stale_revision` are reported first.
+
+- Each record answers only for its own permission. To stop a file from being copied, withdraw every
+  record that names it.
+- Giving a record a new `source` recalls nothing. Keep the old file for as long as editions list it, or
+  withdraw the item.
 
 Releasing a draft gets 409 `school_changed` if the school's minimums differ, in subjects, counts or
 order, from those that it was assembled with. It stays a draft. A recalled one gets 409 `recalled`.
