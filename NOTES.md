@@ -93,6 +93,8 @@ Changes
 - On a full server, a change of sharing that recalls many editions recalls ten at a time, and saves
   the sharing last. If a crash or another save stops it, those recalls stand, so send it again. Its
   reply isn't kept for an `idempotency-key`, so a repeat gets 409 `stale_revision`.
+- With no room for an edition, a bad order still gets its 400, and a repeated `idempotency-key` its
+  first reply. Assemblies that run at once share the room, so a 507 among them may not last.
 - Old revisions are kept for good, with no quota, even of an item that's removed.
 - Sharing may name a school that doesn't exist. A mistyped one still recalls drafts, with no warning.
 - An admin chooses each account's first password, and admins are added and removed only by the server's

@@ -263,7 +263,10 @@ That a valid save or withdrawal is accepted at all is only tested.
 - The choice of items, that the search never panics, and that one that's called complete can't be
   bettered. It's compared with every subset of 6,000 small libraries, every choice of textbooks in 300
   libraries of about 150 items, and a model of one full library.
+- Libraries of subjects and classes: 60 against a plain model, and 200 on 41 sizes of disk each.
 - That the minimums need all that's taken for them, in 3,000 small libraries.
+- That they take the least room, against every subset of 2,500 small libraries and every set of textbooks
+  in 320 larger ones, and that saving room never serves them worse.
 - That priority fills the remaining room, against every subset of 3,500, and that it breaks a tie
   between equal lessons, in 25,000.
 - With a start page, the search against every subset of 1,500 small libraries, priority against a plain
@@ -275,6 +278,9 @@ That a valid save or withdrawal is accepted at all is only tested.
   and unavailable items. The whole server is compared with a plain model of its editions.
 - That no reply tells a technician of a draft. A curator may learn of one, when an item is `in_use`.
 - Sign-in, removing an admin, crashes, disk faults, races, and withdrawing a permission when memory is full.
+- That an assembly with no room gets 507 and makes nothing, and that staff can sign in, fetch and withdraw
+  after editions have filled a server and it has restarted.
+- The table of memory. `slow/memory_advice.py` tries each figure, and is run by hand.
 - That the previous version's data opens, and follows these rules from its next save.
 - Full libraries of 10,000 items. Assembling an edition of one took up to 7 seconds, or 16 where
   lessons had thousands of parts that link to each other. With a start page, it took up to 20 seconds

@@ -137,3 +137,7 @@ The "1 GB for a full library" gives no length of article. It held at 20,000 byte
   grow. No save or recall that had been answered was lost.
 - On a full server: logins, a new password, a release, a discard, and removing an item, staff and an admin.
 - Odd staff names and admin settings, line endings and invisible text, and repeats after a recall or a restart.
+
+## Since then
+Bugs 1 to 4 were fixed on 2027-01-08. The owner settled all five questions as the program stands, and
+README.md says what to do about them.
