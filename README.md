@@ -1,62 +1,20 @@
 # Offline Library Editions
 
-An HTTP service that assembles reading collections for donated computers that are rarely online.
-Curators draft articles and resource records. For a school and a disk size, the service chooses whole
-lessons that meet the school's subject minimums where it can, and then adds material by priority. A
-coordinator releases that edition, and technicians fetch its contents list and its pages.
+This HTTP service assembles reading collections for donated computers that are rarely online.
 
-## Running it
+Curators draft *items*, each of which is an article or the record of a file that's kept elsewhere. An item
+may require others as its attachments, and together they make a *lesson*. For a school and a disk size,
+the service chooses whole lessons that meet the school's subject minimums where it can, and then adds
+material by priority. A coordinator releases that *edition*, and technicians fetch its contents list and
+its pages.
+
+## Making an edition
+Build the server and start it. It listens on 127.0.0.1:8080, and saves in data/.
 
     stet build
     ADMIN_NAME=root ADMIN_PASSWORD='a long password' tmp/main
 
-It listens on 127.0.0.1:8080 and saves in data/, unless you set `HOST`, `PORT` or `DATA`. Set `HOSTS`
-to the names that it's reached by, and put it behind TLS.
-
-It keeps its data in memory too. Set `STET_MEMORY` to at least this for a library of 10,000 articles:
-
-| Bytes in each article | Up to 10 editions | 100 editions | 1,000 editions |
-|-|-|-|-|
-| Up to 5,000 | 1G | 2G | 7G |
-| 20,000 | 2G | 2G | 7G |
-| 35,000 | 3G | 3G | 8G |
-| 100,000 | 6G | 7G | 12G |
-
-That's 250 MB, 6 MB for each MB of articles, and 6 MB for each edition. It was measured with prose in
-very short lines, ids of 20 bytes and three subjects an item, where each edition has every item and a
-start page. Allow more for these:
-- Each edit adds a whole revision, unless it's sent to the sharing route. None is ever freed, and nor is
-  a released edition.
-- An article takes up to ten times as much if it's all links.
-- With the longest ids and ten subjects an item, allow 18 MB an edition, or 75 MB if no subject repeats.
-
-To remove an admin and end their sessions, start it with `REMOVE_ADMIN=name`. That happens after any new
-`ADMIN_NAME` is added. If no admin would remain, it removes nobody, says why and exits with 2. A name
-that isn't an admin's only logs a warning. No route can remove an admin.
-
-An assembly gets 507, and makes nothing, if there's no room to choose it, or if keeping it would fill
-over two thirds of the memory. That comes sooner if the library's titles and sources are very long, to
-leave room for sending a contents list. Discard editions that were never released, or raise `STET_MEMORY`.
-
-When its memory is three quarters full, saves get 507 until you raise `STET_MEMORY`. A permission
-can still be withdrawn: send `"nobody"`, or up to 20 schools, to `PUT /items/:id/sharing`. That uses
-a small reserve, and works however long the item is. It can still get 507 or 503 in these cases, and
-**until it gets 200, the editions may still be served:**
-
-- The reserve is used up. An admin's small saves go on into it, so draft as a curator. Every change
-  of sharing on a full server takes a little too.
-- The server was restarted when it was nearly full of link-heavy items. Those take up to twice the
-  room once they're read back, so it may not even start.
-- The server has very many editions. With 300 MB, it worked with 3,000 and not with 10,000.
-- The server's own disk is full.
-
-For the first three, restart with twice the `STET_MEMORY`. For the last, make room on the disk. Then
-send the withdrawal again.
-
-A full server may refuse a file's corrected size, and then goes on serving the editions that list the old
-one. Withdraw the item until there's room to save it.
-
-In another shell:
+In another shell, describe a school, draft three items, and release an edition for a 1 MB disk:
 
 ```sh
 field() { python3 -c "import json, sys; print(json.load(sys.stdin)['$1'])"; }
@@ -91,6 +49,8 @@ To load a disk, go through the contents list, and put everything in one folder:
 Pupils then begin at `index.html`. Do the fetching with a script, since a browser's `fetch` of a page
 gets 406.
 
+Before you use it for a real library, read [Operating a server](#operating-a-server).
+
 ## Routes
 The roles are technician, curator, coordinator and admin. Each may do all that those before it may.
 
@@ -115,24 +75,20 @@ The roles are technician, curator, coordinator and admin. Each may do all that t
 The lists of schools, items and editions take `limit` and `from`, which is the previous page's `next`.
 A failure is `{"error": code, "message": text}`. A write may carry an `idempotency-key` header.
 
-A save by either route recalls, for good, the editions whose school it no longer allows, and those that
-list its file at the same `source` with fewer `bytes`. If any of them is released, the save gets 409
-`would_recall`, with their count, and changes nothing. Add `recall=true` to its query to confirm it.
-Bad input and `stale_revision` are reported first.
-
-- Each record answers only for its own permission. To stop a file from being copied, withdraw every
-  record that names it.
-- Giving a record a new `source` recalls nothing. Keep the old file for as long as editions list it, or
-  withdraw the item.
-
 Releasing a draft gets 409 `school_changed` if the school's minimums differ, in subjects, counts or
 order, from those that it was assembled with. It stays a draft. A recalled one gets 409 `recalled`.
 
+## Items
 An item's `sharing` is `"any_school"`, `"nobody"` or `{"schools": [ids]}`. Its `priority` is 0 (the
 default) to 100, highest first. Each line of its `body` is a paragraph, or a heading if it begins with
 `# `. `[[id]]` and `[[id|label]]` are optional links. To show `[[` as text, write `[[[[`, as in
 `A = [[[[1, 2], [3, 4]]`. That's read from the left, and doesn't work inside a link. Any other `[[` gets
 400 `bad_link`.
+
+Saving an item or its sharing recalls, for good, the editions whose school it no longer allows, and those
+that list its file at the same `source` with fewer `bytes`. If any of them is released, the save gets 409
+`would_recall`, with their count, and changes nothing. Add `recall=true` to its query to confirm it.
+Bad input and `stale_revision` are reported first.
 
 ## Attachments
 An item's page ends with a heading, Attachments, and a link to each item in its `requires`, in that
@@ -141,7 +97,7 @@ edition. Titles are taken at assembly, so a lesson needn't be saved again when o
 body isn't affected: `[[id]]` shows the id.
 
 The titles count toward an edition's budget, but not toward the `bytes` that the item routes give.
-Editions that were assembled before attachments had titles still show ids.
+Editions that were assembled before attachments had titles still show ids, even if they're drafts.
 
 ## Start pages
 With `"start_page": true`, an edition has these index pages beside its items' pages. Without it,
@@ -186,102 +142,130 @@ a start page where lessons each carry two or more other subjects. That search is
 seconds, and might then miss by the size of some lists. Elsewhere step 3 stops after about a tenth of a
 second, and keeps the smallest way that it has found.
 
+## Operating a server
+Set `HOST`, `PORT` or `DATA` to change where it listens and saves. Set `HOSTS` to the names that it's
+reached by, and put it behind TLS.
+
+### Admins
+Admins are added and removed only by the server's settings. To add one, start it with `ADMIN_NAME` and
+`ADMIN_PASSWORD`. To remove one and end their sessions, start it with `REMOVE_ADMIN=name`. That happens
+after any new `ADMIN_NAME` is added. If no admin would remain, it removes nobody, says why and exits
+with 2. A name that isn't an admin's only logs a warning.
+
+### Records and files
+The service never sees a file itself, so the budget trusts the size that its record gives.
+- Each record answers only for its own permission and size. To stop a file from being copied, withdraw
+  every record that names it. If the file grows, correct every one.
+- Giving a record a new `source` recalls nothing. Keep the old file for as long as editions list it, or
+  withdraw the item.
+
+### Memory
+The server keeps its data in memory too. Set `STET_MEMORY` to at least this for a library of 10,000 articles:
+
+| Bytes in each article | Up to 10 editions | 100 editions | 1,000 editions |
+|-|-|-|-|
+| Up to 5,000 | 1G | 2G | 7G |
+| 20,000 | 2G | 2G | 7G |
+| 35,000 | 3G | 3G | 8G |
+| 100,000 | 6G | 7G | 12G |
+
+That's 250 MB, 6 MB for each MB of articles, and 6 MB for each edition. It was measured with prose in
+very short lines, ids of 20 bytes and three subjects an item, where each edition has every item and a
+start page. Allow more for these:
+- Each edit adds a whole revision, unless it's sent to the sharing route. None is ever freed, even if its
+  item is removed, and nor is a released edition.
+- An article takes up to ten times as much if it's all links.
+- With the longest ids and ten subjects an item, allow 18 MB an edition, or 75 MB if no subject repeats.
+
+### When memory is full
+An assembly gets 507, and makes nothing, if there's no memory to choose it, or if keeping it would fill
+over two thirds of the memory. That comes sooner if the library's titles and sources are very long, to
+leave enough for sending a contents list. Discard editions that were never released, or raise `STET_MEMORY`.
+
+When its memory is three quarters full, saves get 507 until you raise `STET_MEMORY`. A permission
+can still be withdrawn: send `"nobody"`, or up to 20 schools, to `PUT /items/:id/sharing`. That uses
+a small reserve, and works however long the item is. It can still get 507 or 503 in these cases, and
+**until it gets 200, the editions may still be served:**
+
+- The reserve is used up. An admin's small saves go on into it, so draft as a curator. Every change
+  of sharing on a full server takes a little too.
+- The server was restarted when it was nearly full of link-heavy items. Those take up to twice the
+  memory once they're read back, so it may not even start.
+- The server has very many editions. With 300 MB, it worked with 3,000 and not with 10,000.
+- The server's own disk is full.
+
+For the first three, restart with twice the `STET_MEMORY`. For the last, make room on the disk. Then
+send the withdrawal again.
+
+A full server may refuse a file's corrected size, and then goes on serving the editions that list the old
+one. Withdraw the item until there's memory to save it.
+
 ## What's proved, checked and tested
-The proofs take Stet's store and libraries on trust, and don't rule out a request that fails with 500
-or runs out of memory. Three steps that the rules below rely on are only tested:
-- That a save stores the title, body, subjects, attachments and file that the curator sent.
-- That a page is laid out rightly from those: its text, its escaping, and which links it has in its body
-  and to its file.
-- That the edition which is stored is the one that was chosen, for the school, minimums, budget and
-  `start_page` that were asked for.
+### Proved
+The proofs take Stet's store and libraries on trust, and don't rule out a request that fails with 500 or
+runs out of memory. They also rely on the steps in the first list under [Only tested](#only-tested).
 
-**Proved of choosing**
-- The chosen items' pages and files fit the budget, with each item counted once.
-- Each has all that it requires, and permission for the school. An empty edition would keep these rules
-  too: that the choice is a good one is only tested.
-- Checking the chosen items against a list of minimums finds every one that's unmet, and no other. That
-  an edition reports this for its school's minimums is only tested.
-- An edition doesn't call its search complete unless the search said so. That the search is right to
-  say so is only tested.
+- **Choosing.** The chosen items' pages and files fit the budget, with each item counted once. Each item
+  has all that it requires, and permission for the school. An empty edition would keep these rules too.
+  Checking the items against a list of minimums finds just those that are unmet. An edition doesn't call
+  its search complete unless the search said so.
+- **Index pages.** An edition has them just if a start page was asked for. Their links lead only to
+  included items and to each other. Every item is two links from the start page, or is required by one
+  that is, directly or not.
+- **Every route.** None can change a saved revision or an edition's contents, or remove a released
+  edition, undo its release or give it to another school. A new edition has the latest saved text and file
+  of each item. A draft is released only if its school still has the minimums that it was assembled with,
+  unless it's from before editions kept them.
+- **Recalls.** An edition is recalled unless its school may still copy all of it, and a recall is final.
+  Once an item is saved, every edition that lists it with the same source and fewer bytes is recalled.
+  This trusts that an earlier version's data kept the rule on permissions, which that version checked.
+- **Saving an item or its sharing.** A save recalls just the editions that lose a permission or list its
+  file as smaller, each with the right reason, and no released one unless it's confirmed. It stores the
+  sharing that the route passes on, and a change of sharing leaves the text and the file alone. A refused
+  save changes nothing, except on a full server that has begun to recall in steps (NOTES.md).
+- **Fetching.** Contents lists and pages are refused for a recalled edition, and for a draft to
+  technicians and curators, and are given otherwise. The list has each item and index page once, and its
+  sizes add up to `total_bytes`, within the budget. The rule that names files gives no two items one path.
+- **An item's page.** It's the one that was laid out for the edition's revision. A link to an omitted item
+  is just its label, and a link to an included one leads to a page that's served. Its last links lead to
+  what it requires, in order, labeled from their titles in the edition, or with their ids in one from
+  before attachments had titles. Nothing else is changed.
 
-**Proved of index pages**
-- An edition has them just if a start page was asked for.
-- Each of their links leads to an included item, or to another index page.
-- Every item is two links from the start page, or is required by one that is, directly or not.
+### Checked as it runs
+A request that fails one of these checks gets 500, and changes nothing.
+- **On every assembly,** the items and the index pages fit the budget together.
+- **On every fetch,** a page has exactly the size that's listed, and a file is listed at the size that was
+  counted. For an item, that's also proved, if the edition was stored as it was chosen.
+- **On every change to the data,** only the right roles change schools and items, and add, release or
+  remove editions, and a new edition has its minimums stored. The rules under Every route and Recalls are
+  checked too, apart from the one on the latest text and file.
 
-Writing those links as HTML is only tested.
-
-**Checked on every assembly**
-- The items and the index pages fit the budget together. If they didn't, the request would get 500 and
-  no edition would be made. That the items leave just enough room for the index pages is only tested.
-
-**Proved for every route**
-- No route can change a saved revision or an edition's contents, or remove a released edition, undo
-  its release or give it to another school.
-- An edition is recalled unless its school may still copy all of it, and a recall is final.
-- Once an item is saved, every edition that lists it with the same source and fewer bytes is recalled.
-- A draft is released only if its school still has the minimums that it was assembled with. Drafts from
-  before editions kept their minimums are exempt.
-- A new edition has the latest saved text and file of each of its items.
-
-All but the last are checked on every change to the data as well. The proof of recalls trusts that data
-from an earlier version kept the rule on permissions, which that version checked on every change.
-
-**Proved of saving an item or its sharing**
-- It recalls just the editions that lose a permission or list its file as smaller, each with the right reason.
-- Unless it's confirmed, it leaves every released edition as it was. That only `recall=true` confirms it,
-  and that a refusal counts the editions rightly, is only tested.
-- It stores the sharing that the route passes on, and a change of sharing leaves the text and the file alone.
-- One that's refused changes nothing, except on a full server that has begun to recall in steps (NOTES.md).
-
-That a valid save or withdrawal is accepted at all is only tested.
-
-**Proved of what's fetched**
-- Contents lists and pages are refused for a recalled edition, and for a draft to technicians and
-  curators. Otherwise the list and each of its pages are given.
-- The list has each of the edition's items and index pages once, and its sizes add up to `total_bytes`,
-  within the budget.
-- An item's page is the one that was laid out for the edition's revision of it. A link to an omitted item
-  is just its label, and a link to an included one leads to a page that's served. Nothing else is
-  changed but the labels of its attachments.
-- Its last links lead to what it requires, in order. Each is labeled from that attachment's title in the
-  edition, or with its id in an edition from before attachments had titles. That the label reads the same
-  as the heading of the attachment's page is only tested.
-- The rule that names files never gives two items the same path. That the list and the pages use those
-  paths is only tested.
-
-**Checked on every fetch**
-- A page has exactly the size that's listed, and a file is listed at the size that was counted. A mismatch
-  gets 500. For an item, it's proved that there's none if the edition was stored as it was chosen. The
-  service never sees a file itself, so nothing checks its real size.
-
-**Checked on every change to the data**
-- Only the right roles change schools and items, and add, release or remove editions.
-- A new edition has its minimums stored.
-
-**Only tested**
-- The choice of items, that the search never panics, and that one that's called complete can't be
-  bettered. It's compared with every subset of 6,000 small libraries, every choice of textbooks in 300
-  libraries of about 150 items, and a model of one full library.
-- Libraries of subjects and classes: 60 against a plain model, and 200 on 41 sizes of disk each.
-- That the minimums need all that's taken for them, in 3,000 small libraries.
-- That they take the least room, against every subset of 2,500 small libraries and every set of textbooks
-  in 320 larger ones, and that saving room never serves them worse.
-- That priority fills the remaining room, against every subset of 3,500, and that it breaks a tie
-  between equal lessons, in 25,000.
-- With a start page, the search against every subset of 1,500 small libraries, priority against a plain
-  model in 4,000, and ties in 5,000.
-- Which list an item is on, the order of the lists and their links, and that index pages keep their
-  headings and titles after an edit.
-- That raising a school's only minimum never gets it fewer items, where both searches are complete.
-- That the routes pass on the right role and sharing, and send the right summaries, refusals, titles, sources
+### Only tested
+These steps come before or after what's proved:
+- A valid save or withdrawal is accepted, and stores what the curator sent. Only `recall=true` confirms
+  it, and a refusal counts the editions rightly.
+- A page is laid out rightly, with its text, its escaping and its links. An attachment's label reads the
+  same as the heading of its page. The list and the pages use the files' paths.
+- The edition that's stored is the one that was chosen, for the school, minimums, budget and `start_page`
+  that were asked for, and it reports that school's unmet minimums.
+- The items leave just enough room for the index pages. Those are written rightly as HTML, list the right
+  items in the right order, and keep their headings and titles after an edit.
+- The routes pass on the right role and sharing, and send the right summaries, refusals, titles, sources
   and unavailable items. The whole server is compared with a plain model of its editions.
-- That no reply tells a technician of a draft. A curator may learn of one, when an item is `in_use`.
-- Sign-in, removing an admin, crashes, disk faults, races, and withdrawing a permission when memory is full.
-- That an assembly with no room gets 507 and makes nothing, and that staff can sign in, fetch and withdraw
-  after editions have filled a server and it has restarted.
-- The table of memory. `slow/memory_advice.py` tries each figure, and is run by hand.
-- That the previous version's data opens, and follows these rules from its next save.
-- Full libraries of 10,000 items. Assembling an edition of one took up to 7 seconds, or 16 where
-  lessons had thousands of parts that link to each other. With a start page, it took up to 20 seconds
-  and 3.3 GB where each lesson had thousands of parts, with tens of thousands of subjects among them.
+
+That the choice is a good one is tested against every subset of thousands of small libraries, and against
+plain models of hundreds of larger ones and of one full one:
+- The search never panics, and one that's called complete can't be bettered. Where both searches are
+  complete, raising a school's only minimum never gets it fewer items.
+- The minimums need all that's taken for them, and take the least room. Saving room never serves them worse.
+- Priority fills the remaining room, and breaks a tie between equal lessons.
+
+The server's other behavior is tested too:
+- Tests cover sign-in, removing an admin, crashes, disk faults, races, and data from earlier versions.
+- No reply tells a technician of a draft. A curator may learn of one, when an item is `in_use`.
+- When memory is full, an assembly gets 507 and makes nothing, and a permission can be withdrawn. Staff can
+  sign in, fetch and withdraw after editions have filled a server and it has restarted.
+- `slow/memory_advice.py` tries each figure in the table of memory, and is run by hand.
+- Assembling an edition of a full library of 10,000 items took up to 7 seconds, or 16 where lessons had
+  thousands of parts that link to each other. With a start page, it took up to 20 seconds and 3.3 GB where
+  each lesson had thousands of parts, with tens of thousands of subjects among them.
