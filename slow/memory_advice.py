@@ -7,19 +7,20 @@ import sys
 from pathlib import Path
 
 sys.path.insert(0, str(Path(__file__).resolve().parent.parent / "test"))
-from full_articles import advice, article, check_advice, check_maths_library
-from full_library import ITEMS
+from support.advice import advice, check_advice, maths_library
+from support.drafts import ITEMS, SUBJECTS, draft
 
 
 def check_figure(length, editions):
     """Its lines are as short, and its ids and subjects as many, as the table allows for."""
     body = ("We eat.\n" * length)[:length]
-    check_advice({f"{n:020}": article(body, [f"subject-{(n + k) % 50}" for k in range(3)]) for n in range(ITEMS)}, editions)
+    drafts = {f"{n:020}": draft(body=body, subjects=[SUBJECTS[(n + k) % 50] for k in range(3)]) for n in range(ITEMS)}
+    check_advice(drafts, editions)
     print(f"{length:,} bytes and {editions:,} editions fit", flush=True)
 
 
 if __name__ == "__main__":
-    check_maths_library("Word " * 20_000)
-    check_maths_library("This is a sentence.\n" * 5_000)
+    check_advice(maths_library("Word " * 20_000))
+    check_advice(maths_library("This is a sentence.\n" * 5_000))
     for length, editions in advice():
         check_figure(length, editions)

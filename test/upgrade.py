@@ -3,7 +3,7 @@
 import shutil
 from pathlib import Path
 
-from support.server import Server
+from support.server import Server, path_of
 
 
 def copy_of(folder):
@@ -41,7 +41,7 @@ def test_start_pages():
     with Server(copy_of("before_start_pages")) as server:
         [old] = server.call("GET", "/editions")["results"]
         assert (old["status"], old["total_bytes"], old["has_start_page"]) == ("released", 5446, False)
-        path = f"/editions/{old['id']}"
+        path = path_of(old)
         assert server.call("GET", f"{path}/contents")["index_pages"] == []
         server.call("GET", f"{path}/pages/index.html", status=404)
         for id, title, rest in [
@@ -55,7 +55,7 @@ def test_start_pages():
 
         new = server.assemble(100_000, start_page=True)
         assert (new["item_count"], new["total_bytes"], new["has_start_page"]) == (4, 6230, True)
-        listed = server.call("GET", f"/editions/{new['id']}/contents")["index_pages"]
+        listed = server.call("GET", f"{path_of(new)}/contents")["index_pages"]
         assert [(page["path"], page["bytes"]) for page in listed] == [
             ("index.html", 264), ("subject-maths.html", 126), ("subject-health.html", 130),
             ("subject-science.html", 132), ("other.html", 132)]
@@ -73,7 +73,7 @@ def test_old_lessons_get_titles():
         for start_page in False, True:
             edition = server.assemble(100_000, start_page)
             assert edition["item_count"] == 3
-            page = server.call("GET", f"/editions/{edition['id']}/pages/item-fractions.html")
+            page = server.call("GET", f"{path_of(edition)}/pages/item-fractions.html")
             assert page == fractions_page("Fraction chart", "Primary Maths 4")
         lesson = server.call("GET", "/items/fractions")
         assert (lesson["revision"], lesson["bytes"]) == (3, 226)

@@ -24,6 +24,10 @@ def within(seconds, action):
     return result
 
 
+def path_of(edition):
+    return f"/editions/{edition['id']}"
+
+
 class Server:
     """Runs on a folder of data for the length of a `with` block, which begins with the admin signed in."""
 
@@ -121,6 +125,5 @@ class Server:
 
     def release(self, edition):
         """Returns the edition's path."""
-        path = f"/editions/{edition['id']}"
-        self.call("POST", f"{path}/release")
-        return path
+        self.call("POST", f"{path_of(edition)}/release")
+        return path_of(edition)
