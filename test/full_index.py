@@ -2,35 +2,21 @@
 """Runs the built server on the libraries that give the largest index pages, and the most of them."""
 import random
 import string
-import time
 
-from full_library import ITEMS, assemble, call, check, index_pages, kill, load, start
-
-
-def draft(title, subjects=(), requires=(), priority=0):
-    return {"title": title, "sharing": "any_school", "body": "", "subjects": list(subjects),
-            "requires": list(requires), "priority": priority}
-
-
-def within(seconds, action):
-    began = time.monotonic()
-    result = action()
-    assert time.monotonic() - began < seconds
-    return result
+from support.drafts import ITEMS, draft
+from support.model import check_edition, index_pages
+from support.server import Server, path_of, within
 
 
 def test_long_list():
     rng = random.Random(1)
-    drafts = {str(n): draft("".join(rng.choices(string.ascii_letters, k=300)), ["maths"]) for n in range(ITEMS)}
-    server = start("long")
-    try:
-        load(drafts, [])
-        edition = within(10, lambda: assemble(100 * 10**6, True))
-        page = within(10, lambda: call("GET", f"/editions/{edition['id']}/pages/subject-maths.html"))
+    drafts = {str(n): draft("".join(rng.choices(string.ascii_letters, k=300)), subjects=["maths"]) for n in range(ITEMS)}
+    with Server("long") as server:
+        server.load(drafts)
+        edition = within(10, lambda: server.assemble(100 * 10**6, start_page=True))
+        page = within(10, lambda: server.call("GET", f"{path_of(edition)}/pages/subject-maths.html"))
         assert page.count(b"<a href=") == ITEMS and edition["is_search_complete"]
-        check(edition, drafts, [])
-    finally:
-        kill(server)
+        check_edition(server, edition, drafts, [])
 
 
 def test_largest_lists():
@@ -39,24 +25,20 @@ def test_largest_lists():
     for name, subject_count in ("few", 10), ("shared", 5 * ITEMS), ("many", 10 * ITEMS):
         drafts = {
             f"{n:064}": draft('"' * 296 + "".join(rng.choices("019aZ_", k=4)),
-                              [f"{(10 * n + k) % subject_count:064}" for k in range(10)])
+                              subjects=[f"{(10 * n + k) % subject_count:064}" for k in range(10)])
             for n in range(ITEMS)
         }
-        server = start(name)
-        try:
-            load(drafts, [])
-            edition = assemble(10**13, True)
-            kill(server)
-            server = start(name)
+        with Server(name) as server:
+            server.load(drafts)
+            edition = server.assemble(10**13, start_page=True)
+            server.restart()
 
-            path, expected = f"/editions/{edition['id']}", index_pages(drafts, drafts, [])
-            listed = call("GET", f"{path}/contents")["index_pages"]
+            path, expected = path_of(edition), index_pages(drafts, drafts, [])
+            listed = server.call("GET", f"{path}/contents")["index_pages"]
             assert listed == [{"path": name, "bytes": len(page)} for name, page in expected]
-            assert all(call("GET", f"{path}/pages/{name}") == page for name, page in expected[:3] + expected[-3:])
-            assert assemble(edition["total_bytes"], True)["item_count"] == ITEMS
-            assert assemble(edition["total_bytes"] - 1, True)["item_count"] == ITEMS - 1
-        finally:
-            kill(server)
+            assert all(server.call("GET", f"{path}/pages/{name}") == page for name, page in expected[:3] + expected[-3:])
+            assert server.assemble(edition["total_bytes"], start_page=True)["item_count"] == ITEMS
+            assert server.assemble(edition["total_bytes"] - 1, start_page=True)["item_count"] == ITEMS - 1
 
 
 if __name__ == "__main__":
