@@ -2,37 +2,46 @@ import random
 import ./edition
 import ./item { Draft, File, Item }
 import ./names { Slug }
-import ./samples { article, library_of, room_for, sample }
+import ./samples { article, at_least, library_of, resource, room_for, sample }
 
-// The ids that are chosen for the school "gulu", in alphabetical order, by a complete search.
-fn chosen(items: [Item], budget: Int, wanted: [Minimum] = []) -> Text {
-  choice = choose(library_of(items), "gulu", wanted, budget)
+// The items that are chosen for the school "gulu", by a search that has to be complete.
+fn chosen(
+  items: [Item],
+  budget: Int,
+  wanted: [Minimum] = [],
+  start_page: Str? = none,
+) -> List<Item> {
+  choice = choose(library_of(items), "gulu", wanted, budget, start_page: start_page)
   expect choice.is_search_complete
-  choice.ids.keys().sorted().join(" ")
+  ours = items.filter(it => choice.ids.has(it.id))
+  expect ours.size == choice.ids.size
+  ours
 }
 
-fn at_least(items: Int, subject: Str) -> Minimum { Minimum { subject, items } }
+// In alphabetical order.
+fn ids_of(items: [Item]) -> Text { items.map(it => "{it.id}").sorted().join(" ") }
 
 // Priority, attachments and permissions
 
-expect chosen([], 0) == ""
+expect ids_of(chosen([], 0)) == ""
 
 test "material is added by priority, then by id, skipping what doesn't fit" {
   items = [sample("d", 1), sample("c", 1), sample("b", 5, priority: 8), sample("a", 6, priority: 9)]
-  expect chosen(items, room_for(7)) == "a c"
-  expect chosen(items, room_for(11)) == "a b"
+  expect ids_of(chosen(items, room_for(7))) == "a c"
+  expect ids_of(chosen(items, room_for(11))) == "a b"
 }
 
 test "each priority comes before the one below it" {
   lower = each(0..100)
-  expect chosen([sample("a", 1, priority: lower), sample("b", 1, priority: lower + 1)], room_for(1))
-    == "b"
+  expect ids_of(
+    chosen([sample("a", 1, priority: lower), sample("b", 1, priority: lower + 1)], room_for(1))
+  ) == "b"
 }
 
 test "a budget is used to its last byte" {
   it = sample("a", 1)
-  expect chosen([it], it.bytes()) == "a"
-  expect chosen([it], it.bytes() - 1) == ""
+  expect ids_of(chosen([it], it.bytes())) == "a"
+  expect ids_of(chosen([it], it.bytes() - 1)) == ""
 }
 
 test "a shared attachment is counted once" {
@@ -42,7 +51,7 @@ test "a shared attachment is counted once" {
     sample("atlas", 10),
   ]
 
-  expect chosen(items, room_for(12)) == "a atlas b"
+  expect ids_of(chosen(items, room_for(12))) == "a atlas b"
 }
 
 test "a lesson comes whole or not at all, even if its parts require each other" {
@@ -52,9 +61,9 @@ test "a lesson comes whole or not at all, even if its parts require each other" 
     sample("c", 1, requires: ["b"]),
   ]
 
-  expect chosen(items, room_for(3)) == "a b c"
-  expect chosen(items, room_for(2)) == "b c"
-  expect chosen(items, room_for(1)) == ""
+  expect ids_of(chosen(items, room_for(3))) == "a b c"
+  expect ids_of(chosen(items, room_for(2))) == "b c"
+  expect ids_of(chosen(items, room_for(1))) == ""
 }
 
 test "an item stays out if it, or anything it requires, is missing or not permitted" {
@@ -67,15 +76,15 @@ test "an item stays out if it, or anything it requires, is missing or not permit
     sample("broken", 1, requires: ["missing"]),
   ]
 
-  expect chosen(items, room_for(99)) == "ours"
+  expect ids_of(chosen(items, room_for(99))) == "ours"
 }
 
 // Minimums
 
 test "a minimum comes before priority" {
   items = [sample("film", 4, priority: 100), sample("sums", 2, subjects: ["maths"])]
-  expect chosen(items, room_for(5)) == "film"
-  expect chosen(items, room_for(5), [at_least(1, "maths")]) == "sums"
+  expect ids_of(chosen(items, room_for(5))) == "film"
+  expect ids_of(chosen(items, room_for(5), [at_least(1, "maths")])) == "sums"
 }
 
 test "priority, and then id, breaks a tie between the lessons that could meet a minimum" {
@@ -86,7 +95,7 @@ test "priority, and then id, breaks a tie between the lessons that could meet a 
   for (priority_of_b, winner) in [(49, "a"), (50, "a"), (51, "b")] {
     a = sample("a", 2, priority: 50, subjects: ["maths"])
     b = sample("b", 2, priority: priority_of_b, subjects: ["maths"])
-    expect chosen([a, b] + others, room_for(3), [at_least(1, "maths")]) == winner
+    expect ids_of(chosen([a, b] + others, room_for(3), [at_least(1, "maths")])) == winner
   }
 }
 
@@ -102,7 +111,7 @@ test "minimums are met with the lessons that take less room, which leaves it for
   ]
 
   wanted = [at_least(2, "maths"), at_least(1, "art"), at_least(1, "health")]
-  expect chosen(items, room_for(10), wanted) == "clay film soap sums tables"
+  expect ids_of(chosen(items, room_for(10), wanted)) == "clay film soap sums tables"
 }
 
 test "larger lessons are chosen if only they fit, by sharing an attachment" {
@@ -113,7 +122,7 @@ test "larger lessons are chosen if only they fit, by sharing an attachment" {
     sample("book", 6),
   ]
 
-  expect chosen(items, room_for(8), [at_least(2, "maths")]) == "a b book"
+  expect ids_of(chosen(items, room_for(8), [at_least(2, "maths")])) == "a b book"
 }
 
 test "priority breaks a tie between lessons whose attachments take the same room" {
@@ -122,7 +131,7 @@ test "priority breaks a tie between lessons whose attachments take the same room
   for (priority_of_b, winner) in [(49, "a"), (50, "a"), (51, "b")] {
     a = sample("a", 1, priority: 50, subjects: ["maths"], requires: ["chart-a"])
     b = sample("b", 1, priority: priority_of_b, subjects: ["maths"], requires: ["chart-b"])
-    ids = chosen([a, b] + items, room_for(2), [at_least(1, "maths")])
+    ids = ids_of(chosen([a, b] + items, room_for(2), [at_least(1, "maths")]))
     expect ids == "{winner} chart-{winner}"
   }
 }
@@ -138,7 +147,7 @@ test "priority breaks a tie between two textbooks that each have enough lessons"
     sample("y", 6),
   ]
 
-  expect chosen(items, room_for(8), [at_least(2, "maths")]) == "c d y"
+  expect ids_of(chosen(items, room_for(8), [at_least(2, "maths")])) == "c d y"
 }
 
 test "priority breaks a tie between the lessons of a shared textbook" {
@@ -150,7 +159,7 @@ test "priority breaks a tie between the lessons of a shared textbook" {
     sample("book", 6),
   ]
 
-  expect chosen(items, room_for(8), [at_least(2, "maths")]) == "a book c"
+  expect ids_of(chosen(items, room_for(8), [at_least(2, "maths")])) == "a book c"
 }
 
 test "priority breaks a tie between lessons that serve several subjects" {
@@ -168,7 +177,7 @@ test "priority breaks a tie between lessons that serve several subjects" {
   ]
 
   wanted = [at_least(2, "art"), at_least(2, "health"), at_least(6, "maths")]
-  expect chosen(items, room_for(18), wanted) == "atlas doses high shapes soap sums tiles"
+  expect ids_of(chosen(items, room_for(18), wanted)) == "atlas doses high shapes soap sums tiles"
 }
 
 test "a lesson doesn't win a tie because one that's left out requires it" {
@@ -182,7 +191,8 @@ test "a lesson doesn't win a tie because one that's left out requires it" {
     sample("book", 6),
   ]
 
-  expect chosen(items, room_for(10), [at_least(1, "maths"), at_least(2, "art")]) == "a book x y"
+  expect ids_of(chosen(items, room_for(10), [at_least(1, "maths"), at_least(2, "art")]))
+    == "a book x y"
 }
 
 test "an earlier minimum is met in another way, to make room for a later one" {
@@ -192,7 +202,7 @@ test "an earlier minimum is met in another way, to make room for a later one" {
   ]
 
   wanted = [at_least(1, "maths"), at_least(1, "art"), at_least(1, "health")]
-  expect chosen(items, room_for(5), wanted) == "doses"
+  expect ids_of(chosen(items, room_for(5), wanted)) == "doses"
 }
 
 test "a lesson that no minimum needs doesn't come before priority" {
@@ -202,13 +212,14 @@ test "a lesson that no minimum needs doesn't come before priority" {
     sample("film", 2, priority: 100),
   ]
 
-  expect chosen(items, room_for(7), [at_least(1, "maths"), at_least(1, "health")]) == "doses film"
+  expect ids_of(chosen(items, room_for(7), [at_least(1, "maths"), at_least(1, "health")]))
+    == "doses film"
 }
 
 test "when two minimums don't both fit, the one that's listed first is met" {
   items = [sample("sums", 3, subjects: ["maths"]), sample("soap", 2, subjects: ["health"])]
-  expect chosen(items, room_for(4), [at_least(1, "maths"), at_least(1, "health")]) == "sums"
-  expect chosen(items, room_for(4), [at_least(1, "health"), at_least(1, "maths")]) == "soap"
+  expect ids_of(chosen(items, room_for(4), [at_least(1, "maths"), at_least(1, "health")])) == "sums"
+  expect ids_of(chosen(items, room_for(4), [at_least(1, "health"), at_least(1, "maths")])) == "soap"
 }
 
 test "a minimum that can't be met gets what's left after those that can, ahead of priority" {
@@ -219,7 +230,8 @@ test "a minimum that can't be met gets what's left after those that can, ahead o
     sample("soap", 2, subjects: ["health"]),
   ]
 
-  expect chosen(items, room_for(4), [at_least(3, "maths"), at_least(1, "health")]) == "a soap"
+  expect ids_of(chosen(items, room_for(4), [at_least(3, "maths"), at_least(1, "health")]))
+    == "a soap"
 }
 
 test "a search that reaches its limit says so, and a roomy disk needs no search" {
@@ -235,14 +247,14 @@ test "a search that reaches its limit says so, and a roomy disk needs no search"
 }
 
 test "a search that gave up on one minimum isn't complete, even if a later one fills the disk" {
-  items = ["a", "b"].map(id => lesson(id, "maths", "book"))
+  items = ["a", "b"].map(id => article(id, "T", ["maths"], requires: ["book"]))
     + [sample("book", 8), sample("sheet", 3, subjects: ["maths"])]
     + [sample("soap", 8, subjects: ["health"])]
   wanted = [at_least(2, "maths"), at_least(1, "health")]
 
   hurried = choose(library_of(items), "gulu", wanted, room_for(8), step_limit: 0)
   expect hurried.ids.keys() == ["soap"] and not hurried.is_search_complete
-  expect chosen(items, room_for(8), wanted) == "a b book"
+  expect ids_of(chosen(items, room_for(8), wanted)) == "a b book"
 }
 
 // Links that become plain text
@@ -263,7 +275,7 @@ fn title_bytes(it: Item, items: [Item]) -> Int {
 test "a lesson goes in if it fits once its links to omitted material are plain text" {
   sums = sample("sums", 0, priority: 9, subjects: ["maths"], body: "[[film]] ".repeat(10))
   items = [sums, sample("film", 100), sample("poem", 0)]
-  expect chosen(items, disk_bytes([sums]), each([at_least(1, "maths")], [])) == "sums"
+  expect ids_of(chosen(items, disk_bytes([sums]), each([at_least(1, "maths")], []))) == "sums"
 }
 
 test "a search that gives up isn't left with pages that only look small without their links" {
@@ -279,13 +291,8 @@ test "a search that gives up isn't left with pages that only look small without 
 
 // Minimums that can't be met
 
-// An item on one subject, with no file.
-fn lesson(id: Str, subject: Slug, book: Slug) -> Item {
-  Item(id, 1, Draft { title: "T", sharing: :any_school, subjects: [subject], requires: [book] })
-}
-
 fn maths_shelf() -> List<Item> {
-  List.filled_by(9, at => lesson("l{at + 1}", "maths", "book"))
+  List.filled_by(9, at => article("l{at + 1}", "T", ["maths"], requires: ["book"]))
     + [sample("book", 9), sample("alone", 5, subjects: ["maths"])]
 }
 
@@ -293,89 +300,67 @@ const nine_lessons = "l1 l2 l3 l4 l5 l6 l7 l8 l9"
 
 test "a minimum that's too high still gets all the lessons that share a book" {
   wanted = [at_least(each(9, 10, 10_000), "maths")]
-  expect chosen(maths_shelf(), 10_000_000, wanted) == "book {nine_lessons}"
+  expect ids_of(chosen(maths_shelf(), 10_000_000, wanted)) == "book {nine_lessons}"
 }
 
 test "a smaller disk gets the lone lesson, and a larger one gets them all" {
   wanted = [at_least(10, "maths")]
-  expect chosen(maths_shelf(), 8_000_000, wanted) == "alone"
-  expect chosen(maths_shelf(), 15_000_000, wanted) == "alone book {nine_lessons}"
+  expect ids_of(chosen(maths_shelf(), 8_000_000, wanted)) == "alone"
+  expect ids_of(chosen(maths_shelf(), 15_000_000, wanted)) == "alone book {nine_lessons}"
 }
 
 test "an unmet minimum's book comes before priority" {
   items = maths_shelf() + [sample("film", 4, priority: 100)]
-  expect chosen(items, 10_000_000, [at_least(10, "maths")]) == "book {nine_lessons}"
+  expect ids_of(chosen(items, 10_000_000, [at_least(10, "maths")])) == "book {nine_lessons}"
 }
 
 test "a minimum that can be met isn't given up to bring an unmet one closer" {
   items = maths_shelf() + [sample("soap", 2, subjects: ["health"])]
-  expect chosen(items, 10_000_000, [at_least(10, "maths"), at_least(1, "health")]) == "alone soap"
+  expect ids_of(chosen(items, 10_000_000, [at_least(10, "maths"), at_least(1, "health")]))
+    == "alone soap"
 }
 
 test "a minimum is met in another way, to bring an unmet one closer" {
-  items =
-    maths_shelf() + [sample("soap", 2, subjects: ["health"]), lesson("doses", "health", "book")]
+  items = maths_shelf() + [
+    sample("soap", 2, subjects: ["health"]),
+    article("doses", "T", ["health"], requires: ["book"]),
+  ]
   wanted = [at_least(1, "health"), at_least(10, "maths")]
-  expect chosen(items, 10_000_000, wanted) == "book doses {nine_lessons}"
+  expect ids_of(chosen(items, 10_000_000, wanted)) == "book doses {nine_lessons}"
 }
 
 test "of two unmet minimums, the one that's listed first gets the room" {
   items = maths_shelf()
     + [sample("atlas", 9)]
-    + ["g1", "g2", "g3"].map(id => lesson(id, "geography", "atlas"))
+    + ["g1", "g2", "g3"].map(id => article(id, "T", ["geography"], requires: ["atlas"]))
   (geography, maths) = (at_least(5, "geography"), at_least(10, "maths"))
-  expect chosen(items, 10_000_000, [geography, maths]) == "atlas g1 g2 g3"
-  expect chosen(items, 10_000_000, [maths, geography]) == "book {nine_lessons}"
+  expect ids_of(chosen(items, 10_000_000, [geography, maths])) == "atlas g1 g2 g3"
+  expect ids_of(chosen(items, 10_000_000, [maths, geography])) == "book {nine_lessons}"
 }
 
 // Libraries of several textbooks
 
-fn resource(
-  id: Str,
-  bytes: Int,
-  subject: Slug,
-  requires: List<Slug> = [],
-  priority: Int = 0,
-) -> Item {
-  file = File { source: "shelf", extension: "pdf", bytes }
-  Item(id, 1, Draft {
-    title: "T",
-    sharing: :any_school,
-    subjects: [subject],
-    priority,
-    requires,
-    file,
-  })
-}
-
 fn seven_books() -> List<Item> {
-  var items = List.filled_by(30, at => resource("sheet-{at}", 3_000_000, "maths"))
+  var items = List.filled_by(30, at => resource("sheet-{at}", 3_000_000, subjects: ["maths"]))
   for n in 1..=7 {
     items.push(sample("book-{n}", 10 + n))
     for at in 0..3 * n {
-      items.push(resource("lesson-{n}-{at}", 100_000, "maths", ["book-{n}"]))
+      items.push(resource("lesson-{n}-{at}", 100_000, subjects: ["maths"], requires: ["book-{n}"]))
     }
   }
 
   items
 }
 
-// The items that are chosen, by a complete search.
-fn chosen_items(items: [Item], budget: Int, wanted: [Minimum]) -> List<Item> {
-  choice = choose(library_of(items), "gulu", wanted, budget)
-  expect choice.is_search_complete
-  items.filter(it => choice.ids.has(it.id))
-}
-
 test "a minimum is met by the right three of seven books" {
   maths = at_least(48, "maths")
-  expect counted(chosen_items(seven_books(), 51_000_000, [maths]), maths) == 48
+  expect counted(chosen(seven_books(), 51_000_000, [maths]), maths) == 48
 }
 
 test "a minimum that's too high gets the right three of seven books" {
   maths = at_least(100, "maths")
-  expect counted(chosen_items(seven_books(), 51_000_000, [maths]), maths) == 48
-  expect counted(chosen_items(seven_books(), 55_000_000, [maths]), maths) == 54
+  expect counted(chosen(seven_books(), 51_000_000, [maths]), maths) == 48
+  expect counted(chosen(seven_books(), 55_000_000, [maths]), maths) == 54
 }
 
 // A model, which tries every subset of a small library
@@ -492,7 +477,7 @@ test "the best collection is found when a single byte decides it" {
     exact = disk_bytes(subsets[rng.below(subsets.size)])
     for budget in max(exact - 1, 0)..=exact {
       rivals = subsets.filter(subset => is_sound(subset, budget))
-      ours = chosen_items(items, budget, wanted)
+      ours = chosen(items, budget, wanted)
       expect is_sound(ours, budget)
       expect merit(ours, wanted) == rivals.map(rival => merit(rival, wanted)).max()
     }
@@ -560,7 +545,7 @@ test "the room that the minimums leave goes to the highest priorities" {
     rivals = having(sound_subsets(items, budget), needed)
 
     ranked = by_rank(items)
-    expect marks(chosen_items(items, budget, wanted), ranked)
+    expect marks(chosen(items, budget, wanted), ranked)
       == rivals.map(rival => marks(rival, ranked)).max()
     expect needed.size <= wanted.sum(minimum => minimum.items) + required_among(items, needed)
   }
@@ -606,7 +591,7 @@ test "of two lessons that differ only in rank, the lower is chosen alone only if
     wanted = subjects.map(subject => at_least(1 + rng.below(6), subject))
     budget = room_for(rng.below(25))
 
-    ours = chosen_items(items, budget, wanted)
+    ours = chosen(items, budget, wanted)
     twins = by_rank([original, items[9]])
     expect marks(ours, twins) != [false, true] or ours.any(it => it.draft.requires.has(twins[1].id))
   }
@@ -641,7 +626,7 @@ fn expect_best_use_of_room(items: [Item], edit rng: random.Rng) {
   budget = max(disk_bytes(subsets[rng.below(subsets.size)]) - rng.below(2), 0)
   rivals = subsets.filter(subset => is_sound(subset, budget))
 
-  ours = chosen_items(items, budget, wanted)
+  ours = chosen(items, budget, wanted)
   expect is_sound(ours, budget)
   expect merit(ours, wanted) == rivals.map(rival => merit(rival, wanted)).max()
 
@@ -668,7 +653,7 @@ test "priority breaks a tie between lessons that have the same links" {
     }
 
     wanted = subjects.map(subject => at_least(1 + rng.below(6), subject))
-    ours = chosen_items(items, rng.below(disk_bytes(items)), wanted)
+    ours = chosen(items, rng.below(disk_bytes(items)), wanted)
     expect marks(ours, by_rank(items[8..10])) != [false, true]
   }
 }
@@ -679,8 +664,8 @@ test "a lesson pays for its attachment's title to the byte, whether it's longer 
   (title, bytes) = each(("Map", 201), ("Map of Uganda", 231), ("Rivers & lakes", 246))
   items = [article("rivers", "R", ["maps"], requires: ["uganda"]), article("uganda", title)]
   wanted: List<Minimum> = each([at_least(1, "maps")], [])
-  expect chosen(items, bytes, wanted) == "rivers uganda"
-  expect chosen(items, bytes - 1, wanted) == "uganda"
+  expect ids_of(chosen(items, bytes, wanted)) == "rivers uganda"
+  expect ids_of(chosen(items, bytes - 1, wanted)) == "uganda"
   expect edition.assemble(library_of(items), "gulu", wanted, bytes).collection.bytes == bytes
 }
 
@@ -713,7 +698,7 @@ fn random_lessons(edit rng: random.Rng, books: [Item]) -> List<Item> {
   // Lessons of just the same size are hard in one way, and those that all differ in another.
   spread = if rng.chance(0.5) { 1 } else { 500_000 }
   var lessons = List.filled_by(30, at => {
-    resource("sheet-{at}", 3_000_000 + rng.below(spread), subjects[rng.below(3)])
+    resource("sheet-{at}", 3_000_000 + rng.below(spread), subjects: [subjects[rng.below(3)]])
   })
 
   for book in books {
@@ -721,7 +706,14 @@ fn random_lessons(edit rng: random.Rng, books: [Item]) -> List<Item> {
     for at in 0..rng.between(1, 30) {
       subject = if rng.chance(0.2) { subjects[rng.below(3)] } else { usual }
       requires = books.map(it => copy it.id).filter(id => id == book.id or rng.chance(0.02))
-      lessons.push(resource("{book.id}-{at}", 100_000 + rng.below(spread), subject, requires))
+      lessons.push(
+        resource(
+          "{book.id}-{at}",
+          100_000 + rng.below(spread),
+          subjects: [subject],
+          requires: requires,
+        )
+      )
     }
   }
 
@@ -766,7 +758,7 @@ test "an ordinary library's search is complete, and no choice of books serves th
       rng.sample(subjects, rng.between(1, 3)).map(subject => at_least(rng.between(1, 50), subject))
     budget = rng.between(10_000_000, 120_000_000)
 
-    ours = chosen_items(books + lessons, budget, wanted)
+    ours = chosen(books + lessons, budget, wanted)
     rivals = sound_subsets(books, budget).map(subset => best_with(subset, lessons, wanted, budget))
     expect is_sound(ours, budget)
     expect merit(ours, wanted) == rivals.map(rival => merit(rival, wanted)).max()
@@ -774,26 +766,6 @@ test "an ordinary library's search is complete, and no choice of books serves th
 }
 
 // Editions with a start page
-
-fn choose_indexed(
-  items: [Item],
-  budget: Int,
-  wanted: [Minimum],
-  step_limit: Int = minimums.max_steps,
-) -> Choice {
-  choose(library_of(items), "gulu", wanted, budget, step_limit, start_page: "Gulu")
-}
-
-// The items that are chosen for a disk with a start page, by a complete search.
-fn indexed_items(items: [Item], budget: Int, wanted: [Minimum] = []) -> List<Item> {
-  choice = choose_indexed(items, budget, wanted)
-  expect choice.is_search_complete
-  items.filter(it => choice.ids.has(it.id))
-}
-
-fn indexed(items: [Item], budget: Int, wanted: [Minimum] = []) -> Text {
-  indexed_items(items, budget, wanted).map(it => "{it.id}").sorted().join(" ")
-}
 
 // The size of the edition that's assembled, and the paths of its lists.
 fn assembled(items: [Item], budget: Int, wanted: [Minimum] = []) -> (Int, Text) {
@@ -804,16 +776,17 @@ fn assembled(items: [Item], budget: Int, wanted: [Minimum] = []) -> (Int, Text) 
 test "a lesson pays for its line and its subject's page, to the byte" {
   items = [article("sums", "Sums", ["maths"])]
   wanted: List<Minimum> = each([at_least(1, "maths")], [])
-  expect indexed(items, each(73, 307), wanted) == ""
-  expect indexed(items, 308, wanted) == "sums"
+  expect ids_of(chosen(items, each(73, 307), wanted, start_page: "Gulu")) == ""
+  expect ids_of(chosen(items, 308, wanted, start_page: "Gulu")) == "sums"
 }
 
 test "a lesson pays for each of its subjects, and a page that two share is paid for once" {
   long = Draft { title: "B", sharing: :any_school, subjects: ["maths"], body: "x".repeat(50) }
   items = [article("a", "A", ["maths", "art"]), Item("b", 1, long)]
-  expect indexed(items, 400, [at_least(1, "maths")]) == "b"
-  expect indexed(items, 604, [at_least(2, "maths")]) == "a b"
-  expect indexed(items, 603, [at_least(1, "art"), at_least(2, "maths")]) == "a"
+  expect ids_of(chosen(items, 400, [at_least(1, "maths")], start_page: "Gulu")) == "b"
+  expect ids_of(chosen(items, 604, [at_least(2, "maths")], start_page: "Gulu")) == "a b"
+  expect ids_of(chosen(items, 603, [at_least(1, "art"), at_least(2, "maths")], start_page: "Gulu"))
+    == "a"
 
   expect assembled(items, 400, [at_least(1, "maths")]) == (354, "subject-maths.html")
   expect assembled(items, 604, [at_least(2, "maths")])
@@ -825,13 +798,13 @@ test "a lesson pays for each of its subjects, and a page that two share is paid 
 test "a lesson with a longer line doesn't tie with one whose page is the same size" {
   items = [article("a", "T", ["maths"]), article("longer", "T", ["maths"], priority: 9)]
   expect items[0].bytes() == items[1].bytes()
-  expect indexed(items, each(296, 301), [at_least(1, "maths")]) == "a"
+  expect ids_of(chosen(items, each(296, 301), [at_least(1, "maths")], start_page: "Gulu")) == "a"
 }
 
 test "a start page doesn't stop the search from finding the right three of seven books" {
   maths = at_least(100, "maths")
-  expect counted(indexed_items(seven_books(), 51_000_000, [maths]), maths) == 48
-  expect counted(indexed_items(seven_books(), 55_000_000, [maths]), maths) == 54
+  expect counted(chosen(seven_books(), 51_000_000, [maths], start_page: "Gulu"), maths) == 48
+  expect counted(chosen(seven_books(), 55_000_000, [maths], start_page: "Gulu"), maths) == 54
 }
 
 test "the search finds the lessons that share a second subject, where no others fit" {
@@ -840,7 +813,8 @@ test "the search finds the lessons that share a second subject, where no others 
     article("l{at + 10}", "T", ["maths", "class-{10 + if at == 60 { 17 } else { at / 2 }}"])
   })
 
-  expect indexed(items, 750, [at_least(each(3, 4), "maths")]) == "l44 l45 l70"
+  expect ids_of(chosen(items, 750, [at_least(each(3, 4), "maths")], start_page: "Gulu"))
+    == "l44 l45 l70"
 }
 
 test "a lesson that takes its attachment off Other material has that room" {
@@ -849,19 +823,21 @@ test "a lesson that takes its attachment off Other material has that room" {
     article("sums", "Sums", ["maths"], requires: ["fig"], priority: 50),
   ]
 
-  expect indexed(items, 331) == ""
-  expect indexed(items, each(332, 447)) == "fig"
-  expect indexed(items, 448) == "fig sums"
+  expect ids_of(chosen(items, 331, start_page: "Gulu")) == ""
+  expect ids_of(chosen(items, each(332, 447), start_page: "Gulu")) == "fig"
+  expect ids_of(chosen(items, 448, start_page: "Gulu")) == "fig sums"
   expect assembled(items, 447) == (332, "other.html")
   expect assembled(items, 448) == (448, "subject-maths.html")
 }
 
 test "items that only require each other both pay for their lines on Other material" {
   pair = [article("x", "X", requires: ["y"]), article("y", "Y", requires: ["x"])]
-  expect indexed(pair, 528) == "" and indexed(pair, 529) == "x y"
+  expect ids_of(chosen(pair, 528, start_page: "Gulu")) == ""
+    and ids_of(chosen(pair, 529, start_page: "Gulu")) == "x y"
 
   items = pair[..] + [article("sums", "Sums", ["maths"], requires: ["x"])]
-  expect indexed(items, 609) == "x y" and indexed(items, 610) == "sums x y"
+  expect ids_of(chosen(items, 609, start_page: "Gulu")) == "x y"
+    and ids_of(chosen(items, 610, start_page: "Gulu")) == "sums x y"
   expect assembled(pair, 100_000) == (529, "other.html")
   expect assembled(items, 100_000) == (610, "subject-maths.html")
 }
@@ -876,7 +852,7 @@ test "room that a lesson frees goes to a higher one that was skipped, before a l
 
   budget = indexed_bytes(items[..3])
   expect indexed_bytes(items[..1]) <= budget < indexed_bytes(items[..2])
-  expect indexed(items, budget) == "fig high sums"
+  expect ids_of(chosen(items, budget, start_page: "Gulu")) == "fig high sums"
 }
 
 // A model of a disk with a start page, from the ticket's words. It uses none of the code's sizes.
@@ -961,10 +937,18 @@ test "with a start page, a search is only called complete if nothing serves the 
     expect stored.bytes == indexed_bytes(items.filter(it => stored.ids.has(it.id)))
 
     for step_limit in [0, 1_000, 10_000, minimums.max_steps] {
-      choice = choose_indexed(items, budget, wanted, step_limit)
+      choice = choose(library_of(items), "gulu", wanted, budget, step_limit, start_page: "Gulu")
       ours = items.filter(it => choice.ids.has(it.id))
       expect is_sound(ours, budget) and indexed_bytes(ours) <= budget
-      expect choice.ids == choose_indexed(items.reversed(), budget, wanted, step_limit).ids
+      expect choice.ids
+        == choose(
+          library_of(items.reversed()),
+          "gulu",
+          wanted,
+          budget,
+          step_limit,
+          start_page: "Gulu",
+        ).ids
       if choice.is_search_complete {
         expect merit(ours, wanted) == rivals.map(rival => merit(rival, wanted)).max()
       } else {
@@ -1000,7 +984,7 @@ test "with a start page, the minimums take only what they need, and priority has
       expect part.size == needed.size or merit(part, wanted) < merit(needed, wanted)
     }
 
-    expect marks(indexed_items(items, budget, wanted), items)
+    expect marks(chosen(items, budget, wanted, start_page: "Gulu"), items)
       == marks(filled(needed, items, budget), items)
   }
 }
@@ -1015,7 +999,12 @@ test "with a start page, priority breaks a tie between lessons that are just ali
     }
 
     wanted = subjects.map(subject => at_least(1 + rng.below(6), subject))
-    ours = indexed_items(items, rng.between(head_bytes("Gulu"), indexed_bytes(items)), wanted)
+    ours = chosen(
+      items,
+      rng.between(head_bytes("Gulu"), indexed_bytes(items)),
+      wanted,
+      start_page: "Gulu",
+    )
     expect marks(ours, by_rank(items.last_items(2))) != [false, true]
   }
 }
@@ -1034,8 +1023,8 @@ test "an ordinary library's search is complete with a start page too, when a byt
     needed = taken_for_minimums(items, rng.between(10_000_000, 120_000_000), wanted)
     plain = items.filter(it => needed.has(it.id))
     exact = indexed_bytes(plain)
-    expect merit(indexed_items(items, exact, wanted), wanted) == merit(plain, wanted)
-    expect indexed_bytes(indexed_items(items, exact - 1, wanted)) < exact
+    expect merit(chosen(items, exact, wanted, start_page: "Gulu"), wanted) == merit(plain, wanted)
+    expect indexed_bytes(chosen(items, exact - 1, wanted, start_page: "Gulu")) < exact
   }
 }
 
@@ -1141,7 +1130,7 @@ test "of two textbooks that take the same room, the one with a higher lesson is 
       "book-a",
     ]))
     + List.filled_by(9, n => sample("filler-{n}", 9))
-  expect chosen(items, room_for(6), [at_least(2, "maths")]) == "book-z z1 z2"
+  expect ids_of(chosen(items, room_for(6), [at_least(2, "maths")])) == "book-z z1 z2"
 }
 
 // A model of the least room for one minimum, which tries every set of textbooks
@@ -1152,7 +1141,7 @@ data Shelf { books: List<Item>, lessons: List<Item> }
 fn random_maths_shelf(edit rng: random.Rng, topics: Int, spread: Int) -> Shelf {
   books = List.filled_by(rng.between(3, 12), n => sample("book-{n}", rng.between(5, 90)))
   var lessons = List.filled_by(rng.below(16), n => {
-    resource("sheet-{n}", rng.between(3_000_000, 12_000_000), "maths")
+    resource("sheet-{n}", rng.between(3_000_000, 12_000_000), subjects: ["maths"])
   })
 
   for book in books {
@@ -1160,9 +1149,9 @@ fn random_maths_shelf(edit rng: random.Rng, topics: Int, spread: Int) -> Shelf {
       it = resource(
         "{book.id}-{n}",
         rng.below(spread),
-        "maths",
-        [book.id],
-        random_priority(edit rng),
+        priority: random_priority(edit rng),
+        subjects: ["maths"],
+        requires: [book.id],
       )
       own: List<Slug> = if topics > 0 { ["maths", "topic-{rng.below(topics)}"] } else { ["maths"] }
       lessons.push(Item(it.id, 1, Draft {
@@ -1228,9 +1217,14 @@ fn expect_room_for_film(shelf: Shelf, edit rng: random.Rng, has_start_page: Bool
   items = shelf.books + shelf.lessons + [film]
   budget = shelf.least_room(maths.items, has_start_page) + film.bytes()
   ours = if has_start_page {
-    indexed_items(items, budget + list_bytes("other.html", "Other material", [film]), [maths])
+    chosen(
+      items,
+      budget + list_bytes("other.html", "Other material", [film]),
+      [maths],
+      start_page: "Gulu",
+    )
   } else {
-    chosen_items(items, budget, [maths])
+    chosen(items, budget, [maths])
   }
 
   expect counted(ours, maths) == maths.items and ours.any(it => it.id == "film")
@@ -1255,10 +1249,6 @@ test "a disk with a start page gets the film too, even where topics' pages decid
 
 const school_subjects: List<Slug> = ["maths", "english", "science", "health"]
 
-fn tagged(id: Str, bytes: Int, subject: Slug, class: Slug, requires: List<Slug> = []) -> Item {
-  Item(id, 1, Draft { ..resource(id, bytes, subject, requires).draft, subjects: [subject, class] })
-}
-
 // Three subjects in three classes. Each cell has a textbook's megabytes and its count of lessons.
 fn three_by_three(cells: [(Int, Int)]) -> List<Item> {
   var items = List<Item>()
@@ -1266,8 +1256,11 @@ fn three_by_three(cells: [(Int, Int)]) -> List<Item> {
     (subject, class) = (school_subjects[at / 3], "p{at % 3 + 1}")
     book = "{subject}-{class}"
     items.push(sample(book, megabytes))
-    items += List.filled_by(lessons, n => tagged("{book}-l{n}", 100_000, subject, class, [book]))
-    items += List.filled_by(5, n => tagged("{book}-s{n}", 3_000_000, subject, class))
+    items += List.filled_by(
+      lessons,
+      n => resource("{book}-l{n}", 100_000, subjects: [subject, class], requires: [book]),
+    )
+    items += List.filled_by(5, n => resource("{book}-s{n}", 3_000_000, subjects: [subject, class]))
   }
 
   items
@@ -1320,12 +1313,15 @@ test "the best of 25 textbooks that are all alike are found" {
     (subject, class) = ("r{cell / 5}", "c{cell % 5}")
     book = "{subject}-{class}"
     items.push(sample(book, 15))
-    items += List.filled_by(4, n => tagged("{book}-l{n}", 100_000, subject, class, [book]))
-    items += List.filled_by(3, n => tagged("{book}-s{n}", 3_000_000, subject, class))
+    items += List.filled_by(
+      4,
+      n => resource("{book}-l{n}", 100_000, subjects: [subject, class], requires: [book]),
+    )
+    items += List.filled_by(3, n => resource("{book}-s{n}", 3_000_000, subjects: [subject, class]))
   }
 
   wanted = ["c0", "c1", "r4", "r1", "c4", "r2", "r3", "r0", "c2", "c3"].map(it => at_least(24, it))
-  ours = indexed_items(items, 374_000_000, wanted)
+  ours = chosen(items, 374_000_000, wanted, start_page: "Gulu")
   expect wanted.map(minimum => counted(ours, minimum)) == [24, 24, 24, 24, 24, 24, 24, 15, 24, 15]
 }
 
@@ -1345,10 +1341,12 @@ fn random_classes(edit rng: random.Rng) -> List<List<Cell>> {
     Cell {
       book: sample(book, rng.between(10, 20)),
       lessons: List.filled_by(rng.between(2, min(per_cell - sheet_count, 15)), n => {
-        tagged("{book}-l{n}", 100_000 + rng.below(spread), subject, class, [book])
+        resource("{book}-l{n}", 100_000 + rng.below(spread), subjects: [subject, class], requires: [
+          book,
+        ])
       }),
       sheets: List.filled_by(sheet_count, n => {
-        tagged("{book}-s{n}", 3_000_000 + 4 * rng.below(spread), subject, class)
+        resource("{book}-s{n}", 3_000_000 + 4 * rng.below(spread), subjects: [subject, class])
       }),
     }
   }))
@@ -1436,7 +1434,7 @@ test "any library of subjects and classes gets the best collection, when a byte 
   exact =
     least_room_in(classes, wanted[..rng.between(wanted.size / 2, wanted.size)]) else 50_000_000
   for budget in exact - 1..=exact {
-    ours = chosen_items(items, budget, wanted)
+    ours = chosen(items, budget, wanted)
     for ask in next_best(wanted, wanted.map(minimum => counted(ours, minimum))) {
       expect not (least_room_in(classes, ask) is some(bytes) and bytes <= budget)
     }
@@ -1448,6 +1446,7 @@ test "a disk with a start page meets its minimum in exactly the least room" {
   shelf = random_maths_shelf(edit rng, topics: each(7, 30, 100), spread: each(1, 300))
   maths = at_least(rng.between(3, min(40, shelf.lessons.size)), "maths")
   budget = shelf.least_room(maths.items, has_start_page: true)
-  choice = choose_indexed(shelf.books + shelf.lessons, budget, [maths])
+  choice =
+    choose(library_of(shelf.books + shelf.lessons), "gulu", [maths], budget, start_page: "Gulu")
   expect counted(shelf.lessons.filter(it => choice.ids.has(it.id)), maths) == maths.items
 }
