@@ -1,6 +1,6 @@
 // These tests run the real server on a simulated network, disk and clock.
 
-import json
+import json { Json }
 import runtime
 import tasks
 import server/access_test { Customer }
@@ -152,39 +152,62 @@ test "a school is saved, replaced, and outlasts a crash" with scenarios {
 test "a school's minimums are positive, and name each subject once" with scenarios {
   with_server(() => {
     admin = log_in("root")
-    expect admin.put("/schools/gulu", gulu.replace(":1", ":0")).status() == 400
-    expect admin.put("/schools/gulu", gulu.replace("maths", "Maths")).status() == 400
-    twice = gulu.replace("]", `,{"subject":"maths","items":2}]`)
-    expect admin.put("/schools/gulu", twice).status() == 400
+    expect admin.put("/schools/gulu", school_json([("maths", 0)])).status() == 400
+    expect admin.put("/schools/gulu", school_json([("Maths", 1)])).status() == 400
+    expect admin.put("/schools/gulu", school_json([("maths", 1), ("maths", 2)])).status() == 400
   })
 }
 
 // Items
 
-const fractions = """
-  \{"title":"Fractions","sharing":"any_school","subjects":["maths"],"requires":["chart"],
-   "body":"Watch [[film|the film]], then read [[poem|a poem]]."}
-  """
+type Sharing = any_school | schools(List<Text>) | nobody
+Sharing is Json
 
-// A resource whose file has this many bytes.
-fn resource(bytes: Int) -> Text {
-  file = json.object().put("source", "shelf 1").put("extension", "pdf").put("bytes", bytes)
-  json.object().put("title", "Resource").put("sharing", "any_school").object("file", file).finish()
+data NewSharing is Json { sharing: Sharing }
+
+data File { source: Text, extension: Text, bytes: Int }
+
+// A field that's none is left out of the request.
+data Draft is Json {
+  title: Text = "T",
+  sharing: Sharing = :any_school,
+  body: Text? = none,
+  subjects: List<Text>? = none,
+  requires: List<Text>? = none,
+  file: File? = none,
+}
+
+// The record of a pdf that has this many bytes.
+fn resource(bytes: Int, title: Str = "Resource", source: Str = "shelf 1") -> Draft {
+  Draft { title, file: File { source, extension: "pdf", bytes } }
+}
+
+// Saves a draft as a new item, with no `replaces`.
+fn add_item(curator: TestClient, id: Str, draft: Draft) -> Reply {
+  curator.put("/items/{id}", json.encode(draft))
+}
+
+const fractions = Draft {
+  title: "Fractions",
+  body: "Watch [[film|the film]], then read [[poem|a poem]].",
+  subjects: ["maths"],
+  requires: ["chart"],
 }
 
 test "a curator drafts, lists, replaces and removes items" with scenarios {
   with_server(() => {
     curator = hire(log_in("root"), "amina", "curator")
-    expect curator.put("/items/fractions", fractions).status() == 201
-    chart = curator.put("/items/chart", resource(5_000))
+    expect add_item(curator, "fractions", fractions).status() == 201
+    chart = add_item(curator, "chart", resource(5_000))
     expect 5_000 < chart.int_at("bytes") < 5_200  // Its page counts too.
 
     first = curator.get("/items?limit=1")
     expect first.text_at("results.0.id") == "chart"
     expect curator.get("/items?from={first.text_at("next")}").text_at("results.0.id") == "fractions"
 
-    expect curator.put("/items/chart", resource(7)).status() == 409
-    expect curator.put("/items/chart?replaces={chart.int_at("revision")}", resource(7)).status()
+    expect add_item(curator, "chart", resource(7)).status() == 409
+    expect curator.put("/items/chart?replaces={chart.int_at("revision")}", json.encode(resource(7)))
+        .status()
       == 200
     expect curator.get("/items/chart").int_at("draft.file.bytes") == 7
     expect curator.delete("/items/chart").status() == 204
@@ -196,10 +219,14 @@ test "a draft needs its sharing, sound links and a size that isn't negative" wit
   with_server(() => {
     admin = log_in("root")
     expect admin.put("/items/a", `{"title":"A"}`).status() == 400
-    expect admin.put("/items/a", fractions.replace("]],", ",[[").replace("]]", "")).text_at("error")
+    unclosed = "Watch [[film|the film,[[ then read [[poem|a poem."
+    expect add_item(admin, "a", Draft { ..fractions, body: unclosed }).text_at("error")
       == "bad_link"
-    expect admin.put("/items/a", resource(-1)).status() == 400
-    expect admin.put("/items/a", resource(1).replace("pdf", "../x")).status() == 400
+    expect add_item(admin, "a", resource(-1)).status() == 400
+    expect add_item(admin, "a", Draft {
+      file: File { source: "shelf 1", extension: "../x", bytes: 1 },
+    }).status() == 400
+
     expect admin.put("/items/a", `{"title":"A","sharing":{"schools":["gulu"]}}`).status() == 201
   })
 }
@@ -207,9 +234,11 @@ test "a draft needs its sharing, sound links and a size that isn't negative" wit
 test "when two curators replace the same revision, only one succeeds" with scenarios {
   with_server(() => {
     admin = log_in("root")
-    path = "/items/chart?replaces={admin.put("/items/chart", resource(1)).int_at("revision")}"
-    statuses =
-      simulate(only: [], () => tasks.map_index(2, i => admin.put(path, resource(i)).status()))
+    path = "/items/chart?replaces={add_item(admin, "chart", resource(1)).int_at("revision")}"
+    statuses = simulate(
+      only: [],
+      () => tasks.map_index(2, i => admin.put(path, json.encode(resource(i))).status()),
+    )
     expect statuses.sorted() == [200, 409]
   })
 }
@@ -218,24 +247,24 @@ test "when two curators replace the same revision, only one succeeds" with scena
 
 // Gulu's lesson on fractions requires a chart, and links to a large film and a short poem.
 fn stock(coordinator: TestClient) {
-  poem = `{"title":"A poem","sharing":"any_school","body":"Rain on the roof."}`
+  poem = Draft { title: "A poem", body: "Rain on the roof." }
   expect coordinator.put("/schools/gulu", gulu).status() == 201
-  expect coordinator.put("/items/fractions", fractions).status() == 201
-  expect coordinator.put("/items/chart", resource(5_000)).status() == 201
-  expect coordinator.put("/items/film", resource(900_000)).status() == 201
-  expect coordinator.put("/items/poem", poem).status() == 201
+  expect add_item(coordinator, "fractions", fractions).status() == 201
+  expect add_item(coordinator, "chart", resource(5_000)).status() == 201
+  expect add_item(coordinator, "film", resource(900_000)).status() == 201
+  expect add_item(coordinator, "poem", poem).status() == 201
 }
 
-fn assemble_indexed(coordinator: TestClient, budget: Int = 100_000, school: Str = "gulu") -> Reply {
-  order = json.object().put("school", school).put("budget_bytes", budget).put("start_page", true)
+// The order has a `start_page` only if that's true.
+fn assemble(
+  coordinator: TestClient,
+  budget: Int,
+  school: Str = "gulu",
+  start_page: Bool = false,
+) -> Reply {
+  var order = json.object().put("school", school).put("budget_bytes", budget)
+  if start_page { order = order.put("start_page", true) }
   coordinator.post("/editions", order.finish())
-}
-
-fn assemble(coordinator: TestClient, budget: Int, school: Str = "gulu") -> Reply {
-  coordinator.post(
-    "/editions",
-    json.object().put("school", school).put("budget_bytes", budget).finish(),
-  )
 }
 
 test "each disk gets its own edition, and an unmet minimum is reported" with scenarios {
@@ -260,14 +289,12 @@ test "a school's minimums are served in the order that it lists them" with scena
   with_server(() => {
     admin = log_in("root")
     for subject in ["health", "maths"] {
-      lesson = resource(5_000).replace(`"sharing"`, "\"subjects\":[\"{subject}\"],\"sharing\"")
-      expect admin.put("/items/{subject}", lesson).status() == 201
+      lesson = Draft { ..resource(5_000), subjects: [subject] }
+      expect add_item(admin, subject, lesson).status() == 201
     }
 
     for (first, second) in [("health", "maths"), ("maths", "health")] {
-      school =
-        gulu.replace("maths", first).replace("]", ",\{\"subject\":\"{second}\",\"items\":1}]")
-      expect admin.put("/schools/gulu", school).status() < 300
+      set_minimums(admin, [(first, 1), (second, 1)])
       unmet = assemble(admin, 6_000).json_at("unmet_minimums")
       expect unmet == "[\{\"subject\":\"{second}\",\"minimum\":1,\"included\":0}]"
     }
@@ -278,19 +305,13 @@ test "a school's minimums are served in the order that it lists them" with scena
 // Gulu wants 160 lessons on those subjects, and has 40 more minimums that share the search's limit.
 fn stock_courses(coordinator: TestClient) {
   subjects = List.filled_by(50, at => "subject-{at}")
-  minimums =
-    subjects.map(subject => json.object().put("subject", subject).put("items", 160).finish())
-  school = "\{\"name\":\"Gulu\",\"minimums\":[{minimums.join(",")}]}"
-  expect coordinator.put("/schools/gulu", school).status() == 201
+  set_minimums(coordinator, subjects.map(subject => (subject[..], 160)))
 
   for course in ["a", "b"] {
     for at in 0..100 {
-      lesson = json.object()
-        .put("title", "Lesson")
-        .put("sharing", "any_school")
-        .put("subjects", copy subjects[..10])
-        .put("requires", if at == 0 { List<Text>() } else { ["{course}{at - 1}"] })
-      expect coordinator.put("/items/{course}{at}", lesson.finish()).status() == 201
+      requires: List<Text> = if at == 0 { [] } else { ["{course}{at - 1}"] }
+      lesson = Draft { title: "Lesson", subjects: copy subjects[..10], requires }
+      expect add_item(coordinator, "{course}{at}", lesson).status() == 201
     }
   }
 }
@@ -337,7 +358,7 @@ test "a full server makes no edition, and still answers a repeat or a bad order"
     expect refusal.status() == 507 and refusal.text_at("error") == "memory"
     expect assemble(repeating, 10_000).text_at("id") == id
     expect assemble(admin, 10_000, "lira").text_at("error") == "unknown_school"
-    expect assemble_indexed(admin, 0).text_at("error") == "budget_too_small"
+    expect assemble(admin, 0, start_page: true).text_at("error") == "budget_too_small"
     expect admin.get("/editions").int_at("results.size") == 1
 
     runtime.simulate_memory_shortage(false)
@@ -437,8 +458,8 @@ fn edit_query(curator: TestClient, id: Str, recall: Bool = false) -> Text {
   "replaces={curator.get("/items/{id}").int_at("revision")}{if recall { "&recall=true" } else { "" }}"
 }
 
-fn replace_item(curator: TestClient, id: Str, draft: Str, recall: Bool = false) -> Reply {
-  curator.put("/items/{id}?{edit_query(curator, id, recall)}", draft)
+fn replace_item(curator: TestClient, id: Str, draft: Draft, recall: Bool = false) -> Reply {
+  curator.put("/items/{id}?{edit_query(curator, id, recall)}", json.encode(draft))
 }
 
 test "later edits and a crash leave a released edition as it was" with scenarios {
@@ -450,7 +471,8 @@ test "later edits and a crash leave a released edition as it was" with scenarios
     before = reads.map(read => admin.get(read).body)
 
     expect replace_item(admin, "chart", chart_of(999_999, "another shelf")).status() == 200
-    expect replace_item(admin, "fractions", fractions.replace("Watch", "See")).status() == 200
+    reworded = Draft { ..fractions, body: "See [[film|the film]], then read [[poem|a poem]]." }
+    expect replace_item(admin, "fractions", reworded).status() == 200
     expect admin.put("/schools/gulu", `{"name":"Gulu"}`).status() == 200
     kill()
     start([])
@@ -480,11 +502,11 @@ test "whatever fails, an acknowledged release is kept, and a retry makes no seco
 
 // Withdrawing a permission
 
-fn share(curator: TestClient, id: Str, sharing: Str, recall: Bool = false) -> Reply {
-  curator.put("/items/{id}/sharing?{edit_query(curator, id, recall)}", "\{\"sharing\":{sharing}}")
+fn share(curator: TestClient, id: Str, sharing: Sharing, recall: Bool = false) -> Reply {
+  curator.put("/items/{id}/sharing?{edit_query(curator, id, recall)}", json.encode(NewSharing {
+    sharing,
+  }))
 }
-
-fn chart_for(sharing: Str) -> Text { resource(5_000).replace(`"any_school"`, sharing) }
 
 test "withdrawing a permission recalls just the editions that relied on it, for good"
     with scenarios {
@@ -498,14 +520,19 @@ test "withdrawing a permission recalls just the editions that relied on it, for 
     draft = drafted(admin)
 
     expect admin.delete("/items/chart").text_at("error") == "in_use"
-    expect replace_item(admin, "chart", chart_for(`{"schools":["lira"]}`), recall: true).status()
-      == 200
+    expect replace_item(
+      admin,
+      "chart",
+      Draft { ..resource(5_000), sharing: :schools(["lira"]) },
+      recall: true,
+    ).status() == 200
     expect technician.get(with_chart).text_at("recalled_for") == "chart"
     expect technician.get("{without_chart}/contents").status() == 200
     expect technician.get("{for_lira}/contents").status() == 200
     expect assemble(admin, 10_000).int_at("item_count") == 1
 
-    expect replace_item(admin, "chart", chart_for(`"any_school"`)).status() == 200
+    expect replace_item(admin, "chart", Draft { ..resource(5_000), sharing: :any_school }).status()
+      == 200
     expect technician.get("{with_chart}/contents").status() == 410
     expect admin.get("{with_chart}/pages/item-poem.html").status() == 410
     expect admin.post("{draft}/release", "").text_at("error") == "recalled"
@@ -514,17 +541,19 @@ test "withdrawing a permission recalls just the editions that relied on it, for 
 }
 
 // At 5,000 bytes, it takes 5,123 bytes with its page.
-fn chart_of(bytes: Int = 5_000, source: Str = "master/chart.pdf") -> Text {
-  resource(bytes).replace("Resource", "A").replace("shelf 1", source)
+fn chart_of(bytes: Int = 5_000, source: Str = "master/chart.pdf") -> Draft {
+  resource(bytes, "A", source)
 }
 
-// Two schools with no minimums, and the chart.
-fn with_schools(scene: fn(TestClient)) {
+// Runs a scene as the admin, once these items have been saved in order. Gulu has these minimums,
+// and Lira has none.
+fn with_library(items: [(Str, Draft)], minimums: [(Str, Int)] = [], scene: fn(TestClient)) {
   with_server(() => {
     admin = log_in("root")
-    expect admin.put("/schools/gulu", `{"name":"Gulu"}`).status() == 201
+    expect admin.put("/schools/gulu", school_json(minimums)).status() == 201
     expect admin.put("/schools/lira", `{"name":"Lira"}`).status() == 201
-    expect admin.put("/items/chart", chart_of()).status() == 201
+    for (id, draft) in items { expect add_item(admin, id, draft).status() == 201 }
+
     scene(admin)
   })
 }
@@ -534,14 +563,17 @@ fn is_refused(reply: Reply, code: Str) -> Bool {
 }
 
 test "a change of sharing is a new revision, and new editions go by it" with scenarios {
-  with_schools(admin => {
+  with_library([("chart", chart_of())], admin => {
     curator = hire(admin, "amina", "curator")
     stale = edit_query(curator, "chart")
-    withdrawn = share(curator, "chart", `"nobody"`)
+    withdrawn = share(curator, "chart", :nobody)
     expect withdrawn.status() == 200 and withdrawn.body == curator.get("/items/chart").body
 
     anyone = `{"sharing":"any_school"}`
-    expect is_refused(curator.put("/items/chart?{stale}", chart_of()), "stale_revision")
+    expect is_refused(
+      curator.put("/items/chart?{stale}", json.encode(chart_of())),
+      "stale_revision",
+    )
     expect is_refused(curator.put("/items/chart/sharing?{stale}", anyone), "stale_revision")
     expect is_refused(curator.put("/items/chart/sharing", anyone), "stale_revision")
 
@@ -549,14 +581,14 @@ test "a change of sharing is a new revision, and new editions go by it" with sce
     expect empty.int_at("item_count") == 0
     expect admin.get("/editions/{empty.text_at("id")}/unavailable").json_at("items") == `["chart"]`
 
-    expect share(curator, "chart", `"any_school"`).status() == 200
+    expect share(curator, "chart", :any_school).status() == 200
     expect assemble(admin, 10_000).int_at("total_bytes") == 5_123
     expect curator.get("/items").int_at("results.0.bytes") == 5_123
   })
 }
 
 test "a change of sharing needs a known item, a curator, and just the sharing" with scenarios {
-  with_schools(admin => {
+  with_library([("chart", chart_of())], admin => {
     path = "/items/chart/sharing?{edit_query(admin, "chart")}"
     nobody = `{"sharing":"nobody"}`
     expect admin.put("/items/film/sharing", nobody).status() == 404
@@ -575,7 +607,7 @@ test "a withdrawal that races an assembly and a release leaves nothing to copy i
     draft = drafted(admin)
     query = edit_query(admin, "chart", recall: true)
     (route, withdrawal) = if each(true, false) {
-      ("/items/chart", chart_for(`"nobody"`))
+      ("/items/chart", json.encode(Draft { ..resource(5_000), sharing: :nobody }))
     } else {
       ("/items/chart/sharing", `{"sharing":"nobody"}`)
     }
@@ -600,7 +632,7 @@ test "a withdrawal that races an assembly and a release leaves nothing to copy i
 // Correcting a size
 
 test "a larger file recalls the editions that counted a smaller one, for good" with scenarios {
-  with_schools(admin => {
+  with_library([("chart", chart_of())], admin => {
     editions = [released(admin, 10_000), drafted(admin)]
     expect not admin.get(editions[0]).contains("recall")
 
@@ -626,9 +658,9 @@ test "a larger file recalls the editions that counted a smaller one, for good" w
 }
 
 test "only a larger file at the source that an edition lists recalls it" with scenarios {
-  with_schools(admin => {
+  with_library([("chart", chart_of())], admin => {
     path = released(admin, 10_000)
-    no_file = `{"title":"A","sharing":"any_school"}`
+    no_file = Draft { title: "A" }
     for draft in [
       chart_of(4_000),
       chart_of(5_000),
@@ -640,7 +672,7 @@ test "only a larger file at the source that an edition lists recalls it" with sc
         == `{"path":"files/item-chart.pdf","bytes":5000,"source":"master/chart.pdf"}`
     }
 
-    both = chart_of(999_999).replace("any_school", "nobody")
+    both = Draft { ..chart_of(999_999), sharing: :nobody }
     expect would_recall(replace_item(admin, "chart", chart_of(999_999)), 1)
     expect replace_item(admin, "chart", both, recall: true).status() == 200
     expect admin.get(path).text_at("recall_reason") == "permission"
@@ -660,17 +692,20 @@ fn snapshot(coordinator: TestClient) -> List<Text> {
 
 test "a mistyped school recalls no released edition, and a draft needs no confirmation"
     with scenarios {
-  with_schools(admin => {
+  with_library([("chart", chart_of())], admin => {
     stale = edit_query(admin, "chart")
     expect replace_item(admin, "chart", chart_of()).status() == 200
     for_gulu = [released(admin, 10_000), released(admin, 10_000)]
     for_lira = drafted(admin, school: "lira")
     before = snapshot(admin)
 
-    typo = `{"schools":["gullu","lira"]}`
-    whole = chart_of().replace(`"any_school"`, typo)
+    typo: Sharing = :schools(["gullu", "lira"])
+    whole = Draft { ..chart_of(), sharing: typo }
     query = edit_query(admin, "chart")
-    for (route, body) in [("chart", copy whole), ("chart/sharing", "\{\"sharing\":{typo}}")] {
+    for (route, body) in [
+      ("chart", json.encode(whole)),
+      ("chart/sharing", json.encode(NewSharing { sharing: typo })),
+    ] {
       for unconfirmed in [
         "", "&recall=false", "&recall=", "&recall", "&recall=1", "&recall=maybe",
       ] {
@@ -680,18 +715,18 @@ test "a mistyped school recalls no released edition, and a draft needs no confir
       expect is_refused(admin.put("/items/{route}?{stale}", body), "stale_revision")
     }
 
-    with_bad_link = whole.replace(`"title"`, `"body":"[[","title"`)
+    with_bad_link = Draft { ..whole, body: "[[" }
     expect replace_item(admin, "chart", with_bad_link).text_at("error") == "bad_link"
     expect snapshot(admin) == before
 
-    expect share(admin, "chart", `{"schools":["gulu"]}`).status() == 200
+    expect share(admin, "chart", :schools(["gulu"])).status() == 200
     expect admin.get(for_lira).text_at("status") == "recalled"
     expect for_gulu.all(path => admin.get(path).text_at("status") == "released")
   })
 }
 
 test "when a release races an unconfirmed withdrawal, only one of them succeeds" with scenarios {
-  with_schools(admin => {
+  with_library([("chart", chart_of())], admin => {
     draft = drafted(admin)
     path = "/items/chart/sharing?{edit_query(admin, "chart")}"
     (release, withdrawal) = simulate(
@@ -712,21 +747,24 @@ test "when a release races an unconfirmed withdrawal, only one of them succeeds"
 
 // A school that changes
 
+fn school_json(minimums: [(Str, Int)], name: Str = "Gulu") -> Text {
+  listed = minimums.map(((subject, items)) => Minimum { subject, items })
+  json.object().put("name", name).put("minimums", listed).finish()
+}
+
+data Minimum is Json { subject: Text, items: Int }
+
 fn set_minimums(
   coordinator: TestClient,
   minimums: [(Str, Int)],
   name: Str = "Gulu",
   id: Str = "gulu",
 ) {
-  listed = minimums.map(
-    ((subject, items)) => json.object().put("subject", subject).put("items", items).finish()
-  )
-  school = "\{\"name\":\"{name}\",\"minimums\":[{listed.join(",")}]}"
-  expect coordinator.put("/schools/{id}", school).status() < 300
+  expect coordinator.put("/schools/{id}", school_json(minimums, name)).status() < 300
 }
 
 test "a draft is released only against the minimums that it was assembled with" with scenarios {
-  with_schools(admin => {
+  with_library([("chart", chart_of())], admin => {
     set_minimums(admin, [("maths", 1), ("health", 2)])
     path = drafted(admin)
     changes: List<List<(Str, Int)>> = [
@@ -753,45 +791,30 @@ test "a draft is released only against the minimums that it was assembled with" 
 }
 
 test "a school's first minimum stops a draft, even after a restart" with scenarios {
-  with_schools(admin => {
+  with_library([("chart", chart_of())], admin => {
     path = drafted(admin)
     set_minimums(admin, [("health", 1)])
     kill()
     start([])
     expect is_refused(admin.post("{path}/release", ""), "school_changed")
 
-    expect share(admin, "chart", `"nobody"`).status() == 200
+    expect share(admin, "chart", :nobody).status() == 200
     expect is_refused(admin.post("{path}/release", ""), "recalled")
   })
 }
 
 // Start pages
 
-fn titled(title: Str, subjects: List<Text> = [], requires: List<Text> = []) -> Text {
-  json.object()
-    .put("title", title)
-    .put("sharing", "any_school")
-    .put("subjects", subjects)
-    .put("requires", requires)
-    .finish()
-}
+const art_and_maths: List<(Str, Int)> = [("art", 1), ("maths", 1)]
 
-// Gulu wants art and then maths, and its library has maths, science, health and a map.
-fn with_four_items(scene: fn(TestClient)) {
-  with_server(() => {
-    admin = log_in("root")
-    set_minimums(admin, [("art", 1), ("maths", 1)])
-    for (id, draft) in [
-      ("fractions", titled("Fractions", ["maths"], requires: ["chart"])),
-      ("chart", resource(5_000).replace("Resource", "Chart")),
-      ("soap", titled("Soap & water", ["science", "health"])),
-      ("map", titled("Map")),
-    ] {
-      expect admin.put("/items/{id}", draft).status() == 201
-    }
-
-    scene(admin)
-  })
+// Maths, science, health and a map, but no art.
+fn four_items() -> List<(Str, Draft)> {
+  [
+    ("fractions", Draft { title: "Fractions", subjects: ["maths"], requires: ["chart"] }),
+    ("chart", resource(5_000, "Chart")),
+    ("soap", Draft { title: "Soap & water", subjects: ["science", "health"] }),
+    ("map", Draft { title: "Map" }),
+  ]
 }
 
 // Each link is a path and a label.
@@ -833,8 +856,8 @@ fn index_pages(client: TestClient, edition: Str) -> List<(Text, Text)> {
 
 test "an edition with a start page has a list for each of its subjects, and counts them"
     with scenarios {
-  with_four_items(admin => {
-    summary = assemble_indexed(admin)
+  with_library(four_items(), minimums: art_and_maths, admin => {
+    summary = assemble(admin, 100_000, start_page: true)
     expect summary.int_at("item_count") == 4 and summary.int_at("total_bytes") == 6_230
     expect summary.json_at("unmet_minimums") == `[{"subject":"art","minimum":1,"included":0}]`
     expect summary.json_at("has_start_page") == "true"
@@ -850,7 +873,7 @@ test "an edition with a start page has a list for each of its subjects, and coun
 }
 
 test "an edition has no index pages unless they're asked for" with scenarios {
-  with_four_items(admin => {
+  with_library(four_items(), minimums: art_and_maths, admin => {
     order = `{"school":"gulu","budget_bytes":100000,"start_page":false}`
     for summary in [assemble(admin, 100_000), admin.post("/editions", order)] {
       expect summary.int_at("total_bytes") == 5_446 and summary.json_at("has_start_page") == "false"
@@ -865,45 +888,46 @@ test "a budget that can't hold an empty start page is refused" with scenarios {
   with_server(() => {
     admin = log_in("root")
     set_minimums(admin, [("maths", 1)])
-    expect admin.put("/items/sums", titled("Sums", ["maths"])).status() == 201
-    refusal = assemble_indexed(admin, 72)
+    expect add_item(admin, "sums", Draft { title: "Sums", subjects: ["maths"] }).status() == 201
+    refusal = assemble(admin, 72, start_page: true)
     expect refusal.status() == 400 and refusal.text_at("error") == "budget_too_small"
-    expect assemble_indexed(admin, 72, "lira").text_at("error") == "unknown_school"
+    expect assemble(admin, 72, "lira", start_page: true).text_at("error") == "unknown_school"
     expect admin.get("/editions").int_at("results.size") == 0
 
     for budget in [73, 307] {
-      empty = assemble_indexed(admin, budget)
+      empty = assemble(admin, budget, start_page: true)
       expect empty.int_at("item_count") == 0 and empty.int_at("total_bytes") == 73
       expect empty.int_at("unmet_minimums.size") == 1 and empty.json_at("has_start_page") == "true"
       expect index_pages(admin, "/editions/{empty.text_at("id")}")
         == [("index.html", index_html("Gulu", []))]
     }
 
-    full = assemble_indexed(admin, 308)
+    full = assemble(admin, 308, start_page: true)
     expect full.int_at("item_count") == 1 and full.int_at("total_bytes") == 308
     expect admin.get("/editions/{full.text_at("id")}/contents").json_at("index_pages")
       == `[{"path":"index.html","bytes":119},{"path":"subject-maths.html","bytes":116}]`
 
     // The name is counted as it's escaped.
     set_minimums(admin, [], name: "A & B")
-    expect assemble_indexed(admin, 82).status() == 400
-    expect assemble_indexed(admin, 83).int_at("total_bytes") == 83
+    expect assemble(admin, 82, start_page: true).status() == 400
+    expect assemble(admin, 83, start_page: true).int_at("total_bytes") == 83
   })
 }
 
 test "index pages name nothing that's left out, never change, and are refused as other pages are"
     with scenarios {
-  with_four_items(admin => {
+  with_library(four_items(), minimums: art_and_maths, admin => {
     technician = hire(admin, "tendo", "technician")
-    exam = titled("Exam", ["exams"]).replace("any_school", "nobody")
-    expect admin.put("/items/exam", exam).status() == 201
-    path = "/editions/{assemble_indexed(admin).text_at("id")}"
+    exam = Draft { title: "Exam", subjects: ["exams"], sharing: :nobody }
+    expect add_item(admin, "exam", exam).status() == 201
+    path = "/editions/{assemble(admin, 100_000, start_page: true).text_at("id")}"
     expect index_pages(admin, path) == five_pages()
     expect technician.get("{path}/pages/index.html").status() == 404
 
     set_minimums(admin, [("art", 1), ("maths", 1)], name: "Gulu Primary")
     expect admin.post("{path}/release", "").status() == 200
-    expect replace_item(admin, "soap", titled("Washing", ["art"])).status() == 200
+    expect replace_item(admin, "soap", Draft { title: "Washing", subjects: ["art"] }).status()
+      == 200
     set_minimums(admin, [], name: "Gulu Primary")
     kill()
     start([])
@@ -912,18 +936,22 @@ test "index pages name nothing that's left out, never change, and are refused as
       expect technician.get("{path}/pages/subject-{subject}.html").status() == 404
     }
 
-    expect share(admin, "map", `"nobody"`, recall: true).status() == 200
+    expect share(admin, "map", :nobody, recall: true).status() == 200
     for (page, _) in five_pages() { expect technician.get("{path}/pages/{page}").status() == 410 }
   })
 }
 
 test "an assembly that races a new title lists the title that the item's own page has"
     with scenarios {
-  with_four_items(admin => {
+  with_library(four_items(), minimums: art_and_maths, admin => {
     route = "/items/map?{edit_query(admin, "map")}"
+    renamed = json.encode(Draft { title: "Atlas" })
     (summary, _) = simulate(
       only: [],
-      () => tasks.all(() => assemble_indexed(admin), () => admin.put(route, titled("Atlas"))),
+      () => tasks.all(
+        () => assemble(admin, 100_000, start_page: true),
+        () => admin.put(route, renamed),
+      ),
     )
 
     if summary.status() != 201 {
@@ -938,21 +966,6 @@ test "an assembly that races a new title lists the title that the item's own pag
 }
 
 // Attachments' titles
-
-// Gulu has no minimums, and these items are saved in order.
-fn with_items(items: [(Str, Text)], scene: fn(TestClient)) {
-  with_server(() => {
-    admin = log_in("root")
-    set_minimums(admin, [])
-    for (id, draft) in items { expect admin.put("/items/{id}", draft).status() == 201 }
-
-    scene(admin)
-  })
-}
-
-fn with_body(draft: Str, body: Str) -> Text {
-  draft.replace(`"sharing"`, "\"body\":{json.quote(body)},\"sharing\"")
-}
 
 fn page_in(client: TestClient, edition: Reply, id: Str) -> Text {
   reply = client.get("/editions/{edition.text_at("id")}/pages/item-{id}.html")
@@ -969,28 +982,34 @@ fn lesson_html(title: Str, attachments: [(Str, Str)]) -> Text {
 
 test "a lesson shows a matrix, and a refusal says how to write one" with scenarios {
   body = "A = [[[[1, 2], [3, 4]]"
-  with_items([("matrix", with_body(titled("T"), body))], admin => {
+  with_library([("matrix", Draft { body })], admin => {
     saved = admin.get("/items/matrix")
     expect saved.text_at("draft.body") == body and saved.int_at("bytes") == 95
     page = page_in(admin, assemble(admin, 95), "matrix")
     expect page.size == 95 and page.ends_with("\n<p>A = [[1, 2], [3, 4]]</p>\n")
 
-    refusal = admin.put("/items/other", with_body(titled("T"), "[[1, 2], [3, 4]]"))
+    refusal = add_item(admin, "other", Draft { body: "[[1, 2], [3, 4]]" })
     expect refusal.status() == 400 and refusal.text_at("error") == "bad_link"
     expect refusal.text_at("message").contains("[[[[")
   })
 }
 
 test "attachments are named by their titles, with a start page and without one" with scenarios {
-  lesson = with_body(titled("Fractions", ["maths"], ["p4-fig2", "moe-bk-17"]), "Study the chart.")
-  items: List<(Str, Text)> = [
-    ("p4-fig2", resource(5_000).replace("Resource", "Fraction chart")),
-    ("moe-bk-17", resource(20_000).replace("Resource", "Primary Maths 4")),
+  lesson = Draft {
+    title: "Fractions",
+    subjects: ["maths"],
+    requires: ["p4-fig2", "moe-bk-17"],
+    body: "Study the chart.",
+  }
+
+  items: List<(Str, Draft)> = [
+    ("p4-fig2", resource(5_000, "Fraction chart")),
+    ("moe-bk-17", resource(20_000, "Primary Maths 4")),
     ("fractions", lesson),
   ]
 
-  with_items(items, admin => {
-    for edition in [assemble(admin, 100_000), assemble_indexed(admin)] {
+  with_library(items, admin => {
+    for edition in [assemble(admin, 100_000), assemble(admin, 100_000, start_page: true)] {
       expect edition.int_at("item_count") == 3
       expect page_in(admin, edition, "fractions") == """
         <!doctype html>
@@ -1022,18 +1041,21 @@ test "an attachment's whole title is shown, escaped as on its own page" with sce
     (" [[soap]]\n# Suds ", " [[soap]]\n# Suds "),
   )
 
-  with_items([("wash", titled("Washing", requires: ["soap"])), ("soap", titled(title))], admin => {
-    edition = assemble(admin, 100_000)
-    expect page_in(admin, edition, "wash") == lesson_html("Washing", [("soap", label)])
-    expect page_in(admin, edition, "soap") == index_html(label, [])
-  })
+  with_library(
+    [("wash", Draft { title: "Washing", requires: ["soap"] }), ("soap", Draft { title })],
+    admin => {
+      edition = assemble(admin, 100_000)
+      expect page_in(admin, edition, "wash") == lesson_html("Washing", [("soap", label)])
+      expect page_in(admin, edition, "soap") == index_html(label, [])
+    },
+  )
 }
 
 test "a lesson shows a title that came after it, without being saved again" with scenarios {
-  with_items([], admin => {
-    saved = admin.put("/items/rivers", titled("Rivers", requires: ["map"]))
-    expect admin.put("/items/map", titled("Map")).status() == 201
-    expect replace_item(admin, "map", titled("Map of Uganda")).status() == 200
+  with_library([], admin => {
+    saved = add_item(admin, "rivers", Draft { title: "Rivers", requires: ["map"] })
+    expect add_item(admin, "map", Draft { title: "Map" }).status() == 201
+    expect replace_item(admin, "map", Draft { title: "Map of Uganda" }).status() == 200
     expect page_in(admin, assemble(admin, 100_000), "rivers")
       == lesson_html("Rivers", [("map", "Map of Uganda")])
     expect admin.get("/items/rivers").body == saved.body
@@ -1042,8 +1064,8 @@ test "a lesson shows a title that came after it, without being saved again" with
 
 test "links in a body keep their labels, even under a heading of Attachments" with scenarios {
   body = "See [[map]] or [[map|this]].\n# Attachments\n[[map]]"
-  rivers = with_body(titled("Rivers", requires: ["map"]), body)
-  with_items([("rivers", rivers), ("map", titled("Map of Uganda"))], admin => {
+  rivers = Draft { title: "Rivers", requires: ["map"], body }
+  with_library([("rivers", rivers), ("map", Draft { title: "Map of Uganda" })], admin => {
     expect page_in(admin, assemble(admin, 100_000), "rivers") == index_html("Rivers", []) + """
       <p>See <a href="item-map.html">map</a> or <a href="item-map.html">this</a>.</p>
       <h2>Attachments</h2>
@@ -1056,14 +1078,14 @@ test "links in a body keep their labels, even under a heading of Attachments" wi
 }
 
 test "a page lists just what its item requires, in order, even if titles repeat" with scenarios {
-  items: List<(Str, Text)> = [
-    ("quiz", titled("Quiz", requires: ["b", "a"])),
-    ("b", titled("Sheet")),
-    ("a", titled("Sheet", requires: ["key"])),
-    ("key", titled("Answers", requires: ["a", "key"])),
+  items: List<(Str, Draft)> = [
+    ("quiz", Draft { title: "Quiz", requires: ["b", "a"] }),
+    ("b", Draft { title: "Sheet" }),
+    ("a", Draft { title: "Sheet", requires: ["key"] }),
+    ("key", Draft { title: "Answers", requires: ["a", "key"] }),
   ]
 
-  with_items(items, admin => {
+  with_library(items, admin => {
     edition = assemble(admin, 100_000)
     expect page_in(admin, edition, "quiz") == lesson_html("Quiz", [("b", "Sheet"), ("a", "Sheet")])
     expect page_in(admin, edition, "a") == lesson_html("Sheet", [("key", "Answers")])
@@ -1075,10 +1097,10 @@ test "a page lists just what its item requires, in order, even if titles repeat"
 
 test "an edition keeps the title that it was assembled with, and the next has the new one"
     with scenarios {
-  with_four_items(admin => {
+  with_library(four_items(), minimums: art_and_maths, admin => {
     first = assemble(admin, 100_000)
-    expect replace_item(admin, "chart", titled("Fraction chart")).status() == 200
-    expect share(admin, "chart", `{"schools":["gulu"]}`).status() == 200
+    expect replace_item(admin, "chart", Draft { title: "Fraction chart" }).status() == 200
+    expect share(admin, "chart", :schools(["gulu"])).status() == 200
     second = assemble(admin, 100_000)
     kill()
     start([])
@@ -1091,11 +1113,12 @@ test "an edition keeps the title that it was assembled with, and the next has th
 
 test "an assembly that races an attachment's new title shows the one that heads its page"
     with scenarios {
-  with_four_items(admin => {
+  with_library(four_items(), minimums: art_and_maths, admin => {
     route = "/items/chart?{edit_query(admin, "chart")}"
+    renamed = json.encode(Draft { title: "Wall chart" })
     (edition, _) = simulate(
       only: [],
-      () => tasks.all(() => assemble(admin, 100_000), () => admin.put(route, titled("Wall chart"))),
+      () => tasks.all(() => assemble(admin, 100_000), () => admin.put(route, renamed)),
     )
 
     if edition.status() != 201 {
@@ -1184,29 +1207,23 @@ fn Model.is_available(self, name: Name, school: Place, depth: Int = 3) -> Bool {
   shared.allows(school) and (depth == 1 or @is_available(required, school, depth - 1))
 }
 
-fn Shared.as_json(self) -> Text {
+fn Shared.sharing(self) -> Sharing {
   match self {
-    :everywhere => `"any_school"`
-    :only(school) => "\{\"schools\":[\"{school.name}\"]}"
-    :nowhere => `"nobody"`
+    :everywhere => :any_school
+    :only(school) => :schools([school.name])
+    :nowhere => :nobody
   }
 }
 
-fn draft_of(new: ModelItem) -> Text {
+fn draft_of(new: ModelItem) -> Draft {
   ModelItem { saved, title } = new
-  file = json.object()
-    .put("source", new.source())
-    .put("extension", "pdf")
-    .put("bytes", 1_000 * saved.size)
-  json.object()
-    .put("title", title)
-    .put("sharing", "SHARING")
-    .put("body", "[[{saved.link.name}|More]]")
-    .put("subjects", if saved.is_maths { ["maths"] } else { List<Text>() })
-    .put("requires", if saved.requires is some(name) { ["{name.name}"] } else { List<Text>() })
-    .object("file", file)
-    .finish()
-    .replace(`"SHARING"`, saved.shared.as_json())
+  Draft {
+    ..resource(1_000 * saved.size, title, new.source()),
+    sharing: saved.shared.sharing(),
+    body: "[[{saved.link.name}|More]]",
+    subjects: if saved.is_maths { ["maths"] } else { List<Text>() },
+    requires: if saved.requires is some(name) { ["{name.name}"] } else { List<Text>() },
+  }
 }
 
 fn unmet(wanted: Int, items: Map<Name, ModelItem>) -> Text {
@@ -1313,7 +1330,7 @@ fn Model.save(edit self, admin: TestClient, new: ModelItem, is_confirmed: Bool, 
 
   shown = admin.get("/items/{name.name}")
   expect shown.text_at("draft.title") == @items[name].title
-  expect shown.json_at("draft.sharing") == @items[name].saved.shared.as_json()
+  expect shown.json_at("draft.sharing") == json.encode(@items[name].saved.shared.sharing())
 }
 
 // Takes the action on the server and in the model.
@@ -1325,13 +1342,13 @@ fn Model.perform(edit self, admin: TestClient, action: Action) {
       reply = if @items.has(saved.name) {
         replace_item(admin, id, draft_of(new), recall)
       } else {
-        admin.put("/items/{id}", draft_of(new))
+        add_item(admin, id, draft_of(new))
       }
 
       @save(admin, new, recall, reply)
     }
     :share(name, shared, recall) => if @items.get(name) is some(was) {
-      reply = share(admin, name.name, shared.as_json(), recall)
+      reply = share(admin, name.name, shared.sharing(), recall)
       @save(admin, ModelItem { ..was, saved: Edit { ..was.saved, shared } }, recall, reply)
     }
     :remove(name) => {
@@ -1341,18 +1358,14 @@ fn Model.perform(edit self, admin: TestClient, action: Action) {
       if not is_in_use { _ = @items.swap_remove(name) }
     }
     :want_maths(school, count) => {
-      expect admin.put("/schools/{school.name}", gulu.replace(":1", ":{count + 1}")).status() < 300
+      set_minimums(admin, [("maths", count + 1)], name: "Gulu Primary", id: school.name)
       @maths[school] = count + 1
     }
-    :assemble(school, 0, true) =>
-      expect assemble_indexed(admin, 0, school.name).text_at("error") == "budget_too_small"
+    :assemble(school, 0, true) => expect assemble(admin, 0, school.name, start_page: true)
+        .text_at("error")
+      == "budget_too_small"
     :assemble(school, disk, has_start_page) => {
-      summary = if has_start_page {
-        assemble_indexed(admin, 2_000 * disk, school.name)
-      } else {
-        assemble(admin, 2_000 * disk, school.name)
-      }
-
+      summary = assemble(admin, 2_000 * disk, school.name, has_start_page)
       assembled = @inspect(admin, summary, school, 2_000 * disk, has_start_page)
       @editions.insert(0, assembled)
     }
@@ -1463,15 +1476,15 @@ fn set_up_staff(name: Str) -> Customer {
   expect admin.delete("/staff/{spare}").status() == 204
 
   expect coordinator.put("/schools/{name}", gulu).status() == 201
-  expect curator.put("/items/{name}-chart", resource(5_000)).status() == 201
-  expect curator.put("/items/{name}-film", resource(900_000)).status() == 201
-  for sharing in [`"nobody"`, `{"schools":["gulu"]}`, `"any_school"`] {
+  expect add_item(curator, "{name}-chart", resource(5_000)).status() == 201
+  expect add_item(curator, "{name}-film", resource(900_000)).status() == 201
+  for sharing in [Sharing.nobody, :schools(["gulu"]), :any_school] {
     expect share(curator, "{name}-film", sharing, recall: true).status() == 200
   }
 
   path = released(coordinator, 20_000, name)
   expect technician.get("{path}/pages/item-{name}-chart.html").status() == 200
-  expect assemble_indexed(coordinator, 20_000, name).status() == 201
+  expect assemble(coordinator, 20_000, name, start_page: true).status() == 201
 
   Customer {
     people: [admin, coordinator, curator, technician],
