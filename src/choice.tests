@@ -147,6 +147,20 @@ test "priority breaks a tie between lessons whose attachments take the same room
   }
 }
 
+test "an attachment's priority has no say in a tie between lessons" {
+  (winner, loser) = each(("b", "a"), ("a", "b"))
+  items = [
+    article(winner, "T", ["maths"], requires: ["book-{winner}"], priority: 2),
+    article(loser, "T", ["maths"], requires: ["book-{loser}"], priority: 1),
+    sample("book-{winner}", 1),
+    sample("book-{loser}", 1, priority: 100),
+  ]
+
+  made = edition.assemble(library_of(items), "gulu", [at_least(1, "maths")], 1_500_000).collection
+  expect made.ids.keys().sorted().join(" ") == "{winner} book-{winner}"
+  expect made.bytes == 1_000_252
+}
+
 test "priority breaks a tie between two textbooks that each have enough lessons" {
   items = [
     sample("alone", 5, subjects: ["maths"]),

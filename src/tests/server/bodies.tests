@@ -17,6 +17,7 @@ pub data Draft is Json {
   sharing: Sharing = :any_school,
   body: Text? = none,
   subjects: List<Text>? = none,
+  priority: Int? = none,
   requires: List<Text>? = none,
   file: File? = none,
 }
@@ -25,6 +26,9 @@ pub data Draft is Json {
 pub fn resource(bytes: Int, title: Str = "Resource", source: Str = "shelf 1") -> Draft {
   Draft { title, file: File { source, extension: "pdf", bytes } }
 }
+
+// With an id of one letter, its page takes 119 bytes more.
+pub fn pdf_of(bytes: Int) -> Draft { resource(bytes, "T", "master/x.pdf") }
 
 // At 5,000 bytes, it takes 5,123 bytes with its page.
 pub fn chart_of(bytes: Int = 5_000, source: Str = "master/chart.pdf") -> Draft {

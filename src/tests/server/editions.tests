@@ -6,7 +6,7 @@ import server/two_worlds
 import /src/main { with_server }
 import ./bodies { Draft, chart_of, fractions, resource }
 import ./calls { add_item, assemble, drafted, hire, log_in, released, replace_item, set_minimums }
-import ./set_ups { stock }
+import ./set_ups { stock, with_library }
 
 // Assembling
 
@@ -136,6 +136,28 @@ test "a technician gets an edition only once a coordinator has released it" with
   })
 }
 
+test "a technician pages through the released editions, newest first" with scenarios {
+  with_library([], admin => {
+    technician = hire(admin, "tendo", "technician")
+    ids = List.filled_by(5, _ => assemble(admin, 1_000).text_at("id"))
+    for at in [0, 2, 4] {
+      expect admin.post("/editions/{ids[at]}/release", "").status() == 200
+    }
+
+    first = technician.get("/editions?limit=2")
+    expect first.int_at("results.size") == 2
+    expect first.text_at("results.0.id") == ids[4] and first.text_at("results.1.id") == ids[2]
+
+    last = technician.get("/editions?limit=2&from={first.text_at("next")}")
+    expect last.int_at("results.size") == 1 and last.text_at("results.0.id") == ids[0]
+    expect last.json_at("next") == "null"
+
+    for (limit, status) in [(0, 400), (1_000, 200), (1_001, 400)] {
+      expect technician.get("/editions?limit={limit}").status() == status
+    }
+  })
+}
+
 test "a technician can't tell that there's a draft" with scenarios {
   two_worlds.run(with_server, worlds => {
     admin = log_in("root")
@@ -181,6 +203,21 @@ test "what a technician fetches adds up to the total, and has no dead links" wit
     expect lesson.contains(`<a href="item-chart.html">Resource</a>`)
     expect admin.get("{path}/pages/item-film.html").status() == 404
     expect admin.get("{path}/pages/poem").status() == 404
+  })
+}
+
+test "a browser's fetch gets the contents list, but not a page" with scenarios {
+  with_library([("a", Draft {})], admin => {
+    path = released(admin, 1_000)
+    browser = admin
+      .with_header("sec-fetch-dest", "empty")
+      .with_header("sec-fetch-mode", "cors")
+      .with_header("sec-fetch-site", "same-origin")
+    expect browser.get("{path}/pages/item-a.html").status() == 406
+    expect browser.get("{path}/contents").status() == 200
+
+    page = admin.get("{path}/pages/item-a.html")
+    expect page.status() == 200 and page.bytes().size == 67
   })
 }
 

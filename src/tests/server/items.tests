@@ -4,7 +4,7 @@ import json
 import tasks
 import server/scenarios
 import /src/main { with_server }
-import ./bodies { Draft, File, fractions, resource }
+import ./bodies { Draft, File, fractions, pdf_of, resource, school_json }
 import ./calls { add_item, assemble, hire, log_in, page_in }
 import ./set_ups { with_library }
 
@@ -42,6 +42,37 @@ test "a draft needs its sharing, sound links and a size that isn't negative" wit
     }).status() == 400
 
     expect admin.put("/items/a", `{"title":"A","sharing":{"schools":["gulu"]}}`).status() == 201
+  })
+}
+
+fn numbered(count: Int) -> List<Text> { List.filled_by(count, n => "n{n}") }
+
+// A draft for each limit, which is `extra` bytes or entries past it.
+fn at_the_limits(extra: Int) -> List<Draft> {
+  [
+    Draft { title: "ŋ".repeat(150) + "x".repeat(extra) },
+    Draft { body: "x".repeat(100_000 + extra) },
+    Draft { subjects: numbered(10 + extra) },
+    Draft { requires: numbered(100 + extra) },
+    Draft { sharing: :schools(numbered(1_000 + extra)) },
+    pdf_of(10_000_000_000_000 + extra),
+  ]
+}
+
+test "an item, a school and a budget may reach each limit, but not pass it" with scenarios {
+  with_library([], admin => {
+    for (extra, status) in [(0, 201), (1, 400)] {
+      for at, draft in at_the_limits(extra) {
+        expect add_item(admin, "item-{at}-{extra}", draft).status() == status
+      }
+
+      subjects = numbered(50 + extra)
+      school = school_json(subjects.map(subject => (subject[..], 1)))
+      expect admin.put("/schools/school-{extra}", school).status() == status
+      expect assemble(admin, 10_000_000_000_000 + extra).status() == status
+    }
+
+    expect admin.get("/items").int_at("results.size") == 6
   })
 }
 

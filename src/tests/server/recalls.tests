@@ -4,9 +4,9 @@ import json
 import tasks
 import server/scenarios { TestClient }
 import /src/main { with_server }
-import ./bodies { Draft, NewSharing, Sharing, chart_of, resource }
+import ./bodies { Draft, NewSharing, Sharing, chart_of, pdf_of, resource }
 import ./calls {
-  assemble, drafted, edit_query, hire, is_refused, log_in, released, replace_item, share,
+  add_item, assemble, drafted, edit_query, hire, is_refused, log_in, released, replace_item, share,
   would_recall,
 }
 import ./set_ups { stock, with_library }
@@ -221,5 +221,42 @@ test "when a release races an unconfirmed withdrawal, only one of them succeeds"
     } else {
       expect is_refused(release, "recalled") and withdrawal.status() == 200
     }
+  })
+}
+
+test "an item that a released edition left out needs no confirmation" with scenarios {
+  for_lira: Sharing = :schools(["lira"])
+  with_library(
+    [("a", Draft { ..pdf_of(5_000), sharing: for_lira }), ("b", pdf_of(5_000))],
+    admin => {
+      path = released(admin, 20_000)
+      contents = admin.get("{path}/contents")
+      expect contents.int_at("items.size") == 1 and contents.text_at("items.0.id") == "b"
+      expect contents.int_at("total_bytes") == 5_119
+
+      expect replace_item(admin, "a", Draft { ..pdf_of(9_000), sharing: for_lira }).status() == 200
+      expect share(admin, "a", :nobody).status() == 200
+      expect admin.get("{path}/contents").body == contents.body
+    },
+  )
+}
+
+// After a recall
+
+test "a withdrawn item can be removed and drafted again, and its editions stay recalled"
+    with scenarios {
+  with_library([("a", pdf_of(5_000))], admin => {
+    (first, second) = (released(admin, 20_000), drafted(admin, 20_000))
+    expect share(admin, "a", :nobody, recall: true).status() == 200
+    expect admin.delete("/items/a").status() == 204
+
+    again = add_item(admin, "a", pdf_of(5_000))
+    expect again.status() == 201 and again.int_at("revision") == 3
+    expect admin.get(first).text_at("recalled_for") == "a"
+    expect admin.get("{first}/contents").status() == 410
+
+    expect admin.delete(second).status() == 204
+    expect is_refused(admin.delete(first), "already_released")
+    expect assemble(admin, 20_000).int_at("total_bytes") == 5_119
   })
 }

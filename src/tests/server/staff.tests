@@ -1,6 +1,6 @@
 // Accounts, sessions and admins.
 
-import server/scenarios { anonymous, checkpoint, send_sigterm, start }
+import server/scenarios { anonymous, checkpoint, kill, send_sigterm, start }
 import /src/main { with_server }
 import ./bodies { gulu }
 import ./calls { hire, log_in, new_account }
@@ -30,6 +30,19 @@ test "staff replace the password that they were given" with scenarios {
     expect technician.post("/password", change).status() == 200
     expect anonymous().post("/login", "name=tendo&password=tendo+password", :form).status() == 401
     expect anonymous().post("/login", "name=tendo&password=known+only+to+me", :form).status() == 200
+  })
+}
+
+test "logging out ends just that session, even after a restart" with scenarios {
+  with_server(() => {
+    first = hire(log_in("root"), "tendo", "technician")
+    second = log_in("tendo")
+    expect first.post("/logout", "").status() == 204
+
+    kill()
+    start([])
+    expect first.get("/schools").status() == 401 and second.get("/schools").status() == 200
+    expect anonymous().get("/healthz").status() == 200
   })
 }
 
