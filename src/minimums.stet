@@ -5,15 +5,15 @@
 //
 // `targets` has a count of items for each of the school's minimums, which is 0 if it's set aside.
 
-import ./backtrack
+import ./search/backtrack
 import ./candidates { Candidate, Candidates, are_lessons }
-import ./grid { Grid }
-import ./planner { Goal, OutOfSteps, Planner }
+import ./search/grid { Grid }
+import ./search/planner { Goal, OutOfSteps, Planner }
 import ./school { Minimum }
 import ./selection { Selection }
-import ./surplus
-import ./thrift
-import ./ties
+import ./search/surplus
+import ./search/thrift
+import ./search/ties
 
 // A greedy pass of this many steps takes under a tenth of a second. Counting steps, and not time,
 // gives the same edition on any machine.

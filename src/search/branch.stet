@@ -1,7 +1,7 @@
 // Where a search has got to: the items that it has included on trial, and those it has ruled out.
 
 import ./planner { Planner }
-import ./selection { Selection }
+import ../selection { Selection }
 
 // An item that was included on trial, with the sizes to go back to afterward.
 data Trial { position: Int, chosen_before: Size, ruled_out_before: Size }

@@ -2,9 +2,9 @@
 //
 // The search only adds, so a lesson that it took early may have been made needless by later ones.
 
-import ./candidates { Candidates }
-import ./school { Minimum }
-import ./selection { Selection }
+import ../candidates { Candidates }
+import ../school { Minimum }
+import ../selection { Selection }
 
 pub fn remove(all: Candidates, take selection: Selection, minimums: [Minimum]) -> Selection {
   // How many of the chosen lessons each item is part of.

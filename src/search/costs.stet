@@ -1,7 +1,7 @@
 // What a search keeps low: the room that lessons take, and then their rank, which breaks ties.
 
-import ./candidates { Candidates }
-import ./selection { Selection }
+import ../candidates { Candidates }
+import ../selection { Selection }
 
 // A price in bytes. Below that is the sum of what the lessons lack of the highest priority, and
 // below that the sum of their positions. A lesson adds to those once for each minimum that it

@@ -2,11 +2,11 @@
 
 import ./backtrack
 import ./branch { Branch }
-import ./candidates { Candidates }
+import ../candidates { Candidates }
 import ./costs { selection_cost }
 import ./grid { Grid }
 import ./planner { Goal, OutOfSteps, Planner }
-import ./selection { Selection }
+import ../selection { Selection }
 
 // For a single target, this many textbooks are few enough to try every set of them.
 const max_textbooks = 12

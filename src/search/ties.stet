@@ -3,8 +3,8 @@
 // The search splits an item's bytes among the subjects and lessons that could use it. So it may
 // price two lessons that are just alike differently, and take the lower.
 
-import ./candidates { Candidate, Candidates, are_lessons }
-import ./selection { Selection }
+import ../candidates { Candidate, Candidates, are_lessons }
+import ../selection { Selection }
 
 // Lessons of one kind take the same room, apart from their optional links, and serve a school
 // equally well.

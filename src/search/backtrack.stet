@@ -2,7 +2,7 @@
 
 import ./branch { Branch }
 import ./planner { Goal, OutOfSteps, Plan, Planner }
-import ./selection { Selection }
+import ../selection { Selection }
 
 // Replaces `best` with each selection that's found to serve the goal better. If this returns true,
 // then nothing that grows from the planner's start is better still. Otherwise it ran out of steps.

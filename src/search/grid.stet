@@ -5,10 +5,10 @@
 // that meet every target are a cheapest flow. That's exact once the textbooks have been settled.
 // Until then, each of a textbook's lessons pays a share of it, and a plan may leave some unpaid.
 
-import ./candidates { Candidates, part_count }
+import ../candidates { Candidates, part_count }
 import ./costs { Cost, byte_cost, bytes_in, rank_cost }
 import ./flow { Arc, Network }
-import ./selection { Selection }
+import ../selection { Selection }
 
 // A flow takes time for each lesson that it chooses and each cell, so this is for small libraries.
 const max_parts = 4_000

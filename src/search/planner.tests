@@ -1,6 +1,6 @@
-import ./item { Item }
-import ./samples { library_of, room_for, sample }
-import ./school { Minimum }
+import ../item { Item }
+import ../samples { library_of, room_for, sample }
+import ../school { Minimum }
 
 // The first plan that meets the target for health and raises maths, as its maths lessons and the
 // item that it underpaid.

@@ -12,10 +12,10 @@
 // Where most lessons serve two minimums, such plans seldom agree on any. So given a grid, it takes
 // the grid's plan, and uses its own only to tell that there's no better.
 
-import ./candidates { Candidates, part_count }
+import ../candidates { Candidates, part_count }
 import ./costs { Cost, byte_cost, rank_cost }
 import ./grid { Cover, Grid }
-import ./selection { Selection }
+import ../selection { Selection }
 
 // Asks for a selection that meets every target but the raised one, and gets as close to that as it
 // can. One that has fewer than `least` items toward it is of no use, and nor is one that costs as
