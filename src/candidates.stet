@@ -183,6 +183,26 @@ pub fn part_count(all: Candidates, lessons: [List<Int>]) -> Int {
   lessons.sum(positions => positions.sum(position => all[position].lesson.size))
 }
 
+// For each candidate, how many of these lessons it's part of.
+pub fn use_counts(all: Candidates, lessons: [Int]) -> List<Int> {
+  weighted_use_counts(all, lessons, _ => 1)
+}
+
+// The same, where a lesson may count as several uses.
+pub fn weighted_use_counts(
+  all: Candidates,
+  lessons: [Int],
+  weight_of: fn(Candidate) -> Int,
+) -> List<Int> {
+  var counts = List.filled(all.size, 0)
+  for position in lessons {
+    weight = weight_of(all[position])
+    for part in all[position].lesson { counts[part] += weight }
+  }
+
+  counts
+}
+
 // The same candidates, at the sizes that they'd have if all of their links worked.
 pub fn with_every_link(all: Candidates) -> Candidates {
   Frozen.of(all.map(it => {

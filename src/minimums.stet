@@ -180,13 +180,11 @@ type Search {
 }
 
 fn Search.new(all: Candidates, nothing: Selection, step_limit: Int) -> Search {
-  var useful = List<Int>(), use_counts = List.filled(all.size, 0)
-  for position, candidate in all {
-    if candidate.minimums.is_empty() or nothing.least_cost(position) is none { continue }
-    useful.push(position)
-    for part in candidate.lesson { use_counts[part] += candidate.minimums.size }
-  }
+  useful = List.filled_by(all.size, at => at).filter(at => {
+    not all[at].minimums.is_empty() and nothing.least_cost(at) is not none
+  })
 
+  use_counts = candidates.weighted_use_counts(all, useful, it => it.minimums.size)
   var shares = List.filled(all.size, 0)
   for position in useful {
     shares[position] = all[position].lesson.sum(part => all[part].bytes / use_counts[part])

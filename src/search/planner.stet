@@ -104,11 +104,9 @@ fn Planner.spend(edit self, steps: Int) {
 }
 
 fn Planner.add_tree(edit self, minimum: Int, positions: [Int]) {
-  var use_counts = Map<u16, Int>()
-  for position in positions {
-    for part in @all[position].lesson { use_counts.increment(part) }
-  }
+  if positions.is_empty() { return }
 
+  use_counts = candidates.use_counts(@all, positions)
   var children = Map<(Int?, u16), Int>()
   for position in positions {
     var path = @all[position].lesson.filter(part => not @start.has(part)), parent: Int? = none

@@ -7,11 +7,7 @@ import ../school { Minimum }
 import ../selection { Selection }
 
 pub fn remove(all: Candidates, take selection: Selection, minimums: [Minimum]) -> Selection {
-  // How many of the chosen lessons each item is part of.
-  var use_counts = List.filled(all.size, 0)
-  for position in selection.chosen {
-    for part in all[position].lesson { use_counts[part] += 1 }
-  }
+  var use_counts = candidates.use_counts(all, selection.chosen.map(at => Int(at)))
 
   // An item is tried before those that it requires, and otherwise the larger goes first.
   order = selection.chosen.sorted_by(at => (all[at].lesson.size, selection.prices[at], at))

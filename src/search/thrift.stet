@@ -35,11 +35,7 @@ pub fn cheapen(
 
 // The items that several of these lessons share.
 fn textbooks(all: Candidates, lessons: [Int]) -> List<Int> {
-  var use_counts = List.filled(all.size, 0)
-  for position in lessons {
-    for part in all[position].lesson { use_counts[part] += 1 }
-  }
-
+  use_counts = candidates.use_counts(all, lessons)
   List.filled_by(all.size, at => at).filter(at => use_counts[at] > 1 and all[at].item is not none)
 }
 
