@@ -6,11 +6,13 @@
 // `targets` has a count of items for each of the school's minimums, which is 0 if it's set aside.
 
 import ./search/backtrack
-import ./candidates { Candidate, Candidates, are_lessons }
+import ./candidates { Candidates, are_lessons }
 import ./search/grid { Grid }
 import ./search/planner { Goal, OutOfSteps, Planner }
 import ./school { Minimum }
 import ./selection { Selection }
+import ./search/greedy
+import ./search/shortlist { Shortlist }
 import ./search/surplus
 import ./search/thrift
 import ./search/ties
@@ -39,7 +41,7 @@ pub data Outcome { selection: Selection, is_search_complete: Bool }
 pub fn meet(all: Candidates, minimums: [Minimum], budget: Int, step_limit: Int) -> Outcome {
   claim if are_lessons(all) and budget >= 0 { result.selection.fits(all, budget) }
 
-  search = Search(all, Selection(all, minimums.size, budget), step_limit)
+  search = Search { all, shortlist: Shortlist(all, minimums.size, budget), step_limit }
   var outcome = search.serve(minimums)
 
   // Pages that link to each other look smaller than they are, so a search that gives up may be left
@@ -55,13 +57,20 @@ pub fn meet(all: Candidates, minimums: [Minimum], budget: Int, step_limit: Int) 
   search.tidy(Outcome { ..served, selection }, minimums, budget)
 }
 
+type Search { all: Candidates, shortlist: Shortlist, step_limit: Int }
+
 fn Search.tidy(self, take outcome: Outcome, minimums: [Minimum], budget: Int) -> Outcome {
   claim if are_lessons(@all) and budget >= 0 { result.selection.fits(@all, budget) }
 
   // Tidying frees room, which a minimum that the search gave up on may be able to use.
   loop {
     tidy = ties.settle(@all, surplus.remove(@all, outcome.selection, minimums), budget)
-    outcome.selection = if outcome.is_search_complete { tidy } else { @top_up_all(tidy, minimums) }
+    outcome.selection = if outcome.is_search_complete {
+      tidy
+    } else {
+      greedy.top_up_all(@shortlist, tidy, minimums)
+    }
+
     if outcome.selection.counts == tidy.counts { return Outcome { ..outcome, selection: tidy } }
   }
 }
@@ -77,7 +86,14 @@ fn Search.save_room(self, current: Selection, minimums: [Minimum]) -> Selection?
     @step_limit
   }
 
-  thrift.cheapen(@all, current, @nothing, targets, @offers(@nothing, targets), step_limit)
+  thrift.cheapen(
+    @all,
+    current,
+    @shortlist.nothing,
+    targets,
+    @shortlist.offers(@shortlist.nothing, targets),
+    step_limit,
+  )
 }
 
 fn Search.is_small(self) -> Bool {
@@ -94,32 +110,40 @@ fn merit(selection: Selection, minimums: [Minimum]) -> (List<Bool>, List<Int>) {
 
 fn Search.serve_cautiously(self, minimums: [Minimum]) -> Selection {
   at_most = candidates.with_every_link(@all)
-  cautious = Search(at_most, Selection(at_most, minimums.size, @nothing.budget), @step_limit)
-  var selection = copy @nothing
+  cautious = Search {
+    all: at_most,
+    shortlist: Shortlist(at_most, minimums.size, @shortlist.nothing.budget),
+    step_limit: @step_limit,
+  }
+
+  var selection = copy @shortlist.nothing
   selection.add_all(cautious.serve(minimums).selection.chosen)
 
   // The links that became plain text have left some room.
-  @top_up_all(selection, minimums)
+  greedy.top_up_all(@shortlist, selection, minimums)
 }
 
 fn Search.serve(self, minimums: [Minimum]) -> Outcome {
   // Usually they can all be met, and a greedy pass is enough.
-  if @greedy(minimums.map(minimum => Int(minimum.items))) is some(selection) {
+  if greedy.meet(@shortlist, minimums.map(minimum => Int(minimum.items)), @step_limit)
+      is some(selection) {
     return Outcome { selection, is_search_complete: true }
   }
 
-  var selection = copy @nothing, is_search_complete = true, targets = List.filled(minimums.size, 0)
+  var selection = copy @shortlist.nothing
+  var is_search_complete = true
+  var targets = List.filled(minimums.size, 0)
   var near_misses = List<Selection>()
   var grid_steps = if @is_small() { @step_limit * grid_factor } else { 0 }
   for at, minimum in minimums {
     targets[at] = minimum.items
-    if @is_plainly_impossible(targets) {
+    if @shortlist.is_plainly_impossible(targets) {
       targets[at] = 0
       continue
     }
 
     // This starts afresh, since the earlier minimums may have to be met in another way.
-    if @greedy(targets) is some(found) {
+    if greedy.meet(@shortlist, targets, @step_limit) is some(found) {
       selection = found
       continue
     }
@@ -162,90 +186,34 @@ fn targets_to_raise(raised: Int, minimums: [Minimum], selection: Selection) -> L
   })
 }
 
-type Search {
-  all: Candidates,
-  nothing: Selection,
-  step_limit: Int,
-
-  // The candidates that count toward a minimum, and whose lessons fit the budget.
-  useful: List<Int>,
-
-  // Each candidate's share of its lesson's bytes. An item's bytes are split evenly among the uses
-  // that could be made of it, where a use is a candidate counting toward a minimum. So the shares
-  // of the uses in any selection add up to no more than its bytes.
-  shares: List<Int>,
-
-  // For each minimum, its useful candidates, with the smallest share first.
-  by_share: List<List<Int>>,
-}
-
-fn Search.new(all: Candidates, nothing: Selection, step_limit: Int) -> Search {
-  useful = List.filled_by(all.size, at => at).filter(at => {
-    not all[at].minimums.is_empty() and nothing.least_cost(at) is not none
-  })
-
-  use_counts = candidates.weighted_use_counts(all, useful, it => it.minimums.size)
-  var shares = List.filled(all.size, 0)
-  for position in useful {
-    shares[position] = all[position].lesson.sum(part => all[part].bytes / use_counts[part])
-  }
-
-  var by_share = List.filled(nothing.counts.size, List<Int>())
-  for position in useful.sorted_by(position => shares[position]) {
-    for minimum in all[position].minimums { by_share[minimum].push(position) }
-  }
-
-  Search { all, nothing, step_limit, useful, shares, by_share }
-}
-
 // Returns the selection that serves the goal best. `current` has to meet its other targets.
 fn Search.raise(self, current: Selection, goal: Goal, edit grid_steps: Int) -> Outcome {
-  var best = @top_up(current, goal.raised, goal.targets[goal.raised])
+  var best = greedy.top_up(@shortlist, current, goal.raised, goal.targets[goal.raised])
   if @is_settled(best, goal) or @improve_by_grid(edit best, goal, edit grid_steps) {
     return Outcome { selection: best, is_search_complete: true }
   }
 
   // Adding to what's chosen is a much smaller search, so it may finish where the full one can't.
   if not current.chosen.is_empty() { _ = @improve(edit best, current, goal) }
-  is_search_complete = @improve(edit best, @nothing, goal)
+  is_search_complete = @improve(edit best, @shortlist.nothing, goal)
   Outcome { selection: best, is_search_complete }
-}
-
-fn Search.top_up_all(self, take selection: Selection, minimums: [Minimum]) -> Selection {
-  for at, minimum in minimums {
-    if selection.counts[at] < minimum.items { selection = @top_up(selection, at, minimum.items) }
-  }
-
-  selection
-}
-
-// Adds lessons toward one target without a search, in whichever of two orders gets further.
-fn Search.top_up(self, current: Selection, minimum: Int, target: Int) -> Selection {
-  offers = @by_share[minimum].filter_map(position => (try current.least_cost(position), position))
-  var by_cost = copy current
-  by_cost.add_toward(minimum, target, offers.sorted().map(((_, position)) => position))
-  if by_cost.counts[minimum] >= target { return by_cost }
-
-  var by_share = copy current
-  by_share.add_toward(minimum, target, offers.map(((_, position)) => position))
-  if by_share.counts[minimum] > by_cost.counts[minimum] { by_share } else { by_cost }
 }
 
 // Looks for a better selection among those that grow from `start`. Returns false if it gave up.
 fn Search.improve(self, edit best: Selection, start: Selection, goal: Goal) -> Bool {
   if @is_settled(best, goal) { return true }
 
-  offers = @offers(start, goal.targets)
+  offers = @shortlist.offers(start, goal.targets)
   var planner = Planner(@all, start, offers, @planning_limit()) catch OutOfSteps(_) { return false }
   backtrack.improve(edit best, edit planner, goal)
 }
 
 // The same from nothing, but it plans the minimums together, and gives up at once if it can't.
 fn Search.improve_by_grid(self, edit best: Selection, goal: Goal, edit grid_steps: Int) -> Bool {
-  offers = @offers(@nothing, goal.targets)
+  offers = @shortlist.offers(@shortlist.nothing, goal.targets)
   grid = Grid.of(@all, offers) else return false
   step_limit = max(grid_steps / 2, @planning_limit())
-  var planner = Planner(@all, @nothing, offers, step_limit, grid) catch OutOfSteps(_) {
+  var planner = Planner(@all, @shortlist.nothing, offers, step_limit, grid) catch OutOfSteps(_) {
     return false
   }
 
@@ -254,102 +222,11 @@ fn Search.improve_by_grid(self, edit best: Selection, goal: Goal, edit grid_step
   is_complete
 }
 
-fn Search.planning_limit(self) -> Int { @step_limit * planning_factor / @nothing.counts.size }
+fn Search.planning_limit(self) -> Int {
+  @step_limit * planning_factor / @shortlist.nothing.counts.size
+}
 
 // Whether it takes no search to see that nothing serves the goal better.
 fn Search.is_settled(self, best: Selection, goal: Goal) -> Bool {
-  best.meets(goal.targets) or @is_plainly_impossible(goal.to_beat(best))
-}
-
-// The candidates for each target that `start` hasn't met.
-fn Search.offers(self, start: Selection, targets: [Int]) -> List<List<Int>> {
-  List.filled_by(targets.size, minimum => {
-    if start.counts[minimum] < targets[minimum] { copy @by_share[minimum] } else { [] }
-  })
-}
-
-// Tries to meet the targets without a search. If it returns none, they may still be possible.
-fn Search.greedy(self, targets: [Int]) -> Selection? {
-  if @is_plainly_impossible(targets) { return none }
-
-  // Each way is weak where the other is strong, so keep the one that leaves more room.
-  cheapest = @take_cheapest(targets)
-  quick = @take_smallest_shares(targets) else return cheapest
-  if cheapest is some(other) and other.bytes <= quick.bytes { cheapest } else { quick }
-}
-
-fn Search.is_plainly_impossible(self, targets: [Int]) -> Bool {
-  var least_bytes = 0
-  for minimum, target in targets {
-    if @by_share[minimum].size < target { return true }
-    least_bytes += @by_share[minimum][..target].sum(position => @shares[position])
-    if least_bytes > @nothing.budget { return true }
-  }
-
-  false
-}
-
-// One pass, which sees that a large attachment is worth its room if many lessons share it.
-fn Search.take_smallest_shares(self, targets: [Int]) -> Selection? {
-  var selection = copy @nothing
-  for minimum, target in targets {
-    for position in @by_share[minimum] {
-      if selection.counts[minimum] >= target { break }
-      if not selection.add(position) { return none }
-    }
-  }
-
-  if selection.meets(targets) { selection } else { none }
-}
-
-// Adds the best next candidate until the targets are met.
-fn Search.take_cheapest(self, targets: [Int]) -> Selection? {
-  var selection = copy @nothing, untried = copy @useful, steps = 0
-  while not selection.meets(targets) {
-    if steps + selection.wasted_steps >= @step_limit { return none }
-    position = try @best_next(selection, untried, targets, edit steps)
-
-    // The links among its own parts may make it too large after all.
-    if not selection.add(position) { untried.retain(other => other != position) }
-  }
-
-  selection
-}
-
-data Offer { position: Int, cost: Int, targets_helped: Int }
-
-// Returns the candidate that costs least for each target that it helps, with ties going to the
-// higher priority. Returns none if some target has too few candidates left that fit.
-fn Search.best_next(
-  self,
-  selection: Selection,
-  untried: [Int],
-  targets: [Int],
-  edit steps: Int,
-) -> Int? {
-  var best: Offer? = none, within_reach = copy selection.counts
-  steps += targets.size + untried.size
-  for position in untried {
-    if selection.has(position) { continue }
-
-    Candidate { minimums, lesson, .. } = @all[position]
-    targets_helped = minimums.count(minimum => selection.counts[minimum] < targets[minimum])
-    steps += minimums.size
-    if targets_helped == 0 { continue }
-
-    steps += lesson.size
-    cost = selection.least_cost(position) else continue
-    for minimum in minimums { within_reach[minimum] += 1 }
-    if best is some(other) and other.cost * targets_helped <= cost * other.targets_helped {
-      continue
-    }
-
-    best = Offer { position, cost, targets_helped }
-  }
-
-  for minimum, target in targets {
-    if within_reach[minimum] < target { return none }
-  }
-
-  best?.position
+  best.meets(goal.targets) or @shortlist.is_plainly_impossible(goal.to_beat(best))
 }
