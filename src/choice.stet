@@ -8,6 +8,7 @@ import ./item { Library }
 import ./minimums
 import ./priority
 import ./school { Minimum }
+import ./work
 
 pub data Choice {
   ids: Set<Text>,
@@ -25,7 +26,7 @@ pub fn choose(
   school_id: Str,
   wanted: [Minimum],
   budget: Int,
-  step_limit: Int = minimums.max_steps,
+  step_limit: Int = work.max_steps,
   start_page: Str? = none,
 ) -> Choice {
   require start_page is none or budget >= index.start_page_size(start_page else "")

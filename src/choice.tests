@@ -26,7 +26,7 @@ pub fn taken_for_minimums(
   items: [Item],
   budget: Int,
   wanted: [Minimum],
-  step_limit: Int = minimums.max_steps,
+  step_limit: Int = work.max_steps,
 ) -> Set<Text> {
   all = candidates.for_school(library_of(items), "gulu", wanted)
   minimums.meet(all, wanted, budget, step_limit).selection.ids()

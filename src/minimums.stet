@@ -8,7 +8,7 @@
 import ./search/backtrack
 import ./candidates { Candidates, are_lessons }
 import ./search/grid { Grid }
-import ./search/planner { Goal, OutOfSteps, Planner }
+import ./search/planner { Goal, Planner }
 import ./school { Minimum }
 import ./selection { Selection }
 import ./search/greedy
@@ -16,23 +16,7 @@ import ./search/shortlist { Shortlist }
 import ./search/surplus
 import ./search/thrift
 import ./search/ties
-
-// A greedy pass of this many steps takes under a tenth of a second. Counting steps, and not time,
-// gives the same edition on any machine.
-pub const max_steps = 30_000_000
-
-// A planner's limit is this many times that, divided by the number of the school's minimums.
-const planning_factor = 8
-
-// A library of up to this many items is searched harder, unless they have optional links.
-const max_small_library = 400
-
-// There, saving room for a school's only minimum gets this many times the steps of a greedy pass.
-const thrift_factor = 64
-
-// And the planners that have a grid share this many. Few goals are hard, so each may use half of
-// what's left.
-const grid_factor = 200
+import ./work { Limits, OutOfSteps }
 
 pub data Outcome { selection: Selection, is_search_complete: Bool }
 
@@ -41,7 +25,7 @@ pub data Outcome { selection: Selection, is_search_complete: Bool }
 pub fn meet(all: Candidates, minimums: [Minimum], budget: Int, step_limit: Int) -> Outcome {
   claim if are_lessons(all) and budget >= 0 { result.selection.fits(all, budget) }
 
-  search = Search { all, shortlist: Shortlist(all, minimums.size, budget), step_limit }
+  var search = Search(all, minimums.size, budget, step_limit)
   var outcome = search.serve(minimums)
 
   // Pages that link to each other look smaller than they are, so a search that gives up may be left
@@ -57,7 +41,12 @@ pub fn meet(all: Candidates, minimums: [Minimum], budget: Int, step_limit: Int) 
   search.tidy(Outcome { ..served, selection }, minimums, budget)
 }
 
-type Search { all: Candidates, shortlist: Shortlist, step_limit: Int }
+type Search { all: Candidates, shortlist: Shortlist, limits: Limits }
+
+fn Search.new(all: Candidates, minimum_count: Size, budget: Int, step_limit: Int) -> Search {
+  shortlist = Shortlist(all, minimum_count, budget)
+  Search { all, shortlist, limits: Limits(all, minimum_count, step_limit) }
+}
 
 fn Search.tidy(self, take outcome: Outcome, minimums: [Minimum], budget: Int) -> Outcome {
   claim if are_lessons(@all) and budget >= 0 { result.selection.fits(@all, budget) }
@@ -80,24 +69,8 @@ fn Search.save_room(self, current: Selection, minimums: [Minimum]) -> Selection?
   if current.chosen.is_empty() { return none }
 
   targets = List.filled_by(minimums.size, at => min(current.counts[at], minimums[at].items))
-  step_limit = if minimums.size == 1 and @is_small() {
-    @step_limit * thrift_factor
-  } else {
-    @step_limit
-  }
-
-  thrift.cheapen(
-    @all,
-    current,
-    @shortlist.nothing,
-    targets,
-    @shortlist.offers(@shortlist.nothing, targets),
-    step_limit,
-  )
-}
-
-fn Search.is_small(self) -> Bool {
-  @all.count(it => it.item is not none) <= max_small_library and @all.all(it => it.links.is_empty())
+  offers = @shortlist.offers(@shortlist.nothing, targets)
+  thrift.cheapen(@all, current, @shortlist.nothing, targets, offers, @limits.for_thrift())
 }
 
 // Greater is better.
@@ -110,12 +83,7 @@ fn merit(selection: Selection, minimums: [Minimum]) -> (List<Bool>, List<Int>) {
 
 fn Search.serve_cautiously(self, minimums: [Minimum]) -> Selection {
   at_most = candidates.with_every_link(@all)
-  cautious = Search {
-    all: at_most,
-    shortlist: Shortlist(at_most, minimums.size, @shortlist.nothing.budget),
-    step_limit: @step_limit,
-  }
-
+  var cautious = Search(at_most, minimums.size, @shortlist.nothing.budget, @limits.greedy_steps)
   var selection = copy @shortlist.nothing
   selection.add_all(cautious.serve(minimums).selection.chosen)
 
@@ -123,9 +91,9 @@ fn Search.serve_cautiously(self, minimums: [Minimum]) -> Selection {
   greedy.top_up_all(@shortlist, selection, minimums)
 }
 
-fn Search.serve(self, minimums: [Minimum]) -> Outcome {
+fn Search.serve(edit self, minimums: [Minimum]) -> Outcome {
   // Usually they can all be met, and a greedy pass is enough.
-  if greedy.meet(@shortlist, minimums.map(minimum => Int(minimum.items)), @step_limit)
+  if greedy.meet(@shortlist, minimums.map(minimum => Int(minimum.items)), @limits.greedy_steps)
       is some(selection) {
     return Outcome { selection, is_search_complete: true }
   }
@@ -134,7 +102,6 @@ fn Search.serve(self, minimums: [Minimum]) -> Outcome {
   var is_search_complete = true
   var targets = List.filled(minimums.size, 0)
   var near_misses = List<Selection>()
-  var grid_steps = if @is_small() { @step_limit * grid_factor } else { 0 }
   for at, minimum in minimums {
     targets[at] = minimum.items
     if @shortlist.is_plainly_impossible(targets) {
@@ -143,13 +110,13 @@ fn Search.serve(self, minimums: [Minimum]) -> Outcome {
     }
 
     // This starts afresh, since the earlier minimums may have to be met in another way.
-    if greedy.meet(@shortlist, targets, @step_limit) is some(found) {
+    if greedy.meet(@shortlist, targets, @limits.greedy_steps) is some(found) {
       selection = found
       continue
     }
 
     goal = Goal { targets: copy targets, raised: at, least: minimum.items }
-    outcome = @raise(selection, goal, edit grid_steps)
+    outcome = @raise(selection, goal)
     if outcome.selection.meets(targets) {
       selection = outcome.selection
     } else {
@@ -164,7 +131,7 @@ fn Search.serve(self, minimums: [Minimum]) -> Outcome {
     if selection.counts[at] >= minimum.items { continue }
 
     goal = Goal { targets: targets_to_raise(at, minimums, selection), raised: at, least: 0 }
-    outcome = @raise(selection, goal, edit grid_steps)
+    outcome = @raise(selection, goal)
     selection = outcome.selection
     if outcome.is_search_complete { continue }
 
@@ -187,9 +154,9 @@ fn targets_to_raise(raised: Int, minimums: [Minimum], selection: Selection) -> L
 }
 
 // Returns the selection that serves the goal best. `current` has to meet its other targets.
-fn Search.raise(self, current: Selection, goal: Goal, edit grid_steps: Int) -> Outcome {
+fn Search.raise(edit self, current: Selection, goal: Goal) -> Outcome {
   var best = greedy.top_up(@shortlist, current, goal.raised, goal.targets[goal.raised])
-  if @is_settled(best, goal) or @improve_by_grid(edit best, goal, edit grid_steps) {
+  if @is_settled(best, goal) or @improve_by_grid(edit best, goal) {
     return Outcome { selection: best, is_search_complete: true }
   }
 
@@ -204,26 +171,22 @@ fn Search.improve(self, edit best: Selection, start: Selection, goal: Goal) -> B
   if @is_settled(best, goal) { return true }
 
   offers = @shortlist.offers(start, goal.targets)
-  var planner = Planner(@all, start, offers, @planning_limit()) catch OutOfSteps(_) { return false }
-  backtrack.improve(edit best, edit planner, goal)
+  var steps = @limits.for_trees()
+  var planner = Planner(@all, start, offers, edit steps) catch OutOfSteps(_) { return false }
+  backtrack.improve(edit best, edit planner, goal, edit steps)
 }
 
 // The same from nothing, but it plans the minimums together, and gives up at once if it can't.
-fn Search.improve_by_grid(self, edit best: Selection, goal: Goal, edit grid_steps: Int) -> Bool {
+fn Search.improve_by_grid(edit self, edit best: Selection, goal: Goal) -> Bool {
   offers = @shortlist.offers(@shortlist.nothing, goal.targets)
   grid = Grid.of(@all, offers) else return false
-  step_limit = max(grid_steps / 2, @planning_limit())
-  var planner = Planner(@all, @shortlist.nothing, offers, step_limit, grid) catch OutOfSteps(_) {
-    return false
-  }
+  @limits.with_grid_steps(steps => {
+    var planner = Planner(@all, @shortlist.nothing, offers, edit steps, grid) catch OutOfSteps(_) {
+      return false
+    }
 
-  is_complete = backtrack.improve(edit best, edit planner, goal)
-  grid_steps -= step_limit - planner.steps_left
-  is_complete
-}
-
-fn Search.planning_limit(self) -> Int {
-  @step_limit * planning_factor / @shortlist.nothing.counts.size
+    backtrack.improve(edit best, edit planner, goal, edit steps)
+  })
 }
 
 // Whether it takes no search to see that nothing serves the goal better.

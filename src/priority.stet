@@ -3,9 +3,7 @@
 import ./candidates { Candidates, are_lessons }
 import ./other_material { OtherMaterial }
 import ./selection { Selection }
-
-// About a second's work on lessons that seemed to fit, until their links were counted.
-const max_waste = 500_000_000
+import ./work
 
 // Adds the highest candidate that fits, until none does.
 //
@@ -22,7 +20,7 @@ pub fn fill(all: Candidates, take selection: Selection, has_start_page: Bool) ->
   // What `saved` has to reach for each candidate to be tried, or none if it never will be.
   var due_at: List<Int?> = all.map(it => if it.item is none { none } else { some(0) })
   var saved = 0, next = 0
-  waste_limit = selection.wasted_steps + max_waste
+  waste_limit = selection.wasted_steps + work.max_waste_by_priority
   while next < all.size {
     position = next
     next += 1

@@ -1,6 +1,7 @@
 // Some of the candidates, which grow a whole lesson at a time and stay within a budget.
 
 import ./candidates { Candidates, are_lessons, bytes_to, is_whole }
+import ./work
 
 pub type Selection {
   candidates: Candidates,
@@ -21,12 +22,6 @@ pub type Selection {
   // counted, so a loop that tries many lessons has to put a limit on this.
   pub readonly wasted_steps: Int = 0,
 }
-
-// The search makes hundreds of passes toward the minimums, so each may waste only a little.
-const max_waste_toward_minimum = 1_000_000
-
-// A step is the work of counting one link.
-const steps_per_part = 10
 
 // Whether this is some whole lessons from these candidates, which fit this budget.
 pub spec fn Selection.fits(self, all: Candidates, budget: Int) -> Bool {
@@ -146,7 +141,7 @@ pub fn Selection.add_all(edit self, positions: [u16]) {
 
 // Adds each of these candidates that fits, until the minimum has `target` items.
 pub fn Selection.add_toward(edit self, minimum: Int, target: Int, positions: [Int]) {
-  waste_limit = @wasted_steps + max_waste_toward_minimum
+  waste_limit = @wasted_steps + work.max_waste_toward_minimum
   for position in positions {
     if @counts[minimum] >= target or @wasted_steps > waste_limit { break }
     _ = @add(position)
@@ -214,7 +209,7 @@ fn Selection.remove_at(edit self, at: Int) {
 
   @bytes -= @prices[part]
   @is_chosen[part] = false
-  @wasted_steps += steps_per_part + @candidates[part].links.size
+  @wasted_steps += work.steps_per_removal + @candidates[part].links.size
 }
 
 pub fn Selection.ids(self) -> Set<Text> {

@@ -1,19 +1,30 @@
 // The exhaustive search for a selection that serves a goal, by branch and bound.
 
 import ./branch { Branch }
-import ./planner { Goal, OutOfSteps, Plan, Planner }
+import ./planner { Goal, Plan, Planner }
 import ../selection { Selection }
+import ../work { Allowance, OutOfSteps }
 
 // Replaces `best` with each selection that's found to serve the goal better. If this returns true,
 // then nothing that grows from the planner's start is better still. Otherwise it ran out of steps.
 //
 // Where each textbook serves one subject, the first plan fits and ends the search. If a plan
 // doesn't fit, this tries the selections that have the item that it underpaid, and then the rest.
-pub fn improve(edit best: Selection, edit planner: Planner, take goal: Goal) -> Bool {
+pub fn improve(
+  edit best: Selection,
+  edit planner: Planner,
+  take goal: Goal,
+  edit steps: Allowance,
+) -> Bool {
   var branch = Branch(planner)
   while not best.meets(goal.targets) {
     goal.least = max(goal.least, best.counts[goal.raised] + 1)
-    planned = planner.plan(goal, branch.included, branch.ruled_out) catch OutOfSteps(_) {
+    planned = planner.plan(
+      goal,
+      branch.included,
+      branch.ruled_out,
+      edit steps,
+    ) catch OutOfSteps(_) {
       return false
     }
 

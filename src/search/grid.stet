@@ -9,13 +9,10 @@ import ../candidates { Candidates, part_count }
 import ./costs { Cost, byte_cost, bytes_in, rank_cost }
 import ./flow { Arc, Network }
 import ../selection { Selection }
+import ../work { Allowance }
 
 // A flow takes time for each lesson that it chooses and each cell, so this is for small libraries.
 const max_parts = 4_000
-
-// A step is the work of comparing two costs, as it is for the planner.
-const steps_per_share = 70
-const steps_per_visit = 3
 
 // A weight beside which 1 counts for nothing.
 const heavy = 1 << 40
@@ -110,20 +107,19 @@ pub data Cover {
 }
 
 // The cheapest lessons that meet the targets, given what's been paid for and what's ruled out.
-// Adds the work that it took to `steps`.
 pub fn Grid.cover(
   self,
   targets: [Int],
   included: Selection,
   ruled_out: Set<Int>,
-  edit steps: Int,
+  edit steps: Allowance,
 ) -> Cover? {
   (prices, shares) = @share_out(included, ruled_out)
   queues = @cells.map(cell => @cheapest_first(cell, prices))
   var network = @network(queues, targets)
   cost = network.solve()
   values = network.values()
-  steps += @all.size + shares.size * steps_per_share + network.visits * steps_per_visit
+  steps.spend(@all.size + shares.size * work.steps_per_share + network.visits * work.steps_per_arc)
 
   var lessons = Set<Int>()
   for at, queue in queues {

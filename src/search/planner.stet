@@ -16,6 +16,7 @@ import ../candidates { Candidates, part_count }
 import ./costs { Cost, byte_cost, rank_cost }
 import ./grid { Cover, Grid }
 import ../selection { Selection }
+import ../work { Allowance }
 
 // Asks for a selection that meets every target but the raised one, and gets as close to that as it
 // can. One that has fewer than `least` items toward it is of no use, and nor is one that costs as
@@ -45,15 +46,6 @@ pub data Plan {
   underpaid: Int?,
 }
 
-pub data OutOfSteps {}
-
-// A step is the work of comparing two costs. Making or visiting a node takes about this many, so
-// the limit on steps bounds the memory too.
-const steps_per_node = 100
-
-// Checking a plan for an optional link takes about this many.
-const steps_per_link = 10
-
 data Node {
   minimum: Int,
   parent: Int?,
@@ -69,7 +61,6 @@ data Node {
 pub type Planner {
   all: Candidates,
   pub readonly start: Selection,
-  pub readonly steps_left: Int,
 
   grid: Grid?,
 
@@ -83,24 +74,19 @@ pub fn Planner.new(
   all: Candidates,
   start: Selection,
   offers: [List<Int>],
-  step_limit: Int,
+  edit steps: Allowance,
   take grid: Grid? = none,
 ) -> Planner {
   require grid is none or start.chosen.is_empty()
 
-  var planner = Planner { all, start, steps_left: step_limit, grid }
-  planner.spend(part_count(all, offers) * steps_per_node)
+  var planner = Planner { all, start, grid }
+  steps.spend(part_count(all, offers) * work.steps_per_node)
   for minimum, positions in offers {
     addable = positions.filter(it => not start.has(it) and start.least_cost(it) is not none)
     planner.add_tree(minimum, addable)
   }
 
   planner
-}
-
-fn Planner.spend(edit self, steps: Int) {
-  if steps > @steps_left { fail OutOfSteps {} }
-  @steps_left -= steps
 }
 
 fn Planner.add_tree(edit self, minimum: Int, positions: [Int]) {
@@ -137,21 +123,27 @@ pub fn Planner.plans_per_trial(self) -> Int {
 
 // Plans for the selections that have all that's `included`, which grew from the start, and nothing
 // that's ruled out. Returns none only if none of them serves the goal.
-pub fn Planner.plan(edit self, goal: Goal, included: Selection, ruled_out: Set<Int>) -> Plan? {
-  if @grid is none { return @plan_apart(goal, included, ruled_out) }
+pub fn Planner.plan(
+  edit self,
+  goal: Goal,
+  included: Selection,
+  ruled_out: Set<Int>,
+  edit steps: Allowance,
+) -> Plan? {
+  if @grid is none { return @plan_apart(goal, included, ruled_out, edit steps) }
 
-  var count = goal.least, cover = try @cover(goal, count, included, ruled_out)
+  var count = goal.least, cover = try @cover(goal, count, included, ruled_out, edit steps)
 
   // A flow can take part of a textbook, and a tree can't. So the trees often show that a goal is
   // out of reach where the flow doesn't, though that depends on how they split the bytes.
   var most = goal.targets[goal.raised]
   for weights in cover.splits {
     for edit node in @nodes { node.weight = weights[node.minimum] }
-    most = min(most, (try @plan_apart(goal, included, ruled_out)).count)
+    most = min(most, (try @plan_apart(goal, included, ruled_out, edit steps)).count)
   }
 
   while count < most {
-    cover = @cover(goal, count + 1, included, ruled_out) else break
+    cover = @cover(goal, count + 1, included, ruled_out, edit steps) else break
     count += 1
   }
 
@@ -167,27 +159,33 @@ pub fn Planner.plan(edit self, goal: Goal, included: Selection, ruled_out: Set<I
 
 // The grid's plan for having `count` items toward the raised target, unless that costs too much.
 fn Planner.cover(
-  edit self,
+  self,
   goal: Goal,
   count: Int,
   included: Selection,
   ruled_out: Set<Int>,
+  edit steps: Allowance,
 ) -> Cover? {
-  var targets = copy goal.targets, steps = 0
+  var targets = copy goal.targets
   targets[goal.raised] = count
   found = (try @grid).cover(targets, included, ruled_out, edit steps)
-  @spend(steps)
   if (try found).cost < goal.too_much_after(included) { found } else { none }
 }
 
-fn Planner.plan_apart(edit self, goal: Goal, included: Selection, ruled_out: Set<Int>) -> Plan? {
-  @spend(@nodes.size * steps_per_node + @all.size)
+fn Planner.plan_apart(
+  edit self,
+  goal: Goal,
+  included: Selection,
+  ruled_out: Set<Int>,
+  edit steps: Allowance,
+) -> Plan? {
+  steps.spend(@nodes.size * work.steps_per_node + @all.size)
   prices = @prices(included)
   too_much = goal.too_much_after(included)
   if too_much <= 0 { return none }
 
   var needs = List.filled_by(goal.targets.size, at => max(goal.targets[at] - @start.counts[at], 0))
-  tables = @tabulate(prices, ruled_out, needs, too_much)
+  tables = @tabulate(prices, ruled_out, needs, too_much, edit steps)
 
   var spare = too_much
   for minimum, need in needs {
@@ -203,8 +201,8 @@ fn Planner.plan_apart(edit self, goal: Goal, included: Selection, ruled_out: Set
   for at in taken { lessons[@nodes[at].minimum].extend(@nodes[at].lessons) }
 
   // This is the work of trying the plan.
-  @spend(part_count(@all, lessons))
-  @spend(taken.sum(at => @all[@nodes[at].position].links.size) * steps_per_link)
+  steps.spend(part_count(@all, lessons))
+  steps.spend(taken.sum(at => @all[@nodes[at].position].links.size) * work.steps_per_link_check)
   @shift_weights(taken, prices)
   payments = taken.map(at => (@nodes[at].position, prices[at]))
   Plan { lessons, count, underpaid: @most_underpaid(payments, included) }
@@ -256,11 +254,12 @@ data Tables {
 
 // Works from the leaves up, merging each node's costs into its parent's.
 fn Planner.tabulate(
-  edit self,
+  self,
   prices: [Int],
   ruled_out: Set<Int>,
   needs: [Int],
   too_much: Cost,
+  edit steps: Allowance,
 ) -> Tables {
   no_lessons: Costs = [0]
   var costs = List.filled(needs.size, no_lessons), below = List.filled(@nodes.size, no_lessons)
@@ -276,9 +275,8 @@ fn Planner.tabulate(
     }
 
     edit siblings = if node.parent is some(parent) { below[parent] } else { costs[node.minimum] }
-    steps = siblings.size * own.size
+    steps.spend(siblings.size * own.size)
     splits[at] = merge(edit siblings, own, needs[node.minimum], too_much)
-    @spend(steps)
   }
 
   Tables { costs, splits }

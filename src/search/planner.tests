@@ -11,9 +11,10 @@ fn planned(items: [Item], megabytes: Int, health: Int, maths: Int) -> (Text, Tex
   offers = List.filled_by(2, minimum => positions.filter(at => all[at].minimums.has(minimum)))
   nothing = Selection(all, 2, room_for(megabytes))
 
-  var planner = Planner(all, nothing, offers, 10_000)
+  var steps = Allowance { left: 10_000 }
+  var planner = Planner(all, nothing, offers, edit steps)
   goal = Goal { targets: [health, maths], raised: 1, least: 0 }
-  plan = planner.plan(goal, nothing, Set()) else panic("health fits")
+  plan = planner.plan(goal, nothing, Set(), edit steps) else panic("health fits")
   ids = plan.lessons[1].map(at => all[at].id() else "page")
   (ids.sorted().join(" "), plan.underpaid.map(at => all[at].id() else "page"))
 }

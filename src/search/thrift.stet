@@ -5,13 +5,14 @@ import ./branch { Branch }
 import ../candidates { Candidates }
 import ./costs { selection_cost }
 import ./grid { Grid }
-import ./planner { Goal, OutOfSteps, Planner }
+import ./planner { Goal, Planner }
 import ../selection { Selection }
+import ../work { Allowance, OutOfSteps }
 
 // For a single target, this many textbooks are few enough to try every set of them.
 const max_textbooks = 12
 
-type Thrift { all: Candidates, targets: List<Int>, best: Selection, steps_left: Int }
+type Thrift { all: Candidates, targets: List<Int>, best: Selection, steps: Allowance }
 
 // Returns the cheapest selection that's found within the limit, or none if that's `current`.
 // `offers` has the candidates for each target, and `nothing` is an empty selection.
@@ -21,9 +22,9 @@ pub fn cheapen(
   nothing: Selection,
   targets: [Int],
   offers: [List<Int>],
-  step_limit: Int,
+  steps: Allowance,
 ) -> Selection? {
-  var thrift = Thrift { all, targets: copy targets, best: current, steps_left: step_limit }
+  var thrift = Thrift { all, targets: copy targets, best: current, steps }
   books = if offers is [lessons] { textbooks(all, lessons) } else { [] }
   thrift.search(
     nothing,
@@ -47,10 +48,9 @@ fn textbooks(all: Candidates, lessons: [Int]) -> List<Int> {
 fn Thrift.search(edit self, start: Selection, offers: [List<Int>], books: [Int]) {
   decreases books.size
 
-  var planner = Planner(@all, start, offers, @steps_left, Grid.of(@all, offers))
+  var planner = Planner(@all, start, offers, edit @steps, Grid.of(@all, offers))
   book = books.first() else return @search_branches(planner)
   underpaid = @undercut(edit planner, Branch(planner))
-  @steps_left = planner.steps_left
   if underpaid is none { return }
 
   var with_book = copy start
@@ -68,8 +68,6 @@ fn Thrift.search_branches(edit self, take planner: Planner) {
     if @undercut(edit planner, branch) is some(underpaid) and branch.narrow(underpaid) { continue }
     if not branch.advance() { break }
   }
-
-  @steps_left = planner.steps_left
 }
 
 // Tries one plan for a cheaper selection. Returns the item that it underpaid, or none if nothing on
@@ -77,7 +75,7 @@ fn Thrift.search_branches(edit self, take planner: Planner) {
 fn Thrift.undercut(edit self, edit planner: Planner, branch: Branch) -> Int? {
   ceiling = selection_cost(@all, @best)
   goal = Goal { targets: @targets, raised: 0, least: @targets[0], ceiling }
-  plan = try planner.plan(goal, branch.included, branch.ruled_out)
+  plan = try planner.plan(goal, branch.included, branch.ruled_out, edit @steps)
   if backtrack.follow(plan, copy planner.start, goal) is some(found)
       and found.meets(@targets)
       and selection_cost(@all, found) < ceiling {

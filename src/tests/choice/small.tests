@@ -3,8 +3,8 @@
 import random
 import /src/choice { choose, chosen, taken_for_minimums }
 import /src/item { Draft, Item }
-import /src/minimums
 import /src/samples { at_least, library_of, room_for }
+import /src/work
 import ./disk_model {
   by_rank, counted, disk_bytes, having, is_sound, marks, merit, required_among, sound_subsets,
   total_priority,
@@ -41,14 +41,14 @@ test "wherever a search stops, it's only called complete if nothing serves the s
     budget = room_for(rng.below(25))
     best = sound_subsets(items, budget).map(subset => merit(subset, wanted)).max()
 
-    for step_limit in [0, 100, 1_000, 3_000, 10_000, minimums.max_steps] {
+    for step_limit in [0, 100, 1_000, 3_000, 10_000, work.max_steps] {
       choice = choose(library_of(items), "gulu", wanted, budget, step_limit)
       ours = items.filter(it => choice.ids.has(it.id))
       expect is_sound(ours, budget)
       if choice.is_search_complete {
         expect merit(ours, wanted) == best
       } else {
-        expect step_limit < minimums.max_steps
+        expect step_limit < work.max_steps
       }
     }
   }
@@ -72,7 +72,7 @@ test "the best collection is found when a single byte decides it" {
 
 test "the order in which items were saved doesn't matter, wherever the search stops" {
   var rng = random.new(each(0..10))
-  step_limit = each(1_000, minimums.max_steps)
+  step_limit = each(1_000, work.max_steps)
   for _ in 0..50 {
     (items, budget) = (random_shelf(edit rng), room_for(rng.below(25)))
     wanted = subjects.map(subject => at_least(1 + rng.below(6), subject))
@@ -107,7 +107,7 @@ test "wherever a search stops, the minimums take all that helps them and nothing
       wanted = subjects.map(subject => at_least(1 + rng.below(3), subject))
       budget = rng.below(disk_bytes(items) + 1)
       rivals = sound_subsets(items, budget)
-      for step_limit in [0, minimums.max_steps] {
+      for step_limit in [0, work.max_steps] {
         needed = taken_for_minimums(items, budget, wanted, step_limit)
         ours = items.filter(it => needed.has(it.id))
         for more in having(rivals, needed) { expect merit(more, wanted) == merit(ours, wanted) }

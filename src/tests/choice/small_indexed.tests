@@ -7,6 +7,7 @@ import /src/edition
 import /src/item { Draft, Item }
 import /src/minimums
 import /src/samples { at_least, library_of, room_for }
+import /src/work
 import ./disk_model {
   by_rank, filled, head_bytes, indexed_bytes, is_sound, marks, merit, sound_subsets,
 }
@@ -30,7 +31,7 @@ test "with a start page, a search is only called complete if nothing serves the 
     stored = edition.assemble(library_of(items), "gulu", wanted, budget, "Gulu").collection
     expect stored.bytes == indexed_bytes(items.filter(it => stored.ids.has(it.id)))
 
-    for step_limit in [0, 1_000, 10_000, minimums.max_steps] {
+    for step_limit in [0, 1_000, 10_000, work.max_steps] {
       choice = choose(library_of(items), "gulu", wanted, budget, step_limit, start_page: "Gulu")
       ours = items.filter(it => choice.ids.has(it.id))
       expect is_sound(ours, budget) and indexed_bytes(ours) <= budget
@@ -46,7 +47,7 @@ test "with a start page, a search is only called complete if nothing serves the 
       if choice.is_search_complete {
         expect merit(ours, wanted) == rivals.map(rival => merit(rival, wanted)).max()
       } else {
-        expect step_limit < minimums.max_steps
+        expect step_limit < work.max_steps
       }
     }
   }
@@ -61,8 +62,7 @@ test "with a start page, the minimums take only what they need, and priority has
     budget = tight_budget(edit rng, sound_subsets(items, room_for(99)))
 
     all = candidates.for_school(library_of(items), "gulu", wanted, has_start_page: true)
-    ids = minimums.meet(all, wanted, budget - head_bytes("Gulu"), minimums.max_steps).selection
-      .ids()
+    ids = minimums.meet(all, wanted, budget - head_bytes("Gulu"), work.max_steps).selection.ids()
     needed = items.filter(it => ids.has(it.id))
     for part in sound_subsets(needed, budget) {
       expect part.size == needed.size or merit(part, wanted) < merit(needed, wanted)
@@ -103,7 +103,7 @@ test "with a start page, nothing that serves the minimums as well takes less roo
     room = tight_budget(edit rng, subsets) - head_bytes("Gulu")
 
     all = candidates.for_school(library_of(items), "gulu", wanted, has_start_page: true)
-    needed = minimums.meet(all, wanted, room, minimums.max_steps).selection.ids()
+    needed = minimums.meet(all, wanted, room, work.max_steps).selection.ids()
     ours = items.filter(it => needed.has(it.id))
     rivals = subsets.filter(subset => merit(subset, wanted) >= merit(ours, wanted))
     expect indexed_bytes(ours) == rivals.map(rival => indexed_bytes(rival)).min()
