@@ -1,6 +1,6 @@
 // The exhaustive search for a selection that serves a goal, by branch and bound.
 
-import ./branch { Branch }
+import ./branch { walk }
 import ./planner { Goal, Plan, Planner }
 import ../selection { Selection }
 import ../work { Allowance, OutOfSteps }
@@ -16,29 +16,19 @@ pub fn improve(
   take goal: Goal,
   edit steps: Allowance,
 ) -> Bool {
-  var branch = Branch(planner)
-  while not best.meets(goal.targets) {
+  walk(copy planner.start, planner.plans_per_split(), branch => {
+    if best.meets(goal.targets) { return none }
+
     goal.least = max(goal.least, best.counts[goal.raised] + 1)
-    planned = planner.plan(
-      goal,
-      branch.included,
-      branch.ruled_out,
-      edit steps,
-    ) catch OutOfSteps(_) {
-      return false
+    plan = try planner.plan(goal, branch.included, branch.ruled_out, edit steps)
+    if follow(plan, copy planner.start, goal) is some(found) {
+      if found.counts[goal.raised] > best.counts[goal.raised] { best = found }
     }
 
-    if planned is some(plan) {
-      if follow(plan, copy planner.start, goal) is some(found) {
-        if found.counts[goal.raised] > best.counts[goal.raised] { best = found }
-      }
-
-      if best.counts[goal.raised] < plan.count {
-        if branch.narrow(plan.underpaid else panic("a plan that pays in full fits")) { continue }
-      }
-    }
-
-    if not branch.advance() { break }
+    if best.counts[goal.raised] >= plan.count { return none }
+    plan.underpaid else panic("a plan that pays in full fits")
+  }) catch OutOfSteps(_) {
+    return false
   }
 
   true

@@ -116,8 +116,8 @@ fn Planner.precedence(self, part: u16, use_count: Int, lesson_count: Int) -> Int
   if is_shared_item or use_count == lesson_count { lesson_count + use_count } else { use_count }
 }
 
-// Each plan corrects the prices for the next, which often saves a trial. A grid's wouldn't change.
-pub fn Planner.plans_per_trial(self) -> Int {
+// Each plan corrects the prices for the next, which often saves a split. A grid's wouldn't change.
+pub fn Planner.plans_per_split(self) -> Int {
   if @grid is none { 5 } else { 1 }
 }
 

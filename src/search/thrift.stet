@@ -1,7 +1,7 @@
 // Searches for the selection that meets some targets in the least room, to leave more for priority.
 
 import ./backtrack
-import ./branch { Branch }
+import ./branch { Branch, walk }
 import ../candidates { Candidates }
 import ./costs { selection_cost }
 import ./grid { Grid }
@@ -49,8 +49,9 @@ fn Thrift.search(edit self, start: Selection, offers: [List<Int>], books: [Int])
   decreases books.size
 
   var planner = Planner(@all, start, offers, edit @steps, Grid.of(@all, offers))
-  book = books.first() else return @search_branches(planner)
-  underpaid = @undercut(edit planner, Branch(planner))
+  book = books.first()
+    else return walk(start, planner.plans_per_split(), branch => @undercut(edit planner, branch))
+  underpaid = @undercut(edit planner, Branch(start))
   if underpaid is none { return }
 
   var with_book = copy start
@@ -59,15 +60,6 @@ fn Thrift.search(edit self, start: Selection, offers: [List<Int>], books: [Int])
   if with_book.add(book) { @search(with_book, offers, books[1..]) }
   without_book = offers.map(lessons => lessons.filter(it => not @all[it].lesson.has(u16(book))))
   @search(start, without_book, books[1..])
-}
-
-// Tries the selections that have each item that a plan underpaid, and then the rest.
-fn Thrift.search_branches(edit self, take planner: Planner) {
-  var branch = Branch(planner)
-  loop {
-    if @undercut(edit planner, branch) is some(underpaid) and branch.narrow(underpaid) { continue }
-    if not branch.advance() { break }
-  }
 }
 
 // Tries one plan for a cheaper selection. Returns the item that it underpaid, or none if nothing on
