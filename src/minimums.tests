@@ -27,8 +27,9 @@ test "wherever the searches stop, saving room costs no minimum an item" {
     all = candidates.for_school(library_of(tangled_shelf(edit rng)), "gulu", wanted)
     budget = room_for(rng.between(10, 60))
     for step_limit in [1_000, 10_000, 30_000, 100_000, work.max_steps] {
-      var search = Search(all, wanted.size, budget, step_limit)
-      before = search.tidy(search.serve(wanted), wanted, budget)
+      shortlist = Shortlist(all, wanted.size, budget)
+      served = serve(shortlist, wanted, Limits(all, wanted.size, step_limit))
+      before = tidy(shortlist, served, wanted, budget)
       after = meet(all, wanted, budget, step_limit)
       expect after.is_search_complete == before.is_search_complete
       for at, minimum in wanted {

@@ -14,6 +14,9 @@ const cost_per_priority: Cost = 1 << 32
 pub fn byte_cost(bytes: Int) -> Cost { cost_per_byte * bytes }
 pub fn bytes_in(cost: Cost) -> Int { Int(cost / cost_per_byte) }
 
+// The least cost that doesn't fit this selection's budget.
+pub fn over_budget(selection: Selection) -> Cost { byte_cost(selection.budget + 1) }
+
 pub fn rank_cost(all: Candidates, position: Int) -> Cost {
   it = all[position].item else return 0
   cost_per_priority * (100 - it.draft.priority) + position

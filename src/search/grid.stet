@@ -103,7 +103,7 @@ pub data Cover {
   // Some good ways to split an item's bytes between its row and its column, each with a weight for
   // every minimum. The first goes by what one item more would cost each, and the others load one
   // side.
-  splits: List<List<Int>>,
+  weightings: List<List<Int>>,
 }
 
 // The cheapest lessons that meet the targets, given what's been paid for and what's ruled out.
@@ -130,7 +130,7 @@ pub fn Grid.cover(
     cost: try cost,
     lessons: lessons.keys(),
     shares: shares.filter(share => lessons.has(share.lesson)),
-    splits: [
+    weightings: [
       values[..@hub()].map(value => bytes_in((value - values[@hub()]).abs()) + 1),
       @is_row.map(is_row => if is_row { heavy } else { 1 }),
       @is_row.map(is_row => if is_row { 1 } else { heavy }),

@@ -1,6 +1,8 @@
+import ../candidates
 import ../item { Item }
 import ../samples { library_of, room_for, sample }
 import ../school { Minimum }
+import ../selection { Selection }
 
 // The first plan that meets the target for health and raises maths, as its maths lessons and the
 // item that it underpaid.
@@ -12,9 +14,9 @@ fn planned(items: [Item], megabytes: Int, health: Int, maths: Int) -> (Text, Tex
   nothing = Selection(all, 2, room_for(megabytes))
 
   var steps = Allowance { left: 10_000 }
-  var planner = Planner(all, nothing, offers, edit steps)
+  var planner = TreePlanner(Trees(all, nothing, offers, edit steps))
   goal = Goal { targets: [health, maths], raised: 1, least: 0 }
-  plan = planner.plan(goal, nothing, Set(), edit steps) else panic("health fits")
+  plan = planner.raise(goal, Branch(nothing), edit steps)?.plan else panic("health fits")
   ids = plan.lessons[1].map(at => all[at].id() else "page")
   (ids.sorted().join(" "), plan.underpaid.map(at => all[at].id() else "page"))
 }
