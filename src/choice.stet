@@ -1,4 +1,25 @@
 // Chooses the items of an edition: first for the school's minimums, and then by priority.
+//
+// This is what runs, in order. The steps are those under "How items are chosen" in README.md.
+//
+//   Before      candidates        numbers the items that the school may have, with their lessons
+//               subject_pages     adds the subjects' lists to those, if there's a start page
+//   Steps 1-3   minimums          takes these steps in order, with the modules in search/:
+//     Before      shortlist       finds the candidates that could serve each minimum
+//     1 and 2     greedy          makes quick passes, which are usually enough
+//                 raiser          searches exhaustively, for each minimum that those leave short
+//     3           surplus, ties   drop what no minimum needs, and give ties to the higher priority
+//                 thrift          searches exhaustively for less room, and then those two run again
+//   Step 4      priority          fills the remaining room
+//               other_material    counts that list as it does so, if there's a start page
+//
+// The two exhaustive searches share the rest of search/. Each makes the walk in `branch`, and asks
+// a `planner` for the best that each branch could hold, by the measure in `costs`. `tree_planner`
+// plans each minimum apart, with `trees`. `grid_planner` plans subjects and classes together, with
+// a `grid` and its `flow`.
+//
+// Every step builds on a `selection`, which keeps lessons whole and within the budget, and `work`
+// says when each gives up. "Room" always means bytes on the school's disk.
 part proofs/choice
 
 import ./candidates
