@@ -50,9 +50,9 @@ pub data Assembly {
   minimums: List<Minimum>? = none,
 }
 
-// An assembly as the store keeps it, with no spare room in its lists. Reading one back at a restart
-// leaves it up to 40% larger, and a server that was full would then have no room for a withdrawal.
-// A copy drops what's spare, so it takes the same memory before and after.
+// An assembly as the store keeps it, with no spare capacity in its lists. Reading one back at a
+// restart leaves it up to 40% larger, and a server that was full would then have no memory for a
+// withdrawal. A copy drops what's spare, so it takes the same memory before and after.
 pub type Packed { pub readonly assembly: Frozen<Assembly> }
 
 pub fn Packed.new(assembly: Assembly) -> Packed { Packed { assembly: Frozen.of(copy assembly) } }

@@ -11,7 +11,7 @@ import ./index
 import ./item { ByteCount }
 import ./listing { Listing }
 import ./names { Slug }
-import ./room
+import ./memory
 import ./school { School }
 import ./state { database, State }
 
@@ -101,34 +101,54 @@ fn list_unavailable(_: Coordinator, request: Request, id: Str) -> Unavailable {
 
 data Order is Json { school: Slug, budget_bytes: ByteCount, start_page: Bool = false }
 
+fn Order.find_school(self, state: State) -> School {
+  state.schools.get(@school) else fail error.with_field(
+    error.bad_request("isn't a known school", code: "unknown_school"),
+    "school",
+  )
+}
+
+fn Order.check_budget(self, school: School) {
+  if @start_page and @budget_bytes < index.start_page_size(school.name) {
+    fail error.with_field(
+      error.bad_request("can't hold even an empty start page", code: "budget_too_small"),
+      "budget_bytes",
+    )
+  }
+}
+
 fn assemble(coordinator: Coordinator, request: Request, order: Order) -> Response {
-  room.refusing_if_short(() => { keep(coordinator, request, order, choose(request, order)) })
-}
+  memory.refusing_if_short(() => {
+    if memory.admits_editions() {
+      chosen = choose(request, order)
 
-// Returns none if there's no room to keep the edition.
-fn choose(request: Request, order: Order) -> Packed? {
-  if room.is_full() { return none }
-
-  // This can take too long for a change, which every other writer would have to wait for.
-  (packed, listing_bytes) = database.read(request, state => {
-    school = checked_school(state, order)
-    start_page: Str? = if order.start_page { school.name } else { none }
-    assembly = state.assemble(order.school, school.minimums, order.budget_bytes, start_page)
-    (Packed(assembly), room.listing_bytes(state.library()))
-  })
-
-  // What's in use now includes the edition.
-  if room.is_full(listing_bytes) { none } else { packed }
-}
-
-fn keep(coordinator: Coordinator, request: Request, order: Order, chosen: Packed?) -> Response {
-  database.write(request, coordinator.caller, (state, tx) => {
-    // A bad order, or a repeat of an `idempotency-key`, gets its own answer even on a full server.
-    packed = chosen else {
-      _ = checked_school(state, order)
-      fail room.refusal()
+      // What's in use now includes the edition.
+      if memory.admits_editions() and memory.can_spare(chosen.listing_bytes) {
+        return keep(coordinator, request, order, chosen.packed)
+      }
     }
 
+    // Whatever was chosen has been freed by now, which leaves the memory to answer.
+    refuse_for_memory(coordinator, request, order)
+  })
+}
+
+// `listing_bytes` is the memory to leave for sending its contents list.
+data Chosen { packed: Packed, listing_bytes: Int }
+
+fn choose(request: Request, order: Order) -> Chosen {
+  // This can take too long for a change, which every other writer would have to wait for.
+  database.read(request, state => {
+    school = order.find_school(state)
+    order.check_budget(school)
+    start_page: Str? = if order.start_page { school.name } else { none }
+    assembly = state.assemble(order.school, school.minimums, order.budget_bytes, start_page)
+    Chosen { packed: Packed(assembly), listing_bytes: memory.listing_bytes(state.library()) }
+  })
+}
+
+fn keep(coordinator: Coordinator, request: Request, order: Order, packed: Packed) -> Response {
+  database.write(request, coordinator.caller, (state, tx) => {
     if not state.is_current(packed.assembly.collection, order.school) {
       fail error.conflict("a chosen item has just changed, so try again", code: "library_changed")
     }
@@ -139,20 +159,13 @@ fn keep(coordinator: Coordinator, request: Request, order: Order, chosen: Packed
   })
 }
 
-fn checked_school(state: State, order: Order) -> School {
-  school = state.schools.get(order.school) else fail error.with_field(
-    error.bad_request("isn't a known school", code: "unknown_school"),
-    "school",
-  )
-
-  if order.start_page and order.budget_bytes < index.start_page_size(school.name) {
-    fail error.with_field(
-      error.bad_request("can't hold even an empty start page", code: "budget_too_small"),
-      "budget_bytes",
-    )
-  }
-
-  school
+// A bad order gets its own answer even on a full server. This saves nothing, but goes through a
+// write so that a repeat of an `idempotency-key` gets its first reply.
+fn refuse_for_memory(coordinator: Coordinator, request: Request, order: Order) -> Response {
+  database.write(request, coordinator.caller, (state, _) => {
+    order.check_budget(order.find_school(state))
+    fail memory.refusal()
+  })
 }
 
 fn release(coordinator: Coordinator, request: Request, id: Str) -> Response {

@@ -114,7 +114,7 @@ pub fn Item.optional_links(self) -> List<Slug> {
 }
 
 // A revision that's the same as revision `base`, apart from its sharing. It holds none of the text,
-// so it can be saved when there's hardly any room.
+// so it can be saved when there's hardly any memory.
 pub data SharingChange { base: Int, sharing: Sharing }
 
 // An item as it is now: its last whole revision, and the latest change of sharing since then.

@@ -82,7 +82,7 @@ fn save(curator: Curator, request: Request, id: Slug, base: Base, draft: Draft) 
       fail error.conflict("the library holds at most {item.max_items} items", code: "library_full")
     }
 
-    // If a withdrawal were refused for lack of room, its editions would go on being copied.
+    // If a withdrawal were refused for lack of memory, its editions would go on being copied.
     if state.item(id) is some(found) and found.sharing() != draft.sharing { tx.allow_when_full() }
 
     state.save_item(id, draft, base.may_recall()) catch failure {

@@ -14,7 +14,7 @@ BUDGET = 10**6
 def overfill(server):
     """Has the admin save 2 MB into the reserve, so that the server stays full.
 
-    At the limit itself it now and then finds room, and it may refuse even an admin until it's past it.
+    At the limit itself it now and then finds some memory, and it may refuse even an admin until it's past it.
     """
     server.log_in("admin")
     deadline = time.monotonic() + 60
@@ -24,7 +24,7 @@ def overfill(server):
 
 
 def test_full_memory():
-    """A curator can still withdraw a permission when there's no room for anything else."""
+    """A curator can still withdraw a permission when there's no memory for anything else."""
     lesson = draft(body="Words " * 10_000)
     with Server("full", memory="300M") as server:
         [saved] = server.load({"lesson": lesson})

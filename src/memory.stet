@@ -10,13 +10,18 @@ import ./item { Item, Library }
 // Past this much of the memory, the store refuses saves, and a request may use very little.
 const store_percent = 75
 
-// Editions stop short of that, which leaves room to sign in and to recall them all.
+// Editions stop short of that, which leaves enough to sign in and to recall them all.
 const editions_percent = 66
 
-// Whether editions have had their share of the memory, or haven't left a request these bytes.
-pub fn is_full(request_bytes: Int = 0) -> Bool {
-  serving.lasts_past(editions_percent, 0)
-    or serving.lasts_past(store_percent, request_bytes.ceil_div(4096))
+// `serving.lasts_past` counts memory in pages of this size.
+const page_bytes = 4096
+
+// Whether what's in use is within the share of the memory that editions may fill.
+pub fn admits_editions() -> Bool { not serving.lasts_past(editions_percent, 0) }
+
+// Whether a request could use this many bytes more, and leave the store short of full.
+pub fn can_spare(bytes: Int) -> Bool {
+  not serving.lasts_past(store_percent, bytes.ceil_div(page_bytes))
 }
 
 // Sending a contents list was measured to take up to this many times its size.
