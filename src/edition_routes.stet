@@ -172,7 +172,7 @@ fn release(coordinator: Coordinator, request: Request, id: Str) -> Response {
   database.write(request, coordinator.caller, (state, tx) => {
     found = error.found(state.editions.get(id))
     match found.status() {
-      :draft if state.is_stale(id, found.school) => fail error.conflict(
+      :draft if state.has_school_changed(id, found.school) => fail error.conflict(
         "the school's minimums have changed, so assemble another",
         code: "school_changed",
       )

@@ -50,7 +50,7 @@ fn show(_: Curator, request: Request, id: Slug) -> ItemView {
   database.read(request, state => view_of(state, id))
 }
 
-data Base is http.Query {
+data SaveQuery is http.Query {
   // The revision that the curator began from, or none for a new item. Without it, someone who saved
   // an old copy could restore a permission that had been withdrawn.
   replaces: Int? = none,
@@ -59,7 +59,7 @@ data Base is http.Query {
   recall: Text = "",
 }
 
-fn Base.may_recall(self) -> Bool { @recall == "true" }
+fn SaveQuery.may_recall(self) -> Bool { @recall == "true" }
 
 fn unconfirmed(at_stake: WouldRecall) -> error.Error {
   error.conflict(
@@ -68,16 +68,16 @@ fn unconfirmed(at_stake: WouldRecall) -> error.Error {
   )
 }
 
-fn Base.check(self, current: Int?) {
+fn SaveQuery.check_revision(self, current: Int?) {
   if @replaces != current {
     fail error.conflict("`replaces` must be the item's current revision", code: "stale_revision")
   }
 }
 
-fn save(curator: Curator, request: Request, id: Slug, base: Base, draft: Draft) -> Response {
+fn save(curator: Curator, request: Request, id: Slug, query: SaveQuery, draft: Draft) -> Response {
   database.write(request, curator.caller, (state, tx) => {
     current = state.items.get(id)
-    base.check(current)
+    query.check_revision(current)
     if current is none and state.items.size() >= item.max_items {
       fail error.conflict("the library holds at most {item.max_items} items", code: "library_full")
     }
@@ -85,7 +85,7 @@ fn save(curator: Curator, request: Request, id: Slug, base: Base, draft: Draft) 
     // If a withdrawal were refused for lack of memory, its editions would go on being copied.
     if state.item(id) is some(found) and found.sharing() != draft.sharing { tx.allow_when_full() }
 
-    state.save_item(id, draft, base.may_recall()) catch failure {
+    state.save_item(id, draft, query.may_recall()) catch failure {
       fail match failure {
         pages.BadLink(bad) => error.with_field(
           error.bad_request(
@@ -104,13 +104,19 @@ fn save(curator: Curator, request: Request, id: Slug, base: Base, draft: Draft) 
 
 data NewSharing is Json { sharing: Sharing }
 
-fn share(curator: Curator, request: Request, id: Slug, base: Base, new: NewSharing) -> Response {
+fn share(
+  curator: Curator,
+  request: Request,
+  id: Slug,
+  query: SaveQuery,
+  new: NewSharing,
+) -> Response {
   database.write(request, curator.caller, (state, tx) => {
-    save_sharing(edit state, edit tx, id, base, new.sharing)
+    save_sharing(edit state, edit tx, id, query, new.sharing)
   }) catch error.Error(refusal) {
     is_long = new.sharing is :schools(ids) and ids.size > schools_per_step
     if refusal.status != 507 or is_long { fail refusal }
-    share_in_steps(curator, id, base, new.sharing)
+    share_in_steps(curator, id, query, new.sharing)
   }
 }
 
@@ -118,12 +124,12 @@ fn save_sharing(
   edit state: State,
   edit tx: Tx,
   id: Slug,
-  base: Base,
+  query: SaveQuery,
   sharing: Sharing,
 ) -> Response {
-  base.check(error.found(state.items.get(id)))
+  query.check_revision(error.found(state.items.get(id)))
   tx.allow_when_full()
-  state.share_item(id, sharing, base.may_recall()) catch at_stake { fail unconfirmed(at_stake) }
+  state.share_item(id, sharing, query.may_recall()) catch at_stake { fail unconfirmed(at_stake) }
   http.json_of(200, view_of(state, id))
 }
 
@@ -134,12 +140,12 @@ const schools_per_step = 20
 
 // For a full server, where the recalls don't fit in one change. The sharing is saved last, so that
 // it's never saved while an edition that it forbids can be fetched.
-fn share_in_steps(curator: Curator, id: Slug, base: Base, sharing: Sharing) -> Response {
+fn share_in_steps(curator: Curator, id: Slug, query: SaveQuery, sharing: Sharing) -> Response {
   loop {
     recalled = database.change(curator.caller, (state, tx) => {
-      base.check(error.found(state.items.get(id)))
+      query.check_revision(error.found(state.items.get(id)))
       tx.allow_when_full()
-      state.recall_ahead(id, sharing, base.may_recall(), recalls_per_step) catch at_stake {
+      state.recall_ahead(id, sharing, query.may_recall(), recalls_per_step) catch at_stake {
         fail unconfirmed(at_stake)
       }
     })
@@ -149,7 +155,7 @@ fn share_in_steps(curator: Curator, id: Slug, base: Base, sharing: Sharing) -> R
 
   database.change(
     curator.caller,
-    (state, tx) => save_sharing(edit state, edit tx, id, base, sharing),
+    (state, tx) => save_sharing(edit state, edit tx, id, query, sharing),
   )
 }
 

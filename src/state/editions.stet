@@ -76,7 +76,7 @@ pub fn State.add_edition(edit self, id: Str, school_id: Str, now: Moment, packed
 }
 
 // Whether the edition is known to have been assembled with other minimums than the school has now.
-pub fn State.is_stale(self, id: Str, school_id: Str) -> Bool {
+pub fn State.has_school_changed(self, id: Str, school_id: Str) -> Bool {
   @assembly(id).minimums is some(kept) and @schools.get(school_id)?.minimums != kept
 }
 
