@@ -10,8 +10,8 @@ import ./edition { Packed, RecallReason, Status }
 import ./index
 import ./item { ByteCount }
 import ./listing { Listing }
-import ./names { Slug }
 import ./memory
+import ./names { Slug }
 import ./school { School }
 import ./state { database, State }
 

@@ -54,6 +54,8 @@ fn serve(shortlist: Shortlist, minimums: [Minimum], limits: Limits) -> Outcome {
   var is_search_complete = true
   var targets = List.filled(minimums.size, 0)
   var raiser = Raiser { shortlist, limits }, near_misses = List<Selection>()
+
+  // Step 1. A minimum that isn't met is set aside.
   for at, minimum in minimums {
     targets[at] = minimum.items
     if shortlist.is_plainly_impossible(targets) {
@@ -78,7 +80,8 @@ fn serve(shortlist: Shortlist, minimums: [Minimum], limits: Limits) -> Outcome {
     }
   }
 
-  // A school that asks for five lessons on a subject still wants four, if five can't be had.
+  // Step 2. A school that asks for five lessons on a subject still wants four, if five can't be
+  // had.
   for at, minimum in minimums {
     if selection.counts[at] >= minimum.items { continue }
 

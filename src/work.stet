@@ -1,7 +1,8 @@
 // How the chooser counts its work, and every limit on it.
 //
 // Work is counted in steps, and not in time, so that any machine gives the same edition. A step is
-// one turn of an innermost loop, such as counting one link or comparing two costs.
+// one turn of an innermost loop, such as counting one link or comparing two costs. These have
+// nothing to do with README.md's four numbered steps.
 
 import ./candidates { Candidates }
 

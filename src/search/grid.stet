@@ -6,10 +6,10 @@
 // Until then, each of a textbook's lessons pays a share of it, and a plan may leave some unpaid.
 
 import ../candidates { Candidates, part_count }
-import ./costs { Cost, byte_cost, bytes_in, rank_cost }
-import ./flow { Arc, Network }
 import ../selection { Selection }
 import ../work { Allowance }
+import ./costs { Cost, byte_cost, bytes_in, rank_cost }
+import ./flow { Arc, Network }
 
 // A flow takes time for each lesson that it chooses and each cell, so this is for small libraries.
 const max_parts = 4_000

@@ -17,7 +17,6 @@ pub data Draft is Json {
   sharing: Sharing = :any_school,
   body: Text? = none,
   subjects: List<Text>? = none,
-  priority: Int? = none,
   requires: List<Text>? = none,
   file: File? = none,
 }
